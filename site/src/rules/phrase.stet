@@ -1,0 +1,73 @@
+// Fills in the values that the gateway inserts, as in "Hello {name}".
+import json { Json }
+
+pub data Insert { name: Text, typical: Text, longest: Text }
+pub Insert is Json
+
+// Which of each insert's values to show.
+pub type Filling = typical | longest
+
+// The same words twice, with everyday values and with the longest ones. So wherever the second
+// fits, the first does too.
+pub type Phrase { pub readonly typical: Text, pub readonly longest: Text }
+  claim @typical.char_count() <= @longest.char_count()
+
+pub fn Phrase.new(text: Str) -> Phrase { Phrase { typical: text, longest: text } }
+
+pub fn Phrase.add(edit self, more: Phrase) {
+  @typical.add(more.typical)
+  @longest.add(more.longest)
+}
+
+pub fn Phrase.text(self, filling: Filling) -> Str {
+  match filling {
+    :typical => @typical
+    :longest => @longest
+  }
+}
+
+// The designer may list a name twice, or give a typical value that's longer than the "longest".
+// Room is kept for the longest of them all.
+pub fn value_of(name: Str, inserts: [Insert]) -> Phrase? {
+  claim (result is none) == every insert in inserts { insert.name != name }
+  claim if result is some(value) {
+    every insert in inserts {
+      insert.name != name or insert.length() <= value.longest.char_count()
+    }
+  }
+
+  widest = try inserts.filter(insert => insert.name == name).max_by(insert => insert.length())
+  if widest.typical.char_count() > widest.longest.char_count() { return Phrase(widest.typical) }
+  Phrase { typical: widest.typical, longest: widest.longest }
+}
+
+pub fn Insert.length(self) -> Int { max(@typical.char_count(), @longest.char_count()) }
+
+// Braces that don't name an insert stay as they were written.
+pub fn fill(template: Str, inserts: [Insert]) -> Phrase {
+  var phrase = Phrase("")
+  for index, part in template.split('{').list() {
+    if index == 0 {
+      phrase.add(Phrase(part))
+    } else if part.cut('}') is (name, some(rest)) and value_of(name, inserts) is some(value) {
+      phrase.add(value)
+      phrase.add(Phrase(rest))
+    } else {
+      phrase.add(Phrase("\{{part}"))
+    }
+  }
+
+  phrase
+}
+
+// The names in braces that no insert has, and whose length is therefore unknown.
+pub fn unknown_names(template: Str, inserts: [Insert]) -> List<Text> {
+  var names = List<Text>()
+  for index, part in template.split('{').list() {
+    if index > 0 and part.cut('}') is (name, some(_)) and value_of(name, inserts) is none {
+      names.push_unique(name)
+    }
+  }
+
+  names
+}
