@@ -1,0 +1,162 @@
+// The nested choices, and every way to change them.
+import json { Json }
+import ./words { Words }
+
+pub type Id = Int
+pub const main_menu: Id = 0
+
+// 0 and 98 are kept for Back and More.
+pub type Pin = Int where 1 <= it <= 97, "Choose a number from 1 to 97."
+pub type Demand = Int where 0 <= it <= 100_000_000, "Enter a whole number up to 100,000,000."
+pub type Digits = Int where 1 <= it <= 40, "Enter from 1 to 40 digits."
+pub type Kind = menu | service
+
+// Something that a service asks for, such as an amount, and how many digits people answer with.
+pub data Question { prompt: Words = Words {}, digits: Digits = 4 }
+
+// `message` is a menu's heading or a service's last screen, and `demand` is in sessions a day.
+pub data Content {
+  label: Words = Words {},
+  message: Words = Words {},
+  demand: Demand = 0,
+  questions: List<Question> = [],
+}
+
+pub data Choice { key id: Id, parent: Id?, kind: Kind, pin: Pin? = none, content: Content }
+
+pub type Refusal = missing | not_a_menu | inside_itself | pin_taken(holder: Id)
+
+// A menu's choices are in the order of this list.
+pub type Outline { pub readonly choices: List<Choice>, next_id: Id }
+  // allow(slow-guard): An outline is written by hand, and has some hundreds of choices at most.
+  claim every i, a in @choices {
+    every j, b in @choices { i == j or a.id != b.id }
+  }
+  // allow(slow-guard): As above.
+  claim every a in @choices {
+    every b in @choices { not share_a_pin(a, b) }
+  }
+  // An id is never used again, so a shortcut to a deleted service can't adopt a new one.
+  claim every choice in @choices { choice.id < @next_id }
+
+pub Outline is Json
+
+fn share_a_pin(a: Choice, b: Choice) -> Bool {
+  a.id != b.id and a.parent == b.parent and a.pin is not none and a.pin == b.pin
+}
+
+pub spec fn keeps_pins(before: Outline, after: Outline) -> Bool {
+  every was in before.choices {
+    every now in after.choices { was.id != now.id or was.pin == now.pin }
+  }
+}
+
+pub fn Choice.name(self) -> Text {
+  if @id == main_menu { return "Main menu" }
+  if @content.label.is_blank() { return "Untitled {@kind.name}" }
+  @content.label.shown(:english)
+}
+
+pub fn Outline.new(take heading: Words) -> Outline {
+  top = Choice { id: main_menu, parent: none, kind: :menu, content: Content { message: heading } }
+  Outline { choices: [top], next_id: main_menu + 1 }
+}
+
+pub fn Outline.get(self, id: Id) -> read Choice? { @choices.first_where(choice => choice.id == id) }
+
+pub fn Outline.children(self, menu: Id) -> List<Choice> {
+  @choices.filter(choice => choice.parent == menu)
+}
+
+// The ids from the main menu down to this choice.
+pub fn Outline.path(self, id: Id) -> List<Id> {
+  var path: List<Id> = [id]
+  while @get(path[0])?.parent is some(parent) and not path.has(parent) { path.insert(0, parent) }
+  path
+}
+
+// How often the services at or under this choice are wanted.
+pub fn Outline.demand(self, id: Id) -> Int {
+  if @get(id) is some(choice) and choice.kind == :service { return choice.content.demand }
+  @children(id).sum(child => @demand(child.id))
+}
+
+fn Outline.position(self, id: Id) -> Int {
+  @choices.find_where(choice => choice.id == id) else fail Refusal.missing
+}
+
+fn Outline.check_menu(self, id: Id) {
+  if @choices[@position(id)].kind != :menu { fail Refusal.not_a_menu }
+}
+
+fn Outline.check_pin(self, choice: Choice) {
+  if @choices.first_where(other => share_a_pin(other, choice)) is some(holder) {
+    fail Refusal.pin_taken(holder.id)
+  }
+}
+
+pub fn Outline.add(edit self, menu: Id, kind: Kind, take content: Content) -> Id {
+  claim keeps_pins(old self, self)
+
+  @check_menu(menu)
+  id = @next_id
+  @next_id += 1
+  @choices.push(Choice { id, parent: menu, kind, content })
+  id
+}
+
+pub fn Outline.rewrite(edit self, id: Id, take content: Content) {
+  claim keeps_pins(old self, self)
+
+  at = @position(id)
+  @choices[at].content = content
+}
+
+// Removes a choice with all that's under it. The main menu always stays.
+pub fn Outline.remove(edit self, id: Id) {
+  claim keeps_pins(old self, self)
+
+  doomed = @choices.map(choice => choice.id).filter(other => @path(other).has(id))
+  @choices.retain(choice => choice.id == main_menu or not doomed.has(choice.id))
+}
+
+// This is the only way to change a pin, and it never takes a number from another pinned choice.
+pub fn Outline.set_pin(edit self, id: Id, pin: Pin?) {
+  claim if fails { identical(self, old self) }
+  claim if succeeds {
+    every was in old @choices {
+      every now in @choices {
+        was.id != now.id or now.pin == if now.id == id { pin } else { was.pin }
+      }
+    }
+  }
+
+  at = @position(id)
+  @check_pin(Choice { ..@choices[at], pin })
+  @choices[at].pin = pin
+}
+
+// Puts a choice in a menu, ahead of the choice `before` or else last. Its pin goes with it, so the
+// move is refused if that number is pinned there already.
+pub fn Outline.move(edit self, id: Id, menu: Id, before: Id?) {
+  claim keeps_pins(old self, self)
+  claim if fails { identical(self, old self) }
+
+  from = @position(id)
+  @check_menu(menu)
+  if @path(menu).has(id) { fail Refusal.inside_itself }
+  moved = Choice { ..@choices[from], parent: menu }
+  @check_pin(moved)
+
+  @choices.remove(from)
+  to = @choices.find_where(choice => choice.id == before) else @choices.size
+  @choices.insert(to, moved)
+}
+
+// Choices that are wanted equally often keep their order.
+pub fn Outline.put_most_wanted_first(edit self, menu: Id) {
+  claim keeps_pins(old self, self)
+
+  demands = Map.of(@children(menu), child => (child.id, @demand(child.id)))
+  @choices.sort_by(choice => -(demands.get(choice.id) else 0))
+}
