@@ -1,12 +1,12 @@
 // Gives each choice in a menu its number.
-import ./outline { Choice }
+import ./outline { Choice, Id, Outline }
 
 pub const back = 0
 pub const more = 98
 
 pub data Option { key number: Int, choice: Choice }
 
-pub spec fn has_distinct_pins(choices: [Choice]) -> Bool {
+spec fn has_distinct_pins(choices: [Choice]) -> Bool {
   every i, a in choices {
     every j, b in choices { i == j or a.pin is none or a.pin != b.pin }
   }
@@ -21,7 +21,7 @@ pub spec fn has_distinct_numbers(options: [Option]) -> Bool {
 fn is_pinned(number: Int, choices: [Choice]) -> Bool { choices.any(choice => choice.pin == number) }
 
 // A pinned choice has its pin, and the others take the lowest numbers that are left, in order.
-pub fn number_choices(choices: [Choice]) -> List<Option> {
+fn number_choices(choices: [Choice]) -> List<Option> {
   claim result.map(option => option.choice) == choices
   claim every option in result {
     option.choice.pin is none or option.choice.pin == option.number
@@ -50,4 +50,12 @@ pub fn number_choices(choices: [Choice]) -> List<Option> {
   }
 
   options
+}
+
+// A menu's options, in the order that the customer sees them.
+pub fn options_of(outline: Outline, menu: Id) -> List<Option> {
+  claim is_permutation(result.map(option => option.choice), outline.children(menu))
+  claim has_distinct_numbers(result)
+
+  number_choices(outline.children(menu)).sorted_by(option => option.number)
 }

@@ -1,4 +1,4 @@
-// One screen, in both languages. Its lines are private, so the page can only get their text from
+// One screen, in both languages. Its words are private, so the page can only get them from
 // `Screen.text`, which never gives more than the limit.
 import ./phrase { Filling, Insert, Phrase, fill }
 import ./words { Language, Words }
@@ -34,7 +34,12 @@ fn joined(lines: [Line], language: Language) -> Phrase {
   whole
 }
 
-pub type Screen { lines: List<Line>, english: Phrase, swahili: Phrase, pub readonly limit: Int }
+pub type Screen {
+  pub readonly lines: List<Line>,
+  english: Phrase,
+  swahili: Phrase,
+  pub readonly limit: Int,
+}
 
 pub fn Screen.new(take lines: List<Line>, limit: Int) -> Screen {
   Screen { english: joined(lines, :english), swahili: joined(lines, :swahili), lines, limit }

@@ -1,0 +1,117 @@
+// Breaks a menu or a service into pages. Each break is chosen once for both languages, so an option
+// is on the same page in each.
+import ./numbering { Option }
+import ./outline { Choice }
+import ./phrase { Insert }
+import ./screen { Line, Screen }
+import ./words { Words }
+
+pub type Limit = Int where 20 <= it <= 1000, "Enter from 20 to 1,000 characters."
+
+pub data Format {
+  limit: Limit = 160,
+  inserts: List<Insert> = [],
+  back: Words = Words("Back", "Rudi"),
+  more: Words = Words("More", "Zaidi"),
+}
+
+pub data Page { screen: Screen, options: List<Option> = [] }
+
+// A menu with no heading, or a service with no message, shows its label.
+fn message_line(choice: Choice, format: Format) -> Line {
+  content = choice.content
+  Line(
+    none,
+    if content.message.is_blank() { content.label } else { content.message },
+    format.inserts,
+  )
+}
+
+// Under the heading, each option's number is printed beside its own label.
+spec fn prints_its_options(page: Page, format: Format) -> Bool {
+  every at, option in page.options { page.screen.lines.get(at + 1) == option_line(option, format) }
+}
+
+// A page is only ever too long when it can't be split any further.
+pub spec fn is_sound(page: Page, format: Format) -> Bool {
+  page.screen.limit == format.limit
+    and prints_its_options(page, format)
+    and (page.screen.fits() or page.options.size <= 1)
+}
+
+fn option_line(option: Option, format: Format) -> Line {
+  Line(option.number, option.choice.content.label, format.inserts)
+}
+
+// The page that shows `options[from..to]`. Only the main menu's first page has no Back.
+fn page_between(menu: Choice, options: [Option], from: Size, to: Size, format: Format) -> Page {
+  require from <= to <= options.size
+  claim result.options == options[from..to] and result.screen.limit == format.limit
+  claim prints_its_options(result, format)
+
+  var lines: List<Line> = [message_line(menu, format)]
+  lines.append(options[from..to].map(option => option_line(option, format)))
+  if to < options.size {
+    lines.push(Line(numbering.more, format.more, format.inserts))
+  }
+
+  if from > 0 or menu.parent is not none {
+    lines.push(Line(numbering.back, format.back, format.inserts))
+  }
+
+  Page { screen: Screen(lines, format.limit), options: options[from..to] }
+}
+
+// The last page needs no More, so all that's left may fit even though one option fewer wouldn't.
+fn fullest_page(menu: Choice, options: [Option], from: Size, format: Format) -> Page {
+  require from < options.size
+  claim 0 < result.options.size <= options.size - from
+  claim result.options == options[from..from + result.options.size]
+  claim is_sound(result, format)
+
+  rest = page_between(menu, options, from, options.size, format)
+  if rest.screen.fits() { return rest }
+
+  var page = page_between(menu, options, from, from + 1, format)
+  for to in from + 2..options.size {
+    fuller = page_between(menu, options, from, to, format)
+    if not fuller.screen.fits() { break }
+    page = fuller
+  }
+
+  page
+}
+
+pub fn menu_pages(menu: Choice, options: [Option], format: Format) -> List<Page> {
+  claim result.flat_map(page => page.options) == options
+  claim every page in result { is_sound(page, format) }
+
+  if options.is_empty() { return [page_between(menu, options, 0, 0, format)] }
+
+  var pages = List<Page>(), from = 0
+  while from < options.size {
+    invariant 0 <= from <= options.size and pages.flat_map(page => page.options) == options[..from]
+    invariant every done in pages { is_sound(done, format) }
+
+    page = fullest_page(menu, options, from, format)
+    from += page.options.size
+    pages.push(page)
+  }
+
+  pages
+}
+
+// A service asks its questions, and then ends the session with its message.
+pub fn service_pages(service: Choice, format: Format) -> List<Page> {
+  claim every page in result {
+    page.screen.limit == format.limit and page.options.is_empty()
+  }
+
+  back = Line(numbering.back, format.back, format.inserts)
+  var pages = service.content.questions.map(question => Page {
+    screen: Screen([Line(none, question.prompt, format.inserts), back], format.limit),
+  })
+
+  pages.push(Page { screen: Screen([message_line(service, format)], format.limit) })
+  pages
+}
