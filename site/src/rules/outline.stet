@@ -47,7 +47,7 @@ fn share_a_pin(a: Choice, b: Choice) -> Bool {
 
 pub spec fn keeps_pins(before: Outline, after: Outline) -> Bool {
   every was in before.choices {
-    every now in after.choices { was.id != now.id or was.pin == now.pin }
+    every now in after.choices { was.id != now.id or was.pin is none or was.pin == now.pin }
   }
 }
 
@@ -73,6 +73,15 @@ pub fn Outline.path(self, id: Id) -> List<Id> {
   var path: List<Id> = [id]
   while @get(path[0])?.parent is some(parent) and not path.has(parent) { path.insert(0, parent) }
   path
+}
+
+pub fn Outline.is_one_tree(self) -> Bool {
+  top = @get(main_menu) else return false
+  top.parent is none
+    and @choices.all(
+      choice => @get(choice.parent else main_menu)?.kind == :menu
+        and @path(choice.id)[0] == main_menu
+    )
 }
 
 // How often the services at or under this choice are wanted.
@@ -133,6 +142,15 @@ pub fn Outline.set_pin(edit self, id: Id, pin: Pin?) {
 
   at = @position(id)
   @check_pin(Choice { ..@choices[at], pin })
+  @choices[at].pin = pin
+}
+
+// Does nothing if the choice is pinned already, or if another is pinned at that number.
+pub fn Outline.pin_if_free(edit self, id: Id, pin: Pin) {
+  claim keeps_pins(old self, self)
+
+  at = @choices.find_where(choice => choice.id == id and choice.pin is none) else return
+  @check_pin(Choice { ..@choices[at], pin }) catch _ { return }
   @choices[at].pin = pin
 }
 

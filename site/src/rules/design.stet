@@ -1,0 +1,65 @@
+// All that the designer has written, which is what the page saves.
+import json { Json }
+import ./journey { Pace }
+import ./outline { Id, Outline, main_menu }
+import ./paging { Format }
+import ./plan { Plan }
+import ./shortcut { Shortcut }
+import ./words { Words }
+
+pub data Design {
+  code: Text = "*384*55#",
+  outline: Outline,
+  format: Format = Format {},
+  pace: Pace = Pace {},
+  shortcuts: List<Shortcut> = [],
+}
+
+pub Design is Json
+
+pub fn blank() -> Design { Design { outline: Outline(Words("Welcome", "Karibu")) } }
+
+// A file may have been edited by hand, so this checks that its choices make one tree.
+pub fn from_text(text: Str) -> Design? {
+  design = try json.try_decode<Design>(text)
+  has_distinct_shortcuts = Set.of(design.shortcuts.map(it => it.id)).size == design.shortcuts.size
+  if design.outline.is_one_tree() and has_distinct_shortcuts { design } else { none }
+}
+
+pub fn Design.plan(self) -> Plan { Plan(@outline, @format) }
+
+// Advertising the same digits for the same choice twice records them once.
+pub fn Design.advertise(edit self, target: Id, take digits: List<Text>, place: Str = "") {
+  name = @outline.get(target)?.name() else return
+  if @shortcuts.any(known => known.target == target and known.digits == digits) { return }
+  id = (@shortcuts.map(known => known.id).max() else 0) + 1
+  @shortcuts.push(Shortcut { id, target, digits, name, place })
+}
+
+pub fn Design.working_shortcuts(self) -> List<Shortcut> {
+  current = @plan()
+  @shortcuts.filter(it => it.works(current))
+}
+
+// The shortcuts that work now, and wouldn't in the changed design.
+pub fn Design.broken_by(self, changed: Design) -> List<Shortcut> {
+  after = changed.plan()
+  @working_shortcuts().filter(it => not it.works(after))
+}
+
+// Adds pins until all the wanted shortcuts work, or gives none if that doesn't get them working.
+// A new pin renumbers its neighbors, which can break another shortcut, so this takes them in turn.
+pub fn Design.pinned_for(self, wanted: [Shortcut]) -> Design? {
+  claim if result is some(pinned) {
+    every it in wanted { it.works(pinned.plan()) }
+  }
+
+  var pinned = copy self
+  for _ in 0..=wanted.size {
+    current = pinned.plan()
+    broken = wanted.first_where(it => not it.works(current)) else return pinned
+    broken.pin_route(edit pinned.outline)
+  }
+
+  none
+}

@@ -1,0 +1,87 @@
+import ./fixtures { airtime, bundles, call_us, help, shop }
+import ./session
+
+fn advertised() -> Design {
+  var design = Design { outline: shop() }
+  design.advertise(bundles, ["2"])
+  design.advertise(call_us, ["3", "1"])
+  design
+}
+
+fn after_move(id: Id, menu: Id, before: Id?) -> Design {
+  var design = advertised()
+  design.outline.move(id, menu, before)
+  design
+}
+
+fn damage(changed: Design) -> List<Text> {
+  plan = changed.plan()
+  advertised().broken_by(changed).map(it => "{it.target_name(plan)} {it.outcome(plan)}")
+}
+
+test "a move breaks just the shortcuts whose digits lead somewhere else" {
+  expect damage(after_move(bundles, main_menu, airtime)) == ["Bundles opens Airtime"]
+  expect damage(after_move(airtime, main_menu, none))
+    == ["Bundles opens Help", "Call lands partway through Airtime"]
+  expect damage(Design { ..advertised(), format: Format { limit: 40 } }) == []
+}
+
+test "deleting a service breaks its shortcut" {
+  var design = advertised()
+  design.outline.remove(help)
+  expect damage(design) == ["Call (deleted) leads nowhere"]
+}
+
+test "pins keep the shortcuts when a neighbor moves away" {
+  some(pinned) =
+    after_move(airtime, help, none).pinned_for(advertised().shortcuts) else panic("no pins")
+  expect pinned.plan().digits(airtime) == ["3", "2"]
+  expect damage(pinned) == []
+}
+
+test "pins can't save a shortcut whose target changes depth, and never override another pin" {
+  expect after_move(call_us, main_menu, none).pinned_for(advertised().shortcuts) is none
+  var design = advertised()
+  design.outline.set_pin(bundles, 7)
+  expect design.pinned_for(design.shortcuts) is none
+}
+
+test "a design reads back, unless its choices aren't one tree" {
+  text = json.encode(advertised())
+  expect from_text(text) == advertised()
+  for parent in ["3", "4", "1", "77", "null"] {
+    expect from_text(text.replace(`"id":3,"parent":0`, "\"id\":3,\"parent\":{parent}")) is none
+  }
+
+  expect from_text(text.replace(`"id":2,"parent"`, `"id":1,"parent"`)) is none
+  expect from_text(`{"outline":{"choices":[],"next_id":1}}`) is none
+}
+
+type Few = Int where 0 <= it <= 6
+type Edit = add_menu(Few) | move(Few, Few, Few) | remove(Few) | pin(Few, Few) | sort(Few)
+
+test "after any edits, the outline is one tree, and each choice's digits lead to it" (
+  edits: List<Edit>,
+) {
+  var design = advertised()
+  for change in edits {
+    {
+      match change {
+        :add_menu(menu) => _ = design.outline.add(menu, :menu, outline.Content {})
+        :move(id, menu, before) => design.outline.move(id, menu, before)
+        :remove(id) => design.outline.remove(id)
+        :pin(id, pin) => design.outline.set_pin(id, outline.Pin.of(pin))
+        :sort(menu) => design.outline.put_most_wanted_first(menu)
+      }
+    } catch _ {
+      continue
+    }
+  }
+
+  expect design.outline.is_one_tree()
+  current = design.plan()
+  for choice in design.outline.choices {
+    expect session.follow(current, current.digits(choice.id))
+      == session.Position { stop: choice.id }
+  }
+}

@@ -1,0 +1,51 @@
+// A shortcut is a code such as *384*55*2*1#, which dials the service and replies 2 and then 1.
+import ./outline { Id, Outline, Pin }
+import ./plan { Plan }
+import ./session { Position, follow, is_digits }
+
+// `name` is what the target was called when it was advertised, and `place` says where that was.
+pub data Shortcut { key id: Int, target: Id, digits: List<Text>, name: Text, place: Text = "" }
+
+pub fn Shortcut.works(self, plan: Plan) -> Bool {
+  follow(plan, @digits) == Position { stop: @target }
+}
+
+pub fn Shortcut.target_name(self, plan: Plan) -> Text {
+  plan.outline.get(@target)?.name() else "{@name} (deleted)"
+}
+
+// Says what dialing it does, in words that follow the code.
+pub fn Shortcut.outcome(self, plan: Plan) -> Text {
+  at = follow(plan, @digits) else return "leads nowhere"
+  name = plan.stop(at.stop).choice.name()
+  if at.page == 0 { "opens {name}" } else { "lands partway through {name}" }
+}
+
+// Pins each unpinned choice on the way to the target at its advertised digit, where that's free.
+pub fn Shortcut.pin_route(self, edit outline: Outline) {
+  for depth, id in outline.path(@target)[1..].list() {
+    number = @digits.get(depth)?.to_int() else return
+    outline.pin_if_free(id, Pin.of(number) else return)
+  }
+}
+
+fn stem(code: Str) -> Str { code.trim().trim_suffix("#") }
+
+pub fn dial_string(code: Str, digits: [Text]) -> Text {
+  "{stem(code)}{digits.map(number => "*{number}").join("")}#"
+}
+
+// Reads a whole code, or just the numbers that follow the service's own, as in "2*1" or "2 1".
+pub fn read_digits(code: Str, typed: Str) -> List<Text>? {
+  var rest = stem(typed)
+  if rest == stem(code) { return [] }
+  if rest.starts_with("*") { rest = try rest.strip_prefix("{stem(code)}*") }
+  spaced = rest.replace("*", " ")
+  digits = spaced.words().list().map(word => Text(word))
+  if digits.all(number => is_digits(number)) { digits } else { none }
+}
+
+expect dial_string("*384#", ["2", "11"]) == "*384*2*11#"
+expect read_digits("*384#", each(" *384*2*11# ", "2*11", "2 11"))?.join(",") == "2,11"
+expect read_digits("*384#", "*384#")?.size == 0
+expect read_digits("*384#", each("*3845*2#", "*100*2#", "two")) is none
