@@ -1,0 +1,50 @@
+import ./fixtures { bundles, call_us, shop }
+import ./outline { Content }
+import ./sample
+
+fn report(design: Design) -> List<Text> {
+  current = design.plan()
+  review(design, current, journey.all_journeys(current))
+    .map(it => "{it.severity.name}: {it.title}: {it.detail}")
+}
+
+fn report_on_message(english: Str, swahili: Str) -> List<Text> {
+  var design = Design { outline: shop() }
+  design.outline.rewrite(bundles, Content {
+    label: Words("Data", "Data"),
+    message: Words(english, swahili),
+  })
+
+  report(design)
+}
+
+test "a message may be exactly as long as the limit" {
+  expect report_on_message("Done", "a".repeat(160)) == []
+  expect report_on_message("Done", "a".repeat(161))
+    == ["fault: Data: A screen is 1 character too long in Swahili."]
+}
+
+test "slips in the wording are pointed out" {
+  expect report_on_message("Cows", "Ng’ombe")
+    == ["warning: Data: Networks count these as more than one character: ’"]
+  expect report_on_message(`Hi {nmae}`, "") == [
+    `fault: Data: {nmae} isn't an inserted value, so its length is unknown.`,
+    "warning: Data: Some Swahili is missing.",
+  ]
+}
+
+test "deleting a menu's only service leaves an empty menu and a broken shortcut" {
+  var design = Design { outline: shop() }
+  design.advertise(call_us, ["3", "1"])
+  design.outline.remove(call_us)
+  expect report(design) == [
+    "fault: Help: It has no choices yet.",
+    "danger: *384*55*3*1#: Advertised for Call (deleted), but it leads nowhere.",
+  ]
+}
+
+test "the sample has only slow journeys to mend" {
+  found = report(sample.sacco())
+  expect found[0].starts_with("danger: Electricity tokens: Likely to time out")
+  expect found[1..].all(line => line.contains("Little time to spare"))
+}
