@@ -1,0 +1,41 @@
+// A choice's screens, with the two languages side by side.
+import ../rules/plan { Stop }
+import ../rules/screen { Screen }
+import ../rules/words { Language }
+
+pub view Screens(stop: Stop) {
+  <section class="screens" aria-label="Screens">
+    <header>
+      <h3>{stop.pages.size.with_noun("screen", "screens")}</h3>
+      <small class="muted">"Shown with the longest inserted values"</small>
+    </header>
+    for index, page in stop.pages key index {
+      for language in Language.all {
+        <Proof screen={page.screen} language={language} number={index + 1}/>
+      }
+    }
+  </section>
+}
+
+view Proof(screen: Screen, language: Language, number: Int) {
+  length = screen.length(language)
+
+  <figure class.over={length > screen.limit}>
+    if screen.text(language, :longest) is some(text) {
+      <pre class="lcd" lang={language.tag}>{text}</pre>
+    } else if length > screen.limit {
+      <p class="withheld">
+        "Not generated. Cut {(length - screen.limit).with_noun("character", "characters")}."
+      </p>
+    } else {
+      <p class="withheld">"Not generated until the other language fits."</p>
+    }
+    <figcaption>
+      "{language.title} {number}"
+      <span class="gauge">
+        <span style.width="{min(100, length * 100 / screen.limit)}%"></span>
+      </span>
+      <span class="length">"{length} / {screen.limit}"</span>
+    </figcaption>
+  </figure>
+}

@@ -1,0 +1,10 @@
+// What the designer is looking at.
+import ./document
+import ./rules/outline { Id, main_menu }
+
+var selected_id: Id = main_menu
+
+// The selected choice may have gone, through Undo or in another tab.
+pub live selected: Id = if document.plan.stops.has(@selected_id) { @selected_id } else { main_menu }
+
+pub fn select(id: Id) { @selected_id = id }
