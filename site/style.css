@@ -47,3 +47,11 @@ code { font-family: var(--mono); }
 /* A bar that shows how much of a limit is used. */
 .gauge { position: relative; flex: 1; height: 6px; border-radius: 3px; background: var(--border); }
 .gauge > span { display: block; height: 100%; border-radius: inherit; background: var(--gauge, var(--good)); }
+
+/* Two fields side by side. */
+.pair { display: grid; grid-template-columns: repeat(2, minmax(0, 1fr)); align-items: start; gap: 0.75rem; }
+.pair textarea { min-height: 0; resize: none; }
+
+/* A short field on the same line as its label. */
+label.beside { display: flex; align-items: center; gap: 0.5rem; white-space: nowrap; }
+label.beside input { width: 6rem; }

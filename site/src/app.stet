@@ -1,17 +1,36 @@
-import icons { Icon }
+import widgets/shortcuts
 import widgets/tooltips
 import ./document
 import ./views/outline_pane { OutlinePane }
-import ./views/screens { Screens }
+import ./views/editor { Editor }
+import ./views/toolbar { Toolbar }
 import ./workspace
 
+type Command = undo | redo
+
+const commands = [
+  shortcuts.Command { id: Command.undo, label: "Undo", keys: "mod+z" },
+  shortcuts.Command { id: Command.redo, label: "Redo", keys: "mod+shift+z" },
+]
+
+fn run(command: Command) {
+  match command {
+    :undo => document.go_back()
+    :redo => document.go_forward()
+  }
+}
+
 view Page() {
-  <div class="app">
-    <header class="bar">
-      <h1><Icon name={icons.hash}/>"Phone Menus That Fit"</h1>
-    </header>
+  var listener = shortcuts.Listener()
+
+  <div
+    class="app"
+    on.keydown={if @listener.press(event, commands) is some(command) { run(command) }}
+    on.focusout={document.end_typing()}
+  >
+    <Toolbar/>
     <OutlinePane/>
-    <main><Screens stop={document.plan.stop(workspace.selected)}/></main>
+    <main><Editor key={workspace.selected} stop={document.plan.stop(workspace.selected)}/></main>
     <tooltips.Tooltips/>
   </div>
 }

@@ -117,7 +117,7 @@ pub fn Outline.add(edit self, menu: Id, kind: Kind, take content: Content) -> Id
 pub fn Outline.rewrite(edit self, id: Id, take content: Content) {
   claim keeps_pins(old self, self)
 
-  at = @position(id)
+  at = @choices.find_where(choice => choice.id == id) else return
   @choices[at].content = content
 }
 

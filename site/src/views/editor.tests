@@ -1,0 +1,56 @@
+import test_tabs { css, open_tab }
+import ../helpers { screens, select }
+
+with test_tabs
+
+test "a shorter Swahili label brings the menu onto one screen in both languages" {
+  tab = open_tab("/")
+  select(tab, "Mini statement")
+  tab.type("Label in Swahili", "Taarifa")
+  tab.click("Main menu")
+  expect tab.texts(css(".length")) == ["159 / 160", "158 / 160"]
+  tab.reload()
+  expect screens(tab, "sw")[0].ends_with("7. Taarifa 9. Omba msaada")
+}
+
+test "a message that only overflows with the longest value isn't generated" {
+  tab = open_tab("/")
+  select(tab, "Ask for help")
+  tab.type("Last message in Swahili", "a".repeat(146) + `{name}`)
+  expect tab.texts(css(".withheld"))
+    == ["Not generated until the other language fits.", "Not generated. Cut 2 characters."]
+  expect screens(tab, "en") == []
+}
+
+test "questions are added and removed" {
+  tab = open_tab("/")
+  select(tab, "Check balance")
+  tab.click("Add a question")
+  tab.type("Question 2 in English", "Which year?")
+  tab.click("Remove question 1")
+  expect tab.value("Question 1 in English") == "Which year?"
+  expect screens(tab, "sw") == ["Which year? 0. Rudi", "Salio lako ni Ksh 9,999,999.00."]
+}
+
+test "typing in one field is one step to undo" {
+  tab = open_tab("/")
+  select(tab, "Beans")
+  tab.type("Label in English", "Pea")
+  tab.type("Label in English", "Peas")
+  tab.type("Label in Swahili", "Njegere")
+  tab.click("Undo")
+  expect (tab.value("Label in English"), tab.value("Label in Swahili")) == ("Peas", "Maharagwe")
+  tab.press("ctrl+z")
+  expect tab.value("Label in English") == "Beans" and tab.is_disabled("Undo")
+  tab.click("Redo")
+  expect tab.value("Label in English") == "Peas"
+}
+
+test "two tabs share the design, and neither can undo the other's work" {
+  (first, second) = (open_tab("/"), open_tab("/"))
+  first.type("Heading in English", "Hello")
+  second.type("Heading in Swahili", "Jambo")
+  expect (first.value("Heading in English"), first.value("Heading in Swahili"))
+    == ("Hello", "Jambo")
+  expect first.is_disabled("Undo")
+}

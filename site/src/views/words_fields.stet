@@ -1,0 +1,42 @@
+import ../rules/words { Language, Words }
+
+// A field for each language, side by side. `fallback` is what's shown if both are left empty.
+pub view WordsFields(
+  title: Str,
+  words: Words,
+  on.write: Words,
+  fallback: Words = Words {},
+  has_lines: Bool = false,
+) {
+  fn write(language: Language, text: Str) {
+    on.write(
+      if language == :english { Words(text, words.swahili) } else { Words(words.english, text) }
+    )
+  }
+
+  <div class="pair">
+    for language in Language.all {
+      hint = if words.is_blank() { fallback.shown(language) } else { words.shown(language) }
+      <label>
+        "{title} in {language.title}"
+        if has_lines {
+          <textarea
+            rows="1"
+            lang={language.tag}
+            placeholder={hint}
+            value={words.written(language)}
+            on.input={write(language, value)}
+          ></textarea>
+        } else {
+          <input
+            lang={language.tag}
+            autocomplete="off"
+            placeholder={hint}
+            value={words.written(language)}
+            on.input={write(language, value)}
+          />
+        }
+      </label>
+    }
+  </div>
+}
