@@ -1,4 +1,5 @@
 import widgets/shortcuts
+import widgets/toasts
 import widgets/tooltips
 import ./document
 import ./views/outline_pane { OutlinePane }
@@ -31,6 +32,7 @@ view Page() {
     <Toolbar/>
     <OutlinePane/>
     <main><Editor key={workspace.selected} stop={document.plan.stop(workspace.selected)}/></main>
+    <toasts.ToastList/>
     <tooltips.Tooltips/>
   </div>
 }

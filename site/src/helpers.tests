@@ -5,3 +5,14 @@ pub fn select(tab: BrowserTab, name: Str) { tab.click(css(".choice .name", text:
 pub fn screens(tab: BrowserTab, language: Str) -> List<Text> {
   tab.texts(css(".screens pre[lang={language}]"))
 }
+
+// Each row of the outline, as its number and its name.
+pub fn listed(tab: BrowserTab) -> List<Text> {
+  (numbers, names) = (tab.texts(css(".choice .digit")), tab.texts(css(".choice .name")))
+  List.filled_by(names.size, at => "{numbers[at]} {names[at]}")
+}
+
+pub fn enter(tab: BrowserTab, field: Str, text: Str) {
+  tab.type(field, text)
+  tab.press("enter")
+}

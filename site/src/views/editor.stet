@@ -1,8 +1,10 @@
 // The selected choice: its words, and the screens that they make.
 import icons { Icon }
+import ../arranging
 import ../document
 import ../rules/outline { Choice, Content, Question, main_menu }
 import ../rules/plan { Stop }
+import ./placement { Placement }
 import ./screens { Screens }
 import ./words_fields { WordsFields }
 
@@ -26,10 +28,17 @@ pub view Editor(stop: Stop) {
   <div class="editor stack">
     <header class="row">
       <h2>{choice.name()}</h2>
+      if stop.options.size > 1 {
+        <button class="small end" on.click={arranging.sort(choice)}>
+          <Icon name={icons.arrow_down_wide_narrow}/>"Put most wanted first"
+        </button>
+      }
     </header>
+    <Placement choice={choice}/>
     if choice.id != main_menu {
       <WordsFields
         title="Label"
+        is_needed
         words={content.label}
         on.write={retype(choice, it => it.label = value)}
       />

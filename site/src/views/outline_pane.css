@@ -1,5 +1,7 @@
 .outline { display: flex; flex-direction: column; gap: 0.25rem; min-height: 0; padding: 1rem 0.5rem 0.75rem; }
 header { display: flex; align-items: baseline; justify-content: space-between; padding: 0 0.5rem 0.25rem; }
+footer { display: grid; grid-template-columns: 1fr 1fr; gap: 0.4rem 0.5rem; padding: 0.5rem 0.5rem 0; }
+footer small { grid-column: 1 / -1; text-align: center; }
 
 .top { display: flex; justify-content: start; align-items: center; gap: 0.5rem; padding: 0.4rem 0.6rem; border-radius: var(--radius); font-weight: 600; }
 .top:hover, .top[aria-pressed="true"] { background: var(--accent); }

@@ -1,31 +1,15 @@
 // The nested choices, in the order that customers see them.
 import icons { Icon }
 import extra/tree_view
-import extra/viewers/trees
+import extra/tree_view/movable
+import ../arranging { id_of }
 import ../document
 import ../rules/outline { Id, main_menu }
-import ../rules/plan { Plan }
 import ../workspace
 
-fn tree_of(plan: Plan) -> trees.Tree {
-  trees.from_records(
-    plan.stops.values().flat_map(stop => stop.options.map(option => option.choice)),
-    choice => trees.Item {
-      id: "{choice.id}",
-      label: choice.name(),
-      is_branch: choice.kind == :menu,
-      starts_open: true,
-    },
-    choice => choice.parent.map(parent => "{parent}"),
-  )
-}
-
-fn id_of(row_id: Str) -> Id { row_id.to_int() else panic("a row's id is a choice's") }
-
 pub view OutlinePane() {
-  live rows = tree_of(document.plan)
   live tree = tree_view.tree(
-    @rows,
+    arranging.rows,
     selected: "{workspace.selected}",
     selects_branches: true,
     on.select: workspace.select(id_of(value)),
@@ -40,11 +24,14 @@ pub view OutlinePane() {
     >
       <Icon name={icons.house}/>"Main menu"
     </button>
-    <tree_view.Rows tree={@tree} label="Choices" class="tree">
-      view row(it) {
-        <tree_view.TreeRow tree={@tree} row={it}><ChoiceRow id={id_of(it.id)}/></tree_view.TreeRow>
-      }
-    </tree_view.Rows>
+    <movable.Movable tree={@tree} label="Choices" class="tree" on.move={arranging.drop(value)}>
+      view text(row) { <ChoiceRow id={id_of(row.id)}/> }
+    </movable.Movable>
+    <footer>
+      <button on.click={arranging.add(:service)}><Icon name={icons.plus}/>"Add a service"</button>
+      <button on.click={arranging.add(:menu)}><Icon name={icons.list_plus}/>"Add a menu"</button>
+      <small class="muted">"Drag a row to reorder it, or into another menu."</small>
+    </footer>
   </section>
 }
 

@@ -7,7 +7,11 @@ pub view WordsFields(
   on.write: Words,
   fallback: Words = Words {},
   has_lines: Bool = false,
+  is_needed: Bool = false,
 ) {
+  // This is decided once, so that emptying the Swahili field doesn't take the focus from it.
+  var starts_focused = is_needed and words.is_blank()
+
   fn write(language: Language, text: Str) {
     on.write(
       if language == :english { Words(text, words.swahili) } else { Words(words.english, text) }
@@ -31,6 +35,7 @@ pub view WordsFields(
           <input
             lang={language.tag}
             autocomplete="off"
+            autofocus={@starts_focused and language == :english}
             placeholder={hint}
             value={words.written(language)}
             on.input={write(language, value)}

@@ -1,0 +1,76 @@
+// The controls for a choice's number and its place in the outline.
+import icons { Icon }
+import extra/tree_view/movable { Move }
+import widgets/menus
+import ../arranging
+import ../document
+import ../rules/outline { Choice }
+
+pub view Placement(choice: Choice) {
+  listing = document.plan.listing(choice.id) else return
+
+  <div class="row placement">
+    <label class="beside">
+      "Number"
+      <input inputmode="numeric" value={listing.number} on.change={arranging.pin(choice, value)}/>
+    </label>
+    <label data-tip="A pinned number stays the same, whatever moves around it.">
+      <input
+        type="checkbox"
+        role="switch"
+        checked={choice.pin is not none}
+        on.change={
+          if checked { arranging.pin(choice, listing.number) } else { arranging.unpin(choice) }
+        }
+      />
+      "Pin it"
+    </label>
+    <div class="row end moves">
+      <Nudge label="Move up" move={arranging.nudge(choice, :up)}>
+        <Icon name={icons.arrow_up}/>
+      </Nudge>
+      <Nudge label="Move down" move={arranging.nudge(choice, :down)}>
+        <Icon name={icons.arrow_down}/>
+      </Nudge>
+      <MoveTo choice={choice}/>
+      <button
+        class="ghost icon"
+        aria-label="Delete"
+        data-tip="Delete"
+        on.click={arranging.remove(choice)}
+      >
+        <Icon name={icons.trash_2}/>
+      </button>
+    </div>
+  </div>
+}
+
+view Nudge(label: Str, move: Move?, children: view()) {
+  <button
+    class="ghost icon"
+    aria-label={label}
+    data-tip={label}
+    disabled={move is none}
+    on.click={if move is some(possible) { arranging.drop(possible) }}
+  >
+    children()
+  </button>
+}
+
+view MoveTo(choice: Choice) {
+  outline = document.current.outline
+  homes = outline.choices.filter(
+    menu => menu.kind == :menu
+      and choice.parent != menu.id
+      and not outline.path(menu.id).has(choice.id)
+  )
+
+  <menus.Menu class="ghost" disabled={homes.is_empty()}>
+    view label() { "Move to" <Icon name={icons.chevron_down}/> }
+    for home in homes {
+      <menus.MenuItem on.click={arranging.move(choice, home.id, none)}>
+        {home.name()}
+      </menus.MenuItem>
+    }
+  </menus.Menu>
+}

@@ -1,0 +1,57 @@
+import test_tabs { css, open_tab, role }
+import ../helpers { enter, listed, screens, select }
+
+with test_tabs
+
+test "a new menu and its service appear on the screens" {
+  tab = open_tab("/")
+  tab.click("Add a menu")
+  expect tab.is_focused("Label in English")
+  tab.type("Label in English", "Savings")
+  tab.click("Add a service")
+  tab.type("Label in English", "Deposit")
+  expect listed(tab).last_items(3) == ["8 Savings", "1 Deposit", "9 Ask for help"]
+  select(tab, "Savings")
+  expect screens(tab, "en") == ["Savings 1. Deposit 0. Back"]
+  tab.click("Delete")
+  expect listed(tab).last_items(2) == ["7 Mini statement", "9 Ask for help"]
+}
+
+test "a pinned number stays through sorting, moving and deleting" {
+  tab = open_tab("/")
+  select(tab, "Health insurance")
+  tab.click("Pin it")
+  expect tab.is_disabled("Move up")
+  select(tab, "Pay a bill")
+  tab.click("Put most wanted first")
+  expect listed(tab)[11..15]
+    == ["1 Electricity tokens", "2 Water", "3 Health insurance", "4 School fees"]
+  select(tab, "Water")
+  tab.click("Move down")
+  expect listed(tab)[12..15] == ["2 School fees", "3 Health insurance", "4 Water"]
+  select(tab, "Electricity tokens")
+  tab.click("Delete")
+  expect listed(tab)[11..14] == ["1 School fees", "2 Water", "3 Health insurance"]
+}
+
+test "a pin that's taken or reserved is refused, whether it's typed or moved in" {
+  tab = open_tab("/")
+  select(tab, "Mini statement")
+  enter(tab, "Number", "9")
+  expect tab.is_visible("Ask for help is already pinned to that number in that menu.")
+  enter(tab, "Number", "98")
+  expect tab.value("Number") == "7" and tab.is_disabled("Undo")
+
+  select(tab, "Water")
+  tab.click("Pin it")
+  tab.click("Move to")
+  tab.click(role(:menuitem, "Main menu"))
+  expect tab.is_visible("Check balance is already pinned to that number in that menu.")
+  expect listed(tab)[11] == "1 Water"
+}
+
+test "a row is dragged into another menu" {
+  tab = open_tab("/")
+  tab.drag(css(".choice .name", text: "Mini statement"), css(".choice .name", text: "Loans"))
+  expect listed(tab)[6] == "4 Mini statement"
+}
