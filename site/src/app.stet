@@ -3,9 +3,10 @@ import widgets/toasts
 import widgets/tooltips
 import ./document
 import ./views/outline_pane { OutlinePane }
-import ./views/editor { Editor }
+import ./proposal
+import ./views/breakage_dialog { BreakageDialog }
 import ./views/toolbar { Toolbar }
-import ./workspace
+import ./views/workbench { Workbench }
 
 type Command = undo | redo
 
@@ -31,7 +32,8 @@ view Page() {
   >
     <Toolbar/>
     <OutlinePane/>
-    <main><Editor key={workspace.selected} stop={document.plan.stop(workspace.selected)}/></main>
+    <main><Workbench/></main>
+    if proposal.waiting is some(changed) { <BreakageDialog changed={changed}/> }
     <toasts.ToastList/>
     <tooltips.Tooltips/>
   </div>

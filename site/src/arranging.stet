@@ -3,6 +3,7 @@ import extra/tree_view/movable { Move, Step, move_by }
 import extra/viewers/trees
 import widgets/toasts
 import ./document
+import ./proposal
 import ./rules/outline { Choice, Content, Id, Kind, Outline, Pin, Refusal, main_menu }
 import ./rules/placing { landing }
 import ./workspace
@@ -40,7 +41,7 @@ fn rearrange(make: fn(edit Outline) fails Refusal) {
     return
   }
 
-  document.replace_with(changed)
+  proposal.propose(changed)
 }
 
 // A new choice goes in the selected menu, or beside the selected service. It takes a number that's

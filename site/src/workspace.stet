@@ -2,9 +2,20 @@
 import ./document
 import ./rules/outline { Id, main_menu }
 
+pub table Panel | title: Str {
+  editor        | "Screens"
+  shortcuts     | "Shortcuts"
+}
+
+pub var panel = Panel.editor
 var selected_id: Id = main_menu
 
 // The selected choice may have gone, through Undo or in another tab.
 pub live selected: Id = if document.plan.stops.has(@selected_id) { @selected_id } else { main_menu }
 
-pub fn select(id: Id) { @selected_id = id }
+pub fn select(id: Id) {
+  @selected_id = id
+  @panel = :editor
+}
+
+pub fn show(wanted: Panel) { @panel = wanted }

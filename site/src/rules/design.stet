@@ -28,10 +28,14 @@ pub fn from_text(text: Str) -> Design? {
 
 pub fn Design.plan(self) -> Plan { Plan(@outline, @format) }
 
+pub fn Design.advertises(self, target: Id, digits: [Text]) -> Bool {
+  @shortcuts.any(known => known.target == target and known.digits == digits)
+}
+
 // Advertising the same digits for the same choice twice records them once.
 pub fn Design.advertise(edit self, target: Id, take digits: List<Text>, place: Str = "") {
   name = @outline.get(target)?.name() else return
-  if @shortcuts.any(known => known.target == target and known.digits == digits) { return }
+  if @advertises(target, digits) { return }
   id = (@shortcuts.map(known => known.id).max() else 0) + 1
   @shortcuts.push(Shortcut { id, target, digits, name, place })
 }
@@ -62,4 +66,10 @@ pub fn Design.pinned_for(self, wanted: [Shortcut]) -> Design? {
   }
 
   none
+}
+
+// The pins that an earlier design didn't have, each in words such as "Loans to 3".
+pub fn Design.pins_since(self, earlier: Design) -> List<Text> {
+  added = @outline.choices.filter(choice => earlier.outline.get(choice.id)?.pin is none)
+  added.filter_map(choice => choice.pin.map(pin => "{choice.name()} to {pin}"))
 }

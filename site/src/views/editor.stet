@@ -4,6 +4,7 @@ import ../arranging
 import ../document
 import ../rules/outline { Choice, Content, Question, main_menu }
 import ../rules/plan { Stop }
+import ./adverts { AdvertiseButton }
 import ./placement { Placement }
 import ./screens { Screens }
 import ./words_fields { WordsFields }
@@ -29,10 +30,11 @@ pub view Editor(stop: Stop) {
     <header class="row">
       <h2>{choice.name()}</h2>
       if stop.options.size > 1 {
-        <button class="small end" on.click={arranging.sort(choice)}>
+        <button class="small" on.click={arranging.sort(choice)}>
           <Icon name={icons.arrow_down_wide_narrow}/>"Put most wanted first"
         </button>
       }
+      if choice.id != main_menu { <AdvertiseButton choice={choice}/> }
     </header>
     <Placement choice={choice}/>
     if choice.id != main_menu {

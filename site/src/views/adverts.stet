@@ -1,0 +1,120 @@
+// The shortcuts that have been advertised, and whether each still works.
+import icons { Icon }
+import ../document
+import ../rules/outline { Choice, main_menu }
+import ../rules/session { follow }
+import ../rules/shortcut { Shortcut, dial_string, read_digits }
+
+pub view Adverts() {
+  <div class="stack">
+    <h2>"Advertised shortcuts"</h2>
+    <p class="muted">
+      "A shortcut dials the menus and replies to them in one go. Once it's on a poster it can't be "
+      "taken back, so you'll be asked before a move breaks one."
+    </p>
+    if document.current.shortcuts.is_empty() {
+      <p class="empty">
+        "Nothing is advertised yet. Select a service and press Advertise, or type a code below."
+      </p>
+    }
+    for shortcut in document.current.shortcuts { <Advert shortcut={shortcut}/> }
+    <NewAdvert/>
+  </div>
+}
+
+// A choice's shortcut as it is today, for the editor.
+pub view AdvertiseButton(choice: Choice) {
+  digits = document.plan.digits(choice.id)
+
+  <code class="end">{dial_string(document.current.code, digits)}</code>
+  if document.current.advertises(choice.id, digits) {
+    <span class="badge success">"Advertised"</span>
+  } else {
+    <button class="small" on.click={document.change(design => design.advertise(choice.id, digits))}>
+      <Icon name={icons.megaphone}/>"Advertise"
+    </button>
+  }
+}
+
+view Advert(shortcut: Shortcut) {
+  live works = shortcut.works(document.plan)
+  live repaired = if @works {
+    none
+  } else {
+    document.current.pinned_for(document.current.working_shortcuts() + [shortcut])
+  }
+
+  fn set_place(place: Str) {
+    document.retype(
+      design => if edit design.shortcuts.first_where(it => it.id == shortcut.id) is some(found) {
+        found.place = place
+      }
+    )
+  }
+
+  code = dial_string(document.current.code, shortcut.digits)
+
+  <article class="advert stack" class.broken={not @works}>
+    <header class="row">
+      <code>{code}</code>
+      <strong>{shortcut.target_name(document.plan)}</strong>
+      <span class="badge end" class.success={@works} class.danger={not @works}>
+        if @works { "Works" } else { "Broken: it {shortcut.outcome(document.plan)}" }
+      </span>
+    </header>
+    <div class="row">
+      <input
+        aria-label="Where {code} is advertised"
+        placeholder="Where is it advertised?"
+        value={shortcut.place}
+        on.input={set_place(value)}
+      />
+      <button
+        class="ghost"
+        aria-label="Forget {code}"
+        on.click={document.change(design => design.shortcuts.retain(it => it.id != shortcut.id))}
+      >
+        "Forget"
+      </button>
+    </div>
+    if @repaired is some(repaired) {
+      <button class="repair" on.click={document.replace_with(repaired)}>
+        <Icon name={icons.pin}/>
+        "Repair it by pinning {repaired.pins_since(document.current).join(" and ")}"
+      </button>
+    }
+  </article>
+}
+
+view NewAdvert() {
+  var typed = ""
+  var problem = ""
+
+  // Returns what's wrong, if the code can't be added.
+  fn try_to_add() -> Text? {
+    example = dial_string(document.current.code, ["2", "1"])
+    digits = read_digits(document.current.code, @typed) else return "Type a code such as {example}."
+    at = follow(document.plan, digits) else return "That code leads nowhere in these menus."
+    if at.stop == main_menu or at.page > 0 {
+      return "That code doesn't stop at one of the choices."
+    }
+
+    if document.current.advertises(at.stop, digits) { return "That code is already listed." }
+    document.change(design => design.advertise(at.stop, digits))
+    @typed = ""
+    none
+  }
+
+  <form class="new" on.submit={@problem = try_to_add() else ""}>
+    <label>
+      "A code that's already advertised"
+      <input
+        placeholder={dial_string(document.current.code, ["2", "1"])}
+        value={edit @typed}
+        on.input={@problem = ""}
+      />
+    </label>
+    <button disabled={@typed.is_blank()}>"Add the code"</button>
+    <small class="danger" role="alert">{@problem}</small>
+  </form>
+}

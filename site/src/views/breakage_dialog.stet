@@ -1,0 +1,45 @@
+// Says which shortcuts a change would break, and offers to save them with pins.
+import widgets/dialog
+import ../document
+import ../proposal
+import ../rules/design { Design }
+import ../rules/shortcut { dial_string }
+
+pub view BreakageDialog(changed: Design) {
+  live broken = document.current.broken_by(changed)
+  live after = changed.plan()
+  live rescue = changed.pinned_for(document.current.working_shortcuts())
+
+  title = "This would break {@broken.size.with_noun("advertised shortcut", "advertised shortcuts")}"
+
+  <dialog.AlertDialog class="breakage" aria-label={title} on.close={proposal.cancel()}>
+    <div class="stack">
+      <h2>{title}</h2>
+      <ul class="list">
+        for it in @broken {
+          <li>
+            <div>
+              <span class="change">
+                <code>{dial_string(changed.code, it.digits)}</code>
+                " opens {it.target_name(document.plan)}. After this, it {it.outcome(@after)}."
+              </span>
+              <small>{it.place}</small>
+            </div>
+          </li>
+        }
+      </ul>
+      if @rescue is some(rescue) {
+        <p class="alert">
+          "Nothing breaks if you also pin {rescue.pins_since(changed).join(" and ")}."
+        </p>
+      }
+      <footer class="row">
+        <button class="end" autofocus on.click={proposal.cancel()}>"Cancel"</button>
+        <button class="danger" on.click={proposal.accept(changed)}>"Change anyway"</button>
+        if @rescue is some(rescue) {
+          <button class="primary" on.click={proposal.accept(rescue)}>"Pin and change"</button>
+        }
+      </footer>
+    </div>
+  </dialog.AlertDialog>
+}
