@@ -2,6 +2,7 @@ import widgets/shortcuts
 import widgets/toasts
 import widgets/tooltips
 import ./document
+import ./views/handset { Handset }
 import ./views/outline_pane { OutlinePane }
 import ./proposal
 import ./views/breakage_dialog { BreakageDialog }
@@ -33,6 +34,7 @@ view Page() {
     <Toolbar/>
     <OutlinePane/>
     <main><Workbench/></main>
+    <Handset/>
     if proposal.waiting is some(changed) { <BreakageDialog changed={changed}/> }
     <toasts.ToastList/>
     <tooltips.Tooltips/>

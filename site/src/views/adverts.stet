@@ -1,5 +1,6 @@
 // The shortcuts that have been advertised, and whether each still works.
 import icons { Icon }
+import ../call
 import ../document
 import ../rules/outline { Choice, main_menu }
 import ../rules/session { follow }
@@ -69,6 +70,9 @@ view Advert(shortcut: Shortcut) {
         value={shortcut.place}
         on.input={set_place(value)}
       />
+      <button aria-label="Dial {code}" on.click={call.dial(shortcut.digits)}>
+        <Icon name={icons.phone}/>"Dial"
+      </button>
       <button
         class="ghost"
         aria-label="Forget {code}"

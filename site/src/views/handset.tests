@@ -1,0 +1,63 @@
+import test_tabs { BrowserTab, css, open_tab, role, wait }
+import ../helpers { enter, select }
+
+with test_tabs
+
+fn shown(tab: BrowserTab) -> Text { tab.texts(css(".words"))[0] }
+
+fn send(tab: BrowserTab, replies: Str) {
+  for digits in replies.words() { enter(tab, "Reply", digits) }
+}
+
+test "the same digits reach the same service in both languages" {
+  tab = open_tab("/")
+  send(tab, "6 98 6")
+  expect shown(tab) == "Enter meter number 0. Back"
+  tab.click("Restart")
+  tab.click("Swahili")
+  send(tab, "6 98")
+  expect shown(tab)
+    == "Ungependa kulipa bili gani? 5. Malipo ya televisheni 6. Tokeni za umeme 0. Rudi"
+  send(tab, "6")
+  expect shown(tab) == "Weka nambari ya mita 0. Rudi"
+  expect tab.texts(css(".trail span")) == ["3 replies", "6", "98", "6"]
+}
+
+test "the keypad finishes a service, which stops the clock" {
+  tab = open_tab("/")
+  for button in ["Erase", "Key 1", "Key 5", "Erase", "Send", "Send", "Key 7", "Send"] {
+    tab.click(button)
+  }
+
+  wait(2m)
+  expect shown(tab) == "Your balance is Ksh 4,250.00."
+  tab.click("Longest values")
+  expect shown(tab) == "Your balance is Ksh 9,999,999.00."
+}
+
+test "the clock starts with the first key, and a session that has timed out takes no reply" {
+  tab = open_tab("/")
+  wait(2m)
+  send(tab, "8")
+  expect tab.is_visible("This screen doesn't take 8.")
+  wait(59s)
+  expect tab.texts(css(".clock")) == ["1 s left"]
+  wait(1s)
+  send(tab, "1")
+  expect shown(tab) == "Session timed out." and tab.is_visible("0 replies")
+  tab.click("Restart")
+  expect tab.texts(css(".clock")) == ["60 s left"]
+}
+
+test "a shortcut is dialed by hand or from the list, and stops working once its service is deleted" {
+  tab = open_tab("/")
+  send(tab, "*384*55*3*1#")
+  expect shown(tab) == "Enter amount in Ksh 0. Back"
+  tab.click(role(:tab, "Shortcuts"))
+  tab.click("Dial *384*55*4*1#")
+  expect shown(tab) == "Today at Kitale: Ksh 3,800 a bag."
+  send(tab, "*384*55*9#")
+  select(tab, "Ask for help")
+  tab.click("Delete")
+  expect shown(tab) == "These digits lead nowhere."
+}
