@@ -4,6 +4,7 @@ import ./rules/outline { Id, main_menu }
 
 pub table Panel | title: Str {
   editor        | "Screens"
+  journeys      | "Journeys"
   shortcuts     | "Shortcuts"
 }
 

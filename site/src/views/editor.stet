@@ -5,6 +5,7 @@ import ../document
 import ../rules/outline { Choice, Content, Question, main_menu }
 import ../rules/plan { Stop }
 import ./adverts { AdvertiseButton }
+import ./journeys { JourneySummary }
 import ./placement { Placement }
 import ./screens { Screens }
 import ./words_fields { WordsFields }
@@ -37,6 +38,9 @@ pub view Editor(stop: Stop) {
       if choice.id != main_menu { <AdvertiseButton choice={choice}/> }
     </header>
     <Placement choice={choice}/>
+    if document.journeys.first_where(it => it.service.id == choice.id) is some(journey) {
+      <JourneySummary journey={journey}/>
+    }
     if choice.id != main_menu {
       <WordsFields
         title="Label"

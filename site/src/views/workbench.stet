@@ -4,6 +4,7 @@ import ../document
 import ../workspace { Panel }
 import ./adverts { Adverts }
 import ./editor { Editor }
+import ./journeys { Journeys }
 
 pub view Workbench() {
   <tabs.Tabs
@@ -19,6 +20,7 @@ pub view Workbench() {
   <tabs.Panel id="panels" class="panel" key={workspace.panel}>
     match workspace.panel {
       :editor => <Editor key={workspace.selected} stop={document.plan.stop(workspace.selected)}/>
+      :journeys => <Journeys/>
       :shortcuts => <Adverts/>
     }
   </tabs.Panel>
