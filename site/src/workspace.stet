@@ -6,6 +6,8 @@ pub table Panel | title: Str {
   editor        | "Screens"
   journeys      | "Journeys"
   shortcuts     | "Shortcuts"
+  checks        | "Checks"
+  settings      | "Settings"
 }
 
 pub var panel = Panel.editor

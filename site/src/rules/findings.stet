@@ -12,11 +12,11 @@ import ./words { Language, Words }
 pub type Severity = fault | danger | warning
 
 // Where it can be mended.
-pub type Place = choice(Id) | journey(Id) | shortcuts | settings
+pub type Place = choice(Id) | shortcuts | settings
 
 pub data Finding { severity: Severity, place: Place, title: Text, detail: Text }
 
-pub fn Finding.is_about(self, id: Id) -> Bool { @place == :choice(id) or @place == :journey(id) }
+pub fn Finding.is_about(self, id: Id) -> Bool { @place == :choice(id) }
 
 // Any other character costs two, or makes the network send the whole screen in a wider encoding.
 const gsm_alphabet = "@£$¥èéùìòÇ\nØø\rÅåΔ_ΦΓΛΩΠΨΣΘΞÆæßÉ !\"#¤%&'()*+,-./0123456789:;<=>?"
@@ -92,7 +92,7 @@ fn timing_finding(journey: Journey, pace: Pace) -> Finding? {
 
   language = journey.slower_language(pace)
   detail = "{verdict}: {journey.seconds(language, pace)} s of {pace.session_seconds} s in {language.title}."
-  Finding { severity, place: :journey(journey.service.id), title: journey.service.name(), detail }
+  Finding { severity, place: :choice(journey.service.id), title: journey.service.name(), detail }
 }
 
 // The most serious come first.

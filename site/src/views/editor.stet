@@ -61,6 +61,11 @@ pub view Editor(stop: Stop) {
       names = document.current.format.inserts.map(insert => "\{{insert.name}}")
       <small class="muted">"Values that you can insert: " <code>{names.join(" ")}</code></small>
     }
+    for index, finding in document.found.filter(it => it.is_about(choice.id)) key index {
+      <p class={if finding.severity == :warning { "alert warning" } else { "alert danger" }}>
+        {finding.detail}
+      </p>
+    }
     <Screens stop={stop}/>
   </div>
 }

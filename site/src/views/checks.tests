@@ -1,0 +1,47 @@
+import test_tabs { css, open_tab, role }
+import ../helpers { enter, select }
+
+with test_tabs
+
+test "the figures follow the demand, the timeout and the shortcuts" {
+  tab = open_tab("/")
+
+  // The menus have 6 screens, and 16 services ask 26 questions. 20,600 sessions take 71,250
+  // replies.
+  expect tab.texts(css(".figures dd")) == ["48 of 48", "3.5", "2,600", "3 of 3"]
+  select(tab, "Electricity tokens")
+  enter(tab, "Times wanted a day", "12600")
+  expect tab.texts(css(".figures dd"))[1..3] == ["4.3", "12,600"]
+  tab.click(role(:tab, "Settings"))
+  enter(tab, "Seconds a session", "72")
+  select(tab, "Maize")
+  tab.click("Delete")
+  tab.click("Change anyway")
+  expect tab.texts(css(".figures dd")) == ["47 of 47", "4.4", "0", "2 of 3"]
+}
+
+test "a longer value is counted wherever it's used, and each check leads to its choice" {
+  tab = open_tab("/")
+  tab.click(role(:tab, "Settings"))
+  tab.type("Longest value 3", "m".repeat(133))
+  expect tab.texts(css(".figures dd"))[0] == "46 of 48"
+  tab.click(css("[role=tab] .badge", text: "4"))
+  expect tab.texts(css(".finding")) == [
+    "Maize A screen is 1 character too long in English.",
+    "Beans A screen is 1 character too long in English.",
+    "Electricity tokens Likely to time out: 72 s of 60 s in Swahili.",
+    "TV subscription Little time to spare: 57 s of 60 s in Swahili.",
+  ]
+  tab.click(css(".finding strong", text: "Beans"))
+  expect tab.value("Label in Swahili") == "Maharagwe"
+}
+
+test "a higher limit joins the main menu's screens, and a senseless one is refused" {
+  tab = open_tab("/")
+  tab.click(role(:tab, "Settings"))
+  enter(tab, "Characters a screen", "0")
+  expect tab.is_disabled("Undo")
+  enter(tab, "Characters a screen", "182")
+  tab.click(role(:tab, "Screens"))
+  expect tab.texts(css(".length")) == ["159 / 182", "174 / 182"]
+}
