@@ -8,15 +8,20 @@ pub Insert is Json
 pub type Filling = typical | longest
 
 // The same words twice, with everyday values and with the longest ones. So wherever the second
-// fits, the first does too.
-pub type Phrase { pub readonly typical: Text, pub readonly longest: Text }
+// fits, the first does too. `template` still has the names in braces, for the gateway to fill.
+pub type Phrase {
+  pub readonly typical: Text,
+  pub readonly longest: Text,
+  pub readonly template: Text,
+}
   claim @typical.char_count() <= @longest.char_count()
 
-pub fn Phrase.new(text: Str) -> Phrase { Phrase { typical: text, longest: text } }
+pub fn Phrase.new(text: Str) -> Phrase { Phrase { typical: text, longest: text, template: text } }
 
 pub fn Phrase.add(edit self, more: Phrase) {
   @typical.add(more.typical)
   @longest.add(more.longest)
+  @template.add(more.template)
 }
 
 pub fn Phrase.text(self, filling: Filling) -> Str {
@@ -37,8 +42,13 @@ pub fn value_of(name: Str, inserts: [Insert]) -> Phrase? {
   }
 
   widest = try inserts.filter(insert => insert.name == name).max_by(insert => insert.length())
-  if widest.typical.char_count() > widest.longest.char_count() { return Phrase(widest.typical) }
-  Phrase { typical: widest.typical, longest: widest.longest }
+  longest = if widest.longest.char_count() == widest.length() {
+    widest.longest
+  } else {
+    widest.typical
+  }
+
+  Phrase { typical: widest.typical, longest, template: "\{{name}}" }
 }
 
 pub fn Insert.length(self) -> Int { max(@typical.char_count(), @longest.char_count()) }

@@ -1,5 +1,5 @@
-// One screen, in both languages. Its words are private, so the page can only get them from
-// `Screen.text`, which never gives more than the limit.
+// One screen, in both languages. Its words are private, and are only given out if they fit the
+// limit.
 import ./phrase { Filling, Insert, Phrase, fill }
 import ./words { Language, Words }
 
@@ -61,6 +61,13 @@ pub fn Screen.text(self, language: Language, filling: Filling) -> Text? {
 
   if not @fits() { return none }
   @phrase(language).text(filling)
+}
+
+// The same screen with its values left for the gateway to fill in.
+pub fn Screen.template(self, language: Language) -> Text? {
+  claim (result is none) == any either: Language { @length(either) > @limit }
+
+  if @fits() { @phrase(language).template } else { none }
 }
 
 // How many characters someone reads to reach the end of the line that has this number.

@@ -1,5 +1,6 @@
 import icons { Icon }
 import ../document
+import ./file_menu { FileMenu }
 
 pub view Toolbar() {
   <header class="bar">
@@ -26,6 +27,7 @@ pub view Toolbar() {
       >
         <Icon name={icons.redo_2}/>
       </button>
+      <FileMenu/>
     </div>
   </header>
 }

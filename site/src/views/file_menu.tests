@@ -1,0 +1,54 @@
+import test_tabs { BrowserTab, css, open_tab, role }
+import ../helpers { listed, screens }
+
+with test_tabs
+
+fn pick(tab: BrowserTab, item: Str) {
+  tab.click("File")
+  tab.click(item)
+}
+
+fn choose_file(tab: BrowserTab, name: Str, bytes: [u8]) {
+  tab.add_file(name, "application/json", bytes)
+  tab.drop_files(css(".drop-zone"), [name])
+}
+
+test "a downloaded design opens again, and a damaged one changes nothing" {
+  tab = open_tab("/")
+  before = listed(tab)
+  pick(tab, "Download this design")
+  saved = tab.downloads()[0].body
+  pick(tab, "Start an empty design")
+  pick(tab, "Open a design…")
+  choose_file(tab, "cut.json", saved[..100])
+  expect tab.is_visible("That isn't a design from this page, or it's damaged.")
+  choose_file(tab, "whole.json", saved)
+  expect listed(tab) == before
+  tab.click("Undo")
+  expect screens(tab, "sw") == ["Karibu"]
+}
+
+test "an empty design has nothing to count, and can't be exported" {
+  tab = open_tab("/")
+  pick(tab, "Start an empty design")
+  expect tab.texts(css(".figures dd")) == ["1 of 1", "–", "0", "0 of 0"]
+  tab.click(role(:tab, "Journeys"))
+  expect tab.is_visible("Add a service to see how long it takes.")
+  pick(tab, "Export screens for the gateway")
+  expect tab.downloads().is_empty()
+  expect tab.texts(css(".finding")) == ["Main menu It has no choices yet."]
+}
+
+test "the export has each screen's words, and where each reply leads" {
+  tab = open_tab("/")
+  pick(tab, "Export screens for the gateway")
+  script = json.parse(tab.downloads()[0].body)
+  all = script.at("screens")
+  expect all.entries().list().size == 48 and script.at("longest_values").at("name").int() == 16
+  expect all.at("0.1").at("replies").at("98").text() == "0.2"
+  expect all.at("0.2").at("swahili").text()
+    == "Mavuno Sacco. Karibu, \{name}\n7. Taarifa fupi ya akaunti\n9. Omba msaada\n0. Rudi"
+  expect all.at("0.2").at("replies").at("1").text() == "1.1"
+  expect all.at("1.1").at("answer").text() == "1.2"
+  expect all.at("1.2").at("replies").entries().list().is_empty()
+}
