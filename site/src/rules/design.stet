@@ -59,13 +59,24 @@ pub fn Design.pinned_for(self, wanted: [Shortcut]) -> Design? {
   }
 
   var pinned = copy self
-  for _ in 0..=wanted.size {
+  for _ in 0..=@outline.choices.size {
     current = pinned.plan()
     broken = wanted.first_where(it => not it.works(current)) else return pinned
-    broken.pin_route(edit pinned.outline)
+    (id, pin) = try broken.first_stray(current)
+    pinned.outline.pin_if_free(id, pin)
+    if pinned.outline == current.outline { break }
   }
 
   none
+}
+
+// The changed design, with pins that keep every shortcut working. It's none if no pins are found,
+// or if they would only put everything back where it was.
+pub fn Design.rescue(self, changed: Design) -> Design? {
+  pinned = try changed.pinned_for(@working_shortcuts())
+  (before, after) = (@plan(), pinned.plan())
+  is_moved = @outline.choices.any(choice => before.listing(choice.id) != after.listing(choice.id))
+  if is_moved { pinned } else { none }
 }
 
 // The pins that an earlier design didn't have, each in words such as "Loans to 3".

@@ -46,6 +46,11 @@ test "pins can't save a shortcut whose target changes depth, and never override 
   expect design.pinned_for(design.shortcuts) is none
 }
 
+test "pins that would only undo the move aren't offered" {
+  expect advertised().rescue(after_move(bundles, main_menu, airtime)) is none
+  expect advertised().rescue(after_move(airtime, help, none)) is not none
+}
+
 test "a design reads back, unless its choices aren't one tree" {
   text = json.encode(advertised())
   expect from_text(text) == advertised()

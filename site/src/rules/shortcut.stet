@@ -21,12 +21,12 @@ pub fn Shortcut.outcome(self, plan: Plan) -> Text {
   if at.page == 0 { "opens {name}" } else { "lands partway through {name}" }
 }
 
-// Pins each unpinned choice on the way to the target at its advertised digit, where that's free.
-pub fn Shortcut.pin_route(self, edit outline: Outline) {
-  for depth, id in outline.path(@target)[1..].list() {
-    number = @digits.get(depth)?.to_int() else return
-    outline.pin_if_free(id, Pin.of(number) else return)
-  }
+// The first choice on the way to the target that has lost its advertised number, and that number.
+pub fn Shortcut.first_stray(self, plan: Plan) -> (Id, Pin)? {
+  now = plan.digits(@target)
+  if now.size != @digits.size or now == @digits { return none }
+  depth = now.common_prefix(@digits).size
+  (plan.outline.path(@target)[depth + 1], try Pin.of(try @digits[depth].to_int()))
 }
 
 fn stem(code: Str) -> Str { code.trim().trim_suffix("#") }

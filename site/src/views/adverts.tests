@@ -27,9 +27,7 @@ test "a change that would break shortcuts waits, and Escape drops it" {
 
 test "pins keep the shortcuts through the change" {
   tab = delete_send_money()
-  expect tab.is_visible(
-    "Nothing breaks if you also pin Loans to 3 and Emergency loan to 1 and Market prices to 4 and Maize to 1."
-  )
+  expect tab.is_visible("Nothing breaks if you also pin Loans to 3 and Market prices to 4.")
   tab.click("Pin and change")
   expect listed(tab)[..3] == ["1 Check balance", "2 Buy airtime", "3 Loans"]
   expect verdicts(tab) == ["Works", "Works", "Works"]
@@ -40,7 +38,7 @@ test "shortcuts that were broken anyway stay flagged until they're repaired" {
   tab.click("Change anyway")
   expect verdicts(tab)
     == ["Works", "Broken: it opens Maize", "Broken: it lands partway through Buy airtime"]
-  tab.click("Repair it by pinning Loans to 3 and Emergency loan to 1")
+  tab.click("Repair it by pinning Loans to 3")
   tab.click("Forget *384*55*4*1#")
   expect verdicts(tab) == ["Works", "Works"]
 }

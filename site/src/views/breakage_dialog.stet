@@ -8,7 +8,7 @@ import ../rules/shortcut { dial_string }
 pub view BreakageDialog(changed: Design) {
   live broken = document.current.broken_by(changed)
   live after = changed.plan()
-  live rescue = changed.pinned_for(document.current.working_shortcuts())
+  live rescue = document.current.rescue(changed)
 
   title = "This would break {@broken.size.with_noun("advertised shortcut", "advertised shortcuts")}"
 
