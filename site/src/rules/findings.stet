@@ -9,7 +9,11 @@ import ./shortcut { dial_string }
 import ./words { Language, Words }
 
 // A fault stops the screens from being exported, and a danger hurts some customers.
-pub type Severity = fault | danger | warning
+pub table Severity | tone: Literal {
+  fault            | "danger"
+  danger           | "danger"
+  warning          | "warning"
+}
 
 // Where it can be mended.
 pub type Place = choice(Id) | shortcuts | settings
@@ -55,20 +59,24 @@ fn wording_remarks(texts: [Words], format: Format) -> List<Remark> {
   remarks
 }
 
-fn stop_remarks(stop: Stop, format: Format) -> List<Remark> {
-  var remarks = List<Remark>()
-  for language in Language.all {
-    excess = (stop.pages.map(page => page.screen.length(language)).max() else 0) - format.limit
-    if excess > 0 {
-      remarks.push(
-        (
-          :fault,
-          "A screen is {excess.with_noun("character", "characters")} too long in {language.title}.",
-        )
-      )
-    }
+// Only the longest screen is reported, since a long heading would spoil them all.
+fn length_remark(stop: Stop, language: Language) -> Remark? {
+  longest = try stop.pages.max_by(page => page.screen.length(language))
+  excess = longest.screen.length(language) - longest.screen.limit
+  if excess <= 0 { return none }
+
+  which = if longest.options is [only] {
+    "The screen with option {only.number}"
+  } else {
+    "A screen"
   }
 
+  amount = excess.with_noun("character", "characters")
+  (:fault, "{which} is {amount} too long in {language.title}.")
+}
+
+fn stop_remarks(stop: Stop, format: Format) -> List<Remark> {
+  var remarks = Language.all.filter_map(language => length_remark(stop, language))
   content = stop.choice.content
   prompts = content.questions.map(question => question.prompt)
   if stop.choice.kind == :menu and stop.options.is_empty() {
@@ -81,6 +89,24 @@ fn stop_remarks(stop: Stop, format: Format) -> List<Remark> {
 
   if prompts.any(prompt => prompt.is_blank()) { remarks.push((:fault, "A question has no words.")) }
   remarks + wording_remarks([content.label, content.message] + prompts, format)
+}
+
+fn format_findings(format: Format) -> List<Finding> {
+  var found = List<Finding>()
+  for (title, words) in [("Back", format.back), ("More", format.more)] {
+    var remarks = wording_remarks([words], format)
+    if words.is_blank() { remarks.push((:fault, "It has no label.")) }
+    for (severity, detail) in remarks {
+      found.push(Finding { severity, place: :settings, title, detail })
+    }
+  }
+
+  for insert in format.inserts.filter(it => not it.name.is_empty() and it.length() == 0) {
+    detail = "It has no longest value, so no room is kept for it."
+    found.push(Finding { severity: :fault, place: :settings, title: "\{{insert.name}}", detail })
+  }
+
+  found
 }
 
 fn timing_finding(journey: Journey, pace: Pace) -> Finding? {
@@ -104,14 +130,7 @@ pub fn review(design: Design, plan: Plan, journeys: [Journey]) -> List<Finding> 
     }
   }
 
-  for (title, words) in [("Back", design.format.back), ("More", design.format.more)] {
-    var remarks = wording_remarks([words], design.format)
-    if words.is_blank() { remarks.push((:fault, "It has no label.")) }
-    for (severity, detail) in remarks {
-      found.push(Finding { severity, place: :settings, title, detail })
-    }
-  }
-
+  found.append(format_findings(design.format))
   for broken in design.shortcuts.filter(it => not it.works(plan)) {
     title = dial_string(design.code, broken.digits)
     detail = "Advertised for {broken.target_name(plan)}, but it {broken.outcome(plan)}."

@@ -33,6 +33,12 @@ test "slips in the wording are pointed out" {
   ]
 }
 
+test "a value that has been named but not filled in is a fault" {
+  format = Format { inserts: [phrase.Insert { name: "date", typical: "", longest: "" }] }
+  expect report(Design { outline: shop(), format })
+    == [`fault: {date}: It has no longest value, so no room is kept for it.`]
+}
+
 test "deleting a menu's only service leaves an empty menu and a broken shortcut" {
   var design = Design { outline: shop() }
   design.advertise(call_us, ["3", "1"])

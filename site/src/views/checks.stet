@@ -55,7 +55,7 @@ pub view Checks() {
     for index, finding in document.found key index {
       <li>
         <button class="plain" on.click={go_to(finding.place)}>
-          <span class={if finding.severity == :warning { "warning" } else { "danger" }}>
+          <span class={finding.severity.tone}>
             <Icon name={icons.triangle_alert}/>
           </span>
           <span class="finding">

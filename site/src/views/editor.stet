@@ -7,7 +7,7 @@ import ../rules/plan { Stop }
 import ./adverts { AdvertiseButton }
 import ./journeys { JourneySummary }
 import ./placement { Placement }
-import ./screens { Screens }
+import ./screens { ListedOn, Screens }
 import ./words_fields { WordsFields }
 
 fn retype(choice: Choice, make: fn(edit Content)) {
@@ -25,52 +25,74 @@ fn change(choice: Choice, make: fn(edit Content)) {
 
 pub view Editor(stop: Stop) {
   choice = stop.choice
-  content = choice.content
 
   <div class="editor stack">
-    <header class="row">
-      <h2>{choice.name()}</h2>
-      if stop.options.size > 1 {
-        <button class="small" on.click={arranging.sort(choice)}>
-          <Icon name={icons.arrow_down_wide_narrow}/>"Put most wanted first"
-        </button>
-      }
-      if choice.id != main_menu { <AdvertiseButton choice={choice}/> }
-    </header>
+    <Title stop={stop}/>
     <Placement choice={choice}/>
-    if document.journeys.first_where(it => it.service.id == choice.id) is some(journey) {
-      <JourneySummary journey={journey}/>
-    }
+    if choice.kind == :service { <Traffic service={choice}/> }
     if choice.id != main_menu {
       <WordsFields
         title="Label"
         is_needed
-        words={content.label}
+        words={choice.content.label}
         on.write={retype(choice, it => it.label = value)}
       />
+      <ListedOn plan={document.plan} id={choice.id}/>
+      <hr/>
     }
-    if choice.kind == :service { <ServiceFields service={choice}/> }
-    <WordsFields
-      title={if choice.kind == :menu { "Heading" } else { "Last message" }}
-      words={content.message}
-      fallback={content.label}
-      has_lines
-      on.write={retype(choice, it => it.message = value)}
-    />
-    if not document.current.format.inserts.is_empty() {
-      names = document.current.format.inserts.map(insert => "\{{insert.name}}")
-      <small class="muted">"Values that you can insert: " <code>{names.join(" ")}</code></small>
-    }
+    if choice.kind == :service { <Questions service={choice}/> }
+    <Message choice={choice}/>
     for index, finding in document.found.filter(it => it.is_about(choice.id)) key index {
-      <p class={if finding.severity == :warning { "alert warning" } else { "alert danger" }}>
-        {finding.detail}
-      </p>
+      <p class="alert {finding.severity.tone}">{finding.detail}</p>
     }
     <Screens stop={stop}/>
   </div>
 }
 
-view ServiceFields(service: Choice) {
+view Title(stop: Stop) {
+  <header class="row">
+    <h2>{stop.choice.name()}</h2>
+    if stop.options.size > 1 {
+      <button class="small" on.click={arranging.sort(stop.choice)}>
+        <Icon name={icons.arrow_down_wide_narrow}/>"Put most wanted first"
+      </button>
+    }
+    if stop.choice.id != main_menu { <AdvertiseButton choice={stop.choice}/> }
+  </header>
+}
+
+view Traffic(service: Choice) {
+  journey = document.journeys.first_where(it => it.service.id == service.id) else return
+
+  <div class="traffic">
+    <label>
+      "Times wanted a day"
+      <input
+        inputmode="numeric"
+        value={service.content.demand}
+        on.change={change(service, it => it.demand = value)}
+      />
+    </label>
+    <JourneySummary journey={journey}/>
+  </div>
+}
+
+view Message(choice: Choice) {
+  names = document.current.format.inserts.map(insert => "\{{insert.name}}")
+
+  <WordsFields
+    title={if choice.kind == :menu { "Heading" } else { "Last message" }}
+    words={choice.content.message}
+    fallback={choice.content.label}
+    has_lines
+    on.write={retype(choice, it => it.message = value)}
+  />
+  if not names.is_empty() {
+    <small class="muted">"Values that you can insert: " <code>{names.join(" ")}</code></small>
+  }
+}
+
+view Questions(service: Choice) {
   for index, question in service.content.questions key index {
     number = index + 1
     <div class="question">
@@ -102,13 +124,5 @@ view ServiceFields(service: Choice) {
     <button class="small" on.click={change(service, it => it.questions.push(Question {}))}>
       <Icon name={icons.plus}/>"Add a question"
     </button>
-    <label class="beside end">
-      "Times wanted a day"
-      <input
-        inputmode="numeric"
-        value={service.content.demand}
-        on.change={change(service, it => it.demand = value)}
-      />
-    </label>
   </div>
 }

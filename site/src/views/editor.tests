@@ -22,6 +22,18 @@ test "a message that only overflows with the longest value isn't generated" {
   expect screens(tab, "en") == []
 }
 
+test "a label's screen is shown as it's typed, and one that can't fit is named" {
+  tab = open_tab("/")
+  select(tab, "Beans")
+  expect tab.texts(css(".listed-on pre"))[1] == "Bei za soko 1. Mahindi 2. Maharagwe 0. Rudi"
+  tab.type("Label in Swahili", "a".repeat(137))
+  expect tab.is_visible("Offered on screen 2 of Market prices")
+  expect tab.texts(css(".listed-on .length")) == ["30 / 160", "160 / 160"]
+  tab.type("Label in Swahili", "a".repeat(138))
+  select(tab, "Market prices")
+  expect tab.is_visible("The screen with option 2 is 1 character too long in Swahili.")
+}
+
 test "questions are added and removed" {
   tab = open_tab("/")
   select(tab, "Check balance")

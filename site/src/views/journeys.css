@@ -1,7 +1,7 @@
 .service { display: grid; justify-items: start; }
 .service button { height: auto; text-align: start; white-space: normal; overflow-wrap: anywhere; }
 
-.summary { display: flex; flex-wrap: wrap; align-items: center; gap: 0.5rem 2rem; }
+.summary { display: flex; flex: 1 1 20rem; flex-wrap: wrap; align-items: center; gap: 0.5rem 1.25rem; }
 
 .timing { display: flex; flex: 1; align-items: center; gap: 0.5rem; min-width: 14rem; }
 .bars { display: grid; flex: 1; grid-template-columns: auto 1fr 2.1rem; align-items: center; gap: 0 0.35rem; font-size: 0.72rem; }

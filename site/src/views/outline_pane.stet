@@ -48,7 +48,7 @@ view ChoiceRow(id: Id) {
     <span class="translation" lang="sw">{choice.content.label.swahili}</span>
     if document.found.first_where(finding => finding.is_about(id)) is some(worst) {
       <span
-        class={if worst.severity == :warning { "warning" } else { "danger" }}
+        class={worst.severity.tone}
         role="img"
         aria-label={worst.detail}
         data-tip={worst.detail}

@@ -1,4 +1,4 @@
-.screens { display: grid; grid-template-columns: repeat(2, minmax(0, 1fr)); gap: 0.75rem; }
+.screens, .listed-on { display: grid; grid-template-columns: repeat(2, minmax(0, 1fr)); gap: 0.75rem; }
 header { grid-column: 1 / -1; display: flex; flex-wrap: wrap; align-items: baseline; justify-content: space-between; }
 
 figure { display: grid; grid-template-rows: 1fr auto; gap: 0.35rem; margin: 0; }

@@ -1,5 +1,6 @@
 // A choice's screens, with the two languages side by side.
-import ../rules/plan { Stop }
+import ../rules/outline { Id }
+import ../rules/plan { Plan, Stop }
 import ../rules/screen { Screen }
 import ../rules/words { Language }
 
@@ -11,13 +12,30 @@ pub view Screens(stop: Stop) {
     </header>
     for index, page in stop.pages key index {
       for language in Language.all {
-        <Proof screen={page.screen} language={language} number={index + 1}/>
+        <Preview screen={page.screen} language={language} number={index + 1}/>
       }
     }
   </section>
 }
 
-view Proof(screen: Screen, language: Language, number: Int) {
+// The screen that a choice is offered on, so that its label can be fitted as it's typed.
+pub view ListedOn(plan: Plan, id: Id) {
+  listing = plan.listing(id) else return
+  menu = plan.stop(listing.menu)
+
+  <section class="listed-on" aria-label="Where it's offered">
+    <header><h3>"Offered on screen {listing.page + 1} of {menu.choice.name()}"</h3></header>
+    for language in Language.all {
+      <Preview
+        screen={menu.pages[listing.page].screen}
+        language={language}
+        number={listing.page + 1}
+      />
+    }
+  </section>
+}
+
+view Preview(screen: Screen, language: Language, number: Int) {
   length = screen.length(language)
 
   <figure class.over={length > screen.limit}>

@@ -21,15 +21,15 @@ pub view Workbench() {
     view label(panel) {
       {panel.title}
       if panel == :checks and document.found.first() is some(worst) {
-        <span class={if worst.severity == :warning { "badge warning" } else { "badge danger" }}>
-          "{document.found.size}"
-        </span>
+        <span class="badge {worst.severity.tone}">"{document.found.size}"</span>
       }
     }
   </tabs.Tabs>
-  <tabs.Panel id="panels" class="panel" key={workspace.panel}>
+
+  // The key starts each panel and each choice afresh, scrolled to the top.
+  <tabs.Panel id="panels" class="panel" key="{workspace.panel.name} {workspace.selected}">
     match workspace.panel {
-      :editor => <Editor key={workspace.selected} stop={document.plan.stop(workspace.selected)}/>
+      :editor => <Editor stop={document.plan.stop(workspace.selected)}/>
       :journeys => <Journeys/>
       :shortcuts => <Adverts/>
       :checks => <Checks/>
