@@ -4,11 +4,11 @@ import ./journey { Pace }
 import ./outline { Id, Outline, main_menu }
 import ./paging { Format }
 import ./plan { Plan }
-import ./shortcut { Shortcut }
+import ./shortcut { Code, Shortcut }
 import ./words { Words }
 
 pub data Design {
-  code: Text = "*384*55#",
+  code: Code = "*384*55#",
   outline: Outline,
   format: Format = Format {},
   pace: Pace = Pace {},

@@ -29,6 +29,13 @@ pub fn Shortcut.first_stray(self, plan: Plan) -> (Id, Pin)? {
   (plan.outline.path(@target)[depth + 1], try Pin.of(try @digits[depth].to_int()))
 }
 
+pub type Code = Text where is_code(it), "Enter a code such as *384*55#."
+
+fn is_code(text: Str) -> Bool {
+  inside = text.strip_prefix("*")?.strip_suffix("#") else return false
+  inside.split('*').all(number => is_digits(number))
+}
+
 fn stem(code: Str) -> Str { code.trim().trim_suffix("#") }
 
 pub fn dial_string(code: Str, digits: [Text]) -> Text {
@@ -45,6 +52,8 @@ pub fn read_digits(code: Str, typed: Str) -> List<Text>? {
   if digits.all(number => is_digits(number)) { digits } else { none }
 }
 
+expect is_code(each("*384#", "*384*55#"))
+expect not is_code(each("", "*#", "384#", "*384", "*384**5#"))
 expect dial_string("*384#", ["2", "11"]) == "*384*2*11#"
 expect read_digits("*384#", each(" *384*2*11# ", "2*11", "2 11"))?.join(",") == "2,11"
 expect read_digits("*384#", "*384#")?.size == 0

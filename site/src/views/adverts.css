@@ -5,3 +5,4 @@
 .advert .badge, .repair { height: auto; white-space: normal; }
 
 .new { display: grid; grid-template-columns: minmax(0, 1fr) auto; align-items: end; gap: 0.5rem; }
+.new button { align-self: end; }

@@ -36,10 +36,11 @@ test "a longer value is counted wherever it's used, and each check leads to its 
   expect tab.value("Label in Swahili") == "Maharagwe"
 }
 
-test "a higher limit joins the main menu's screens, and a senseless one is refused" {
+test "a higher limit joins the main menu's screens, and senseless settings are refused" {
   tab = open_tab("/")
   tab.click(role(:tab, "Settings"))
   enter(tab, "Characters a screen", "0")
+  enter(tab, "Service code", "hello")
   expect tab.is_disabled("Undo")
   enter(tab, "Characters a screen", "182")
   tab.click(role(:tab, "Screens"))

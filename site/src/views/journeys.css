@@ -1,3 +1,5 @@
+.journeys { --background: var(--card); }
+
 .service { display: grid; justify-items: start; }
 .service button { height: auto; text-align: start; white-space: normal; overflow-wrap: anywhere; }
 

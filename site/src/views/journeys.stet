@@ -6,7 +6,7 @@ import ../call
 import ../document
 import ../rules/journey { Journey, Pace }
 import ../workspace
-import ../rules/words
+import ../rules/words { Language }
 
 data Row { id: Int, name: Text, demand: Int, replies: Int, seconds: Int }
 Row is fields.Fields
@@ -62,7 +62,9 @@ pub view Journeys() {
         }
       }
     </data_table.Table>
-    if @table.page_count > 1 or @rows.size > 25 { <data_table.Footer table={@table}/> }
+    if @rows.size > data_table.Query {}.page_size or @table.page_count > 1 {
+      <data_table.Footer table={@table}/>
+    }
   </div>
 }
 
@@ -72,7 +74,7 @@ view Timing(journey: Journey, pace: Pace) {
 
   <div class="timing">
     <div class="bars">
-      for language in words.Language.all {
+      for language in Language.all {
         seconds = journey.seconds(language, pace)
         <abbr title={language.title}>{language.tag}</abbr>
         <span class="gauge risk-{pace.risk(seconds).name}">

@@ -4,7 +4,8 @@ footer { display: grid; grid-template-columns: 1fr 1fr; gap: 0.4rem 0.5rem; padd
 footer small { grid-column: 1 / -1; text-align: center; }
 
 .top { display: flex; justify-content: start; align-items: center; gap: 0.5rem; padding: 0.4rem 0.6rem; border-radius: var(--radius); font-weight: 600; }
-.top:hover, .top[aria-pressed="true"] { background: var(--accent); }
+.top:hover { background: var(--accent); }
+.top[aria-pressed="true"] { background: color-mix(in srgb, var(--good) 14%, transparent); }
 .tree { flex: 1; min-height: 4rem; }
 
 .choice { display: flex; flex: 1; align-items: center; gap: 0.4rem; min-width: 0; contain: inline-size; white-space: nowrap; }

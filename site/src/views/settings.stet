@@ -42,6 +42,11 @@ view Limits() {
       />
     </label>
   </div>
+  if not design.shortcuts.is_empty() {
+    <small class="muted">
+      "Every advertised shortcut begins with the service code, so a new code needs new adverts."
+    </small>
+  }
   <h3>"Where the time goes"</h3>
   <div class="numbers">
     <label>
