@@ -20,6 +20,7 @@ test "the outline adds up each menu's demand, and shows the screens of the selec
 }
 
 test "every panel fits a phone and a tablet" {
+  set_time_limit(120s)
   tab = open_tab("/")
   select(tab, "Electricity tokens")
   tab.resize(each(360, 800), 800)

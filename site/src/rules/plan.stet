@@ -1,7 +1,7 @@
 // All the screens that an outline makes.
 import ./numbering { Option, has_distinct_numbers, options_of }
 import ./outline { Choice, Id, Outline }
-import ./paging { Format, Page, menu_pages, service_pages }
+import ./paging { Format, Page, is_sound, menu_pages, service_pages }
 
 // A menu or a service, as the customer meets it.
 pub type Stop {
@@ -18,7 +18,11 @@ pub type Stop {
   }
 
 fn Stop.new(choice: Choice, outline: Outline, format: Format) -> Stop {
-  claim every page in result.pages { page.screen.limit == format.limit }
+  claim every page in result.pages { is_sound(page, format) }
+  claim if choice.kind == :menu {
+    result.pages.flat_map(page => page.options) == result.options
+      and is_permutation(result.options.map(option => option.choice), outline.children(choice.id))
+  }
 
   if choice.kind == :service {
     return Stop { choice, options: [], pages: service_pages(choice, format) }
@@ -32,7 +36,7 @@ pub type Plan { pub readonly outline: Outline, pub readonly stops: Map<Id, Stop>
 
 pub fn Plan.new(outline: Outline, format: Format) -> Plan {
   claim every _, stop in result.stops {
-    every page in stop.pages { page.screen.limit == format.limit }
+    every page in stop.pages { is_sound(page, format) }
   }
 
   var stops = Map<Id, Stop>()

@@ -1,4 +1,7 @@
 import ./fixtures { airtime, bundles, call_us, shop_plan }
+import ./outline { Content, Outline, Pin }
+import ./paging { Format }
+import ./words { Language, Words }
 
 fn after(replies: Str) -> Position? {
   follow(shop_plan(), replies.words().list().map(word => Text(word)))
@@ -24,4 +27,41 @@ test "a question takes any digits but a lone 0, which goes back" {
 
 test "a reply that a screen doesn't offer leads nowhere" {
   expect after(each("0", "4", "01", "+1", "98 98", "2 0", "1 x", "99999999999999999999")) is none
+}
+
+// A customer who knows nothing but the screens, and sends the number that's beside a label.
+fn replies_to_find(label: Str, plan: Plan, language: Language) -> List<Text> {
+  var replies = List<Text>()
+  loop {
+    at = follow(plan, replies) else panic("a printed number wasn't taken")
+    text = screen_at(plan, at).text(language, :typical) else panic("a screen was withheld")
+    if number_beside(label, text) is some(number) { return replies + [number] }
+    replies.push(number_beside(Format {}.more.shown(language), text) else panic("there's no More"))
+  }
+}
+
+fn number_beside(label: Str, text: Str) -> Text? {
+  line = try text.lines().first_where(it => it.ends_with(". {label}"))
+  line.cut('.').0
+}
+
+type Padding = Int where 0 <= it <= 25
+
+test "readers of either language send the same digits, and get what they chose" (
+  services: List<(Padding, Padding, Pin?)>,
+) {
+  var menus = Outline(Words("Shop", "Duka"))
+  for at, (english, swahili, pin) in services {
+    label = Words("E{at}" + "e".repeat(english), "S{at}" + "s".repeat(swahili))
+    id = menus.add(main_menu, :service, Content { label })
+    if pin is some(number) { menus.pin_if_free(id, number) }
+  }
+
+  built = Plan(menus, Format { limit: 60 })
+  for service in menus.children(main_menu) {
+    replies = replies_to_find(service.content.label.english, built, :english)
+    expect replies_to_find(service.content.label.swahili, built, :swahili) == replies
+    expect follow(built, replies) == Position { stop: service.id }
+    if service.pin is some(number) { expect replies.last() == "{number}" }
+  }
 }

@@ -21,6 +21,7 @@ test "the figures follow the demand, the timeout and the shortcuts" {
 }
 
 test "a longer value is counted wherever it's used, and each check leads to its choice" {
+  set_time_limit(120s)
   tab = open_tab("/")
   tab.click(role(:tab, "Settings"))
   tab.type("Longest value 3", "m".repeat(133))

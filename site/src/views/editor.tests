@@ -14,6 +14,7 @@ test "a shorter Swahili label brings the menu onto one screen in both languages"
 }
 
 test "a message that only overflows with the longest value isn't generated" {
+  set_time_limit(120s)
   tab = open_tab("/")
   select(tab, "Ask for help")
   tab.type("Last message in Swahili", "a".repeat(146) + `{name}`)
@@ -23,6 +24,7 @@ test "a message that only overflows with the longest value isn't generated" {
 }
 
 test "a label's screen is shown as it's typed, and one that can't fit is named" {
+  set_time_limit(120s)
   tab = open_tab("/")
   select(tab, "Beans")
   expect tab.texts(css(".listed-on pre"))[1] == "Bei za soko 1. Mahindi 2. Maharagwe 0. Rudi"

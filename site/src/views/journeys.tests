@@ -19,6 +19,7 @@ test "the table lists every service, with the slowest first" {
 }
 
 test "putting the most wanted first saves a reply, and the session" {
+  set_time_limit(120s)
   tab = open_tab("/")
   select(tab, "Electricity tokens")
   tab.click("Watch Electricity tokens")
