@@ -31,14 +31,12 @@ fn number_choices(choices: [Choice]) -> List<Option> {
   claim if has_distinct_pins(choices) { has_distinct_numbers(result) }
 
   var options = List<Option>(), next = 1
-  for at, choice in choices {
-    invariant options.size == at and every i in 0..at { options[i].choice == choices[i] }
+  for choice in choices {
+    // A number that has been given out is either a pin, or is behind `next` and nobody's pin.
     invariant every option in options {
       option.choice.pin == option.number
         or (option.number < next and not is_pinned(option.number, choices))
     }
-
-    invariant if has_distinct_pins(choices) { has_distinct_numbers(options) }
 
     if choice.pin is some(pin) {
       options.push(Option { number: pin, choice })

@@ -90,9 +90,6 @@ pub fn menu_pages(menu: Choice, options: [Option], format: Format) -> List<Page>
 
   var pages = List<Page>(), from = 0
   while from < options.size {
-    invariant 0 <= from <= options.size and pages.flat_map(page => page.options) == options[..from]
-    invariant every done in pages { is_sound(done, format) }
-
     page = fullest_page(menu, options, from, format)
     from += page.options.size
     pages.push(page)
