@@ -9,6 +9,7 @@ test "the sample's main menu breaks at the same option in both languages" {
     == "Mavuno Sacco. Welcome, Wanjiku Nyambura 7. Mini statement 9. Ask for help 0. Back"
   expect screens(tab, "sw")[0].ends_with("5. Nunua muda wa maongezi 6. Lipa bili 98. Zaidi")
   expect tab.texts(css(".length")) == ["134 / 160", "142 / 160", "81 / 160", "88 / 160"]
+  expect tab.attribute(css("figure:last-child .gauge span"), "style") == "width: 55%;"
 }
 
 test "the outline adds up each menu's demand, and shows the screens of the selected choice" {
