@@ -2,12 +2,24 @@ import widgets/shortcuts
 import widgets/toasts
 import widgets/tooltips
 import ./document
+import ./views/file_menu
 import ./views/handset { Handset }
 import ./views/outline_pane { OutlinePane }
 import ./proposal
 import ./views/breakage_dialog { BreakageDialog }
 import ./views/toolbar { Toolbar }
 import ./views/workbench { Workbench }
+
+// No control changes the design without looking for shortcuts that would break, apart from Undo,
+// Redo, opening another design, and the answer to that very question.
+claim never uses document.save except [
+  document.propose,
+  document.retype,
+  document.go_back,
+  document.go_forward,
+  file_menu.open,
+  proposal.accept,
+]
 
 type Command = undo | redo
 

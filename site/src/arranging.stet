@@ -3,7 +3,6 @@ import extra/tree_view/movable { Move, Step, move_by }
 import extra/viewers/trees
 import widgets/toasts
 import ./document
-import ./proposal
 import ./rules/outline { Choice, Content, Id, Kind, Outline, Pin, Refusal, main_menu }
 import ./rules/placing { landing }
 import ./workspace
@@ -41,7 +40,7 @@ fn rearrange(make: fn(edit Outline) fails Refusal) {
     return
   }
 
-  proposal.propose(changed)
+  document.propose(changed)
 }
 
 // A new choice goes in the selected menu, or beside the selected service. It takes a number that's

@@ -1,6 +1,7 @@
 // The design that's open, all that follows from it, and its history.
 import storage
 import extra/undo
+import ./proposal
 import ./rules/design { Design, from_text }
 import ./rules/findings { review }
 import ./rules/journey { all_journeys }
@@ -27,39 +28,52 @@ fn forget_history() {
   end_typing()
 }
 
+fn save(design: Design) { @saved.set(design) }
+
 pub fn end_typing() { @is_typing = false }
 
+// This doesn't ask, so it's for opening another design, or a change that the designer has accepted.
 pub fn replace_with(next: Design) {
   if next == @current { return }
   @history.record(@current)
-  @saved.set(next)
+  save(next)
   end_typing()
+}
+
+// Makes the change, unless it would break a shortcut. Even a word or a setting can, if the shortcut
+// has More or Back in it.
+pub fn propose(next: Design) {
+  claim before save(design) { last proposal.hold_if_breaking(design) returned false }
+
+  if not proposal.hold_if_breaking(next) { replace_with(next) }
 }
 
 pub fn change(make: fn(edit Design)) {
   var next = copy @current
   make(edit next)
-  replace_with(next)
+  propose(next)
 }
 
 // Like `change`, for a field that reports each key.
 pub fn retype(make: fn(edit Design)) {
+  claim before save(design) { last proposal.hold_if_breaking(design) returned false }
+
   var next = copy @current
   make(edit next)
-  if next == @current { return }
+  if next == @current or proposal.hold_if_breaking(next) { return }
   if not @is_typing { @history.record(@current) }
-  @saved.set(next)
+  save(next)
   @is_typing = true
 }
 
 pub fn go_back() {
   var shown = copy @current
-  if @history.undo(edit shown) { @saved.set(shown) }
+  if @history.undo(edit shown) { save(shown) }
   end_typing()
 }
 
 pub fn go_forward() {
   var shown = copy @current
-  if @history.redo(edit shown) { @saved.set(shown) }
+  if @history.redo(edit shown) { save(shown) }
   end_typing()
 }

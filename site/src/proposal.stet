@@ -13,9 +13,11 @@ pub live waiting: Design? = if @latest is some(it) and it.before == document.cur
   none
 }
 
-pub fn propose(changed: Design) {
-  if document.current.broken_by(changed).is_empty() { return accept(changed) }
-  @latest = Proposal { before: document.current, after: changed }
+// Returns false if the change breaks nothing, and so can be made at once.
+pub fn hold_if_breaking(changed: Design) -> Bool {
+  is_breaking = not document.current.broken_by(changed).is_empty()
+  @latest = if is_breaking { Proposal { before: document.current, after: changed } } else { none }
+  is_breaking
 }
 
 pub fn accept(changed: Design) {

@@ -11,7 +11,7 @@ pub view Adverts() {
     <h2>"Advertised shortcuts"</h2>
     <p class="muted">
       "A shortcut dials the menus and replies to them in one go. Once it's on a poster it can't be "
-      "taken back, so you'll be asked before a move breaks one."
+      "taken back, so you'll be asked before a change breaks one."
     </p>
     if document.current.shortcuts.is_empty() {
       <p class="empty">
@@ -82,7 +82,7 @@ view Advert(shortcut: Shortcut) {
       </button>
     </div>
     if @repaired is some(repaired) {
-      <button class="repair" on.click={document.replace_with(repaired)}>
+      <button class="repair" on.click={document.propose(repaired)}>
         <Icon name={icons.pin}/>
         "Repair it by pinning {repaired.pins_since(document.current).join(" and ")}"
       </button>

@@ -63,3 +63,43 @@ test "a shortcut is recorded from the editor or by its code, and only once" {
   enter(tab, field, "6*6")
   expect tab.texts(css(".advert strong"))[3..] == ["Beans", "Electricity tokens"]
 }
+
+// This code needs the main menu to have a second screen.
+fn advertise_with_more() -> BrowserTab {
+  tab = open_tab("/")
+  tab.click(role(:tab, "Shortcuts"))
+  enter(tab, "A code that's already advertised", "*384*55*98*7#")
+  tab
+}
+
+const lost_more = "*384*55*98*7# opens Mini statement. After this, it leads nowhere."
+
+test "rewording asks before it breaks a shortcut that has More in it" {
+  tab = advertise_with_more()
+  tab.click(role(:tab, "Screens"))
+  tab.type("Heading in English", "Welcome")
+  expect tab.count(css("dialog .change")) == 0 and tab.value("Heading in English") == "Welcome"
+
+  // The first key opens the dialog, and the rest mustn't answer it.
+  tab.type("Heading in Swahili", "Karibu sana")
+  expect tab.texts(css("dialog .change")) == [lost_more]
+  tab.click("Cancel")
+  expect tab.value("Heading in Swahili") == `Mavuno Sacco. Karibu, {name}`
+  expect tab.texts(css(".figures dd")).last() == "4 of 4"
+
+  tab.type("Heading in Swahili", "Karibu")
+  tab.click("Change anyway")
+  tab.type("Heading in Swahili", "Karibu")
+  expect tab.value("Heading in Swahili") == "Karibu"
+  expect verdicts(tab) == ["Works", "Works", "Works", "Broken: it leads nowhere"]
+}
+
+test "so does a setting that moves the breaks" {
+  tab = advertise_with_more()
+  tab.click(role(:tab, "Settings"))
+  enter(tab, "Characters a screen", "182")
+  expect tab.texts(css("dialog .change")) == [lost_more]
+  tab.click("Cancel")
+  expect tab.value("Characters a screen") == "160"
+  expect verdicts(tab) == ["Works", "Works", "Works", "Works"]
+}

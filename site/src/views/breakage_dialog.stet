@@ -14,7 +14,9 @@ pub view BreakageDialog(changed: Design) {
 
   <dialog.AlertDialog class="breakage" aria-label={title} on.close={proposal.cancel()}>
     <div class="stack">
-      <h2>{title}</h2>
+      // This can open in the middle of typing, when a space would press a button that had the
+      // focus.
+      <h2 tabindex="-1" autofocus>{title}</h2>
       <ul class="list">
         for it in @broken {
           <li>
@@ -34,7 +36,7 @@ pub view BreakageDialog(changed: Design) {
         </p>
       }
       <footer class="row">
-        <button class="end" autofocus on.click={proposal.cancel()}>"Cancel"</button>
+        <button class="end" on.click={proposal.cancel()}>"Cancel"</button>
         <button class="danger" on.click={proposal.accept(changed)}>"Change anyway"</button>
         if @rescue is some(rescue) {
           <button class="primary" on.click={proposal.accept(rescue)}>"Pin and change"</button>
