@@ -16,6 +16,32 @@ pub type Phrase {
 }
   claim @typical.char_count() <= @longest.char_count()
 
+// The most characters that a value with this name has, or none if no insert has the name.
+pub spec fn room_for(name: [u8], inserts: [Insert]) -> Int? {
+  claim (result is none) == every insert in inserts { insert.name != name }
+  claim if result is some(most) {
+    (every insert in inserts { insert.name != name or insert.length() <= most })
+      and any insert in inserts { insert.name == name and insert.length() == most }
+  }
+
+  inserts.filter(insert => insert.name == name).map(insert => insert.length()).max()
+}
+
+// The room for an opening brace and `part`, which runs from there to the next one.
+spec fn room_after_brace(part: [u8], inserts: [Insert]) -> Int {
+  if part.cut('}') is (name, some(rest)) and room_for(name, inserts) is some(most) {
+    most + rest.char_count()
+  } else {
+    1 + part.char_count()
+  }
+}
+
+// The characters that a text takes, with each `{name}` at its longest.
+pub spec fn room(template: [u8], inserts: [Insert]) -> Int {
+  parts = template.parts('{')
+  parts[0].char_count() + parts[1..].sum(part => room_after_brace(part, inserts))
+}
+
 pub fn Phrase.new(text: Str) -> Phrase { Phrase { typical: text, longest: text, template: text } }
 
 pub fn Phrase.add(edit self, more: Phrase) {
@@ -41,6 +67,10 @@ pub fn value_of(name: Str, inserts: [Insert]) -> Phrase? {
     }
   }
 
+  claim if result is some(value) {
+    value.template == "\{{name}}" and room_for(name, inserts) == value.longest.char_count()
+  }
+
   widest = try inserts.filter(insert => insert.name == name).max_by(insert => insert.length())
   longest = if widest.longest.char_count() == widest.length() {
     widest.longest
@@ -55,8 +85,20 @@ pub fn Insert.length(self) -> Int { max(@typical.char_count(), @longest.char_cou
 
 // Braces that don't name an insert stay as they were written.
 pub fn fill(template: Str, inserts: [Insert]) -> Phrase {
+  claim result.template == template
+  claim result.longest.char_count() == room(template, inserts)
+
+  spec parts = template.parts('{')
   var phrase = Phrase("")
   for index, part in template.split('{').list() {
+    invariant phrase.template == parts[..index].join("\{")
+    invariant phrase.longest.char_count()
+      == if index == 0 {
+        0
+      } else {
+        parts[0].char_count() + parts[1..index].sum(it => room_after_brace(it, inserts))
+      }
+
     if index == 0 {
       phrase.add(Phrase(part))
     } else if part.cut('}') is (name, some(rest)) and value_of(name, inserts) is some(value) {

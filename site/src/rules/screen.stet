@@ -1,12 +1,45 @@
 // One screen, in both languages. Its words are private, and are only given out if they fit the
 // limit.
-import ./phrase { Filling, Insert, Phrase, fill }
+import ./phrase { Filling, Insert, Phrase, fill, room }
 import ./words { Language, Words }
 
 // A line has one number for both languages. A heading or a message has none.
 pub type Line { pub readonly number: Int?, english: Phrase, swahili: Phrase }
 
+spec fn Line.prefix(self) -> [u8] {
+  if @number is some(number) { "{number}. " } else { "" }
+}
+
+spec fn Line.words(self, language: Language) -> Phrase {
+  match language {
+    :english => @english
+    :swahili => @swahili
+  }
+}
+
+pub spec fn Line.text(self, language: Language, filling: Filling) -> [u8] {
+  @prefix() + @words(language).text(filling)
+}
+
+pub spec fn Line.template(self, language: Language) -> [u8] {
+  @prefix() + @words(language).template
+}
+
+pub spec fn Line.length(self, language: Language) -> Int {
+  @prefix().char_count() + @words(language).longest.char_count()
+}
+
+// In each language, the line has this number and these words, with room for each `{name}`.
+pub spec fn Line.says(self, number: Int?, words: Words, inserts: [Insert]) -> Bool {
+  @number == number and every language: Language {
+    @words(language).template == words.shown(language)
+      and @words(language).longest.char_count() == room(words.shown(language), inserts)
+  }
+}
+
 pub fn Line.new(number: Int?, words: Words, inserts: [Insert]) -> Line {
+  claim result.says(number, words, inserts)
+
   Line {
     number,
     english: fill(words.shown(:english), inserts),
@@ -19,14 +52,30 @@ fn Line.phrase(self, language: Language) -> Phrase {
     every filling: Filling { result.text(filling).starts_with("{number}. ") }
   }
 
+  claim every filling: Filling { result.text(filling) == @text(language, filling) }
+  claim result.template == @template(language)
+
   var phrase = Phrase(if @number is some(number) { "{number}. " } else { "" })
   phrase.add(if language == :english { @english } else { @swahili })
   phrase
 }
 
+// Every line is there, whole and in order, with a line break between each and the next.
+spec fn is_joined(whole: Phrase, lines: [Line], language: Language) -> Bool {
+  whole.template == lines.map(line => line.template(language)).join("\n")
+    and whole.typical == lines.map(line => line.text(language, :typical)).join("\n")
+    and whole.longest == lines.map(line => line.text(language, :longest)).join("\n")
+    and whole.longest.char_count()
+      == lines.sum(line => line.length(language)) + max(0, lines.size - 1)
+}
+
 fn joined(lines: [Line], language: Language) -> Phrase {
+  claim is_joined(result, lines, language)
+
   var whole = Phrase("")
   for index, line in lines {
+    invariant is_joined(whole, lines[..index], language)
+
     if index > 0 { whole.add(Phrase("\n")) }
     whole.add(line.phrase(language))
   }
@@ -40,8 +89,11 @@ pub type Screen {
   swahili: Phrase,
   pub readonly limit: Int,
 }
+  claim is_joined(@english, @lines, :english) and is_joined(@swahili, @lines, :swahili)
 
 pub fn Screen.new(take lines: List<Line>, limit: Int) -> Screen {
+  claim result.lines == old lines and result.limit == limit
+
   Screen { english: joined(lines, :english), swahili: joined(lines, :swahili), lines, limit }
 }
 
@@ -50,13 +102,21 @@ fn Screen.phrase(self, language: Language) -> read Phrase {
 }
 
 // Counts the numbers, the line breaks and the longest inserted values.
-pub fn Screen.length(self, language: Language) -> Int { @phrase(language).longest.char_count() }
+pub fn Screen.length(self, language: Language) -> Int {
+  claim result == @lines.sum(line => line.length(language)) + max(0, @lines.size - 1)
+
+  @phrase(language).longest.char_count()
+}
 
 pub fn Screen.fits(self) -> Bool { @length(:english) <= @limit and @length(:swahili) <= @limit }
 
 // A screen that's too long in one language is withheld in both, and is never cut short.
 pub fn Screen.text(self, language: Language, filling: Filling) -> Text? {
   claim if result is some(text) { text.char_count() <= @limit }
+  claim if result is some(text) {
+    text == @lines.map(line => line.text(language, filling)).join("\n")
+  }
+
   claim (result is none) == any either: Language { @length(either) > @limit }
 
   if not @fits() { return none }
@@ -65,6 +125,10 @@ pub fn Screen.text(self, language: Language, filling: Filling) -> Text? {
 
 // The same screen with its values left for the gateway to fill in.
 pub fn Screen.template(self, language: Language) -> Text? {
+  claim if result is some(text) {
+    text == @lines.map(line => line.template(language)).join("\n")
+  }
+
   claim (result is none) == any either: Language { @length(either) > @limit }
 
   if @fits() { @phrase(language).template } else { none }

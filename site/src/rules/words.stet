@@ -20,6 +20,9 @@ pub fn Words.written(self, language: Language) -> Str {
 
 // A missing translation borrows the other language, so that no option is left as a bare number.
 pub fn Words.shown(self, language: Language) -> Str {
+  claim if language == :english and not @english.is_blank() { result == @english.trim() }
+  claim if language == :swahili and not @swahili.is_blank() { result == @swahili.trim() }
+
   if @swahili.is_blank() { return @english.trim() }
   if @english.is_blank() { return @swahili.trim() }
   @written(language).trim()
