@@ -38,6 +38,10 @@ pub type Outline { pub readonly choices: List<Choice>, next_id: Id }
   }
   // An id is never used again, so a shortcut to a deleted service can't adopt a new one.
   claim every choice in @choices { choice.id < @next_id }
+  // These cover every way to edit an outline, including any that's added later.
+  claim every method except [set_pin] { keeps_pins(old self, self) }
+  claim every method except [remove] { keeps_choices(old self, self) }
+  claim every method { @next_id >= old @next_id }
 
 pub Outline is Json
 
@@ -49,6 +53,17 @@ pub spec fn keeps_pins(before: Outline, after: Outline) -> Bool {
   every was in before.choices {
     every now in after.choices { was.id != now.id or was.pin is none or was.pin == now.pin }
   }
+}
+
+// `keeps_pins` alone would let a pinned choice vanish.
+pub spec fn keeps_choices(before: Outline, after: Outline) -> Bool {
+  every was in before.choices {
+    any now in after.choices { now.id == was.id and now.kind == was.kind }
+  }
+}
+
+pub spec fn is_menu(choices: [Choice], id: Id) -> Bool {
+  any choice in choices { choice.id == id and choice.kind == :menu }
 }
 
 pub fn Choice.name(self) -> Text {
@@ -106,6 +121,12 @@ fn Outline.check_pin(self, choice: Choice) {
 
 pub fn Outline.add(edit self, menu: Id, kind: Kind, take content: Content) -> Id {
   claim keeps_pins(old self, self)
+  claim succeeds == is_menu(old @choices, menu)
+  claim if fails {
+    identical(self, old self)
+  } else {
+    @choices == old @choices + [Choice { id: result, parent: menu, kind, content: old content }]
+  }
 
   @check_menu(menu)
   id = @next_id
@@ -116,6 +137,11 @@ pub fn Outline.add(edit self, menu: Id, kind: Kind, take content: Content) -> Id
 
 pub fn Outline.rewrite(edit self, id: Id, take content: Content) {
   claim keeps_pins(old self, self)
+  claim @choices == (old @choices).map(was => if was.id == id {
+    Choice { ..was, content: old content }
+  } else {
+    was
+  })
 
   at = @choices.find_where(choice => choice.id == id) else return
   @choices[at].content = content
@@ -140,6 +166,10 @@ pub fn Outline.set_pin(edit self, id: Id, pin: Pin?) {
     }
   }
 
+  claim if succeeds {
+    @choices == (old @choices).map(was => if was.id == id { Choice { ..was, pin } } else { was })
+  }
+
   at = @position(id)
   @check_pin(Choice { ..@choices[at], pin })
   @choices[at].pin = pin
@@ -148,6 +178,9 @@ pub fn Outline.set_pin(edit self, id: Id, pin: Pin?) {
 // Does nothing if the choice is pinned already, or if another is pinned at that number.
 pub fn Outline.pin_if_free(edit self, id: Id, pin: Pin) {
   claim keeps_pins(old self, self)
+  claim @choices.size == old @choices.size and every at, was in old @choices {
+    @choices[at] == was or (was.id == id and @choices[at] == Choice { ..was, pin })
+  }
 
   at = @choices.find_where(choice => choice.id == id and choice.pin is none) else return
   @check_pin(Choice { ..@choices[at], pin }) catch _ { return }
@@ -158,7 +191,19 @@ pub fn Outline.pin_if_free(edit self, id: Id, pin: Pin) {
 // move is refused if that number is pinned there already.
 pub fn Outline.move(edit self, id: Id, menu: Id, before: Id?) {
   claim keeps_pins(old self, self)
+
   claim if fails { identical(self, old self) }
+
+  // The choice only has a new menu, and no other is lost, changed or reordered.
+  claim if succeeds {
+    any left, was in old @choices {
+      any reached, now in @choices {
+        was.id == id
+          and now == Choice { ..was, parent: menu }
+          and @choices.without(reached) == (old @choices).without(left)
+      }
+    }
+  }
 
   from = @position(id)
   @check_menu(menu)
@@ -167,13 +212,19 @@ pub fn Outline.move(edit self, id: Id, menu: Id, before: Id?) {
   @check_pin(moved)
 
   @choices.remove(from)
+  spec others = @choices
   to = @choices.find_where(choice => choice.id == before) else @choices.size
   @choices.insert(to, moved)
+  prove @choices[to] == Choice { ..(old @choices)[from], parent: menu }
+    and @choices.without(to) == others
+  prove every was in old @choices { was.id == id or others.has(was) }
+  prove every other in others { @choices.has(other) }
 }
 
 // Choices that are wanted equally often keep their order.
 pub fn Outline.put_most_wanted_first(edit self, menu: Id) {
   claim keeps_pins(old self, self)
+  claim is_permutation(@choices, old @choices)
 
   demands = Map.of(@children(menu), child => (child.id, @demand(child.id)))
   @choices.sort_by(choice => -(demands.get(choice.id) else 0))
