@@ -1,5 +1,6 @@
 // The nested choices, and every way to change them.
 import json { Json }
+import ./tree { is_menu }
 import ./words { Words }
 
 pub type Id = Int
@@ -62,10 +63,6 @@ pub spec fn keeps_choices(before: Outline, after: Outline) -> Bool {
   }
 }
 
-pub spec fn is_menu(choices: [Choice], id: Id) -> Bool {
-  any choice in choices { choice.id == id and choice.kind == :menu }
-}
-
 pub fn Choice.name(self) -> Text {
   if @id == main_menu { return "Main menu" }
   if @content.label.is_blank() { return "Untitled {@kind.name}" }
@@ -84,20 +81,9 @@ pub fn Outline.children(self, menu: Id) -> List<Choice> {
 }
 
 // The ids from the main menu down to this choice.
-pub fn Outline.path(self, id: Id) -> List<Id> {
-  var path: List<Id> = [id]
-  while @get(path[0])?.parent is some(parent) and not path.has(parent) { path.insert(0, parent) }
-  path
-}
+pub fn Outline.path(self, id: Id) -> List<Id> { tree.path_to(@choices, id) }
 
-pub fn Outline.is_one_tree(self) -> Bool {
-  top = @get(main_menu) else return false
-  top.parent is none
-    and @choices.all(
-      choice => @get(choice.parent else main_menu)?.kind == :menu
-        and @path(choice.id)[0] == main_menu
-    )
-}
+pub fn Outline.is_one_tree(self) -> Bool { tree.is_one_tree(@choices) }
 
 // How often the services at or under this choice are wanted.
 pub fn Outline.demand(self, id: Id) -> Int {
