@@ -5,6 +5,7 @@ import ./outline { Id, Outline, main_menu }
 import ./paging { Format }
 import ./plan { Plan }
 import ./shortcut { Code, Shortcut }
+import ./tree { is_tree }
 import ./words { Words }
 
 pub data Design {
@@ -21,6 +22,8 @@ pub fn blank() -> Design { Design { outline: Outline(Words("Welcome", "Karibu"))
 
 // A file may have been edited by hand, so this checks that its choices make one tree.
 pub fn from_text(text: Str) -> Design? {
+  claim if result is some(read_in) { is_tree(read_in.outline.choices) }
+
   design = try json.try_decode<Design>(text)
   has_distinct_shortcuts = Set.of(design.shortcuts.map(it => it.id)).size == design.shortcuts.size
   if design.outline.is_one_tree() and has_distinct_shortcuts { design } else { none }

@@ -62,6 +62,15 @@ test "a design reads back, unless its choices aren't one tree" {
   expect from_text(`{"outline":{"choices":[],"next_id":1}}`) is none
 }
 
+test "a design that was written by hand opens, unless its pins or its next id clash" {
+  text = `{"outline":{"choices":[{"id":0,"kind":"menu","content":{}},`
+    + `{"id":1,"parent":0,"kind":"service","pin":4,"content":{}},`
+    + `{"id":2,"parent":0,"kind":"service","pin":5,"content":{}}],"next_id":3}}`
+  expect from_text(text)?.plan().digits(2).join("*") == "5"
+  expect from_text(text.replace(`"pin":5`, `"pin":4`)) is none
+  expect from_text(text.replace(`"next_id":3`, `"next_id":2`)) is none
+}
+
 type Few = Int where 0 <= it <= 6
 type Edit = add_menu(Few) | move(Few, Few, Few) | remove(Few) | pin(Few, Few) | sort(Few)
 

@@ -1,6 +1,6 @@
 // The nested choices, and every way to change them.
 import json { Json }
-import ./tree { is_menu }
+import ./tree { is_menu, is_tree, is_under, path_to }
 import ./words { Words }
 
 pub type Id = Int
@@ -42,6 +42,9 @@ pub type Outline { pub readonly choices: List<Choice>, next_id: Id }
   // These cover every way to edit an outline, including any that's added later.
   claim every method except [set_pin] { keeps_pins(old self, self) }
   claim every method except [remove] { keeps_choices(old self, self) }
+  claim every method {
+    if is_tree(old @choices) { is_tree(@choices) }
+  }
   claim every method { @next_id >= old @next_id }
 
 pub Outline is Json
@@ -70,7 +73,10 @@ pub fn Choice.name(self) -> Text {
 }
 
 pub fn Outline.new(take heading: Words) -> Outline {
+  claim is_tree(result.choices)
+
   top = Choice { id: main_menu, parent: none, kind: :menu, content: Content { message: heading } }
+  proof tree.under_by_parent([top], main_menu, main_menu)
   Outline { choices: [top], next_id: main_menu + 1 }
 }
 
@@ -81,7 +87,7 @@ pub fn Outline.children(self, menu: Id) -> List<Choice> {
 }
 
 // The ids from the main menu down to this choice.
-pub fn Outline.path(self, id: Id) -> List<Id> { tree.path_to(@choices, id) }
+pub fn Outline.path(self, id: Id) -> List<Id> { path_to(@choices, id) }
 
 pub fn Outline.is_one_tree(self) -> Bool { tree.is_one_tree(@choices) }
 
@@ -118,6 +124,7 @@ pub fn Outline.add(edit self, menu: Id, kind: Kind, take content: Content) -> Id
   id = @next_id
   @next_id += 1
   @choices.push(Choice { id, parent: menu, kind, content })
+  proof tree.adding_keeps_tree(old @choices, @choices, menu)
   id
 }
 
@@ -131,14 +138,19 @@ pub fn Outline.rewrite(edit self, id: Id, take content: Content) {
 
   at = @choices.find_where(choice => choice.id == id) else return
   @choices[at].content = content
+  proof tree.same_shape_keeps_tree(old @choices, @choices)
 }
 
 // Removes a choice with all that's under it. The main menu always stays.
 pub fn Outline.remove(edit self, id: Id) {
   claim keeps_pins(old self, self)
+  claim @choices
+    == (old @choices).filter(was => was.id == main_menu or not is_under(old @choices, was.id, id))
 
   doomed = @choices.map(choice => choice.id).filter(other => @path(other).has(id))
   @choices.retain(choice => choice.id == main_menu or not doomed.has(choice.id))
+  prove every was in old @choices { doomed.has(was.id) == is_under(old @choices, was.id, id) }
+  proof tree.removing_keeps_tree(old @choices, @choices, id)
 }
 
 // This is the only way to change a pin, and it never takes a number from another pinned choice.
@@ -159,6 +171,7 @@ pub fn Outline.set_pin(edit self, id: Id, pin: Pin?) {
   at = @position(id)
   @check_pin(Choice { ..@choices[at], pin })
   @choices[at].pin = pin
+  proof tree.same_shape_keeps_tree(old @choices, @choices)
 }
 
 // Does nothing if the choice is pinned already, or if another is pinned at that number.
@@ -171,6 +184,7 @@ pub fn Outline.pin_if_free(edit self, id: Id, pin: Pin) {
   at = @choices.find_where(choice => choice.id == id and choice.pin is none) else return
   @check_pin(Choice { ..@choices[at], pin }) catch _ { return }
   @choices[at].pin = pin
+  proof tree.same_shape_keeps_tree(old @choices, @choices)
 }
 
 // Puts a choice in a menu, ahead of the choice `before` or else last. Its pin goes with it, so the
@@ -205,6 +219,7 @@ pub fn Outline.move(edit self, id: Id, menu: Id, before: Id?) {
     and @choices.without(to) == others
   prove every was in old @choices { was.id == id or others.has(was) }
   prove every other in others { @choices.has(other) }
+  proof tree.moving_keeps_tree(old @choices, @choices, id, menu)
 }
 
 // Choices that are wanted equally often keep their order.
@@ -214,4 +229,5 @@ pub fn Outline.put_most_wanted_first(edit self, menu: Id) {
 
   demands = Map.of(@children(menu), child => (child.id, @demand(child.id)))
   @choices.sort_by(choice => -(demands.get(choice.id) else 0))
+  proof tree.same_shape_keeps_tree(old @choices, @choices)
 }

@@ -1,6 +1,8 @@
 // What it means for choices to make one tree, and how to check that they do.
 import ./outline { Choice, Id, main_menu }
 
+part proofs/tree
+
 pub spec fn has_distinct_ids(choices: [Choice]) -> Bool {
   every i, a in choices {
     every j, b in choices { i == j or a.id != b.id }
@@ -89,51 +91,4 @@ pub fn is_one_tree(choices: [Choice]) -> Bool {
 
 fn has_menu(choices: [Choice], id: Id) -> Bool {
   choices.any(choice => choice.id == id and choice.kind == :menu)
-}
-
-spec fn is_closed(choices: [Choice], ids: [Id]) -> Bool {
-  every id in ids {
-    if parent_of(choices, id) is some(parent) { ids.has(parent) }
-  }
-}
-
-proof fn closed_has_all_above(choices: [Choice], ids: [Id], id: Id, top: Id, levels: Int) {
-  require is_closed(choices, ids) and ids.has(id)
-  claim if is_within(choices, id, top, levels) { ids.has(top) }
-
-  if levels > 0 and parent_of(choices, id) is some(parent) {
-    closed_has_all_above(choices, ids, parent, top, levels - 1)
-  }
-}
-
-proof fn within_is_under(choices: [Choice], id: Id, top: Id, levels: Levels) {
-  claim if is_within(choices, id, top, levels.count) { is_under(choices, id, top) }
-}
-
-pub proof fn under_by_parent(choices: [Choice], id: Id, top: Id) {
-  claim is_under(choices, id, top)
-    == (id == top or (parent_of(choices, id) is some(parent) and is_under(choices, parent, top)))
-
-  within_is_under(choices, id, top, Levels { count: 0 })
-  if id != top and parent_of(choices, id) is some(parent) {
-    prove every levels: Levels {
-      if is_within(choices, id, top, levels.count) { is_under(choices, parent, top) }
-    } by {
-      within_is_under(choices, parent, top, Levels { count: levels.count - 1 })
-    }
-
-    prove every levels: Levels {
-      if is_within(choices, parent, top, levels.count) { is_under(choices, id, top) }
-    } by {
-      within_is_under(choices, id, top, Levels { count: max(0, levels.count) + 1 })
-    }
-  }
-}
-
-proof fn descent_is_under(choices: [Choice], ids: [Id], upper: Int, lower: Int) {
-  require is_descent(choices, ids) and 0 <= upper <= lower < ids.size
-  claim is_under(choices, ids[lower], ids[upper])
-
-  if upper < lower { descent_is_under(choices, ids, upper, lower - 1) }
-  under_by_parent(choices, ids[lower], ids[upper])
 }
