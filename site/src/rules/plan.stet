@@ -1,7 +1,10 @@
 // All the screens that an outline makes.
 import ./numbering { Option, has_distinct_numbers, options_of }
-import ./outline { Choice, Id, Outline }
-import ./paging { Format, Page, is_sound, menu_pages, service_pages }
+import ./outline { Choice, Id, Outline, main_menu }
+import ./paging { Format, Page, is_menu_page, is_service_page, is_sound, menu_pages, service_pages }
+import ./tree { is_menu, is_tree, parent_of }
+
+part proofs/plan
 
 // A menu or a service, as the customer meets it.
 pub type Stop {
@@ -16,8 +19,33 @@ pub type Stop {
   claim every option in @options {
     option.number > numbering.back and option.number != numbering.more
   }
+  claim not @pages.is_empty() and @pages.flat_map(page => page.options) == @options
+  claim if @choice.kind == :service {
+    @options.is_empty() and @pages.size == @choice.content.questions.size + 1
+  }
+
+// A menu offers each of its own choices once, and nothing else.
+pub spec fn Stop.offers_its_choices(self, outline: Outline) -> Bool {
+  @choice.kind == :service
+    or is_permutation(
+      @options.map(option => option.choice),
+      outline.choices.filter(child => child.parent == @choice.id),
+    )
+}
+
+pub spec fn Stop.is_laid_out(self, format: Format) -> Bool {
+  every at, page in @pages {
+    is_sound(page, format) and match @choice.kind {
+      :menu => is_menu_page(page, @choice, at == 0, at == @pages.size - 1, format)
+      :service => is_service_page(page, @choice, at, format)
+    }
+  }
+}
 
 fn Stop.new(choice: Choice, outline: Outline, format: Format) -> Stop {
+  claim result.choice == choice
+    and result.offers_its_choices(outline)
+    and result.is_laid_out(format)
   claim every page in result.pages { is_sound(page, format) }
   claim if choice.kind == :menu {
     result.pages.flat_map(page => page.options) == result.options
@@ -32,16 +60,25 @@ fn Stop.new(choice: Choice, outline: Outline, format: Format) -> Stop {
   Stop { choice, pages: menu_pages(choice, options, format), options }
 }
 
-pub type Plan { pub readonly outline: Outline, pub readonly stops: Map<Id, Stop> }
+pub type Plan {
+  pub readonly outline: Outline,
+  pub readonly stops: Map<Id, Stop>,
+  pub readonly format: ProofOnly<Format>,
+}
+  claim every choice in @outline.choices { @stops.get(choice.id)?.choice == choice }
+  claim every id, stop in @stops { stop.choice.id == id and @outline.choices.has(stop.choice) }
+  claim every _, stop in @stops { stop.offers_its_choices(@outline) }
+  claim every _, stop in @stops { stop.is_laid_out(@format) }
 
 pub fn Plan.new(outline: Outline, format: Format) -> Plan {
+  claim result.outline == outline and result.format == format
   claim every _, stop in result.stops {
     every page in stop.pages { is_sound(page, format) }
   }
 
   var stops = Map<Id, Stop>()
   for choice in outline.choices { stops[choice.id] = Stop(choice, outline, format) }
-  Plan { outline, stops }
+  Plan { outline, stops, format: proof_only(format) }
 }
 
 pub fn Plan.stop(self, id: Id) -> read Stop { @stops.get(id) else panic("no choice has this id") }
@@ -49,9 +86,24 @@ pub fn Plan.stop(self, id: Id) -> read Stop { @stops.get(id) else panic("no choi
 // Where a choice is offered. Pages are counted from 0.
 pub data Listing { menu: Id, page: Int, number: Int }
 
+// That page of that menu has the choice, under that number.
+pub spec fn Plan.lists(self, id: Id, listing: Listing) -> Bool {
+  @stops.get(listing.menu) is some(menu)
+    and menu.pages.get(listing.page) is some(page)
+    and any option in page.options { option.choice.id == id and option.number == listing.number }
+}
+
 // The main menu isn't listed anywhere.
 pub fn Plan.listing(self, id: Id) -> Listing? {
+  claim if result is some(found) {
+    @lists(id, found) and parent_of(@outline.choices, id) == found.menu
+  }
+
+  claim (result is not none)
+    == (parent_of(@outline.choices, id) is some(parent) and is_menu(@outline.choices, parent))
+
   menu = try @stops.get(id)?.choice.parent
+  proof has_a_page_for(@stop(menu), @outline, @stop(id).choice)
   for index, page in @stop(menu).pages {
     if page.options.first_where(option => option.choice.id == id) is some(listed) {
       return Listing { menu, page: index, number: listed.number }
@@ -61,8 +113,30 @@ pub fn Plan.listing(self, id: Id) -> Listing? {
   none
 }
 
+// It starts in the main menu, each listing is of the next one's menu, and the last is of `id`.
+pub spec fn Plan.is_route(self, route: [Listing], id: Id) -> Bool {
+  (route.get(0)?.menu else id) == main_menu
+    and every at, listing in route { @lists(route.get(at + 1)?.menu else id, listing) }
+}
+
 pub fn Plan.route(self, id: Id) -> List<Listing> {
-  @outline.path(id).filter_map(step => @listing(step))
+  claim if is_tree(@outline.choices) and @stops.has(id) { @is_route(result, id) }
+
+  path = @outline.path(id)
+  spec is_reachable = is_tree(@outline.choices) and @stops.has(id)
+  prove if is_reachable { path[0] == main_menu }
+
+  var route = List<Listing>()
+  for at, step in path {
+    invariant if is_reachable { @is_route(route, path[max(0, at - 1)]) }
+
+    if @listing(step) is some(listing) {
+      proof route_goes_on(self, route, listing, step)
+      route.push(listing)
+    }
+  }
+
+  route
 }
 
 // The numbers that lead straight to a choice, as a shortcut has them.

@@ -54,6 +54,7 @@ pub spec fn is_descent(choices: [Choice], ids: [Id]) -> Bool {
 pub fn path_to(choices: [Choice], id: Id) -> List<Id> {
   claim result.last() == id and is_descent(choices, result)
   claim every top: Id { result.has(top) == is_under(choices, id, top) }
+  claim if is_tree(choices) and choices.any(choice => choice.id == id) { result[0] == main_menu }
 
   var path: List<Id> = [id]
   while parent_of(choices, path[0]) is some(parent) and not path.has(parent) {
