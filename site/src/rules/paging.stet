@@ -1,7 +1,7 @@
 // Breaks a menu or a service into pages. Each break is chosen once for both languages, so an option
 // is on the same page in each.
 import ./numbering { Option }
-import ./outline { Choice }
+import ./outline { Choice, Id }
 import ./phrase { Insert }
 import ./screen { Line, Screen }
 import ./words { Words }
@@ -16,6 +16,10 @@ pub data Format {
 }
 
 pub data Page { screen: Screen, options: List<Option> = [] }
+
+pub spec fn Page.offers(self, id: Id) -> Bool {
+  any option in @options { option.choice.id == id }
+}
 
 // A menu with no heading, or a service with no message, shows its label.
 fn message_line(choice: Choice, format: Format) -> Line {

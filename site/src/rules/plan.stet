@@ -99,6 +99,10 @@ pub fn Plan.listing(self, id: Id) -> Listing? {
     @lists(id, found) and parent_of(@outline.choices, id) == found.menu
   }
 
+  claim if result is some(found) {
+    every earlier in 0..found.page { not @stops[found.menu].pages[earlier].offers(id) }
+  }
+
   claim (result is not none)
     == (parent_of(@outline.choices, id) is some(parent) and is_menu(@outline.choices, parent))
 

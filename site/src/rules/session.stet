@@ -1,13 +1,53 @@
 // Where a customer's replies lead. Nothing here is told the language, which is why the same digits
 // reach the same service in both.
-import ./numbering
+import ./numbering { Option }
 import ./outline { Id, main_menu }
-import ./plan { Plan, Stop }
-import ./screen { Screen }
+import ./paging { Format }
+import ./plan { Plan, Stop, has_a_page_for, option_has_a_stop }
+import ./screen { Line, Screen }
+import ./tree { is_tree }
+
+part proofs/session
 
 pub data Position { stop: Id, page: Int = 0 }
 
 pub const start = Position { stop: main_menu }
+
+pub spec fn is_screen(plan: Plan, at: Position) -> Bool {
+  plan.stops.get(at.stop) is some(stop) and 0 <= at.page < stop.pages.size
+}
+
+// The page before, or from a first page, the page that offers this choice.
+pub spec fn after_back(plan: Plan, at: Position) -> Position? {
+  if at.page > 0 { return Position { ..at, page: at.page - 1 } }
+  menu = try plan.stops.get(at.stop)?.choice.parent
+  pages = try plan.stops.get(menu)?.pages
+  page = try pages.find_where(it => it.offers(at.stop))
+  Position { stop: menu, page }
+}
+
+// Where a reply leads. It picks an option only if it's that number just as it's printed.
+pub spec fn after_reply(plan: Plan, at: Position, digits: [u8]) -> Position? {
+  stop = try plan.stops.get(at.stop)
+  is_service = stop.choice.kind == :service
+  is_last = at.page >= stop.pages.size - 1
+  if is_service and is_last { return none }
+  if digits == "0" { return after_back(plan, at) }
+
+  turns_the_page = if is_service { is_answer(digits) } else { digits == "98" }
+  if turns_the_page and not is_last { return Position { ..at, page: at.page + 1 } }
+  chosen = try stop.options.first_where(option => digits == "{option.number}")
+  Position { stop: chosen.choice.id }
+}
+
+pub spec fn is_answer(digits: [u8]) -> Bool {
+  digits.size > 0 and digits != "0" and every byte in digits { '0' <= byte <= '9' }
+}
+
+pub spec fn after_replies(plan: Plan, replies: [Text]) -> Position? {
+  latest = replies.last() else return start
+  after_reply(plan, try after_replies(plan, replies[..replies.size - 1]), latest)
+}
 
 pub fn screen_at(plan: Plan, at: Position) -> read Screen {
   plan.stop(at.stop).pages[at.page].screen
@@ -39,6 +79,8 @@ fn choose(menu: Stop, at: Position, number: Int) -> Position? {
 }
 
 fn go_back(plan: Plan, at: Position) -> Position? {
+  claim result == after_back(plan, at)
+
   if at.page > 0 { return Position { ..at, page: at.page - 1 } }
   listing = try plan.listing(at.stop)
   Position { stop: listing.menu, page: listing.page }
@@ -46,11 +88,20 @@ fn go_back(plan: Plan, at: Position) -> Position? {
 
 // Returns none for a reply that this screen doesn't take.
 pub fn reply(plan: Plan, at: Position, digits: Str) -> Position? {
+  claim if is_screen(plan, at) { result == after_reply(plan, at, digits) }
+
   if is_end(plan, at) or not is_digits(digits) { return none }
   if digits == "{numbering.back}" { return go_back(plan, at) }
 
   stop = plan.stop(at.stop)
   if stop.choice.kind == :service { return Position { ..at, page: at.page + 1 } }
+  prove every option in stop.options {
+    (digits == "{option.number}") == reads_as(digits, option.number)
+  } by {
+    one_spelling(digits, option.number)
+  }
+
+  proof one_spelling(digits, numbering.more)
   if digits.starts_with("0") { return none }
   choose(stop, at, try digits.to_int())
 }
@@ -61,7 +112,49 @@ pub fn is_digits(text: Str) -> Bool {
 
 // Where these replies lead from the first screen, or none if one of them isn't taken.
 pub fn follow(plan: Plan, replies: [Text]) -> Position? {
+  claim result == after_replies(plan, replies)
+
   var at = start
-  for digits in replies { at = try reply(plan, at, digits) }
+  for sent, digits in replies {
+    invariant after_replies(plan, replies[..sent]) == at and (at == start or is_screen(plan, at))
+
+    proof never_leaves_the_plan(plan, at, digits)
+    proof refusal_is_final(plan, replies, sent + 1)
+    at = try reply(plan, at, digits)
+  }
+
   at
+}
+
+// An option's number opens that choice, from any page of its menu.
+pub proof fn number_opens_its_choice(plan: Plan, at: Position, option: Option) {
+  require plan.stops.get(at.stop) is some(menu) and menu.options.has(option)
+  claim after_reply(plan, at, "{option.number}") == Position { stop: option.choice.id }
+}
+
+// No reply strands a customer on a screen that doesn't exist.
+pub proof fn never_leaves_the_plan(plan: Plan, at: Position, digits: [u8]) {
+  claim if is_screen(plan, at) and after_reply(plan, at, digits) is some(next) {
+    is_screen(plan, next)
+  }
+
+  stop = plan.stops.get(at.stop) else return
+  prove every option in stop.options { plan.stops.has(option.choice.id) } by {
+    option_has_a_stop(plan, at.stop, option)
+  }
+}
+
+// No screen prints a number that it would then refuse.
+pub proof fn printed_number_is_taken(plan: Plan, at: Position, line: Line, number: Int) {
+  require is_tree(plan.outline.choices) and is_screen(plan, at)
+  require plan.stops[at.stop].pages[at.page].screen.lines.has(line) and line.number == number
+  claim after_reply(plan, at, "{number}") is not none
+
+  stop = plan.stops[at.stop]
+  only_prints_what_it_offers(stop, plan.format, at.page, line, number)
+  if stop.options.first_where(it => it.number == number) is some(option) {
+    number_opens_its_choice(plan, at, option)
+  } else if number == numbering.back {
+    back_leads_somewhere(plan, at)
+  }
 }

@@ -1,6 +1,6 @@
 part of plan
 
-proof fn has_a_page_for(menu: Stop, outline: Outline, child: Choice) {
+pub proof fn has_a_page_for(menu: Stop, outline: Outline, child: Choice) {
   require menu.offers_its_choices(outline)
     and outline.choices.has(child)
     and child.parent == menu.choice.id
@@ -20,4 +20,13 @@ proof fn route_goes_on(plan: Plan, route: [Listing], next: Listing, id: Id) {
   claim if plan.is_route(route, next.menu) and plan.lists(id, next) {
     plan.is_route(route + [next], id)
   }
+}
+
+pub proof fn option_has_a_stop(plan: Plan, menu: Id, option: Option) {
+  require plan.stops.get(menu) is some(stop) and stop.options.has(option)
+  claim plan.stops.get(option.choice.id)?.choice == option.choice and option.choice.parent == menu
+
+  prove plan.stops[menu].offers_its_choices(plan.outline) and plan.stops[menu].choice.id == menu
+  prove plan.stops[menu].options.map(it => it.choice).has(option.choice)
+  prove plan.outline.choices.has(option.choice)
 }

@@ -1,0 +1,54 @@
+part of session
+
+spec fn reads_as(digits: [u8], number: Int) -> Bool {
+  not digits.starts_with("0") and parsed_int(digits) == number
+}
+
+proof fn one_spelling(digits: [u8], number: Int) {
+  require number > 0 and is_answer(digits)
+  claim (digits == "{number}") == reads_as(digits, number)
+
+  one_decimal(digits)
+  int_reads_back(number, 0)
+}
+
+proof fn refusal_is_final(plan: Plan, replies: [Text], sent: Int) {
+  require 0 <= sent <= replies.size
+  claim if after_replies(plan, replies[..sent]) is none { after_replies(plan, replies) is none }
+
+  if sent < replies.size { refusal_is_final(plan, replies[..replies.size - 1], sent) }
+}
+
+proof fn only_prints_what_it_offers(
+  stop: Stop,
+  format: Format,
+  page: Int,
+  line: Line,
+  number: Int,
+) {
+  require stop.is_laid_out(format) and 0 <= page < stop.pages.size
+  require stop.pages[page].screen.lines.has(line) and line.number == number
+  claim match stop.choice.kind {
+    :service => number == numbering.back and page < stop.pages.size - 1
+    :menu => stop.options.any(option => option.number == number)
+      or (number == numbering.more and page < stop.pages.size - 1)
+      or (number == numbering.back and (page > 0 or stop.choice.parent is not none))
+  }
+
+  row = stop.pages[page].screen.lines.find(line) else return
+  if stop.pages[page].options.get(row - 1) is some(option) {
+    prove stop.options.has(option) and option.number == number
+  }
+}
+
+proof fn back_leads_somewhere(plan: Plan, at: Position) {
+  require is_tree(plan.outline.choices) and plan.stops.has(at.stop)
+  require at.page > 0 or at.stop != main_menu
+  claim after_back(plan, at) is not none
+
+  choice = plan.stops[at.stop].choice
+  if choice.parent is some(menu) {
+    prove plan.stops.get(menu)?.choice.kind == :menu
+    has_a_page_for(plan.stops[menu], plan.outline, choice)
+  }
+}
