@@ -1,7 +1,9 @@
 // How many replies a service takes, and how long, for someone who reads their way to it.
 import ./numbering
-import ./outline { Choice }
+import ./outline { Choice, Digits }
 import ./plan { Plan }
+import ./session { Position, after_replies, after_reply, is_answer }
+import ./tree { is_tree }
 import ./words { Language }
 
 pub type Seconds = Int where 10 <= it <= 600, "Enter from 10 to 600 seconds."
@@ -26,10 +28,64 @@ pub table Risk | title: Str {
   times_out    | "Times out"
 }
 
+spec fn after_steps(plan: Plan, steps: [Step]) -> Position? {
+  after_replies(plan, steps.map(step => step.reply))
+}
+
+// Sent from the first screen, its replies are all taken, and end on the service's last screen.
+spec fn Journey.arrives(self, plan: Plan) -> Bool {
+  plan.stops.get(@service.id) is some(stop)
+    and after_steps(plan, @steps) == Position { stop: @service.id, page: stop.pages.size - 1 }
+}
+
+proof fn one_more_step(plan: Plan, steps: [Step]) {
+  require not steps.is_empty()
+  claim if after_steps(plan, steps[..steps.size - 1]) is some(at) {
+    after_steps(plan, steps) == after_reply(plan, at, steps[steps.size - 1].reply)
+  }
+
+  prove steps.map(step => step.reply)[..steps.size - 1]
+    == steps[..steps.size - 1].map(step => step.reply)
+}
+
+// As in "1234".
+fn made_up_answer(digits: Digits) -> Text {
+  claim is_answer(result) and result.size == digits
+
+  var answer = "1"
+  for place in 2..=digits { answer.push('0' + u8(place % 10)) }
+  answer
+}
+
 pub fn Journey.new(plan: Plan, service: Choice) -> Journey {
+  spec is_offered =
+    is_tree(plan.outline.choices) and plan.outline.choices.has(service) and service.kind == :service
+  claim result.service == service
+  claim if is_offered { result.arrives(plan) }
+
+  // Each menu on the way takes a More for each page that's passed, and then a number.
+  claim result.steps.size
+    == plan.route(service.id).sum(listing => listing.page + 1) + service.content.questions.size
+
+  route = plan.route(service.id)
   var steps = List<Step>()
-  for listing in plan.route(service.id) {
-    for page in 0..=listing.page {
+  for depth, listing in route {
+    invariant steps.size == route[..depth].sum(it => it.page + 1)
+    invariant if is_offered {
+      after_steps(plan, steps) == Position { stop: route.get(depth)?.menu else service.id }
+    }
+
+    for page in 0..listing.page + 1 {
+      invariant steps.size == route[..depth].sum(it => it.page + 1) + page
+      invariant if is_offered {
+        after_steps(plan, steps)
+          == if page <= listing.page {
+            Position { stop: listing.menu, page }
+          } else {
+            Position { stop: route.get(depth + 1)?.menu else service.id }
+          }
+      }
+
       screen = plan.stop(listing.menu).pages[page].screen
       number = if page < listing.page { numbering.more } else { listing.number }
       steps.push(Step {
@@ -37,17 +93,31 @@ pub fn Journey.new(plan: Plan, service: Choice) -> Journey {
         swahili: screen.length_through(number, :swahili),
         reply: "{number}",
       })
+
+      proof one_more_step(plan, steps)
+      proof session.listing_is_reached(
+        plan,
+        route.get(depth + 1)?.menu else service.id,
+        listing,
+        page,
+      )
     }
   }
 
   for page, question in service.content.questions {
+    invariant if is_offered {
+      after_steps(plan, steps) == Position { stop: service.id, page }
+    }
+
     screen = plan.stop(service.id).pages[page].screen
     steps.push(Step {
       english: screen.length(:english),
       swahili: screen.length(:swahili),
-      reply: "1234567890".repeat(4).first_chars(question.digits),
+      reply: made_up_answer(question.digits),
       is_answer: true,
     })
+
+    proof one_more_step(plan, steps)
   }
 
   Journey { service, steps }
@@ -55,9 +125,27 @@ pub fn Journey.new(plan: Plan, service: Choice) -> Journey {
 
 // A journey for each service, in the order of the menus.
 pub fn all_journeys(plan: Plan) -> List<Journey> {
+  claim is_permutation(
+    result.map(journey => journey.service),
+    plan.outline.choices.filter(choice => choice.kind == :service),
+  )
+  claim if is_tree(plan.outline.choices) {
+    every journey in result { journey.arrives(plan) }
+  }
+
   services = plan.outline.choices.filter(choice => choice.kind == :service)
-  routes = services.map(service => (plan.route(service.id).map(listing => listing.number), service))
-  routes.sorted_by(route => route.0[..]).map(route => Journey(plan, route.1))
+  var routes = List<(List<Int>, Choice)>()
+  for service in services {
+    routes.push((plan.route(service.id).map(listing => listing.number), service))
+  }
+
+  prove routes.map(route => route.1) == services
+  routes.sort_by(route => route.0[..])
+
+  var journeys = List<Journey>()
+  for (_, service) in routes { journeys.push(Journey(plan, service)) }
+  prove journeys.map(journey => journey.service) == routes.map(route => route.1)
+  journeys
 }
 
 // Waiting for the screen, reading it, and pressing each digit and then Send.

@@ -25,3 +25,6 @@ test "an average is weighted by how often each service is wanted" {
   expect daily_average(journeys, journey => journey.steps.size) == 2.25
   expect daily_average(journeys[1..2], journey => journey.steps.size) is none
 }
+
+expect made_up_answer(1) == "1"
+expect made_up_answer(40) == "1234567890".repeat(4)

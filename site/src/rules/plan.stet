@@ -125,6 +125,7 @@ pub spec fn Plan.is_route(self, route: [Listing], id: Id) -> Bool {
 
 pub fn Plan.route(self, id: Id) -> List<Listing> {
   claim if is_tree(@outline.choices) and @stops.has(id) { @is_route(result, id) }
+  claim every listing in result { listing.page >= 0 }
 
   path = @outline.path(id)
   spec is_reachable = is_tree(@outline.choices) and @stops.has(id)

@@ -3,7 +3,7 @@
 import ./numbering { Option }
 import ./outline { Id, main_menu }
 import ./paging { Format }
-import ./plan { Plan, Stop, has_a_page_for, option_has_a_stop }
+import ./plan { Listing, Plan, Stop, has_a_page_for, option_has_a_stop }
 import ./screen { Line, Screen }
 import ./tree { is_tree }
 

@@ -52,3 +52,20 @@ proof fn back_leads_somewhere(plan: Plan, at: Position) {
     has_a_page_for(plan.stops[menu], plan.outline, choice)
   }
 }
+
+pub proof fn listing_is_reached(plan: Plan, id: Id, listing: Listing, page: Size) {
+  claim if plan.lists(id, listing) {
+    after_reply(plan, Position { stop: listing.menu, page }, "{listing.number}")
+      == Position { stop: id }
+  }
+
+  claim if plan.lists(id, listing) and page < listing.page {
+    after_reply(plan, Position { stop: listing.menu, page }, "{numbering.more}")
+      == Position { stop: listing.menu, page: page + 1 }
+  }
+
+  if not plan.lists(id, listing) { return }
+  options = plan.stops[listing.menu].pages[listing.page].options
+  option = options.first_where(it => it.choice.id == id and it.number == listing.number) else return
+  number_opens_its_choice(plan, Position { stop: listing.menu, page }, option)
+}
