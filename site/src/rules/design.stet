@@ -1,7 +1,7 @@
 // All that the designer has written, which is what the page saves.
 import json { Json }
 import ./journey { Pace }
-import ./outline { Id, Outline, main_menu }
+import ./outline { Choice, Id, Outline, main_menu }
 import ./paging { Format }
 import ./plan { Plan }
 import ./shortcut { Code, Shortcut }
@@ -44,14 +44,29 @@ pub fn Design.advertise(edit self, target: Id, take digits: List<Text>, place: S
 }
 
 pub fn Design.working_shortcuts(self) -> List<Shortcut> {
+  claim if @plan() returns now { result == @shortcuts.filter(it => it.opens_target(now)) }
+
   current = @plan()
   @shortcuts.filter(it => it.works(current))
 }
 
 // The shortcuts that work now, and wouldn't in the changed design.
 pub fn Design.broken_by(self, changed: Design) -> List<Shortcut> {
-  after = changed.plan()
-  @working_shortcuts().filter(it => not it.works(after))
+  claim if @plan() returns now and changed.plan() returns then {
+    result == @shortcuts.filter(it => it.opens_target(now) and not it.opens_target(then))
+  }
+
+  (before, after) = (@plan(), changed.plan())
+  @shortcuts.filter(it => it.works(before) and not it.works(after))
+}
+
+spec fn only_adds_pins(before: Design, after: Design) -> Bool {
+  after == Design { ..before, outline: after.outline }
+    and after.outline.choices.size == before.outline.choices.size
+    and every at, was in before.outline.choices {
+      after.outline.choices[at]
+        == if was.pin is none { Choice { ..was, pin: after.outline.choices[at].pin } } else { was }
+    }
 }
 
 // Adds pins until all the wanted shortcuts work, or gives none if that doesn't get them working.
@@ -61,8 +76,12 @@ pub fn Design.pinned_for(self, wanted: [Shortcut]) -> Design? {
     every it in wanted { it.works(pinned.plan()) }
   }
 
+  claim if result is some(pinned) { only_adds_pins(self, pinned) }
+
   var pinned = copy self
   for _ in 0..=@outline.choices.size {
+    invariant only_adds_pins(self, pinned)
+
     current = pinned.plan()
     broken = wanted.first_where(it => not it.works(current)) else return pinned
     (id, pin) = try broken.first_stray(current)
@@ -76,6 +95,14 @@ pub fn Design.pinned_for(self, wanted: [Shortcut]) -> Design? {
 // The changed design, with pins that keep every shortcut working. It's none if no pins are found,
 // or if they would only put everything back where it was.
 pub fn Design.rescue(self, changed: Design) -> Design? {
+  spec now = @plan()
+  claim if result is some(saved) { only_adds_pins(changed, saved) }
+  claim if result is some(saved) {
+    every it in @shortcuts {
+      if it.opens_target(now) { it.works(saved.plan()) }
+    }
+  }
+
   pinned = try changed.pinned_for(@working_shortcuts())
   (before, after) = (@plan(), pinned.plan())
   is_moved = @outline.choices.any(choice => before.listing(choice.id) != after.listing(choice.id))

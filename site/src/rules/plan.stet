@@ -2,6 +2,7 @@
 import ./numbering { Option, has_distinct_numbers, options_of }
 import ./outline { Choice, Id, Outline, main_menu }
 import ./paging { Format, Page, is_menu_page, is_service_page, is_sound, menu_pages, service_pages }
+import ./session { Position, after_replies }
 import ./tree { is_menu, is_tree, parent_of }
 
 part proofs/plan
@@ -145,4 +146,21 @@ pub fn Plan.route(self, id: Id) -> List<Listing> {
 }
 
 // The numbers that lead straight to a choice, as a shortcut has them.
-pub fn Plan.digits(self, id: Id) -> List<Text> { @route(id).map(listing => "{listing.number}") }
+pub fn Plan.digits(self, id: Id) -> List<Text> {
+  claim if is_tree(@outline.choices) and @stops.has(id) {
+    after_replies(self, result) == Position { stop: id }
+  }
+
+  route = @route(id)
+  var numbers = List<Text>()
+  for depth, listing in route {
+    invariant if @is_route(route, id) {
+      after_replies(self, numbers) == Position { stop: route.get(depth)?.menu else id }
+    }
+
+    proof session.listing_is_reached(self, route.get(depth + 1)?.menu else id, listing, 0)
+    numbers.push("{listing.number}")
+  }
+
+  numbers
+}

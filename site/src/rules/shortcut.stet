@@ -1,12 +1,19 @@
 // A shortcut is a code such as *384*55*2*1#, which dials the service and replies 2 and then 1.
 import ./outline { Id, Outline, Pin }
 import ./plan { Plan }
-import ./session { Position, follow, is_digits }
+import ./session { Position, after_replies, follow, is_digits }
 
 // `name` is what the target was called when it was advertised, and `place` says where that was.
 pub data Shortcut { key id: Int, target: Id, digits: List<Text>, name: Text, place: Text = "" }
 
+// Dialing it shows the first screen of the choice that it was advertised for.
+pub spec fn Shortcut.opens_target(self, plan: Plan) -> Bool {
+  after_replies(plan, @digits) == Position { stop: @target }
+}
+
 pub fn Shortcut.works(self, plan: Plan) -> Bool {
+  claim result == @opens_target(plan)
+
   follow(plan, @digits) == Position { stop: @target }
 }
 
