@@ -56,6 +56,23 @@ pub fn Design.broken_by(self, changed: Design) -> List<Shortcut> {
     result == @shortcuts.filter(it => it.opens_target(now) and not it.opens_target(then))
   }
 
+  // This is asked at every key, so it makes no plans if it's proved that nothing can break.
+  if @outline.is_arranged_like(changed.outline) and @shortcuts.all(it => it.is_direct()) {
+    prove every now: Plan {
+      every then: Plan {
+        every it in @shortcuts {
+          if now.outline == @outline and then.outline == changed.outline and it.opens_target(now) {
+            it.opens_target(then)
+          }
+        }
+      }
+    } by {
+      shortcut.wording_breaks_no_direct_shortcut(it, now, then)
+    }
+
+    return []
+  }
+
   (before, after) = (@plan(), changed.plan())
   @shortcuts.filter(it => it.works(before) and not it.works(after))
 }

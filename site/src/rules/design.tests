@@ -26,6 +26,17 @@ test "a move breaks just the shortcuts whose digits lead somewhere else" {
   expect damage(Design { ..advertised(), format: Format { limit: 40 } }) == []
 }
 
+test "a new limit breaks only the shortcuts that count on a page's break" {
+  var design = Design { outline: shop(), format: Format { limit: 40 } }
+  design.advertise(bundles, ["2"])
+  design.advertise(bundles, ["98", "2"])
+  design.advertise(airtime, ["3", "0", "0", "1"])
+  expect design.working_shortcuts().size == 3
+
+  broken = design.broken_by(Design { ..design, format: Format {} })
+  expect broken.map(it => it.digits.join("*")) == ["98*2", "3*0*0*1"]
+}
+
 test "deleting a service breaks its shortcut" {
   var design = advertised()
   design.outline.remove(help)

@@ -25,6 +25,11 @@ pub data Content {
 
 pub data Choice { key id: Id, parent: Id?, kind: Kind, pin: Pin? = none, content: Content }
 
+// A choice without its words.
+pub data Slot { id: Id, parent: Id?, kind: Kind, pin: Pin? }
+
+pub fn Choice.slot(self) -> Slot { Slot { id: @id, parent: @parent, kind: @kind, pin: @pin } }
+
 pub type Refusal = missing | not_a_menu | inside_itself | pin_taken(holder: Id)
 
 // A menu's choices are in the order of this list.
@@ -90,6 +95,12 @@ pub fn Outline.children(self, menu: Id) -> List<Choice> {
 pub fn Outline.path(self, id: Id) -> List<Id> { path_to(@choices, id) }
 
 pub fn Outline.is_one_tree(self) -> Bool { tree.is_one_tree(@choices) }
+
+// They differ at most in their choices' words, questions and demand.
+pub fn Outline.is_arranged_like(self, other: Outline) -> Bool {
+  @choices.size == other.choices.size
+    and every at, choice in @choices { choice.slot() == other.choices[at].slot() }
+}
 
 // How often the services at or under this choice are wanted.
 pub fn Outline.demand(self, id: Id) -> Int {

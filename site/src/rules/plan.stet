@@ -1,5 +1,5 @@
 // All the screens that an outline makes.
-import ./numbering { Option, has_distinct_numbers, options_of }
+import ./numbering { Option, has_distinct_numbers, is_numbered, options_of, slots_in }
 import ./outline { Choice, Id, Outline, main_menu }
 import ./paging { Format, Page, is_menu_page, is_service_page, is_sound, menu_pages, service_pages }
 import ./session { Position, after_replies }
@@ -34,6 +34,12 @@ pub spec fn Stop.offers_its_choices(self, outline: Outline) -> Bool {
     )
 }
 
+pub spec fn Stop.is_numbered_by(self, outline: Outline) -> Bool {
+  every option in @options {
+    is_numbered(slots_in(outline, @choice.id), option.choice.id, option.number)
+  }
+}
+
 pub spec fn Stop.is_laid_out(self, format: Format) -> Bool {
   every at, page in @pages {
     is_sound(page, format) and match @choice.kind {
@@ -46,6 +52,7 @@ pub spec fn Stop.is_laid_out(self, format: Format) -> Bool {
 fn Stop.new(choice: Choice, outline: Outline, format: Format) -> Stop {
   claim result.choice == choice
     and result.offers_its_choices(outline)
+    and result.is_numbered_by(outline)
     and result.is_laid_out(format)
   claim every page in result.pages { is_sound(page, format) }
   claim if choice.kind == :menu {
@@ -69,6 +76,7 @@ pub type Plan {
   claim every choice in @outline.choices { @stops.get(choice.id)?.choice == choice }
   claim every id, stop in @stops { stop.choice.id == id and @outline.choices.has(stop.choice) }
   claim every _, stop in @stops { stop.offers_its_choices(@outline) }
+  claim every _, stop in @stops { stop.is_numbered_by(@outline) }
   claim every _, stop in @stops { stop.is_laid_out(@format) }
 
 pub fn Plan.new(outline: Outline, format: Format) -> Plan {

@@ -1,7 +1,11 @@
 // A shortcut is a code such as *384*55*2*1#, which dials the service and replies 2 and then 1.
-import ./outline { Id, Outline, Pin }
-import ./plan { Plan }
-import ./session { Position, after_replies, follow, is_digits }
+import ./numbering { Option, slots_in }
+import ./outline { Choice, Id, Outline, Pin }
+import ./plan { Plan, has_a_page_for, option_has_a_stop }
+import ./session { Position, after_replies, after_reply, follow, is_digits }
+import ./tree { has_distinct_ids }
+
+part proofs/shortcut
 
 // `name` is what the target was called when it was advertised, and `place` says where that was.
 pub data Shortcut { key id: Int, target: Id, digits: List<Text>, name: Text, place: Text = "" }
@@ -15,6 +19,19 @@ pub fn Shortcut.works(self, plan: Plan) -> Bool {
   claim result == @opens_target(plan)
 
   follow(plan, @digits) == Position { stop: @target }
+}
+
+// It has neither More nor Back, which depend on where the screens break.
+pub fn Shortcut.is_direct(self) -> Bool {
+  @digits.all(sent => sent != "{numbering.more}" and sent != "{numbering.back}")
+}
+
+// No change to the words, the questions, the values or the limit can break a direct shortcut.
+pub proof fn wording_breaks_no_direct_shortcut(it: Shortcut, before: Plan, after: Plan) {
+  require it.is_direct() and before.outline.is_arranged_like(after.outline)
+  claim if it.opens_target(before) { it.opens_target(after) }
+
+  numbers_lead_alike(before, after, it.digits)
 }
 
 pub fn Shortcut.target_name(self, plan: Plan) -> Text {

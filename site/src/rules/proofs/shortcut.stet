@@ -1,0 +1,67 @@
+part of shortcut
+
+proof fn menus_have_same_slots(a: [Choice], b: [Choice], menu: Id) {
+  require a.size == b.size and every at, choice in a { choice.slot() == b[at].slot() }
+  claim a.filter(it => it.parent == menu).map(it => it.slot())
+    == b.filter(it => it.parent == menu).map(it => it.slot())
+
+  if a.size > 0 {
+    menus_have_same_slots(a[..a.size - 1], b[..b.size - 1], menu)
+  }
+}
+
+proof fn has_one_number(outline: Outline, menu: Id, id: Id, a: Int, b: Int) {
+  require numbering.is_numbered(slots_in(outline, menu), id, a)
+    and numbering.is_numbered(slots_in(outline, menu), id, b)
+  claim a == b
+
+  prove has_distinct_ids(outline.choices.filter(choice => choice.parent == menu))
+}
+
+proof fn has_same_stop(before: Plan, after: Plan, id: Id) {
+  require before.outline.is_arranged_like(after.outline) and before.stops.has(id)
+  claim after.stops.has(id) and after.stops[id].choice.slot() == before.stops[id].choice.slot()
+
+  at = before.outline.choices.find(before.stops[id].choice) else return
+  prove after.outline.choices[at].id == id
+}
+
+proof fn number_leads_alike(before: Plan, after: Plan, at: Position, option: Option) {
+  require before.outline.is_arranged_like(after.outline)
+  require before.stops.get(at.stop) is some(menu) and menu.options.has(option)
+  claim after_reply(after, at, "{option.number}") == Position { stop: option.choice.id }
+
+  id = option.choice.id
+  option_has_a_stop(before, at.stop, option)
+  has_same_stop(before, after, at.stop)
+  has_same_stop(before, after, id)
+  has_a_page_for(after.stops[at.stop], after.outline, after.stops[id].choice)
+  twin = after.stops[at.stop].options.first_where(it => it.choice.id == id) else return
+  menus_have_same_slots(before.outline.choices, after.outline.choices, at.stop)
+  prove before.stops[at.stop].is_numbered_by(before.outline)
+    and after.stops[at.stop].is_numbered_by(after.outline)
+  has_one_number(before.outline, at.stop, id, option.number, twin.number)
+  session.number_opens_its_choice(after, at, twin)
+}
+
+// Without More, a later page can only be one of a service's, and there's no way back from that.
+proof fn numbers_lead_alike(before: Plan, after: Plan, replies: [Text]) {
+  require before.outline.is_arranged_like(after.outline)
+  require every sent in replies { sent != "98" and sent != "0" }
+  claim if after_replies(before, replies) is some(at) {
+    if at.page == 0 {
+      after_replies(after, replies) == at
+    } else {
+      at.page > 0 and before.stops.get(at.stop)?.choice.kind == :service
+    }
+  }
+
+  latest = replies.last() else return
+  earlier = replies[..replies.size - 1]
+  numbers_lead_alike(before, after, earlier)
+  from = after_replies(before, earlier) else return
+  menu = before.stops.get(from.stop) else return
+  if menu.options.first_where(option => latest == "{option.number}") is some(chosen) {
+    number_leads_alike(before, after, from, chosen)
+  }
+}
