@@ -3,7 +3,7 @@ import ./design { Design }
 import ./journey { Journey, Pace }
 import ./outline { Id }
 import ./paging { Format }
-import ./phrase { unknown_names }
+import ./phrase { has_unclosed_brace, unknown_names }
 import ./plan { Plan, Stop }
 import ./shortcut { dial_string }
 import ./words { Language, Words }
@@ -42,6 +42,8 @@ fn wording_remarks(texts: [Words], format: Format) -> List<Remark> {
           (:fault, "\{{name}} isn't an inserted value, so its length is unknown.")
         )
       }
+
+      if has_unclosed_brace(template) { remarks.push_unique((:fault, `A { has no } to close it.`)) }
 
       filled = phrase.fill(template, format.inserts)
       for character in (filled.typical + filled.longest).chars {

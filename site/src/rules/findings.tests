@@ -33,6 +33,10 @@ test "slips in the wording are pointed out" {
   ]
 }
 
+test "a brace that isn't closed is a fault" {
+  expect report_on_message("Hi", `Jambo {name`) == [`fault: Data: A { has no } to close it.`]
+}
+
 test "a value that has been named but not filled in is a fault" {
   format = Format { inserts: [phrase.Insert { name: "date", typical: "", longest: "" }] }
   expect report(Design { outline: shop(), format })

@@ -13,6 +13,8 @@ pub type Phrase {
   pub readonly typical: Text,
   pub readonly longest: Text,
   pub readonly template: Text,
+  // If this is false, a gateway might fill in a value that no room was kept for.
+  pub readonly is_measured: Bool,
 }
   claim @typical.char_count() <= @longest.char_count()
 
@@ -42,12 +44,24 @@ pub spec fn room(template: [u8], inserts: [Insert]) -> Int {
   parts[0].char_count() + parts[1..].sum(part => room_after_brace(part, inserts))
 }
 
-pub fn Phrase.new(text: Str) -> Phrase { Phrase { typical: text, longest: text, template: text } }
+spec fn opens_a_name(part: [u8], inserts: [Insert]) -> Bool {
+  part.cut('}') is (name, some(_)) and room_for(name, inserts) is not none
+}
+
+// Every opening brace begins the `{name}` of an insert.
+pub spec fn has_known_length(template: [u8], inserts: [Insert]) -> Bool {
+  every part in template.parts('{')[1..] { opens_a_name(part, inserts) }
+}
+
+pub fn Phrase.new(text: Str) -> Phrase {
+  Phrase { typical: text, longest: text, template: text, is_measured: not text.has('{') }
+}
 
 pub fn Phrase.add(edit self, more: Phrase) {
   @typical.add(more.typical)
   @longest.add(more.longest)
   @template.add(more.template)
+  @is_measured = @is_measured and more.is_measured
 }
 
 pub fn Phrase.text(self, filling: Filling) -> Str {
@@ -78,7 +92,7 @@ pub fn value_of(name: Str, inserts: [Insert]) -> Phrase? {
     widest.typical
   }
 
-  Phrase { typical: widest.typical, longest, template: "\{{name}}" }
+  Phrase { typical: widest.typical, longest, template: "\{{name}}", is_measured: true }
 }
 
 pub fn Insert.length(self) -> Int { max(@typical.char_count(), @longest.char_count()) }
@@ -87,11 +101,13 @@ pub fn Insert.length(self) -> Int { max(@typical.char_count(), @longest.char_cou
 pub fn fill(template: Str, inserts: [Insert]) -> Phrase {
   claim result.template == template
   claim result.longest.char_count() == room(template, inserts)
+  claim result.is_measured == has_known_length(template, inserts)
 
   spec parts = template.parts('{')
   var phrase = Phrase("")
   for index, part in template.split('{').list() {
     invariant phrase.template == parts[..index].join("\{")
+    invariant phrase.is_measured == every at in 1..index { opens_a_name(parts[at], inserts) }
     invariant phrase.longest.char_count()
       == if index == 0 {
         0
@@ -122,4 +138,9 @@ pub fn unknown_names(template: Str, inserts: [Insert]) -> List<Text> {
   }
 
   names
+}
+
+// A gateway could pair such a brace with one on a later line.
+pub fn has_unclosed_brace(template: Str) -> Bool {
+  template.split('{').list()[1..].any(part => not part.has('}'))
 }

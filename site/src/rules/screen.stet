@@ -1,6 +1,6 @@
 // One screen, in both languages. Its words are private, and are only given out if they fit the
 // limit.
-import ./phrase { Filling, Insert, Phrase, fill, room }
+import ./phrase { Filling, Insert, Phrase, fill, has_known_length, room }
 import ./words { Language, Words }
 
 // A line has one number for both languages. A heading or a message has none.
@@ -34,6 +34,7 @@ pub spec fn Line.says(self, number: Int?, words: Words, inserts: [Insert]) -> Bo
   @number == number and every language: Language {
     @words(language).template == words.shown(language)
       and @words(language).longest.char_count() == room(words.shown(language), inserts)
+      and @words(language).is_measured == has_known_length(words.shown(language), inserts)
   }
 }
 
@@ -63,6 +64,7 @@ fn Line.phrase(self, language: Language) -> Phrase {
 // Every line is there, whole and in order, with a line break between each and the next.
 spec fn is_joined(whole: Phrase, lines: [Line], language: Language) -> Bool {
   whole.template == lines.map(line => line.template(language)).join("\n")
+    and whole.is_measured == lines.all(line => line.words(language).is_measured)
     and whole.typical == lines.map(line => line.text(language, :typical)).join("\n")
     and whole.longest == lines.map(line => line.text(language, :longest)).join("\n")
     and whole.longest.char_count()
@@ -123,15 +125,23 @@ pub fn Screen.text(self, language: Language, filling: Filling) -> Text? {
   @phrase(language).text(filling)
 }
 
-// The same screen with its values left for the gateway to fill in.
+pub spec fn Screen.can_be_exported(self) -> Bool {
+  every language: Language {
+    @length(language) <= @limit and @lines.all(line => line.words(language).is_measured)
+  }
+}
+
+// The same screen with its values left for the gateway to fill in. It's also withheld if it has a
+// value of unknown length.
 pub fn Screen.template(self, language: Language) -> Text? {
   claim if result is some(text) {
     text == @lines.map(line => line.template(language)).join("\n")
   }
 
-  claim (result is none) == any either: Language { @length(either) > @limit }
+  claim (result is not none) == @can_be_exported()
 
-  if @fits() { @phrase(language).template } else { none }
+  if not (@fits() and @english.is_measured and @swahili.is_measured) { return none }
+  @phrase(language).template
 }
 
 // How many characters someone reads to reach the end of the line that has this number.

@@ -52,3 +52,12 @@ test "the export has each screen's words, and where each reply leads" {
   expect all.at("1.1").at("answer").text() == "1.2"
   expect all.at("1.2").at("replies").entries().list().is_empty()
 }
+
+test "a value of unknown length stops the export, and the checks say why" {
+  tab = open_tab("/")
+  tab.type("Heading in Swahili", `Karibu {jina}`)
+  pick(tab, "Export screens for the gateway")
+  expect tab.downloads().is_empty()
+  expect tab.texts(css(".finding"))[0]
+    == `Main menu {jina} isn't an inserted value, so its length is unknown.`
+}
