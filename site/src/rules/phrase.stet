@@ -1,6 +1,8 @@
 // Fills in the values that the gateway inserts, as in "Hello {name}".
 import json { Json }
 
+part proofs/phrase
+
 pub data Insert { name: Text, typical: Text, longest: Text }
 pub Insert is Json
 
@@ -51,6 +53,24 @@ spec fn opens_a_name(part: [u8], inserts: [Insert]) -> Bool {
 // Every opening brace begins the `{name}` of an insert.
 pub spec fn has_known_length(template: [u8], inserts: [Insert]) -> Bool {
   every part in template.parts('{')[1..] { opens_a_name(part, inserts) }
+}
+
+// What a gateway puts in for one customer.
+pub data Value { name: Text, text: Text }
+
+spec fn filled_after_brace(part: [u8], values: [Value]) -> [u8] {
+  (name, some(rest)) = part.cut('}') else return "\{" + part
+  if values.first_where(value => value.name == name) is some(value) {
+    value.text + rest
+  } else {
+    rest
+  }
+}
+
+// What that customer reads. The gateway replaces every `{name}`, whether or not it had room kept.
+pub spec fn filled(template: [u8], values: [Value]) -> [u8] {
+  parts = template.parts('{')
+  parts[0] + parts[1..].flat_map(part => filled_after_brace(part, values))
 }
 
 pub fn Phrase.new(text: Str) -> Phrase {

@@ -1,7 +1,12 @@
 // One screen, in both languages. Its words are private, and are only given out if they fit the
 // limit.
-import ./phrase { Filling, Insert, Phrase, fill, has_known_length, room }
+import ./phrase {
+  Filling, Insert, Phrase, Value, fill, filled, has_known_length, have_room, room, room_adds_up,
+  room_is_enough, room_of_plain_text,
+}
 import ./words { Language, Words }
+
+part proofs/screen
 
 // A line has one number for both languages. A heading or a message has none.
 pub type Line { pub readonly number: Int?, english: Phrase, swahili: Phrase }
@@ -35,6 +40,13 @@ pub spec fn Line.says(self, number: Int?, words: Words, inserts: [Insert]) -> Bo
     @words(language).template == words.shown(language)
       and @words(language).longest.char_count() == room(words.shown(language), inserts)
       and @words(language).is_measured == has_known_length(words.shown(language), inserts)
+  }
+}
+
+pub spec fn Line.has_room_for(self, inserts: [Insert]) -> Bool {
+  every language: Language {
+    @words(language).is_measured == has_known_length(@words(language).template, inserts)
+      and @words(language).longest.char_count() == room(@words(language).template, inserts)
   }
 }
 
@@ -131,12 +143,30 @@ pub spec fn Screen.can_be_exported(self) -> Bool {
   }
 }
 
+pub spec fn Screen.unfilled(self, language: Language) -> [u8] {
+  @lines.map(line => line.template(language)).join("\n")
+}
+
+// Room was kept a line at a time, but a gateway fills in the whole screen at once.
+pub proof fn fits_when_filled(
+  screen: Screen,
+  language: Language,
+  values: [Value],
+  inserts: [Insert],
+) {
+  require screen.can_be_exported() and every line in screen.lines { line.has_room_for(inserts) }
+  require have_room(values, inserts)
+  claim filled(screen.unfilled(language), values).char_count() <= screen.limit
+
+  room_of_lines(screen.lines, language, inserts)
+  room_is_enough(screen.unfilled(language), values, inserts)
+  prove screen.length(language) <= screen.limit
+}
+
 // The same screen with its values left for the gateway to fill in. It's also withheld if it has a
 // value of unknown length.
 pub fn Screen.template(self, language: Language) -> Text? {
-  claim if result is some(text) {
-    text == @lines.map(line => line.template(language)).join("\n")
-  }
+  claim if result is some(text) { text == @unfilled(language) }
 
   claim (result is not none) == @can_be_exported()
 
