@@ -2,8 +2,13 @@
 import json { Json }
 import ./design { Design }
 import ./numbering
+import ./paging { is_sound }
+import ./phrase { Insert, Value, filled, room_for, value_of }
 import ./plan { Plan }
-import ./session { Position, is_end, reply, screen_at, start }
+import ./screen { Screen, fits_when_filled }
+import ./session { Position, after_reply, is_answer, is_end, is_screen, reply, screen_at, start }
+
+part proofs/gateway
 
 // `replies` gives the screen that each reply leads to. A question has `answer` too, which is where
 // any other digits lead. A screen with neither ends the session.
@@ -19,16 +24,128 @@ data Script {
 
 Script is Json
 
-fn name_of(at: Position) -> Text { "{at.stop}.{at.page + 1}" }
+spec fn key_of(at: Position) -> [u8] { signed_decimal(at.stop) + "." + signed_decimal(at.page + 1) }
 
-fn entry_for(plan: Plan, at: Position) -> Entry? {
-  stop = plan.stop(at.stop)
+fn name_of(at: Position) -> Text {
+  claim result == key_of(at)
+
+  "{at.stop}.{at.page + 1}"
+}
+
+spec fn is_name_of(name: Text?, at: Position?) -> Bool {
+  if name is some(text) { at is some(place) and text == key_of(place) } else { at is none }
+}
+
+spec fn screen_in(plan: Plan, at: Position) -> Screen? {
+  plan.stops.get(at.stop)?.pages.get(at.page)?.screen
+}
+
+// The screen that a gateway goes on to.
+spec fn Entry.next(self, digits: Text) -> Text? {
+  if @replies.has(digits) {
+    @replies.get(digits)
+  } else if is_answer(digits) {
+    @answer
+  } else {
+    none
+  }
+}
+
+// It has the handset's lines, and whatever is sent, it goes where the handset does.
+spec fn Entry.matches(self, plan: Plan, at: Position) -> Bool {
+  opaque
+
+  screen_in(plan, at) is some(shown)
+    and @english == shown.unfilled(:english)
+    and @swahili == shown.unfilled(:swahili)
+    and every digits: Text { is_name_of(@next(digits), after_reply(plan, at, digits)) }
+}
+
+// A value whose name isn't listed may be of any length.
+spec fn are_within(values: [Value], longest_values: Map<Text, Int>) -> Bool {
+  every value in values {
+    if longest_values.get(value.name) is some(most) { value.text.char_count() <= most }
+  }
+}
+
+spec fn Entry.fits(self, limit: Int, longest_values: Map<Text, Int>) -> Bool {
+  opaque
+
+  every values: List<Value> {
+    if are_within(values, longest_values) {
+      filled(@english, values).char_count() <= limit
+        and filled(@swahili, values).char_count() <= limit
+    }
+  }
+}
+
+spec fn Script.always_fits(self) -> Bool {
+  every _, entry in @screens { entry.fits(@limit, @longest_values) }
+}
+
+spec fn has_entry_for(screens: Map<Text, Entry>, plan: Plan, at: Position) -> Bool {
+  any name, entry in screens { name == key_of(at) and entry.matches(plan, at) }
+}
+
+spec fn Script.runs_like(self, plan: Plan) -> Bool {
+  @start == key_of(session.start) and every at: Position {
+    if is_screen(plan, at) { has_entry_for(@screens, plan, at) }
+  }
+}
+
+spec fn are_the_longest(longest_values: Map<Text, Int>, inserts: [Insert]) -> Bool {
+  every name: Text { longest_values.get(name) == room_for(name, inserts) }
+}
+
+spec fn can_export(plan: Plan) -> Bool {
+  every at: Position {
+    if screen_in(plan, at) is some(shown) { shown.can_be_exported() }
+  }
+}
+
+fn longest_values_of(inserts: [Insert]) -> Map<Text, Int> {
+  claim are_the_longest(result, inserts)
+
+  var longest = Map<Text, Int>()
+  for done, insert in inserts {
+    invariant every name, most in longest { room_for(name, inserts) == most }
+    invariant every earlier in inserts[..done] { longest.has(earlier.name) }
+
+    value = value_of(insert.name, inserts) else panic("an insert has this name")
+    longest[insert.name] = value.longest.char_count()
+  }
+
+  longest
+}
+
+fn replies_at(plan: Plan, at: Position, numbers: [Int]) -> Map<Text, Text> {
+  proved require is_screen(plan, at)
+  claim every digits, name in result { is_name_of(name, after_reply(plan, at, digits)) }
+
+  claim every number in numbers {
+    result.has("{number}") or after_reply(plan, at, "{number}") is none
+  }
+
   var replies = Map<Text, Text>()
-  for number in stop.options.map(option => option.number) + [numbering.more, numbering.back] {
+  for number in numbers {
     if reply(plan, at, "{number}") is some(next) { replies["{number}"] = name_of(next) }
   }
 
+  replies
+}
+
+fn entry_for(plan: Plan, at: Position) -> Entry? {
+  proved require is_screen(plan, at)
+  claim if result is some(entry) { entry.matches(plan, at) }
+  claim (result is not none) == (screen_in(plan, at) is some(shown) and shown.can_be_exported())
+
+  stop = plan.stop(at.stop)
+  numbers = stop.options.map(option => option.number) + [numbering.more, numbering.back]
+  prove every option in stop.options { numbers.has(option.number) }
+  prove numbers.has(numbering.more) and numbers.has(numbering.back)
   is_question = stop.choice.kind == :service and not is_end(plan, at)
+  replies = replies_at(plan, at, numbers)
+  proof no_reply_is_missing(plan, at, numbers, replies)
   Entry {
     choice: stop.choice.name(),
     english: try screen_at(plan, at).template(:english),
@@ -38,25 +155,89 @@ fn entry_for(plan: Plan, at: Position) -> Entry? {
   }
 }
 
-// Returns none if any screen is too long.
-pub fn script_for(design: Design) -> Text? {
-  current = design.plan()
+fn positions_in(plan: Plan) -> List<Position> {
+  claim every at: Position { result.has(at) == is_screen(plan, at) }
+
+  var positions = List<Position>()
+  for id, stop in plan.stops {
+    invariant every at: Position {
+      positions.has(at) == (is_screen(plan, at) and not _rest.has(at.stop))
+    }
+
+    pages = List.filled_by(stop.pages.size, page => Position { stop: id, page })
+    prove every at: Position {
+      if at.stop == id and is_screen(plan, at) { pages[at.page] == at }
+    }
+
+    positions.append(pages)
+  }
+
+  positions
+}
+
+fn script_of(design: Design, plan: Plan) -> Script? {
+  proved require plan.format == design.format
+  claim (result is not none) == can_export(plan)
+  claim if result is some(script) {
+    script.is_for(design) and script.always_fits() and script.runs_like(plan)
+  }
+
+  (limit, longest_values) = (design.format.limit, longest_values_of(design.format.inserts))
+  positions = positions_in(plan)
   var screens = Map<Text, Entry>()
-  for id, stop in current.stops {
-    for page in 0..stop.pages.size {
-      at = Position { stop: id, page }
-      screens[name_of(at)] = try entry_for(current, at)
+  for done, at in positions {
+    invariant every _, entry in screens { entry.fits(limit, longest_values) }
+    invariant every earlier in positions[..done] { has_entry_for(screens, plan, earlier) }
+
+    invariant every earlier in positions[..done] {
+      screen_in(plan, earlier) is some(shown) and shown.can_be_exported()
+    }
+
+    entry = try entry_for(plan, at)
+    proof entry_fits(entry, plan, at, longest_values)
+    prove every other in positions { key_of(other) != key_of(at) or other == at } by {
+      names_differ(other, at)
+    }
+
+    screens[name_of(at)] = entry
+  }
+
+  Script { code: design.code, limit, longest_values, start: name_of(start), screens }
+}
+
+spec fn Script.is_for(self, design: Design) -> Bool {
+  @code == design.code
+    and @limit == design.format.limit
+    and are_the_longest(@longest_values, design.format.inserts)
+}
+
+// Returns none if any screen is too long, or has a value of unknown length.
+pub fn script_for(design: Design) -> Text? {
+  claim if design.plan() returns current { (result is not none) == can_export(current) }
+  claim if result is some(text) and design.plan() returns current {
+    any script: Script {
+      json.means(text, script)
+        and script.is_for(design)
+        and script.always_fits()
+        and script.runs_like(current)
     }
   }
 
-  // If a name is listed twice, the longer value comes last and wins.
-  inserts = design.format.inserts.sorted_by(insert => insert.length())
-  longest_values = Map.of(inserts, insert => (insert.name, insert.length()))
-  json.pretty(json.encode(Script {
-    code: design.code,
-    limit: design.format.limit,
-    longest_values,
-    start: name_of(start),
-    screens,
-  }))
+  json.pretty(json.encode(try script_of(design, design.plan())))
+}
+
+// On each exported screen, the number that's printed beside a label has a reply to that choice.
+pub proof fn printed_number_leads_to_its_choice(entry: Entry, plan: Plan, at: Position, row: Int) {
+  require is_screen(plan, at) and entry.matches(plan, at)
+
+  spec page = plan.stops[at.stop].pages[at.page]
+
+  require 0 <= row < page.options.size
+
+  spec option = page.options[row]
+  claim page.screen.lines.get(row + 1) is some(line)
+    and line.says(option.number, option.choice.content.label, plan.format.inserts)
+  claim is_name_of(entry.next("{option.number}"), Position { stop: option.choice.id })
+
+  session.number_opens_its_choice(plan, at, option)
 }

@@ -76,6 +76,7 @@ pub spec fn is_service_page(page: Page, service: Choice, index: Int, format: For
 pub spec fn is_sound(page: Page, format: Format) -> Bool {
   page.screen.limit == format.limit
     and prints_its_options(page, format)
+    and page.screen.lines.all(line => line.has_room_for(format.inserts))
     and (page.screen.fits() or page.options.size <= 1)
 }
 
@@ -88,6 +89,7 @@ fn page_between(menu: Choice, options: [Option], from: Size, to: Size, format: F
   require from <= to <= options.size
   claim result.options == options[from..to] and result.screen.limit == format.limit
   claim prints_its_options(result, format)
+  claim every line in result.screen.lines { line.has_room_for(format.inserts) }
   claim is_menu_page(result, menu, from == 0, to == options.size, format)
 
   var lines: List<Line> = [message_line(menu, format)]
@@ -151,10 +153,9 @@ pub fn menu_pages(menu: Choice, options: [Option], format: Format) -> List<Page>
 
 // A service asks its questions, and then ends the session with its message.
 pub fn service_pages(service: Choice, format: Format) -> List<Page> {
-  claim every page in result {
-    page.screen.limit == format.limit and page.options.is_empty()
-  }
+  claim every page in result { is_sound(page, format) and page.options.is_empty() }
 
+  claim result.flat_map(page => page.options).is_empty()
   claim result.size == service.content.questions.size + 1
   claim every at, page in result { is_service_page(page, service, at, format) }
 

@@ -1,0 +1,44 @@
+part of gateway
+
+proof fn names_differ(a: Position, b: Position) {
+  claim key_of(a) != key_of(b) or a == b
+
+  cut_join("{a.stop}", '.', signed_decimal(a.page + 1))
+  cut_join("{b.stop}", '.', signed_decimal(b.page + 1))
+  distinct_ints_print_differently(a.page + 1, b.page + 1)
+}
+
+proof fn entry_fits(entry: Entry, plan: Plan, at: Position, longest_values: Map<Text, Int>) {
+  require entry.matches(plan, at) and are_the_longest(longest_values, plan.format.inserts)
+  require screen_in(plan, at) is some(it) and it.can_be_exported()
+  claim entry.fits(plan.format.limit, longest_values)
+
+  shown = screen_in(plan, at) else return
+  prove is_sound(plan.stops[at.stop].pages[at.page], plan.format)
+  prove shown.limit == plan.format.limit
+  prove every values: List<Value> {
+    if are_within(values, longest_values) {
+      filled(entry.english, values).char_count() <= shown.limit
+        and filled(entry.swahili, values).char_count() <= shown.limit
+    }
+  } by {
+    fits_when_filled(shown, :english, values, plan.format.inserts)
+    fits_when_filled(shown, :swahili, values, plan.format.inserts)
+  }
+}
+
+proof fn no_reply_is_missing(plan: Plan, at: Position, numbers: [Int], replies: Map<Text, Text>) {
+  require is_screen(plan, at) and numbers.has(numbering.more) and numbers.has(numbering.back)
+  require every option in plan.stops[at.stop].options { numbers.has(option.number) }
+  require every number in numbers {
+    replies.has("{number}") or after_reply(plan, at, "{number}") is none
+  }
+
+  claim every digits: Text {
+    after_reply(plan, at, digits) is none
+      or replies.has(digits)
+      or (plan.stops[at.stop].choice.kind == :service and is_answer(digits))
+  }
+
+  prove signed_decimal(numbering.back) == "0" and signed_decimal(numbering.more) == "98"
+}
