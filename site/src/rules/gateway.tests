@@ -1,8 +1,10 @@
 import ./fixtures { airtime, bundles, shop }
-import ./outline { Content }
+import ./findings
+import ./journey { all_journeys }
+import ./outline { Content, Outline, Pin, Question, main_menu }
 import ./paging { Format }
 import ./phrase { Insert }
-import ./words { Words }
+import ./words { Language, Words }
 
 fn with_labels(first: Words, second: Words) -> Design {
   inserts: List<Insert> = [Insert { name: "name", typical: "Ali", longest: "Nyambura" }]
@@ -28,4 +30,139 @@ test "two lines can't make a name between them" {
 
 test "a screen that's too long stops the export" {
   expect script_for(with_labels(Words("Hi", "a".repeat(160)), plain)) is none
+}
+
+type Piece = open | close | name | space | line_break
+
+test "whenever the export is refused, the checks have a fault that says why" (
+  english: List<Piece>,
+  swahili: List<Piece>,
+) {
+  words = Words(spelled(english), spelled(swahili))
+  var design = with_labels(plain, plain)
+  design.format.limit = 32
+  match each("label", "heading", "question", "back", "more") {
+    "label" => design.outline.rewrite(airtime, Content { label: words })
+    "heading" => design.outline.rewrite(main_menu, Content { message: words })
+    "question" => design.outline.rewrite(airtime, Content {
+      label: plain,
+      questions: [Question { prompt: words }],
+    })
+    "back" => design.format.back = words
+    else => design.format.more = words
+  }
+
+  found = findings.review(design, design.plan(), [])
+  expect script_for(design) is not none or found.any(it => it.severity == :fault)
+}
+
+fn spelled(pieces: [Piece]) -> Text {
+  pieces.map(piece => [`{`, `}`, "name", " ", "\n"][Int(piece)]).join("")
+}
+
+// The rest is a plain gateway, which knows nothing but the file.
+data PlainScreen { english: Text, swahili: Text, replies: Map<Text, Text>, answer: Text? }
+
+data PlainFile is Json {
+  limit: Int,
+  longest_values: Map<Text, Int>,
+  start: Text,
+  screens: Map<Text, PlainScreen>,
+}
+
+fn PlainFile.text(self, name: Str, language: Language) -> Text {
+  var text = copy if language == :english { @screens[name].english } else { @screens[name].swahili }
+  for value, length in @longest_values { text = text.replace("\{{value}}", "é".repeat(length)) }
+  text
+}
+
+// Sends the number that's printed beside these words, if they're on this screen.
+fn PlainFile.pick(
+  self,
+  edit at: Text,
+  edit sent: List<Text>,
+  label: Str,
+  language: Language,
+) -> Bool {
+  text = @text(at, language)
+  line = text.lines().first_where(it => it.contains(". {label}")) else return false
+  number = line.cut('.').0
+  sent.push(number)
+  at = copy @screens[at].replies[number]
+  true
+}
+
+type Few = Int where 0 <= it <= 3
+type Padding = Int where 0 <= it <= 14
+
+data Addition {
+  menu: Few,
+  is_menu: Bool,
+  pin: Pin?,
+  questions: Few,
+  english: Padding,
+  swahili: Padding,
+  has_value: Bool,
+}
+
+type Additions = List<Addition> where it.size <= 30
+
+// Each label begins with its choice's id, as in "#7 ".
+fn design_from(additions: Additions) -> Design {
+  var outline = Outline(Words(`Hi {name}`, "Karibu")), menus: List<Int> = [main_menu]
+  for index, it in additions {
+    value = if it.has_value { `{name}` } else { "" }
+    content = Content {
+      label: Words(
+        "#{index + 1} e{"e".repeat(it.english)}",
+        "#{index + 1} s{"s".repeat(it.swahili)}{value}",
+      ),
+      message: Words("OK", `Sawa {name}`),
+      questions: List.filled(it.questions, Question { prompt: Words(`PIN, {name}?`, "Siri") }),
+    }
+
+    id = outline.add(
+      menus[it.menu % menus.size],
+      if it.is_menu { :menu } else { :service },
+      content,
+    )
+    if it.is_menu { menus.push(id) }
+    if it.pin is some(pin) { outline.pin_if_free(id, pin) }
+  }
+
+  // The name is listed twice, and its longest value is a "typical" one.
+  inserts: List<Insert> = [
+    Insert { name: "name", typical: "Nyambura W", longest: "Jo" },
+    Insert { name: "name", typical: "Ali", longest: "Amina" },
+  ]
+
+  Design { outline, format: Format { limit: 68, inserts } }
+}
+
+test "run from the file alone, every screen fits, and both languages take the counted replies" (
+  additions: Additions,
+) {
+  design = design_from(additions)
+  file = json.decode<PlainFile>(script_for(design) else panic("the export was refused"))
+  expect file.limit == 68 and file.longest_values.get("name") == 10
+
+  for language in Language.all {
+    for name, _ in file.screens { expect file.text(name, language).char_count() <= 68 }
+    for journey in all_journeys(design.plan()) {
+      var at = copy file.start, sent = List<Text>()
+      for id in design.outline.path(journey.service.id)[1..] {
+        while not file.pick(edit at, edit sent, "#{id} ", language) {
+          expect file.pick(edit at, edit sent, design.format.more.written(language), language)
+        }
+      }
+
+      while file.screens[at].answer is some(next) {
+        sent.push("1234")
+        at = copy next
+      }
+
+      expect sent == journey.steps.map(step => step.reply)
+      expect at.starts_with("{journey.service.id}.") and file.screens[at].replies.is_empty()
+    }
+  }
 }
