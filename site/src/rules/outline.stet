@@ -216,6 +216,28 @@ pub fn Outline.move(edit self, id: Id, menu: Id, before: Id?) {
     }
   }
 
+  // It lands just ahead of `before`, or last if no other choice has that id.
+  claim if succeeds {
+    any reached, now in @choices {
+      now.id == id
+        and if @choices.get(reached + 1) is some(next) {
+          next.id == before
+        } else {
+          @choices[..reached].all(other => other.id != before)
+        }
+    }
+  }
+
+  // It's only refused for one of the reasons that the page gives.
+  claim succeeds == any was in old @choices {
+    was.id == id
+      and is_menu(old @choices, menu)
+      and not is_under(old @choices, menu, id)
+      and every other in old @choices {
+        other.id == id or other.parent != menu or was.pin is none or other.pin != was.pin
+      }
+  }
+
   from = @position(id)
   @check_menu(menu)
   if @path(menu).has(id) { fail Refusal.inside_itself }

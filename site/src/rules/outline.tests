@@ -51,3 +51,20 @@ test "a menu is wanted as often as its services together" {
   expect names(outline, main_menu) == ["Loans", "Help"]
   expect names(outline, 1) == ["Apply", "Repay"]
 }
+
+type Wanted = Int where 0 <= it <= 3
+
+test "sorting a menu keeps ties in their order, and leaves the other menus alone" (
+  additions: List<(Bool, Wanted)>,
+) {
+  var outline = bank()
+  for (is_loan, demand) in additions {
+    _ = outline.add(if is_loan { 1 } else { main_menu }, :service, Content { demand: demand * 10 })
+  }
+
+  (loans, others) = (outline.children(1), outline.children(main_menu))
+  outline.put_most_wanted_first(1)
+  expect outline.children(1)
+    == [30, 20, 10, 0].flat_map(demand => loans.filter(it => it.content.demand == demand))
+  expect outline.children(main_menu) == others
+}

@@ -176,6 +176,9 @@ pub fn Screen.template(self, language: Language) -> Text? {
 
 // How many characters someone reads to reach the end of the line that has this number.
 pub fn Screen.length_through(self, number: Int, language: Language) -> Int {
+  claim @lines.find_where(line => line.number == number) is some(row)
+    and result == @lines[..row + 1].sum(line => line.length(language)) + row
+
   at = @lines.find_where(line => line.number == number) else panic("the screen has no such line")
   joined(@lines[..at + 1], language).longest.char_count()
 }
