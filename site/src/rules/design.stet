@@ -97,8 +97,6 @@ pub fn Design.pinned_for(self, wanted: [Shortcut]) -> Design? {
 
   var pinned = copy self
   for _ in 0..=@outline.choices.size {
-    invariant only_adds_pins(self, pinned)
-
     current = pinned.plan()
     broken = wanted.first_where(it => not it.works(current)) else return pinned
     (id, pin) = try broken.first_stray(current)

@@ -141,8 +141,6 @@ fn entry_for(plan: Plan, at: Position) -> Entry? {
 
   stop = plan.stop(at.stop)
   numbers = stop.options.map(option => option.number) + [numbering.more, numbering.back]
-  prove every option in stop.options { numbers.has(option.number) }
-  prove numbers.has(numbering.more) and numbers.has(numbering.back)
   is_question = stop.choice.kind == :service and not is_end(plan, at)
   replies = replies_at(plan, at, numbers)
   proof no_reply_is_missing(plan, at, numbers, replies)

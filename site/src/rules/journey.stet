@@ -43,9 +43,6 @@ proof fn one_more_step(plan: Plan, steps: [Step]) {
   claim if after_steps(plan, steps[..steps.size - 1]) is some(at) {
     after_steps(plan, steps) == after_reply(plan, at, steps[steps.size - 1].reply)
   }
-
-  prove steps.map(step => step.reply)[..steps.size - 1]
-    == steps[..steps.size - 1].map(step => step.reply)
 }
 
 // As in "1234".
@@ -76,7 +73,6 @@ pub fn Journey.new(plan: Plan, service: Choice) -> Journey {
     }
 
     for page in 0..listing.page + 1 {
-      invariant steps.size == route[..depth].sum(it => it.page + 1) + page
       invariant if is_offered {
         after_steps(plan, steps)
           == if page <= listing.page {

@@ -65,7 +65,6 @@ fn number_choices(choices: [Choice]) -> List<Option> {
   var options = List<Option>(), next = 1
   for done, choice in choices {
     invariant next == last_given(slots, done) + 1
-    invariant every at, option in options { option.number == number_at(slots, at) }
 
     // A number that has been given out is either a pin, or is behind `next` and nobody's pin.
     invariant every option in options {
@@ -76,12 +75,7 @@ fn number_choices(choices: [Choice]) -> List<Option> {
     if choice.pin is some(pin) {
       options.push(Option { number: pin, choice })
     } else {
-      while next == more or is_pinned(next, choices) {
-        invariant first_free(slots, next) == first_free(slots, last_given(slots, done) + 1)
-
-        next += 1
-      }
-
+      while next == more or is_pinned(next, choices) { next += 1 }
       options.push(Option { number: next, choice })
       next += 1
     }

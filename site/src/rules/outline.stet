@@ -81,7 +81,6 @@ pub fn Outline.new(take heading: Words) -> Outline {
   claim is_tree(result.choices)
 
   top = Choice { id: main_menu, parent: none, kind: :menu, content: Content { message: heading } }
-  proof tree.under_by_parent([top], main_menu, main_menu)
   Outline { choices: [top], next_id: main_menu + 1 }
 }
 
@@ -250,7 +249,6 @@ pub fn Outline.move(edit self, id: Id, menu: Id, before: Id?) {
   @choices.insert(to, moved)
   prove @choices[to] == Choice { ..(old @choices)[from], parent: menu }
     and @choices.without(to) == others
-  prove every was in old @choices { was.id == id or others.has(was) }
   prove every other in others { @choices.has(other) }
   proof tree.moving_keeps_tree(old @choices, @choices, id, menu)
 }

@@ -160,7 +160,6 @@ pub proof fn fits_when_filled(
 
   room_of_lines(screen.lines, language, inserts)
   room_is_enough(screen.unfilled(language), values, inserts)
-  prove screen.length(language) <= screen.limit
 }
 
 // The same screen with its values left for the gateway to fill in. It's also withheld if it has a

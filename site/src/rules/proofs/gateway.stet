@@ -1,12 +1,6 @@
 part of gateway
 
-proof fn names_differ(a: Position, b: Position) {
-  claim key_of(a) != key_of(b) or a == b
-
-  cut_join("{a.stop}", '.', signed_decimal(a.page + 1))
-  cut_join("{b.stop}", '.', signed_decimal(b.page + 1))
-  distinct_ints_print_differently(a.page + 1, b.page + 1)
-}
+proof fn names_differ(a: Position, b: Position) { claim key_of(a) != key_of(b) or a == b }
 
 proof fn entry_fits(entry: Entry, plan: Plan, at: Position, longest_values: Map<Text, Int>) {
   require entry.matches(plan, at) and are_the_longest(longest_values, plan.format.inserts)
@@ -15,7 +9,6 @@ proof fn entry_fits(entry: Entry, plan: Plan, at: Position, longest_values: Map<
 
   shown = screen_in(plan, at) else return
   prove is_sound(plan.stops[at.stop].pages[at.page], plan.format)
-  prove shown.limit == plan.format.limit
   prove every values: List<Value> {
     if are_within(values, longest_values) {
       filled(entry.english, values).char_count() <= shown.limit

@@ -9,19 +9,12 @@ proof fn parts_meet(a: [u8], b: [u8]) {
   decreases a.size
 
   cut_is(a, '{')
-  cut_is(b, '{')
   if a.cut('{') is (head, some(tail)) {
     parts_meet(tail, b)
     parts_join(head, '{', tail)
-    parts_join(head, '{', tail + b)
   } else if b.cut('{') is (head, some(tail)) {
-    parts_one(a, '{')
-    parts_join(head, '{', tail)
+    // `a` has no brace, so it's all in the first part.
     parts_join(a + head, '{', tail)
-  } else {
-    parts_one(a, '{')
-    parts_one(b, '{')
-    parts_one(a + b, '{')
   }
 }
 
@@ -31,7 +24,6 @@ proof fn name_is_unchanged(part: [u8], more: [u8], inserts: [Insert]) {
   claim room_after_brace(part + more, inserts)
     == room_after_brace(part, inserts) + more.char_count()
 
-  cut_is(part, '}')
   if part.cut('}') is (name, some(rest)) { cut_join(name, '}', rest + more) }
 }
 
@@ -45,18 +37,13 @@ pub proof fn room_adds_up(a: [u8], b: [u8], inserts: [Insert]) {
   if left.size > 1 {
     end = left.size - 1
     name_is_unchanged(left[end], right[0], inserts)
-    prove left[1..] == left[1..end] + [left[end]]
     prove (a + b).parts('{')[1..] == left[1..end] + [left[end] + right[0]] + right[1..]
-  } else {
-    prove (a + b).parts('{')[1..] == right[1..]
   }
 }
 
 pub proof fn room_of_plain_text(text: [u8], inserts: [Insert]) {
   require not text.has('{')
   claim has_known_length(text, inserts) and room(text, inserts) == text.char_count()
-
-  parts_one(text, '{')
 }
 
 pub spec fn have_room(values: [Value], inserts: [Insert]) -> Bool {

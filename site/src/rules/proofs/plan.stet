@@ -9,11 +9,6 @@ pub proof fn has_a_page_for(menu: Stop, outline: Outline, child: Choice) {
       any option in page.options { option.choice == child }
     }
   }
-
-  if menu.choice.kind == :menu {
-    prove outline.choices.filter(it => it.parent == menu.choice.id).has(child)
-    prove menu.options.map(option => option.choice).has(child)
-  }
 }
 
 proof fn route_goes_on(plan: Plan, route: [Listing], next: Listing, id: Id) {
@@ -28,5 +23,4 @@ pub proof fn option_has_a_stop(plan: Plan, menu: Id, option: Option) {
 
   prove plan.stops[menu].offers_its_choices(plan.outline) and plan.stops[menu].choice.id == menu
   prove plan.stops[menu].options.map(it => it.choice).has(option.choice)
-  prove plan.outline.choices.has(option.choice)
 }

@@ -18,7 +18,6 @@ proof fn room_of_lines(lines: [Line], language: Language, inserts: [Insert]) {
   claim has_known_length(whole, inserts)
   claim room(whole, inserts) == lines.sum(line => line.length(language)) + max(0, lines.size - 1)
 
-  room_of_plain_text("", inserts)
   bottom = lines.last() else return
   room_of_line(bottom, language, inserts)
   if lines.size == 1 { return }

@@ -9,7 +9,6 @@ proof fn one_spelling(digits: [u8], number: Int) {
   claim (digits == "{number}") == reads_as(digits, number)
 
   one_decimal(digits)
-  int_reads_back(number, 0)
 }
 
 proof fn refusal_is_final(plan: Plan, replies: [Text], sent: Int) {
@@ -47,10 +46,7 @@ proof fn back_leads_somewhere(plan: Plan, at: Position) {
   claim after_back(plan, at) is not none
 
   choice = plan.stops[at.stop].choice
-  if choice.parent is some(menu) {
-    prove plan.stops.get(menu)?.choice.kind == :menu
-    has_a_page_for(plan.stops[menu], plan.outline, choice)
-  }
+  if choice.parent is some(menu) { has_a_page_for(plan.stops[menu], plan.outline, choice) }
 }
 
 pub proof fn listing_is_reached(plan: Plan, id: Id, listing: Listing, page: Size) {

@@ -14,16 +14,11 @@ proof fn has_one_number(outline: Outline, menu: Id, id: Id, a: Int, b: Int) {
   require numbering.is_numbered(slots_in(outline, menu), id, a)
     and numbering.is_numbered(slots_in(outline, menu), id, b)
   claim a == b
-
-  prove has_distinct_ids(outline.choices.filter(choice => choice.parent == menu))
 }
 
 proof fn has_same_stop(before: Plan, after: Plan, id: Id) {
   require before.outline.is_arranged_like(after.outline) and before.stops.has(id)
   claim after.stops.has(id) and after.stops[id].choice.slot() == before.stops[id].choice.slot()
-
-  at = before.outline.choices.find(before.stops[id].choice) else return
-  prove after.outline.choices[at].id == id
 }
 
 proof fn number_leads_alike(before: Plan, after: Plan, at: Position, option: Option) {
@@ -38,8 +33,6 @@ proof fn number_leads_alike(before: Plan, after: Plan, at: Position, option: Opt
   has_a_page_for(after.stops[at.stop], after.outline, after.stops[id].choice)
   twin = after.stops[at.stop].options.first_where(it => it.choice.id == id) else return
   menus_have_same_slots(before.outline.choices, after.outline.choices, at.stop)
-  prove before.stops[at.stop].is_numbered_by(before.outline)
-    and after.stops[at.stop].is_numbered_by(after.outline)
   has_one_number(before.outline, at.stop, id, option.number, twin.number)
   session.number_opens_its_choice(after, at, twin)
 }

@@ -104,7 +104,6 @@ proof fn outsider_stays_joined(before: [Choice], after: [Choice], branch: Id, id
   }
 
   under_by_parent(before, id, branch)
-  under_by_parent(after, id, main_menu)
 }
 
 proof fn outsiders_stay_joined(before: [Choice], after: [Choice], branch: Id) {
@@ -143,7 +142,6 @@ pub proof fn adding_keeps_tree(before: [Choice], after: [Choice], menu: Id) {
   claim if is_tree(before) { is_tree(after) }
 
   if not is_tree(before) { return }
-  prove every was in before { after.has(was) }
 
   all_stay_joined(before, after)
   under_by_parent(after, after[before.size].id, main_menu)
@@ -161,9 +159,6 @@ pub proof fn removing_keeps_tree(before: [Choice], after: [Choice], branch: Id) 
   if not is_tree(before) { return }
   outsiders_stay_joined(before, after, branch)
   under_by_parent(after, main_menu, main_menu)
-  prove every now in after { is_menu(after, now.parent else main_menu) } by {
-    under_by_parent(before, now.id, branch)
-  }
 }
 
 pub proof fn moving_keeps_tree(before: [Choice], after: [Choice], id: Id, menu: Id) {
@@ -175,6 +170,8 @@ pub proof fn moving_keeps_tree(before: [Choice], after: [Choice], id: Id, menu: 
   if not is_tree(before) { return }
   under_by_parent(before, id, id)
   outsiders_stay_joined(before, after, id)
+
+  // The new menu is outside the moved branch, so it's still joined, and the branch through it.
   under_by_parent(after, id, main_menu)
   all_stay_joined(before, after)
 }
