@@ -21,6 +21,8 @@ claim never uses document.save except [
   proposal.accept,
 ]
 
+claim never uses Storage.set except [document.save]
+
 type Command = undo | redo
 
 const commands = [

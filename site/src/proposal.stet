@@ -15,6 +15,10 @@ pub live waiting: Design? = if @latest is some(it) and it.before == document.cur
 
 // Returns false if the change breaks nothing, and so can be made at once.
 pub fn hold_if_breaking(changed: Design) -> Bool {
+  claim any Design.broken_by(_, asked) returned broken {
+    asked == changed and result == not broken.is_empty()
+  }
+
   is_breaking = not document.current.broken_by(changed).is_empty()
   @latest = if is_breaking { Proposal { before: document.current, after: changed } } else { none }
   is_breaking

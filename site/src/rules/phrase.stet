@@ -115,7 +115,12 @@ pub fn value_of(name: Str, inserts: [Insert]) -> Phrase? {
   Phrase { typical: widest.typical, longest, template: "\{{name}}", is_measured: true }
 }
 
-pub fn Insert.length(self) -> Int { max(@typical.char_count(), @longest.char_count()) }
+pub fn Insert.length(self) -> Int {
+  claim result >= @typical.char_count() and result >= @longest.char_count()
+  claim result == @typical.char_count() or result == @longest.char_count()
+
+  max(@typical.char_count(), @longest.char_count())
+}
 
 // Braces that don't name an insert stay as they were written.
 pub fn fill(template: Str, inserts: [Insert]) -> Phrase {
