@@ -21,7 +21,7 @@ again.
 - **Outline:** add services and menus, and drag them about, or press Alt, Shift and an arrow.
 - **Screens:** write a choice's words and questions, note how often it's wanted, and pin its number.
 - **Journeys:** see each service's replies, and its time in each language.
-- **Shortcuts:** list the codes that you've advertised, such as `*384*55*3*1#`. A move that would
+- **Shortcuts:** list the codes that you've advertised, such as `*384*55*3*1#`. An edit that would
   break one asks first, and offers pins if it finds some that save it.
 - **Checks:** find long screens, slow journeys, broken shortcuts and missing translations.
 - **Settings:** set the limit, the timeout, the customer's pace, and values such as `{name}`.
@@ -29,49 +29,85 @@ again.
 
 ## The rules that it keeps
 
+The proofs are about calls that return, so they don't rule out a panic. They stop at the views: what
+the page draws, and which edit each control asks for, are only tested. So are saving and Undo.
+
 ### No screen exceeds the limit in either language
 
 Numbers, line breaks and the longest inserted values all count. A screen that can't fit is never
 cut short. It's withheld in both languages and reported, and it blocks the export.
 
-- **Proved:** the text that a screen gives for the previews and the handset is within the limit, with
-  typical values or the longest. It's withheld exactly when one language is too long, and that only
-  happens to a screen with at most one option. A value that's looked up by its name has room for the
-  longest that was given. Breaking a menu loses, repeats and reorders no option.
-- **Only tested:** finding `{name}` in a text, joining the lines, where Back and More go, and that a
-  menu takes the fewest screens that it can. So is the exported text, which keeps its `{name}`s.
+- **Proved:** a screen's text is all of its lines, in order. Its length counts each line's number and
+  words, each line break, and the longest value that was given for each `{name}`. The text for the
+  previews and the handset is within the limit, with typical values or the longest. It's withheld
+  exactly when one language is too long, and that only happens to a screen with at most one option.
+- **Proved:** breaking a menu loses, repeats and reorders no option. Each of its screens has the
+  heading, its options, More unless it's the last, and Back unless it's the main menu's first.
+- **Only tested:** that a menu takes the fewest screens that it can, and that a preview shows the
+  right words and values once it's filled in. The proof only covers how long those are.
 
 ### The same digits reach the same service in both languages
 
 The languages share their numbers and their breaks, and the code that follows replies is never told
 the language.
 
-- **Proved:** a menu lists each of its choices once, under a number that no other has and that isn't
-  0 or 98. The choice's line begins with that number in both languages, and choosing that number
-  opens that choice.
-- **Only tested:** reading typed digits as a number, Back, More, questions, and whole journeys. One
-  test reads generated menus in each language as a customer would.
+- **Proved:** every choice has its screens. A menu lists each of its own choices once, under a number
+  that no other has and that isn't 0 or 98. That number is beside the choice's label in both
+  languages, and typing it just as it's printed opens that choice, from any screen of the menu.
+- **Proved:** More and an answer turn the page. Back returns to the page before, or to the one that
+  offered the choice. Anything else is refused, but a number that's printed never is. A list of
+  replies leads where they would one at a time, and never to a screen that doesn't exist.
 
 ### Pinned numbers never change
 
-- **Proved:** a pinned choice is listed under its pin. Adding, rewording, moving, sorting, deleting
-  and pinning other choices all leave it alone, and two choices in one menu never share a pin. A
-  move that's refused changes nothing.
-- **Only tested:** that those edits do what was asked, and that the page's controls call them. You
-  can still change a pin yourself, by its Number field, its switch or Undo.
+- **Proved:** a pinned choice is listed under its pin, and two choices in one menu never share one.
+  No edit of the outline changes a pin, except setting that pin. None loses a choice, except
+  deleting, which takes just that choice and what's under it. That covers edits that are added later.
+- **Proved:** a new outline is one tree, so is one that's opened, and every edit keeps it one. Adding,
+  rewording, pinning and moving change only what was asked, and sorting only reorders. A move is
+  refused just when the choice or the menu isn't there, it would go inside itself, or its pin is
+  taken, and then nothing changes.
+- **Only tested:** the order that sorting gives, and turning a dropped row into a move. You can still
+  change a pin yourself, by its Number field, its switch or Undo.
 
-### The rest
+### The export keeps those rules
 
-It's proved that a journey is rated "Times out" exactly when its estimate exceeds the timeout in
-either language. The estimates and the counts of replies are only tested. So are finding broken
-shortcuts, saving, Undo and all that the page draws. That the offered pins do keep the shortcuts
-working is checked on every call.
+- **Proved, of the JSON text:** it has every screen, with the handset's lines in both languages.
+  Filled with any values that are no longer than its `longest_values`, each is within the limit.
+  Whatever is sent, its `replies` and `answer` lead where the handset goes, so each printed number
+  leads to its choice.
+- **Proved:** that text is withheld exactly when a screen is too long, or has a `{` that doesn't begin
+  a known `{name}`.
+- **Only tested:** that Checks then says why, and that the File menu also refuses the other faults,
+  such as an empty menu. Your gateway has to keep its real values within `longest_values`.
+
+### An edit asks before it breaks a shortcut
+
+- **Proved:** the shortcuts that are found are exactly those that open their choice now, and wouldn't
+  afterwards. No control saves such an edit without asking, apart from Undo, Redo and opening another
+  design. That rests on Stet's experimental model of a page.
+- **Proved:** the code that's shown for a choice opens it. No change of words, questions, values or
+  limit can break a shortcut that has neither More nor Back. The pins that are offered add to the
+  change, and alter nothing else.
+- **Checked on every call:** that the offered pins do keep the shortcuts working.
+- **Only tested:** that pins are found when they'd help, and the dialog itself.
+- **Not covered:** a new service code rewrites every listed shortcut, with only a hint in Settings.
+
+### Journeys
+
+- **Proved:** every service has one journey. Its replies are a More for each screen that's passed, a
+  number for each menu and an answer for each question. Sent in turn, they reach the service's last
+  screen. It's rated "Times out" exactly when its estimate exceeds the timeout in either language.
+- **Only tested:** the estimates of time, "Tight", the daily figures and the list of checks.
 
 ## Where the brief was silent
 
 - Back is `0` and More is `98`. Numbers carry on from one screen to the next, and pins are 1 to 97.
-- **A number works on any screen of its menu.** So a shortcut needs no More, and a longer label can't
-  break it. Your gateway has to do the same, and the export lists those replies.
+- **A number works on any screen of its menu,** so a shortcut needs no More. Your gateway has to do
+  the same, and the export lists those replies.
+- You can still list a code that has More or Back, such as `*384*55*98*7#`, since it may be on a poster
+  already. **Rewording or a new limit can break such a code,** so the page may ask while you type.
+- A `{` always begins a value's name. One that isn't closed is a fault, as an unknown name is.
 - Only menus are split. A question or a last message has to fit on one screen.
 - A character is a Unicode code point. One outside the basic GSM alphabet, such as a curly
   apostrophe, costs more on a real network. It gets a warning, but still counts as one.
@@ -85,8 +121,9 @@ working is checked on every call.
 
 ## The code
 
-site/src/rules has the rules and their claims, with no vars or views. The state is in site/src, and
-the views are in site/src/views. saved/ records the layout of a saved design.
+site/src/rules has the rules and their claims, with no vars or views, and its proofs/ has the longer
+lemmas. The state is in site/src, and the views are in site/src/views. saved/ records the layout of a
+saved design, and proofs/found has the proofs that took a long search.
 
 The page uses Stet's look, tree_view, data_table, undo, uploads, icons, tabs, menus, dialog, toasts,
 tooltips and shortcuts. It leaves out extra/panes, because the three columns have to stack on a
