@@ -30,7 +30,8 @@ again.
 ## The rules that it keeps
 
 The proofs are about calls that return, so they don't rule out a panic. They stop at the views: what
-the page draws, and which edit each control asks for, are only tested. So are saving and Undo.
+the page draws, and which edit each control asks for, are only tested. So are saving and Undo. Those
+about Back, journeys and a choice's code rely on the outline being one tree, which is proved below.
 
 ### No screen exceeds the limit in either language
 
@@ -62,7 +63,7 @@ the language.
 
 - **Proved:** a pinned choice is listed under its pin, and two choices in one menu never share one.
   No edit of the outline changes a pin, except setting that pin. None loses a choice, except
-  deleting, which takes just that choice and what's under it. That covers edits that are added later.
+  deleting, which takes just that choice and what's under it. That covers methods added later.
 - **Proved:** a new outline is one tree, so is one that's opened, and every edit keeps it one. Adding,
   rewording, pinning and moving change only what was asked, and sorting only reorders. A move is
   refused just when the choice or the menu isn't there, it would go inside itself, or its pin is
@@ -84,13 +85,14 @@ the language.
 ### An edit asks before it breaks a shortcut
 
 - **Proved:** the shortcuts that are found are exactly those that open their choice now, and wouldn't
-  afterwards. No control saves such an edit without asking, apart from Undo, Redo and opening another
-  design. That rests on Stet's experimental model of a page.
+  afterwards. An edit is only saved once that search has found none, apart from Undo, Redo, opening
+  another design and accepting the dialog. That rests on Stet's experimental model of a page.
 - **Proved:** the code that's shown for a choice opens it. No change of words, questions, values or
   limit can break a shortcut that has neither More nor Back. The pins that are offered add to the
   change, and alter nothing else.
 - **Checked on every call:** that the offered pins do keep the shortcuts working.
-- **Only tested:** that pins are found when they'd help, and the dialog itself.
+- **Only tested:** that the search starts from the design that's open, that pins are found when they'd
+  help, and the dialog itself.
 - **Not covered:** a new service code rewrites every listed shortcut, with only a hint in Settings.
 
 ### Journeys
