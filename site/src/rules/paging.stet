@@ -162,9 +162,6 @@ pub fn service_pages(service: Choice, format: Format) -> List<Page> {
   back = Line(numbering.back, format.back, format.inserts)
   var pages = List<Page>()
   for question in service.content.questions {
-    // The prover can find this by itself, but slowly.
-    invariant every page in pages { is_sound(page, format) and page.options.is_empty() }
-
     prompt = Line(none, question.prompt, format.inserts)
     pages.push(Page { screen: Screen([prompt, back], format.limit) })
   }
