@@ -83,30 +83,70 @@ test "a design that was written by hand opens, unless its pins or its next id cl
 }
 
 type Few = Int where 0 <= it <= 6
-type Edit = add_menu(Few) | move(Few, Few, Few) | remove(Few) | pin(Few, Few) | sort(Few)
+
+type Edit =
+  | add_menu(Few)
+  | move(Few, Few, Few)
+  | remove(Few)
+  | pin(Few, Few)
+  | sort(Few)
+  | limit(Few)
+  | code(Few)
+
+// An edit that's refused changes nothing.
+fn edited(take design: Design, change: Edit) -> Design {
+  {
+    match change {
+      :add_menu(menu) => _ = design.outline.add(menu, :menu, outline.Content {})
+      :move(id, menu, before) => design.outline.move(id, menu, before)
+      :remove(id) => design.outline.remove(id)
+      :pin(id, pin) => design.outline.set_pin(id, outline.Pin.of(pin))
+      :sort(menu) => design.outline.put_most_wanted_first(menu)
+      :limit(step) => design.format.limit = 40 + 5 * step
+      :code(digit) => design.code = "*384*5{digit}#"
+    }
+  } catch _ {}
+
+  design
+}
 
 test "after any edits, the outline is one tree, and each choice's digits lead to it" (
   edits: List<Edit>,
 ) {
   var design = advertised()
-  for change in edits {
-    {
-      match change {
-        :add_menu(menu) => _ = design.outline.add(menu, :menu, outline.Content {})
-        :move(id, menu, before) => design.outline.move(id, menu, before)
-        :remove(id) => design.outline.remove(id)
-        :pin(id, pin) => design.outline.set_pin(id, outline.Pin.of(pin))
-        :sort(menu) => design.outline.put_most_wanted_first(menu)
-      }
-    } catch _ {
-      continue
-    }
-  }
+  for change in edits { design = edited(design, change) }
 
   expect design.outline.is_one_tree()
   current = design.plan()
   for choice in design.outline.choices {
     expect session.follow(current, current.digits(choice.id))
       == session.Position { stop: choice.id }
+  }
+}
+
+// A poster is only ink, so it knows nothing of the design that it was printed for.
+data Poster { printed: Text, target: Id }
+
+fn Poster.works(self, design: Design) -> Bool {
+  digits = shortcut.read_digits(design.code, @printed) else return false
+  session.follow(design.plan(), digits) == session.Position { stop: @target }
+}
+
+test "after any edits, a shortcut works or breaks just when the code on its poster does" (
+  edits: List<Edit>,
+) {
+  posters: List<Poster> = [
+    Poster { printed: "*384*55*2#", target: bundles },
+    Poster { printed: "*384*55*3*1#", target: call_us },
+  ]
+
+  var design = advertised()
+  for change in edits {
+    next = edited(design, change)
+    expect design.broken_by(next).map(it => it.target)
+      == posters.filter(it => it.works(design) and not it.works(next)).map(it => it.target)
+    expect next.working_shortcuts().map(it => it.target)
+      == posters.filter(it => it.works(next)).map(it => it.target)
+    design = next
   }
 }
