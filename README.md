@@ -93,7 +93,6 @@ the language.
 - **Checked on every call:** that the offered pins do keep the shortcuts working.
 - **Only tested:** that the search starts from the design that's open, that pins are found when they'd
   help, and the dialog itself.
-- **Not covered:** a new service code rewrites every listed shortcut, with only a hint in Settings.
 
 ### Journeys
 
@@ -109,6 +108,7 @@ the language.
   the same, and the export lists those replies.
 - You can still list a code that has More or Back, such as `*384*55*98*7#`, since it may be on a poster
   already. **Rewording or a new limit can break such a code,** so the page may ask while you type.
+- A shortcut keeps the service code that it was advertised with, so a new service code breaks it.
 - A `{` always begins a value's name. One that isn't closed is a fault, as an unknown name is.
 - Only menus are split. A question or a last message has to fit on one screen.
 - A character is a Unicode code point. One outside the basic GSM alphabet, such as a curly

@@ -57,9 +57,14 @@ pub fn set_typed(text: Str) {
   (@typed, @note, @has_pressed_key) = (text, "", true)
 }
 
-pub fn dial(digits: [Text]) {
-  start_over()
-  @replies = digits
+pub fn dial(code: Str) {
+  if read_digits(document.current.code, code) is some(digits) {
+    start_over()
+    @replies = digits
+  } else {
+    @note = "These menus are at {document.current.code}."
+  }
+
   Window.scroll_into_view("handset")
 }
 
@@ -69,10 +74,7 @@ pub fn send() {
   set_typed("")
 
   if sent.starts_with("*") {
-    match read_digits(document.current.code, sent) {
-      some(digits) => dial(digits)
-      none => @note = "These menus are at {document.current.code}."
-    }
+    dial(sent)
   } else if not @is_open {
     @note = "This session is over. Press Restart, or dial a code."
   } else if @position is some(at) and reply(document.plan, at, sent) is not none {
@@ -83,7 +85,7 @@ pub fn send() {
 }
 
 pub fn watch(journey: Journey) {
-  dial([])
+  dial(document.current.code)
   @language = journey.slower_language(document.current.pace)
   @note = "A customer looks for {journey.service.name()}, at {playback_speed} times the speed."
   play(journey)

@@ -24,7 +24,11 @@ pub fn blank() -> Design { Design { outline: Outline(Words("Welcome", "Karibu"))
 pub fn from_text(text: Str) -> Design? {
   claim if result is some(read_in) { is_tree(read_in.outline.choices) }
 
-  design = try json.try_decode<Design>(text)
+  var design = try json.try_decode<Design>(text)
+  for edit it in design.shortcuts {
+    if it.code.is_empty() { it.code = design.code }
+  }
+
   has_distinct_shortcuts = Set.of(design.shortcuts.map(it => it.id)).size == design.shortcuts.size
   if design.outline.is_one_tree() and has_distinct_shortcuts { design } else { none }
 }
@@ -32,7 +36,7 @@ pub fn from_text(text: Str) -> Design? {
 pub fn Design.plan(self) -> Plan { Plan(@outline, @format) }
 
 pub fn Design.advertises(self, target: Id, digits: [Text]) -> Bool {
-  @shortcuts.any(known => known.target == target and known.digits == digits)
+  @shortcuts.any(known => known.target == target and known.code == @code and known.digits == digits)
 }
 
 // Advertising the same digits for the same choice twice records them once.
@@ -40,29 +44,37 @@ pub fn Design.advertise(edit self, target: Id, take digits: List<Text>, place: S
   name = @outline.get(target)?.name() else return
   if @advertises(target, digits) { return }
   id = (@shortcuts.map(known => known.id).max() else 0) + 1
-  @shortcuts.push(Shortcut { id, target, digits, name, place })
+  @shortcuts.push(Shortcut { id, target, code: @code, digits, name, place })
 }
 
 pub fn Design.working_shortcuts(self) -> List<Shortcut> {
-  claim if @plan() returns now { result == @shortcuts.filter(it => it.opens_target(now)) }
+  claim if @plan() returns now {
+    result == @shortcuts.filter(it => it.opens_target(@code, now))
+  }
 
   current = @plan()
-  @shortcuts.filter(it => it.works(current))
+  @shortcuts.filter(it => it.works(@code, current))
 }
 
 // The shortcuts that work now, and wouldn't in the changed design.
 pub fn Design.broken_by(self, changed: Design) -> List<Shortcut> {
   claim if @plan() returns now and changed.plan() returns then {
-    result == @shortcuts.filter(it => it.opens_target(now) and not it.opens_target(then))
+    result == @shortcuts.filter(
+      it => it.opens_target(@code, now) and not it.opens_target(changed.code, then)
+    )
   }
 
   // This is asked at every key, so it makes no plans if it's proved that nothing can break.
-  if @outline.is_arranged_like(changed.outline) and @shortcuts.all(it => it.is_direct()) {
+  if @code == changed.code
+      and @outline.is_arranged_like(changed.outline)
+      and @shortcuts.all(it => it.is_direct()) {
     prove every now: Plan {
       every then: Plan {
         every it in @shortcuts {
-          if now.outline == @outline and then.outline == changed.outline and it.opens_target(now) {
-            it.opens_target(then)
+          if now.outline == @outline
+              and then.outline == changed.outline
+              and it.opens_target(@code, now) {
+            it.opens_target(changed.code, then)
           }
         }
       }
@@ -74,7 +86,7 @@ pub fn Design.broken_by(self, changed: Design) -> List<Shortcut> {
   }
 
   (before, after) = (@plan(), changed.plan())
-  @shortcuts.filter(it => it.works(before) and not it.works(after))
+  @shortcuts.filter(it => it.works(@code, before) and not it.works(changed.code, after))
 }
 
 spec fn only_adds_pins(before: Design, after: Design) -> Bool {
@@ -90,7 +102,7 @@ spec fn only_adds_pins(before: Design, after: Design) -> Bool {
 // A new pin renumbers its neighbors, which can break another shortcut, so this takes them in turn.
 pub fn Design.pinned_for(self, wanted: [Shortcut]) -> Design? {
   claim if result is some(pinned) {
-    every it in wanted { it.works(pinned.plan()) }
+    every it in wanted { it.works(pinned.code, pinned.plan()) }
   }
 
   claim if result is some(pinned) { only_adds_pins(self, pinned) }
@@ -98,7 +110,7 @@ pub fn Design.pinned_for(self, wanted: [Shortcut]) -> Design? {
   var pinned = copy self
   for _ in 0..=@outline.choices.size {
     current = pinned.plan()
-    broken = wanted.first_where(it => not it.works(current)) else return pinned
+    broken = wanted.first_where(it => not it.works(pinned.code, current)) else return pinned
     (id, pin) = try broken.first_stray(current)
     pinned.outline.pin_if_free(id, pin)
     if pinned.outline == current.outline { break }
@@ -114,7 +126,7 @@ pub fn Design.rescue(self, changed: Design) -> Design? {
   claim if result is some(saved) { only_adds_pins(changed, saved) }
   claim if result is some(saved) {
     every it in @shortcuts {
-      if it.opens_target(now) { it.works(saved.plan()) }
+      if it.opens_target(@code, now) { it.works(saved.code, saved.plan()) }
     }
   }
 

@@ -16,7 +16,9 @@ fn after_move(id: Id, menu: Id, before: Id?) -> Design {
 
 fn damage(changed: Design) -> List<Text> {
   plan = changed.plan()
-  advertised().broken_by(changed).map(it => "{it.target_name(plan)} {it.outcome(plan)}")
+  advertised()
+    .broken_by(changed)
+    .map(it => "{it.target_name(plan)} {it.outcome(changed.code, plan)}")
 }
 
 test "a move breaks just the shortcuts whose digits lead somewhere else" {
@@ -80,6 +82,14 @@ test "a design that was written by hand opens, unless its pins or its next id cl
   expect from_text(text)?.plan().digits(2).join("*") == "5"
   expect from_text(text.replace(`"pin":5`, `"pin":4`)) is none
   expect from_text(text.replace(`"next_id":3`, `"next_id":2`)) is none
+}
+
+test "a shortcut that was saved without a service code takes its design's" {
+  var design = Design { code: "*123#", outline: shop() }
+  design.advertise(bundles, ["2"])
+  text = json.encode(design)
+  earlier = text.replace(`"target":2,"code":"*123#"`, `"target":2`)
+  expect earlier != text and from_text(earlier) == design
 }
 
 type Few = Int where 0 <= it <= 6

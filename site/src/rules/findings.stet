@@ -5,7 +5,6 @@ import ./outline { Id }
 import ./paging { Format }
 import ./phrase { has_unclosed_brace, unknown_names }
 import ./plan { Plan, Stop }
-import ./shortcut { dial_string }
 import ./words { Language, Words }
 
 // A fault stops the screens from being exported, and a danger hurts some customers.
@@ -133,9 +132,10 @@ pub fn review(design: Design, plan: Plan, journeys: [Journey]) -> List<Finding> 
   }
 
   found.append(format_findings(design.format))
-  for broken in design.shortcuts.filter(it => not it.works(plan)) {
-    title = dial_string(design.code, broken.digits)
-    detail = "Advertised for {broken.target_name(plan)}, but it {broken.outcome(plan)}."
+  for broken in design.shortcuts.filter(it => not it.works(design.code, plan)) {
+    title = broken.printed()
+    detail =
+      "Advertised for {broken.target_name(plan)}, but it {broken.outcome(design.code, plan)}."
     found.push(Finding { severity: :danger, place: :shortcuts, title, detail })
   }
 

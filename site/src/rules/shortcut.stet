@@ -8,17 +8,27 @@ import ./tree { has_distinct_ids }
 part proofs/shortcut
 
 // `name` is what the target was called when it was advertised, and `place` says where that was.
-pub data Shortcut { key id: Int, target: Id, digits: List<Text>, name: Text, place: Text = "" }
-
-// Dialing it shows the first screen of the choice that it was advertised for.
-pub spec fn Shortcut.opens_target(self, plan: Plan) -> Bool {
-  after_replies(plan, @digits) == Position { stop: @target }
+pub data Shortcut {
+  key id: Int,
+  target: Id,
+  // The service code that it was advertised with. A design that's being read may leave it out.
+  code: Text = "",
+  digits: List<Text>,
+  name: Text,
+  place: Text = "",
 }
 
-pub fn Shortcut.works(self, plan: Plan) -> Bool {
-  claim result == @opens_target(plan)
+pub fn Shortcut.printed(self) -> Text { dial_string(@code, @digits) }
 
-  follow(plan, @digits) == Position { stop: @target }
+// Dialing it shows the first screen of the choice that it was advertised for.
+pub spec fn Shortcut.opens_target(self, code: Str, plan: Plan) -> Bool {
+  @code == code and after_replies(plan, @digits) == Position { stop: @target }
+}
+
+pub fn Shortcut.works(self, code: Str, plan: Plan) -> Bool {
+  claim result == @opens_target(code, plan)
+
+  @code == code and follow(plan, @digits) == Position { stop: @target }
 }
 
 // It has neither More nor Back, which depend on where the screens break.
@@ -29,7 +39,7 @@ pub fn Shortcut.is_direct(self) -> Bool {
 // No change to the words, the questions, the values or the limit can break a direct shortcut.
 pub proof fn wording_breaks_no_direct_shortcut(it: Shortcut, before: Plan, after: Plan) {
   require it.is_direct() and before.outline.is_arranged_like(after.outline)
-  claim if it.opens_target(before) { it.opens_target(after) }
+  claim if it.opens_target(it.code, before) { it.opens_target(it.code, after) }
 
   numbers_lead_alike(before, after, it.digits)
 }
@@ -39,7 +49,8 @@ pub fn Shortcut.target_name(self, plan: Plan) -> Text {
 }
 
 // Says what dialing it does, in words that follow the code.
-pub fn Shortcut.outcome(self, plan: Plan) -> Text {
+pub fn Shortcut.outcome(self, code: Str, plan: Plan) -> Text {
+  if @code != code { return "has the wrong service code" }
   at = follow(plan, @digits) else return "leads nowhere"
   name = plan.stop(at.stop).choice.name()
   if at.page == 0 { "opens {name}" } else { "lands partway through {name}" }

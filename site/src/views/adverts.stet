@@ -38,7 +38,7 @@ pub view AdvertiseButton(choice: Choice) {
 }
 
 view Advert(shortcut: Shortcut) {
-  live works = shortcut.works(document.plan)
+  live works = shortcut.works(document.current.code, document.plan)
   live repaired = if @works {
     none
   } else {
@@ -53,14 +53,15 @@ view Advert(shortcut: Shortcut) {
     )
   }
 
-  code = dial_string(document.current.code, shortcut.digits)
+  code = shortcut.printed()
+  outcome = shortcut.outcome(document.current.code, document.plan)
 
   <article class="advert stack" class.broken={not @works}>
     <header class="row">
       <code>{code}</code>
       <strong>{shortcut.target_name(document.plan)}</strong>
       <span class="badge end" class.success={@works} class.danger={not @works}>
-        if @works { "Works" } else { "Broken: it {shortcut.outcome(document.plan)}" }
+        if @works { "Works" } else { "Broken: it {outcome}" }
       </span>
     </header>
     <div class="row">
@@ -70,7 +71,7 @@ view Advert(shortcut: Shortcut) {
         value={shortcut.place}
         on.input={set_place(value)}
       />
-      <button aria-label="Dial {code}" on.click={call.dial(shortcut.digits)}>
+      <button aria-label="Dial {code}" on.click={call.dial(code)}>
         <Icon name={icons.phone}/>"Dial"
       </button>
       <button

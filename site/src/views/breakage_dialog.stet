@@ -3,7 +3,6 @@ import widgets/dialog
 import ../document
 import ../proposal
 import ../rules/design { Design }
-import ../rules/shortcut { dial_string }
 
 pub view BreakageDialog(changed: Design) {
   live broken = document.current.broken_by(changed)
@@ -22,8 +21,9 @@ pub view BreakageDialog(changed: Design) {
           <li>
             <div>
               <span class="change">
-                <code>{dial_string(changed.code, it.digits)}</code>
-                " opens {it.target_name(document.plan)}. After this, it {it.outcome(@after)}."
+                <code>{it.printed()}</code>
+                " opens {it.target_name(document.plan)}. "
+                "After this, it {it.outcome(changed.code, @after)}."
               </span>
               <small>{it.place}</small>
             </div>

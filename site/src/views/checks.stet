@@ -13,7 +13,8 @@ pub view Figures() {
   live lost = document.journeys
     .filter(it => it.risk(document.current.pace) == :times_out)
     .sum(it => it.demand())
-  live working = document.current.shortcuts.count(it => it.works(document.plan))
+  live working =
+    document.current.shortcuts.count(it => it.works(document.current.code, document.plan))
 
   advertised = document.current.shortcuts.size
 
