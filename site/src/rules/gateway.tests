@@ -166,3 +166,10 @@ test "run from the file alone, every screen fits, and both languages take the co
     }
   }
 }
+
+test "a question's only listed reply is Back, so that an amount of 98 is an answer" {
+  text = script_for(Design { outline: shop() }) else panic("the export was refused")
+  amount = json.decode<PlainFile>(text).screens["{airtime}.1"]
+  expect amount.replies.keys() == ["0"]
+  expect amount.answer == "{airtime}.2"
+}
