@@ -51,14 +51,16 @@ spec fn Entry.next(self, digits: Text) -> Text? {
   }
 }
 
-// It has the handset's lines, and whatever is sent, it goes where the handset does.
+// It has the handset's lines, and whatever is sent, it goes where the handset does. No answer is
+// listed as a reply, since a gateway would follow that and not keep it.
 spec fn Entry.matches(self, plan: Plan, at: Position) -> Bool {
   opaque
 
   screen_in(plan, at) is some(shown)
     and @english == shown.unfilled(:english)
     and @swahili == shown.unfilled(:swahili)
-    and every digits: Text { is_name_of(@next(digits), after_reply(plan, at, digits)) }
+    and (every digits: Text { is_name_of(@next(digits), after_reply(plan, at, digits)) })
+    and (@answer is none or every digits, _ in @replies { not is_answer(digits) })
 }
 
 // A value whose name isn't listed may be of any length.
