@@ -76,7 +76,7 @@ the language.
 - **Proved, of the JSON text:** it has every screen, with the handset's lines in both languages.
   Filled with any values that are no longer than its `longest_values`, each is within the limit.
   Whatever is sent, its `replies` and `answer` lead where the handset goes, so each printed number
-  leads to its choice.
+  leads to its choice. No answer to a question is among its `replies`.
 - **Proved:** that text is withheld exactly when a screen is too long, or has a `{` that doesn't begin
   a known `{name}`.
 - **Only tested:** that Checks then says why, and that the File menu also refuses the other faults,

@@ -123,6 +123,9 @@ fn longest_values_of(inserts: [Insert]) -> Map<Text, Int> {
 fn replies_at(plan: Plan, at: Position, numbers: [Int]) -> Map<Text, Text> {
   proved require is_screen(plan, at)
   claim every digits, name in result { is_name_of(name, after_reply(plan, at, digits)) }
+  claim every digits, _ in result {
+    any number in numbers { digits == "{number}" }
+  }
 
   claim every number in numbers {
     result.has("{number}") or after_reply(plan, at, "{number}") is none
@@ -142,7 +145,11 @@ fn entry_for(plan: Plan, at: Position) -> Entry? {
   claim (result is not none) == (screen_in(plan, at) is some(shown) and shown.can_be_exported())
 
   stop = plan.stop(at.stop)
-  numbers = stop.options.map(option => option.number) + [numbering.more, numbering.back]
+  numbers: List<Int> = match stop.choice.kind {
+    :menu => stop.options.map(option => option.number) + [numbering.more, numbering.back]
+    :service => [numbering.back]
+  }
+
   is_question = stop.choice.kind == :service and not is_end(plan, at)
   replies = replies_at(plan, at, numbers)
   proof no_reply_is_missing(plan, at, numbers, replies)

@@ -21,7 +21,8 @@ proof fn entry_fits(entry: Entry, plan: Plan, at: Position, longest_values: Map<
 }
 
 proof fn no_reply_is_missing(plan: Plan, at: Position, numbers: [Int], replies: Map<Text, Text>) {
-  require is_screen(plan, at) and numbers.has(numbering.more) and numbers.has(numbering.back)
+  require is_screen(plan, at) and numbers.has(numbering.back)
+  require plan.stops[at.stop].choice.kind == :service or numbers.has(numbering.more)
   require every option in plan.stops[at.stop].options { numbers.has(option.number) }
   require every number in numbers {
     replies.has("{number}") or after_reply(plan, at, "{number}") is none
