@@ -43,6 +43,18 @@ test "a value that has been named but not filled in is a fault" {
     == [`fault: {date}: It has no longest value, so no room is kept for it.`]
 }
 
+test "so is one with only a typical value, or with no name" {
+  inserts: List<phrase.Insert> = [
+    phrase.Insert { name: "name", typical: "Amina", longest: each("", " ") },
+    phrase.Insert { name: "", typical: "", longest: "" },
+  ]
+
+  expect report(Design { outline: shop(), format: Format { inserts } }) == [
+    `fault: {name}: It has no longest value, so its length is unknown.`,
+    "fault: Value 2: It has no name.",
+  ]
+}
+
 test "deleting a menu's only service leaves an empty menu and a broken shortcut" {
   var design = Design { outline: shop() }
   design.advertise(call_us, ["3", "1"])
