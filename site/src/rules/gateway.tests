@@ -60,6 +60,28 @@ fn spelled(pieces: [Piece]) -> Text {
   pieces.map(piece => [`{`, `}`, "name", " ", "\n"][Int(piece)]).join("")
 }
 
+type Field = empty | space | short | long
+
+fn Field.typed(self) -> Str { ["", " ", "ab", "abcdef"][Int(self)] }
+
+test "a value passes the checks only if the designer has named it and given its longest" (
+  rows: List<(Field, Field, Field)>,
+  used: Field,
+) {
+  var design = with_labels(Words("Hi", "Jambo \{{used.typed()}}"), plain)
+  design.format.inserts = rows.map(((name, typical, longest)) => Insert {
+    name: name.typed(),
+    typical: typical.typed(),
+    longest: longest.typed(),
+  })
+
+  is_given = used is :short | :long and rows.any(row => row.0 == used and row.2 is :short | :long)
+  are_all_filled_in = rows.all(row => row.0 is :short | :long and row.2 is :short | :long)
+  passes = findings.review(design, design.plan(), []).all(it => it.severity != :fault)
+  if passes { expect is_given }
+  if is_given and are_all_filled_in { expect passes }
+}
+
 // The rest is a plain gateway, which knows nothing but the file.
 data PlainScreen { english: Text, swahili: Text, replies: Map<Text, Text>, answer: Text? }
 
