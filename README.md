@@ -110,6 +110,8 @@ the language.
   already. **Rewording or a new limit can break such a code,** so the page may ask while you type.
 - A shortcut keeps the service code that it was advertised with, so a new service code breaks it.
 - A `{` always begins a value's name. One that isn't closed is a fault, as an unknown name is.
+- A value needs a name and a longest form, even if that's the same as its typical one. Until it has
+  both, it's a fault, and blocks the export.
 - Only menus are split. A question or a last message has to fit on one screen.
 - A character is a Unicode code point. One outside the basic GSM alphabet, such as a curly
   apostrophe, costs more on a real network. It gets a warning, but still counts as one.

@@ -102,9 +102,14 @@ fn format_findings(format: Format) -> List<Finding> {
     }
   }
 
-  for insert in format.inserts.filter(it => not it.name.is_empty() and it.length() == 0) {
-    detail = "It has no longest value, so no room is kept for it."
-    found.push(Finding { severity: :fault, place: :settings, title: "\{{insert.name}}", detail })
+  for at, insert in format.inserts {
+    if insert.name.is_blank() {
+      title = "Value {at + 1}"
+      found.push(Finding { severity: :fault, place: :settings, title, detail: "It has no name." })
+    } else if insert.longest.is_blank() {
+      detail = "It has no longest value, so its length is unknown."
+      found.push(Finding { severity: :fault, place: :settings, title: "\{{insert.name}}", detail })
+    }
   }
 
   found

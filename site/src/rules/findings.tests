@@ -40,7 +40,7 @@ test "a brace that isn't closed is a fault" {
 test "a value that has been named but not filled in is a fault" {
   format = Format { inserts: [phrase.Insert { name: "date", typical: "", longest: "" }] }
   expect report(Design { outline: shop(), format })
-    == [`fault: {date}: It has no longest value, so no room is kept for it.`]
+    == [`fault: {date}: It has no longest value, so its length is unknown.`]
 }
 
 test "so is one with only a typical value, or with no name" {
