@@ -170,3 +170,21 @@ test "after any edits, a shortcut works or breaks just when the code on its post
     design = next
   }
 }
+
+test "after any edits, pins are found if pinning every advertised number would do" (
+  edits: List<Edit>,
+) {
+  var design = Design { outline: shop(), format: Format { limit: 40 } }
+  design.advertise(call_us, ["98", "3", "1"])
+  design.advertise(bundles, ["2"])
+  for change in edits {
+    design = edited(design, change)
+    var by_hand = copy design
+    by_hand.outline.pin_if_free(bundles, 2)
+    by_hand.outline.pin_if_free(help, 3)
+    by_hand.outline.pin_if_free(call_us, 1)
+    if by_hand.working_shortcuts().size == 2 {
+      expect design.pinned_for(design.shortcuts) is not none
+    }
+  }
+}
