@@ -110,8 +110,11 @@ pub fn Design.pinned_for(self, wanted: [Shortcut]) -> Design? {
   var pinned = copy self
   for _ in 0..=@outline.choices.size {
     current = pinned.plan()
-    broken = wanted.first_where(it => not it.works(pinned.code, current)) else return pinned
-    (id, pin) = try broken.first_stray(current)
+    broken = wanted.filter(it => not it.works(pinned.code, current))
+    if broken.is_empty() { return pinned }
+
+    // One that has only lost its More may get that back from another's pin.
+    (id, pin) = try broken.filter_map(it => it.first_stray(current)).first()
     pinned.outline.pin_if_free(id, pin)
     if pinned.outline == current.outline { break }
   }

@@ -54,12 +54,13 @@ test "pins keep the shortcuts when a neighbor moves away" {
 
 test "pins keep a shortcut that has More in it too" {
   var design = Design { ..advertised(), format: Format { limit: 40 } }
-  _ = design.outline.add(main_menu, :service, outline.Content { label: Words("Statement", "") })
-  design.advertise(help, ["98", "3"])
+  last = design.outline.add(main_menu, :service, outline.Content { label: Words("Statements", "") })
+  design.advertise(last, ["98", "4"])
   var changed = copy design
   changed.outline.remove(airtime)
   expect design.broken_by(changed).size == 3
-  expect design.rescue(changed)?.pins_since(changed).join(", ") == "Bundles to 2, Help to 3"
+  expect design.rescue(changed)?.pins_since(changed).join(", ")
+    == "Bundles to 2, Help to 3, Statements to 4"
 }
 
 test "pins can't save a shortcut whose target changes depth, and never override another pin" {

@@ -59,9 +59,10 @@ pub fn Shortcut.outcome(self, code: Str, plan: Plan) -> Text {
 // The first choice on the way to the target that has lost its advertised number, and that number.
 pub fn Shortcut.first_stray(self, plan: Plan) -> (Id, Pin)? {
   now = plan.digits(@target)
-  if now.size != @digits.size or now == @digits { return none }
-  depth = now.common_prefix(@digits).size
-  (plan.outline.path(@target)[depth + 1], try Pin.of(try @digits[depth].to_int()))
+  advertised = @digits.filter(sent => sent != "{numbering.more}")
+  if now.size != advertised.size or now == advertised { return none }
+  depth = now.common_prefix(advertised).size
+  (plan.outline.path(@target)[depth + 1], try Pin.of(try advertised[depth].to_int()))
 }
 
 pub type Code = Text where is_code(it), "Enter a code such as *384*55#."
