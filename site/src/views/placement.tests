@@ -34,6 +34,18 @@ test "a pinned number stays through sorting, moving and deleting" {
   expect listed(tab)[11..14] == ["1 School fees", "2 Water", "3 Health insurance"]
 }
 
+test "a choice that's unpinned stays where it is" {
+  tab = open_tab("/")
+  select(tab, "School fees")
+  tab.click("Pin it")
+  select(tab, "Water")
+  tab.click("Move down")
+  select(tab, "School fees")
+  tab.click("Pin it")
+  expect not tab.is_checked("Pin it")
+  expect listed(tab)[11..14] == ["1 Health insurance", "2 School fees", "3 Water"]
+}
+
 test "a pin that's taken or reserved is refused, whether it's typed or moved in" {
   tab = open_tab("/")
   select(tab, "Mini statement")
