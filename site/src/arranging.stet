@@ -65,7 +65,7 @@ pub fn pin(choice: Choice, number: Int) {
   rearrange(outline => outline.set_pin(choice.id, valid))
 }
 
-pub fn unpin(choice: Choice) { rearrange(outline => outline.set_pin(choice.id, none)) }
+pub fn unpin(choice: Choice) { rearrange(outline => placing.unpin(edit outline, choice.id)) }
 
 pub fn sort(menu: Choice) {
   loose = document.plan.stop(menu.id).options.filter(option => option.choice.pin is none)

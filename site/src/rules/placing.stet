@@ -1,6 +1,6 @@
 // Turns the place where a row was dropped into a place in the outline.
 import ./numbering { Option }
-import ./outline { Id }
+import ./outline { Id, Outline }
 
 fn is_loose(option: Option) -> Bool { option.choice.pin is none }
 
@@ -19,3 +19,5 @@ pub fn landing(options: [Option], id: Id, dropped_before: Id?) -> Id? {
   loose = others.filter(is_loose)
   loose.get(loose_above)?.choice.id
 }
+
+pub fn unpin(edit outline: Outline, id: Id) { outline.set_pin(id, none) }

@@ -1,5 +1,5 @@
 import ./fixtures { airtime, bundles, call_us, help, shop }
-import ./outline { main_menu }
+import ./outline { Content, main_menu }
 
 // Bundles is pinned at 2, between Airtime and Help.
 fn after_drop(id: Id, before: Id?) -> Text {
@@ -15,3 +15,29 @@ expect after_drop(airtime, none) == "Help Bundles Airtime"
 expect after_drop(airtime, bundles) == "Airtime Bundles Help"
 expect after_drop(call_us, bundles) == "Airtime Bundles Call Help"
 expect after_drop(call_us, airtime) == "Call Bundles Airtime Help"
+
+type LowPin = Int where 1 <= it <= 8
+type Pins = List<LowPin?> where it.size <= 12
+
+fn numbers_apart_from(id: Id, menus: Outline) -> List<(Id, Int)> {
+  others = numbering.options_of(menus, main_menu).filter(option => option.choice.id != id)
+  others.map(option => (option.choice.id, option.number))
+}
+
+test "adding a choice, or switching its pin on or off, renumbers no other" (pins: Pins) {
+  var menus = shop()
+  for pin in pins {
+    before = copy menus
+    id = menus.add(main_menu, :service, Content {})
+    expect numbers_apart_from(id, menus) == numbers_apart_from(id, before)
+    if pin is some(number) { menus.pin_if_free(id, number) }
+  }
+
+  for option in numbering.options_of(menus, main_menu) {
+    (id, was_pinned) = (option.choice.id, option.choice.pin is not none)
+    var switched = copy menus
+    if was_pinned { unpin(edit switched, id) } else { switched.set_pin(id, option.number) }
+    expect (switched.get(id)?.pin is none) == was_pinned
+    expect numbers_apart_from(id, switched) == numbers_apart_from(id, menus)
+  }
+}
