@@ -68,8 +68,9 @@ the language.
   rewording, pinning and moving change only what was asked, and sorting only reorders. A move is
   refused just when the choice or the menu isn't there, it would go inside itself, or its pin is
   taken, and then nothing changes.
-- **Only tested:** the order that sorting gives, and turning a dropped row into a move. You can still
-  change a pin yourself, by its Number field, its switch or Undo.
+- **Only tested:** the order that sorting gives, turning a dropped row into a move, and that adding a
+  choice or switching its pin renumbers no other. You can still change a pin yourself, by its Number
+  field, its switch or Undo.
 
 ### The export keeps those rules
 

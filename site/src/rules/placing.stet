@@ -1,6 +1,6 @@
 // Turns the place where a row was dropped into a place in the outline.
-import ./numbering { Option }
-import ./outline { Id, Outline }
+import ./numbering { Option, options_of }
+import ./outline { Id, Outline, Refusal }
 
 fn is_loose(option: Option) -> Bool { option.choice.pin is none }
 
@@ -20,4 +20,12 @@ pub fn landing(options: [Option], id: Id, dropped_before: Id?) -> Id? {
   loose.get(loose_above)?.choice.id
 }
 
-pub fn unpin(edit outline: Outline, id: Id) { outline.set_pin(id, none) }
+// Without its pin, a choice is numbered by its place in the outline. So it first goes to the place
+// where it's shown, and the others keep their numbers.
+pub fn unpin(edit outline: Outline, id: Id) {
+  menu = outline.get(id)?.parent else fail Refusal.missing
+  shown = options_of(outline, menu).filter(option => is_loose(option) or option.choice.id == id)
+  at = shown.find_where(option => option.choice.id == id) else panic("its menu offers it")
+  outline.move(id, menu, shown.get(at + 1)?.choice.id)
+  outline.set_pin(id, none)
+}
