@@ -28,6 +28,22 @@ test "a downloaded design opens again, and a damaged one changes nothing" {
   expect screens(tab, "sw") == ["Karibu"]
 }
 
+test "nothing replaces the designer's own work without asking" {
+  tab = open_tab("/")
+  tab.type("Heading in English", "Mine")
+  item = each("Start an empty design", "Load the sample", "Open a design…")
+  for answer in ["Keep mine", "Replace it"] {
+    expect tab.value("Heading in English") == "Mine"
+    pick(tab, item)
+    if item == "Open a design…" { choose_file(tab, "other.json", json.encode(blank())) }
+    expect tab.is_visible("Replace your design?")
+    tab.click(answer)
+    tab.reload()
+  }
+
+  expect tab.value("Heading in English").contains("Welcome")
+}
+
 test "an empty design has nothing to count, and can't be exported" {
   tab = open_tab("/")
   pick(tab, "Start an empty design")
