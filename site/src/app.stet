@@ -1,3 +1,4 @@
+import widgets/dialog
 import widgets/shortcuts
 import widgets/toasts
 import widgets/tooltips
@@ -22,6 +23,11 @@ claim never uses document.save except [
 ]
 
 claim never uses Storage.set except [document.save]
+
+// The browser keeps just one design, and Undo doesn't outlast the page.
+claim before file_menu.open(next) {
+  file_menu.would_lose_work(next) returned false or dialog.confirm returned true
+}
 
 type Command = undo | redo
 

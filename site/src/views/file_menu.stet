@@ -14,6 +14,11 @@ import ../rules/outline { main_menu }
 import ../rules/sample
 import ../workspace
 
+// The sample and the empty design can always be had again.
+fn would_lose_work(next: Design) -> Bool {
+  not [next, blank(), sample.sacco()].has(document.current)
+}
+
 fn open(design: Design) {
   if design != document.current { toasts.show("Undo brings back the design that you had.") }
   document.replace_with(design)
