@@ -25,7 +25,8 @@ again.
   break one asks first, and offers pins if it finds some that save it.
 - **Checks:** find long screens, slow journeys, broken shortcuts and missing translations.
 - **Settings:** set the limit, the timeout, the customer's pace, and values such as `{name}`.
-- **File:** download or open a design, or export every screen and its replies as JSON.
+- **File:** download or open a design, or export every screen and its replies as JSON. The browser
+  keeps one design, so it asks before another replaces your own.
 
 ## The rules that it keeps
 

@@ -56,6 +56,7 @@ view Page() {
     <main><Workbench/></main>
     <Handset/>
     if proposal.waiting is some(changed) { <BreakageDialog changed={changed}/> }
+    <dialog.ConfirmDialog/>
     <toasts.ToastList/>
     <tooltips.Tooltips/>
   </div>

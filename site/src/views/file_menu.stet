@@ -26,6 +26,23 @@ fn open(design: Design) {
   call.start_over()
 }
 
+action ask_to_open(design: Design) {
+  skip if running
+
+  detail = "This browser keeps just one design, with its pins and its shortcuts. Undo can't bring "
+    + "yours back once you've left the page, so download it first if you'll want it again."
+  if not would_lose_work(design)
+      or await dialog.confirm(
+        "Replace your design?",
+        detail: detail,
+        accept: "Replace it",
+        decline: "Keep mine",
+        is_destructive: true,
+      ) {
+    open(design)
+  }
+}
+
 fn save_design() {
   Files.download(File([json.encode(document.current)], "menu-design.json"))
 }
@@ -48,8 +65,8 @@ pub view FileMenu() {
 
   <menus.Menu>
     view label() { "File" <Icon name={icons.chevron_down}/> }
-    <menus.MenuItem on.click={open(blank())}>"Start an empty design"</menus.MenuItem>
-    <menus.MenuItem on.click={open(sample.sacco())}>"Load the sample"</menus.MenuItem>
+    <menus.MenuItem on.click={ask_to_open(blank())}>"Start an empty design"</menus.MenuItem>
+    <menus.MenuItem on.click={ask_to_open(sample.sacco())}>"Load the sample"</menus.MenuItem>
     <menus.MenuItem on.click={@is_opening = true}>"Open a design…"</menus.MenuItem>
     <menus.MenuItem on.click={save_design()}>"Download this design"</menus.MenuItem>
     <menus.MenuItem on.click={export_screens()}>"Export screens for the gateway"</menus.MenuItem>
@@ -64,7 +81,7 @@ view OpenDialog(on.close) {
     restart if running
 
     if await Files.read_text(file) is some(text) and from_text(text) is some(design) {
-      open(design)
+      ask_to_open(design)
       await on.close()
     } else {
       @is_refused = true

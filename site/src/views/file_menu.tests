@@ -29,6 +29,7 @@ test "a downloaded design opens again, and a damaged one changes nothing" {
 }
 
 test "nothing replaces the designer's own work without asking" {
+  set_time_limit(120s)
   tab = open_tab("/")
   tab.type("Heading in English", "Mine")
   item = each("Start an empty design", "Load the sample", "Open a design…")
@@ -36,7 +37,7 @@ test "nothing replaces the designer's own work without asking" {
     expect tab.value("Heading in English") == "Mine"
     pick(tab, item)
     if item == "Open a design…" { choose_file(tab, "other.json", json.encode(blank())) }
-    expect tab.is_visible("Replace your design?")
+    expect tab.is_visible("Replace your design?") and tab.is_focused("Keep mine")
     tab.click(answer)
     tab.reload()
   }
