@@ -42,6 +42,16 @@ test "a damaged save gives way to the sample, and is kept" {
   expect tab.stored(:local, "design.unread") == damaged
 }
 
+test "a save that can't be read is reported, and can be downloaded" {
+  tab = open_tab("/")
+  expect not tab.is_visible("Download what was saved")
+  damaged = each(`{"outline":{"choices":[],"next_id":1}}`, `{"outline":{"cho`)
+  tab.store(:local, "design", damaged)
+  tab.reload()
+  tab.click("Download what was saved")
+  expect tab.downloads()[0].body == damaged.bytes
+}
+
 test "clicking and typing at random breaks nothing" {
   set_time_limit(120s)
   open_tab("/").run_random_steps(80)
