@@ -9,6 +9,7 @@ import ./views/outline_pane { OutlinePane }
 import ./proposal
 import ./views/breakage_dialog { BreakageDialog }
 import ./views/toolbar { Toolbar }
+import ./views/unread_notice { UnreadNotice }
 import ./views/workbench { Workbench }
 
 // No control changes the design without looking for shortcuts that would break, apart from Undo,
@@ -53,7 +54,7 @@ view Page() {
   >
     <Toolbar/>
     <OutlinePane/>
-    <main><Workbench/></main>
+    <main><UnreadNotice/><Workbench/></main>
     <Handset/>
     if proposal.waiting is some(changed) { <BreakageDialog changed={changed}/> }
     <dialog.ConfirmDialog/>

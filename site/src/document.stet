@@ -7,13 +7,15 @@ import ./rules/findings { review }
 import ./rules/journey { all_journeys }
 import ./rules/sample
 
+const storage_key = "design"
+
 var history = undo.History<Design>.new(max_steps: 200)
 
 // A run of keys in one field is undone in one step.
 var is_typing = false
 
 live saved =
-  storage.slot("design", sample.sacco(), from_text: from_text, on.outside_change: forget_history())
+  storage.slot(storage_key, sample.sacco(), from_text: from_text, on.outside_change: forget_history())
 
 pub live current = @saved.value
 pub live plan = @current.plan()
@@ -21,6 +23,9 @@ pub live journeys = all_journeys(@plan)
 pub live found = review(@current, @plan, @journeys)
 pub live can_undo = @history.can_undo()
 pub live can_redo = @history.can_redo()
+pub live is_unreadable = @saved.is_unreadable
+
+pub fn saved_text() -> Text? { Storage.get(:local, storage_key) }
 
 // Otherwise Undo would erase the work of another tab.
 fn forget_history() {
