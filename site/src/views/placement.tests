@@ -1,4 +1,4 @@
-import test_tabs { css, open_tab, role }
+import test_tabs { css, open_tab, role, wait }
 import ../helpers { enter, listed, screens, select }
 
 with test_tabs
@@ -66,4 +66,16 @@ test "a row is dragged into another menu" {
   tab = open_tab("/")
   tab.drag(css(".choice .name", text: "Mini statement"), css(".choice .name", text: "Loans"))
   expect listed(tab)[6] == "4 Mini statement"
+}
+
+test "the keyboard shows what a pin does, as the mouse does" {
+  tab = open_tab("/")
+  select(tab, "Water")
+  tab.focus("Number")
+  tab.press("tab")
+  wait(1s)
+  expect tab.texts(role(:tooltip)) == ["A pinned number stays the same, whatever moves around it."]
+
+  // The outline's warnings can't take the focus, but Checks lists them.
+  expect tab.count(css("[data-tip]:not(button, input, .choice > *)")) == 0
 }
