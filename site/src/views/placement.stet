@@ -14,10 +14,11 @@ pub view Placement(choice: Choice) {
       "Number"
       <input inputmode="numeric" value={listing.number} on.change={arranging.pin(choice, value)}/>
     </label>
-    <label data-tip="A pinned number stays the same, whatever moves around it.">
+    <label>
       <input
         type="checkbox"
         role="switch"
+        data-tip="A pinned number stays the same, whatever moves around it."
         checked={choice.pin is not none}
         on.change={
           if checked { arranging.pin(choice, listing.number) } else { arranging.unpin(choice) }
