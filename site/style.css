@@ -55,3 +55,6 @@ code { font-family: var(--mono); }
 /* A short field on the same line as its label. */
 label.beside { display: flex; align-items: center; gap: 0.5rem; white-space: nowrap; }
 label.beside input { width: 6rem; }
+
+/* The look pulls a confirmation's detail up into its heading's margin, which this sheet removes. */
+dialog > h2 { margin-block-end: 1rem; }
