@@ -33,6 +33,13 @@ test "slips in the wording are pointed out" {
   ]
 }
 
+test "a costly character is named even if it can't be seen" {
+  expect report_on_message("Ksh\u{a0}50", "Ksh\t50 ta\u{ad}fa\u{200b}dhali") == [
+    "warning: Data: Networks count these as more than one character: "
+      + "<U+00A0> <U+0009> <U+00AD> <U+200B>",
+  ]
+}
+
 test "a brace that isn't closed is a fault" {
   expect report_on_message("Hi", `Jambo {name`) == [`fault: Data: A { has no } to close it.`]
 }
