@@ -1,4 +1,5 @@
 // What the designer should look at before the menus go live.
+import extra/viewers
 import ./design { Design }
 import ./journey { Journey, Pace }
 import ./outline { Id }
@@ -25,6 +26,12 @@ pub fn Finding.is_about(self, id: Id) -> Bool { @place == :choice(id) }
 const gsm_alphabet = "@£$¥èéùìòÇ\nØø\rÅåΔ_ΦΓΛΩΠΨΣΘΞÆæßÉ !\"#¤%&'()*+,-./0123456789:;<=>?"
   + "¡ABCDEFGHIJKLMNOPQRSTUVWXYZÄÖÑÜ§¿abcdefghijklmnopqrstuvwxyzäöñüà"
 
+// As in "<U+00A0>". The library leaves spaces as they are.
+fn made_visible(character: Char) -> Text {
+  if character.is_space() { return "<U+{Int(character).hex(4).upper_ascii()}>" }
+  viewers.escape_invisible("{character}")
+}
+
 type Remark = (Severity, Text)
 
 fn wording_remarks(texts: [Words], format: Format) -> List<Remark> {
@@ -46,7 +53,7 @@ fn wording_remarks(texts: [Words], format: Format) -> List<Remark> {
 
       filled = phrase.fill(template, format.inserts)
       for character in (filled.typical + filled.longest).chars {
-        if not gsm_alphabet.contains("{character}") { costly.push_unique("{character}") }
+        if not gsm_alphabet.contains("{character}") { costly.push_unique(made_visible(character)) }
       }
     }
   }
