@@ -95,6 +95,22 @@ test "a design that was written by hand opens, unless its pins or its next id cl
   expect from_text(text.replace(`"next_id":3`, `"next_id":2`)) is none
 }
 
+test "a design whose ids are as high as they go can still be worked on" {
+  highest = Int.max_value()
+  text = json.encode(advertised())
+    .replace(`"next_id":5`, "\"next_id\":{highest}")
+    .replace(`"id":2,"target"`, "\"id\":{highest},\"target\"")
+  var design = from_text(text) else panic("it didn't open")
+  if each(true, false) {
+    design.advertise(airtime, ["1"])
+    expect design.working_shortcuts().size == 3
+  } else {
+    expect design.outline.add(main_menu, :service, outline.Content {}) fails _
+  }
+
+  expect from_text(json.encode(design)) == design
+}
+
 test "a shortcut that was saved without a service code takes its design's" {
   var design = Design { code: "*123#", outline: shop() }
   design.advertise(bundles, ["2"])
