@@ -41,6 +41,8 @@ pub fn Design.advertises(self, target: Id, digits: [Text]) -> Bool {
 
 // Advertising the same digits for the same choice twice records them once.
 pub fn Design.advertise(edit self, target: Id, take digits: List<Text>, place: Str = "") {
+  claim never panics
+
   name = @outline.get(target)?.name() else return
   if @advertises(target, digits) { return }
   id = (@shortcuts.map(known => known.id).max() else 0) + 1

@@ -122,6 +122,7 @@ fn Outline.check_pin(self, choice: Choice) {
 }
 
 pub fn Outline.add(edit self, menu: Id, kind: Kind, take content: Content) -> Id {
+  claim never panics
   claim keeps_pins(old self, self)
   claim succeeds == is_menu(old @choices, menu)
   claim if fails {
