@@ -28,6 +28,7 @@ fn explain(refusal: Refusal) -> Text {
     :missing => "That choice has gone."
     :not_a_menu => "Only a menu can hold other choices."
     :inside_itself => "A menu can't go inside itself."
+    :out_of_ids => "This design has no ids left for new choices."
     :pin_taken(holder) =>
       "{choice_with(holder).name()} is already pinned to that number in that menu."
   }

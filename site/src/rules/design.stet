@@ -45,7 +45,10 @@ pub fn Design.advertise(edit self, target: Id, take digits: List<Text>, place: S
 
   name = @outline.get(target)?.name() else return
   if @advertises(target, digits) { return }
-  id = (@shortcuts.map(known => known.id).max() else 0) + 1
+
+  // If the shortcuts have all the ids up to their count, none is left to have the next.
+  var id = 1
+  while id <= @shortcuts.size and @shortcuts.any(known => known.id == id) { id += 1 }
   @shortcuts.push(Shortcut { id, target, code: @code, digits, name, place })
 }
 

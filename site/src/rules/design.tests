@@ -105,7 +105,11 @@ test "a design whose ids are as high as they go can still be worked on" {
     design.advertise(airtime, ["1"])
     expect design.working_shortcuts().size == 3
   } else {
-    expect design.outline.add(main_menu, :service, outline.Content {}) fails _
+    expect design.outline.add(
+      main_menu,
+      :service,
+      outline.Content {},
+    ) fails outline.Refusal.out_of_ids
   }
 
   expect from_text(json.encode(design)) == design

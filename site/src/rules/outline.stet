@@ -30,7 +30,7 @@ pub data Slot { id: Id, parent: Id?, kind: Kind, pin: Pin? }
 
 pub fn Choice.slot(self) -> Slot { Slot { id: @id, parent: @parent, kind: @kind, pin: @pin } }
 
-pub type Refusal = missing | not_a_menu | inside_itself | pin_taken(holder: Id)
+pub type Refusal = missing | not_a_menu | inside_itself | pin_taken(holder: Id) | out_of_ids
 
 // A menu's choices are in the order of this list.
 pub type Outline { pub readonly choices: List<Choice>, next_id: Id }
@@ -124,7 +124,7 @@ fn Outline.check_pin(self, choice: Choice) {
 pub fn Outline.add(edit self, menu: Id, kind: Kind, take content: Content) -> Id {
   claim never panics
   claim keeps_pins(old self, self)
-  claim succeeds == is_menu(old @choices, menu)
+  claim succeeds == (is_menu(old @choices, menu) and old @next_id < Int.max_value())
   claim if fails {
     identical(self, old self)
   } else {
@@ -133,7 +133,7 @@ pub fn Outline.add(edit self, menu: Id, kind: Kind, take content: Content) -> Id
 
   @check_menu(menu)
   id = @next_id
-  @next_id += 1
+  @next_id = id.checked_add(1) else fail Refusal.out_of_ids
   @choices.push(Choice { id, parent: menu, kind, content })
   proof tree.adding_keeps_tree(old @choices, @choices, menu)
   id
