@@ -2,7 +2,10 @@ import widgets/dialog
 import widgets/shortcuts
 import widgets/toasts
 import widgets/tooltips
+import ./arranging
 import ./document
+import ./rules/outline { Outline }
+import ./rules/sample
 import ./views/file_menu
 import ./views/handset { Handset }
 import ./views/outline_pane { OutlinePane }
@@ -24,6 +27,11 @@ claim never uses document.save except [
 ]
 
 claim never uses Storage.set except [document.save]
+
+claim never uses proposal.accept except [BreakageDialog]
+
+// The outline keeps its pins through every other edit, so only the pin's own controls change one.
+claim never uses Outline.set_pin except [arranging.pin, arranging.unpin, sample.sacco]
 
 // The browser keeps just one design, and Undo doesn't outlast the page.
 claim before file_menu.open(next) {

@@ -14,8 +14,12 @@ var history = undo.History<Design>.new(max_steps: 200)
 // A run of keys in one field is undone in one step.
 var is_typing = false
 
-live saved =
-  storage.slot(storage_key, sample.sacco(), from_text: from_text, on.outside_change: forget_history())
+live saved = storage.slot(
+  storage_key,
+  sample.sacco(),
+  from_text: from_text,
+  on.outside_change: forget_history(),
+)
 
 pub live current = @saved.value
 pub live plan = @current.plan()

@@ -33,7 +33,11 @@ pub fn from_text(text: Str) -> Design? {
   if design.outline.is_one_tree() and has_distinct_shortcuts { design } else { none }
 }
 
-pub fn Design.plan(self) -> Plan { Plan(@outline, @format) }
+pub fn Design.plan(self) -> Plan {
+  claim result.outline == @outline and result.format == @format
+
+  Plan(@outline, @format)
+}
 
 pub fn Design.advertises(self, target: Id, digits: [Text]) -> Bool {
   @shortcuts.any(known => known.target == target and known.code == @code and known.digits == digits)

@@ -166,6 +166,12 @@ pub fn Outline.remove(edit self, id: Id) {
 
 // This is the only way to change a pin, and it never takes a number from another pinned choice.
 pub fn Outline.set_pin(edit self, id: Id, pin: Pin?) {
+  claim succeeds == any was in old @choices {
+    was.id == id and every other in old @choices {
+      other.id == id or other.parent != was.parent or pin is none or other.pin != pin
+    }
+  }
+
   claim if fails { identical(self, old self) }
   claim if succeeds {
     every was in old @choices {

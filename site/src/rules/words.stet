@@ -22,6 +22,8 @@ pub fn Words.written(self, language: Language) -> Str {
 pub fn Words.shown(self, language: Language) -> Str {
   claim if language == :english and not @english.is_blank() { result == @english.trim() }
   claim if language == :swahili and not @swahili.is_blank() { result == @swahili.trim() }
+  claim if @swahili.is_blank() { result == @english.trim() }
+  claim if @english.is_blank() and not @swahili.is_blank() { result == @swahili.trim() }
 
   if @swahili.is_blank() { return @english.trim() }
   if @english.is_blank() { return @swahili.trim() }
