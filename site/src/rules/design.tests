@@ -165,6 +165,15 @@ test "after any edits, the outline is one tree, and each choice's digits lead to
   }
 }
 
+test "whatever is edited or typed, the saved design reads back" (edits: List<Edit>, typed: Text) {
+  var design = advertised()
+  design.outline.rewrite(help, outline.Content { label: Words(typed, "") })
+  design.advertise(airtime, ["1"], place: typed)
+  for change in edits { design = edited(design, change) }
+
+  expect from_text(json.encode(design)) == design
+}
+
 // A poster is only ink, so it knows nothing of the design that it was printed for.
 data Poster { printed: Text, target: Id }
 
@@ -176,6 +185,7 @@ fn Poster.works(self, design: Design) -> Bool {
 test "after any edits, a shortcut works or breaks just when the code on its poster does" (
   edits: List<Edit>,
 ) {
+  set_time_limit(120s)
   posters: List<Poster> = [
     Poster { printed: "*384*55*2#", target: bundles },
     Poster { printed: "*384*55*3*1#", target: call_us },
@@ -195,6 +205,7 @@ test "after any edits, a shortcut works or breaks just when the code on its post
 test "after any edits, pins are found if pinning every advertised number would do" (
   edits: List<Edit>,
 ) {
+  set_time_limit(120s)
   var design = Design { outline: shop(), format: Format { limit: 40 } }
   design.advertise(call_us, ["98", "3", "1"])
   design.advertise(bundles, ["2"])

@@ -1,6 +1,6 @@
 import ./fixtures { airtime, bundles, shop }
 import ./findings
-import ./journey { all_journeys }
+import ./journey { Pace, all_journeys }
 import ./outline { Content, Outline, Pin, Question, main_menu }
 import ./paging { Format }
 import ./phrase { Insert }
@@ -185,6 +185,34 @@ test "run from the file alone, every screen fits, and both languages take the co
 
       expect sent == journey.steps.map(step => step.reply)
       expect at.starts_with("{journey.service.id}.") and file.screens[at].replies.is_empty()
+    }
+  }
+}
+
+// Down to the end of the line that has this number, or the whole of a question.
+fn PlainFile.characters_read(self, name: Str, sent: Str, language: Language) -> Int {
+  lines = @text(name, language).lines().map(line => Text(line))
+  last = lines.find_where(line => line.starts_with("{sent}. ")) else (lines.size - 1)
+  lines[..last + 1].join("\n").char_count()
+}
+
+test "timed from the file alone, each journey takes as long as its estimate" (
+  additions: Additions,
+) {
+  design = design_from(additions)
+  file = json.decode<PlainFile>(script_for(design) else panic("the export was refused"))
+  pace = Pace { seconds_a_screen: 5, seconds_a_key: 3, characters_a_second: 4 }
+  for journey in all_journeys(design.plan()) {
+    for language in Language.all {
+      var at = copy file.start, screens = 1, keys = 0, characters = 0
+      for step in journey.steps {
+        characters += file.characters_read(at, step.reply, language)
+        keys += step.reply.size + 1
+        screens += 1
+        at = copy file.screens[at].answer else file.screens[at].replies[step.reply]
+      }
+
+      expect journey.seconds(language, pace) == 5 * screens + 3 * keys + characters.ceil_div(4)
     }
   }
 }
