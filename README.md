@@ -12,6 +12,21 @@ experimental.
     stet prove
     stet release        # writes the site to site/dist
 
+## Questions for the owner
+
+- **Does your network count characters or bytes?** Here `€`, `[` and the curly apostrophe in Ng’ombe
+  each count as one, with only a warning. A network counts the first two twice, and the last can halve
+  the whole screen, so a screen that fits here may not there. They could block the export.
+- **Does your gateway take a number from any screen of its menu?** The export lists those replies, and
+  the codes that are offered rely on them. If it doesn't, they would need More in them.
+- **Should a broken shortcut block the export, or keep its number empty?** It's only flagged. A choice
+  that's added later can take its number unasked, and the old poster then opens the wrong service.
+- **Should Undo and Redo ask about shortcuts?** They restore a whole design, so undoing a repair breaks
+  its shortcut again, which is flagged, and undoing Advertise takes the code off the list.
+- **Do your adverts include answers,** as `*384*55*5*100#` would? Such a code can't be listed.
+- **Is it acceptable that a browser that's killed can lose its last minute of edits?** Stet has a safer
+  store, but saved designs would have to move to it, and an earlier release wouldn't find them there.
+
 ## Using it
 
 It opens with a made-up savings cooperative. Select **Electricity tokens** and press ▷ to watch a
@@ -65,6 +80,7 @@ the language.
 - **Proved:** a pinned choice is listed under its pin, and two choices in one menu never share one.
   No edit of the outline changes a pin, except setting that pin. None loses a choice, except
   deleting, which takes just that choice and what's under it. That covers methods added later.
+  No control sets a pin except by way of the two edits that pin and unpin.
 - **Proved:** a new outline is one tree, so is one that's opened, and every edit keeps it one. Adding,
   rewording, pinning and moving change only what was asked, and sorting only reorders. A move is
   refused just when the choice or the menu isn't there, it would go inside itself, or its pin is
@@ -82,7 +98,8 @@ the language.
 - **Proved:** that text is withheld exactly when a screen is too long, or has a `{` that doesn't begin
   a known `{name}`.
 - **Only tested:** that Checks then says why, and that the File menu also refuses the other faults,
-  such as an empty menu. Your gateway has to keep its real values within `longest_values`.
+  such as an empty menu or a value with no longest form. Your gateway has to keep its real values
+  within `longest_values`.
 
 ### An edit asks before it breaks a shortcut
 
@@ -94,7 +111,17 @@ the language.
   change, and alter nothing else.
 - **Checked on every call:** that the offered pins do keep the shortcuts working.
 - **Only tested:** that the search starts from the design that's open, that pins are found when they'd
-  help, and the dialog itself.
+  help, that a shortcut keeps its service code, and the dialog itself.
+- **Not covered:** the dialog only offers pins that save every shortcut, and none are sought for a code
+  that has Back in it. After Change anyway, Shortcuts offers to repair the others one at a time.
+
+### Your design isn't replaced unasked
+
+- **Proved:** another design is only opened after a yes, or once a check has found no work to lose.
+  That rests on the same experimental model.
+- **Only tested:** that check, that a saved design reads back, and that one that doesn't is reported and
+  can be downloaded until your next edit.
+- **Not covered:** a number or a service code is only saved once you press Enter or leave its field.
 
 ### Journeys
 
@@ -115,8 +142,7 @@ the language.
 - A value needs a name and a longest form, even if that's the same as its typical one. Until it has
   both, it's a fault, and blocks the export.
 - Only menus are split. A question or a last message has to fit on one screen.
-- A character is a Unicode code point. One outside the basic GSM alphabet, such as a curly
-  apostrophe, costs more on a real network. It gets a warning, but still counts as one.
+- A character is a Unicode code point. One outside the basic GSM alphabet gets a warning.
 - A missing translation borrows the other language, and gets a warning.
 - A time is an estimate: a wait for each screen, reading down to the wanted line with the longest
   values, and each key including Send. "Tight" leaves under a fifth of the session. The starting
