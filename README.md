@@ -80,7 +80,7 @@ the language.
 - **Proved:** a pinned choice is listed under its pin, and two choices in one menu never share one.
   No edit of the outline changes a pin, except setting that pin. None loses a choice, except
   deleting, which takes just that choice and what's under it. That covers methods added later.
-  No control sets a pin except by way of the two edits that pin and unpin.
+  No control changes a pin that a choice has, except by way of the two edits that pin and unpin.
 - **Proved:** a new outline is one tree, so is one that's opened, and every edit keeps it one. Adding,
   rewording, pinning and moving change only what was asked, and sorting only reorders. A move is
   refused just when the choice or the menu isn't there, it would go inside itself, or its pin is
