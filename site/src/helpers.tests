@@ -16,3 +16,8 @@ pub fn enter(tab: BrowserTab, field: Str, text: Str) {
   tab.type(field, text)
   tab.press("enter")
 }
+
+pub fn export(tab: BrowserTab) {
+  tab.click("File")
+  tab.click("Export screens for the gateway")
+}

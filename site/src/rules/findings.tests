@@ -26,7 +26,7 @@ test "a message may be exactly as long as the limit" {
 
 test "slips in the wording are pointed out" {
   expect report_on_message("Cows", "Ng’ombe")
-    == ["warning: Data: Networks count these as more than one character: ’"]
+    == ["fault: Data: It has characters outside the basic GSM alphabet: ’"]
   expect report_on_message(`Hi {nmae}`, "") == [
     `fault: Data: {nmae} isn't an inserted value, so its length is unknown.`,
     "warning: Data: Some Swahili is missing.",
@@ -35,7 +35,7 @@ test "slips in the wording are pointed out" {
 
 test "a costly character is named even if it can't be seen" {
   expect report_on_message("Ksh\u{a0}50", "Ksh\t50 ta\u{ad}fa\u{200b}dhali") == [
-    "warning: Data: Networks count these as more than one character: "
+    "fault: Data: It has characters outside the basic GSM alphabet: "
       + "<U+00A0> <U+0009> <U+00AD> <U+200B>",
   ]
 }

@@ -1,5 +1,5 @@
 import test_tabs { css, open_tab, role }
-import ../helpers { enter, select }
+import ../helpers { enter, export, select }
 
 with test_tabs
 
@@ -46,4 +46,19 @@ test "a higher limit joins the main menu's screens, and senseless settings are r
   enter(tab, "Characters a screen", "182")
   tab.click(role(:tab, "Screens"))
   expect tab.texts(css(".length")) == ["159 / 182", "174 / 182"]
+}
+
+test "a character that the network can't take blocks the export, but an accent that it can doesn't" {
+  set_time_limit(120s)
+  tab = open_tab("/")
+  tab.type("Heading in English", "Mavuno [Sacco]")
+  export(tab)
+  expect tab.downloads().is_empty()
+  expect tab.texts(css(".finding"))[0]
+    == "Main menu It has characters outside the basic GSM alphabet: [ ]"
+
+  tab.click("Main menu")
+  tab.type("Heading in English", "Mavuno Café (Sacco)")
+  export(tab)
+  expect tab.downloads().size == 1
 }
