@@ -1,5 +1,6 @@
 // What the designer should look at before the menus go live.
 import extra/viewers
+import ./alphabet { gsm_alphabet }
 import ./design { Design }
 import ./journey { Journey, Pace }
 import ./outline { Id }
@@ -21,10 +22,6 @@ pub type Place = choice(Id) | shortcuts | settings
 pub data Finding { severity: Severity, place: Place, title: Text, detail: Text }
 
 pub fn Finding.is_about(self, id: Id) -> Bool { @place == :choice(id) }
-
-// Any other character costs two, or makes the network send the whole screen in a wider encoding.
-const gsm_alphabet = "@£$¥èéùìòÇ\nØø\rÅåΔ_ΦΓΛΩΠΨΣΘΞÆæßÉ !\"#¤%&'()*+,-./0123456789:;<=>?"
-  + "¡ABCDEFGHIJKLMNOPQRSTUVWXYZÄÖÑÜ§¿abcdefghijklmnopqrstuvwxyzäöñüà"
 
 // As in "<U+00A0>". The library leaves spaces as they are.
 fn made_visible(character: Char) -> Text {

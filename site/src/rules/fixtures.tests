@@ -1,7 +1,9 @@
+import ./design { Design }
 import ./outline { Content, Outline, Question, main_menu }
 import ./paging { Format }
+import ./phrase { Insert }
 import ./plan { Plan }
-import ./words { Words }
+import ./words { Language, Words }
 
 pub const airtime = 1
 pub const bundles = 2
@@ -25,3 +27,46 @@ pub fn shop() -> Outline {
 
 // At this limit, Airtime is alone on the main menu's first page.
 pub fn shop_plan() -> Plan { Plan(shop(), Format { limit: 40 }) }
+
+// Each kind of text in a design, and whether a customer reads it.
+pub table Spot | is_read: Bool {
+  label | true
+  heading | true
+  question | true
+  message | true
+  back | true
+  more | true
+  typical_value | true
+  longest_value | true
+  value_name | false
+  unused_value | false
+  poster_place | false
+}
+
+// The shop, with this text in just one spot. Its value is listed twice, and the text goes in the
+// shorter one, which no preview shows.
+pub fn shop_with(spot: Spot, language: Language, text: Str) -> Design {
+  words = if language == :english { Words(text, "Sawa") } else { Words("OK", text) }
+  var design = Design { outline: shop() }
+  var content = Content { label: Words("Airtime", "Muda") }
+  var used = Insert { name: "name", typical: "Ali", longest: "Amina" }
+  var unused = Insert { name: "spare", typical: "1", longest: "99" }
+  match spot {
+    :label => content.label = words
+    :heading => design.outline.rewrite(main_menu, Content { message: words })
+    :question => content.questions.push(Question { prompt: words })
+    :message => content.message = words
+    :back => design.format.back = words
+    :more => design.format.more = words
+    :typical_value => used.typical = text
+    :longest_value => used.longest = text
+    :value_name => used.name = text
+    :unused_value => unused.longest = text
+    :poster_place => design.advertise(bundles, ["2"], place: text)
+  }
+
+  design.outline.rewrite(airtime, content)
+  design.outline.rewrite(call_us, Content { label: Words("Call", "Piga \{{used.name}}") })
+  design.format.inserts = [Insert { name: used.name, typical: "Jo", longest: "Nyambura" }, used, unused]
+  design
+}

@@ -1,9 +1,10 @@
 // The finished screens, as a file that a gateway's developer can run them from.
 import json { Json }
+import ./alphabet { is_gsm }
 import ./design { Design }
 import ./numbering
 import ./paging { is_sound }
-import ./phrase { Insert, Value, filled, room_for, value_of }
+import ./phrase { Insert, Value, are_forms_of, filled, room_for, value_of }
 import ./plan { Plan }
 import ./screen { Screen, fits_when_filled }
 import ./session { Position, after_reply, is_answer, is_end, is_screen, reply, screen_at, start }
@@ -83,6 +84,20 @@ spec fn Entry.fits(self, limit: Int, longest_values: Map<Text, Int>) -> Bool {
 
 spec fn Script.always_fits(self) -> Bool {
   every _, entry in @screens { entry.fits(@limit, @longest_values) }
+}
+
+spec fn Entry.is_all_gsm(self, inserts: [Insert]) -> Bool {
+  opaque
+
+  every values: List<Value> {
+    if are_forms_of(values, inserts) {
+      is_gsm(filled(@english, values)) and is_gsm(filled(@swahili, values))
+    }
+  }
+}
+
+spec fn Script.is_all_gsm(self, inserts: [Insert]) -> Bool {
+  every _, entry in @screens { entry.is_all_gsm(inserts) }
 }
 
 spec fn has_entry_for(screens: Map<Text, Entry>, plan: Plan, at: Position) -> Bool {
@@ -226,6 +241,7 @@ pub fn script_for(design: Design) -> Text? {
       json.means(text, script)
         and script.is_for(design)
         and script.always_fits()
+        and script.is_all_gsm(design.format.inserts)
         and script.runs_like(current)
     }
   }

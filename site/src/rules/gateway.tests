@@ -1,4 +1,4 @@
-import ./fixtures { airtime, bundles, shop }
+import ./fixtures { Spot, airtime, bundles, shop, shop_with }
 import ./findings
 import ./journey { Pace, all_journeys }
 import ./outline { Content, Outline, Pin, Question, main_menu }
@@ -32,7 +32,7 @@ test "a screen that's too long stops the export" {
   expect script_for(with_labels(Words("Hi", "a".repeat(160)), plain)) is none
 }
 
-type Piece = open | close | name | space | line_break
+type Piece = open | close | name | value | space | line_break | tab | no_break_space | apostrophe
 
 test "whenever the export is refused, the checks have a fault that says why" (
   english: List<Piece>,
@@ -57,7 +57,39 @@ test "whenever the export is refused, the checks have a fault that says why" (
 }
 
 fn spelled(pieces: [Piece]) -> Text {
-  pieces.map(piece => [`{`, `}`, "name", " ", "\n"][Int(piece)]).join("")
+  pieces
+    .map(piece => [`{`, `}`, "name", `{name}`, " ", "\n", "\t", "\u{a0}", "’"][Int(piece)])
+    .join("")
+}
+
+// Worked out from the standard's table, and not from the page's own list.
+fn is_in_the_table(character: Char) -> Bool {
+  if character is ' '..='~' { return not "[\\]^`\{|}~".contains("{character}") }
+  "\n\r¡£¤¥§¿ÄÅÆÇÉÑÖØÜßàäåæèéìñòöøùüΓΔΘΛΞΠΣΦΨΩ".contains("{character}")
+}
+
+fn check_character(character: Char, spot: Spot, language: Language) {
+  design = shop_with(spot, language, "a{character}b")
+  is_fine = is_in_the_table(character) or not spot.is_read
+  expect (script_for(design) is not none) == is_fine
+  expect findings.review(design, design.plan(), []).all(it => it.severity != :fault) == is_fine
+}
+
+test "wherever a customer would read it, a costly character is a fault and stops the export" {
+  for character in "’€[|}\u{a0}ç😀é@".chars {
+    for spot in Spot.all { check_character(character, spot, :swahili) }
+  }
+}
+
+test "just the characters of the GSM table are exported" {
+  for character in '\u{0}'..='\u{3ff}' { check_character(character, :label, :english) }
+}
+
+test "that holds for any character, in any text" (character: Char, spot: Spot, language: Language) {
+  // A name with a brace in it can't be used.
+  if spot != :value_name or character is not '{' | '}' {
+    check_character(character, spot, language)
+  }
 }
 
 type Field = empty | space | short | long
