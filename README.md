@@ -14,9 +14,6 @@ experimental.
 
 ## Questions for the owner
 
-- **Does your network count characters or bytes?** Here `€`, `[` and the curly apostrophe in Ng’ombe
-  each count as one, with only a warning. A network counts the first two twice, and the last can halve
-  the whole screen, so a screen that fits here may not there. They could block the export.
 - **Does your gateway take a number from any screen of its menu?** The export lists those replies, and
   the codes that are offered rely on them. If it doesn't, they would need More in them.
 - **Should a broken shortcut block the export, or keep its number empty?** It's only flagged. A choice
@@ -95,11 +92,13 @@ the language.
   Filled with any values that are no longer than its `longest_values`, each is within the limit.
   Whatever is sent, its `replies` and `answer` lead where the handset goes, so each printed number
   leads to its choice. No answer to a question is among its `replies`.
-- **Proved:** that text is withheld exactly when a screen is too long, or has a `{` that doesn't begin
-  a known `{name}`.
+- **Proved:** filled with any mix of the design's typical and longest values, each of its screens has
+  only basic GSM characters, in both languages.
+- **Proved:** that text is withheld exactly when a screen is too long, has a `{` that doesn't begin a
+  known `{name}`, or has a character outside that alphabet, in its own words or in a value that it uses.
 - **Only tested:** that Checks then says why, and that the File menu also refuses the other faults,
-  such as an empty menu or a value with no longest form. Your gateway has to keep its real values
-  within `longest_values`.
+  such as an empty menu or a value with no longest form. The list of GSM characters is tested against
+  a second one. Your gateway has to keep its real values within `longest_values`, and in the alphabet.
 
 ### An edit asks before it breaks a shortcut
 
@@ -142,7 +141,10 @@ the language.
 - A value needs a name and a longest form, even if that's the same as its typical one. Until it has
   both, it's a fault, and blocks the export.
 - Only menus are split. A question or a last message has to fit on one screen.
-- A character is a Unicode code point. One outside the basic GSM alphabet gets a warning.
+- A character is a Unicode code point. One outside the basic GSM alphabet, such as `’`, `€`, `[` or a
+  stray `}`, is a fault in a label, a heading, a question, a message, Back, More, or either form of a
+  value that's used. A value's fault is listed wherever it's used. What isn't sent doesn't count: a
+  known `{name}`, an unused value, or a tab at the end of a label.
 - A missing translation borrows the other language, and gets a warning.
 - A time is an estimate: a wait for each screen, reading down to the wanted line with the longest
   values, and each key including Send. "Tight" leaves under a fifth of the session. The starting

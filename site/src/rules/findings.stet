@@ -1,11 +1,11 @@
 // What the designer should look at before the menus go live.
 import extra/viewers
-import ./alphabet { gsm_alphabet }
+import ./alphabet { costly_in }
 import ./design { Design }
 import ./journey { Journey, Pace }
 import ./outline { Id }
 import ./paging { Format }
-import ./phrase { has_unclosed_brace, unknown_names }
+import ./phrase { Insert, has_unclosed_brace, own_words, unknown_names }
 import ./plan { Plan, Stop }
 import ./words { Language, Words }
 
@@ -32,7 +32,7 @@ fn made_visible(character: Char) -> Text {
 type Remark = (Severity, Text)
 
 fn wording_remarks(texts: [Words], format: Format) -> List<Remark> {
-  var remarks = List<Remark>(), costly = List<Text>()
+  var remarks = List<Remark>()
   for words in texts.filter(it => not it.is_blank()) {
     for language in Language.all {
       template = words.written(language)
@@ -47,21 +47,32 @@ fn wording_remarks(texts: [Words], format: Format) -> List<Remark> {
       }
 
       if has_unclosed_brace(template) { remarks.push_unique((:fault, `A { has no } to close it.`)) }
-
-      filled = phrase.fill(template, format.inserts)
-      for character in (filled.typical + filled.longest).chars {
-        if not gsm_alphabet.contains("{character}") { costly.push_unique(made_visible(character)) }
-      }
     }
   }
 
-  // The braces of an unknown value have been reported already.
-  if remarks.any(remark => remark.0 == :fault) { costly.retain(it => not `{}`.contains(it)) }
-  if not costly.is_empty() {
-    remarks.push((:warning, "Networks count these as more than one character: {costly.join(" ")}"))
+  remarks
+}
+
+// This goes by what's shown, which has no spaces round it, and may be the other language's words.
+fn character_remarks(texts: [Words], inserts: [Insert]) -> List<Remark> {
+  shown = texts.flat_map(words => Language.all.map(language => Text(words.shown(language))))
+  own = shown.flat_map(template => costly_in(own_words(template, inserts)))
+  var remarks = List<Remark>()
+  if not own.is_empty() { remarks.push(costly_remark("It", own)) }
+  for insert in inserts.filter(it => shown.any(template => it.is_used_in(template))) {
+    costly = insert.costly()
+    if not costly.is_empty() {
+      remarks.push_unique(costly_remark("The value \{{insert.name}}", costly))
+    }
   }
 
   remarks
+}
+
+fn costly_remark(subject: Str, costly: [Char]) -> Remark {
+  var named = List<Text>()
+  for character in costly { named.push_unique(made_visible(character)) }
+  (:fault, "{subject} has characters outside the basic GSM alphabet: {named.join(" ")}")
 }
 
 // Only the longest screen is reported, since a long heading would spoil them all.
@@ -93,13 +104,14 @@ fn stop_remarks(stop: Stop, format: Format) -> List<Remark> {
   }
 
   if prompts.any(prompt => prompt.is_blank()) { remarks.push((:fault, "A question has no words.")) }
-  remarks + wording_remarks([content.label, content.message] + prompts, format)
+  texts = content.texts()
+  remarks + wording_remarks(texts, format) + character_remarks(texts, format.inserts)
 }
 
 fn format_findings(format: Format) -> List<Finding> {
   var found = List<Finding>()
   for (title, words) in [("Back", format.back), ("More", format.more)] {
-    var remarks = wording_remarks([words], format)
+    var remarks = wording_remarks([words], format) + character_remarks([words], format.inserts)
     if words.is_blank() { remarks.push((:fault, "It has no label.")) }
     for (severity, detail) in remarks {
       found.push(Finding { severity, place: :settings, title, detail })

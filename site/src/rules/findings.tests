@@ -1,4 +1,4 @@
-import ./fixtures { bundles, call_us, shop }
+import ./fixtures { Spot, bundles, call_us, shop, shop_with }
 import ./outline { Content }
 import ./sample
 
@@ -38,6 +38,23 @@ test "a costly character is named even if it can't be seen" {
     "fault: Data: It has characters outside the basic GSM alphabet: "
       + "<U+00A0> <U+0009> <U+00AD> <U+200B>",
   ]
+}
+
+test "a stray closing brace is named, even beside another fault" {
+  expect report_on_message(`Hi {nmae} :}`, "Sawa") == [
+    `fault: Data: {nmae} isn't an inserted value, so its length is unknown.`,
+    `fault: Data: It has characters outside the basic GSM alphabet: }`,
+  ]
+}
+
+test "spaces that are never sent aren't a fault" {
+  expect report_on_message("Done\t", "\u{a0}") == ["warning: Data: Some Swahili is missing."]
+  expect report_on_message("\u{a0}", "") == []
+}
+
+test "a value's costly characters are reported where it's used, under its name" {
+  expect report(shop_with(each(Spot.typical_value, Spot.longest_value), :english, "€5 €6"))
+    == [`fault: Call: The value {name} has characters outside the basic GSM alphabet: €`]
 }
 
 test "a brace that isn't closed is a fault" {

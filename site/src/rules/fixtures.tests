@@ -47,8 +47,8 @@ pub table Spot | is_read: Bool {
 // shorter one, which no preview shows.
 pub fn shop_with(spot: Spot, language: Language, text: Str) -> Design {
   words = if language == :english { Words(text, "Sawa") } else { Words("OK", text) }
-  var design = Design { outline: shop() }
-  var content = Content { label: Words("Airtime", "Muda") }
+  var design = Design { outline: shop(), format: Format { limit: 40 } }
+  var content = Content { label: Words("Airtime", "Muda wa maongezi") }
   var used = Insert { name: "name", typical: "Ali", longest: "Amina" }
   var unused = Insert { name: "spare", typical: "1", longest: "99" }
   match spot {

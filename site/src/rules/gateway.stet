@@ -4,7 +4,10 @@ import ./alphabet { is_gsm }
 import ./design { Design }
 import ./numbering
 import ./paging { is_sound }
-import ./phrase { Insert, Value, are_forms_of, filled, room_for, value_of }
+import ./phrase {
+  Insert, Value, are_forms_of, can_be_sent, filled, is_gsm_template, is_gsm_when_filled, room_for,
+  value_of,
+}
 import ./plan { Plan }
 import ./screen { Screen, fits_when_filled }
 import ./session { Position, after_reply, is_answer, is_end, is_screen, reply, screen_at, start }
@@ -114,9 +117,16 @@ spec fn are_the_longest(longest_values: Map<Text, Int>, inserts: [Insert]) -> Bo
   every name: Text { longest_values.get(name) == room_for(name, inserts) }
 }
 
+// It fits, the length of each value is known, and it has no costly character.
+spec fn is_ready(shown: Screen, inserts: [Insert]) -> Bool {
+  shown.can_be_exported()
+    and is_gsm_template(shown.unfilled(:english), inserts)
+    and is_gsm_template(shown.unfilled(:swahili), inserts)
+}
+
 spec fn can_export(plan: Plan) -> Bool {
   every at: Position {
-    if screen_in(plan, at) is some(shown) { shown.can_be_exported() }
+    if screen_in(plan, at) is some(shown) { is_ready(shown, plan.format.inserts) }
   }
 }
 
@@ -154,10 +164,15 @@ fn replies_at(plan: Plan, at: Position, numbers: [Int]) -> Map<Text, Text> {
   replies
 }
 
-fn entry_for(plan: Plan, at: Position) -> Entry? {
-  proved require is_screen(plan, at)
+fn entry_for(plan: Plan, at: Position, inserts: [Insert]) -> Entry? {
+  proved require is_screen(plan, at) and inserts == plan.format.inserts
   claim if result is some(entry) { entry.matches(plan, at) }
-  claim (result is not none) == (screen_in(plan, at) is some(shown) and shown.can_be_exported())
+  claim (result is not none)
+    == (screen_in(plan, at) is some(shown) and is_ready(shown, plan.format.inserts))
+
+  english = try screen_at(plan, at).template(:english)
+  swahili = try screen_at(plan, at).template(:swahili)
+  if not (can_be_sent(english, inserts) and can_be_sent(swahili, inserts)) { return none }
 
   stop = plan.stop(at.stop)
   numbers: List<Int> = match stop.choice.kind {
@@ -170,8 +185,8 @@ fn entry_for(plan: Plan, at: Position) -> Entry? {
   proof no_reply_is_missing(plan, at, numbers, replies)
   Entry {
     choice: stop.choice.name(),
-    english: try screen_at(plan, at).template(:english),
-    swahili: try screen_at(plan, at).template(:swahili),
+    english,
+    swahili,
     replies,
     answer: if is_question { name_of(Position { ..at, page: at.page + 1 }) } else { none },
   }
@@ -204,18 +219,22 @@ fn script_of(design: Design, plan: Plan) -> Script? {
     script.is_for(design) and script.always_fits() and script.runs_like(plan)
   }
 
+  claim if result is some(script) { script.is_all_gsm(design.format.inserts) }
+
   (limit, longest_values) = (design.format.limit, longest_values_of(design.format.inserts))
   positions = positions_in(plan)
   var screens = Map<Text, Entry>()
   for done, at in positions {
     invariant every _, entry in screens { entry.fits(limit, longest_values) }
+    invariant every _, entry in screens { entry.is_all_gsm(design.format.inserts) }
     invariant every earlier in positions[..done] { has_entry_for(screens, plan, earlier) }
 
     invariant every earlier in positions[..done] {
-      screen_in(plan, earlier) is some(shown) and shown.can_be_exported()
+      screen_in(plan, earlier) is some(shown) and is_ready(shown, plan.format.inserts)
     }
 
-    entry = try entry_for(plan, at)
+    entry = try entry_for(plan, at, design.format.inserts)
+    proof entry_is_gsm(entry, plan, at)
     proof entry_fits(entry, plan, at, longest_values)
     prove every other in positions { key_of(other) != key_of(at) or other == at } by {
       names_differ(other, at)
@@ -233,7 +252,7 @@ spec fn Script.is_for(self, design: Design) -> Bool {
     and are_the_longest(@longest_values, design.format.inserts)
 }
 
-// Returns none if any screen is too long, or has a value of unknown length.
+// Returns none if any screen is too long, or has a value of unknown length or a costly character.
 pub fn script_for(design: Design) -> Text? {
   claim if design.plan() returns current { (result is not none) == can_export(current) }
   claim if result is some(text) and design.plan() returns current {

@@ -70,7 +70,8 @@ fn is_in_the_table(character: Char) -> Bool {
 
 fn check_character(character: Char, spot: Spot, language: Language) {
   design = shop_with(spot, language, "a{character}b")
-  is_fine = is_in_the_table(character) or not spot.is_read
+  spoils_a_name = spot == :value_name and character is '{' | '}'
+  is_fine = is_in_the_table(character) or not (spot.is_read or spoils_a_name)
   expect (script_for(design) is not none) == is_fine
   expect findings.review(design, design.plan(), []).all(it => it.severity != :fault) == is_fine
 }
@@ -86,10 +87,7 @@ test "just the characters of the GSM table are exported" {
 }
 
 test "that holds for any character, in any text" (character: Char, spot: Spot, language: Language) {
-  // A name with a brace in it can't be used.
-  if spot != :value_name or character is not '{' | '}' {
-    check_character(character, spot, language)
-  }
+  check_character(character, spot, language)
 }
 
 type Field = empty | space | short | long

@@ -23,6 +23,13 @@ pub data Content {
   questions: List<Question> = [],
 }
 
+// A blank message is left out, since the label is shown in its place.
+pub fn Content.texts(self) -> List<Words> {
+  var texts: List<Words> = [@label]
+  if not @message.is_blank() { texts.push(@message) }
+  texts + @questions.map(question => question.prompt)
+}
+
 pub data Choice { key id: Id, parent: Id?, kind: Kind, pin: Pin? = none, content: Content }
 
 // A choice without its words.

@@ -1,5 +1,6 @@
 // Fills in the values that the gateway inserts, as in "Hello {name}".
 import json { Json }
+import ./alphabet { costly_in, gsm_adds_up, is_gsm }
 
 part proofs/phrase
 
@@ -53,6 +54,18 @@ spec fn opens_a_name(part: [u8], inserts: [Insert]) -> Bool {
 // Every opening brace begins the `{name}` of an insert.
 pub spec fn has_known_length(template: [u8], inserts: [Insert]) -> Bool {
   every part in template.parts('{')[1..] { opens_a_name(part, inserts) }
+}
+
+spec fn is_gsm_after_brace(part: [u8], inserts: [Insert]) -> Bool {
+  part.cut('}') is (name, some(rest)) and is_gsm(rest) and every insert in inserts {
+    insert.name != name or (is_gsm(insert.typical) and is_gsm(insert.longest))
+  }
+}
+
+// Its own words are in the GSM alphabet, and so are both forms of each value that it names.
+pub spec fn is_gsm_template(template: [u8], inserts: [Insert]) -> Bool {
+  parts = template.parts('{')
+  is_gsm(parts[0]) and every part in parts[1..] { is_gsm_after_brace(part, inserts) }
 }
 
 // What a gateway puts in for one customer.
@@ -177,4 +190,43 @@ pub fn unknown_names(template: Str, inserts: [Insert]) -> List<Text> {
 // A gateway could pair such a brace with one on a later line.
 pub fn has_unclosed_brace(template: Str) -> Bool {
   template.split('{').list()[1..].any(part => not part.has('}'))
+}
+
+// In either of its forms.
+pub fn Insert.costly(self) -> List<Char> {
+  claim result.is_empty() == (is_gsm(@typical) and is_gsm(@longest))
+
+  costly_in(@typical) + costly_in(@longest)
+}
+
+pub fn Insert.is_used_in(self, template: Str) -> Bool {
+  template.split('{').list()[1..].any(part => part.cut('}') is (name, some(_)) and name == @name)
+}
+
+// What's left without the names of inserts, which aren't sent, or any other name's braces.
+pub fn own_words(template: Str, inserts: [Insert]) -> Text {
+  var words = ""
+  for index, part in template.split('{').list() {
+    if index > 0 and part.cut('}') is (name, some(rest)) {
+      if value_of(name, inserts) is none { words.add(name) }
+      words.add(rest)
+    } else {
+      words.add(part)
+    }
+  }
+
+  words
+}
+
+pub fn can_be_sent(template: Str, inserts: [Insert]) -> Bool {
+  claim result == is_gsm_template(template, inserts)
+
+  parts = template.split('{').list()
+  for part in parts[1..] {
+    (name, some(rest)) = part.cut('}') else return false
+    if not costly_in(rest).is_empty() { return false }
+    if inserts.any(insert => insert.name == name and not insert.costly().is_empty()) { return false }
+  }
+
+  costly_in(parts[0]).is_empty()
 }

@@ -55,7 +55,7 @@ fn export_screens() {
 
   workspace.show(:checks)
   toasts.show(
-    "Some screens are too long or unfinished. Mend those, and then export.",
+    "Some screens can't be sent as they are. Mend those, and then export.",
     kind: :warning,
   )
 }

@@ -20,6 +20,21 @@ proof fn entry_fits(entry: Entry, plan: Plan, at: Position, longest_values: Map<
   }
 }
 
+proof fn entry_is_gsm(entry: Entry, plan: Plan, at: Position) {
+  require entry.matches(plan, at)
+  require screen_in(plan, at) is some(it) and is_ready(it, plan.format.inserts)
+  claim entry.is_all_gsm(plan.format.inserts)
+
+  prove every values: List<Value> {
+    if are_forms_of(values, plan.format.inserts) {
+      is_gsm(filled(entry.english, values)) and is_gsm(filled(entry.swahili, values))
+    }
+  } by {
+    is_gsm_when_filled(entry.english, values, plan.format.inserts)
+    is_gsm_when_filled(entry.swahili, values, plan.format.inserts)
+  }
+}
+
 proof fn no_reply_is_missing(plan: Plan, at: Position, numbers: [Int], replies: Map<Text, Text>) {
   require is_screen(plan, at) and numbers.has(numbering.back)
   require plan.stops[at.stop].choice.kind == :service or numbers.has(numbering.more)
