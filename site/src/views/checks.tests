@@ -62,3 +62,17 @@ test "a character that the network can't take blocks the export, but an accent t
   export(tab)
   expect tab.downloads().size == 1
 }
+
+test "the outline marks just the row whose words have a fault, whatever kind of row it is" {
+  set_time_limit(120s)
+  tab = open_tab("/")
+  mark = `[role=img][aria-label="It has characters outside the basic GSM alphabet: [ ]"]`
+  marked_rows = css(".top:has({mark}), .choice:has({mark}) .name")
+  tab.type("Heading in English", "Mavuno [Sacco]")
+  expect tab.texts(marked_rows) == ["Main menu"]
+  select(tab, "Loans")
+  tab.type("Heading in Swahili", "[]")
+  select(tab, "Beans")
+  tab.type("Label in Swahili", "[]")
+  expect tab.texts(marked_rows) == ["Main menu", "Loans", "Beans"]
+}
