@@ -9,7 +9,7 @@ footer small { grid-column: 1 / -1; text-align: center; }
 .tree { flex: 1; min-height: 4rem; }
 
 .choice { display: flex; flex: 1; align-items: center; gap: 0.4rem; min-width: 0; contain: inline-size; white-space: nowrap; }
-.choice [role="img"] { display: flex; flex: none; }
+.top [role="img"], .choice [role="img"] { display: flex; flex: none; }
 .name, .translation { overflow: hidden; text-overflow: ellipsis; }
 .translation { flex: 1; }
 .translation, .demand { color: var(--muted-foreground); font-size: 0.75rem; font-variant-numeric: tabular-nums; }

@@ -19,10 +19,12 @@ pub view OutlinePane() {
     <header><h2>"Outline"</h2><small class="muted">"wanted a day"</small></header>
     <button
       class="plain top"
+      aria-label="Main menu"
+      aria-describedby="main-menu-mark"
       aria-pressed={workspace.selected == main_menu}
       on.click={workspace.select(main_menu)}
     >
-      <Icon name={icons.house}/>"Main menu"
+      <Icon name={icons.house}/>"Main menu"<span id="main-menu-mark"><Mark id={main_menu}/></span>
     </button>
     <movable.Movable tree={@tree} label="Choices" class="tree" on.move={arranging.drop(value)}>
       view text(row) { <ChoiceRow id={id_of(row.id)}/> }
@@ -46,16 +48,16 @@ view ChoiceRow(id: Id) {
       <span class="muted" role="img" aria-label="Pinned"><Icon name={icons.pin}/></span>
     }
     <span class="translation" lang="sw">{choice.content.label.swahili}</span>
-    if document.found.first_where(finding => finding.is_about(id)) is some(worst) {
-      <span
-        class={worst.severity.tone}
-        role="img"
-        aria-label={worst.detail}
-        data-tip={worst.detail}
-      >
-        <Icon name={icons.triangle_alert}/>
-      </span>
-    }
+    <Mark id={id}/>
     <span class="demand">{document.current.outline.demand(id).with_commas()}</span>
+  </span>
+}
+
+// The most serious finding about a row, if it has any.
+view Mark(id: Id) {
+  worst = document.found.first_where(finding => finding.is_about(id)) else return
+
+  <span class={worst.severity.tone} role="img" aria-label={worst.detail} data-tip={worst.detail}>
+    <Icon name={icons.triangle_alert}/>
   </span>
 }
