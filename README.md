@@ -35,7 +35,9 @@ again.
 - **Journeys:** see each service's replies, and its time in each language.
 - **Shortcuts:** list the codes that you've advertised, such as `*384*55*3*1#`. An edit that would
   break one asks first, and offers pins if it finds some that save it.
-- **Checks:** find long screens, slow journeys, broken shortcuts and missing translations.
+- **Checks:** find long screens, slow journeys, broken shortcuts, missing translations and characters
+  that can't be sent. **Use plain characters** replaces curly quotes, long dashes, `…` and no-break
+  spaces in all that a customer reads, as one edit. It leaves values' names and unused values alone.
 - **Settings:** set the limit, the timeout, the customer's pace, and values such as `{name}`.
 - **File:** download or open a design, or export every screen and its replies as JSON. The browser
   keeps one design, so it asks before another replaces your own.
@@ -99,6 +101,7 @@ the language.
 - **Only tested:** that Checks then says why, and that the File menu also refuses the other faults,
   such as an empty menu or a value with no longest form. The list of GSM characters is tested against
   a second one. Your gateway has to keep its real values within `longest_values`, and in the alphabet.
+- **Only tested:** the outline's marks, and what Use plain characters changes.
 
 ### An edit asks before it breaks a shortcut
 

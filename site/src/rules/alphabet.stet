@@ -17,6 +17,23 @@ pub fn costly_in(text: Str) -> List<Char> {
   text.char_list().filter(character => not gsm_characters.has(character))
 }
 
+// Replaces the marks that a word processor puts in.
+pub fn made_plain(text: Str) -> Text {
+  var plain = ""
+  for character in text.chars {
+    match character {
+      '‘' | '’' => plain.add("'")
+      '“' | '”' => plain.add("\"")
+      '–' | '—' => plain.add("-")
+      '…' => plain.add("...")
+      '\u{a0}' => plain.add(" ")
+      else => plain.push_char(character)
+    }
+  }
+
+  plain
+}
+
 pub proof fn gsm_adds_up(a: [u8], b: [u8]) {
   require is_gsm(a) and is_gsm(b)
   claim is_gsm(a + b)

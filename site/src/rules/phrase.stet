@@ -1,6 +1,6 @@
 // Fills in the values that the gateway inserts, as in "Hello {name}".
 import json { Json }
-import ./alphabet { costly_in, gsm_adds_up, is_gsm }
+import ./alphabet { costly_in, gsm_adds_up, is_gsm, made_plain }
 
 part proofs/phrase
 
@@ -229,4 +229,18 @@ pub fn can_be_sent(template: Str, inserts: [Insert]) -> Bool {
   }
 
   costly_in(parts[0]).is_empty()
+}
+
+// An insert's name stays as it is, or it would no longer name that insert.
+pub fn with_plain_words(template: Str, inserts: [Insert]) -> Text {
+  var parts = List<Text>()
+  for index, part in template.split('{').list() {
+    if index > 0 and part.cut('}') is (name, some(rest)) and value_of(name, inserts) is not none {
+      parts.push("{name}}{made_plain(rest)}")
+    } else {
+      parts.push(made_plain(part))
+    }
+  }
+
+  parts.join("\{")
 }

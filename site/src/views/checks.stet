@@ -3,6 +3,7 @@ import icons { Icon }
 import ../document
 import ../rules/findings { Place }
 import ../rules/journey { daily_average }
+import ../rules/plain { with_plain_characters }
 import ../workspace
 
 pub view Figures() {
@@ -47,6 +48,16 @@ fn go_to(place: Place) {
 }
 
 pub view Checks() {
+  live plain = with_plain_characters(document.current)
+
+  if @plain != document.current {
+    <p class="alert offer">
+      <span>
+        "Curly quotes, long dashes, ellipses and no-break spaces can all be replaced at once."
+      </span>
+      <button class="small" on.click={document.propose(@plain)}>"Use plain characters"</button>
+    </p>
+  }
   if document.found.is_empty() {
     <p class="empty">
       "Every screen fits, every journey has time to spare, and every shortcut works."
