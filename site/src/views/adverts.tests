@@ -121,3 +121,36 @@ test "a new service code asks first, and the codes on the posters stay listed as
   expect tab.texts(css(".figures dd")).last() == "1 of 4"
   expect verdicts(tab)[3] == "Works" and tab.texts(css(".advert code"))[3] == "*999*4*1#"
 }
+
+fn advertise_and_delete_beans() -> BrowserTab {
+  tab = open_tab("/")
+  select(tab, "Beans")
+  tab.click("Advertise")
+  tab.click("Delete")
+  tab.click("Change anyway")
+  tab
+}
+
+test "a new choice asks before it takes the number on an old poster" {
+  set_time_limit(120s)
+  tab = advertise_and_delete_beans()
+  expect verdicts(tab)[3] == "Broken: it leads nowhere"
+  select(tab, "Market prices")
+  tab.click("Add a service")
+  expect tab.texts(css("dialog .change")) == [
+    "*384*55*4*2# was advertised for Beans (deleted), and leads nowhere. "
+      + "After this, it opens Untitled service.",
+  ]
+  expect tab.texts(css("dialog button")) == ["Cancel", "Change anyway"]
+  tab.click("Cancel")
+  expect listed(tab)[6..9] == ["4 Market prices", "1 Maize", "5 Buy airtime"]
+  expect tab.texts(css(".editor h2")) == ["Market prices"]
+
+  tab.click("Add a service")
+  tab.click("Change anyway")
+  expect listed(tab)[6..9] == ["4 Market prices", "1 Maize", "2 Untitled service"]
+  expect tab.texts(css(".editor h2")) == ["Untitled service"] and tab.is_focused("Label in English")
+  enter(tab, "Number", "3")
+  expect tab.count(css("dialog")) == 0 and listed(tab)[8] == "3 Untitled service"
+  expect verdicts(tab)[3] == "Broken: it leads nowhere"
+}
