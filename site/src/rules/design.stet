@@ -65,12 +65,16 @@ pub fn Design.working_shortcuts(self) -> List<Shortcut> {
   @shortcuts.filter(it => it.works(@code, current))
 }
 
+// It stops working, or it led nowhere and now leads into a choice that isn't its own.
+spec fn is_harmed(it: Shortcut, code: Str, now: Plan, new_code: Str, then: Plan) -> Bool {
+  if it.opens_target(code, now) { return not it.opens_target(new_code, then) }
+  it.leads_into(code, now) is none and it.leads_into(new_code, then) is some(id) and id != it.target
+}
+
 // The shortcuts that work now, and wouldn't in the changed design.
 pub fn Design.broken_by(self, changed: Design) -> List<Shortcut> {
   claim if @plan() returns now and changed.plan() returns then {
-    result == @shortcuts.filter(
-      it => it.opens_target(@code, now) and not it.opens_target(changed.code, then)
-    )
+    result == @shortcuts.filter(it => is_harmed(it, @code, now, changed.code, then))
   }
 
   // This is asked at every key, so it makes no plans if it's proved that nothing can break.

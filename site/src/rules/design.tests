@@ -45,6 +45,19 @@ test "deleting a service breaks its shortcut" {
   expect damage(design) == ["Call (deleted) leads nowhere"]
 }
 
+test "a new question can lead a dead code partway into the wrong service" {
+  var design = advertised()
+  design.outline.remove(help)
+  design.outline.set_pin(bundles, 3)
+  expect design.broken_by(edited(design, :questions(bundles, 1))).map(it => it.target) == [call_us]
+}
+
+test "so can going back to an earlier service code, though a code that's mended isn't harmed" {
+  var design = Design { ..advertised(), code: "*999#" }
+  design.outline.move(bundles, main_menu, airtime)
+  expect design.broken_by(Design { ..design, code: "*384*55#" }).map(it => it.target) == [bundles]
+}
+
 test "pins keep the shortcuts when a neighbor moves away" {
   some(pinned) =
     after_move(airtime, help, none).pinned_for(advertised().shortcuts) else panic("no pins")
@@ -127,6 +140,8 @@ type Few = Int where 0 <= it <= 6
 
 type Edit =
   | add_menu(Few)
+  | add_service(Few)
+  | questions(Few, Few)
   | move(Few, Few, Few)
   | remove(Few)
   | pin(Few, Few)
@@ -139,6 +154,11 @@ fn edited(take design: Design, change: Edit) -> Design {
   {
     match change {
       :add_menu(menu) => _ = design.outline.add(menu, :menu, outline.Content {})
+      :add_service(menu) => _ = design.outline.add(menu, :service, outline.Content {})
+      :questions(id, count) => if design.outline.get(id) is some(choice) {
+        questions = List.filled(count, outline.Question {})
+        design.outline.rewrite(id, outline.Content { ..choice.content, questions })
+      }
       :move(id, menu, before) => design.outline.move(id, menu, before)
       :remove(id) => design.outline.remove(id)
       :pin(id, pin) => design.outline.set_pin(id, outline.Pin.of(pin))
@@ -177,12 +197,22 @@ test "whatever is edited or typed, the saved design reads back" (edits: List<Edi
 // A poster is only ink, so it knows nothing of the design that it was printed for.
 data Poster { printed: Text, target: Id }
 
-fn Poster.works(self, design: Design) -> Bool {
-  digits = shortcut.read_digits(design.code, @printed) else return false
-  session.follow(design.plan(), digits) == session.Position { stop: @target }
+fn Poster.dialed(self, design: Design) -> session.Position? {
+  session.follow(design.plan(), try shortcut.read_digits(design.code, @printed))
 }
 
-test "after any edits, a shortcut works or breaks just when the code on its poster does" (
+fn Poster.works(self, design: Design) -> Bool {
+  @dialed(design) == session.Position { stop: @target }
+}
+
+fn Poster.is_harmed(self, before: Design, after: Design) -> Bool {
+  match (@dialed(before), @dialed(after)) {
+    (none, some(reached)) => reached.stop != @target
+    else => @works(before) and not @works(after)
+  }
+}
+
+test "after any edits, a shortcut works or is harmed just when the code on its poster does" (
   edits: List<Edit>,
 ) {
   set_time_limit(120s)
@@ -195,7 +225,7 @@ test "after any edits, a shortcut works or breaks just when the code on its post
   for change in edits {
     next = edited(design, change)
     expect design.broken_by(next).map(it => it.target)
-      == posters.filter(it => it.works(design) and not it.works(next)).map(it => it.target)
+      == posters.filter(it => it.is_harmed(design, next)).map(it => it.target)
     expect next.working_shortcuts().map(it => it.target)
       == posters.filter(it => it.works(next)).map(it => it.target)
     design = next

@@ -31,6 +31,11 @@ pub fn Shortcut.works(self, code: Str, plan: Plan) -> Bool {
   @code == code and follow(plan, @digits) == Position { stop: @target }
 }
 
+// The choice that dialing it leads into, on any of its screens.
+pub spec fn Shortcut.leads_into(self, code: Str, plan: Plan) -> Id? {
+  if @code == code { after_replies(plan, @digits)?.stop } else { none }
+}
+
 // It has neither More nor Back, which depend on where the screens break.
 pub fn Shortcut.is_direct(self) -> Bool {
   @digits.all(sent => sent != "{numbering.more}" and sent != "{numbering.back}")
