@@ -34,7 +34,8 @@ again.
 - **Screens:** write a choice's words and questions, note how often it's wanted, and pin its number.
 - **Journeys:** see each service's replies, and its time in each language.
 - **Shortcuts:** list the codes that you've advertised, such as `*384*55*3*1#`. An edit that would
-  break one asks first, and offers pins if it finds some that save it.
+  break one asks first, and offers pins if it finds some that save it. It also asks if it would make a
+  code that leads nowhere lead into the wrong choice.
 - **Checks:** find long screens, slow journeys, broken shortcuts, missing translations and characters
   that can't be sent. **Use plain characters** replaces curly quotes, long dashes, `…` and no-break
   spaces in all that a customer reads, as one edit. It leaves values' names and unused values alone.
@@ -103,11 +104,12 @@ the language.
   a second one. Your gateway has to keep its real values within `longest_values`, and in the alphabet.
 - **Only tested:** the outline's marks, and what Use plain characters changes.
 
-### An edit asks before it breaks a shortcut
+### An edit asks before it breaks a shortcut, or sends a dead one to the wrong choice
 
-- **Proved:** the shortcuts that are found are exactly those that open their choice now, and wouldn't
-  afterwards. An edit is only saved once that search has found none, apart from Undo, Redo, opening
-  another design and accepting the dialog. That rests on Stet's experimental model of a page.
+- **Proved:** the shortcuts that are found are exactly those that open their choice now and wouldn't
+  afterwards, and those that lead nowhere now and would lead to any screen of another choice. An edit
+  is only saved once that search has found none, apart from Undo, Redo, opening another design and
+  accepting the dialog. That rests on Stet's experimental model of a page.
 - **Proved:** the code that's shown for a choice opens it. No change of words, questions, values or
   limit can break a shortcut that has neither More nor Back. The pins that are offered add to the
   change, and alter nothing else.

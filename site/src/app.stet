@@ -15,7 +15,7 @@ import ./views/toolbar { Toolbar }
 import ./views/unread_notice { UnreadNotice }
 import ./views/workbench { Workbench }
 
-// No control changes the design without looking for shortcuts that would break, apart from Undo,
+// No control changes the design without looking for shortcuts that it would harm, apart from Undo,
 // Redo, opening another design, and the answer to that very question.
 claim never uses document.save except [
   document.propose,

@@ -3,6 +3,7 @@ import extra/tree_view/movable { Move, Step, move_by }
 import extra/viewers/trees
 import widgets/toasts
 import ./document
+import ./proposal
 import ./rules/outline { Choice, Content, Id, Kind, Outline, Pin, Refusal, main_menu }
 import ./rules/placing { landing }
 import ./workspace
@@ -52,7 +53,7 @@ pub fn add(kind: Kind) {
   var added = menu
   rearrange(outline => added =
     outline.add(menu, kind, Content { demand: if kind == :service { 100 } else { 0 } }))
-  workspace.select(added)
+  if proposal.waiting is none { workspace.select(added) }
 }
 
 pub fn remove(choice: Choice) { rearrange(outline => outline.remove(choice.id)) }

@@ -49,12 +49,12 @@ pub fn replace_with(next: Design) {
   end_typing()
 }
 
-// Makes the change, unless it would break a shortcut. Even a word or a setting can, if the shortcut
+// Makes the change, unless it would harm a shortcut. Even a word or a setting can, if the shortcut
 // has More or Back in it.
 pub fn propose(next: Design) {
-  claim before save(design) { last proposal.hold_if_breaking(design) returned false }
+  claim before save(design) { last proposal.hold_if_harmful(design) returned false }
 
-  if not proposal.hold_if_breaking(next) { replace_with(next) }
+  if not proposal.hold_if_harmful(next) { replace_with(next) }
 }
 
 pub fn change(make: fn(edit Design)) {
@@ -65,11 +65,11 @@ pub fn change(make: fn(edit Design)) {
 
 // Like `change`, for a field that reports each key.
 pub fn retype(make: fn(edit Design)) {
-  claim before save(design) { last proposal.hold_if_breaking(design) returned false }
+  claim before save(design) { last proposal.hold_if_harmful(design) returned false }
 
   var next = copy @current
   make(edit next)
-  if next == @current or proposal.hold_if_breaking(next) { return }
+  if next == @current or proposal.hold_if_harmful(next) { return }
   if not @is_typing { @history.record(@current) }
   save(next)
   @is_typing = true

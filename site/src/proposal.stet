@@ -1,6 +1,7 @@
-// Holds back a change that would break an advertised shortcut, until the designer has decided.
+// Holds back a change that would break or misdirect a shortcut, until the designer has decided.
 import ./document
 import ./rules/design { Design }
+import ./workspace
 
 data Proposal { before: Design, after: Design }
 
@@ -13,19 +14,22 @@ pub live waiting: Design? = if @latest is some(it) and it.before == document.cur
   none
 }
 
-// Returns false if the change breaks nothing, and so can be made at once.
-pub fn hold_if_breaking(changed: Design) -> Bool {
-  claim any Design.broken_by(_, asked) returned broken {
-    asked == changed and result == not broken.is_empty()
+// Returns false if the change harms nothing, and so can be made at once.
+pub fn hold_if_harmful(changed: Design) -> Bool {
+  claim any Design.harmed_by(_, asked) returned harmed {
+    asked == changed and result == not harmed.is_empty()
   }
 
-  is_breaking = not document.current.broken_by(changed).is_empty()
-  @latest = if is_breaking { Proposal { before: document.current, after: changed } } else { none }
-  is_breaking
+  is_harmful = not document.current.harmed_by(changed).is_empty()
+  @latest = if is_harmful { Proposal { before: document.current, after: changed } } else { none }
+  is_harmful
 }
 
+// A choice that it adds is selected, as it would have been without the question.
 pub fn accept(changed: Design) {
+  added = changed.outline.choices.first_where(choice => not document.plan.stops.has(choice.id))?.id
   document.replace_with(changed)
+  if added is some(id) { workspace.select(id) }
   cancel()
 }
 

@@ -4,6 +4,7 @@ import ./journey { Pace }
 import ./outline { Choice, Id, Outline, main_menu }
 import ./paging { Format }
 import ./plan { Plan }
+import ./session { Position }
 import ./shortcut { Code, Shortcut }
 import ./tree { is_tree }
 import ./words { Words }
@@ -71,35 +72,38 @@ spec fn is_harmed(it: Shortcut, code: Str, now: Plan, new_code: Str, then: Plan)
   it.leads_into(code, now) is none and it.leads_into(new_code, then) is some(id) and id != it.target
 }
 
-// The shortcuts that work now, and wouldn't in the changed design.
-pub fn Design.broken_by(self, changed: Design) -> List<Shortcut> {
+// The shortcuts that the designer has to be asked about before this change is saved.
+pub fn Design.harmed_by(self, changed: Design) -> List<Shortcut> {
   claim if @plan() returns now and changed.plan() returns then {
     result == @shortcuts.filter(it => is_harmed(it, @code, now, changed.code, then))
   }
 
-  // This is asked at every key, so it makes no plans if it's proved that nothing can break.
+  // This is asked at every key, so it makes no plans if it's proved that no code is affected.
   if @code == changed.code
       and @outline.is_arranged_like(changed.outline)
+      and @outline.has_as_many_questions_as(changed.outline)
       and @shortcuts.all(it => it.is_direct()) {
     prove every now: Plan {
       every then: Plan {
         every it in @shortcuts {
-          if now.outline == @outline
-              and then.outline == changed.outline
-              and it.opens_target(@code, now) {
-            it.opens_target(changed.code, then)
+          if now.outline == @outline and then.outline == changed.outline {
+            not is_harmed(it, @code, now, changed.code, then)
           }
         }
       }
     } by {
       shortcut.wording_breaks_no_direct_shortcut(it, now, then)
+      shortcut.wording_revives_no_direct_shortcut(it, now, then)
     }
 
     return []
   }
 
   (before, after) = (@plan(), changed.plan())
-  @shortcuts.filter(it => it.works(@code, before) and not it.works(changed.code, after))
+  @shortcuts.filter(it => match (it.dialed(@code, before), it.dialed(changed.code, after)) {
+    (none, some(reached)) => reached.stop != it.target
+    (was, reached) => was == Position { stop: it.target } and reached != was
+  })
 }
 
 spec fn only_adds_pins(before: Design, after: Design) -> Bool {
@@ -135,8 +139,8 @@ pub fn Design.pinned_for(self, wanted: [Shortcut]) -> Design? {
   none
 }
 
-// The changed design, with pins that keep every shortcut working. It's none if no pins are found,
-// or if they would only put everything back where it was.
+// The changed design, with pins that keep every shortcut working. It's none if no pins are found
+// or needed, or if they would only put everything back where it was.
 pub fn Design.rescue(self, changed: Design) -> Design? {
   spec now = @plan()
   claim if result is some(saved) { only_adds_pins(changed, saved) }
@@ -149,7 +153,7 @@ pub fn Design.rescue(self, changed: Design) -> Design? {
   pinned = try changed.pinned_for(@working_shortcuts())
   (before, after) = (@plan(), pinned.plan())
   is_moved = @outline.choices.any(choice => before.listing(choice.id) != after.listing(choice.id))
-  if is_moved { pinned } else { none }
+  if is_moved and pinned != changed { pinned } else { none }
 }
 
 // The pins that an earlier design didn't have, each in words such as "Loans to 3".

@@ -17,7 +17,7 @@ fn after_move(id: Id, menu: Id, before: Id?) -> Design {
 fn damage(changed: Design) -> List<Text> {
   plan = changed.plan()
   advertised()
-    .broken_by(changed)
+    .harmed_by(changed)
     .map(it => "{it.target_name(plan)} {it.outcome(changed.code, plan)}")
 }
 
@@ -35,7 +35,7 @@ test "a new limit breaks only the shortcuts that count on a page's break" {
   design.advertise(airtime, ["3", "0", "0", "1"])
   expect design.working_shortcuts().size == 3
 
-  broken = design.broken_by(Design { ..design, format: Format {} })
+  broken = design.harmed_by(Design { ..design, format: Format {} })
   expect broken.map(it => it.digits.join("*")) == ["98*2", "3*0*0*1"]
 }
 
@@ -49,13 +49,13 @@ test "a new question can lead a dead code partway into the wrong service" {
   var design = advertised()
   design.outline.remove(help)
   design.outline.set_pin(bundles, 3)
-  expect design.broken_by(edited(design, :questions(bundles, 1))).map(it => it.target) == [call_us]
+  expect design.harmed_by(edited(design, :questions(bundles, 1))).map(it => it.target) == [call_us]
 }
 
 test "so can going back to an earlier service code, though a code that's mended isn't harmed" {
   var design = Design { ..advertised(), code: "*999#" }
   design.outline.move(bundles, main_menu, airtime)
-  expect design.broken_by(Design { ..design, code: "*384*55#" }).map(it => it.target) == [bundles]
+  expect design.harmed_by(Design { ..design, code: "*384*55#" }).map(it => it.target) == [bundles]
 }
 
 test "pins keep the shortcuts when a neighbor moves away" {
@@ -71,7 +71,7 @@ test "pins keep a shortcut that has More in it too" {
   design.advertise(last, ["98", "4"])
   var changed = copy design
   changed.outline.remove(airtime)
-  expect design.broken_by(changed).size == 3
+  expect design.harmed_by(changed).size == 3
   expect design.rescue(changed)?.pins_since(changed).join(", ")
     == "Bundles to 2, Help to 3, Statements to 4"
 }
@@ -224,7 +224,7 @@ test "after any edits, a shortcut works or is harmed just when the code on its p
   var design = advertised()
   for change in edits {
     next = edited(design, change)
-    expect design.broken_by(next).map(it => it.target)
+    expect design.harmed_by(next).map(it => it.target)
       == posters.filter(it => it.is_harmed(design, next)).map(it => it.target)
     expect next.working_shortcuts().map(it => it.target)
       == posters.filter(it => it.works(next)).map(it => it.target)

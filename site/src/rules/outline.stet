@@ -108,6 +108,13 @@ pub fn Outline.is_arranged_like(self, other: Outline) -> Bool {
     and every at, choice in @choices { choice.slot() == other.choices[at].slot() }
 }
 
+// Each choice is compared with the one in its position.
+pub fn Outline.has_as_many_questions_as(self, other: Outline) -> Bool {
+  @choices.size == other.choices.size and every at, choice in @choices {
+    choice.content.questions.size == other.choices[at].content.questions.size
+  }
+}
+
 // How often the services at or under this choice are wanted.
 pub fn Outline.demand(self, id: Id) -> Int {
   if @get(id) is some(choice) and choice.kind == :service { return choice.content.demand }

@@ -25,10 +25,14 @@ pub spec fn Shortcut.opens_target(self, code: Str, plan: Plan) -> Bool {
   @code == code and after_replies(plan, @digits) == Position { stop: @target }
 }
 
+pub fn Shortcut.dialed(self, code: Str, plan: Plan) -> Position? {
+  if @code == code { follow(plan, @digits) } else { none }
+}
+
 pub fn Shortcut.works(self, code: Str, plan: Plan) -> Bool {
   claim result == @opens_target(code, plan)
 
-  @code == code and follow(plan, @digits) == Position { stop: @target }
+  @dialed(code, plan) == Position { stop: @target }
 }
 
 // The choice that dialing it leads into, on any of its screens.
@@ -47,6 +51,15 @@ pub proof fn wording_breaks_no_direct_shortcut(it: Shortcut, before: Plan, after
   claim if it.opens_target(it.code, before) { it.opens_target(it.code, after) }
 
   numbers_lead_alike(before, after, it.digits)
+}
+
+// Nor can it bring a dead one back, unless a new question takes its last digits as an answer.
+pub proof fn wording_revives_no_direct_shortcut(it: Shortcut, before: Plan, after: Plan) {
+  require it.is_direct() and before.outline.is_arranged_like(after.outline)
+  require before.outline.has_as_many_questions_as(after.outline)
+  claim if after_replies(before, it.digits) is none { after_replies(after, it.digits) is none }
+
+  answers_lead_alike(after, before, it.digits)
 }
 
 pub fn Shortcut.target_name(self, plan: Plan) -> Text {

@@ -1,15 +1,24 @@
-// Says which shortcuts a change would break, and offers to save them with pins.
+// Says which shortcuts a change would break or misdirect, and offers to save them with pins.
 import widgets/dialog
 import ../document
 import ../proposal
 import ../rules/design { Design }
 
+fn title_for(broken: Int, misdirected: Int) -> Text {
+  if broken == 0 { return "This would send {counted(misdirected)} to the wrong choice" }
+  if misdirected == 0 { return "This would break {counted(broken)}" }
+  "This would break {counted(broken)}, and send {misdirected} more to the wrong choice"
+}
+
+fn counted(count: Int) -> Text { count.with_noun("advertised shortcut", "advertised shortcuts") }
+
 pub view BreakageDialog(changed: Design) {
-  live broken = document.current.broken_by(changed)
+  live harmed = document.current.harmed_by(changed)
+  live broken = @harmed.filter(it => it.works(document.current.code, document.plan))
   live after = changed.plan()
   live rescue = document.current.rescue(changed)
 
-  title = "This would break {@broken.size.with_noun("advertised shortcut", "advertised shortcuts")}"
+  title = title_for(@broken.size, @harmed.size - @broken.size)
 
   <dialog.AlertDialog class="breakage" aria-label={title} on.close={proposal.cancel()}>
     <div class="stack">
@@ -17,12 +26,17 @@ pub view BreakageDialog(changed: Design) {
       // focus.
       <h2 tabindex="-1" autofocus>{title}</h2>
       <ul class="list">
-        for it in @broken {
+        for it in @harmed {
+          name = it.target_name(document.plan)
           <li>
             <div>
               <span class="change">
                 <code>{it.printed()}</code>
-                " opens {it.target_name(document.plan)}. "
+                if @broken.has(it) {
+                  " opens {name}. "
+                } else {
+                  " was advertised for {name}, and leads nowhere. "
+                }
                 "After this, it {it.outcome(changed.code, @after)}."
               </span>
               <small>{it.place}</small>

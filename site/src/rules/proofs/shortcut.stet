@@ -58,3 +58,28 @@ proof fn numbers_lead_alike(before: Plan, after: Plan, replies: [Text]) {
     number_leads_alike(before, after, from, chosen)
   }
 }
+
+proof fn has_as_many_questions(before: Plan, after: Plan, id: Id) {
+  require before.outline.is_arranged_like(after.outline) and before.stops.has(id)
+  require before.outline.has_as_many_questions_as(after.outline)
+  claim after.stops.get(id)?.choice.content.questions.size == before.stops[id].choice.content.questions.size
+}
+
+proof fn answers_lead_alike(before: Plan, after: Plan, replies: [Text]) {
+  require before.outline.is_arranged_like(after.outline)
+  require before.outline.has_as_many_questions_as(after.outline)
+  require every sent in replies { sent != "98" and sent != "0" }
+  claim if after_replies(before, replies) is some(at) { after_replies(after, replies) == at }
+
+  latest = replies.last() else return
+  earlier = replies[..replies.size - 1]
+  answers_lead_alike(before, after, earlier)
+  from = after_replies(before, earlier) else return
+  stop = before.stops.get(from.stop) else return
+  if stop.options.first_where(option => latest == "{option.number}") is some(chosen) {
+    number_leads_alike(before, after, from, chosen)
+  } else {
+    has_same_stop(before, after, from.stop)
+    has_as_many_questions(before, after, from.stop)
+  }
+}
