@@ -1,5 +1,9 @@
+import json
 import test_tabs { BrowserTab, css, open_tab, role }
 import ../helpers { enter, listed, select }
+import ../rules/outline { Content }
+import ../rules/sample
+import ../rules/words { Words }
 
 with test_tabs
 
@@ -153,4 +157,25 @@ test "a new choice asks before it takes the number on an old poster" {
   enter(tab, "Number", "3")
   expect tab.count(css("dialog")) == 0 and listed(tab)[8] == "3 Untitled service"
   expect verdicts(tab)[3] == "Broken: it leads nowhere"
+}
+
+test "the offered pins ask too, if it's they that would send a dead code astray" {
+  var design = sample.sacco()
+  (send_money, loans) = (2, 3)
+  design.outline.rewrite(send_money, Content { label: Words("Send money", "Tuma pesa") })
+  design.advertise(loans, ["2", "9"])
+  tab = open_tab("/")
+  tab.store(:local, "design", json.encode(design))
+  select(tab, "Send money")
+  tab.click("Delete")
+  expect tab.texts(css("dialog code")) == ["*384*55*3*1#", "*384*55*4*1#"]
+  tab.click("Pin and change")
+  expect tab.texts(css("dialog .change")) == [
+    "*384*55*2*9# was advertised for Loans, and leads nowhere. "
+      + "After this, it lands partway through Buy airtime.",
+  ]
+  expect tab.stored(:local, "design") == json.encode(design)
+  tab.click("Change anyway")
+  expect verdicts(tab)
+    == ["Works", "Works", "Works", "Broken: it lands partway through Buy airtime"]
 }
