@@ -109,7 +109,7 @@ the language.
 - **Proved:** the shortcuts that are found are exactly those that open their choice now and wouldn't
   afterwards, and those that lead nowhere now and would lead to any screen of another choice. An edit
   is only saved once that search has found none, apart from Undo, Redo, opening another design and
-  accepting the dialog. That rests on Stet's experimental model of a page.
+  Change anyway. That rests on Stet's experimental model of a page.
 - **Proved:** the code that's shown for a choice opens it. No change of words, questions, values or
   limit can break a shortcut that has neither More nor Back. The pins that are offered add to the
   change, and alter nothing else.

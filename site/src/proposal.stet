@@ -26,7 +26,8 @@ pub fn hold_if_harmful(changed: Design) -> Bool {
 }
 
 // A choice that it adds is selected, as it would have been without the question.
-pub fn accept(changed: Design) {
+pub fn accept() {
+  changed = @waiting else return
   added = changed.outline.choices.first_where(choice => not document.plan.stops.has(choice.id))?.id
   document.replace_with(changed)
   if added is some(id) { workspace.select(id) }

@@ -51,9 +51,10 @@ pub view BreakageDialog(changed: Design) {
       }
       <footer class="row">
         <button class="end" on.click={proposal.cancel()}>"Cancel"</button>
-        <button class="danger" on.click={proposal.accept(changed)}>"Change anyway"</button>
+        <button class="danger" on.click={proposal.accept()}>"Change anyway"</button>
         if @rescue is some(rescue) {
-          <button class="primary" on.click={proposal.accept(rescue)}>"Pin and change"</button>
+          // Pins renumber their neighbors, so this is a new edit, which may need its own question.
+          <button class="primary" on.click={document.propose(rescue)}>"Pin and change"</button>
         }
       </footer>
     </div>
