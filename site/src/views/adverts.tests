@@ -1,6 +1,6 @@
 import json
 import test_tabs { BrowserTab, css, open_tab, role }
-import ../helpers { enter, listed, select }
+import ../helpers { enter, export, listed, select }
 import ../rules/outline { Content }
 import ../rules/sample
 import ../rules/words { Words }
@@ -178,4 +178,40 @@ test "the offered pins ask too, if it's they that would send a dead code astray"
   tab.click("Change anyway")
   expect verdicts(tab)
     == ["Works", "Works", "Works", "Broken: it lands partway through Buy airtime"]
+}
+
+test "the export asks while a shortcut is broken, and says what each such code does" {
+  set_time_limit(120s)
+  tab = delete_send_money()
+  tab.click("Change anyway")
+  export(tab)
+  expect tab.texts(css("dialog h2, dialog p, dialog button")) == [
+    "Export with 2 broken shortcuts?",
+    "*384*55*3*1# opens Maize. It was advertised for Emergency loan. "
+      + "*384*55*4*1# lands partway through Buy airtime. It was advertised for Maize.",
+    "Cancel",
+    "Export anyway",
+  ]
+  tab.click("Cancel")
+  expect tab.downloads().is_empty()
+  export(tab)
+  tab.click("Export anyway")
+  expect tab.downloads().map(file => file.name) == ["menu-screens.json"]
+
+  tab.click(role(:tab, "Shortcuts"))
+  tab.click("Repair it by pinning Loans to 3")
+  tab.click("Repair it by pinning Market prices to 4")
+  export(tab)
+  expect tab.downloads().size == 2
+}
+
+test "the export's question lapses when another tab edits, and a fault blocks it unasked" {
+  set_time_limit(120s)
+  tab = advertise_and_delete_beans()
+  export(tab)
+  expect tab.is_visible("Export anyway")
+  open_tab("/").type("Heading in English", "€")
+  expect not tab.is_visible("Export anyway")
+  export(tab)
+  expect not tab.is_visible("Export anyway") and tab.downloads().is_empty()
 }
