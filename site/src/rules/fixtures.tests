@@ -29,18 +29,18 @@ pub fn shop() -> Outline {
 pub fn shop_plan() -> Plan { Plan(shop(), Format { limit: 40 }) }
 
 // Each kind of text in a design, and whether a customer reads it.
-pub table Spot | is_read: Bool {
-  label | true
-  heading | true
-  question | true
-  message | true
-  back | true
-  more | true
+pub table Spot  | is_read: Bool {
+  label         | true
+  heading       | true
+  question      | true
+  message       | true
+  back          | true
+  more          | true
   typical_value | true
   longest_value | true
-  value_name | false
-  unused_value | false
-  poster_place | false
+  value_name    | false
+  unused_value  | false
+  poster_place  | false
 }
 
 // The shop, with this text in just one spot. Its value is listed twice, and the text goes in the
@@ -67,6 +67,10 @@ pub fn shop_with(spot: Spot, language: Language, text: Str) -> Design {
 
   design.outline.rewrite(airtime, content)
   design.outline.rewrite(call_us, Content { label: Words("Call", "Piga \{{used.name}}") })
-  design.format.inserts = [Insert { name: used.name, typical: "Jo", longest: "Nyambura" }, used, unused]
+  design.format.inserts = [
+    Insert { name: used.name, typical: "Jo", longest: "Nyambura" },
+    used,
+    unused,
+  ]
   design
 }

@@ -225,7 +225,9 @@ pub fn can_be_sent(template: Str, inserts: [Insert]) -> Bool {
   for part in parts[1..] {
     (name, some(rest)) = part.cut('}') else return false
     if not costly_in(rest).is_empty() { return false }
-    if inserts.any(insert => insert.name == name and not insert.costly().is_empty()) { return false }
+    if inserts.any(insert => insert.name == name and not insert.costly().is_empty()) {
+      return false
+    }
   }
 
   costly_in(parts[0]).is_empty()

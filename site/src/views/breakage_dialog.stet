@@ -5,12 +5,17 @@ import ../proposal
 import ../rules/design { Design }
 
 fn title_for(broken: Int, misdirected: Int) -> Text {
-  if broken == 0 { return "This would send {counted(misdirected)} to the wrong choice" }
+  if broken == 0 {
+    return "This would send {counted(misdirected)} to the wrong choice"
+  }
+
   if misdirected == 0 { return "This would break {counted(broken)}" }
   "This would break {counted(broken)}, and send {misdirected} more to the wrong choice"
 }
 
-fn counted(count: Int) -> Text { count.with_noun("advertised shortcut", "advertised shortcuts") }
+fn counted(count: Int) -> Text {
+  count.with_noun("advertised shortcut", "advertised shortcuts")
+}
 
 pub view BreakageDialog(changed: Design) {
   live harmed = document.current.harmed_by(changed)

@@ -75,13 +75,17 @@ proof fn parts_are_gsm(parts: [[u8]], values: [Value], inserts: [Insert]) {
   claim is_gsm(parts.flat_map(part => filled_after_brace(part, values)))
 
   end = parts.last() else return
-  if end.cut('}') is (name, some(rest)) and values.first_where(value => value.name == name) is some(value) {
+  if end.cut('}') is (name, some(rest))
+      and values.first_where(value => value.name == name) is some(value) {
     gsm_adds_up(value.text, rest)
   }
 
   earlier = parts[..parts.size - 1]
   parts_are_gsm(earlier, values, inserts)
-  gsm_adds_up(earlier.flat_map(part => filled_after_brace(part, values)), filled_after_brace(end, values))
+  gsm_adds_up(
+    earlier.flat_map(part => filled_after_brace(part, values)),
+    filled_after_brace(end, values),
+  )
 }
 
 pub proof fn is_gsm_when_filled(template: [u8], values: [Value], inserts: [Insert]) {

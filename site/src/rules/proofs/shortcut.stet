@@ -62,7 +62,8 @@ proof fn numbers_lead_alike(before: Plan, after: Plan, replies: [Text]) {
 proof fn has_as_many_questions(before: Plan, after: Plan, id: Id) {
   require before.outline.is_arranged_like(after.outline) and before.stops.has(id)
   require before.outline.has_as_many_questions_as(after.outline)
-  claim after.stops.get(id)?.choice.content.questions.size == before.stops[id].choice.content.questions.size
+  claim after.stops.get(id)?.choice.content.questions.size
+    == before.stops[id].choice.content.questions.size
 }
 
 proof fn answers_lead_alike(before: Plan, after: Plan, replies: [Text]) {
