@@ -4,6 +4,7 @@ import widgets/toasts
 import widgets/tooltips
 import ./arranging
 import ./document
+import ./rules/gateway { script_for }
 import ./rules/outline { Outline }
 import ./rules/sample
 import ./views/file_menu
@@ -37,6 +38,9 @@ claim never uses Outline.set_pin except [arranging.pin, arranging.unpin, sample.
 claim before file_menu.open(next) {
   file_menu.would_lose_work(next) returned false or dialog.confirm returned true
 }
+
+// No other control exports, so none can skip its checks.
+claim never uses script_for except [file_menu.export_screens]
 
 type Command = undo | redo
 

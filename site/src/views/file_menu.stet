@@ -47,7 +47,26 @@ fn save_design() {
   Files.download(File([json.encode(document.current)], "menu-design.json"))
 }
 
+// A line for each listed shortcut that doesn't work.
+fn broken_codes(design: Design) -> List<Text> {
+  claim if design.plan() returns now {
+    result.size == design.shortcuts.count(it => not it.opens_target(design.code, now))
+  }
+
+  plan = design.plan()
+  design.shortcuts
+    .filter(it => not it.works(design.code, plan))
+    .map(
+      it => "{it.printed()} {it.outcome(design.code, plan)}. It was advertised for {it.target_name(plan)}."
+    )
+}
+
 fn export_screens() {
+  // Screens only go out with a broken shortcut after a yes.
+  claim before Files.download(_) {
+    (last broken_codes returned lines and lines.is_empty()) or dialog.confirm returned true
+  }
+
   has_faults = document.found.any(finding => finding.severity == :fault)
   if not has_faults and script_for(document.current) is some(script) {
     return Files.download(File([script], "menu-screens.json"))
