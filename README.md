@@ -16,8 +16,6 @@ experimental.
 
 - **Does your gateway take a number from any screen of its menu?** The export lists those replies, and
   the codes that are offered rely on them. If it doesn't, they would need More in them.
-- **Should a broken shortcut block the export, or keep its number empty?** It's only flagged. A choice
-  that's added later can take its number unasked, and the old poster then opens the wrong service.
 - **Should Undo and Redo ask about shortcuts?** They restore a whole design, so undoing a repair breaks
   its shortcut again, which is flagged, and undoing Advertise takes the code off the list.
 - **Do your adverts include answers,** as `*384*55*5*100#` would? Such a code can't be listed.
@@ -102,7 +100,10 @@ the language.
 - **Only tested:** that Checks then says why, and that the File menu also refuses the other faults,
   such as an empty menu or a value with no longest form. The list of GSM characters is tested against
   a second one. Your gateway has to keep its real values within `longest_values`, and in the alphabet.
-- **Only tested:** the outline's marks, and what Use plain characters changes.
+- **Proved:** the screens are only downloaded after a yes, or once a search has found no broken
+  shortcut. That rests on Stet's experimental model of a page.
+- **Only tested:** that this search is of the design that's exported, what the question says, the
+  outline's marks, and what Use plain characters changes.
 
 ### An edit asks before it breaks a shortcut, or sends a dead one to the wrong choice
 
@@ -142,6 +143,7 @@ the language.
 - You can still list a code that has More or Back, such as `*384*55*98*7#`, since it may be on a poster
   already. **Rewording or a new limit can break such a code,** so the page may ask while you type.
 - A shortcut keeps the service code that it was advertised with, so a new service code breaks it.
+- A broken shortcut's number isn't reserved, and it doesn't block the export, which asks first.
 - A `{` always begins a value's name. One that isn't closed is a fault, as an unknown name is.
 - A value needs a name and a longest form, even if that's the same as its typical one. Until it has
   both, it's a fault, and blocks the export.

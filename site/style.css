@@ -58,3 +58,4 @@ label.beside input { width: 6rem; }
 
 /* The look pulls a confirmation's detail up into its heading's margin, which this sheet removes. */
 dialog > h2 { margin-block-end: 1rem; }
+dialog > p { white-space: pre-line; }

@@ -39,6 +39,12 @@ claim before file_menu.open(next) {
   file_menu.would_lose_work(next) returned false or dialog.confirm returned true
 }
 
+// Screens only go out with a broken shortcut after a yes.
+claim before file_menu.download_screens(_) {
+  (any file_menu.broken_codes(_) returned lines { lines.is_empty() })
+    or dialog.confirm returned true
+}
+
 // No other control exports, so none can skip its checks.
 claim never uses script_for except [file_menu.export_screens]
 

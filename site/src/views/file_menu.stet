@@ -61,22 +61,42 @@ fn broken_codes(design: Design) -> List<Text> {
     )
 }
 
+fn download_screens(script: Str) { Files.download(File([script], "menu-screens.json")) }
+
 fn export_screens() {
-  // Screens only go out with a broken shortcut after a yes.
-  claim before Files.download(_) {
-    (last broken_codes returned lines and lines.is_empty()) or dialog.confirm returned true
+  if document.found.any(finding => finding.severity == :fault) { return refuse_export() }
+  script = script_for(document.current) else return refuse_export()
+  broken = broken_codes(document.current)
+  if broken.is_empty()
+      or await dialog.confirm(
+        "Export with {broken.size.with_noun("broken shortcut", "broken shortcuts")}?",
+        detail: broken.join("\n"),
+        accept: "Export anyway",
+        is_destructive: true,
+      ) {
+    download_screens(script)
   }
+}
 
-  has_faults = document.found.any(finding => finding.severity == :fault)
-  if not has_faults and script_for(document.current) is some(script) {
-    return Files.download(File([script], "menu-screens.json"))
-  }
-
+fn refuse_export() {
   workspace.show(:checks)
   toasts.show(
     "Some screens can't be sent as they are. Mend those, and then export.",
     kind: :warning,
   )
+}
+
+action ask_to_export() {
+  skip if running
+
+  await export_screens()
+}
+
+// The question is about the design as it was, and another tab may change that.
+task drop_export_after_edit {
+  restart on document.current
+
+  ask_to_export.stop()
 }
 
 pub view FileMenu() {
@@ -88,7 +108,7 @@ pub view FileMenu() {
     <menus.MenuItem on.click={ask_to_open(sample.sacco())}>"Load the sample"</menus.MenuItem>
     <menus.MenuItem on.click={@is_opening = true}>"Open a design…"</menus.MenuItem>
     <menus.MenuItem on.click={save_design()}>"Download this design"</menus.MenuItem>
-    <menus.MenuItem on.click={export_screens()}>"Export screens for the gateway"</menus.MenuItem>
+    <menus.MenuItem on.click={ask_to_export()}>"Export screens for the gateway"</menus.MenuItem>
   </menus.Menu>
   if @is_opening { <OpenDialog on.close={@is_opening = false}/> }
 }
