@@ -78,23 +78,49 @@ fn advertise_with_more() -> BrowserTab {
 
 const lost_more = "*384*55*98*7# opens Mini statement. After this, it leads nowhere."
 
+const heading = "Heading in Swahili"
+const first_heading = `Mavuno Sacco. Karibu, {name}`
+
+fn working(tab: BrowserTab) -> Text { tab.texts(css(".figures dd"))[3] }
+
+test "a rewording that breaks nothing is typed in full, and undone in one step" {
+  set_time_limit(120s)
+  tab = advertise_with_more()
+  tab.click(role(:tab, "Screens"))
+  tab.type(heading, `Karibu Mavuno Sacco yetu, {name}`)
+  tab.press("tab")
+  expect tab.count(css("dialog")) == 0 and working(tab) == "4 of 4"
+  expect tab.texts(css(".length")) == ["134 / 160", "146 / 160", "81 / 160", "92 / 160"]
+  tab.click("Undo")
+  expect tab.value(heading) == first_heading
+}
+
 test "rewording asks before it breaks a shortcut that has More in it" {
+  set_time_limit(120s)
   tab = advertise_with_more()
   tab.click(role(:tab, "Screens"))
   tab.type("Heading in English", "Welcome")
   expect tab.count(css("dialog .change")) == 0 and tab.value("Heading in English") == "Welcome"
 
-  // The first key opens the dialog, and the rest mustn't answer it.
-  tab.type("Heading in Swahili", "Karibu sana")
+  // A heading may have several lines, so Enter doesn't finish it.
+  tab.type(heading, "Karibu sana")
+  tab.press("enter")
+  expect tab.count(css("dialog")) == 0 and tab.texts(css(".screens h3")) == ["1 screen"]
+  tab.press("tab")
+  tab.press("space")
   expect tab.texts(css("dialog .change")) == [lost_more]
   tab.click("Cancel")
-  expect tab.value("Heading in Swahili") == `Mavuno Sacco. Karibu, {name}`
-  expect tab.texts(css(".figures dd")).last() == "4 of 4"
+  expect tab.value(heading) == first_heading and working(tab) == "4 of 4"
 
-  tab.type("Heading in Swahili", "Karibu")
+  tab.type(heading, "Karibu")
+  tab.reload()
+  expect tab.value(heading) == first_heading and working(tab) == "4 of 4"
+
+  tab.type(heading, "Karibu")
+  tab.press("tab")
   tab.click("Change anyway")
-  tab.type("Heading in Swahili", "Karibu")
-  expect tab.value("Heading in Swahili") == "Karibu"
+  tab.reload()
+  expect tab.value(heading) == "Karibu"
   expect verdicts(tab) == ["Works", "Works", "Works", "Broken: it leads nowhere"]
 }
 
