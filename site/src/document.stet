@@ -65,6 +65,8 @@ pub fn change(make: fn(edit Design)) {
 
 // Like `change`, for a field that reports each key.
 pub fn retype(make: fn(edit Design)) {
+  // No key opens the dialog.
+  claim proposal.hold_if_harmful never called
   claim before save(design) { last proposal.hold_if_harmful(design) returned false }
 
   var next = copy @current

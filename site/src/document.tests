@@ -1,0 +1,148 @@
+import json
+import test_tabs { BrowserTab, css, open_tab, role }
+import ./helpers { export, select }
+import ./rules/outline { Id, main_menu }
+
+with test_tabs
+
+// Each kind of field that can move a break, with words to start from and others that are as long.
+table Field | title: Str           | first: Str             | second: Str {
+  heading   | "Heading in Swahili" | `Karibu, {name}`       | `Habari, {name}`
+  label     | "Label in Swahili"   | "Taarifa"              | "Maelezo"
+  back      | "Back in Swahili"    | "Rudi"                 | "Toka"
+  more      | "More in Swahili"    | "Zaidi"                | "Mbele"
+  name      | "Name of value 1"    | "name"                 | "name"
+  typical   | "Typical value 1"    | "Amina Wanjiku Otieno" | "Otieno Wanjiku Amina"
+  longest   | "Longest value 1"    | "Nyambura"             | "Odhiambo"
+}
+
+const send_money: Id = 2
+
+fn Field.written(self, take design: Design, text: Str) -> Design {
+  id = if self == :label { send_money } else { main_menu }
+  var content = copy design.outline.get(id)?.content else panic("the sample has this choice")
+  match self {
+    :heading => content.message.swahili = text
+    :label => content.label.swahili = text
+    :back => design.format.back.swahili = text
+    :more => design.format.more.swahili = text
+    :name => design.format.inserts[0].name = text
+    :typical => design.format.inserts[0].typical = text
+    :longest => design.format.inserts[0].longest = text
+  }
+
+  design.outline.rewrite(id, content)
+  design
+}
+
+// The sample, with a limit and a code that a lone letter in this field would break.
+fn Field.on_the_edge(self) -> Design {
+  for limit in reverse 80..=200 {
+    var design = @written(sample.sacco(), @first)
+    design.format.limit = limit
+    screens = design.plan().stop(main_menu).pages.size
+    design.advertise(send_money, List.filled(screens - 1, Text("98")) + ["2"])
+    if not design.harmed_by(@written(design, "x")).is_empty() { return design }
+  }
+
+  panic("no limit puts this field on the edge")
+}
+
+fn open_at(field: Field, design: Design) -> BrowserTab {
+  tab = open_tab("/")
+  tab.store(:local, "design", json.encode(design))
+  match field {
+    :heading => {}
+    :label => select(tab, "Send money")
+    else => tab.click(role(:tab, "Settings"))
+  }
+
+  tab
+}
+
+fn stored(tab: BrowserTab) -> Design? { from_text(try tab.stored(:local, "design")) }
+
+fn is_asking(tab: BrowserTab) -> Bool { tab.is_visible("Change anyway") }
+
+test "every field keeps each key, and asks about the finished words before it saves them" {
+  set_time_limit(240s)
+  field = Field.all[each(0..Field.all.size)]
+  design = field.on_the_edge()
+  reworded = field.written(design, field.second)
+  tab = open_at(field, design)
+  finish = if field == :heading { "tab" } else { "enter" }
+
+  tab.type(field.title, field.second)
+  tab.press(finish)
+  expect not is_asking(tab) and stored(tab) == reworded
+
+  tab.type(field.title, "x")
+  expect not is_asking(tab) and tab.value(field.title) == "x" and stored(tab) == reworded
+  tab.press(finish)
+  expect is_asking(tab) and stored(tab) == reworded
+  tab.click("Cancel")
+  expect tab.value(field.title) == field.second and stored(tab) == reworded
+
+  tab.type(field.title, "x")
+  tab.press("tab")
+  tab.click("Change anyway")
+  expect stored(tab) == field.written(design, "x")
+  tab.click("Undo")
+  expect stored(tab) == reworded
+}
+
+test "Cancel also takes back the keys that were harmless, and leaves Undo and Redo as they were" {
+  set_time_limit(120s)
+  design = Field.label.on_the_edge()
+  tab = open_at(:label, design)
+  tab.click("Pin it")
+  tab.click("Undo")
+
+  tab.press_in("Label in Swahili", "end")
+  tab.press("s")
+  expect stored(tab) == Field.label.written(design, "Taarifas")
+  for _ in 0..4 { tab.press("backspace") }
+  expect tab.value("Label in Swahili") == "Taar" and stored(tab) == design
+  tab.press("enter")
+  tab.press("escape")
+  expect tab.value("Label in Swahili") == "Taarifa" and stored(tab) == design
+  expect tab.is_disabled("Undo") and tab.is_enabled("Redo")
+}
+
+test "a click on any other control asks too, and saves nothing until it's answered" {
+  set_time_limit(240s)
+  design = Field.label.on_the_edge()
+  tab = open_at(:label, design)
+  tab.click("Pin it")
+  pinned = stored(tab)
+  for control in [
+    "File",
+    "Undo",
+    "Delete",
+    "Add a service",
+    role(:tab, "Settings"),
+    css(".choice .name", text: "Beans"),
+  ] {
+    tab.type("Label in Swahili", "x")
+    tab.click(control)
+    expect is_asking(tab) and stored(tab) == pinned
+    tab.click("Cancel")
+    expect tab.value("Label in Swahili") == "Taarifa" and stored(tab) == pinned
+  }
+}
+
+test "words that aren't accepted stay out of another tab's export, and give way to its edit" {
+  set_time_limit(120s)
+  design = Field.heading.on_the_edge()
+  first = open_at(:heading, design)
+  second = open_tab("/")
+  first.type("Heading in Swahili", "x")
+  export(second)
+  expect second.downloads()[0].text().contains(`Karibu, {name}`)
+
+  second.type("Heading in English", "Hello")
+  expect first.value("Heading in Swahili") == `Karibu, {name}`
+  first.press("tab")
+  expect not is_asking(first) and first.value("Heading in English") == "Hello"
+  expect first.is_disabled("Undo")
+}
