@@ -111,12 +111,15 @@ the language.
   afterwards, and those that lead nowhere now and would lead to any screen of another choice. An edit
   is only saved once that search has found none, apart from Undo, Redo, opening another design and
   Change anyway. That rests on Stet's experimental model of a page.
+- **Proved,** on that model too: typing a character never opens the dialog, and it only saves words in
+  which the search found no harm, or else the design that the search started from.
 - **Proved:** the code that's shown for a choice opens it. No change of words, questions, values or
   limit can break a shortcut that has neither More nor Back. The pins that are offered add to the
   change, and alter nothing else.
 - **Checked on every call:** that the offered pins do keep the shortcuts working.
-- **Only tested:** that the search starts from the design that's open, that pins are found when they'd
-  help, that a shortcut keeps its service code, and the dialog itself.
+- **Only tested:** that the search starts from the design before the edit, that finished words are
+  asked about, that pins are found when they'd help, that a shortcut keeps its service code, and the
+  dialog itself.
 - **Not covered:** the dialog only offers pins that save every shortcut, and none are sought for a code
   that has Back in it. After Change anyway, Shortcuts offers to repair the others one at a time.
 
@@ -141,7 +144,10 @@ the language.
 - **A number works on any screen of its menu,** so a shortcut needs no More. Your gateway has to do
   the same, and the export lists those replies.
 - You can still list a code that has More or Back, such as `*384*55*98*7#`, since it may be on a poster
-  already. **Rewording or a new limit can break such a code,** so the page may ask while you type.
+  already. **Rewording or a new limit can break such a code.**
+- Words are judged when you leave their field, or press Enter in a one-line one, against the design
+  from before the first key. Cancel brings that back. Harmless words are saved as they're typed. Those
+  that need the question are previewed but not saved, so a reload or another tab's edit drops them.
 - A shortcut keeps the service code that it was advertised with, so a new service code breaks it.
 - A broken shortcut's number isn't reserved, and it doesn't block the export, which asks first.
 - A `{` always begins a value's name. One that isn't closed is a fault, as an unknown name is.

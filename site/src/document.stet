@@ -11,8 +11,11 @@ const storage_key = "design"
 
 var history = undo.History<Design>.new(max_steps: 200)
 
-// A run of keys in one field is undone in one step.
-var is_typing = false
+// A run of keys in one field is one edit, which is judged and undone as a whole.
+var before_typing: Design? = none
+
+// The design with typed words that would harm a shortcut. They're shown, but not saved.
+var unsaved: Design? = none
 
 live saved = storage.slot(
   storage_key,
@@ -21,32 +24,48 @@ live saved = storage.slot(
   on.outside_change: forget_history(),
 )
 
-pub live current = @saved.value
+// This is what's saved and exported, and `current` is what's shown.
+pub live accepted = @saved.value
+pub live current = @unsaved else @accepted
 pub live plan = @current.plan()
 pub live journeys = all_journeys(@plan)
 pub live found = review(@current, @plan, @journeys)
-pub live can_undo = @history.can_undo()
-pub live can_redo = @history.can_redo()
+live has_saved_typing = @before_typing is some(before) and before != @accepted
+pub live can_undo = @history.can_undo() or @has_saved_typing
+pub live can_redo = @history.can_redo() and not @has_saved_typing
 pub live is_unreadable = @saved.is_unreadable
 
 pub fn saved_text() -> Text? { Storage.get(:local, storage_key) }
 
-// Otherwise Undo would erase the work of another tab.
+// Otherwise Undo, or more typing, would erase the work of another tab.
 fn forget_history() {
   @history.clear()
-  end_typing()
+  @before_typing = none
+  proposal.cancel()
 }
 
-fn save(design: Design) { @saved.set(design) }
+fn save(design: Design) {
+  if design != @accepted { @saved.set(design) }
+}
 
-pub fn end_typing() { @is_typing = false }
+fn record_typing() {
+  if @before_typing.take() is some(before) and before != @accepted { @history.record(before) }
+}
+
+// Asks about the finished words, if they need it.
+pub fn end_typing() {
+  if @before_typing is none { return }
+  if @unsaved is some(typed) { propose(typed) } else { record_typing() }
+}
+
+pub fn drop_unsaved() { @unsaved = none }
 
 // This doesn't ask, so it's for opening another design, or a change that the designer has accepted.
 pub fn replace_with(next: Design) {
-  if next == @current { return }
-  @history.record(@current)
+  record_typing()
+  if next != @accepted { @history.record(@accepted) }
   save(next)
-  end_typing()
+  drop_unsaved()
 }
 
 // Makes the change, unless it would harm a shortcut. Even a word or a setting can, if the shortcut
@@ -54,6 +73,7 @@ pub fn replace_with(next: Design) {
 pub fn propose(next: Design) {
   claim before save(design) { last proposal.hold_if_harmful(design) returned false }
 
+  record_typing()
   if not proposal.hold_if_harmful(next) { replace_with(next) }
 }
 
@@ -63,28 +83,36 @@ pub fn change(make: fn(edit Design)) {
   propose(next)
 }
 
-// Like `change`, for a field that reports each key.
+// Like `change`, for a field that reports each key. While its words would harm a shortcut, what's
+// saved is the design from before the first key.
 pub fn retype(make: fn(edit Design)) {
   // No key opens the dialog.
   claim proposal.hold_if_harmful never called
-  claim before save(design) { last proposal.hold_if_harmful(design) returned false }
+  claim before save(design) {
+    any Design.harmed_by(from, typed) returned harmed {
+      design == if harmed.is_empty() { typed } else { from }
+    }
+  }
 
   var next = copy @current
   make(edit next)
-  if next == @current or proposal.hold_if_harmful(next) { return }
-  if not @is_typing { @history.record(@current) }
-  save(next)
-  @is_typing = true
+  if next == @current { return }
+
+  before = copy @before_typing else @accepted
+  is_harmless = before.harmed_by(next).is_empty()
+  save(if is_harmless { next } else { before })
+  @unsaved = if is_harmless { none } else { next }
+  @before_typing = before
 }
 
 pub fn go_back() {
-  var shown = copy @current
-  if @history.undo(edit shown) { save(shown) }
   end_typing()
+  var shown = copy @accepted
+  if @unsaved is none and @history.undo(edit shown) { save(shown) }
 }
 
 pub fn go_forward() {
-  var shown = copy @current
-  if @history.redo(edit shown) { save(shown) }
   end_typing()
+  var shown = copy @accepted
+  if @unsaved is none and @history.redo(edit shown) { save(shown) }
 }

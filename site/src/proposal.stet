@@ -8,7 +8,7 @@ data Proposal { before: Design, after: Design }
 var latest: Proposal? = none
 
 // A proposal lapses if another tab changes the design, since accepting it would erase that work.
-pub live waiting: Design? = if @latest is some(it) and it.before == document.current {
+pub live waiting: Design? = if @latest is some(it) and it.before == document.accepted {
   it.after
 } else {
   none
@@ -20,8 +20,8 @@ pub fn hold_if_harmful(changed: Design) -> Bool {
     asked == changed and result == not harmed.is_empty()
   }
 
-  is_harmful = not document.current.harmed_by(changed).is_empty()
-  @latest = if is_harmful { Proposal { before: document.current, after: changed } } else { none }
+  is_harmful = not document.accepted.harmed_by(changed).is_empty()
+  @latest = if is_harmful { Proposal { before: document.accepted, after: changed } } else { none }
   is_harmful
 }
 
@@ -34,4 +34,7 @@ pub fn accept() {
   cancel()
 }
 
-pub fn cancel() { @latest = none }
+pub fn cancel() {
+  @latest = none
+  document.drop_unsaved()
+}

@@ -18,7 +18,11 @@ pub live selected: Id = if document.plan.stops.has(@selected_id) { @selected_id 
 
 pub fn select(id: Id) {
   @selected_id = id
-  @panel = :editor
+  show(:editor)
 }
 
-pub fn show(wanted: Panel) { @panel = wanted }
+pub fn show(wanted: Panel) {
+  // A field that's taken away while it has the focus doesn't say that it was left.
+  document.end_typing()
+  @panel = wanted
+}

@@ -18,21 +18,21 @@ fn counted(count: Int) -> Text {
 }
 
 pub view BreakageDialog(changed: Design) {
-  live harmed = document.current.harmed_by(changed)
-  live broken = @harmed.filter(it => it.works(document.current.code, document.plan))
+  live before = document.accepted.plan()
   live after = changed.plan()
-  live rescue = document.current.rescue(changed)
+  live harmed = document.accepted.harmed_by(changed)
+  live broken = @harmed.filter(it => it.works(document.accepted.code, @before))
+  live rescue = document.accepted.rescue(changed)
 
   title = title_for(@broken.size, @harmed.size - @broken.size)
 
   <dialog.AlertDialog class="breakage" aria-label={title} on.close={proposal.cancel()}>
     <div class="stack">
-      // This can open in the middle of typing, when a space would press a button that had the
-      // focus.
+      // This can open at Tab or Enter, when the next key would press a button that had the focus.
       <h2 tabindex="-1" autofocus>{title}</h2>
       <ul class="list">
         for it in @harmed {
-          name = it.target_name(document.plan)
+          name = it.target_name(@before)
           <li>
             <div>
               <span class="change">

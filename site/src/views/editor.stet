@@ -18,9 +18,9 @@ fn retype(choice: Choice, make: fn(edit Content)) {
 
 // A change that's a step of its own for Undo.
 fn change(choice: Choice, make: fn(edit Content)) {
-  document.end_typing()
-  retype(choice, make)
-  document.end_typing()
+  var content = copy choice.content
+  make(edit content)
+  document.change(design => design.outline.rewrite(choice.id, content))
 }
 
 pub view Editor(stop: Stop) {

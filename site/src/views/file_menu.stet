@@ -16,11 +16,11 @@ import ../workspace
 
 // The sample and the empty design can always be had again.
 fn would_lose_work(next: Design) -> Bool {
-  not [next, blank(), sample.sacco()].has(document.current)
+  not [next, blank(), sample.sacco()].has(document.accepted)
 }
 
 fn open(design: Design) {
-  if design != document.current { toasts.show("Undo brings back the design that you had.") }
+  if design != document.accepted { toasts.show("Undo brings back the design that you had.") }
   document.replace_with(design)
   workspace.select(main_menu)
   call.start_over()
@@ -44,7 +44,7 @@ action ask_to_open(design: Design) {
 }
 
 fn save_design() {
-  Files.download(File([json.encode(document.current)], "menu-design.json"))
+  Files.download(File([json.encode(document.accepted)], "menu-design.json"))
 }
 
 // A line for each listed shortcut that doesn't work.
@@ -65,8 +65,8 @@ fn download_screens(script: Str) { Files.download(File([script], "menu-screens.j
 
 fn export_screens() {
   if document.found.any(finding => finding.severity == :fault) { return refuse_export() }
-  script = script_for(document.current) else return refuse_export()
-  broken = broken_codes(document.current)
+  script = script_for(document.accepted) else return refuse_export()
+  broken = broken_codes(document.accepted)
   if broken.is_empty()
       or await dialog.confirm(
         "Export with {broken.size.with_noun("broken shortcut", "broken shortcuts")}?",
@@ -94,7 +94,7 @@ action ask_to_export() {
 
 // The question is about the design as it was, and another tab may change that.
 task drop_export_after_edit {
-  restart on document.current
+  restart on document.accepted
 
   ask_to_export.stop()
 }

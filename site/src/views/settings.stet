@@ -83,7 +83,7 @@ view Inserts(format: Format) {
     <code>"\{name}"</code>
     " in any label or message. Every screen keeps room for the longest value."
   </small>
-  <div class="inserts">
+  <div class="inserts" on.keydown.enter={document.end_typing()}>
     if not format.inserts.is_empty() {
       <span>"Name"</span><span>"Typical value"</span><span>"Longest value"</span><span></span>
     }

@@ -1,3 +1,4 @@
+import ../document
 import ../rules/words { Language, Words }
 
 // A field for each language, side by side. `fallback` is what's shown if both are left empty.
@@ -39,6 +40,7 @@ pub view WordsFields(
             placeholder={hint}
             value={words.written(language)}
             on.input={write(language, value)}
+            on.keydown.enter={document.end_typing()}
           />
         }
       </label>
