@@ -61,3 +61,23 @@ test "a shortcut is dialed by hand or from the list, and stops working once its 
   tab.click("Delete")
   expect shown(tab) == "These digits lead nowhere."
 }
+
+const withheld = "This screen is too long to send."
+const refusal = "This screen is too long to send, so no customer could reply to it."
+
+fn open_with_limit(limit: Int) -> BrowserTab {
+  tab = open_tab("/")
+  tab.click(role(:tab, "Settings"))
+  enter(tab, "Characters a screen", "{limit}")
+  tab
+}
+
+test "a withheld screen takes no reply, but a whole code still gets past it" {
+  tab = open_with_limit(60)
+  send(tab, "1")
+  expect shown(tab) == withheld and tab.is_visible("0 replies") and tab.is_visible(refusal)
+  send(tab, "*384*55*1#")
+  expect shown(tab) == "Enter your PIN 0. Back"
+  tab.click("Restart")
+  expect shown(tab) == withheld and not tab.is_visible(refusal)
+}
