@@ -81,3 +81,32 @@ test "a withheld screen takes no reply, but a whole code still gets past it" {
   tab.click("Restart")
   expect shown(tab) == withheld and not tab.is_visible(refusal)
 }
+
+// Each kind of screen on the way to Electricity tokens, by a field that's on it and the replies
+// that reach it.
+table Obstacle | row: Str             | field: Str                | replies: Int {
+  first_page   | "Pay a bill"         | "Heading in Swahili"      | 1
+  later_page   | "TV subscription"    | "Label in Swahili"        | 2
+  question     | "Electricity tokens" | "Question 2 in English"   | 4
+  last_message | "Electricity tokens" | "Last message in Swahili" | 6
+}
+
+test "by hand or watched, a journey goes as far as its first withheld screen, and no further" {
+  set_time_limit(240s)
+  obstacle = Obstacle.all[each(0..Obstacle.all.size)]
+  tab = open_tab("/")
+  tab.click(role(:tab, "Settings"))
+  enter(tab, "Seconds a session", "600")
+  select(tab, obstacle.row)
+  tab.paste(obstacle.field, "a".repeat(160))
+  stopped: List<Text> = [withheld, obstacle.replies.with_noun("reply", "replies"), refusal]
+  state = css(".words, .trail span:first-child, .note")
+
+  send(tab, "6 98 6 123 50 1234 0")
+  expect tab.texts(state) == stopped
+
+  select(tab, "Electricity tokens")
+  tab.click("Watch Electricity tokens")
+  wait(30s)
+  expect tab.texts(state) == stopped and tab.value("Reply") == ""
+}
