@@ -50,7 +50,8 @@ about Back, journeys and a choice's code rely on the outline being one tree, whi
 ### No screen exceeds the limit in either language
 
 Numbers, line breaks and the longest inserted values all count. A screen that can't fit is never
-cut short. It's withheld in both languages and reported, and it blocks the export.
+cut short. It's withheld in both languages and reported, and it blocks the export. The handset takes
+no reply on it, and a watched journey stops there, though a whole code can still be dialed past it.
 
 - **Proved:** a screen's text is all of its lines, in order. Its length counts each line's number and
   words, each line break, and the longest value that was given for each `{name}`. The text for the
@@ -59,7 +60,8 @@ cut short. It's withheld in both languages and reported, and it blocks the expor
 - **Proved:** breaking a menu loses, repeats and reorders no option. Each of its screens has the
   heading, its options, More unless it's the last, and Back unless it's the main menu's first.
 - **Only tested:** that a menu takes the fewest screens that it can, and that a preview shows the
-  right words and values once it's filled in. The proof only covers how long those are.
+  right words and values once it's filled in. The proof only covers how long those are. The handset's
+  refusal is only tested too.
 
 ### The same digits reach the same service in both languages
 

@@ -2,11 +2,12 @@
 // where the same digits lead after a change of language or of design.
 import ./document
 import ./rules/journey { Journey }
-import ./rules/session { follow, is_end, reply }
+import ./rules/session { follow, is_end, reply, screen_at }
 import ./rules/shortcut { read_digits }
 import ./rules/words { Language }
 
 pub const playback_speed = 5
+const withheld_note = "This screen is too long to send, so no customer could reply to it."
 
 pub var language = Language.english
 pub var replies: List<Text> = []
@@ -19,6 +20,7 @@ var elapsed_ms = 0
 
 pub live position = follow(document.plan, @replies)
 pub live is_open = not @has_timed_out and @position is some(at) and not is_end(document.plan, at)
+live is_withheld = @position is some(at) and not screen_at(document.plan, at).fits()
 pub live seconds_left = max(0, document.current.pace.session_seconds - @elapsed_ms.ceil_div(1000))
 
 task count_down {
@@ -75,6 +77,8 @@ pub fn send() {
 
   if sent.starts_with("*") {
     dial(sent)
+  } else if @is_withheld and not @has_timed_out {
+    @note = withheld_note
   } else if not @is_open {
     @note = "This session is over. Press Restart, or dial a code."
   } else if @position is some(at) and reply(document.plan, at, sent) is not none {
@@ -96,6 +100,7 @@ action play(journey: Journey) {
 
   pace = document.current.pace
   for index, step in journey.steps {
+    if @is_withheld { break }
     is_last = index == journey.steps.size - 1
     key_ms = pace.seconds_a_key * 1000
     if not await spend(step.milliseconds(@language, pace) - (step.reply.size + 1) * key_ms) {
@@ -111,6 +116,8 @@ action play(journey: Journey) {
     @replies.push(step.reply)
     @typed = ""
   }
+
+  if @is_withheld { @note = withheld_note }
 }
 
 // Lets some of the customer's time go by, and returns false if the session runs out meanwhile.
