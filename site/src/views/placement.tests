@@ -79,3 +79,26 @@ test "the keyboard shows what a pin does, as the mouse does" {
   // The outline's warnings can't take the focus, but Checks lists them.
   expect tab.count(css("[data-tip]:not(button, input, .choice > *)")) == 0
 }
+
+test "Move up and Move down are disabled when only pinned rows lie that way" {
+  tab = open_tab("/")
+  select(tab, "Mini statement")
+  expect tab.is_disabled("Move down") and tab.is_enabled("Move up")
+  select(tab, "Send money")
+  expect tab.is_disabled("Move up") and tab.is_enabled("Move down")
+}
+
+test "a move that changes no number leaves no step to undo, by keyboard or by dragging" {
+  set_time_limit(120s)
+  tab = open_tab("/")
+  select(tab, "Mini statement")
+  tab.press("alt+shift+down")
+  expect tab.is_disabled("Undo")
+  tab.drag(css(".choice .name", text: "Mini statement"), css(".choice .name", text: "Ask for help"))
+  tab.drag(css(".choice .name", text: "Beans"), css(".choice .name", text: "Market prices"))
+  expect tab.is_disabled("Undo")
+
+  select(tab, "Mini statement")
+  tab.press("alt+shift+up")
+  expect tab.is_enabled("Undo") and listed(tab)[10] == "6 Mini statement"
+}
