@@ -5,7 +5,7 @@ import widgets/toasts
 import ./document
 import ./proposal
 import ./rules/outline { Choice, Content, Id, Kind, Outline, Pin, Refusal, main_menu }
-import ./rules/placing { landing }
+import ./rules/placing
 import ./workspace
 
 // The main menu has no row, so its choices are at the top.
@@ -86,8 +86,7 @@ pub fn move(choice: Choice, menu: Id, before: Id?) {
     )
   }
 
-  ahead_of = landing(document.plan.stop(menu).options, choice.id, before)
-  rearrange(outline => outline.move(choice.id, menu, ahead_of))
+  rearrange(outline => placing.drop(edit outline, choice.id, menu, before))
 }
 
 pub fn drop(dropped: Move) {

@@ -6,7 +6,7 @@ fn is_loose(option: Option) -> Bool { option.choice.pin is none }
 
 // Returns the choice that `id` should go ahead of, or none for last. A pinned option keeps its
 // place, so a row that's dropped there carries on to the next one in the way that it was going.
-pub fn landing(options: [Option], id: Id, dropped_before: Id?) -> Id? {
+fn landing(options: [Option], id: Id, dropped_before: Id?) -> Id? {
   others = options.filter(option => option.choice.id != id)
   to = others.find_where(option => option.choice.id == dropped_before) else others.size
   is_rising = options.find_where(option => option.choice.id == id) is some(from) and to < from
@@ -18,6 +18,10 @@ pub fn landing(options: [Option], id: Id, dropped_before: Id?) -> Id? {
 
   loose = others.filter(is_loose)
   loose.get(loose_above)?.choice.id
+}
+
+pub fn drop(edit outline: Outline, id: Id, menu: Id, dropped_before: Id?) {
+  outline.move(id, menu, landing(options_of(outline, menu), id, dropped_before))
 }
 
 // Without its pin, a choice is numbered by its place in the outline. So it first goes to the place

@@ -41,3 +41,30 @@ test "adding a choice, or switching its pin on or off, renumbers no other" (pins
     expect numbers_apart_from(id, switched) == numbers_apart_from(id, menus)
   }
 }
+
+fn numbers(menus: Outline) -> List<(Id, Int)> {
+  numbering.options_of(menus, main_menu).map(option => (option.choice.id, option.number))
+}
+
+test "wherever a row is dropped, the outline changes just when a number does" (
+  pins: Pins,
+  row: u8,
+) {
+  var menus = shop()
+  for pin in pins {
+    id = menus.add(main_menu, :service, Content {})
+    if pin is some(number) { menus.pin_if_free(id, number) }
+  }
+
+  loose = menus.choices.filter(choice => choice.id != main_menu and choice.pin is none)
+  moved = loose[row % loose.size].id
+  rows = numbers(menus)
+  for to in 0..=rows.size {
+    before = rows.get(to).map(it => it.0)
+    var dropped = copy menus, landed = copy menus
+    drop(edit dropped, moved, main_menu, before)
+    landed.move(moved, main_menu, landing(numbering.options_of(menus, main_menu), moved, before))
+    expect numbers(dropped) == numbers(landed)
+    expect (dropped == menus) == (numbers(dropped) == rows)
+  }
+}
