@@ -150,6 +150,7 @@ the language.
 - Words are judged when you leave their field, or press Enter in a one-line one, against the design
   from before the first key. Cancel brings that back. Harmless words are saved as they're typed. Those
   that need the question are previewed but not saved, so a reload or another tab's edit drops them.
+- A move that would change no number does nothing and leaves no Undo step, and its button is disabled.
 - A shortcut keeps the service code that it was advertised with, so a new service code breaks it.
 - A broken shortcut's number isn't reserved, and it doesn't block the export, which asks first.
 - A `{` always begins a value's name. One that isn't closed is a fault, as an unknown name is.

@@ -94,7 +94,14 @@ pub fn drop(dropped: Move) {
   move(choice_with(id_of(dropped.id)), menu, dropped.before.map(id => id_of(id)))
 }
 
-// The drop that takes a choice one row up or down, if it can go that way.
+// The drop that takes a choice one row up or down, if that would change a number.
 pub fn nudge(choice: Choice, step: Step) -> Move? {
-  if choice.pin is none { move_by(@rows, "{choice.id}", step) } else { none }
+  if choice.pin is not none { return none }
+  dropped = try move_by(@rows, "{choice.id}", step)
+  options = document.plan.stop(try choice.parent).options
+  if placing.stays_put(options, choice.id, dropped.before.map(id => id_of(id))) {
+    none
+  } else {
+    dropped
+  }
 }

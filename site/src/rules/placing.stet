@@ -20,8 +20,17 @@ fn landing(options: [Option], id: Id, dropped_before: Id?) -> Id? {
   loose.get(loose_above)?.choice.id
 }
 
+// It would land ahead of the same unpinned choice as now, so no number would change.
+pub fn stays_put(options: [Option], id: Id, dropped_before: Id?) -> Bool {
+  loose = options.filter(is_loose)
+  at = loose.find_where(option => option.choice.id == id) else return false
+  landing(options, id, dropped_before) == loose.get(at + 1)?.choice.id
+}
+
 pub fn drop(edit outline: Outline, id: Id, menu: Id, dropped_before: Id?) {
-  outline.move(id, menu, landing(options_of(outline, menu), id, dropped_before))
+  options = options_of(outline, menu)
+  if stays_put(options, id, dropped_before) { return }
+  outline.move(id, menu, landing(options, id, dropped_before))
 }
 
 // Without its pin, a choice is numbered by its place in the outline. So it first goes to the place
