@@ -14,13 +14,8 @@ experimental.
 
 ## Questions for the owner
 
-- **Does your gateway take a number from any screen of its menu?** The export lists those replies, and
-  the codes that are offered rely on them. If it doesn't, they would need More in them.
-- **Should Undo and Redo ask about shortcuts?** They restore a whole design, so undoing a repair breaks
-  its shortcut again, which is flagged, and undoing Advertise takes the code off the list.
-- **Do your adverts include answers,** as `*384*55*5*100#` would? Such a code can't be listed.
-- **Is it acceptable that a browser that's killed can lose its last minute of edits?** Stet has a safer
-  store, but saved designs would have to move to it, and an earlier release wouldn't find them there.
+- **Does the gateway need the longest values' words?** The export's `longest_values` gives only their
+  lengths, so `Wanjiku Ng'ang'a` is there as `"name": 16`. Adding the words would change its format.
 
 ## Using it
 
@@ -143,8 +138,11 @@ the language.
 ## Where the brief was silent
 
 - Back is `0` and More is `98`. Numbers carry on from one screen to the next, and pins are 1 to 97.
-- **A number works on any screen of its menu,** so a shortcut needs no More. Your gateway has to do
-  the same, and the export lists those replies.
+- **A number works on any screen of its menu,** as it does on the gateway, so a shortcut needs no More.
+  The export lists those replies.
+- A code that has answers in it, such as `*384*55*5*100#`, can't be listed.
+- Undo and Redo don't ask about shortcuts. Undoing a repair breaks its shortcut again, which is flagged.
+- A browser that's killed may lose its last minute of edits.
 - You can still list a code that has More or Back, such as `*384*55*98*7#`, since it may be on a poster
   already. **Rewording or a new limit can break such a code.**
 - Words are judged when you leave their field, or press Enter in a one-line one, against the design
