@@ -55,7 +55,9 @@ pub view Checks() {
       <span>
         "Curly quotes, long dashes, ellipses and no-break spaces can all be replaced at once."
       </span>
-      <button class="small" on.click={document.propose(@plain)}>"Use plain characters"</button>
+      <button class="primary small" on.click={document.propose(@plain)}>
+        "Use plain characters"
+      </button>
     </p>
   }
   if document.found.is_empty() {

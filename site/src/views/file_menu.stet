@@ -70,7 +70,7 @@ fn export_screens() {
   if broken.is_empty()
       or await dialog.confirm(
         "Export with {broken.size.with_noun("broken shortcut", "broken shortcuts")}?",
-        detail: broken.join("\n"),
+        detail: broken.join("\n\n"),
         accept: "Export anyway",
         is_destructive: true,
       ) {
