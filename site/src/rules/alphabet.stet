@@ -37,7 +37,4 @@ pub fn made_plain(text: Str) -> Text {
 pub proof fn gsm_adds_up(a: [u8], b: [u8]) {
   require is_gsm(a) and is_gsm(b)
   claim is_gsm(a + b)
-
-  utf8_join(a, b)
-  utf8_chars_join(a, b)
 }

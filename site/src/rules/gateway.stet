@@ -225,6 +225,7 @@ fn script_of(design: Design, plan: Plan) -> Script? {
   positions = positions_in(plan)
   var screens = Map<Text, Entry>()
   for done, at in positions {
+    // Each screen that has gone in can be sent, whichever values fill it.
     invariant every _, entry in screens { entry.fits(limit, longest_values) }
     invariant every _, entry in screens { entry.is_all_gsm(design.format.inserts) }
     invariant every earlier in positions[..done] { has_entry_for(screens, plan, earlier) }

@@ -31,6 +31,8 @@ proof fn entry_is_gsm(entry: Entry, plan: Plan, at: Position) {
     }
   } by {
     is_gsm_when_filled(entry.english, values, plan.format.inserts)
+
+    // The same goes for the other language.
     is_gsm_when_filled(entry.swahili, values, plan.format.inserts)
   }
 }

@@ -82,10 +82,6 @@ proof fn parts_are_gsm(parts: [[u8]], values: [Value], inserts: [Insert]) {
 
   earlier = parts[..parts.size - 1]
   parts_are_gsm(earlier, values, inserts)
-  gsm_adds_up(
-    earlier.flat_map(part => filled_after_brace(part, values)),
-    filled_after_brace(end, values),
-  )
 }
 
 pub proof fn is_gsm_when_filled(template: [u8], values: [Value], inserts: [Insert]) {
