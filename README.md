@@ -12,11 +12,6 @@ experimental.
     stet prove
     stet release        # writes the site to site/dist
 
-## Questions for the owner
-
-- **Does the gateway need the longest values' words?** The export's `longest_values` gives only their
-  lengths, so `Wanjiku Ng'ang'a` is there as `"name": 16`. Adding the words would change its format.
-
 ## Using it
 
 It opens with a made-up savings cooperative. Select **Electricity tokens** and press ▷ to watch a
@@ -35,6 +30,28 @@ again.
 - **Settings:** set the limit, the timeout, the customer's pace, and values such as `{name}`.
 - **File:** download or open a design, or export every screen and its replies as JSON. The browser
   keeps one design, so it asks before another replaces your own.
+
+## A service's questions
+
+A question has one of three kinds. It keeps its words when its kind changes, and moves up or down.
+
+- **Digits** takes from Fewest to Most digits, which start at 1 and 40. The handset refuses another
+  length, and says how many it needs. `0` is Back. The usual length is for timing, and an entry that
+  would put it outside Fewest to Most is refused.
+- **Pick one** has up to 97 options, numbered from 1 without pins. It breaks across screens as a menu
+  does, a number works on any of them, and every option leads on. No options, or an option with no
+  label, is a fault.
+- **Confirm** is one screen, with `1. Yes`, `2. No` and Back. Yes leads on, and No ends the session on
+  the cancelling message. Settings has those words.
+
+Back from a question's first screen returns to the first screen of the question before, or else to the
+menu. A journey takes each Pick one's last option, with a More for each screen passed, and says Yes.
+
+A Digits or Pick one question may have a name, such as `amount`. Then `{amount}` repeats its answer in
+that service's later questions and last message. Using it anywhere else is a fault, and so is a name
+that a value or another question of that service has. For fitting, previews and timing, an answer takes
+Most digits, or its longest label in that language with values at their longest. The handset shows the
+digits that were last sent, or the picked label in its current language.
 
 ## The rules that it keeps
 
