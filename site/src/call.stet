@@ -2,7 +2,8 @@
 // where the same digits lead after a change of language or of design.
 import ./document
 import ./rules/journey { Journey }
-import ./rules/session { follow, is_end, reply, screen_at }
+import ./rules/question { is_digits }
+import ./rules/session { follow, is_end, question_at, reply, screen_at }
 import ./rules/shortcut { read_digits }
 import ./rules/words { Language }
 
@@ -83,6 +84,10 @@ pub fn send() {
     @note = "This session is over. Press Restart, or dial a code."
   } else if @position is some(at) and reply(document.plan, at, sent) is not none {
     @replies.push(sent)
+  } else if is_digits(sent)
+      and @position is some(at)
+      and question_at(document.plan, at) is some(asked) {
+    @note = "This screen doesn't take {sent}. It needs {asked.lengths()}."
   } else {
     @note = "This screen doesn't take {sent}."
   }

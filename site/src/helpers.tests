@@ -21,3 +21,10 @@ pub fn export(tab: BrowserTab) {
   tab.click("File")
   tab.click("Export screens for the gateway")
 }
+
+// What's on the handset's display.
+pub fn shown(tab: BrowserTab) -> Text { tab.texts(css(".words"))[0] }
+
+pub fn send(tab: BrowserTab, replies: Str) {
+  for digits in replies.words() { enter(tab, "Reply", digits) }
+}

@@ -81,7 +81,7 @@ pub fn Design.harmed_by(self, changed: Design) -> List<Shortcut> {
   // This is asked at every key, so it makes no plans if it's proved that no code is affected.
   if @code == changed.code
       and @outline.is_arranged_like(changed.outline)
-      and @outline.has_as_many_questions_as(changed.outline)
+      and @outline.asks_like(changed.outline)
       and @shortcuts.all(it => it.is_direct()) {
     prove every now: Plan {
       every then: Plan {

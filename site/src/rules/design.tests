@@ -1,4 +1,5 @@
 import ./fixtures { airtime, bundles, call_us, help, shop }
+import ./question { Question }
 import ./session
 
 fn advertised() -> Design {
@@ -108,6 +109,14 @@ test "a design that was written by hand opens, unless its pins or its next id cl
   expect from_text(text.replace(`"next_id":3`, `"next_id":2`)) is none
 }
 
+test "a question that was saved without lengths takes 1 to 40, and ones that clash don't open" {
+  text = `{"outline":{"choices":[{"id":0,"kind":"menu","content":{}},`
+    + `{"id":1,"parent":0,"kind":"service","content":{"questions":[{"digits":10}]}}],"next_id":2}}`
+  expect from_text(text)?.outline.get(1)?.content.questions.first()
+    == Question { fewest: 1, digits: 10, most: 40 }
+  expect from_text(text.replace(`"digits":10`, `"digits":10,"most":9`)) is none
+}
+
 test "a design whose ids are as high as they go can still be worked on" {
   highest = Int.max_value()
   text = json.encode(advertised())
@@ -156,7 +165,7 @@ fn edited(take design: Design, change: Edit) -> Design {
       :add_menu(menu) => _ = design.outline.add(menu, :menu, outline.Content {})
       :add_service(menu) => _ = design.outline.add(menu, :service, outline.Content {})
       :questions(id, count) => if design.outline.get(id) is some(choice) {
-        questions = List.filled(count, outline.Question {})
+        questions = List.filled(count, Question {})
         design.outline.rewrite(id, outline.Content { ..choice.content, questions })
       }
       :move(id, menu, before) => design.outline.move(id, menu, before)

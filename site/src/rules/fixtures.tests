@@ -1,8 +1,9 @@
 import ./design { Design }
-import ./outline { Content, Outline, Question, main_menu }
+import ./outline { Content, Outline, main_menu }
 import ./paging { Format }
 import ./phrase { Insert }
 import ./plan { Plan }
+import ./question { Question }
 import ./words { Language, Words }
 
 pub const airtime = 1

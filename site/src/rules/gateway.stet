@@ -9,14 +9,23 @@ import ./phrase {
   value_of,
 }
 import ./plan { Plan }
+import ./question { is_answer }
 import ./screen { Screen, fits_when_filled }
-import ./session { Position, after_reply, is_answer, is_end, is_screen, reply, screen_at, start }
+import ./session { Position, after_reply, is_screen, question_at, reply, screen_at, start }
 
 part proofs/gateway
 
 // `replies` gives the screen that each reply leads to. A question has `answer` too, which is where
-// any other digits lead. A screen with neither ends the session.
-data Entry { choice: Text, english: Text, swahili: Text, replies: Map<Text, Text>, answer: Text? }
+// any other reply of `fewest` to `most` digits leads. A screen with neither ends the session.
+data Entry {
+  choice: Text,
+  english: Text,
+  swahili: Text,
+  replies: Map<Text, Text>,
+  answer: Text? = none,
+  fewest: Int? = none,
+  most: Int? = none,
+}
 
 data Script {
   code: Text,
@@ -48,7 +57,10 @@ spec fn screen_in(plan: Plan, at: Position) -> Screen? {
 spec fn Entry.next(self, digits: Text) -> Text? {
   if @replies.has(digits) {
     @replies.get(digits)
-  } else if is_answer(digits) {
+  } else if is_answer(digits)
+      and @fewest is some(low)
+      and @most is some(high)
+      and low <= digits.size <= high {
     @answer
   } else {
     none
@@ -180,7 +192,7 @@ fn entry_for(plan: Plan, at: Position, inserts: [Insert]) -> Entry? {
     :service => [numbering.back]
   }
 
-  is_question = stop.choice.kind == :service and not is_end(plan, at)
+  asked = question_at(plan, at)
   replies = replies_at(plan, at, numbers)
   proof no_reply_is_missing(plan, at, numbers, replies)
   Entry {
@@ -188,7 +200,9 @@ fn entry_for(plan: Plan, at: Position, inserts: [Insert]) -> Entry? {
     english,
     swahili,
     replies,
-    answer: if is_question { name_of(Position { ..at, page: at.page + 1 }) } else { none },
+    answer: asked.map(_ => name_of(Position { ..at, page: at.page + 1 })),
+    fewest: asked?.fewest,
+    most: asked?.most,
   }
 }
 

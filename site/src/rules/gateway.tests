@@ -1,9 +1,10 @@
 import ./fixtures { Spot, airtime, bundles, shop, shop_with }
 import ./findings
 import ./journey { Pace, all_journeys }
-import ./outline { Content, Outline, Pin, Question, main_menu }
+import ./outline { Content, Outline, Pin, main_menu }
 import ./paging { Format }
 import ./phrase { Insert }
+import ./question { Question }
 import ./words { Language, Words }
 
 fn with_labels(first: Words, second: Words) -> Design {

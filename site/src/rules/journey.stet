@@ -1,8 +1,9 @@
 // How many replies a service takes, and how long, for someone who reads their way to it.
 import ./numbering
-import ./outline { Choice, Digits }
+import ./outline { Choice }
 import ./plan { Plan }
-import ./session { Position, after_replies, after_reply, is_answer }
+import ./question { Digits, is_answer }
+import ./session { Position, after_replies, after_reply }
 import ./tree { is_tree }
 import ./words { Language }
 

@@ -1,5 +1,6 @@
 // The nested choices, and every way to change them.
 import json { Json }
+import ./question { Question }
 import ./tree { is_menu, is_tree, is_under, path_to }
 import ./words { Words }
 
@@ -9,11 +10,7 @@ pub const main_menu: Id = 0
 // 0 and 98 are kept for Back and More.
 pub type Pin = Int where 1 <= it <= 97, "Choose a number from 1 to 97."
 pub type Demand = Int where 0 <= it <= 100_000_000, "Enter a whole number up to 100,000,000."
-pub type Digits = Int where 1 <= it <= 40, "Enter from 1 to 40 digits."
 pub type Kind = menu | service
-
-// Something that a service asks for, such as an amount, and how many digits people answer with.
-pub data Question { prompt: Words = Words {}, digits: Digits = 4 }
 
 // `message` is a menu's heading or a service's last screen, and `demand` is in sessions a day.
 pub data Content {
@@ -28,6 +25,11 @@ pub fn Content.texts(self) -> List<Words> {
   var texts: List<Words> = [@label]
   if not @message.is_blank() { texts.push(@message) }
   texts + @questions.map(question => question.prompt)
+}
+
+pub fn Content.asks_like(self, other: Content) -> Bool {
+  @questions.size == other.questions.size
+    and every at, question in @questions { question.asks_like(other.questions[at]) }
 }
 
 pub data Choice { key id: Id, parent: Id?, kind: Kind, pin: Pin? = none, content: Content }
@@ -108,11 +110,10 @@ pub fn Outline.is_arranged_like(self, other: Outline) -> Bool {
     and every at, choice in @choices { choice.slot() == other.choices[at].slot() }
 }
 
-// Each choice is compared with the one in its position.
-pub fn Outline.has_as_many_questions_as(self, other: Outline) -> Bool {
-  @choices.size == other.choices.size and every at, choice in @choices {
-    choice.content.questions.size == other.choices[at].content.questions.size
-  }
+// Their questions take the same replies. Each choice is compared with the one in its position.
+pub fn Outline.asks_like(self, other: Outline) -> Bool {
+  @choices.size == other.choices.size
+    and every at, choice in @choices { choice.content.asks_like(other.choices[at].content) }
 }
 
 // How often the services at or under this choice are wanted.

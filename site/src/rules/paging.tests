@@ -1,4 +1,5 @@
-import ./outline { Content, Question }
+import ./outline { Content }
+import ./question { Question }
 import ./words { Language }
 
 const top = Choice {

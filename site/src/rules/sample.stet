@@ -1,9 +1,10 @@
 // The design that the page opens with: a made-up savings cooperative, with a few things to mend.
 import ./design { Design }
 import ./journey { Pace }
-import ./outline { Content, Demand, Id, Outline, Question, main_menu }
+import ./outline { Content, Demand, Id, Outline, main_menu }
 import ./paging { Format }
 import ./phrase { Insert }
+import ./question { Question }
 import ./words { Words }
 
 const pin = Question { prompt: Words("Enter your PIN", "Weka nambari yako ya siri") }

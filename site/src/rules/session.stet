@@ -4,6 +4,7 @@ import ./numbering { Option }
 import ./outline { Id, main_menu }
 import ./paging { Format }
 import ./plan { Listing, Plan, Stop, has_a_page_for, option_has_a_stop }
+import ./question { Question, is_answer, is_digits }
 import ./screen { Line, Screen }
 import ./tree { is_tree }
 
@@ -34,14 +35,15 @@ pub spec fn after_reply(plan: Plan, at: Position, digits: [u8]) -> Position? {
   if is_service and is_last { return none }
   if digits == "0" { return after_back(plan, at) }
 
-  turns_the_page = if is_service { is_answer(digits) } else { digits == "98" }
+  turns_the_page = if is_service {
+    stop.choice.content.questions.get(at.page) is some(asked) and asked.accepts(digits)
+  } else {
+    digits == "98"
+  }
+
   if turns_the_page and not is_last { return Position { ..at, page: at.page + 1 } }
   chosen = try stop.options.first_where(option => digits == "{option.number}")
   Position { stop: chosen.choice.id }
-}
-
-pub spec fn is_answer(digits: [u8]) -> Bool {
-  digits.size > 0 and digits != "0" and every byte in digits { '0' <= byte <= '9' }
 }
 
 pub spec fn after_replies(plan: Plan, replies: [Text]) -> Position? {
@@ -51,6 +53,11 @@ pub spec fn after_replies(plan: Plan, replies: [Text]) -> Position? {
 
 pub fn screen_at(plan: Plan, at: Position) -> read Screen {
   plan.stop(at.stop).pages[at.page].screen
+}
+
+pub fn question_at(plan: Plan, at: Position) -> read Question? {
+  choice = plan.stop(at.stop).choice
+  if choice.kind == :service { choice.content.questions.get(at.page) } else { none }
 }
 
 // A service's last screen ends the session.
@@ -94,7 +101,10 @@ pub fn reply(plan: Plan, at: Position, digits: Str) -> Position? {
   if digits == "{numbering.back}" { return go_back(plan, at) }
 
   stop = plan.stop(at.stop)
-  if stop.choice.kind == :service { return Position { ..at, page: at.page + 1 } }
+  if question_at(plan, at) is some(asked) {
+    return if asked.takes(digits) { Position { ..at, page: at.page + 1 } } else { none }
+  }
+
   prove every option in stop.options {
     (digits == "{option.number}") == reads_as(digits, option.number)
   } by {
@@ -104,10 +114,6 @@ pub fn reply(plan: Plan, at: Position, digits: Str) -> Position? {
   proof one_spelling(digits, numbering.more)
   if digits.starts_with("0") { return none }
   choose(stop, at, try digits.to_int())
-}
-
-pub fn is_digits(text: Str) -> Bool {
-  not text.is_empty() and text.bytes.all(byte => byte.is_digit())
 }
 
 // Where these replies lead from the first screen, or none if one of them isn't taken.

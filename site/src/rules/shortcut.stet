@@ -2,7 +2,8 @@
 import ./numbering { Option, slots_in }
 import ./outline { Choice, Id, Outline, Pin }
 import ./plan { Plan, has_a_page_for, option_has_a_stop }
-import ./session { Position, after_replies, after_reply, follow, is_digits }
+import ./question { is_digits }
+import ./session { Position, after_replies, after_reply, follow }
 import ./tree { has_distinct_ids }
 
 part proofs/shortcut
@@ -53,10 +54,10 @@ pub proof fn wording_breaks_no_direct_shortcut(it: Shortcut, before: Plan, after
   numbers_lead_alike(before, after, it.digits)
 }
 
-// Nor can it bring a dead one back, unless a new question takes its last digits as an answer.
+// Nor can it bring a dead one back, unless a question comes to take its digits as an answer.
 pub proof fn wording_revives_no_direct_shortcut(it: Shortcut, before: Plan, after: Plan) {
   require it.is_direct() and before.outline.is_arranged_like(after.outline)
-  require before.outline.has_as_many_questions_as(after.outline)
+  require before.outline.asks_like(after.outline)
   claim if after_replies(before, it.digits) is none { after_replies(after, it.digits) is none }
 
   answers_lead_alike(after, before, it.digits)

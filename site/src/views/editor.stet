@@ -2,26 +2,15 @@
 import icons { Icon }
 import ../arranging
 import ../document
-import ../rules/outline { Choice, Content, Question, main_menu }
+import ../editing { change, retype }
+import ../rules/outline { Choice, main_menu }
 import ../rules/plan { Stop }
 import ./adverts { AdvertiseButton }
 import ./journeys { JourneySummary }
 import ./placement { Placement }
+import ./questions { Questions }
 import ./screens { ListedOn, Screens }
 import ./words_fields { WordsFields }
-
-fn retype(choice: Choice, make: fn(edit Content)) {
-  var content = copy choice.content
-  make(edit content)
-  document.retype(design => design.outline.rewrite(choice.id, content))
-}
-
-// A change that's a step of its own for Undo.
-fn change(choice: Choice, make: fn(edit Content)) {
-  var content = copy choice.content
-  make(edit content)
-  document.change(design => design.outline.rewrite(choice.id, content))
-}
 
 pub view Editor(stop: Stop) {
   choice = stop.choice
@@ -90,39 +79,4 @@ view Message(choice: Choice) {
   if not names.is_empty() {
     <small class="muted">"Values that you can insert: " <code>{names.join(" ")}</code></small>
   }
-}
-
-view Questions(service: Choice) {
-  for index, question in service.content.questions key index {
-    number = index + 1
-    <div class="question">
-      <WordsFields
-        title="Question {number}"
-        words={question.prompt}
-        has_lines
-        on.write={retype(service, it => it.questions[index].prompt = value)}
-      />
-      <label>
-        "Digits"
-        <input
-          inputmode="numeric"
-          aria-label="Digits in answer {number}"
-          value={question.digits}
-          on.change={change(service, it => it.questions[index].digits = value)}
-        />
-      </label>
-      <button
-        class="ghost icon"
-        aria-label="Remove question {number}"
-        on.click={change(service, it => _ = it.questions.remove(index))}
-      >
-        <Icon name={icons.x}/>
-      </button>
-    </div>
-  }
-  <div class="row">
-    <button class="small" on.click={change(service, it => it.questions.push(Question {}))}>
-      <Icon name={icons.plus}/>"Add a question"
-    </button>
-  </div>
 }

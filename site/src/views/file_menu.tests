@@ -67,6 +67,7 @@ test "the export has each screen's words, and where each reply leads" {
     == "Mavuno Sacco. Karibu, \{name}\n7. Taarifa fupi ya akaunti\n9. Omba msaada\n0. Rudi"
   expect all.at("0.2").at("replies").at("1").text() == "1.1"
   expect all.at("1.1").at("answer").text() == "1.2"
+  expect (all.at("1.1").at("fewest").int(), all.at("1.1").at("most").int()) == (1, 40)
   expect all.at("1.2").at("replies").entries().list().is_empty()
 }
 

@@ -1,13 +1,7 @@
 import test_tabs { BrowserTab, css, open_tab, role, wait }
-import ../helpers { enter, select }
+import ../helpers { enter, select, send, shown }
 
 with test_tabs
-
-fn shown(tab: BrowserTab) -> Text { tab.texts(css(".words"))[0] }
-
-fn send(tab: BrowserTab, replies: Str) {
-  for digits in replies.words() { enter(tab, "Reply", digits) }
-}
 
 test "the same digits reach the same service in both languages" {
   tab = open_tab("/")

@@ -59,16 +59,16 @@ proof fn numbers_lead_alike(before: Plan, after: Plan, replies: [Text]) {
   }
 }
 
-proof fn has_as_many_questions(before: Plan, after: Plan, id: Id) {
+proof fn asks_alike(before: Plan, after: Plan, id: Id) {
   require before.outline.is_arranged_like(after.outline) and before.stops.has(id)
-  require before.outline.has_as_many_questions_as(after.outline)
-  claim after.stops.get(id)?.choice.content.questions.size
-    == before.stops[id].choice.content.questions.size
+  require before.outline.asks_like(after.outline)
+  claim after.stops.get(id) is some(twin)
+    and before.stops[id].choice.content.asks_like(twin.choice.content)
 }
 
 proof fn answers_lead_alike(before: Plan, after: Plan, replies: [Text]) {
   require before.outline.is_arranged_like(after.outline)
-  require before.outline.has_as_many_questions_as(after.outline)
+  require before.outline.asks_like(after.outline)
   require every sent in replies { sent != "98" and sent != "0" }
   claim if after_replies(before, replies) is some(at) { after_replies(after, replies) == at }
 
@@ -81,6 +81,6 @@ proof fn answers_lead_alike(before: Plan, after: Plan, replies: [Text]) {
     number_leads_alike(before, after, from, chosen)
   } else {
     has_same_stop(before, after, from.stop)
-    has_as_many_questions(before, after, from.stop)
+    asks_alike(before, after, from.stop)
   }
 }
