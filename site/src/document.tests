@@ -40,7 +40,7 @@ fn Field.on_the_edge(self) -> Design {
   for limit in reverse 80..=200 {
     var design = @written(sample.sacco(), @first)
     design.format.limit = limit
-    screens = design.plan().stop(main_menu).pages.size
+    screens = design.plan().stop(main_menu).page_count()
     design.advertise(send_money, List.filled(screens - 1, Text("98")) + ["2"])
     if not design.harmed_by(@written(design, "x")).is_empty() { return design }
   }

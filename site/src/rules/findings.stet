@@ -77,15 +77,12 @@ fn costly_remark(subject: Str, costly: [Char]) -> Remark {
 
 // Only the longest screen is reported, since a long heading would spoil them all.
 fn length_remark(stop: Stop, language: Language) -> Remark? {
-  longest = try stop.pages.max_by(page => page.screen.length(language))
+  pages = stop.stages.flat_map(stage => stage.filter(page => not page.screen.fits()))
+  longest = try pages.max_by(page => page.screen.length(language))
   excess = longest.screen.length(language) - longest.screen.limit
   if excess <= 0 { return none }
 
-  which = if longest.options is [only] {
-    "The screen with option {only.number}"
-  } else {
-    "A screen"
-  }
+  which = if longest.items is [only] { "The screen with option {only.number}" } else { "A screen" }
 
   amount = excess.with_noun("character", "characters")
   (:fault, "{which} is {amount} too long in {language.title}.")

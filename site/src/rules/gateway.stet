@@ -3,7 +3,7 @@ import json { Json }
 import ./alphabet { is_gsm }
 import ./design { Design }
 import ./numbering
-import ./paging { is_sound }
+import ./paging { is_sound, item_for }
 import ./phrase {
   Insert, Value, are_forms_of, can_be_sent, filled, is_gsm_template, is_gsm_when_filled, room_for,
   value_of,
@@ -11,7 +11,7 @@ import ./phrase {
 import ./plan { Plan }
 import ./question { is_answer }
 import ./screen { Screen, fits_when_filled }
-import ./session { Position, after_reply, is_screen, question_at, reply, screen_at, start }
+import ./session { Position, after_reply, is_screen, page_in, question_at, reply, screen_at, start }
 
 part proofs/gateway
 
@@ -37,21 +37,24 @@ data Script {
 
 Script is Json
 
-spec fn key_of(at: Position) -> [u8] { signed_decimal(at.stop) + "." + signed_decimal(at.page + 1) }
-
-fn name_of(at: Position) -> Text {
-  claim result == key_of(at)
-
-  "{at.stop}.{at.page + 1}"
+// A choice's id, and the screen's number among all of that choice's.
+spec fn key_of(plan: Plan, at: Position) -> [u8] {
+  stages = plan.stops.get(at.stop)?.stages else []
+  passed = stages[..at.stage.clamp(0, stages.size)].sum(pages => pages.size)
+  signed_decimal(at.stop) + "." + signed_decimal(passed + at.page + 1)
 }
 
-spec fn is_name_of(name: Text?, at: Position?) -> Bool {
-  if name is some(text) { at is some(place) and text == key_of(place) } else { at is none }
+fn name_of(plan: Plan, at: Position) -> Text {
+  claim result == key_of(plan, at)
+
+  "{at.stop}.{plan.stop(at.stop).screen_number(at.stage, at.page)}"
 }
 
-spec fn screen_in(plan: Plan, at: Position) -> Screen? {
-  plan.stops.get(at.stop)?.pages.get(at.page)?.screen
+spec fn is_name_of(name: Text?, plan: Plan, at: Position?) -> Bool {
+  if name is some(text) { at is some(place) and text == key_of(plan, place) } else { at is none }
 }
+
+spec fn screen_in(plan: Plan, at: Position) -> Screen? { page_in(plan, at)?.screen }
 
 // The screen that a gateway goes on to.
 spec fn Entry.next(self, digits: Text) -> Text? {
@@ -75,7 +78,9 @@ spec fn Entry.matches(self, plan: Plan, at: Position) -> Bool {
   screen_in(plan, at) is some(shown)
     and @english == shown.unfilled(:english)
     and @swahili == shown.unfilled(:swahili)
-    and (every digits: Text { is_name_of(@next(digits), after_reply(plan, at, digits)) })
+    and (every digits: Text {
+      is_name_of(@next(digits), plan, after_reply(plan, at, digits))
+    })
     and (@answer is none or every digits, _ in @replies { not is_answer(digits) })
 }
 
@@ -116,11 +121,11 @@ spec fn Script.is_all_gsm(self, inserts: [Insert]) -> Bool {
 }
 
 spec fn has_entry_for(screens: Map<Text, Entry>, plan: Plan, at: Position) -> Bool {
-  any name, entry in screens { name == key_of(at) and entry.matches(plan, at) }
+  any name, entry in screens { name == key_of(plan, at) and entry.matches(plan, at) }
 }
 
 spec fn Script.runs_like(self, plan: Plan) -> Bool {
-  @start == key_of(session.start) and every at: Position {
+  @start == key_of(plan, session.start) and every at: Position {
     if is_screen(plan, at) { has_entry_for(@screens, plan, at) }
   }
 }
@@ -159,7 +164,7 @@ fn longest_values_of(inserts: [Insert]) -> Map<Text, Int> {
 
 fn replies_at(plan: Plan, at: Position, numbers: [Int]) -> Map<Text, Text> {
   proved require is_screen(plan, at)
-  claim every digits, name in result { is_name_of(name, after_reply(plan, at, digits)) }
+  claim every digits, name in result { is_name_of(name, plan, after_reply(plan, at, digits)) }
   claim every digits, _ in result {
     any number in numbers { digits == "{number}" }
   }
@@ -170,7 +175,7 @@ fn replies_at(plan: Plan, at: Position, numbers: [Int]) -> Map<Text, Text> {
 
   var replies = Map<Text, Text>()
   for number in numbers {
-    if reply(plan, at, "{number}") is some(next) { replies["{number}"] = name_of(next) }
+    if reply(plan, at, "{number}") is some(next) { replies["{number}"] = name_of(plan, next) }
   }
 
   replies
@@ -200,7 +205,7 @@ fn entry_for(plan: Plan, at: Position, inserts: [Insert]) -> Entry? {
     english,
     swahili,
     replies,
-    answer: asked.map(_ => name_of(Position { ..at, page: at.page + 1 })),
+    answer: asked.map(_ => name_of(plan, Position { stop: at.stop, stage: at.stage + 1 })),
     fewest: asked?.fewest,
     most: asked?.most,
   }
@@ -215,12 +220,20 @@ fn positions_in(plan: Plan) -> List<Position> {
       positions.has(at) == (is_screen(plan, at) and not _rest.has(at.stop))
     }
 
-    pages = List.filled_by(stop.pages.size, page => Position { stop: id, page })
-    prove every at: Position {
-      if at.stop == id and is_screen(plan, at) { pages[at.page] == at }
-    }
+    spec earlier = positions
+    for stage, pages in stop.stages {
+      invariant every at: Position {
+        positions.has(at)
+          == (earlier.has(at) or (is_screen(plan, at) and at.stop == id and at.stage < stage))
+      }
 
-    positions.append(pages)
+      added = List.filled_by(pages.size, page => Position { stop: id, stage, page })
+      prove every at: Position {
+        if at.stop == id and at.stage == stage and is_screen(plan, at) { added[at.page] == at }
+      }
+
+      positions.append(added)
+    }
   }
 
   positions
@@ -251,14 +264,14 @@ fn script_of(design: Design, plan: Plan) -> Script? {
     entry = try entry_for(plan, at, design.format.inserts)
     proof entry_is_gsm(entry, plan, at)
     proof entry_fits(entry, plan, at, longest_values)
-    prove every other in positions { key_of(other) != key_of(at) or other == at } by {
-      names_differ(other, at)
+    prove every other in positions { key_of(plan, other) != key_of(plan, at) or other == at } by {
+      names_differ(plan, other, at)
     }
 
-    screens[name_of(at)] = entry
+    screens[name_of(plan, at)] = entry
   }
 
-  Script { code: design.code, limit, longest_values, start: name_of(start), screens }
+  Script { code: design.code, limit, longest_values, start: name_of(plan, start), screens }
 }
 
 spec fn Script.is_for(self, design: Design) -> Bool {
@@ -285,16 +298,23 @@ pub fn script_for(design: Design) -> Text? {
 
 // On each exported screen, the number that's printed beside a label has a reply to that choice.
 pub proof fn printed_number_leads_to_its_choice(entry: Entry, plan: Plan, at: Position, row: Int) {
-  require is_screen(plan, at) and entry.matches(plan, at)
+  require is_screen(plan, at)
+    and entry.matches(plan, at)
+    and plan.stops[at.stop].choice.kind == :menu
 
-  spec page = plan.stops[at.stop].pages[at.page]
+  spec page = plan.stops[at.stop].stages[at.stage][at.page]
 
-  require 0 <= row < page.options.size
+  require 0 <= row < page.items.size
 
-  spec option = page.options[row]
-  claim page.screen.lines.get(row + 1) is some(line)
-    and line.says(option.number, option.choice.content.label, plan.format.inserts)
-  claim is_name_of(entry.next("{option.number}"), Position { stop: option.choice.id })
+  spec item = page.items[row]
+  claim any option in plan.stops[at.stop].options {
+    item.choice == option.choice.id
+      and page.screen.lines.get(row + 1) is some(line)
+      and line.says(option.number, option.choice.content.label, plan.format.inserts)
+      and is_name_of(entry.next("{option.number}"), plan, Position { stop: option.choice.id })
+  }
 
+  prove plan.stops[at.stop].options.map(item_for).has(item)
+  option = plan.stops[at.stop].options.first_where(it => item_for(it) == item) else return
   session.number_opens_its_choice(plan, at, option)
 }

@@ -33,10 +33,10 @@ spec fn after_steps(plan: Plan, steps: [Step]) -> Position? {
   after_replies(plan, steps.map(step => step.reply))
 }
 
-// Sent from the first screen, its replies are all taken, and end on the service's last screen.
+// Sent from the first screen, its replies are all taken, and end on the service's last message.
 spec fn Journey.arrives(self, plan: Plan) -> Bool {
-  plan.stops.get(@service.id) is some(stop)
-    and after_steps(plan, @steps) == Position { stop: @service.id, page: stop.pages.size - 1 }
+  after_steps(plan, @steps)
+    == Position { stop: @service.id, stage: @service.content.questions.size }
 }
 
 proof fn one_more_step(plan: Plan, steps: [Step]) {
@@ -83,7 +83,7 @@ pub fn Journey.new(plan: Plan, service: Choice) -> Journey {
           }
       }
 
-      screen = plan.stop(listing.menu).pages[page].screen
+      screen = plan.stop(listing.menu).menu_pages()[page].screen
       number = if page < listing.page { numbering.more } else { listing.number }
       steps.push(Step {
         english: screen.length_through(number, :english),
@@ -101,12 +101,12 @@ pub fn Journey.new(plan: Plan, service: Choice) -> Journey {
     }
   }
 
-  for page, question in service.content.questions {
+  for stage, question in service.content.questions {
     invariant if is_offered {
-      after_steps(plan, steps) == Position { stop: service.id, page }
+      after_steps(plan, steps) == Position { stop: service.id, stage }
     }
 
-    screen = plan.stop(service.id).pages[page].screen
+    screen = plan.stop(service.id).stages[stage][0].screen
     steps.push(Step {
       english: screen.length(:english),
       swahili: screen.length(:swahili),

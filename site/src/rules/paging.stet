@@ -3,6 +3,7 @@
 import ./numbering { Option }
 import ./outline { Choice, Id }
 import ./phrase { Insert }
+import ./question { Question }
 import ./screen { Line, Screen }
 import ./words { Words }
 
@@ -15,11 +16,21 @@ pub data Format {
   more: Words = Words("More", "Zaidi"),
 }
 
-pub data Page { screen: Screen, options: List<Option> = [] }
+// A numbered line of a list, which in a menu stands for a choice.
+pub data Item { number: Int, label: Words, choice: Id? = none }
+
+pub fn item_for(option: Option) -> Item {
+  Item { number: option.number, label: option.choice.content.label, choice: option.choice.id }
+}
+
+pub data Page { screen: Screen, items: List<Item> = [] }
 
 pub spec fn Page.offers(self, id: Id) -> Bool {
-  any option in @options { option.choice.id == id }
+  any item in @items { item.choice == id }
 }
+
+// The pages of a menu, of one question or of a closing message.
+pub type Stage = List<Page>
 
 // A menu with no heading, or a service with no message, shows its label.
 fn message_line(choice: Choice, format: Format) -> Line {
@@ -31,17 +42,21 @@ fn message_line(choice: Choice, format: Format) -> Line {
   )
 }
 
-// Under the heading, each option's number is printed beside its own label.
-spec fn prints_its_options(page: Page, format: Format) -> Bool {
-  every at, option in page.options { page.screen.lines.get(at + 1) == option_line(option, format) }
-}
-
 spec fn is_message_of(choice: Choice, line: Line, format: Format) -> Bool {
   (label, message) = (choice.content.label, choice.content.message)
   line.says(none, if message.is_blank() { label } else { message }, format.inserts)
 }
 
-// The heading, the options, More and Back, and no other line.
+// A heading, each item's number beside its own label, More and Back, and no other line.
+pub spec fn is_list_page(page: Page, has_more: Bool, has_back: Bool, format: Format) -> Bool {
+  (lines, inserts) = (page.screen.lines, format.inserts)
+  lines.size == 1 + page.items.size + Int(has_more) + Int(has_back)
+    and (every at, item in page.items { lines[at + 1].says(item.number, item.label, inserts) })
+    and (not has_more or lines[page.items.size + 1].says(numbering.more, format.more, inserts))
+    and (not has_back or lines[lines.size - 1].says(numbering.back, format.back, inserts))
+}
+
+// Only the main menu's first page has no Back.
 pub spec fn is_menu_page(
   page: Page,
   menu: Choice,
@@ -49,76 +64,68 @@ pub spec fn is_menu_page(
   is_last: Bool,
   format: Format,
 ) -> Bool {
-  (lines, inserts) = (page.screen.lines, format.inserts)
-  has_back = not is_first or menu.parent is not none
-  lines.size == 1 + page.options.size + Int(not is_last) + Int(has_back)
-    and is_message_of(menu, lines[0], format)
-    and (every at, option in page.options {
-      lines[at + 1].says(option.number, option.choice.content.label, inserts)
-    })
-    and (is_last or lines[page.options.size + 1].says(numbering.more, format.more, inserts))
-    and (not has_back or lines[lines.size - 1].says(numbering.back, format.back, inserts))
+  is_list_page(page, not is_last, not is_first or menu.parent is not none, format)
+    and is_message_of(menu, page.screen.lines[0], format)
 }
 
-// A question and Back, or after the last question, just the message.
-pub spec fn is_service_page(page: Page, service: Choice, index: Int, format: Format) -> Bool {
-  lines = page.screen.lines
+// A question and Back.
+spec fn is_question_stage(pages: [Page], question: Question, format: Format) -> Bool {
+  pages is [page]
+    and page.items.is_empty()
+    and is_list_page(page, false, true, format)
+    and page.screen.lines[0].says(none, question.prompt, format.inserts)
+}
+
+// Each question has a stage, and after them comes just the message.
+pub spec fn is_service_stage(pages: [Page], service: Choice, index: Int, format: Format) -> Bool {
   if service.content.questions.get(index) is some(question) {
-    lines.size == 2
-      and lines[0].says(none, question.prompt, format.inserts)
-      and lines[1].says(numbering.back, format.back, format.inserts)
+    is_question_stage(pages, question, format)
   } else {
-    lines.size == 1 and is_message_of(service, lines[0], format)
+    pages is [page]
+      and page.items.is_empty()
+      and page.screen.lines is [line]
+      and is_message_of(service, line, format)
   }
 }
 
 // A page is only ever too long when it can't be split any further.
 pub spec fn is_sound(page: Page, format: Format) -> Bool {
   page.screen.limit == format.limit
-    and prints_its_options(page, format)
     and page.screen.lines.all(line => line.has_room_for(format.inserts))
-    and (page.screen.fits() or page.options.size <= 1)
+    and (page.screen.fits() or page.items.size <= 1)
 }
 
-fn option_line(option: Option, format: Format) -> Line {
-  Line(option.number, option.choice.content.label, format.inserts)
-}
+fn page_of(heading: Line, items: [Item], has_more: Bool, has_back: Bool, format: Format) -> Page {
+  claim result.items == items and result.screen.limit == format.limit
+  claim is_list_page(result, has_more, has_back, format) and result.screen.lines[0] == heading
 
-// The page that shows `options[from..to]`. Only the main menu's first page has no Back.
-fn page_between(menu: Choice, options: [Option], from: Size, to: Size, format: Format) -> Page {
-  require from <= to <= options.size
-  claim result.options == options[from..to] and result.screen.limit == format.limit
-  claim prints_its_options(result, format)
-  claim every line in result.screen.lines { line.has_room_for(format.inserts) }
-  claim is_menu_page(result, menu, from == 0, to == options.size, format)
-
-  var lines: List<Line> = [message_line(menu, format)]
-  lines.append(options[from..to].map(option => option_line(option, format)))
-  if to < options.size {
+  var lines: List<Line> = [heading]
+  lines.append(items.map(item => Line(item.number, item.label, format.inserts)))
+  if has_more {
     lines.push(Line(numbering.more, format.more, format.inserts))
   }
 
-  if from > 0 or menu.parent is not none {
+  if has_back {
     lines.push(Line(numbering.back, format.back, format.inserts))
   }
 
-  Page { screen: Screen(lines, format.limit), options: options[from..to] }
+  Page { screen: Screen(lines, format.limit), items }
 }
 
-// The last page needs no More, so all that's left may fit even though one option fewer wouldn't.
-fn fullest_page(menu: Choice, options: [Option], from: Size, format: Format) -> Page {
-  require from < options.size
-  claim 0 < result.options.size <= options.size - from
-  claim result.options == options[from..from + result.options.size]
-  claim is_sound(result, format)
-  claim is_menu_page(result, menu, from == 0, from + result.options.size == options.size, format)
+// The last page needs no More, so all that's left may fit even though one item fewer wouldn't.
+fn fullest_page(heading: Line, items: [Item], has_back: Bool, format: Format) -> Page {
+  require not items.is_empty()
+  claim 0 < result.items.size <= items.size and result.items == items[..result.items.size]
+  claim result.screen.limit == format.limit and (result.screen.fits() or result.items.size <= 1)
+  claim is_list_page(result, result.items.size < items.size, has_back, format)
+    and result.screen.lines[0] == heading
 
-  rest = page_between(menu, options, from, options.size, format)
+  rest = page_of(heading, items, false, has_back, format)
   if rest.screen.fits() { return rest }
 
-  var page = page_between(menu, options, from, from + 1, format)
-  for to in from + 2..options.size {
-    fuller = page_between(menu, options, from, to, format)
+  var page = page_of(heading, items[..1], items.size > 1, has_back, format)
+  for count in 2..items.size {
+    fuller = page_of(heading, items[..count], true, has_back, format)
     if not fuller.screen.fits() { break }
     page = fuller
   }
@@ -126,46 +133,71 @@ fn fullest_page(menu: Choice, options: [Option], from: Size, format: Format) -> 
   page
 }
 
-pub fn menu_pages(menu: Choice, options: [Option], format: Format) -> List<Page> {
-  claim result.flat_map(page => page.options) == options
-  claim every page in result { is_sound(page, format) }
-  claim not result.is_empty()
-  claim every at, page in result {
-    is_menu_page(page, menu, at == 0, at == result.size - 1, format)
+// Every page repeats the heading. Each but the first has Back, whether or not that one does.
+fn list_pages(heading: Line, items: [Item], starts_with_back: Bool, format: Format) -> Stage {
+  claim not result.is_empty() and result.flat_map(page => page.items) == items
+  claim every page in result {
+    page.screen.limit == format.limit and (page.screen.fits() or page.items.size <= 1)
   }
 
-  if options.is_empty() { return [page_between(menu, options, 0, 0, format)] }
+  claim every at, page in result {
+    is_list_page(page, at < result.size - 1, at > 0 or starts_with_back, format)
+      and page.screen.lines[0] == heading
+  }
+
+  if items.is_empty() {
+    return [page_of(heading, items, false, starts_with_back, format)]
+  }
 
   var pages = List<Page>(), from = 0
-  while from < options.size {
+  while from < items.size {
     invariant pages.is_empty() == (from == 0)
     invariant every at, done in pages {
-      is_menu_page(done, menu, at == 0, at == pages.size - 1 and from == options.size, format)
+      is_list_page(
+        done,
+        at < pages.size - 1 or from < items.size,
+        at > 0 or starts_with_back,
+        format,
+      ) and done.screen.lines[0] == heading
     }
 
-    page = fullest_page(menu, options, from, format)
-    from += page.options.size
+    page = fullest_page(heading, items[from..], from > 0 or starts_with_back, format)
+    from += page.items.size
     pages.push(page)
   }
 
   pages
 }
 
-// A service asks its questions, and then ends the session with its message.
-pub fn service_pages(service: Choice, format: Format) -> List<Page> {
-  claim every page in result { is_sound(page, format) and page.options.is_empty() }
-
-  claim result.flat_map(page => page.options).is_empty()
-  claim result.size == service.content.questions.size + 1
-  claim every at, page in result { is_service_page(page, service, at, format) }
-
-  back = Line(numbering.back, format.back, format.inserts)
-  var pages = List<Page>()
-  for question in service.content.questions {
-    prompt = Line(none, question.prompt, format.inserts)
-    pages.push(Page { screen: Screen([prompt, back], format.limit) })
+pub fn menu_pages(menu: Choice, options: [Option], format: Format) -> Stage {
+  claim result.flat_map(page => page.items) == options.map(item_for)
+  claim every page in result { is_sound(page, format) }
+  claim not result.is_empty()
+  claim every at, page in result {
+    is_menu_page(page, menu, at == 0, at == result.size - 1, format)
   }
 
-  pages.push(Page { screen: Screen([message_line(service, format)], format.limit) })
-  pages
+  list_pages(message_line(menu, format), options.map(item_for), menu.parent is not none, format)
+}
+
+fn question_pages(question: Question, format: Format) -> Stage {
+  claim not result.is_empty() and every page in result { is_sound(page, format) }
+  claim is_question_stage(result, question, format)
+
+  [page_of(Line(none, question.prompt, format.inserts), [], false, true, format)]
+}
+
+// A service asks its questions, and then ends the session with its message.
+pub fn service_stages(service: Choice, format: Format) -> List<Stage> {
+  claim result.size == service.content.questions.size + 1
+  claim every pages in result {
+    not pages.is_empty() and every page in pages { is_sound(page, format) }
+  }
+
+  claim every at, pages in result { is_service_stage(pages, service, at, format) }
+
+  var stages = List<Stage>()
+  for question in service.content.questions { stages.push(question_pages(question, format)) }
+  stages.push([Page { screen: Screen([message_line(service, format)], format.limit) }])
+  stages
 }

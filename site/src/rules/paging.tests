@@ -1,5 +1,4 @@
 import ./outline { Content }
-import ./question { Question }
 import ./words { Language }
 
 const top = Choice {
@@ -54,8 +53,8 @@ test "a service's questions offer Back, and its last screen doesn't" {
     questions: [Question { prompt: Words("Amount", "Kiasi") }],
   }
 
-  pages = service_pages(Choice { id: 1, parent: 0, kind: :service, content }, Format {})
-  expect texts(pages, :swahili) == ["Kiasi\n0. Rudi", "Lipa"]
+  stages = service_stages(Choice { id: 1, parent: 0, kind: :service, content }, Format {})
+  expect stages.flat_map(pages => texts(pages, :swahili)) == ["Kiasi\n0. Rudi", "Lipa"]
 }
 
 type Width = Int where 1 <= it <= 30

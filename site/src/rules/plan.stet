@@ -1,7 +1,10 @@
 // All the screens that an outline makes.
 import ./numbering { Option, has_distinct_numbers, is_numbered, options_of, slots_in }
 import ./outline { Choice, Id, Outline, main_menu }
-import ./paging { Format, Page, is_menu_page, is_service_page, is_sound, menu_pages, service_pages }
+import ./paging {
+  Format, Page, Stage, is_menu_page, is_service_stage, is_sound, item_for, menu_pages,
+  service_stages,
+}
 import ./session { Position, after_replies }
 import ./tree { is_menu, is_tree, parent_of }
 
@@ -11,7 +14,7 @@ part proofs/plan
 pub type Stop {
   pub readonly choice: Choice,
   pub readonly options: List<Option>,
-  pub readonly pages: List<Page>,
+  pub readonly stages: List<Stage>,
 }
   claim has_distinct_numbers(@options)
   claim every option in @options {
@@ -20,10 +23,23 @@ pub type Stop {
   claim every option in @options {
     option.number > numbering.back and option.number != numbering.more
   }
-  claim not @pages.is_empty() and @pages.flat_map(page => page.options) == @options
-  claim if @choice.kind == :service {
-    @options.is_empty() and @pages.size == @choice.content.questions.size + 1
+  claim every pages in @stages { not pages.is_empty() }
+  claim match @choice.kind {
+    :menu => @stages is [pages] and pages.flat_map(page => page.items) == @options.map(item_for)
+    :service => @options.is_empty() and @stages.size == @choice.content.questions.size + 1
   }
+
+// The pages that offer choices, of which a service has none.
+pub fn Stop.menu_pages(self) -> [Page] {
+  if @choice.kind == :menu { @stages[0] } else { [] }
+}
+
+pub fn Stop.page_count(self) -> Int { @stages.sum(pages => pages.size) }
+
+// A stop's screens are numbered from 1, through all of its stages.
+pub fn Stop.screen_number(self, stage: Int, page: Int) -> Int {
+  @stages[..stage].sum(pages => pages.size) + page + 1
+}
 
 // A menu offers each of its own choices once, and nothing else.
 pub spec fn Stop.offers_its_choices(self, outline: Outline) -> Bool {
@@ -41,10 +57,12 @@ pub spec fn Stop.is_numbered_by(self, outline: Outline) -> Bool {
 }
 
 pub spec fn Stop.is_laid_out(self, format: Format) -> Bool {
-  every at, page in @pages {
-    is_sound(page, format) and match @choice.kind {
-      :menu => is_menu_page(page, @choice, at == 0, at == @pages.size - 1, format)
-      :service => is_service_page(page, @choice, at, format)
+  every index, pages in @stages {
+    (every page in pages { is_sound(page, format) }) and match @choice.kind {
+      :menu => every at, page in pages {
+        is_menu_page(page, @choice, at == 0, at == pages.size - 1, format)
+      }
+      :service => is_service_stage(pages, @choice, index, format)
     }
   }
 }
@@ -54,18 +72,16 @@ fn Stop.new(choice: Choice, outline: Outline, format: Format) -> Stop {
     and result.offers_its_choices(outline)
     and result.is_numbered_by(outline)
     and result.is_laid_out(format)
-  claim every page in result.pages { is_sound(page, format) }
   claim if choice.kind == :menu {
-    result.pages.flat_map(page => page.options) == result.options
-      and is_permutation(result.options.map(option => option.choice), outline.children(choice.id))
+    is_permutation(result.options.map(option => option.choice), outline.children(choice.id))
   }
 
   if choice.kind == :service {
-    return Stop { choice, options: [], pages: service_pages(choice, format) }
+    return Stop { choice, options: [], stages: service_stages(choice, format) }
   }
 
   options = options_of(outline, choice.id)
-  Stop { choice, pages: menu_pages(choice, options, format), options }
+  Stop { choice, stages: [menu_pages(choice, options, format)], options }
 }
 
 pub type Plan {
@@ -81,9 +97,7 @@ pub type Plan {
 
 pub fn Plan.new(outline: Outline, format: Format) -> Plan {
   claim result.outline == outline and result.format == format
-  claim every _, stop in result.stops {
-    every page in stop.pages { is_sound(page, format) }
-  }
+  claim every _, stop in result.stops { stop.is_laid_out(format) }
 
   var stops = Map<Id, Stop>()
   for choice in outline.choices { stops[choice.id] = Stop(choice, outline, format) }
@@ -98,8 +112,8 @@ pub data Listing { menu: Id, page: Int, number: Int }
 // That page of that menu has the choice, under that number.
 pub spec fn Plan.lists(self, id: Id, listing: Listing) -> Bool {
   @stops.get(listing.menu) is some(menu)
-    and menu.pages.get(listing.page) is some(page)
-    and any option in page.options { option.choice.id == id and option.number == listing.number }
+    and menu.menu_pages().get(listing.page) is some(page)
+    and any item in page.items { item.choice == id and item.number == listing.number }
 }
 
 // The main menu isn't listed anywhere.
@@ -109,7 +123,7 @@ pub fn Plan.listing(self, id: Id) -> Listing? {
   }
 
   claim if result is some(found) {
-    every earlier in 0..found.page { not @stops[found.menu].pages[earlier].offers(id) }
+    every earlier in 0..found.page { not @stops[found.menu].menu_pages()[earlier].offers(id) }
   }
 
   claim (result is not none)
@@ -117,8 +131,8 @@ pub fn Plan.listing(self, id: Id) -> Listing? {
 
   menu = try @stops.get(id)?.choice.parent
   proof has_a_page_for(@stop(menu), @outline, @stop(id).choice)
-  for index, page in @stop(menu).pages {
-    if page.options.first_where(option => option.choice.id == id) is some(listed) {
+  for index, page in @stop(menu).menu_pages() {
+    if page.items.first_where(item => item.choice == id) is some(listed) {
       return Listing { menu, page: index, number: listed.number }
     }
   }

@@ -2,7 +2,7 @@
 // reach the same service in both.
 import ./numbering { Option }
 import ./outline { Id, main_menu }
-import ./paging { Format }
+import ./paging { Format, Page }
 import ./plan { Listing, Plan, Stop, has_a_page_for, option_has_a_stop }
 import ./question { Question, is_answer, is_digits }
 import ./screen { Line, Screen }
@@ -10,38 +10,47 @@ import ./tree { is_tree }
 
 part proofs/session
 
-pub data Position { stop: Id, page: Int = 0 }
+// A menu has one stage. A service has one for each question, and then its last message.
+pub data Position { stop: Id, stage: Int = 0, page: Int = 0 }
+
+// It's the first screen of its choice.
+pub fn Position.is_opening(self) -> Bool { @stage == 0 and @page == 0 }
 
 pub const start = Position { stop: main_menu }
 
-pub spec fn is_screen(plan: Plan, at: Position) -> Bool {
-  plan.stops.get(at.stop) is some(stop) and 0 <= at.page < stop.pages.size
+pub spec fn page_in(plan: Plan, at: Position) -> Page? {
+  plan.stops.get(at.stop)?.stages.get(at.stage)?.get(at.page)
 }
 
-// The page before, or from a first page, the page that offers this choice.
+pub spec fn is_screen(plan: Plan, at: Position) -> Bool {
+  plan.stops.get(at.stop) is some(stop)
+    and 0 <= at.stage < stop.stages.size
+    and 0 <= at.page < stop.stages[at.stage].size
+}
+
+// The page before, or the first of the question before, or else the page that offers this choice.
 pub spec fn after_back(plan: Plan, at: Position) -> Position? {
   if at.page > 0 { return Position { ..at, page: at.page - 1 } }
+  if at.stage > 0 { return Position { stop: at.stop, stage: at.stage - 1 } }
   menu = try plan.stops.get(at.stop)?.choice.parent
-  pages = try plan.stops.get(menu)?.pages
-  page = try pages.find_where(it => it.offers(at.stop))
+  page = try plan.stops.get(menu)?.menu_pages().find_where(it => it.offers(at.stop))
   Position { stop: menu, page }
 }
 
 // Where a reply leads. It picks an option only if it's that number just as it's printed.
 pub spec fn after_reply(plan: Plan, at: Position, digits: [u8]) -> Position? {
   stop = try plan.stops.get(at.stop)
-  is_service = stop.choice.kind == :service
-  is_last = at.page >= stop.pages.size - 1
-  if is_service and is_last { return none }
+  pages = try stop.stages.get(at.stage)
+  (is_service, questions) = (stop.choice.kind == :service, stop.choice.content.questions)
+  if is_service and at.stage >= questions.size { return none }
   if digits == "0" { return after_back(plan, at) }
+  if digits == "98" and at.page < pages.size - 1 { return Position { ..at, page: at.page + 1 } }
 
-  turns_the_page = if is_service {
-    stop.choice.content.questions.get(at.page) is some(asked) and asked.accepts(digits)
-  } else {
-    digits == "98"
+  if is_service {
+    is_accepted = questions[at.stage].accepts(digits)
+    return if is_accepted { Position { stop: at.stop, stage: at.stage + 1 } } else { none }
   }
 
-  if turns_the_page and not is_last { return Position { ..at, page: at.page + 1 } }
   chosen = try stop.options.first_where(option => digits == "{option.number}")
   Position { stop: chosen.choice.id }
 }
@@ -52,33 +61,29 @@ pub spec fn after_replies(plan: Plan, replies: [Text]) -> Position? {
 }
 
 pub fn screen_at(plan: Plan, at: Position) -> read Screen {
-  plan.stop(at.stop).pages[at.page].screen
+  plan.stop(at.stop).stages[at.stage][at.page].screen
 }
 
 pub fn question_at(plan: Plan, at: Position) -> read Question? {
   choice = plan.stop(at.stop).choice
-  if choice.kind == :service { choice.content.questions.get(at.page) } else { none }
+  if choice.kind == :service { choice.content.questions.get(at.stage) } else { none }
 }
 
 // A service's last screen ends the session.
 pub fn is_end(plan: Plan, at: Position) -> Bool {
   stop = plan.stop(at.stop)
-  stop.choice.kind == :service and at.page == stop.pages.size - 1
+  stop.choice.kind == :service and at.stage >= stop.choice.content.questions.size
 }
 
 // An option's number works on every page of its menu. So a shortcut never needs More, and a longer
 // label can't break one by pushing its option to the next page.
-fn choose(menu: Stop, at: Position, number: Int) -> Position? {
+fn choose(menu: Stop, number: Int) -> Position? {
   claim every option in menu.options {
     option.number != number or result == Position { stop: option.choice.id }
   }
 
-  claim if result is some(next) and next.stop != at.stop {
+  claim if result is some(next) {
     any option in menu.options { option.number == number and option.choice.id == next.stop }
-  }
-
-  if number == numbering.more and at.page < menu.pages.size - 1 {
-    return Position { ..at, page: at.page + 1 }
   }
 
   chosen = try menu.options.first_where(option => option.number == number)
@@ -89,6 +94,7 @@ fn go_back(plan: Plan, at: Position) -> Position? {
   claim result == after_back(plan, at)
 
   if at.page > 0 { return Position { ..at, page: at.page - 1 } }
+  if at.stage > 0 { return Position { stop: at.stop, stage: at.stage - 1 } }
   listing = try plan.listing(at.stop)
   Position { stop: listing.menu, page: listing.page }
 }
@@ -101,8 +107,12 @@ pub fn reply(plan: Plan, at: Position, digits: Str) -> Position? {
   if digits == "{numbering.back}" { return go_back(plan, at) }
 
   stop = plan.stop(at.stop)
+  if digits == "{numbering.more}" and at.page < stop.stages[at.stage].size - 1 {
+    return Position { ..at, page: at.page + 1 }
+  }
+
   if question_at(plan, at) is some(asked) {
-    return if asked.takes(digits) { Position { ..at, page: at.page + 1 } } else { none }
+    return if asked.takes(digits) { Position { stop: at.stop, stage: at.stage + 1 } } else { none }
   }
 
   prove every option in stop.options {
@@ -111,9 +121,8 @@ pub fn reply(plan: Plan, at: Position, digits: Str) -> Position? {
     one_spelling(digits, option.number)
   }
 
-  proof one_spelling(digits, numbering.more)
   if digits.starts_with("0") { return none }
-  choose(stop, at, try digits.to_int())
+  choose(stop, try digits.to_int())
 }
 
 // Where these replies lead from the first screen, or none if one of them isn't taken.
@@ -134,7 +143,7 @@ pub fn follow(plan: Plan, replies: [Text]) -> Position? {
 
 // An option's number opens that choice, from any page of its menu.
 pub proof fn number_opens_its_choice(plan: Plan, at: Position, option: Option) {
-  require plan.stops.get(at.stop) is some(menu) and menu.options.has(option)
+  require plan.stops.get(at.stop) is some(menu) and menu.options.has(option) and at.stage == 0
   claim after_reply(plan, at, "{option.number}") == Position { stop: option.choice.id }
 }
 
@@ -153,11 +162,12 @@ pub proof fn never_leaves_the_plan(plan: Plan, at: Position, digits: [u8]) {
 // No screen prints a number that it would then refuse.
 pub proof fn printed_number_is_taken(plan: Plan, at: Position, line: Line, number: Int) {
   require is_tree(plan.outline.choices) and is_screen(plan, at)
-  require plan.stops[at.stop].pages[at.page].screen.lines.has(line) and line.number == number
+  require plan.stops[at.stop].stages[at.stage][at.page].screen.lines.has(line)
+    and line.number == number
   claim after_reply(plan, at, "{number}") is not none
 
   stop = plan.stops[at.stop]
-  only_prints_what_it_offers(stop, plan.format, at.page, line, number)
+  only_prints_what_it_offers(stop, plan.format, at, line, number)
   if stop.options.first_where(it => it.number == number) is some(option) {
     number_opens_its_choice(plan, at, option)
   } else if number == numbering.back {

@@ -21,7 +21,7 @@ test "a number works from any page of its menu" {
 }
 
 test "a question takes any digits but a lone 0, which goes back" {
-  expect after(each("1 98", "1 0722", "1 00")) == Position { stop: airtime, page: 1 }
+  expect after(each("1 98", "1 0722", "1 00")) == Position { stop: airtime, stage: 1 }
   expect after("1 0") == start
 }
 

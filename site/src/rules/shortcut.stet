@@ -72,7 +72,7 @@ pub fn Shortcut.outcome(self, code: Str, plan: Plan) -> Text {
   if @code != code { return "has the wrong service code" }
   at = follow(plan, @digits) else return "leads nowhere"
   name = plan.stop(at.stop).choice.name()
-  if at.page == 0 { "opens {name}" } else { "lands partway through {name}" }
+  if at.is_opening() { "opens {name}" } else { "lands partway through {name}" }
 }
 
 // The first choice on the way to the target that has lost its advertised number, and that number.

@@ -100,7 +100,7 @@ view NewAdvert() {
     example = dial_string(document.current.code, ["2", "1"])
     digits = read_digits(document.current.code, @typed) else return "Type a code such as {example}."
     at = follow(document.plan, digits) else return "That code leads nowhere in these menus."
-    if at.stop == main_menu or at.page > 0 {
+    if at.stop == main_menu or not at.is_opening() {
       return "That code doesn't stop at one of the choices."
     }
 

@@ -7,8 +7,8 @@ import ../rules/plain { with_plain_characters }
 import ../workspace
 
 pub view Figures() {
-  live pages =
-    document.plan.stops.values().flat_map(stop => stop.pages.map(page => page.screen.fits()))
+  live pages = document.plan.stops.values()
+    .flat_map(stop => stop.stages.flat_map(pages => pages.map(page => page.screen.fits())))
   live fitting = @pages.count(fits => fits)
   live replies = daily_average(document.journeys, journey => journey.steps.size)
   live lost = document.journeys

@@ -2,6 +2,7 @@
 import icons { Icon }
 import widgets/toasts
 import ../editing { change, retype }
+import ../proposal
 import ../rules/outline { Choice }
 import ../rules/question { Digits, Question }
 import ./words_fields { WordsFields }
@@ -34,10 +35,38 @@ pub view Questions(service: Choice) {
 
 view Heading(service: Choice, index: Int) {
   number = index + 1
+  live last = service.content.questions.size - 1
+
+  // The focus goes with the question, so that another press moves it on.
+  fn move_to(place: Int) {
+    change(service, it => it.questions.swap(index, place))
+    is_rising = place == @last or 0 < place < index
+    if proposal.waiting is none {
+      Window.focus(if is_rising { "question-{place}-up" } else { "question-{place}-down" })
+    }
+  }
 
   <header class="row">
     <h3>"Question {number}"</h3>
     <div class="row end moves">
+      <button
+        id="question-{index}-up"
+        class="ghost icon"
+        aria-label="Move question {number} up"
+        disabled={index == 0}
+        on.click={move_to(index - 1)}
+      >
+        <Icon name={icons.arrow_up}/>
+      </button>
+      <button
+        id="question-{index}-down"
+        class="ghost icon"
+        aria-label="Move question {number} down"
+        disabled={index == @last}
+        on.click={move_to(index + 1)}
+      >
+        <Icon name={icons.arrow_down}/>
+      </button>
       <button
         class="ghost icon"
         aria-label="Remove question {number}"

@@ -1,5 +1,5 @@
 import test_tabs { BrowserTab, css, open_tab }
-import ../helpers { enter, select, send, shown }
+import ../helpers { enter, screens, select, send, shown }
 
 with test_tabs
 
@@ -64,4 +64,20 @@ test "a lower Fewest asks before it lets a dead code into the wrong service" {
   ]
   tab.click("Cancel")
   expect lengths(tab, 1) == ["2", "4", "40"]
+}
+
+test "a question moves with its lengths and the focus, and each move is a step to undo" {
+  set_time_limit(120s)
+  tab = open_tab("/")
+  select(tab, "Send money")
+  expect tab.is_disabled("Move question 1 up") and tab.is_disabled("Move question 3 down")
+  tab.click("Move question 1 down")
+  tab.press("enter")
+  expect screens(tab, "en")[..3]
+    == ["Enter amount in Ksh 0. Back", "Enter your PIN 0. Back", "Enter phone number 0. Back"]
+  expect lengths(tab, 3) == ["1", "10", "40"] and tab.is_focused("Move question 3 up")
+  tab.click("Undo")
+  expect tab.value("Question 2 in English") == "Enter phone number"
+  tab.click("Move question 2 up")
+  expect lengths(tab, 1) == ["1", "10", "40"] and tab.is_focused("Move question 1 down")
 }

@@ -7,12 +7,18 @@ import ../rules/words { Language }
 pub view Screens(stop: Stop) {
   <section class="screens" aria-label="Screens">
     <header>
-      <h3>{stop.pages.size.with_noun("screen", "screens")}</h3>
+      <h3>{stop.page_count().with_noun("screen", "screens")}</h3>
       <small class="muted">"Shown with the longest inserted values"</small>
     </header>
-    for index, page in stop.pages key index {
-      for language in Language.all {
-        <Preview screen={page.screen} language={language} number={index + 1}/>
+    for stage, pages in stop.stages key stage {
+      for index, page in pages key index {
+        for language in Language.all {
+          <Preview
+            screen={page.screen}
+            language={language}
+            number={stop.screen_number(stage, index)}
+          />
+        }
       }
     }
   </section>
@@ -27,7 +33,7 @@ pub view ListedOn(plan: Plan, id: Id) {
     <header><h3>"Offered on screen {listing.page + 1} of {menu.choice.name()}"</h3></header>
     for language in Language.all {
       <Preview
-        screen={menu.pages[listing.page].screen}
+        screen={menu.menu_pages()[listing.page].screen}
         language={language}
         number={listing.page + 1}
       />

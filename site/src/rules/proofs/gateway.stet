@@ -1,6 +1,9 @@
 part of gateway
 
-proof fn names_differ(a: Position, b: Position) { claim key_of(a) != key_of(b) or a == b }
+proof fn names_differ(plan: Plan, a: Position, b: Position) {
+  require is_screen(plan, a) and is_screen(plan, b)
+  claim key_of(plan, a) != key_of(plan, b) or a == b
+}
 
 proof fn entry_fits(entry: Entry, plan: Plan, at: Position, longest_values: Map<Text, Int>) {
   require entry.matches(plan, at) and are_the_longest(longest_values, plan.format.inserts)
@@ -8,7 +11,7 @@ proof fn entry_fits(entry: Entry, plan: Plan, at: Position, longest_values: Map<
   claim entry.fits(plan.format.limit, longest_values)
 
   shown = screen_in(plan, at) else return
-  prove is_sound(plan.stops[at.stop].pages[at.page], plan.format)
+  prove is_sound(plan.stops[at.stop].stages[at.stage][at.page], plan.format)
   prove every values: List<Value> {
     if are_within(values, longest_values) {
       filled(entry.english, values).char_count() <= shown.limit

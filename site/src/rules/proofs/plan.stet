@@ -5,9 +5,8 @@ pub proof fn has_a_page_for(menu: Stop, outline: Outline, child: Choice) {
     and outline.choices.has(child)
     and child.parent == menu.choice.id
   claim if menu.choice.kind == :menu {
-    any page in menu.pages {
-      any option in page.options { option.choice == child }
-    }
+    menu.options.any(option => option.choice == child)
+      and any page in menu.menu_pages() { page.offers(child.id) }
   }
 }
 

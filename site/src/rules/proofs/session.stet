@@ -21,28 +21,33 @@ proof fn refusal_is_final(plan: Plan, replies: [Text], sent: Int) {
 proof fn only_prints_what_it_offers(
   stop: Stop,
   format: Format,
-  page: Int,
+  at: Position,
   line: Line,
   number: Int,
 ) {
-  require stop.is_laid_out(format) and 0 <= page < stop.pages.size
-  require stop.pages[page].screen.lines.has(line) and line.number == number
+  require stop.is_laid_out(format) and 0 <= at.stage < stop.stages.size
+
+  spec pages = stop.stages[at.stage]
+
+  require 0 <= at.page < pages.size
+  require pages[at.page].screen.lines.has(line) and line.number == number
+
   claim match stop.choice.kind {
-    :service => number == numbering.back and page < stop.pages.size - 1
+    :service => number == numbering.back and at.stage < stop.choice.content.questions.size
     :menu => stop.options.any(option => option.number == number)
-      or (number == numbering.more and page < stop.pages.size - 1)
-      or (number == numbering.back and (page > 0 or stop.choice.parent is not none))
+      or (number == numbering.more and at.page < pages.size - 1)
+      or (number == numbering.back and (at.page > 0 or stop.choice.parent is not none))
   }
 
-  row = stop.pages[page].screen.lines.find(line) else return
-  if stop.pages[page].options.get(row - 1) is some(option) {
-    prove stop.options.has(option) and option.number == number
+  row = pages[at.page].screen.lines.find(line) else return
+  if pages[at.page].items.get(row - 1) is some(item) {
+    prove pages.flat_map(page => page.items).has(item) and item.number == number
   }
 }
 
 proof fn back_leads_somewhere(plan: Plan, at: Position) {
   require is_tree(plan.outline.choices) and plan.stops.has(at.stop)
-  require at.page > 0 or at.stop != main_menu
+  require at.page > 0 or at.stage > 0 or at.stop != main_menu
   claim after_back(plan, at) is not none
 
   choice = plan.stops[at.stop].choice
@@ -61,7 +66,7 @@ pub proof fn listing_is_reached(plan: Plan, id: Id, listing: Listing, page: Size
   }
 
   if not plan.lists(id, listing) { return }
-  options = plan.stops[listing.menu].pages[listing.page].options
+  options = plan.stops[listing.menu].options
   option = options.first_where(it => it.choice.id == id and it.number == listing.number) else return
   number_opens_its_choice(plan, Position { stop: listing.menu, page }, option)
 }

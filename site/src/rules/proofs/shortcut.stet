@@ -23,7 +23,7 @@ proof fn has_same_stop(before: Plan, after: Plan, id: Id) {
 
 proof fn number_leads_alike(before: Plan, after: Plan, at: Position, option: Option) {
   require before.outline.is_arranged_like(after.outline)
-  require before.stops.get(at.stop) is some(menu) and menu.options.has(option)
+  require before.stops.get(at.stop) is some(menu) and menu.options.has(option) and at.stage == 0
   claim after_reply(after, at, "{option.number}") == Position { stop: option.choice.id }
 
   id = option.choice.id
@@ -37,16 +37,17 @@ proof fn number_leads_alike(before: Plan, after: Plan, at: Position, option: Opt
   session.number_opens_its_choice(after, at, twin)
 }
 
-// Without More, a later page can only be one of a service's, and there's no way back from that.
+// Without More no page is turned, and without Back there's no way out of a service's later stages.
 proof fn numbers_lead_alike(before: Plan, after: Plan, replies: [Text]) {
   require before.outline.is_arranged_like(after.outline)
   require every sent in replies { sent != "98" and sent != "0" }
   claim if after_replies(before, replies) is some(at) {
-    if at.page == 0 {
-      after_replies(after, replies) == at
-    } else {
-      at.page > 0 and before.stops.get(at.stop)?.choice.kind == :service
-    }
+    at.page == 0
+      and if at.stage == 0 {
+        after_replies(after, replies) == at
+      } else {
+        at.stage > 0 and before.stops.get(at.stop)?.choice.kind == :service
+      }
   }
 
   latest = replies.last() else return
@@ -70,7 +71,9 @@ proof fn answers_lead_alike(before: Plan, after: Plan, replies: [Text]) {
   require before.outline.is_arranged_like(after.outline)
   require before.outline.asks_like(after.outline)
   require every sent in replies { sent != "98" and sent != "0" }
-  claim if after_replies(before, replies) is some(at) { after_replies(after, replies) == at }
+  claim if after_replies(before, replies) is some(at) {
+    at.page == 0 and after_replies(after, replies) == at
+  }
 
   latest = replies.last() else return
   earlier = replies[..replies.size - 1]
