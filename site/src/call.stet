@@ -86,7 +86,7 @@ pub fn send() {
     @replies.push(sent)
   } else if is_digits(sent)
       and @position is some(at)
-      and question_at(document.plan, at) is some(asked) {
+      and question_at(document.plan, at) is some(asked) and asked.kind == :digits {
     @note = "This screen doesn't take {sent}. It needs {asked.lengths()}."
   } else {
     @note = "This screen doesn't take {sent}."

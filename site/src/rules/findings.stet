@@ -107,9 +107,15 @@ fn stop_remarks(stop: Stop, format: Format) -> List<Remark> {
 
 fn format_findings(format: Format) -> List<Finding> {
   var found = List<Finding>()
-  for (title, words) in [("Back", format.back), ("More", format.more)] {
+  for (title, words, blank) in [
+    ("Back", format.back, "It has no label."),
+    ("More", format.more, "It has no label."),
+    ("Yes", format.yes, "It has no label."),
+    ("No", format.no, "It has no label."),
+    ("Cancelling message", format.cancelled, "It has no words."),
+  ] {
     var remarks = wording_remarks([words], format) + character_remarks([words], format.inserts)
-    if words.is_blank() { remarks.push((:fault, "It has no label.")) }
+    if words.is_blank() { remarks.push((:fault, blank)) }
     for (severity, detail) in remarks {
       found.push(Finding { severity, place: :settings, title, detail })
     }

@@ -57,6 +57,20 @@ test "a value's costly characters are reported where it's used, under its name" 
     == [`fault: Call: The value {name} has characters outside the basic GSM alphabet: €`]
 }
 
+test "Yes, No and the cancelling message need words in both languages" {
+  format = Format { yes: Words("Yes", ""), no: Words {}, cancelled: Words {} }
+  expect report(Design { outline: shop(), format }) == [
+    "fault: No: It has no label.",
+    "fault: Cancelling message: It has no words.",
+    "warning: Yes: Some Swahili is missing.",
+  ]
+}
+
+test "a cancelling message that's too long is a fault of each service that has a Confirm" {
+  expect report(shop_with(:cancelled, :swahili, "a".repeat(41)))
+    == ["fault: Airtime: A screen is 1 character too long in Swahili."]
+}
+
 test "a brace that isn't closed is a fault" {
   expect report_on_message("Hi", `Jambo {name`) == [`fault: Data: A { has no } to close it.`]
 }

@@ -37,6 +37,9 @@ pub table Spot  | is_read: Bool {
   message       | true
   back          | true
   more          | true
+  yes           | true
+  no            | true
+  cancelled     | true
   typical_value | true
   longest_value | true
   value_name    | false
@@ -49,7 +52,8 @@ pub table Spot  | is_read: Bool {
 pub fn shop_with(spot: Spot, language: Language, text: Str) -> Design {
   words = if language == :english { Words(text, "Sawa") } else { Words("OK", text) }
   var design = Design { outline: shop(), format: Format { limit: 40 } }
-  var content = Content { label: Words("Airtime", "Muda wa maongezi") }
+  sure = Question { kind: :confirm, prompt: Words("Sure?", "Sawa?") }
+  var content = Content { label: Words("Airtime", "Muda wa maongezi"), questions: [sure] }
   var used = Insert { name: "name", typical: "Ali", longest: "Amina" }
   var unused = Insert { name: "spare", typical: "1", longest: "99" }
   match spot {
@@ -59,6 +63,9 @@ pub fn shop_with(spot: Spot, language: Language, text: Str) -> Design {
     :message => content.message = words
     :back => design.format.back = words
     :more => design.format.more = words
+    :yes => design.format.yes = words
+    :no => design.format.no = words
+    :cancelled => design.format.cancelled = words
     :typical_value => used.typical = text
     :longest_value => used.longest = text
     :value_name => used.name = text

@@ -15,8 +15,8 @@ import ./session { Position, after_reply, is_screen, page_in, question_at, reply
 
 part proofs/gateway
 
-// `replies` gives the screen that each reply leads to. A question has `answer` too, which is where
-// any other reply of `fewest` to `most` digits leads. A screen with neither ends the session.
+// `replies` gives the screen that each reply leads to. A Digits question has `answer` too, which is
+// where any other reply of `fewest` to `most` digits leads. A screen with neither ends the session.
 data Entry {
   choice: Text,
   english: Text,
@@ -192,12 +192,17 @@ fn entry_for(plan: Plan, at: Position, inserts: [Insert]) -> Entry? {
   if not (can_be_sent(english, inserts) and can_be_sent(swahili, inserts)) { return none }
 
   stop = plan.stop(at.stop)
-  numbers: List<Int> = match stop.choice.kind {
-    :menu => stop.options.map(option => option.number) + [numbering.more, numbering.back]
-    :service => [numbering.back]
+  asked = question_at(plan, at)
+  var numbers = if asked is some(it) {
+    it.numbers()
+  } else {
+    stop.options.map(option => option.number)
   }
 
-  asked = question_at(plan, at)
+  if at.page < stop.stages[at.stage].size - 1 { numbers.push(numbering.more) }
+  numbers.push(numbering.back)
+
+  typed = if asked?.kind == :digits { asked } else { none }
   replies = replies_at(plan, at, numbers)
   proof no_reply_is_missing(plan, at, numbers, replies)
   Entry {
@@ -205,9 +210,9 @@ fn entry_for(plan: Plan, at: Position, inserts: [Insert]) -> Entry? {
     english,
     swahili,
     replies,
-    answer: asked.map(_ => name_of(plan, Position { stop: at.stop, stage: at.stage + 1 })),
-    fewest: asked?.fewest,
-    most: asked?.most,
+    answer: typed.map(_ => name_of(plan, Position { stop: at.stop, stage: at.stage + 1 })),
+    fewest: typed?.fewest,
+    most: typed?.most,
   }
 }
 

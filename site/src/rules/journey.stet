@@ -2,7 +2,8 @@
 import ./numbering
 import ./outline { Choice }
 import ./plan { Plan }
-import ./question { Digits, is_answer }
+import ./question { Digits, Question, is_answer, yes }
+import ./screen { Screen }
 import ./session { Position, after_replies, after_reply }
 import ./tree { is_tree }
 import ./words { Language }
@@ -55,6 +56,31 @@ fn made_up_answer(digits: Digits) -> Text {
   answer
 }
 
+// The customer reads down to the wanted line, and no further.
+fn choosing(screen: Screen, number: Int) -> Step {
+  claim result.reply == "{number}"
+
+  Step {
+    english: screen.length_through(number, :english),
+    swahili: screen.length_through(number, :swahili),
+    reply: "{number}",
+  }
+}
+
+fn answering(screen: Screen, asked: Question) -> Step {
+  claim asked.accepts(result.reply)
+
+  match asked.kind {
+    :digits => Step {
+      english: screen.length(:english),
+      swahili: screen.length(:swahili),
+      reply: made_up_answer(asked.digits),
+      is_answer: true,
+    }
+    :confirm => choosing(screen, yes)
+  }
+}
+
 pub fn Journey.new(plan: Plan, service: Choice) -> Journey {
   spec is_offered =
     is_tree(plan.outline.choices) and plan.outline.choices.has(service) and service.kind == :service
@@ -85,12 +111,7 @@ pub fn Journey.new(plan: Plan, service: Choice) -> Journey {
 
       screen = plan.stop(listing.menu).menu_pages()[page].screen
       number = if page < listing.page { numbering.more } else { listing.number }
-      steps.push(Step {
-        english: screen.length_through(number, :english),
-        swahili: screen.length_through(number, :swahili),
-        reply: "{number}",
-      })
-
+      steps.push(choosing(screen, number))
       proof one_more_step(plan, steps)
       proof session.listing_is_reached(
         plan,
@@ -106,14 +127,7 @@ pub fn Journey.new(plan: Plan, service: Choice) -> Journey {
       after_steps(plan, steps) == Position { stop: service.id, stage }
     }
 
-    screen = plan.stop(service.id).stages[stage][0].screen
-    steps.push(Step {
-      english: screen.length(:english),
-      swahili: screen.length(:swahili),
-      reply: made_up_answer(question.digits),
-      is_answer: true,
-    })
-
+    steps.push(answering(plan.stop(service.id).stages[stage][0].screen, question))
     proof one_more_step(plan, steps)
   }
 

@@ -27,6 +27,10 @@ pub fn Content.texts(self) -> List<Words> {
   texts + @questions.map(question => question.prompt)
 }
 
+pub fn Content.can_be_cancelled(self) -> Bool {
+  @questions.any(question => question.kind == :confirm)
+}
+
 pub fn Content.asks_like(self, other: Content) -> Bool {
   @questions.size == other.questions.size
     and every at, question in @questions { question.asks_like(other.questions[at]) }

@@ -3,7 +3,7 @@
 import ./numbering { Option }
 import ./outline { Choice, Id }
 import ./phrase { Insert }
-import ./question { Question }
+import ./question { Question, no, yes }
 import ./screen { Line, Screen }
 import ./words { Words }
 
@@ -14,6 +14,9 @@ pub data Format {
   inserts: List<Insert> = [],
   back: Words = Words("Back", "Rudi"),
   more: Words = Words("More", "Zaidi"),
+  yes: Words = Words("Yes", "Ndiyo"),
+  no: Words = Words("No", "Hapana"),
+  cancelled: Words = Words("Cancelled.", "Imeghairiwa."),
 }
 
 // A numbered line of a list, which in a menu stands for a choice.
@@ -68,27 +71,38 @@ pub spec fn is_menu_page(
     and is_message_of(menu, page.screen.lines[0], format)
 }
 
-// A question and Back.
-spec fn is_question_stage(pages: [Page], question: Question, format: Format) -> Bool {
-  pages is [page]
-    and page.items.is_empty()
-    and is_list_page(page, false, true, format)
-    and page.screen.lines[0].says(none, question.prompt, format.inserts)
-}
-
-// Each question has a stage, and after them comes just the message.
-pub spec fn is_service_stage(pages: [Page], service: Choice, index: Int, format: Format) -> Bool {
-  if service.content.questions.get(index) is some(question) {
-    is_question_stage(pages, question, format)
-  } else {
-    pages is [page]
-      and page.items.is_empty()
-      and page.screen.lines is [line]
-      and is_message_of(service, line, format)
+// The question's words, Yes and No if it's a Confirm, and Back.
+spec fn is_question_stage(pages: [Page], asked: Question, format: Format) -> Bool {
+  inserts = format.inserts
+  pages is [page] and page.items.is_empty() and match asked.kind {
+    :digits => page.screen.lines is [prompt, back]
+      and prompt.says(none, asked.prompt, inserts)
+      and back.says(numbering.back, format.back, inserts)
+    :confirm => page.screen.lines is [prompt, first, second, back]
+      and prompt.says(none, asked.prompt, inserts)
+      and first.says(yes, format.yes, inserts)
+      and second.says(no, format.no, inserts)
+      and back.says(numbering.back, format.back, inserts)
   }
 }
 
-// A page is only ever too long when it can't be split any further.
+// Each question has a stage. After them comes just the last message, and then the cancelling one.
+pub spec fn is_service_stage(pages: [Page], service: Choice, index: Int, format: Format) -> Bool {
+  questions = service.content.questions
+  if questions.get(index) is some(asked) { return is_question_stage(pages, asked, format) }
+
+  pages is [page]
+    and page.items.is_empty()
+    and page.screen.lines is [line]
+    and if index == questions.size {
+      is_message_of(service, line, format)
+    } else {
+      line.says(none, format.cancelled, format.inserts)
+    }
+}
+
+// A page is only ever too long when it can't be split any further. Yes and No aren't items, since a
+// Confirm is never split.
 pub spec fn is_sound(page: Page, format: Format) -> Bool {
   page.screen.limit == format.limit
     and page.screen.lines.all(line => line.has_room_for(format.inserts))
@@ -180,16 +194,27 @@ pub fn menu_pages(menu: Choice, options: [Option], format: Format) -> Stage {
   list_pages(message_line(menu, format), options.map(item_for), menu.parent is not none, format)
 }
 
-fn question_pages(question: Question, format: Format) -> Stage {
-  claim not result.is_empty() and every page in result { is_sound(page, format) }
-  claim is_question_stage(result, question, format)
-
-  [page_of(Line(none, question.prompt, format.inserts), [], false, true, format)]
+fn one_page(take lines: List<Line>, format: Format) -> Stage {
+  [Page { screen: Screen(lines, format.limit) }]
 }
 
-// A service asks its questions, and then ends the session with its message.
+fn question_pages(asked: Question, format: Format) -> Stage {
+  claim not result.is_empty() and every page in result { is_sound(page, format) }
+  claim is_question_stage(result, asked, format)
+
+  inserts = format.inserts
+  (prompt, back) = (Line(none, asked.prompt, inserts), Line(numbering.back, format.back, inserts))
+  match asked.kind {
+    :digits => one_page([prompt, back], format)
+    :confirm =>
+      one_page([prompt, Line(yes, format.yes, inserts), Line(no, format.no, inserts), back], format)
+  }
+}
+
+// A service asks its questions, and then ends the session with its message, unless a No ends it
+// first.
 pub fn service_stages(service: Choice, format: Format) -> List<Stage> {
-  claim result.size == service.content.questions.size + 1
+  claim result.size == service.content.questions.size + 1 + Int(service.content.can_be_cancelled())
   claim every pages in result {
     not pages.is_empty() and every page in pages { is_sound(page, format) }
   }
@@ -197,7 +222,11 @@ pub fn service_stages(service: Choice, format: Format) -> List<Stage> {
   claim every at, pages in result { is_service_stage(pages, service, at, format) }
 
   var stages = List<Stage>()
-  for question in service.content.questions { stages.push(question_pages(question, format)) }
-  stages.push([Page { screen: Screen([message_line(service, format)], format.limit) }])
+  for asked in service.content.questions { stages.push(question_pages(asked, format)) }
+  stages.push(one_page([message_line(service, format)], format))
+  if service.content.can_be_cancelled() {
+    stages.push(one_page([Line(none, format.cancelled, format.inserts)], format))
+  }
+
   stages
 }

@@ -11,10 +11,14 @@ fn make_plain(edit words: Words, inserts: [Insert]) {
 pub fn with_plain_characters(design: Design) -> Design {
   inserts = design.format.inserts
   var plain = copy design
-  make_plain(edit plain.format.back, inserts)
-  make_plain(edit plain.format.more, inserts)
+  edit format = plain.format
+  make_plain(edit format.back, inserts)
+  make_plain(edit format.more, inserts)
+  make_plain(edit format.yes, inserts)
+  make_plain(edit format.no, inserts)
+  make_plain(edit format.cancelled, inserts)
 
-  var texts: List<Words> = [plain.format.back, plain.format.more]
+  var texts: List<Words> = [format.back, format.more, format.yes, format.no, format.cancelled]
   for choice in design.outline.choices {
     var content = copy choice.content
     make_plain(edit content.label, inserts)

@@ -26,7 +26,9 @@ pub type Stop {
   claim every pages in @stages { not pages.is_empty() }
   claim match @choice.kind {
     :menu => @stages is [pages] and pages.flat_map(page => page.items) == @options.map(item_for)
-    :service => @options.is_empty() and @stages.size == @choice.content.questions.size + 1
+    :service => @options.is_empty()
+      and @stages.size
+        == @choice.content.questions.size + 1 + Int(@choice.content.can_be_cancelled())
   }
 
 // The pages that offer choices, of which a service has none.

@@ -3,9 +3,19 @@ import ./words { Words }
 
 pub type Digits = Int where 1 <= it <= 40, "Enter from 1 to 40 digits."
 
-// `digits` is how many people usually answer with, which is for timing.
+pub const yes = 1
+pub const no = 2
+
+pub table QuestionKind | title: Str {
+  digits               | "Digits"
+  confirm              | "Confirm"
+}
+
+// `digits` is how many people usually answer with, which is for timing. What its kind doesn't use
+// is kept, in case the kind changes back.
 pub data Question {
   prompt: Words = Words {},
+  kind: QuestionKind = :digits,
   digits: Digits = 4,
   fewest: Digits = 1,
   most: Digits = 40,
@@ -21,18 +31,34 @@ pub fn is_digits(text: Str) -> Bool {
 
 // This reply leads on to the next question.
 pub spec fn Question.accepts(self, reply: [u8]) -> Bool {
-  is_answer(reply) and @fewest <= reply.size <= @most
+  match @kind {
+    :digits => is_answer(reply) and @fewest <= reply.size <= @most
+    :confirm => reply == "1"
+  }
 }
 
 pub fn Question.takes(self, reply: Str) -> Bool {
   claim result == @accepts(reply)
 
-  is_digits(reply) and reply != "0" and @fewest <= reply.size <= @most
+  match @kind {
+    :digits => is_digits(reply) and reply != "0" and @fewest <= reply.size <= @most
+    :confirm => reply == "{yes}"
+  }
+}
+
+pub fn Question.is_declined_by(self, reply: Str) -> Bool { @kind == :confirm and reply == "{no}" }
+
+// The numbers that its screens offer, apart from More and Back.
+pub fn Question.numbers(self) -> List<Int> {
+  match @kind {
+    :digits => []
+    :confirm => [yes, no]
+  }
 }
 
 // They take the same replies, whatever their words.
 pub fn Question.asks_like(self, other: Question) -> Bool {
-  @fewest == other.fewest and @most == other.most
+  @kind == other.kind and @fewest == other.fewest and @most == other.most
 }
 
 // Returns none if the usual length would be outside the others.

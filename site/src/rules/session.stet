@@ -10,7 +10,8 @@ import ./tree { is_tree }
 
 part proofs/session
 
-// A menu has one stage. A service has one for each question, and then its last message.
+// A menu has one stage. A service has one for each question, then its last message, and
+// then its cancelling message if it has a Confirm.
 pub data Position { stop: Id, stage: Int = 0, page: Int = 0 }
 
 // It's the first screen of its choice.
@@ -47,8 +48,10 @@ pub spec fn after_reply(plan: Plan, at: Position, digits: [u8]) -> Position? {
   if digits == "98" and at.page < pages.size - 1 { return Position { ..at, page: at.page + 1 } }
 
   if is_service {
-    is_accepted = questions[at.stage].accepts(digits)
-    return if is_accepted { Position { stop: at.stop, stage: at.stage + 1 } } else { none }
+    asked = questions[at.stage]
+    if asked.accepts(digits) { return Position { stop: at.stop, stage: at.stage + 1 } }
+    is_no = asked.kind == :confirm and digits == "2"
+    return if is_no { Position { stop: at.stop, stage: questions.size + 1 } } else { none }
   }
 
   chosen = try stop.options.first_where(option => digits == "{option.number}")
@@ -69,7 +72,7 @@ pub fn question_at(plan: Plan, at: Position) -> read Question? {
   if choice.kind == :service { choice.content.questions.get(at.stage) } else { none }
 }
 
-// A service's last screen ends the session.
+// A service's last message ends the session, and so does its cancelling message.
 pub fn is_end(plan: Plan, at: Position) -> Bool {
   stop = plan.stop(at.stop)
   stop.choice.kind == :service and at.stage >= stop.choice.content.questions.size
@@ -112,7 +115,9 @@ pub fn reply(plan: Plan, at: Position, digits: Str) -> Position? {
   }
 
   if question_at(plan, at) is some(asked) {
-    return if asked.takes(digits) { Position { stop: at.stop, stage: at.stage + 1 } } else { none }
+    if asked.takes(digits) { return Position { stop: at.stop, stage: at.stage + 1 } }
+    cancelled = Position { stop: at.stop, stage: stop.choice.content.questions.size + 1 }
+    return if asked.is_declined_by(digits) { cancelled } else { none }
   }
 
   prove every option in stop.options {

@@ -1,6 +1,7 @@
-import ./fixtures { airtime, bundles, call_us, shop_plan }
+import ./fixtures { airtime, bundles, call_us, shop, shop_plan }
 import ./outline { Content, Outline, Pin }
 import ./paging { Format }
+import ./question { Question }
 import ./words { Language, Words }
 
 fn after(replies: Str) -> Position? {
@@ -27,6 +28,21 @@ test "a question takes any digits but a lone 0, which goes back" {
 
 test "a reply that a screen doesn't offer leads nowhere" {
   expect after(each("0", "4", "01", "+1", "98 98", "2 0", "1 x", "99999999999999999999")) is none
+}
+
+fn after_asking(questions: [Question], replies: Str) -> Position? {
+  var menus = shop()
+  menus.rewrite(airtime, Content { questions })
+  follow(Plan(menus, Format { limit: 60 }), "1 {replies}".words().list().map(word => Text(word)))
+}
+
+test "Yes leads on, No ends the session from any Confirm, and other replies are refused" {
+  sure = Question { kind: :confirm }
+  questions = [sure, Question {}, sure]
+  expect after_asking(questions, "1 2 1") == Position { stop: airtime, stage: 3 }
+  expect after_asking(questions, each("2", "1 1 2")) == Position { stop: airtime, stage: 4 }
+  expect after_asking(questions, "1 1 0") == Position { stop: airtime, stage: 1 }
+  expect after_asking(questions, each("3", "98", "01", "11", "2 0", "2 1", "1 1 1 2")) is none
 }
 
 // A customer who knows nothing but the screens, and sends the number that's beside a label.

@@ -21,11 +21,18 @@ fn row_for(journey: Journey, pace: Pace) -> Row {
   }
 }
 
-// As in "6 › 98 › 6 › 3 answers".
+// As in "6 › 98 › 6 › 3 answers › 1".
 fn route_text(journey: Journey) -> Text {
-  var parts = journey.steps.filter(step => not step.is_answer).map(step => step.reply)
-  answers = journey.steps.size - parts.size
-  if answers > 0 { parts.push(answers.with_noun("answer", "answers")) }
+  var parts = List<Text>(), answers = 0
+  for at, step in journey.steps {
+    answers = if step.is_answer { answers + 1 } else { 0 }
+    if not step.is_answer {
+      parts.push(step.reply)
+    } else if journey.steps.get(at + 1)?.is_answer != true {
+      parts.push(answers.with_noun("answer", "answers"))
+    }
+  }
+
   parts.join(" › ")
 }
 

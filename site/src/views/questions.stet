@@ -4,26 +4,28 @@ import widgets/toasts
 import ../editing { change, retype }
 import ../proposal
 import ../rules/outline { Choice }
-import ../rules/question { Digits, Question }
+import ../rules/question { Digits, Question, QuestionKind }
 import ./words_fields { WordsFields }
 
 pub view Questions(service: Choice) {
   for index, question in service.content.questions key index {
     <section class="question stack" aria-label="Question {index + 1}">
-      <Heading service={service} index={index}/>
+      <Heading service={service} index={index} question={question}/>
       <WordsFields
         title="Question {index + 1}"
         words={question.prompt}
         has_lines
         on.write={retype(service, it => it.questions[index].prompt = value)}
       />
-      <div class="answer">
-        <Lengths
-          question={question}
-          number={index + 1}
-          on.set={change(service, it => it.questions[index] = value)}
-        />
-      </div>
+      if question.kind == :digits {
+        <div class="answer">
+          <Lengths
+            question={question}
+            number={index + 1}
+            on.set={change(service, it => it.questions[index] = value)}
+          />
+        </div>
+      }
     </section>
   }
   <div class="row">
@@ -33,7 +35,7 @@ pub view Questions(service: Choice) {
   </div>
 }
 
-view Heading(service: Choice, index: Int) {
+view Heading(service: Choice, index: Int, question: Question) {
   number = index + 1
   live last = service.content.questions.size - 1
 
@@ -48,6 +50,13 @@ view Heading(service: Choice, index: Int) {
 
   <header class="row">
     <h3>"Question {number}"</h3>
+    <select
+      aria-label="Kind of question {number}"
+      value={question.kind}
+      on.change={change(service, it => it.questions[index].kind = value)}
+    >
+      for kind in QuestionKind.all { <option value={kind.name}>{kind.title}</option> }
+    </select>
     <div class="row end moves">
       <button
         id="question-{index}-up"

@@ -1,4 +1,4 @@
-import test_tabs { BrowserTab, css, open_tab }
+import test_tabs { BrowserTab, css, open_tab, role }
 import ../helpers { enter, screens, select, send, shown }
 
 with test_tabs
@@ -80,4 +80,34 @@ test "a question moves with its lengths and the focus, and each move is a step t
   expect tab.value("Question 2 in English") == "Enter phone number"
   tab.click("Move question 2 up")
   expect lengths(tab, 1) == ["1", "10", "40"] and tab.is_focused("Move question 1 down")
+}
+
+test "a question keeps its words and its lengths through a change of kind" {
+  set_time_limit(120s)
+  tab = open_tab("/")
+  select(tab, "Send money")
+  tab.type("Kind of question 1", "Confirm")
+  expect screens(tab, "en")[0] == "Enter phone number 1. Yes 2. No 0. Back"
+  expect screens(tab, "sw").last() == "Imeghairiwa."
+  expect not tab.is_visible("Most digits in answer 1")
+  expect tab.texts(css(".summary small")) == ["2 › 1 › 2 answers"]
+  tab.type("Kind of question 1", "Digits")
+  expect screens(tab, "en").size == 4 and lengths(tab, 1) == ["1", "10", "40"]
+}
+
+test "a Confirm has the words from Settings, and its No ends the session" {
+  set_time_limit(120s)
+  tab = open_tab("/")
+  select(tab, "Check balance")
+  tab.type("Kind of question 1", "Confirm")
+  tab.click(role(:tab, "Settings"))
+  tab.type("Yes in English", "OK")
+  tab.type("No in English", "Stop")
+  tab.type("Cancelling message in English", "Bye")
+  send(tab, "1 3")
+  expect shown(tab) == "Enter your PIN 1. OK 2. Stop 0. Back"
+  expect tab.is_visible("This screen doesn't take 3.")
+  send(tab, "2 0")
+  expect shown(tab) == "Bye"
+  expect tab.is_visible("This session is over. Press Restart, or dial a code.")
 }

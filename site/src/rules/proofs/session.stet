@@ -33,7 +33,8 @@ proof fn only_prints_what_it_offers(
   require pages[at.page].screen.lines.has(line) and line.number == number
 
   claim match stop.choice.kind {
-    :service => number == numbering.back and at.stage < stop.choice.content.questions.size
+    :service => stop.choice.content.questions.get(at.stage) is some(asked)
+      and (number == numbering.back or asked.numbers().has(number))
     :menu => stop.options.any(option => option.number == number)
       or (number == numbering.more and at.page < pages.size - 1)
       or (number == numbering.back and (at.page > 0 or stop.choice.parent is not none))
