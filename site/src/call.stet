@@ -86,7 +86,8 @@ pub fn send() {
     @replies.push(sent)
   } else if is_digits(sent)
       and @position is some(at)
-      and question_at(document.plan, at) is some(asked) and asked.kind == :digits {
+      and question_at(document.plan, at) is some(asked)
+      and asked.kind == :digits {
     @note = "This screen doesn't take {sent}. It needs {asked.lengths()}."
   } else {
     @note = "This screen doesn't take {sent}."
@@ -106,6 +107,11 @@ action play(journey: Journey) {
   pace = document.current.pace
   for index, step in journey.steps {
     if @is_withheld { break }
+    if @position is some(at) and reply(document.plan, at, step.reply) is none {
+      @note = "This question has no options yet, so no customer could get past it."
+      return
+    }
+
     is_last = index == journey.steps.size - 1
     key_ms = pace.seconds_a_key * 1000
     if not await spend(step.milliseconds(@language, pace) - (step.reply.size + 1) * key_ms) {

@@ -31,7 +31,14 @@ pub fn from_text(text: Str) -> Design? {
   }
 
   has_distinct_shortcuts = Set.of(design.shortcuts.map(it => it.id)).size == design.shortcuts.size
-  if design.outline.is_one_tree() and has_distinct_shortcuts { design } else { none }
+  has_distinct_options = design.outline.choices.all(
+    choice => choice.content.questions.all(it => it.has_distinct_options())
+  )
+  if design.outline.is_one_tree() and has_distinct_shortcuts and has_distinct_options {
+    design
+  } else {
+    none
+  }
 }
 
 pub fn Design.plan(self) -> Plan {

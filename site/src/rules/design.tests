@@ -1,4 +1,4 @@
-import ./fixtures { airtime, bundles, call_us, help, shop }
+import ./fixtures { airtime, bundles, call_us, help, picking, shop }
 import ./question { Question }
 import ./session
 
@@ -115,6 +115,15 @@ test "a question that was saved without lengths takes 1 to 40, and ones that cla
   expect from_text(text)?.outline.get(1)?.content.questions.first()
     == Question { fewest: 1, digits: 10, most: 40 }
   expect from_text(text.replace(`"digits":10`, `"digits":10,"most":9`)) is none
+}
+
+test "a Pick one opens with up to 97 options, unless two have one id" {
+  var design = advertised()
+  questions: List<Question> = [picking(Words {}, List.filled(97, Words {}))]
+  design.outline.rewrite(airtime, outline.Content { questions })
+  text = json.encode(design)
+  expect from_text(text) == design
+  expect from_text(text.replace(`{"id":97,`, each(`{"id":96,`, `{"id":98},{"id":97,`))) is none
 }
 
 test "a design whose ids are as high as they go can still be worked on" {

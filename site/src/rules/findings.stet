@@ -101,6 +101,16 @@ fn stop_remarks(stop: Stop, format: Format) -> List<Remark> {
   }
 
   if prompts.any(prompt => prompt.is_blank()) { remarks.push((:fault, "A question has no words.")) }
+  for index, asked in content.questions {
+    if not asked.can_be_answered() {
+      remarks.push((:fault, "Question {index + 1} has no options yet."))
+    }
+
+    if asked.labels().find_where(label => label.is_blank()) is some(at) {
+      remarks.push((:fault, "Option {at + 1} of question {index + 1} has no label."))
+    }
+  }
+
   texts = content.texts()
   remarks + wording_remarks(texts, format) + character_remarks(texts, format.inserts)
 }

@@ -3,7 +3,7 @@ import ./outline { Content, Outline, main_menu }
 import ./paging { Format }
 import ./phrase { Insert }
 import ./plan { Plan }
-import ./question { Question }
+import ./question { Pick, Question }
 import ./words { Language, Words }
 
 pub const airtime = 1
@@ -29,11 +29,17 @@ pub fn shop() -> Outline {
 // At this limit, Airtime is alone on the main menu's first page.
 pub fn shop_plan() -> Plan { Plan(shop(), Format { limit: 40 }) }
 
+pub fn picking(prompt: Words, labels: [Words]) -> Question {
+  options = List.filled_by(labels.size, at => Pick { id: at + 1, label: labels[at] })
+  Question { prompt, kind: :pick_one, options }
+}
+
 // Each kind of text in a design, and whether a customer reads it.
 pub table Spot  | is_read: Bool {
   label         | true
   heading       | true
   question      | true
+  option        | true
   message       | true
   back          | true
   more          | true
@@ -44,6 +50,7 @@ pub table Spot  | is_read: Bool {
   longest_value | true
   value_name    | false
   unused_value  | false
+  unused_option | false
   poster_place  | false
 }
 
@@ -60,6 +67,7 @@ pub fn shop_with(spot: Spot, language: Language, text: Str) -> Design {
     :label => content.label = words
     :heading => design.outline.rewrite(main_menu, Content { message: words })
     :question => content.questions.push(Question { prompt: words })
+    :option => content.questions.push(picking(Words("Town", "Mji"), [words]))
     :message => content.message = words
     :back => design.format.back = words
     :more => design.format.more = words
@@ -70,6 +78,7 @@ pub fn shop_with(spot: Spot, language: Language, text: Str) -> Design {
     :longest_value => used.longest = text
     :value_name => used.name = text
     :unused_value => unused.longest = text
+    :unused_option => content.questions[0].options.push(Pick { id: 1, label: words })
     :poster_place => design.advertise(bundles, ["2"], place: text)
   }
 

@@ -9,14 +9,16 @@ import ./phrase {
   value_of,
 }
 import ./plan { Plan }
-import ./question { is_answer }
+import ./question { Question, is_answer }
 import ./screen { Screen, fits_when_filled }
 import ./session { Position, after_reply, is_screen, page_in, question_at, reply, screen_at, start }
+import ./words { Words }
 
 part proofs/gateway
 
 // `replies` gives the screen that each reply leads to. A Digits question has `answer` too, which is
 // where any other reply of `fewest` to `most` digits leads. A screen with neither ends the session.
+// A Pick one's numbers are among its `replies`, and `options` has the label of each.
 data Entry {
   choice: Text,
   english: Text,
@@ -25,6 +27,7 @@ data Entry {
   answer: Text? = none,
   fewest: Int? = none,
   most: Int? = none,
+  options: Map<Text, Words>? = none,
 }
 
 data Script {
@@ -181,6 +184,15 @@ fn replies_at(plan: Plan, at: Position, numbers: [Int]) -> Map<Text, Text> {
   replies
 }
 
+fn labels_by_number(asked: Question) -> Map<Text, Words> {
+  var labels = Map<Text, Words>()
+  for at, option in asked.options {
+    labels["{at + 1}"] = Words(option.label.shown(:english), option.label.shown(:swahili))
+  }
+
+  labels
+}
+
 fn entry_for(plan: Plan, at: Position, inserts: [Insert]) -> Entry? {
   proved require is_screen(plan, at) and inserts == plan.format.inserts
   claim if result is some(entry) { entry.matches(plan, at) }
@@ -213,6 +225,7 @@ fn entry_for(plan: Plan, at: Position, inserts: [Insert]) -> Entry? {
     answer: typed.map(_ => name_of(plan, Position { stop: at.stop, stage: at.stage + 1 })),
     fewest: typed?.fewest,
     most: typed?.most,
+    options: if asked is some(it) and it.kind == :pick_one { labels_by_number(it) } else { none },
   }
 }
 

@@ -67,16 +67,26 @@ fn choosing(screen: Screen, number: Int) -> Step {
   }
 }
 
+fn typing(screen: Screen, take reply: Text) -> Step {
+  Step {
+    english: screen.length(:english),
+    swahili: screen.length(:swahili),
+    reply,
+    is_answer: true,
+  }
+}
+
+// A Pick one that has no options yet is timed as if it took a 1.
 fn answering(screen: Screen, asked: Question) -> Step {
-  claim asked.accepts(result.reply)
+  claim if asked.can_be_answered() { asked.accepts(result.reply) }
+  claim if asked.kind == :pick_one and asked.can_be_answered() {
+    result.reply == "{asked.options.size}"
+  }
 
   match asked.kind {
-    :digits => Step {
-      english: screen.length(:english),
-      swahili: screen.length(:swahili),
-      reply: made_up_answer(asked.digits),
-      is_answer: true,
-    }
+    :digits => typing(screen, made_up_answer(asked.digits))
+    :pick_one if asked.options.is_empty() => typing(screen, "1")
+    :pick_one => choosing(screen, asked.options.size)
     :confirm => choosing(screen, yes)
   }
 }
@@ -84,14 +94,16 @@ fn answering(screen: Screen, asked: Question) -> Step {
 pub fn Journey.new(plan: Plan, service: Choice) -> Journey {
   spec is_offered =
     is_tree(plan.outline.choices) and plan.outline.choices.has(service) and service.kind == :service
+  spec can_arrive = is_offered and service.content.questions.all(it => it.can_be_answered())
   claim result.service == service
-  claim if is_offered { result.arrives(plan) }
+  claim if can_arrive { result.arrives(plan) }
 
-  // Each menu on the way takes a More for each page that's passed, and then a number.
+  // Each menu and each question takes a More for each page that's passed, and then one reply.
   claim result.steps.size
-    == plan.route(service.id).sum(listing => listing.page + 1) + service.content.questions.size
+    == plan.route(service.id).sum(listing => listing.page + 1)
+      + plan.stop(service.id).stages[..service.content.questions.size].sum(pages => pages.size)
 
-  route = plan.route(service.id)
+  (route, stages) = (plan.route(service.id), plan.stop(service.id).stages)
   var steps = List<Step>()
   for depth, listing in route {
     invariant steps.size == route[..depth].sum(it => it.page + 1)
@@ -123,12 +135,32 @@ pub fn Journey.new(plan: Plan, service: Choice) -> Journey {
   }
 
   for stage, question in service.content.questions {
-    invariant if is_offered {
+    invariant steps.size == route.sum(it => it.page + 1) + stages[..stage].sum(it => it.size)
+    invariant if can_arrive {
       after_steps(plan, steps) == Position { stop: service.id, stage }
     }
 
-    steps.push(answering(plan.stop(service.id).stages[stage][0].screen, question))
-    proof one_more_step(plan, steps)
+    pages = stages[stage]
+    for index, page in pages {
+      invariant if can_arrive {
+        after_steps(plan, steps)
+          == if index < pages.size {
+            Position { stop: service.id, stage, page: index }
+          } else {
+            Position { stop: service.id, stage: stage + 1 }
+          }
+      }
+
+      is_last = index == pages.size - 1
+      steps.push(
+        if is_last {
+          answering(page.screen, question)
+        } else {
+          choosing(page.screen, numbering.more)
+        }
+      )
+      proof one_more_step(plan, steps)
+    }
   }
 
   Journey { service, steps }
@@ -141,7 +173,9 @@ pub fn all_journeys(plan: Plan) -> List<Journey> {
     plan.outline.choices.filter(choice => choice.kind == :service),
   )
   claim if is_tree(plan.outline.choices) {
-    every journey in result { journey.arrives(plan) }
+    every journey in result {
+      journey.arrives(plan) or journey.service.content.questions.any(it => not it.can_be_answered())
+    }
   }
 
   services = plan.outline.choices.filter(choice => choice.kind == :service)

@@ -24,7 +24,7 @@ pub data Content {
 pub fn Content.texts(self) -> List<Words> {
   var texts: List<Words> = [@label]
   if not @message.is_blank() { texts.push(@message) }
-  texts + @questions.map(question => question.prompt)
+  texts + @questions.flat_map(question => [question.prompt] + question.labels())
 }
 
 pub fn Content.can_be_cancelled(self) -> Bool {

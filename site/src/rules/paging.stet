@@ -71,19 +71,31 @@ pub spec fn is_menu_page(
     and is_message_of(menu, page.screen.lines[0], format)
 }
 
-// The question's words, Yes and No if it's a Confirm, and Back.
+// Every option is there once, in order, numbered from 1.
+pub spec fn are_options_of(items: [Item], asked: Question) -> Bool {
+  items.size == asked.options.size and every at, item in items {
+    item.number == at + 1 and item.label == asked.options[at].label
+  }
+}
+
+// Each page has the question's words, the replies that its kind offers, and Back.
 spec fn is_question_stage(pages: [Page], asked: Question, format: Format) -> Bool {
   inserts = format.inserts
-  pages is [page] and page.items.is_empty() and match asked.kind {
-    :digits => page.screen.lines is [prompt, back]
-      and prompt.says(none, asked.prompt, inserts)
-      and back.says(numbering.back, format.back, inserts)
-    :confirm => page.screen.lines is [prompt, first, second, back]
-      and prompt.says(none, asked.prompt, inserts)
-      and first.says(yes, format.yes, inserts)
-      and second.says(no, format.no, inserts)
-      and back.says(numbering.back, format.back, inserts)
-  }
+  (every page in pages {
+    page.screen.lines.first() is some(prompt) and prompt.says(none, asked.prompt, inserts)
+  })
+    and match asked.kind {
+      :digits =>
+        pages is [page] and page.items.is_empty() and is_list_page(page, false, true, format)
+      :pick_one => are_options_of(pages.flat_map(page => page.items), asked)
+        and every at, page in pages { is_list_page(page, at < pages.size - 1, true, format) }
+      :confirm => pages is [page]
+        and page.items.is_empty()
+        and page.screen.lines is [_, first, second, back]
+        and first.says(yes, format.yes, inserts)
+        and second.says(no, format.no, inserts)
+        and back.says(numbering.back, format.back, inserts)
+    }
 }
 
 // Each question has a stage. After them comes just the last message, and then the cancelling one.
@@ -198,6 +210,12 @@ fn one_page(take lines: List<Line>, format: Format) -> Stage {
   [Page { screen: Screen(lines, format.limit) }]
 }
 
+fn items_of(asked: Question) -> List<Item> {
+  claim are_options_of(result, asked)
+
+  List.filled_by(asked.options.size, at => Item { number: at + 1, label: asked.options[at].label })
+}
+
 fn question_pages(asked: Question, format: Format) -> Stage {
   claim not result.is_empty() and every page in result { is_sound(page, format) }
   claim is_question_stage(result, asked, format)
@@ -206,6 +224,7 @@ fn question_pages(asked: Question, format: Format) -> Stage {
   (prompt, back) = (Line(none, asked.prompt, inserts), Line(numbering.back, format.back, inserts))
   match asked.kind {
     :digits => one_page([prompt, back], format)
+    :pick_one => list_pages(prompt, items_of(asked), true, format)
     :confirm =>
       one_page([prompt, Line(yes, format.yes, inserts), Line(no, format.no, inserts), back], format)
   }

@@ -1,3 +1,4 @@
+import ./fixtures { picking }
 import ./outline { Content }
 import ./words { Language }
 
@@ -101,4 +102,15 @@ test "a menu fits if any way of breaking it does, on the fewest pages" (
     some(count) => expect pages.size == count and pages.all(page => page.screen.fits())
     none => expect pages.any(page => not page.screen.fits())
   }
+}
+
+test "a Pick one has the screens that a menu with its words and labels would" (
+  widths: List<(Width, Width)>,
+  limit: SmallLimit,
+) {
+  labels = widths.map(((english, swahili)) => Words("e".repeat(english), "s".repeat(swahili)))
+  labels_used = labels[..min(labels.size, question.most_options)]
+  menu = menu_pages(Choice { ..top, parent: 0 }, options_for(labels_used), Format { limit })
+  pages = question_pages(picking(top.content.message, labels_used), Format { limit })
+  expect pages.map(page => page.screen) == menu.map(page => page.screen)
 }

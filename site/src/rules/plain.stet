@@ -23,7 +23,13 @@ pub fn with_plain_characters(design: Design) -> Design {
     var content = copy choice.content
     make_plain(edit content.label, inserts)
     make_plain(edit content.message, inserts)
-    for edit question in content.questions { make_plain(edit question.prompt, inserts) }
+    for edit question in content.questions {
+      make_plain(edit question.prompt, inserts)
+      if question.kind == :pick_one {
+        for edit option in question.options { make_plain(edit option.label, inserts) }
+      }
+    }
+
     texts.append(content.texts())
     plain.outline.rewrite(choice.id, content)
   }

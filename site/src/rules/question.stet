@@ -3,11 +3,19 @@ import ./words { Words }
 
 pub type Digits = Int where 1 <= it <= 40, "Enter from 1 to 40 digits."
 
+// The id only lets the editor follow an option as it moves. Its number is its place in the list.
+pub data Pick { key id: Int, label: Words = Words {} }
+
+// 98 is kept for More.
+pub const most_options = 97
+pub type Picks = List<Pick> where it.size <= most_options
+
 pub const yes = 1
 pub const no = 2
 
 pub table QuestionKind | title: Str {
   digits               | "Digits"
+  pick_one             | "Pick one"
   confirm              | "Confirm"
 }
 
@@ -19,6 +27,7 @@ pub data Question {
   digits: Digits = 4,
   fewest: Digits = 1,
   most: Digits = 40,
+  options: Picks = [],
 } where fewest <= digits <= most
 
 pub spec fn is_answer(digits: [u8]) -> Bool {
@@ -33,8 +42,21 @@ pub fn is_digits(text: Str) -> Bool {
 pub spec fn Question.accepts(self, reply: [u8]) -> Bool {
   match @kind {
     :digits => is_answer(reply) and @fewest <= reply.size <= @most
+    :pick_one => any number in 1..=@options.size { reply == "{number}" }
     :confirm => reply == "1"
   }
+}
+
+// The label that this number is printed beside.
+pub fn Question.picked(self, reply: Str) -> read Words? {
+  claim every at, option in @options { reply != "{at + 1}" or result == option.label }
+  claim result is none or any number in 1..=@options.size { reply == "{number}" }
+
+  for at, option in @options {
+    if reply == "{at + 1}" { return option.label }
+  }
+
+  none
 }
 
 pub fn Question.takes(self, reply: Str) -> Bool {
@@ -42,9 +64,12 @@ pub fn Question.takes(self, reply: Str) -> Bool {
 
   match @kind {
     :digits => is_digits(reply) and reply != "0" and @fewest <= reply.size <= @most
+    :pick_one => @picked(reply) is not none
     :confirm => reply == "{yes}"
   }
 }
+
+pub fn Question.can_be_answered(self) -> Bool { @kind != :pick_one or not @options.is_empty() }
 
 pub fn Question.is_declined_by(self, reply: Str) -> Bool { @kind == :confirm and reply == "{no}" }
 
@@ -52,13 +77,34 @@ pub fn Question.is_declined_by(self, reply: Str) -> Bool { @kind == :confirm and
 pub fn Question.numbers(self) -> List<Int> {
   match @kind {
     :digits => []
+    :pick_one => List.filled_by(@options.size, at => at + 1)
     :confirm => [yes, no]
   }
 }
 
+// Its options' labels, if a customer sees them.
+pub fn Question.labels(self) -> List<Words> {
+  if @kind == :pick_one { @options.map(option => option.label) } else { [] }
+}
+
+pub fn Question.has_distinct_options(self) -> Bool {
+  Set.of(@options.map(option => option.id)).size == @options.size
+}
+
+pub fn Question.add_option(edit self) {
+  require @options.size < most_options
+
+  var id = 1
+  while @options.any(option => option.id == id) { id += 1 }
+  @options.push(Pick { id })
+}
+
 // They take the same replies, whatever their words.
 pub fn Question.asks_like(self, other: Question) -> Bool {
-  @kind == other.kind and @fewest == other.fewest and @most == other.most
+  @kind == other.kind
+    and @fewest == other.fewest
+    and @most == other.most
+    and @options.size == other.options.size
 }
 
 // Returns none if the usual length would be outside the others.

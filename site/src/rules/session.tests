@@ -1,4 +1,4 @@
-import ./fixtures { airtime, bundles, call_us, shop, shop_plan }
+import ./fixtures { airtime, bundles, call_us, picking, shop, shop_plan }
 import ./outline { Content, Outline, Pin }
 import ./paging { Format }
 import ./question { Question }
@@ -43,6 +43,18 @@ test "Yes leads on, No ends the session from any Confirm, and other replies are 
   expect after_asking(questions, each("2", "1 1 2")) == Position { stop: airtime, stage: 4 }
   expect after_asking(questions, "1 1 0") == Position { stop: airtime, stage: 1 }
   expect after_asking(questions, each("3", "98", "01", "11", "2 0", "2 1", "1 1 1 2")) is none
+}
+
+test "a Pick one's number works on any of its screens, and Back returns to its first" {
+  // At this limit, each option has a screen to itself.
+  questions = [picking(Words {}, List.filled(3, Words("a".repeat(30), ""))), Question {}]
+  expect after_asking(questions, "98 98") == Position { stop: airtime, page: 2 }
+  expect after_asking(questions, "98 98 0") == Position { stop: airtime, page: 1 }
+  expect after_asking(questions, each("3", "98 2", "98 98 1"))
+    == Position { stop: airtime, stage: 1 }
+  expect after_asking(questions, "98 98 3 0") == Position { stop: airtime }
+  expect after_asking(questions, "98 0 0") == start
+  expect after_asking(questions, each("4", "01", "+1", "98 98 98")) is none
 }
 
 // A customer who knows nothing but the screens, and sends the number that's beside a label.

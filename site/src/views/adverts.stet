@@ -37,20 +37,18 @@ pub view AdvertiseButton(choice: Choice) {
   }
 }
 
+fn set_place(id: Int, place: Str) {
+  document.retype(design => if edit design.shortcuts.first_where(it => it.id == id) is some(found) {
+    found.place = place
+  })
+}
+
 view Advert(shortcut: Shortcut) {
   live works = shortcut.works(document.current.code, document.plan)
   live repaired = if @works {
     none
   } else {
     document.current.pinned_for(document.current.working_shortcuts() + [shortcut])
-  }
-
-  fn set_place(place: Str) {
-    document.retype(
-      design => if edit design.shortcuts.first_where(it => it.id == shortcut.id) is some(found) {
-        found.place = place
-      }
-    )
   }
 
   code = shortcut.printed()
@@ -69,7 +67,7 @@ view Advert(shortcut: Shortcut) {
         aria-label="Where {code} is advertised"
         placeholder="Where is it advertised?"
         value={shortcut.place}
-        on.input={set_place(value)}
+        on.input={set_place(shortcut.id, value)}
       />
       <button aria-label="Dial {code}" on.click={call.dial(code)}>
         <Icon name={icons.phone}/>"Dial"

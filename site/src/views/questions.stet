@@ -5,6 +5,7 @@ import ../editing { change, retype }
 import ../proposal
 import ../rules/outline { Choice }
 import ../rules/question { Digits, Question, QuestionKind }
+import ./options { Options }
 import ./words_fields { WordsFields }
 
 pub view Questions(service: Choice) {
@@ -25,6 +26,8 @@ pub view Questions(service: Choice) {
             on.set={change(service, it => it.questions[index] = value)}
           />
         </div>
+      } else if question.kind == :pick_one {
+        <Options service={service} index={index} question={question}/>
       }
     </section>
   }

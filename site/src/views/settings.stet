@@ -16,7 +16,12 @@ pub view Settings() {
     <WordsFields title="More" words={format.more} on.write={retype(it => it.format.more = value)}/>
     <WordsFields title="Yes" words={format.yes} on.write={retype(it => it.format.yes = value)}/>
     <WordsFields title="No" words={format.no} on.write={retype(it => it.format.no = value)}/>
-    <WordsFields title="Cancelling message" words={format.cancelled} has_lines on.write={retype(it => it.format.cancelled = value)}/>
+    <WordsFields
+      title="Cancelling message"
+      words={format.cancelled}
+      has_lines
+      on.write={retype(it => it.format.cancelled = value)}
+    />
   </div>
 }
 

@@ -2,6 +2,7 @@ import ../document
 import ../rules/words { Language, Words }
 
 // A field for each language, side by side. `fallback` is what's shown if both are left empty.
+// Bare fields are for a row of a list, and only a screen reader gives their title.
 pub view WordsFields(
   title: Str,
   words: Words,
@@ -9,6 +10,7 @@ pub view WordsFields(
   fallback: Words = Words {},
   has_lines: Bool = false,
   is_needed: Bool = false,
+  is_bare: Bool = false,
 ) {
   // This is decided once, so that emptying the Swahili field doesn't take the focus from it.
   var starts_focused = is_needed and words.is_blank()
@@ -23,7 +25,7 @@ pub view WordsFields(
     for language in Language.all {
       hint = if words.is_blank() { fallback.shown(language) } else { words.shown(language) }
       <label>
-        "{title} in {language.title}"
+        <span class.sr-only={is_bare}>"{title} in {language.title}"</span>
         if has_lines {
           <textarea
             rows="1"
@@ -37,7 +39,7 @@ pub view WordsFields(
             lang={language.tag}
             autocomplete="off"
             autofocus={@starts_focused and language == :english}
-            placeholder={hint}
+            placeholder={if is_bare and hint.is_empty() { language.title } else { hint }}
             value={words.written(language)}
             on.input={write(language, value)}
             on.keydown.enter={document.end_typing()}

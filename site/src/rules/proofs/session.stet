@@ -34,7 +34,9 @@ proof fn only_prints_what_it_offers(
 
   claim match stop.choice.kind {
     :service => stop.choice.content.questions.get(at.stage) is some(asked)
-      and (number == numbering.back or asked.numbers().has(number))
+      and (number == numbering.back
+        or asked.numbers().has(number)
+        or (number == numbering.more and at.page < pages.size - 1))
     :menu => stop.options.any(option => option.number == number)
       or (number == numbering.more and at.page < pages.size - 1)
       or (number == numbering.back and (at.page > 0 or stop.choice.parent is not none))
