@@ -3,10 +3,11 @@ import extra/viewers
 import ./alphabet { costly_in }
 import ./design { Design }
 import ./journey { Journey, Pace }
-import ./outline { Id }
+import ./outline { Content, Id }
 import ./paging { Format }
-import ./phrase { Insert, has_unclosed_brace, own_words, unknown_names }
+import ./phrase { Insert, has_unclosed_brace, own_words, unknown_names, uses_name, with_names }
 import ./plan { Plan, Stop }
+import ./question { answer_names }
 import ./words { Language, Words }
 
 // A fault stops the screens from being exported, and a danger hurts some customers.
@@ -31,7 +32,7 @@ fn made_visible(character: Char) -> Text {
 
 type Remark = (Severity, Text)
 
-fn wording_remarks(texts: [Words], format: Format) -> List<Remark> {
+fn wording_remarks(texts: [Words], inserts: [Insert]) -> List<Remark> {
   var remarks = List<Remark>()
   for words in texts.filter(it => not it.is_blank()) {
     for language in Language.all {
@@ -40,7 +41,7 @@ fn wording_remarks(texts: [Words], format: Format) -> List<Remark> {
         remarks.push_unique((:warning, "Some {language.title} is missing."))
       }
 
-      for name in unknown_names(template, format.inserts) {
+      for name in unknown_names(template, inserts) {
         remarks.push_unique(
           (:fault, "\{{name}} isn't an inserted value, so its length is unknown.")
         )
@@ -88,6 +89,36 @@ fn length_remark(stop: Stop, language: Language) -> Remark? {
   (:fault, "{which} is {amount} too long in {language.title}.")
 }
 
+// A name has to mean one thing, and can't be used until its question has been answered.
+fn naming_remarks(content: Content, inserts: [Insert]) -> List<Remark> {
+  var remarks = List<Remark>()
+  for index, asked in content.questions {
+    name = asked.answer_name()
+    if name.is_empty() { continue }
+
+    if inserts.any(insert => insert.name == name) {
+      remarks.push((:fault, "Question {index + 1} is named {name}, and so is a value in Settings."))
+    } else if content.questions[..index].find_where(it => it.answer_name() == name) is some(first) {
+      remarks.push((:fault, "Questions {first + 1} and {index + 1} are both named {name}."))
+    } else if is_used_too_soon(name, content, index) {
+      remarks.push(
+        (
+          :fault,
+          "\{{name}} can only be used in the words of the questions after question {index + 1}, and in the last message.",
+        )
+      )
+    }
+  }
+
+  remarks
+}
+
+fn is_used_too_soon(name: Str, content: Content, index: Int) -> Bool {
+  prompts = content.questions[..index + 1].map(asked => asked.prompt)
+  texts = [content.label] + prompts + content.questions.flat_map(asked => asked.labels())
+  texts.any(words => uses_name(words.english, name) or uses_name(words.swahili, name))
+}
+
 fn stop_remarks(stop: Stop, format: Format) -> List<Remark> {
   var remarks = Language.all.filter_map(language => length_remark(stop, language))
   content = stop.choice.content
@@ -112,7 +143,13 @@ fn stop_remarks(stop: Stop, format: Format) -> List<Remark> {
   }
 
   texts = content.texts()
-  remarks + wording_remarks(texts, format) + character_remarks(texts, format.inserts)
+  var known = copy format.inserts
+  if stop.choice.kind == :service {
+    remarks.append(naming_remarks(content, format.inserts))
+    known = with_names(known, answer_names(content.questions))
+  }
+
+  remarks + wording_remarks(texts, known) + character_remarks(texts, known)
 }
 
 fn format_findings(format: Format) -> List<Finding> {
@@ -124,7 +161,8 @@ fn format_findings(format: Format) -> List<Finding> {
     ("No", format.no, "It has no label."),
     ("Cancelling message", format.cancelled, "It has no words."),
   ] {
-    var remarks = wording_remarks([words], format) + character_remarks([words], format.inserts)
+    var remarks =
+      wording_remarks([words], format.inserts) + character_remarks([words], format.inserts)
     if words.is_blank() { remarks.push((:fault, blank)) }
     for (severity, detail) in remarks {
       found.push(Finding { severity, place: :settings, title, detail })

@@ -3,7 +3,7 @@ import json { Json }
 import ./alphabet { is_gsm }
 import ./design { Design }
 import ./numbering
-import ./paging { is_sound, item_for }
+import ./paging { item_for }
 import ./phrase {
   Insert, Value, are_forms_of, can_be_sent, filled, is_gsm_template, is_gsm_when_filled, room_for,
   value_of,

@@ -1,5 +1,6 @@
 // Breaks a menu or a service into pages. Each break is chosen once for both languages, so an option
 // is on the same page in each.
+import ./answer { Answer, repeatable_at }
 import ./numbering { Option }
 import ./outline { Choice, Id }
 import ./phrase { Insert }
@@ -36,18 +37,15 @@ pub spec fn Page.offers(self, id: Id) -> Bool {
 pub type Stage = List<Page>
 
 // A menu with no heading, or a service with no message, shows its label.
-fn message_line(choice: Choice, format: Format) -> Line {
+fn message_line(choice: Choice, answers: [Answer], format: Format) -> Line {
   content = choice.content
-  Line(
-    none,
-    if content.message.is_blank() { content.label } else { content.message },
-    format.inserts,
-  )
+  words = if content.message.is_blank() { content.label } else { content.message }
+  Line.repeating(words, format.inserts, answers)
 }
 
-spec fn is_message_of(choice: Choice, line: Line, format: Format) -> Bool {
+spec fn is_message_of(choice: Choice, line: Line, answers: [Answer], format: Format) -> Bool {
   (label, message) = (choice.content.label, choice.content.message)
-  line.says(none, if message.is_blank() { label } else { message }, format.inserts)
+  line.repeats(if message.is_blank() { label } else { message }, format.inserts, answers)
 }
 
 // A heading, each item's number beside its own label, More and Back, and no other line.
@@ -68,7 +66,7 @@ pub spec fn is_menu_page(
   format: Format,
 ) -> Bool {
   is_list_page(page, not is_last, not is_first or menu.parent is not none, format)
-    and is_message_of(menu, page.screen.lines[0], format)
+    and is_message_of(menu, page.screen.lines[0], [], format)
 }
 
 // Every option is there once, in order, numbered from 1.
@@ -79,10 +77,15 @@ pub spec fn are_options_of(items: [Item], asked: Question) -> Bool {
 }
 
 // Each page has the question's words, the replies that its kind offers, and Back.
-spec fn is_question_stage(pages: [Page], asked: Question, format: Format) -> Bool {
+spec fn is_question_stage(
+  pages: [Page],
+  asked: Question,
+  answers: [Answer],
+  format: Format,
+) -> Bool {
   inserts = format.inserts
   (every page in pages {
-    page.screen.lines.first() is some(prompt) and prompt.says(none, asked.prompt, inserts)
+    page.screen.lines.first() is some(prompt) and prompt.repeats(asked.prompt, inserts, answers)
   })
     and match asked.kind {
       :digits =>
@@ -99,25 +102,31 @@ spec fn is_question_stage(pages: [Page], asked: Question, format: Format) -> Boo
 }
 
 // Each question has a stage. After them comes just the last message, and then the cancelling one.
-pub spec fn is_service_stage(pages: [Page], service: Choice, index: Int, format: Format) -> Bool {
+pub spec fn is_service_stage(
+  pages: [Page],
+  service: Choice,
+  index: Int,
+  answers: [Answer],
+  format: Format,
+) -> Bool {
   questions = service.content.questions
-  if questions.get(index) is some(asked) { return is_question_stage(pages, asked, format) }
+  if questions.get(index) is some(asked) { return is_question_stage(pages, asked, answers, format) }
 
   pages is [page]
     and page.items.is_empty()
     and page.screen.lines is [line]
     and if index == questions.size {
-      is_message_of(service, line, format)
+      is_message_of(service, line, answers, format)
     } else {
-      line.says(none, format.cancelled, format.inserts)
+      line.repeats(format.cancelled, format.inserts, [])
     }
 }
 
 // A page is only ever too long when it can't be split any further. Yes and No aren't items, since a
 // Confirm is never split.
-pub spec fn is_sound(page: Page, format: Format) -> Bool {
+pub spec fn is_sound(page: Page, answers: [Answer], format: Format) -> Bool {
   page.screen.limit == format.limit
-    and page.screen.lines.all(line => line.has_room_for(format.inserts))
+    and page.screen.has_room_for(format.inserts, answers)
     and (page.screen.fits() or page.items.size <= 1)
 }
 
@@ -197,13 +206,13 @@ fn list_pages(heading: Line, items: [Item], starts_with_back: Bool, format: Form
 
 pub fn menu_pages(menu: Choice, options: [Option], format: Format) -> Stage {
   claim result.flat_map(page => page.items) == options.map(item_for)
-  claim every page in result { is_sound(page, format) }
+  claim every page in result { is_sound(page, [], format) }
   claim not result.is_empty()
   claim every at, page in result {
     is_menu_page(page, menu, at == 0, at == result.size - 1, format)
   }
 
-  list_pages(message_line(menu, format), options.map(item_for), menu.parent is not none, format)
+  list_pages(message_line(menu, [], format), options.map(item_for), menu.parent is not none, format)
 }
 
 fn one_page(take lines: List<Line>, format: Format) -> Stage {
@@ -216,12 +225,13 @@ fn items_of(asked: Question) -> List<Item> {
   List.filled_by(asked.options.size, at => Item { number: at + 1, label: asked.options[at].label })
 }
 
-fn question_pages(asked: Question, format: Format) -> Stage {
-  claim not result.is_empty() and every page in result { is_sound(page, format) }
-  claim is_question_stage(result, asked, format)
+fn question_pages(asked: Question, answers: [Answer], format: Format) -> Stage {
+  claim not result.is_empty() and every page in result { is_sound(page, answers, format) }
+  claim is_question_stage(result, asked, answers, format)
 
   inserts = format.inserts
-  (prompt, back) = (Line(none, asked.prompt, inserts), Line(numbering.back, format.back, inserts))
+  prompt = Line.repeating(asked.prompt, inserts, answers)
+  back = Line(numbering.back, format.back, inserts)
   match asked.kind {
     :digits => one_page([prompt, back], format)
     :pick_one => list_pages(prompt, items_of(asked), true, format)
@@ -232,19 +242,26 @@ fn question_pages(asked: Question, format: Format) -> Stage {
 
 // A service asks its questions, and then ends the session with its message, unless a No ends it
 // first.
-pub fn service_stages(service: Choice, format: Format) -> List<Stage> {
+pub fn service_stages(service: Choice, answers: [Answer], format: Format) -> List<Stage> {
+  require answers.size == service.content.questions.size
   claim result.size == service.content.questions.size + 1 + Int(service.content.can_be_cancelled())
-  claim every pages in result {
-    not pages.is_empty() and every page in pages { is_sound(page, format) }
+  claim every at, pages in result {
+    not pages.is_empty()
+      and every page in pages { is_sound(page, repeatable_at(answers, at), format) }
   }
 
-  claim every at, pages in result { is_service_stage(pages, service, at, format) }
+  claim every at, pages in result {
+    is_service_stage(pages, service, at, repeatable_at(answers, at), format)
+  }
 
   var stages = List<Stage>()
-  for asked in service.content.questions { stages.push(question_pages(asked, format)) }
-  stages.push(one_page([message_line(service, format)], format))
+  for at, asked in service.content.questions {
+    stages.push(question_pages(asked, answers[..at], format))
+  }
+
+  stages.push(one_page([message_line(service, answers, format)], format))
   if service.content.can_be_cancelled() {
-    stages.push(one_page([Line(none, format.cancelled, format.inserts)], format))
+    stages.push(one_page([Line.repeating(format.cancelled, format.inserts, [])], format))
   }
 
   stages

@@ -54,7 +54,8 @@ test "a service's questions offer Back, and its last screen doesn't" {
     questions: [Question { prompt: Words("Amount", "Kiasi") }],
   }
 
-  stages = service_stages(Choice { id: 1, parent: 0, kind: :service, content }, Format {})
+  answers = content.questions.map(asked => answer.longest_answer(asked, []))
+  stages = service_stages(Choice { id: 1, parent: 0, kind: :service, content }, answers, Format {})
   expect stages.flat_map(pages => texts(pages, :swahili)) == ["Kiasi\n0. Rudi", "Lipa"]
 }
 
@@ -111,6 +112,6 @@ test "a Pick one has the screens that a menu with its words and labels would" (
   labels = widths.map(((english, swahili)) => Words("e".repeat(english), "s".repeat(swahili)))
   labels_used = labels[..min(labels.size, question.most_options)]
   menu = menu_pages(Choice { ..top, parent: 0 }, options_for(labels_used), Format { limit })
-  pages = question_pages(picking(top.content.message, labels_used), Format { limit })
+  pages = question_pages(picking(top.content.message, labels_used), [], Format { limit })
   expect pages.map(page => page.screen) == menu.map(page => page.screen)
 }

@@ -199,8 +199,15 @@ pub fn Insert.costly(self) -> List<Char> {
   costly_in(@typical) + costly_in(@longest)
 }
 
-pub fn Insert.is_used_in(self, template: Str) -> Bool {
-  template.split('{').list()[1..].any(part => part.cut('}') is (name, some(_)) and name == @name)
+pub fn uses_name(template: Str, wanted: Str) -> Bool {
+  template.split('{').list()[1..].any(part => part.cut('}') is (name, some(_)) and name == wanted)
+}
+
+pub fn Insert.is_used_in(self, template: Str) -> Bool { uses_name(template, @name) }
+
+// The inserts, and others that have these names but no words of their own to check.
+pub fn with_names(inserts: [Insert], names: [Text]) -> List<Insert> {
+  inserts + names.map(name => Insert { name, typical: "", longest: "" })
 }
 
 // What's left without the names of inserts, which aren't sent, or any other name's braces.

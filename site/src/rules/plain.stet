@@ -1,7 +1,8 @@
 // "Use plain characters", which only touches what a customer reads.
 import ./alphabet { made_plain }
 import ./design { Design }
-import ./phrase { Insert, with_plain_words }
+import ./phrase { Insert, with_names, with_plain_words }
+import ./question { answer_names }
 import ./words { Words }
 
 fn make_plain(edit words: Words, inserts: [Insert]) {
@@ -21,12 +22,13 @@ pub fn with_plain_characters(design: Design) -> Design {
   var texts: List<Words> = [format.back, format.more, format.yes, format.no, format.cancelled]
   for choice in design.outline.choices {
     var content = copy choice.content
-    make_plain(edit content.label, inserts)
-    make_plain(edit content.message, inserts)
+    known = with_names(inserts, answer_names(content.questions))
+    make_plain(edit content.label, known)
+    make_plain(edit content.message, known)
     for edit question in content.questions {
-      make_plain(edit question.prompt, inserts)
+      make_plain(edit question.prompt, known)
       if question.kind == :pick_one {
-        for edit option in question.options { make_plain(edit option.label, inserts) }
+        for edit option in question.options { make_plain(edit option.label, known) }
       }
     }
 

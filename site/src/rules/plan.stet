@@ -1,4 +1,5 @@
 // All the screens that an outline makes.
+import ./answer { Answer, longest_answer, repeatable_at }
 import ./numbering { Option, has_distinct_numbers, is_numbered, options_of, slots_in }
 import ./outline { Choice, Id, Outline, main_menu }
 import ./paging {
@@ -15,6 +16,8 @@ pub type Stop {
   pub readonly choice: Choice,
   pub readonly options: List<Option>,
   pub readonly stages: List<Stage>,
+  // Its screens keep room for these. A service has one for each question.
+  pub readonly longest_answers: List<Answer>,
 }
   claim has_distinct_numbers(@options)
   claim every option in @options {
@@ -25,8 +28,11 @@ pub type Stop {
   }
   claim every pages in @stages { not pages.is_empty() }
   claim match @choice.kind {
-    :menu => @stages is [pages] and pages.flat_map(page => page.items) == @options.map(item_for)
+    :menu => @longest_answers.is_empty()
+      and @stages is [pages]
+      and pages.flat_map(page => page.items) == @options.map(item_for)
     :service => @options.is_empty()
+      and @longest_answers.size == @choice.content.questions.size
       and @stages.size
         == @choice.content.questions.size + 1 + Int(@choice.content.can_be_cancelled())
   }
@@ -59,14 +65,21 @@ pub spec fn Stop.is_numbered_by(self, outline: Outline) -> Bool {
 }
 
 pub spec fn Stop.is_laid_out(self, format: Format) -> Bool {
-  every index, pages in @stages {
-    (every page in pages { is_sound(page, format) }) and match @choice.kind {
-      :menu => every at, page in pages {
-        is_menu_page(page, @choice, at == 0, at == pages.size - 1, format)
-      }
-      :service => is_service_stage(pages, @choice, index, format)
+  (every at, longest in @longest_answers {
+    longest.is_longest_for(@choice.content.questions[at], format.inserts)
+  })
+    and every index, pages in @stages {
+      (every page in pages {
+        is_sound(page, repeatable_at(@longest_answers, index), format)
+      })
+        and match @choice.kind {
+          :menu => every at, page in pages {
+            is_menu_page(page, @choice, at == 0, at == pages.size - 1, format)
+          }
+          :service =>
+            is_service_stage(pages, @choice, index, repeatable_at(@longest_answers, index), format)
+        }
     }
-  }
 }
 
 fn Stop.new(choice: Choice, outline: Outline, format: Format) -> Stop {
@@ -79,11 +92,17 @@ fn Stop.new(choice: Choice, outline: Outline, format: Format) -> Stop {
   }
 
   if choice.kind == :service {
-    return Stop { choice, options: [], stages: service_stages(choice, format) }
+    longest_answers = choice.content.questions.map(asked => longest_answer(asked, format.inserts))
+    return Stop {
+      choice,
+      options: [],
+      stages: service_stages(choice, longest_answers, format),
+      longest_answers,
+    }
   }
 
   options = options_of(outline, choice.id)
-  Stop { choice, stages: [menu_pages(choice, options, format)], options }
+  Stop { choice, stages: [menu_pages(choice, options, format)], options, longest_answers: [] }
 }
 
 pub type Plan {

@@ -28,6 +28,7 @@ pub data Question {
   fewest: Digits = 1,
   most: Digits = 40,
   options: Picks = [],
+  name: Text = "",
 } where fewest <= digits <= most
 
 pub spec fn is_answer(digits: [u8]) -> Bool {
@@ -82,6 +83,11 @@ pub fn Question.numbers(self) -> List<Int> {
   }
 }
 
+// What its answer is called in `{name}`, or "" if it can't be repeated.
+pub fn Question.answer_name(self) -> Str {
+  if @kind == :confirm { "" } else { @name.trim() }
+}
+
 // Its options' labels, if a customer sees them.
 pub fn Question.labels(self) -> List<Words> {
   if @kind == :pick_one { @options.map(option => option.label) } else { [] }
@@ -115,4 +121,8 @@ pub fn Question.with_lengths(self, fewest: Digits, usual: Digits, most: Digits) 
 // As in "2 to 6 digits".
 pub fn Question.lengths(self) -> Text {
   if @fewest == @most { @most.with_noun("digit", "digits") } else { "{@fewest} to {@most} digits" }
+}
+
+pub fn answer_names(questions: [Question]) -> List<Text> {
+  questions.map(question => Text(question.answer_name())).filter(name => not name.is_empty())
 }

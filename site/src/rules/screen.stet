@@ -1,5 +1,6 @@
 // One screen, in both languages. Its words are private, and are only given out if they fit the
 // limit.
+import ./answer { Answer, inserts_and, with_answers }
 import ./phrase {
   Filling, Insert, Phrase, Value, fill, filled, has_known_length, have_room, room, room_adds_up,
   room_is_enough, room_of_plain_text,
@@ -43,10 +44,26 @@ pub spec fn Line.says(self, number: Int?, words: Words, inserts: [Insert]) -> Bo
   }
 }
 
-pub spec fn Line.has_room_for(self, inserts: [Insert]) -> Bool {
-  every language: Language {
-    @words(language).is_measured == has_known_length(@words(language).template, inserts)
-      and @words(language).longest.char_count() == room(@words(language).template, inserts)
+pub spec fn Line.has_room_for(self, language: Language, inserts: [Insert]) -> Bool {
+  @words(language).is_measured == has_known_length(@words(language).template, inserts)
+    and @words(language).longest.char_count() == room(@words(language).template, inserts)
+}
+
+// It has no number, and has these words, with room for each value and each of these answers.
+pub spec fn Line.repeats(self, words: Words, inserts: [Insert], answers: [Answer]) -> Bool {
+  @number is none and every language: Language {
+    @words(language).template == words.shown(language)
+      and @has_room_for(language, with_answers(inserts, answers, language))
+  }
+}
+
+pub fn Line.repeating(words: Words, inserts: [Insert], answers: [Answer]) -> Line {
+  claim result.repeats(words, inserts, answers)
+
+  Line {
+    number: none,
+    english: fill(words.shown(:english), inserts_and(inserts, answers, :english)),
+    swahili: fill(words.shown(:swahili), inserts_and(inserts, answers, :swahili)),
   }
 }
 
@@ -137,6 +154,14 @@ pub fn Screen.text(self, language: Language, filling: Filling) -> Text? {
   @phrase(language).text(filling)
 }
 
+// Only its first line can repeat an answer.
+pub spec fn Screen.has_room_for(self, inserts: [Insert], answers: [Answer]) -> Bool {
+  not @lines.is_empty() and every language: Language {
+    @lines[0].has_room_for(language, with_answers(inserts, answers, language))
+      and every row in 1..@lines.size { @lines[row].has_room_for(language, inserts) }
+  }
+}
+
 pub spec fn Screen.can_be_exported(self) -> Bool {
   every language: Language {
     @length(language) <= @limit and @lines.all(line => line.words(language).is_measured)
@@ -154,7 +179,8 @@ pub proof fn fits_when_filled(
   values: [Value],
   inserts: [Insert],
 ) {
-  require screen.can_be_exported() and every line in screen.lines { line.has_room_for(inserts) }
+  require screen.can_be_exported()
+    and every line in screen.lines { line.has_room_for(language, inserts) }
   require have_room(values, inserts)
   claim filled(screen.unfilled(language), values).char_count() <= screen.limit
 

@@ -8,7 +8,7 @@ import ../rules/plan { Stop }
 import ./adverts { AdvertiseButton }
 import ./journeys { JourneySummary }
 import ./placement { Placement }
-import ./questions { Questions }
+import ./questions { Questions, RepeatableNames }
 import ./screens { ListedOn, Screens }
 import ./words_fields { WordsFields }
 
@@ -76,6 +76,7 @@ view Message(choice: Choice) {
     has_lines
     on.write={retype(choice, it => it.message = value)}
   />
+  <RepeatableNames questions={choice.content.questions}/>
   if not names.is_empty() {
     <small class="muted">"Values that you can insert: " <code>{names.join(" ")}</code></small>
   }

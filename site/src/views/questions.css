@@ -5,4 +5,7 @@ select { width: auto; min-width: 0; }
 .moves { --gap: 0; flex: none; flex-wrap: nowrap; }
 
 .answer { display: flex; flex-wrap: wrap; align-items: end; gap: 0.5rem 0.75rem; }
-.answer input { width: 4.5rem; }
+.answer input { width: 3.5rem; }
+.answer .name { flex: 1 1 7rem; max-width: 14rem; }
+.answer .name input { width: 100%; }
+.repeatable { overflow-wrap: anywhere; }

@@ -1,10 +1,11 @@
 // A service's questions, each on a card of its own.
 import icons { Icon }
 import widgets/toasts
+import ../document
 import ../editing { change, retype }
 import ../proposal
 import ../rules/outline { Choice }
-import ../rules/question { Digits, Question, QuestionKind }
+import ../rules/question { Digits, Question, QuestionKind, answer_names }
 import ./options { Options }
 import ./words_fields { WordsFields }
 
@@ -18,15 +19,30 @@ pub view Questions(service: Choice) {
         has_lines
         on.write={retype(service, it => it.questions[index].prompt = value)}
       />
-      if question.kind == :digits {
+      <RepeatableNames questions={service.content.questions[..index]}/>
+      if question.kind != :confirm {
         <div class="answer">
-          <Lengths
-            question={question}
-            number={index + 1}
-            on.set={change(service, it => it.questions[index] = value)}
-          />
+          <label class="name">
+            "Name, to repeat it"
+            <input
+              aria-label="Name of answer {index + 1}"
+              autocomplete="off"
+              autocapitalize="none"
+              value={question.name}
+              on.input={retype(service, it => it.questions[index].name = value)}
+              on.keydown.enter={document.end_typing()}
+            />
+          </label>
+          if question.kind == :digits {
+            <Lengths
+              question={question}
+              number={index + 1}
+              on.set={change(service, it => it.questions[index] = value)}
+            />
+          }
         </div>
-      } else if question.kind == :pick_one {
+      }
+      if question.kind == :pick_one {
         <Options service={service} index={index} question={question}/>
       }
     </section>
@@ -36,6 +52,17 @@ pub view Questions(service: Choice) {
       <Icon name={icons.plus}/>"Add a question"
     </button>
   </div>
+}
+
+// The answers to these questions, for the words that come after them.
+pub view RepeatableNames(questions: [Question]) {
+  names = answer_names(questions).map(name => "\{{name}}")
+
+  if not names.is_empty() {
+    <small class="muted repeatable">
+      "Answers that you can repeat: " <code>{names.join(" ")}</code>
+    </small>
+  }
 }
 
 view Heading(service: Choice, index: Int, question: Question) {

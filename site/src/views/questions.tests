@@ -111,3 +111,15 @@ test "a Confirm has the words from Settings, and its No ends the session" {
   expect shown(tab) == "Bye"
   expect tab.is_visible("This session is over. Press Restart, or dial a code.")
 }
+
+test "the editor shows the names that each question and the last message can use" {
+  set_time_limit(120s)
+  tab = open_tab("/")
+  select(tab, "Send money")
+  expect tab.count(css(".repeatable")) == 0
+  tab.type("Name of answer 1", "phone")
+  tab.type("Name of answer 3", "pin")
+  expect tab.texts(css(".repeatable code")) == [`{phone}`, `{phone}`, `{phone} {pin}`]
+  tab.type("Kind of question 1", "Confirm")
+  expect tab.texts(css(".repeatable code")) == [`{pin}`]
+}

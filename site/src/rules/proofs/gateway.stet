@@ -11,7 +11,6 @@ proof fn entry_fits(entry: Entry, plan: Plan, at: Position, longest_values: Map<
   claim entry.fits(plan.format.limit, longest_values)
 
   shown = screen_in(plan, at) else return
-  prove is_sound(plan.stops[at.stop].stages[at.stage][at.page], plan.format)
   prove every values: List<Value> {
     if are_within(values, longest_values) {
       filled(entry.english, values).char_count() <= shown.limit

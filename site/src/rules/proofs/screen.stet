@@ -1,7 +1,7 @@
 part of screen
 
 proof fn room_of_line(line: Line, language: Language, inserts: [Insert]) {
-  require line.has_room_for(inserts) and line.words(language).is_measured
+  require line.has_room_for(language, inserts) and line.words(language).is_measured
   claim has_known_length(line.template(language), inserts)
   claim room(line.template(language), inserts) == line.length(language)
 
@@ -11,7 +11,7 @@ proof fn room_of_line(line: Line, language: Language, inserts: [Insert]) {
 
 proof fn room_of_lines(lines: [Line], language: Language, inserts: [Insert]) {
   require every line in lines {
-    line.has_room_for(inserts) and line.words(language).is_measured
+    line.has_room_for(language, inserts) and line.words(language).is_measured
   }
 
   spec whole = lines.map(line => line.template(language)).join("\n")

@@ -1,0 +1,81 @@
+// Repeats an answer in later words, as in "Send Ksh {amount}?".
+import ./phrase { Insert, fill, room }
+import ./question { Question }
+import ./words { Language }
+
+// What goes in place of `{name}`. One whose name is empty goes nowhere.
+pub data Answer { name: Text, english: Text, swahili: Text }
+
+pub fn Answer.text(self, language: Language) -> Str {
+  if language == :english { @english } else { @swahili }
+}
+
+fn Answer.as_insert(self, language: Language) -> Insert {
+  Insert { name: @name, typical: @text(language), longest: @text(language) }
+}
+
+// Answers are filled in just as values are, but each language has its own.
+pub spec fn with_answers(inserts: [Insert], answers: [Answer], language: Language) -> [Insert] {
+  inserts + answers.filter(it => not it.name.is_empty()).map(it => it.as_insert(language))
+}
+
+pub fn inserts_and(inserts: [Insert], answers: [Answer], language: Language) -> List<Insert> {
+  claim result == with_answers(inserts, answers, language)
+
+  inserts + answers.filter(it => not it.name.is_empty()).map(it => it.as_insert(language))
+}
+
+// It takes Most digits, or as much as the longest label in each language with values at their
+// longest.
+pub spec fn Answer.is_longest_for(self, asked: Question, inserts: [Insert]) -> Bool {
+  @name == asked.answer_name() and every language: Language {
+    match asked.kind {
+      :digits => @text(language).char_count() == asked.most
+      :pick_one => is_longest_label(@text(language), asked, language, inserts)
+      :confirm => @text(language).is_empty()
+    }
+  }
+}
+
+spec fn is_longest_label(
+  text: Str,
+  asked: Question,
+  language: Language,
+  inserts: [Insert],
+) -> Bool {
+  (every option in asked.options {
+    room(option.label.shown(language), inserts) <= text.char_count()
+  })
+    and (text.is_empty() or any option in asked.options {
+      room(option.label.shown(language), inserts) == text.char_count()
+    })
+}
+
+fn longest_label(asked: Question, language: Language, inserts: [Insert]) -> Text {
+  claim is_longest_label(result, asked, language, inserts)
+
+  var longest = ""
+  for option in asked.options {
+    label = fill(option.label.shown(language), inserts).longest
+    if label.char_count() > longest.char_count() { longest = label }
+  }
+
+  longest
+}
+
+pub fn longest_answer(asked: Question, inserts: [Insert]) -> Answer {
+  claim result.is_longest_for(asked, inserts)
+
+  (english, swahili) = match asked.kind {
+    :digits => ("9".repeat(asked.most), "9".repeat(asked.most))
+    :pick_one => (longest_label(asked, :english, inserts), longest_label(asked, :swahili, inserts))
+    :confirm => (Text(""), Text(""))
+  }
+
+  Answer { name: asked.answer_name(), english, swahili }
+}
+
+// The answers that a stage's words may repeat. The cancelling message, which comes last, has none.
+pub fn repeatable_at(answers: [Answer], stage: Int) -> [Answer] {
+  if 0 <= stage <= answers.size { answers[..stage] } else { [] }
+}

@@ -1,0 +1,74 @@
+import ./design { Design }
+import ./findings
+import ./fixtures { airtime, picking, shop }
+import ./outline { Content }
+import ./paging { Format }
+import ./plain
+import ./words { Words }
+
+const inserts: List<Insert> = [Insert { name: "name", typical: "Ali", longest: "Nyambura" }]
+
+const payee = Question {
+  ..picking(Words("Who?", "Nani?"), [Words(`{name}`, "Mimi"), Words("Other", "Mwingine pia")]),
+  name: "payee",
+}
+
+const amount = Question { prompt: Words("Amount", "Kiasi"), most: 6, name: " amount " }
+
+fn asking(questions: [Question], message: Str) -> Design {
+  var design = Design { outline: shop(), format: Format { inserts } }
+  content = Content { label: Words("Pay", "Lipa"), questions, message: Words(message, message) }
+  design.outline.rewrite(airtime, content)
+  design
+}
+
+fn faults(design: Design) -> List<Text> {
+  findings.review(design, design.plan(), []).map(it => "{it.title}: {it.detail}")
+}
+
+test "an answer takes Most digits, or each language's own longest label with values at their longest" {
+  screen = asking([payee, amount], `{payee} {amount}`).plan().stop(airtime).stages[2][0].screen
+  expect screen.text(:english, :longest) == "Nyambura 999999"
+  expect screen.text(:swahili, :longest) == "Mwingine pia 999999"
+}
+
+test "a name can't be used in its own question, an earlier one or any option" {
+  own = Question { ..amount, prompt: Words("Amount", `Kiasi {amount}`) }
+  earlier = Question { ..payee, prompt: Words(`Who gets {amount}?`, "Nani?") }
+  sure = Question { prompt: Words(`{amount}?`, `{payee}?`), kind: :confirm }
+  later = picking(Words("Fee", "Ada"), [Words(`Add to {amount}`, "Ongeza")])
+  design =
+    asking([[payee, own, sure], [earlier, amount, sure], [payee, amount, later]][each(0..3)], "OK")
+  expect faults(design) == [
+    "Pay: \{amount} can only be used in the words of the questions "
+      + "after question 2, and in the last message.",
+  ]
+}
+
+test "nor in the words that Settings adds, even on that service's own screens" {
+  var design = asking([amount, Question { prompt: amount.prompt, kind: :confirm }], "OK")
+  words = Words("OK", `Sawa {amount}`)
+  match each("back", "yes", "no", "cancelled") {
+    "back" => design.format.back = words
+    "yes" => design.format.yes = words
+    "no" => design.format.no = words
+    else => design.format.cancelled = words
+  }
+
+  expect faults(design) is [only]
+    and only.ends_with(`{amount} isn't an inserted value, so its length is unknown.`)
+}
+
+test "a Confirm has no name, and a question without one isn't named by empty braces" {
+  sure = Question { ..amount, kind: :confirm }
+  expect faults(asking([amount, sure], `{amount}`)) == []
+  expect faults(asking([sure], `{amount}`))
+    == [`Pay: {amount} isn't an inserted value, so its length is unknown.`]
+  expect faults(asking([Question { ..amount, name: " " }], `{}`))
+    == [`Pay: {} isn't an inserted value, so its length is unknown.`]
+}
+
+test "an answer's name isn't sent, so it needn't be plain" {
+  design = asking([Question { ..amount, name: "o’clock" }], `At {o’clock}`)
+  expect faults(design) == [] and plain.with_plain_characters(design) == design
+}
