@@ -1,5 +1,5 @@
 // Repeats an answer in later words, as in "Send Ksh {amount}?".
-import ./phrase { Insert, fill, room }
+import ./phrase { Filling, Insert, fill, room }
 import ./question { Question }
 import ./words { Language }
 
@@ -73,6 +73,54 @@ pub fn longest_answer(asked: Question, inserts: [Insert]) -> Answer {
   }
 
   Answer { name: asked.answer_name(), english, swahili }
+}
+
+// It's the digits that were sent, or the picked label with its own values filled in.
+pub spec fn Answer.is_given_by(
+  self,
+  reply: Str,
+  asked: Question,
+  inserts: [Insert],
+  filling: Filling,
+) -> Bool {
+  @name == asked.answer_name() and every language: Language {
+    match asked.kind {
+      :digits => @text(language) == reply
+      :pick_one => any at, option in asked.options {
+        reply == "{at + 1}"
+          and @text(language) == fill(option.label.shown(language), inserts).text(filling)
+      }
+      :confirm => @text(language).is_empty()
+    }
+  }
+}
+
+pub spec fn Answer.is_within(self, longest: Answer) -> Bool {
+  @name == longest.name and every language: Language {
+    @text(language).char_count() <= longest.text(language).char_count()
+  }
+}
+
+pub fn given_answer(reply: Str, asked: Question, inserts: [Insert], filling: Filling) -> Answer {
+  require asked.takes(reply)
+  claim result.is_given_by(reply, asked, inserts, filling)
+  claim every longest: Answer {
+    if longest.is_longest_for(asked, inserts) { result.is_within(longest) }
+  }
+
+  name = asked.answer_name()
+  match asked.kind {
+    :digits => Answer { name, english: reply, swahili: reply }
+    :pick_one => {
+      label = asked.picked(reply) else panic("it takes this reply")
+      Answer {
+        name,
+        english: fill(label.shown(:english), inserts).text(filling),
+        swahili: fill(label.shown(:swahili), inserts).text(filling),
+      }
+    }
+    :confirm => Answer { name, english: "", swahili: "" }
+  }
 }
 
 // The answers that a stage's words may repeat. The cancelling message, which comes last, has none.

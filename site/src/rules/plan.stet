@@ -108,7 +108,7 @@ fn Stop.new(choice: Choice, outline: Outline, format: Format) -> Stop {
 pub type Plan {
   pub readonly outline: Outline,
   pub readonly stops: Map<Id, Stop>,
-  pub readonly format: ProofOnly<Format>,
+  pub readonly format: Format,
 }
   claim every choice in @outline.choices { @stops.get(choice.id)?.choice == choice }
   claim every id, stop in @stops { stop.choice.id == id and @outline.choices.has(stop.choice) }
@@ -122,7 +122,7 @@ pub fn Plan.new(outline: Outline, format: Format) -> Plan {
 
   var stops = Map<Id, Stop>()
   for choice in outline.choices { stops[choice.id] = Stop(choice, outline, format) }
-  Plan { outline, stops, format: proof_only(format) }
+  Plan { outline, stops, format }
 }
 
 pub fn Plan.stop(self, id: Id) -> read Stop { @stops.get(id) else panic("no choice has this id") }

@@ -162,6 +162,23 @@ pub spec fn Screen.has_room_for(self, inserts: [Insert], answers: [Answer]) -> B
   }
 }
 
+// The same screen, with these answers in place of the longest.
+pub fn Screen.repeating(self, inserts: [Insert], answers: [Answer]) -> Screen {
+  require not @lines.is_empty()
+  claim result.limit == @limit
+    and result.lines.size == @lines.size
+    and result.lines[1..] == @lines[1..]
+  claim result.lines[0].number == @lines[0].number and every language: Language {
+    result.lines[0].words(language).template == @lines[0].words(language).template
+      and result.lines[0].has_room_for(language, with_answers(inserts, answers, language))
+  }
+
+  var lines = copy @lines
+  lines[0].english = fill(@lines[0].english.template, inserts_and(inserts, answers, :english))
+  lines[0].swahili = fill(@lines[0].swahili.template, inserts_and(inserts, answers, :swahili))
+  Screen(lines, @limit)
+}
+
 pub spec fn Screen.can_be_exported(self) -> Bool {
   every language: Language {
     @length(language) <= @limit and @lines.all(line => line.words(language).is_measured)

@@ -3,7 +3,7 @@ import icons { Icon }
 import ../call
 import ../document
 import ../rules/phrase { Filling }
-import ../rules/session { screen_at }
+import ../rules/recall { text_after }
 import ../rules/words { Language }
 
 const keypad: List<(Text, Text)> = [
@@ -57,8 +57,8 @@ view Display(filling: Filling) {
     <div class="words" aria-live="polite" tabindex="0">
       if call.has_timed_out {
         <span class="notice">"Session timed out."</span>
-      } else if call.position is some(at) {
-        match screen_at(document.plan, at).text(call.language, filling) {
+      } else if call.position is not none {
+        match text_after(document.plan, call.replies, call.language, filling) {
           some(text) => <span lang={call.language.tag}>{text}</span>
           none => <span class="notice">"This screen is too long to send."</span>
         }
