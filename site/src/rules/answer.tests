@@ -1,6 +1,8 @@
+import json
 import ./design { Design }
 import ./findings
 import ./fixtures { airtime, picking, shop }
+import ./gateway { script_for }
 import ./outline { Content }
 import ./paging { Format }
 import ./plain
@@ -43,6 +45,7 @@ test "a name can't be used in its own question, an earlier one or any option" {
     "Pay: \{amount} can only be used in the words of the questions "
       + "after question 2, and in the last message.",
   ]
+  expect script_for(design) is none
 }
 
 test "nor in the words that Settings adds, even on that service's own screens" {
@@ -57,6 +60,25 @@ test "nor in the words that Settings adds, even on that service's own screens" {
 
   expect faults(design) is [only]
     and only.ends_with(`{amount} isn't an inserted value, so its length is unknown.`)
+  expect script_for(design) is none
+}
+
+test "a name that means two things stops the export, even if it's never used" {
+  twice = asking([amount, Question { ..payee, name: "amount" }], "OK")
+  expect faults(twice) == ["Pay: Questions 1 and 2 are both named amount."]
+  shared = asking([Question { ..amount, name: "name" }], "OK")
+  expect faults(shared) == ["Pay: Question 1 is named name, and so is a value in Settings."]
+  expect script_for(twice) is none and script_for(shared) is none
+}
+
+test "the export has an answer's name, its lengths and its options' words" {
+  script = json.parse(script_for(asking([payee, amount], `{payee} {amount}`)) else panic("refused"))
+  (first, second) = (script.at("screens").at("1.1"), script.at("screens").at("1.2"))
+  expect first.at("name").text() == "payee" and first.at("replies").at("2").text() == "1.2"
+  expect first.at("options").at("1").at("english").text() == `{name}`
+  expect first.at("answer").opt_text() is none
+  expect (second.at("name").text(), second.at("most").int()) == ("amount", 6)
+  expect script.at("longest_values").entries().list().size == 1
 }
 
 test "a Confirm has no name, and a question without one isn't named by empty braces" {

@@ -1,29 +1,34 @@
 // The finished screens, as a file that a gateway's developer can run them from.
 import json { Json }
 import ./alphabet { is_gsm }
+import ./answer { repeatable_at, with_answers }
 import ./design { Design }
 import ./numbering
+import ./outline { Choice }
 import ./paging { item_for }
 import ./phrase {
-  Insert, Value, are_forms_of, can_be_sent, filled, is_gsm_template, is_gsm_when_filled, room_for,
-  value_of,
+  Insert, Value, are_gsm_or_forms_of, can_be_sent, fill, filled, has_known_length, have_room,
+  is_gsm_template, is_gsm_when_filled, room_for, value_of,
 }
 import ./plan { Plan }
 import ./question { Question, is_answer }
+import ./recall { questions_before }
 import ./screen { Screen, fits_when_filled }
 import ./session { Position, after_reply, is_screen, page_in, question_at, reply, screen_at, start }
-import ./words { Words }
+import ./words { Language, Words }
 
 part proofs/gateway
 
 // `replies` gives the screen that each reply leads to. A Digits question has `answer` too, which is
 // where any other reply of `fewest` to `most` digits leads. A screen with neither ends the session.
-// A Pick one's numbers are among its `replies`, and `options` has the label of each.
+// A Pick one's numbers are among its `replies`, and `options` has the label of each. Either
+// kind's answer is kept under its `name`, if it has one.
 data Entry {
   choice: Text,
   english: Text,
   swahili: Text,
   replies: Map<Text, Text>,
+  name: Text? = none,
   answer: Text? = none,
   fewest: Int? = none,
   most: Int? = none,
@@ -73,8 +78,8 @@ spec fn Entry.next(self, digits: Text) -> Text? {
   }
 }
 
-// It has the handset's lines, and whatever is sent, it goes where the handset does. No answer is
-// listed as a reply, since a gateway would follow that and not keep it.
+// It has the handset's lines, and whatever is sent, it goes where the handset does. No typed answer
+// is listed as a reply, since a gateway would follow that and not keep it.
 spec fn Entry.matches(self, plan: Plan, at: Position) -> Bool {
   opaque
 
@@ -87,6 +92,26 @@ spec fn Entry.matches(self, plan: Plan, at: Position) -> Bool {
     and (@answer is none or every digits, _ in @replies { not is_answer(digits) })
 }
 
+spec fn are_labels_of(labels: Map<Text, Words>, asked: Question) -> Bool {
+  (every at, _ in asked.options { labels.has("{at + 1}") }) and every digits, words in labels {
+    any at, option in asked.options {
+      digits == "{at + 1}"
+        and words.english == option.label.shown(:english)
+        and words.swahili == option.label.shown(:swahili)
+    }
+  }
+}
+
+// It has its question's name, and a Pick one has each label under the number that picks it.
+spec fn Entry.keeps_the_answer(self, plan: Plan, at: Position) -> Bool {
+  opaque
+
+  asked = question_at(plan, at) else return @name is none and @options is none
+  (if asked.answer_name().is_empty() { @name is none } else { @name == asked.answer_name() })
+    and (@options is not none) == (asked.kind == :pick_one)
+    and (if @options is some(labels) { are_labels_of(labels, asked) })
+}
+
 // A value whose name isn't listed may be of any length.
 spec fn are_within(values: [Value], longest_values: Map<Text, Int>) -> Bool {
   every value in values {
@@ -94,29 +119,73 @@ spec fn are_within(values: [Value], longest_values: Map<Text, Int>) -> Bool {
   }
 }
 
-spec fn Entry.fits(self, limit: Int, longest_values: Map<Text, Int>) -> Bool {
-  opaque
+// It's digits that the question accepts, or one of its labels with these values filled in.
+spec fn could_answer(text: Str, asked: Question, values: [Value], language: Language) -> Bool {
+  if asked.kind == :digits { return asked.accepts(text) }
+  any option in asked.options { text == filled(option.label.shown(language), values) }
+}
 
-  every values: List<Value> {
-    if are_within(values, longest_values) {
-      filled(@english, values).char_count() <= limit
-        and filled(@swahili, values).char_count() <= limit
+// Each value that has the name of one of these questions is an answer to it.
+spec fn are_answers_to(values: [Value], questions: [Question], language: Language) -> Bool {
+  every value in values {
+    every asked in questions {
+      value.name.is_empty()
+        or value.name != asked.answer_name()
+        or could_answer(value.text, asked, values, language)
     }
   }
 }
 
-spec fn Script.always_fits(self) -> Bool {
-  every _, entry in @screens { entry.fits(@limit, @longest_values) }
+spec fn Entry.text(self, language: Language) -> [u8] {
+  if language == :english { @english } else { @swahili }
 }
 
+spec fn Entry.fits(self, limit: Int, longest_values: Map<Text, Int>, earlier: [Question]) -> Bool {
+  opaque
+
+  every language: Language {
+    every values: List<Value> {
+      if are_within(values, longest_values) and are_answers_to(values, earlier, language) {
+        filled(@text(language), values).char_count() <= limit
+      }
+    }
+  }
+}
+
+spec fn all_fit(
+  screens: Map<Text, Entry>,
+  limit: Int,
+  longest_values: Map<Text, Int>,
+  plan: Plan,
+) -> Bool {
+  every name, entry in screens {
+    any at: Position {
+      is_screen(plan, at)
+        and name == key_of(plan, at)
+        and entry.fits(limit, longest_values, questions_before(plan, at))
+    }
+  }
+}
+
+spec fn stays_gsm(template: [u8], inserts: [Insert]) -> Bool {
+  opaque
+
+  every values: List<Value> {
+    if are_gsm_or_forms_of(values, inserts) { is_gsm(filled(template, values)) }
+  }
+}
+
+// Its labels are covered too, so an answer that's made from one is in the alphabet.
 spec fn Entry.is_all_gsm(self, inserts: [Insert]) -> Bool {
   opaque
 
-  every values: List<Value> {
-    if are_forms_of(values, inserts) {
-      is_gsm(filled(@english, values)) and is_gsm(filled(@swahili, values))
+  stays_gsm(@english, inserts)
+    and stays_gsm(@swahili, inserts)
+    and if @options is some(labels) {
+      every _, words in labels {
+        stays_gsm(words.english, inserts) and stays_gsm(words.swahili, inserts)
+      }
     }
-  }
 }
 
 spec fn Script.is_all_gsm(self, inserts: [Insert]) -> Bool {
@@ -124,7 +193,9 @@ spec fn Script.is_all_gsm(self, inserts: [Insert]) -> Bool {
 }
 
 spec fn has_entry_for(screens: Map<Text, Entry>, plan: Plan, at: Position) -> Bool {
-  any name, entry in screens { name == key_of(plan, at) and entry.matches(plan, at) }
+  any name, entry in screens {
+    name == key_of(plan, at) and entry.matches(plan, at) and entry.keeps_the_answer(plan, at)
+  }
 }
 
 spec fn Script.runs_like(self, plan: Plan) -> Bool {
@@ -144,10 +215,67 @@ spec fn is_ready(shown: Screen, inserts: [Insert]) -> Bool {
     and is_gsm_template(shown.unfilled(:swahili), inserts)
 }
 
-spec fn can_export(plan: Plan) -> Bool {
-  every at: Position {
-    if screen_in(plan, at) is some(shown) { is_ready(shown, plan.format.inserts) }
+// No answer has the name of a value, or of another of its service's answers.
+spec fn has_clear_names(questions: [Question], inserts: [Insert]) -> Bool {
+  every at, asked in questions {
+    asked.answer_name().is_empty()
+      or ((every insert in inserts { insert.name != asked.answer_name() })
+        and every earlier in 0..at { questions[earlier].answer_name() != asked.answer_name() })
   }
+}
+
+// A label is also sent by itself, when it's repeated.
+spec fn has_ready_labels(asked: Question, inserts: [Insert]) -> Bool {
+  asked.kind != :pick_one or every option in asked.options {
+    every language: Language {
+      has_known_length(option.label.shown(language), inserts)
+        and is_gsm_template(option.label.shown(language), inserts)
+    }
+  }
+}
+
+spec fn has_ready_answers(choice: Choice, inserts: [Insert]) -> Bool {
+  opaque
+
+  choice.kind == :menu
+    or (has_clear_names(choice.content.questions, inserts)
+      and every asked in choice.content.questions { has_ready_labels(asked, inserts) })
+}
+
+spec fn can_export(plan: Plan) -> Bool {
+  (every _, stop in plan.stops { has_ready_answers(stop.choice, plan.format.inserts) })
+    and every at: Position {
+      if screen_in(plan, at) is some(shown) { is_ready(shown, plan.format.inserts) }
+    }
+}
+
+fn can_send_labels(asked: Question, inserts: [Insert]) -> Bool {
+  claim result == has_ready_labels(asked, inserts)
+
+  if asked.kind != :pick_one { return true }
+  for option in asked.options {
+    (english, swahili) = (option.label.shown(:english), option.label.shown(:swahili))
+    if not (fill(english, inserts).is_measured and can_be_sent(english, inserts)) { return false }
+    if not (fill(swahili, inserts).is_measured and can_be_sent(swahili, inserts)) { return false }
+  }
+
+  true
+}
+
+fn can_repeat_answers(choice: Choice, inserts: [Insert]) -> Bool {
+  claim result == has_ready_answers(choice, inserts)
+
+  if choice.kind == :menu { return true }
+  questions = choice.content.questions
+  for at, asked in questions {
+    name = asked.answer_name()
+    is_taken =
+      inserts.any(it => it.name == name) or questions[..at].any(it => it.answer_name() == name)
+    if is_taken and not name.is_empty() { return false }
+    if not can_send_labels(asked, inserts) { return false }
+  }
+
+  true
 }
 
 fn longest_values_of(inserts: [Insert]) -> Map<Text, Int> {
@@ -185,6 +313,8 @@ fn replies_at(plan: Plan, at: Position, numbers: [Int]) -> Map<Text, Text> {
 }
 
 fn labels_by_number(asked: Question) -> Map<Text, Words> {
+  claim are_labels_of(result, asked)
+
   var labels = Map<Text, Words>()
   for at, option in asked.options {
     labels["{at + 1}"] = Words(option.label.shown(:english), option.label.shown(:swahili))
@@ -195,7 +325,7 @@ fn labels_by_number(asked: Question) -> Map<Text, Words> {
 
 fn entry_for(plan: Plan, at: Position, inserts: [Insert]) -> Entry? {
   proved require is_screen(plan, at) and inserts == plan.format.inserts
-  claim if result is some(entry) { entry.matches(plan, at) }
+  claim if result is some(entry) { entry.matches(plan, at) and entry.keeps_the_answer(plan, at) }
   claim (result is not none)
     == (screen_in(plan, at) is some(shown) and is_ready(shown, plan.format.inserts))
 
@@ -222,6 +352,11 @@ fn entry_for(plan: Plan, at: Position, inserts: [Insert]) -> Entry? {
     english,
     swahili,
     replies,
+    name: if asked is some(it) and not it.answer_name().is_empty() {
+      it.answer_name()
+    } else {
+      none
+    },
     answer: typed.map(_ => name_of(plan, Position { stop: at.stop, stage: at.stage + 1 })),
     fewest: typed?.fewest,
     most: typed?.most,
@@ -261,17 +396,23 @@ fn script_of(design: Design, plan: Plan) -> Script? {
   proved require plan.format == design.format
   claim (result is not none) == can_export(plan)
   claim if result is some(script) {
-    script.is_for(design) and script.always_fits() and script.runs_like(plan)
+    script.is_for(design)
+      and all_fit(script.screens, script.limit, script.longest_values, plan)
+      and script.runs_like(plan)
   }
 
   claim if result is some(script) { script.is_all_gsm(design.format.inserts) }
+
+  for _, stop in plan.stops {
+    if not can_repeat_answers(stop.choice, design.format.inserts) { return none }
+  }
 
   (limit, longest_values) = (design.format.limit, longest_values_of(design.format.inserts))
   positions = positions_in(plan)
   var screens = Map<Text, Entry>()
   for done, at in positions {
-    // Each screen that has gone in can be sent, whichever values fill it.
-    invariant every _, entry in screens { entry.fits(limit, longest_values) }
+    // Each screen that has gone in can be sent, whichever values and answers fill it.
+    invariant all_fit(screens, limit, longest_values, plan)
     invariant every _, entry in screens { entry.is_all_gsm(design.format.inserts) }
     invariant every earlier in positions[..done] { has_entry_for(screens, plan, earlier) }
 
@@ -298,14 +439,15 @@ spec fn Script.is_for(self, design: Design) -> Bool {
     and are_the_longest(@longest_values, design.format.inserts)
 }
 
-// Returns none if any screen is too long, or has a value of unknown length or a costly character.
+// Returns none if any screen is too long, or has a value of unknown length or a costly character,
+// or if an answer's name means something else too.
 pub fn script_for(design: Design) -> Text? {
   claim if design.plan() returns current { (result is not none) == can_export(current) }
   claim if result is some(text) and design.plan() returns current {
     any script: Script {
       json.means(text, script)
         and script.is_for(design)
-        and script.always_fits()
+        and all_fit(script.screens, script.limit, script.longest_values, current)
         and script.is_all_gsm(design.format.inserts)
         and script.runs_like(current)
     }

@@ -86,10 +86,11 @@ pub spec fn filled(template: [u8], values: [Value]) -> [u8] {
   parts[0] + parts[1..].flat_map(part => filled_after_brace(part, values))
 }
 
-// Each is the typical or the longest form of an insert that has its name.
-pub spec fn are_forms_of(values: [Value], inserts: [Insert]) -> Bool {
+// Each is the typical or the longest form of an insert that has its name, or else is in the
+// alphabet, as an answer is.
+pub spec fn are_gsm_or_forms_of(values: [Value], inserts: [Insert]) -> Bool {
   every value in values {
-    any insert in inserts {
+    is_gsm(value.text) or any insert in inserts {
       insert.name == value.name and (value.text == insert.typical or value.text == insert.longest)
     }
   }

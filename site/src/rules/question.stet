@@ -74,8 +74,18 @@ pub fn Question.can_be_answered(self) -> Bool { @kind != :pick_one or not @optio
 
 pub fn Question.is_declined_by(self, reply: Str) -> Bool { @kind == :confirm and reply == "{no}" }
 
-// The numbers that its screens offer, apart from More and Back.
+// Its screens print this number, and not as More or Back.
+pub spec fn Question.offers(self, number: Int) -> Bool {
+  match @kind {
+    :digits => false
+    :pick_one => 1 <= number <= @options.size
+    :confirm => number == yes or number == no
+  }
+}
+
 pub fn Question.numbers(self) -> List<Int> {
+  claim every number: Int { result.has(number) == @offers(number) }
+
   match @kind {
     :digits => []
     :pick_one => List.filled_by(@options.size, at => at + 1)

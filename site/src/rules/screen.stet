@@ -195,14 +195,25 @@ pub proof fn fits_when_filled(
   language: Language,
   values: [Value],
   inserts: [Insert],
+  answers: [Answer],
 ) {
-  require screen.can_be_exported()
-    and every line in screen.lines { line.has_room_for(language, inserts) }
-  require have_room(values, inserts)
+  require screen.can_be_exported() and screen.has_room_for(inserts, answers)
+  require every given in answers {
+    given.name.is_empty() or every insert in inserts { insert.name != given.name }
+  }
+
+  spec all = with_answers(inserts, answers, language)
+
+  require have_room(values, all)
+
   claim filled(screen.unfilled(language), values).char_count() <= screen.limit
 
-  room_of_lines(screen.lines, language, inserts)
-  room_is_enough(screen.unfilled(language), values, inserts)
+  prove every row in 1..screen.lines.size { screen.lines[row].has_room_for(language, all) } by {
+    phrase.other_names_change_nothing(screen.lines[row].words(language).template, inserts, all)
+  }
+
+  room_of_lines(screen.lines, language, all)
+  room_is_enough(screen.unfilled(language), values, all)
 }
 
 // The same screen with its values left for the gateway to fill in. It's also withheld if it has a

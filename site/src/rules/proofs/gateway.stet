@@ -5,44 +5,74 @@ proof fn names_differ(plan: Plan, a: Position, b: Position) {
   claim key_of(plan, a) != key_of(plan, b) or a == b
 }
 
+proof fn answers_have_room(values: [Value], plan: Plan, at: Position, language: Language) {
+  require is_screen(plan, at) and has_ready_answers(plan.stops[at.stop].choice, plan.format.inserts)
+  require have_room(values, plan.format.inserts)
+  require are_answers_to(values, questions_before(plan, at), language)
+
+  spec answers = repeatable_at(plan.stops[at.stop].longest_answers, at.stage)
+  claim have_room(values, with_answers(plan.format.inserts, answers, language))
+}
+
 proof fn entry_fits(entry: Entry, plan: Plan, at: Position, longest_values: Map<Text, Int>) {
   require entry.matches(plan, at) and are_the_longest(longest_values, plan.format.inserts)
   require screen_in(plan, at) is some(it) and it.can_be_exported()
-  claim entry.fits(plan.format.limit, longest_values)
+  require has_ready_answers(plan.stops[at.stop].choice, plan.format.inserts)
+  claim entry.fits(plan.format.limit, longest_values, questions_before(plan, at))
 
   shown = screen_in(plan, at) else return
-  prove every values: List<Value> {
-    if are_within(values, longest_values) {
-      filled(entry.english, values).char_count() <= shown.limit
-        and filled(entry.swahili, values).char_count() <= shown.limit
+  answers = repeatable_at(plan.stops[at.stop].longest_answers, at.stage)
+  prove paging.is_sound(plan.stops[at.stop].stages[at.stage][at.page], answers, plan.format)
+  prove every language: Language {
+    every values: List<Value> {
+      if are_within(values, longest_values)
+          and are_answers_to(values, questions_before(plan, at), language) {
+        filled(entry.text(language), values).char_count() <= shown.limit
+      }
     }
   } by {
-    fits_when_filled(shown, :english, values, plan.format.inserts)
-    fits_when_filled(shown, :swahili, values, plan.format.inserts)
+    answers_have_room(values, plan, at, language)
+    fits_when_filled(shown, language, values, plan.format.inserts, answers)
+  }
+}
+
+proof fn template_stays_gsm(template: [u8], inserts: [Insert]) {
+  require is_gsm_template(template, inserts)
+  claim stays_gsm(template, inserts)
+
+  prove every values: List<Value> {
+    if are_gsm_or_forms_of(values, inserts) { is_gsm(filled(template, values)) }
+  } by {
+    is_gsm_when_filled(template, values, inserts)
   }
 }
 
 proof fn entry_is_gsm(entry: Entry, plan: Plan, at: Position) {
-  require entry.matches(plan, at)
+  require entry.matches(plan, at) and entry.keeps_the_answer(plan, at)
   require screen_in(plan, at) is some(it) and is_ready(it, plan.format.inserts)
+  require has_ready_answers(plan.stops[at.stop].choice, plan.format.inserts)
   claim entry.is_all_gsm(plan.format.inserts)
 
-  prove every values: List<Value> {
-    if are_forms_of(values, plan.format.inserts) {
-      is_gsm(filled(entry.english, values)) and is_gsm(filled(entry.swahili, values))
-    }
+  inserts = plan.format.inserts
+  template_stays_gsm(entry.english, inserts)
+  template_stays_gsm(entry.swahili, inserts)
+  labels = entry.options else return
+  prove every _, words in labels {
+    stays_gsm(words.english, inserts) and stays_gsm(words.swahili, inserts)
   } by {
-    is_gsm_when_filled(entry.english, values, plan.format.inserts)
-
-    // The same goes for the other language.
-    is_gsm_when_filled(entry.swahili, values, plan.format.inserts)
+    template_stays_gsm(words.english, inserts)
+    template_stays_gsm(words.swahili, inserts)
   }
 }
 
 proof fn no_reply_is_missing(plan: Plan, at: Position, numbers: [Int], replies: Map<Text, Text>) {
   require is_screen(plan, at) and numbers.has(numbering.back)
-  require plan.stops[at.stop].choice.kind == :service or numbers.has(numbering.more)
+  require at.page == plan.stops[at.stop].stages[at.stage].size - 1 or numbers.has(numbering.more)
   require every option in plan.stops[at.stop].options { numbers.has(option.number) }
+  require if question_at(plan, at) is some(asked) {
+    every number in 1..=97 { not asked.offers(number) or numbers.has(number) }
+  }
+
   require every number in numbers {
     replies.has("{number}") or after_reply(plan, at, "{number}") is none
   }
@@ -50,8 +80,9 @@ proof fn no_reply_is_missing(plan: Plan, at: Position, numbers: [Int], replies: 
   claim every digits: Text {
     after_reply(plan, at, digits) is none
       or replies.has(digits)
-      or (plan.stops[at.stop].choice.kind == :service and is_answer(digits))
+      or (question_at(plan, at) is some(asked) and asked.kind == :digits and asked.accepts(digits))
   }
 
   prove signed_decimal(numbering.back) == "0" and signed_decimal(numbering.more) == "98"
+  prove signed_decimal(1) == "1" and signed_decimal(2) == "2"
 }

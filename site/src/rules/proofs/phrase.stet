@@ -70,7 +70,7 @@ pub proof fn room_is_enough(template: [u8], values: [Value], inserts: [Insert]) 
 }
 
 proof fn parts_are_gsm(parts: [[u8]], values: [Value], inserts: [Insert]) {
-  require are_forms_of(values, inserts)
+  require are_gsm_or_forms_of(values, inserts)
   require every part in parts { is_gsm_after_brace(part, inserts) }
   claim is_gsm(parts.flat_map(part => filled_after_brace(part, values)))
 
@@ -85,10 +85,20 @@ proof fn parts_are_gsm(parts: [[u8]], values: [Value], inserts: [Insert]) {
 }
 
 pub proof fn is_gsm_when_filled(template: [u8], values: [Value], inserts: [Insert]) {
-  require is_gsm_template(template, inserts) and are_forms_of(values, inserts)
+  require is_gsm_template(template, inserts) and are_gsm_or_forms_of(values, inserts)
   claim is_gsm(filled(template, values))
 
   parts = template.parts('{')
   parts_are_gsm(parts[1..], values, inserts)
   gsm_adds_up(parts[0], parts[1..].flat_map(part => filled_after_brace(part, values)))
+}
+
+// Inserts with other names make no difference to a text whose names are all known.
+pub proof fn other_names_change_nothing(template: [u8], inserts: [Insert], more: [Insert]) {
+  require has_known_length(template, inserts)
+  require every name: Text {
+    room_for(name, inserts) is none or room_for(name, more) == room_for(name, inserts)
+  }
+
+  claim has_known_length(template, more) and room(template, more) == room(template, inserts)
 }

@@ -35,7 +35,7 @@ proof fn only_prints_what_it_offers(
   claim match stop.choice.kind {
     :service => stop.choice.content.questions.get(at.stage) is some(asked)
       and (number == numbering.back
-        or asked.numbers().has(number)
+        or asked.offers(number)
         or (number == numbering.more and at.page < pages.size - 1))
     :menu => stop.options.any(option => option.number == number)
       or (number == numbering.more and at.page < pages.size - 1)
