@@ -4,6 +4,7 @@ import ./journey { Pace, all_journeys }
 import ./outline { Content, Outline, Pin, main_menu }
 import ./paging { Format }
 import ./phrase { Insert }
+import ./plain_gateway { PlainFile }
 import ./question { Question }
 import ./words { Language, Words }
 
@@ -113,16 +114,7 @@ test "a value passes the checks only if the designer has named it and given its 
   if is_given and are_all_filled_in { expect passes }
 }
 
-// The rest is a plain gateway, which knows nothing but the file.
-data PlainScreen { english: Text, swahili: Text, replies: Map<Text, Text>, answer: Text? }
-
-data PlainFile is Json {
-  limit: Int,
-  longest_values: Map<Text, Int>,
-  start: Text,
-  screens: Map<Text, PlainScreen>,
-}
-
+// The rest is a customer of a plain gateway, which knows nothing but the file.
 fn PlainFile.text(self, name: Str, language: Language) -> Text {
   var text = copy if language == :english { @screens[name].english } else { @screens[name].swahili }
   for value, length in @longest_values { text = text.replace("\{{value}}", "é".repeat(length)) }
