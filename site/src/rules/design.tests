@@ -53,6 +53,16 @@ test "a new question can lead a dead code partway into the wrong service" {
   expect design.harmed_by(edited(design, :questions(bundles, 1))).map(it => it.target) == [call_us]
 }
 
+test "so can a new kind, a new length or another option, though the questions are as many" {
+  var design = advertised()
+  design.outline.remove(help)
+  design.outline.set_pin(bundles, 3)
+  dead = edited(design, each(Edit.ask(bundles, :digits, 1), Edit.ask(bundles, :pick_one, 0)))
+  for kind in question.QuestionKind.all {
+    expect dead.harmed_by(edited(dead, :ask(bundles, kind, 2))).map(it => it.target) == [call_us]
+  }
+}
+
 test "so can going back to an earlier service code, though a code that's mended isn't harmed" {
   var design = Design { ..advertised(), code: "*999#" }
   design.outline.move(bundles, main_menu, airtime)
@@ -160,6 +170,7 @@ type Edit =
   | add_menu(Few)
   | add_service(Few)
   | questions(Few, Few)
+  | ask(Few, question.QuestionKind, Few)
   | move(Few, Few, Few)
   | remove(Few)
   | pin(Few, Few)
@@ -176,6 +187,15 @@ fn edited(take design: Design, change: Edit) -> Design {
       :questions(id, count) => if design.outline.get(id) is some(choice) {
         questions = List.filled(count, Question {})
         design.outline.rewrite(id, outline.Content { ..choice.content, questions })
+      }
+      :ask(id, kind, size) => if design.outline.get(id) is some(choice) {
+        asked = Question {
+          ..picking(Words {}, List.filled(size, Words {})),
+          kind,
+          fewest: 1 + size % 2,
+        }
+
+        design.outline.rewrite(id, outline.Content { ..choice.content, questions: [asked] })
       }
       :move(id, menu, before) => design.outline.move(id, menu, before)
       :remove(id) => design.outline.remove(id)

@@ -28,14 +28,24 @@ pub data Call { at: Text, kept: Map<Text, PlainLabel> = Map() }
 pub fn Call.send(edit self, file: PlainFile, digits: Str) -> Bool {
   screen = file.screens[@at]
   if screen.replies.get(digits) is some(next) {
-    if screen.name is some(name) and screen.options?.get(digits) is some(label) { @kept[name] = label }
+    if screen.name is some(name) and screen.options?.get(digits) is some(label) {
+      @kept[name] = label
+    }
+
     @at = next
     return true
   }
 
-  (some(next), some(fewest), some(most)) = (screen.answer, screen.fewest, screen.most) else return false
-  if not (fewest <= digits.size <= most and digits.bytes.all(byte => byte.is_digit())) { return false }
-  if screen.name is some(name) { @kept[name] = PlainLabel { english: digits, swahili: digits } }
+  (some(next), some(fewest), some(most)) =
+    (screen.answer, screen.fewest, screen.most) else return false
+  if not (fewest <= digits.size <= most and digits.bytes.all(byte => byte.is_digit())) {
+    return false
+  }
+
+  if screen.name is some(name) {
+    @kept[name] = PlainLabel { english: digits, swahili: digits }
+  }
+
   @at = next
   true
 }
@@ -54,7 +64,8 @@ pub fn Call.text(self, file: PlainFile, values: Map<Text, Text>, language: Langu
   screen = file.screens[@at]
   var text = copy if language == :english { screen.english } else { screen.swahili }
   for name, label in @kept {
-    text = text.replace("\{{name}}", if language == :english { label.english } else { label.swahili })
+    text =
+      text.replace("\{{name}}", if language == :english { label.english } else { label.swahili })
   }
 
   for name, value in values { text = text.replace("\{{name}}", value) }
