@@ -50,6 +50,7 @@ code { font-family: var(--mono); }
 
 /* Two fields side by side. */
 .pair { display: grid; grid-template-columns: repeat(2, minmax(0, 1fr)); align-items: start; gap: 0.75rem; }
+.pair.bare { grid-template-columns: repeat(auto-fit, minmax(min(9rem, 100%), 1fr)); gap: 0.3rem 0.75rem; }
 .pair textarea { min-height: 0; resize: none; }
 
 /* A short field on the same line as its label. */

@@ -4,8 +4,6 @@ h3 { white-space: nowrap; }
 select { width: auto; min-width: 0; }
 .moves { --gap: 0; flex: none; flex-wrap: nowrap; }
 
-.answer { display: flex; flex-wrap: wrap; align-items: end; gap: 0.5rem 0.75rem; }
-.answer input { width: 3.5rem; }
-.answer .name { flex: 1 1 7rem; max-width: 14rem; }
-.answer .name input { width: 100%; }
+.answer { display: grid; grid-auto-flow: column; grid-template-columns: minmax(0, 14rem); grid-auto-columns: 3.1rem; align-items: end; gap: 0.5rem; }
+.answer input { width: 100%; min-width: 0; }
 .repeatable { overflow-wrap: anywhere; }

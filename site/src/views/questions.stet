@@ -22,7 +22,7 @@ pub view Questions(service: Choice) {
       <RepeatableNames questions={service.content.questions[..index]}/>
       if question.kind != :confirm {
         <div class="answer">
-          <label class="name">
+          <label>
             "Name, to repeat it"
             <input
               aria-label="Name of answer {index + 1}"

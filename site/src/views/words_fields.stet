@@ -21,7 +21,7 @@ pub view WordsFields(
     )
   }
 
-  <div class="pair">
+  <div class="pair" class.bare={is_bare}>
     for language in Language.all {
       hint = if words.is_blank() { fallback.shown(language) } else { words.shown(language) }
       <label>
