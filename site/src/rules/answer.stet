@@ -1,7 +1,9 @@
 // Repeats an answer in later words, as in "Send Ksh {amount}?".
-import ./phrase { Filling, Insert, fill, room }
+import ./phrase { Filling, Insert, fill, is_no_roomier, room, room_for }
 import ./question { Question }
 import ./words { Language }
+
+part proofs/answer
 
 // What goes in place of `{name}`. One whose name is empty goes nowhere.
 pub data Answer { name: Text, english: Text, swahili: Text }
@@ -99,6 +101,10 @@ pub spec fn Answer.is_within(self, longest: Answer) -> Bool {
   @name == longest.name and every language: Language {
     @text(language).char_count() <= longest.text(language).char_count()
   }
+}
+
+pub spec fn are_within_longest(answers: [Answer], longest: [Answer]) -> Bool {
+  answers.size == longest.size and every at, given in answers { given.is_within(longest[at]) }
 }
 
 pub fn given_answer(reply: Str, asked: Question, inserts: [Insert], filling: Filling) -> Answer {

@@ -160,6 +160,11 @@ pub fn Journey.new(plan: Plan, service: Choice) -> Journey {
         }
       )
       proof one_more_step(plan, steps)
+      proof session.question_leads_on(
+        plan,
+        Position { stop: service.id, stage, page: index },
+        steps[steps.size - 1].reply,
+      )
     }
   }
 

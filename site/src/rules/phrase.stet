@@ -29,7 +29,13 @@ pub spec fn room_for(name: [u8], inserts: [Insert]) -> Int? {
       and any insert in inserts { insert.name == name and insert.length() == most }
   }
 
-  inserts.filter(insert => insert.name == name).map(insert => insert.length()).max()
+  latest = try inserts.last()
+  earlier = room_for(name, inserts[..inserts.size - 1])
+  if latest.name != name or (earlier is some(most) and most >= latest.length()) {
+    earlier
+  } else {
+    latest.length()
+  }
 }
 
 // The room for an opening brace and `part`, which runs from there to the next one.

@@ -1,9 +1,11 @@
 // What a customer has answered, and what they read because of it.
 import ./answer { Answer, given_answer, repeatable_at }
 import ./outline { Id }
+import ./paging
 import ./phrase { Filling }
 import ./plan { Plan }
 import ./question { Question }
+import ./screen { shorter_answers_fit }
 import ./session { Position, after_replies, follow, is_screen, reply, screen_at, start }
 import ./words { Language }
 
@@ -37,6 +39,7 @@ pub proof fn no_question_is_skipped(plan: Plan, replies: [Text]) {
 }
 
 fn latest_reply(plan: Plan, replies: [Text], service: Id, stage: Int) -> Text? {
+  proved require after_replies(plan, replies) is not none
   claim result == last_sent(plan, replies, service, stage)
 
   var at = start, latest: Text? = none
@@ -46,7 +49,8 @@ fn latest_reply(plan: Plan, replies: [Text], service: Id, stage: Int) -> Text? {
 
     proof session.never_leaves_the_plan(plan, at, digits)
     if at.stop == service and at.stage == stage { latest = digits }
-    at = reply(plan, at, digits) else panic("these replies are all taken")
+    proof session.refusal_is_final(plan, replies, sent + 1)
+    at = try reply(plan, at, digits)
   }
 
   latest
@@ -66,6 +70,12 @@ fn answers_in(plan: Plan, replies: [Text], at: Position, filling: Filling) -> Li
   stop = plan.stop(at.stop)
   var answers = List<Answer>()
   for stage in 0..repeatable_at(stop.longest_answers, at.stage).size {
+    invariant answers.size == stage and every done, given in answers {
+      last_sent(plan, replies, at.stop, done) is some(it)
+        and given.is_given_by(it, stop.choice.content.questions[done], plan.format.inserts, filling)
+        and given.is_within(stop.longest_answers[done])
+    }
+
     sent = latest_reply(plan, replies, at.stop, stage) else panic("no question is skipped")
     answers.push(
       given_answer(sent, stop.choice.content.questions[stage], plan.format.inserts, filling)
@@ -86,5 +96,9 @@ pub fn text_after(plan: Plan, replies: [Text], language: Language, filling: Fill
   screen = screen_at(plan, at)
   if not screen.fits() { return none }
   answers = answers_in(plan, replies, at, filling)
-  screen.repeating(plan.format.inserts, answers).text(language, filling)
+  shown = screen.repeating(plan.format.inserts, answers)
+  spec longest = repeatable_at(plan.stops[at.stop].longest_answers, at.stage)
+  prove paging.is_sound(plan.stops[at.stop].stages[at.stage][at.page], longest, plan.format)
+  proof shorter_answers_fit(screen, shown, plan.format.inserts, answers, longest)
+  shown.text(language, filling)
 }

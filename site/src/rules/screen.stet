@@ -1,6 +1,6 @@
 // One screen, in both languages. Its words are private, and are only given out if they fit the
 // limit.
-import ./answer { Answer, inserts_and, with_answers }
+import ./answer { Answer, are_within_longest, inserts_and, with_answers }
 import ./phrase {
   Filling, Insert, Phrase, Value, fill, filled, has_known_length, have_room, room, room_adds_up,
   room_is_enough, room_of_plain_text,
@@ -162,16 +162,22 @@ pub spec fn Screen.has_room_for(self, inserts: [Insert], answers: [Answer]) -> B
   }
 }
 
+// It has the same lines, but its first is filled with these answers.
+pub spec fn Screen.is_refill_of(self, other: Screen, inserts: [Insert], answers: [Answer]) -> Bool {
+  @limit == other.limit
+    and @lines.size == other.lines.size > 0
+    and @lines[1..] == other.lines[1..]
+    and @lines[0].number == other.lines[0].number
+    and every language: Language {
+      @lines[0].words(language).template == other.lines[0].words(language).template
+        and @lines[0].has_room_for(language, with_answers(inserts, answers, language))
+    }
+}
+
 // The same screen, with these answers in place of the longest.
 pub fn Screen.repeating(self, inserts: [Insert], answers: [Answer]) -> Screen {
   require not @lines.is_empty()
-  claim result.limit == @limit
-    and result.lines.size == @lines.size
-    and result.lines[1..] == @lines[1..]
-  claim result.lines[0].number == @lines[0].number and every language: Language {
-    result.lines[0].words(language).template == @lines[0].words(language).template
-      and result.lines[0].has_room_for(language, with_answers(inserts, answers, language))
-  }
+  claim result.is_refill_of(self, inserts, answers)
 
   var lines = copy @lines
   lines[0].english = fill(@lines[0].english.template, inserts_and(inserts, answers, :english))
@@ -209,7 +215,12 @@ pub proof fn fits_when_filled(
   claim filled(screen.unfilled(language), values).char_count() <= screen.limit
 
   prove every row in 1..screen.lines.size { screen.lines[row].has_room_for(language, all) } by {
-    phrase.other_names_change_nothing(screen.lines[row].words(language).template, inserts, all)
+    answer.answers_leave_values_alone(
+      screen.lines[row].words(language).template,
+      inserts,
+      answers,
+      language,
+    )
   }
 
   room_of_lines(screen.lines, language, all)

@@ -1,5 +1,6 @@
 // Where a customer's replies lead. Nothing here is told the language, which is why the same digits
 // reach the same service in both.
+import ./answer
 import ./numbering { Option }
 import ./outline { Id, main_menu }
 import ./paging { Format, Page }
@@ -150,6 +151,36 @@ pub fn follow(plan: Plan, replies: [Text]) -> Position? {
 pub proof fn number_opens_its_choice(plan: Plan, at: Position, option: Option) {
   require plan.stops.get(at.stop) is some(menu) and menu.options.has(option) and at.stage == 0
   claim after_reply(plan, at, "{option.number}") == Position { stop: option.choice.id }
+}
+
+// On each screen of a Pick one, an option's number is beside its own label in both languages. Sent
+// from any of that question's screens, it picks that option, and leads on.
+pub proof fn number_picks_its_label(
+  plan: Plan,
+  at: Position,
+  asked: Question,
+  page: Page,
+  row: Int,
+) {
+  require is_screen(plan, at) and question_at(plan, at) == asked and asked.kind == :pick_one
+  require plan.stops[at.stop].stages[at.stage].has(page) and 0 <= row < page.items.size
+
+  spec number = page.items[row].number
+  claim asked.options.get(number - 1) is some(option)
+    and page.screen.lines.get(row + 1) is some(line)
+    and line.says(number, option.label, plan.format.inserts)
+  claim after_reply(plan, at, "{number}") == Position { stop: at.stop, stage: at.stage + 1 }
+
+  stop = plan.stops[at.stop]
+  pages = stop.stages[at.stage]
+  prove paging.is_service_stage(
+    pages,
+    stop.choice,
+    at.stage,
+    answer.repeatable_at(stop.longest_answers, at.stage),
+    plan.format,
+  )
+  prove pages.flat_map(it => it.items).has(page.items[row])
 }
 
 // No reply strands a customer on a screen that doesn't exist.

@@ -1,8 +1,45 @@
 part of gateway
 
+proof fn later_stages_have_later_numbers(stages: [paging.Stage], first: Int, second: Int) {
+  require 0 <= first < stages.size and 0 <= second < stages.size
+  claim if first < second {
+    stages[..first].sum(pages => pages.size) + stages[first].size
+      <= stages[..second].sum(pages => pages.size)
+  }
+
+  if first + 1 < second { later_stages_have_later_numbers(stages, first, second - 1) }
+}
+
 proof fn names_differ(plan: Plan, a: Position, b: Position) {
   require is_screen(plan, a) and is_screen(plan, b)
   claim key_of(plan, a) != key_of(plan, b) or a == b
+
+  if a.stop != b.stop { return }
+  stages = plan.stops[a.stop].stages
+  later_stages_have_later_numbers(stages, a.stage, b.stage)
+  later_stages_have_later_numbers(stages, b.stage, a.stage)
+}
+
+proof fn answer_has_room(
+  text: Str,
+  asked: Question,
+  longest: answer.Answer,
+  values: [Value],
+  inserts: [Insert],
+  language: Language,
+) {
+  require longest.is_longest_for(asked, inserts)
+    and has_ready_labels(asked, inserts)
+    and asked.kind != :confirm
+  require have_room(values, inserts) and could_answer(text, asked, values, language)
+  claim text.char_count() <= longest.text(language).char_count()
+
+  if asked.kind == :digits { return }
+  prove every option in asked.options {
+    filled(option.label.shown(language), values).char_count() <= longest.text(language).char_count()
+  } by {
+    phrase.room_is_enough(option.label.shown(language), values, inserts)
+  }
 }
 
 proof fn answers_have_room(values: [Value], plan: Plan, at: Position, language: Language) {
@@ -12,6 +49,30 @@ proof fn answers_have_room(values: [Value], plan: Plan, at: Position, language: 
 
   spec answers = repeatable_at(plan.stops[at.stop].longest_answers, at.stage)
   claim have_room(values, with_answers(plan.format.inserts, answers, language))
+
+  (inserts, questions) = (plan.format.inserts, questions_before(plan, at))
+  prove answers.size == questions.size and every stage, longest in answers {
+    longest.is_longest_for(questions[stage], inserts)
+      and has_ready_labels(questions[stage], inserts)
+  }
+
+  prove every value in values {
+    every stage, longest in answers {
+      if longest.name == value.name and not value.name.is_empty() {
+        value.text.char_count() <= longest.text(language).char_count()
+      }
+    }
+  } by {
+    answer_has_room(value.text, questions[stage], longest, values, inserts, language)
+  }
+
+  prove every value in values {
+    if room_for(value.name, with_answers(inserts, answers, language)) is some(most) {
+      value.text.char_count() <= most
+    }
+  } by {
+    answer.room_has_a_source(value.name, inserts, answers, language)
+  }
 }
 
 proof fn entry_fits(entry: Entry, plan: Plan, at: Position, longest_values: Map<Text, Int>) {
@@ -70,7 +131,7 @@ proof fn no_reply_is_missing(plan: Plan, at: Position, numbers: [Int], replies: 
   require at.page == plan.stops[at.stop].stages[at.stage].size - 1 or numbers.has(numbering.more)
   require every option in plan.stops[at.stop].options { numbers.has(option.number) }
   require if question_at(plan, at) is some(asked) {
-    every number in 1..=97 { not asked.offers(number) or numbers.has(number) }
+    every number: Int { not asked.offers(number) or numbers.has(number) }
   }
 
   require every number in numbers {
@@ -85,4 +146,10 @@ proof fn no_reply_is_missing(plan: Plan, at: Position, numbers: [Int], replies: 
 
   prove signed_decimal(numbering.back) == "0" and signed_decimal(numbering.more) == "98"
   prove signed_decimal(1) == "1" and signed_decimal(2) == "2"
+
+  asked = question_at(plan, at) else return
+  prove if asked.kind == :confirm { numbers.has(1) and numbers.has(2) }
+  prove if asked.kind == :pick_one {
+    every number in 1..=asked.options.size { numbers.has(number) }
+  }
 }

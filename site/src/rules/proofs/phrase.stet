@@ -93,12 +93,33 @@ pub proof fn is_gsm_when_filled(template: [u8], values: [Value], inserts: [Inser
   gsm_adds_up(parts[0], parts[1..].flat_map(part => filled_after_brace(part, values)))
 }
 
-// Inserts with other names make no difference to a text whose names are all known.
-pub proof fn other_names_change_nothing(template: [u8], inserts: [Insert], more: [Insert]) {
-  require has_known_length(template, inserts)
-  require every name: Text {
-    room_for(name, inserts) is none or room_for(name, more) == room_for(name, inserts)
+pub proof fn same_room_takes_the_same(template: [u8], inserts: [Insert], others: [Insert]) {
+  require every part in template.parts('{')[1..] {
+    room_for(part.cut('}').0, others) == room_for(part.cut('}').0, inserts)
   }
 
-  claim has_known_length(template, more) and room(template, more) == room(template, inserts)
+  claim has_known_length(template, others) == has_known_length(template, inserts)
+  claim room(template, others) == room(template, inserts)
+
+  prove every part in template.parts('{')[1..] {
+    room_after_brace(part, others) == room_after_brace(part, inserts)
+  }
+}
+
+// Both have the name or neither does, and the first keeps no more room for it.
+pub spec fn is_no_roomier(name: [u8], few: [Insert], many: [Insert]) -> Bool {
+  if room_for(name, few) is some(less) {
+    room_for(name, many) is some(more) and less <= more
+  } else {
+    room_for(name, many) is none
+  }
+}
+
+pub proof fn less_room_takes_less(template: [u8], few: [Insert], many: [Insert]) {
+  require every part in template.parts('{') { is_no_roomier(part.cut('}').0, few, many) }
+  claim room(template, few) <= room(template, many)
+
+  prove every part in template.parts('{')[1..] {
+    room_after_brace(part, few) <= room_after_brace(part, many)
+  }
 }

@@ -29,3 +29,27 @@ proof fn room_of_lines(lines: [Line], language: Language, inserts: [Insert]) {
   room_adds_up(above + "\n", bottom.template(language), inserts)
   prove whole == above + "\n" + bottom.template(language)
 }
+
+pub proof fn shorter_answers_fit(
+  screen: Screen,
+  shown: Screen,
+  inserts: [Insert],
+  answers: [Answer],
+  longest: [Answer],
+) {
+  require screen.has_room_for(inserts, longest) and shown.is_refill_of(screen, inserts, answers)
+  require are_within_longest(answers, longest)
+  claim if screen.fits() { shown.fits() }
+
+  prove every language: Language { shown.length(language) <= screen.length(language) } by {
+    answer.shorter_answers_take_less(
+      screen.lines[0].words(language).template,
+      inserts,
+      answers,
+      longest,
+      language,
+    )
+    prove shown.lines == [shown.lines[0]] + screen.lines[1..]
+    prove screen.lines == [screen.lines[0]] + screen.lines[1..]
+  }
+}

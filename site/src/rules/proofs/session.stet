@@ -11,7 +11,7 @@ proof fn one_spelling(digits: [u8], number: Int) {
   one_decimal(digits)
 }
 
-proof fn refusal_is_final(plan: Plan, replies: [Text], sent: Int) {
+pub proof fn refusal_is_final(plan: Plan, replies: [Text], sent: Int) {
   require 0 <= sent <= replies.size
   claim if after_replies(plan, replies[..sent]) is none { after_replies(plan, replies) is none }
 
@@ -72,4 +72,15 @@ pub proof fn listing_is_reached(plan: Plan, id: Id, listing: Listing, page: Size
   options = plan.stops[listing.menu].options
   option = options.first_where(it => it.choice.id == id and it.number == listing.number) else return
   number_opens_its_choice(plan, Position { stop: listing.menu, page }, option)
+}
+
+pub proof fn question_leads_on(plan: Plan, at: Position, digits: [u8]) {
+  claim if is_screen(plan, at) and question_at(plan, at) is some(asked) {
+    if at.page < plan.stops[at.stop].stages[at.stage].size - 1 {
+      after_reply(plan, at, "{numbering.more}") == Position { ..at, page: at.page + 1 }
+    } else {
+      not asked.accepts(digits)
+        or after_reply(plan, at, digits) == Position { stop: at.stop, stage: at.stage + 1 }
+    }
+  }
 }
