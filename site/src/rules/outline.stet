@@ -273,8 +273,6 @@ pub fn Outline.move(edit self, id: Id, menu: Id, before: Id?) {
   spec others = @choices
   to = @choices.find_where(choice => choice.id == before) else @choices.size
   @choices.insert(to, moved)
-  prove @choices[to] == Choice { ..(old @choices)[from], parent: menu }
-    and @choices.without(to) == others
   prove every other in others { @choices.has(other) }
   proof tree.moving_keeps_tree(old @choices, @choices, id, menu)
 }

@@ -179,10 +179,7 @@ pub fn Plan.route(self, id: Id) -> List<Listing> {
   for at, step in path {
     invariant if is_reachable { @is_route(route, path[max(0, at - 1)]) }
 
-    if @listing(step) is some(listing) {
-      proof route_goes_on(self, route, listing, step)
-      route.push(listing)
-    }
+    if @listing(step) is some(listing) { route.push(listing) }
   }
 
   route

@@ -6,7 +6,6 @@ pub proof fn answer_is_among(inserts: [Insert], answers: [Answer], language: Lan
     and answers[at].text(language).char_count() <= most
 
   prove answers.filter(it => not it.name.is_empty()).has(answers[at])
-  prove with_answers(inserts, answers, language).has(answers[at].as_insert(language))
 }
 
 // The room for a name is that of a value or an answer that has it.
@@ -39,8 +38,6 @@ proof fn name_takes_no_more(
     with_answers(inserts, longest, language),
   )
 
-  room_has_a_source(name, inserts, answers, language)
-  room_has_a_source(name, inserts, longest, language)
   prove every at, given in answers {
     if given.name == name and not name.is_empty() {
       room_for(name, with_answers(inserts, answers, language)) is not none
@@ -48,7 +45,6 @@ proof fn name_takes_no_more(
         and given.text(language).char_count() <= most
     }
   } by {
-    answer_is_among(inserts, answers, language, at)
     answer_is_among(inserts, longest, language, at)
   }
 }
@@ -89,9 +85,5 @@ pub proof fn answers_leave_values_alone(
 
   prove every part in template.parts('{')[1..] {
     room_for(part.cut('}').0, all) == room_for(part.cut('}').0, inserts)
-  } by {
-    room_has_a_source(part.cut('}').0, inserts, answers, language)
   }
-
-  phrase.same_room_takes_the_same(template, inserts, all)
 }

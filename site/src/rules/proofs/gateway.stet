@@ -51,10 +51,6 @@ proof fn answers_have_room(values: [Value], plan: Plan, at: Position, language: 
   claim have_room(values, with_answers(plan.format.inserts, answers, language))
 
   (inserts, questions) = (plan.format.inserts, questions_before(plan, at))
-  prove answers.size == questions.size and every stage, longest in answers {
-    longest.is_longest_for(questions[stage], inserts)
-      and has_ready_labels(questions[stage], inserts)
-  }
 
   prove every value in values {
     every stage, longest in answers {
@@ -115,6 +111,8 @@ proof fn entry_is_gsm(entry: Entry, plan: Plan, at: Position) {
   claim entry.is_all_gsm(plan.format.inserts)
 
   inserts = plan.format.inserts
+
+  // The screen's own words come first, and then a Pick one's labels.
   template_stays_gsm(entry.english, inserts)
   template_stays_gsm(entry.swahili, inserts)
   labels = entry.options else return

@@ -93,19 +93,6 @@ pub proof fn is_gsm_when_filled(template: [u8], values: [Value], inserts: [Inser
   gsm_adds_up(parts[0], parts[1..].flat_map(part => filled_after_brace(part, values)))
 }
 
-pub proof fn same_room_takes_the_same(template: [u8], inserts: [Insert], others: [Insert]) {
-  require every part in template.parts('{')[1..] {
-    room_for(part.cut('}').0, others) == room_for(part.cut('}').0, inserts)
-  }
-
-  claim has_known_length(template, others) == has_known_length(template, inserts)
-  claim room(template, others) == room(template, inserts)
-
-  prove every part in template.parts('{')[1..] {
-    room_after_brace(part, others) == room_after_brace(part, inserts)
-  }
-}
-
 // Both have the name or neither does, and the first keeps no more room for it.
 pub spec fn is_no_roomier(name: [u8], few: [Insert], many: [Insert]) -> Bool {
   if room_for(name, few) is some(less) {

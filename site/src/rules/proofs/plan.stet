@@ -10,12 +10,6 @@ pub proof fn has_a_page_for(menu: Stop, outline: Outline, child: Choice) {
   }
 }
 
-proof fn route_goes_on(plan: Plan, route: [Listing], next: Listing, id: Id) {
-  claim if plan.is_route(route, next.menu) and plan.lists(id, next) {
-    plan.is_route(route + [next], id)
-  }
-}
-
 pub proof fn option_has_a_stop(plan: Plan, menu: Id, option: Option) {
   require plan.stops.get(menu) is some(stop) and stop.options.has(option)
   claim plan.stops.get(option.choice.id)?.choice == option.choice and option.choice.parent == menu

@@ -27,7 +27,6 @@ proof fn room_of_lines(lines: [Line], language: Language, inserts: [Insert]) {
   room_of_plain_text("\n", inserts)
   room_adds_up(above, "\n", inserts)
   room_adds_up(above + "\n", bottom.template(language), inserts)
-  prove whole == above + "\n" + bottom.template(language)
 }
 
 pub proof fn shorter_answers_fit(
@@ -49,7 +48,5 @@ pub proof fn shorter_answers_fit(
       longest,
       language,
     )
-    prove shown.lines == [shown.lines[0]] + screen.lines[1..]
-    prove screen.lines == [screen.lines[0]] + screen.lines[1..]
   }
 }
