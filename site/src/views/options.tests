@@ -9,9 +9,11 @@ import ../rules/words { Words }
 with test_tabs
 
 const maize = 8
+const beans = 9
 
-fn open_with(labels: [Words]) -> BrowserTab {
+fn open_with(labels: [Words], poster: [Text] = []) -> BrowserTab {
   var design = sample.sacco()
+  if not poster.is_empty() { design.advertise(beans, poster) }
   questions = [picking(Words("Where?", "Wapi?"), labels)]
   design.outline.rewrite(maize, Content { label: Words("Maize", "Mahindi"), questions })
   tab = open_tab("/")
@@ -72,4 +74,38 @@ test "the 97th option is the last" {
   tab = open_with(List.filled(96, Words("A", "a")))
   tab.click("Add an option to question 1")
   expect tab.count(css(".option")) == 97 and tab.is_disabled("Add an option to question 1")
+}
+
+test "an option is dragged by its handle" {
+  set_time_limit(120s)
+  tab = open_with([Words("A", "a"), Words("B", "b"), Words("C", "c")])
+  tab.resize(1400, 1400)
+  tab.drag("Move C", "Move A")
+  expect screens(tab, "en")[0] == "Where? 1. C 2. A 3. B 0. Back"
+}
+
+test "a new option or a new kind asks before it lets a dead code into this service" {
+  set_time_limit(120s)
+  tab = open_with([Words("A", "a")], poster: ["4", "1", "2"])
+  if each(true, false) {
+    tab.click("Add an option to question 1")
+  } else {
+    tab.type("Kind of question 1", "Confirm")
+  }
+
+  expect tab.texts(css("dialog code")) == ["*384*55*4*1*2#"]
+  tab.click("Cancel")
+  expect tab.value("Kind of question 1") == "pick_one" and tab.count(css(".option")) == 1
+}
+
+test "so does a label that gives its question a More, once it's finished" {
+  set_time_limit(120s)
+  tab = open_with([Words("A", "a"), Words("B", "b".repeat(100))], poster: ["4", "1", "98"])
+  field = "Label of option 1 of question 1 in Swahili"
+  tab.paste(field, "a".repeat(100))
+  expect tab.count(css("dialog")) == 0 and tab.texts(css(".screens h3")) == ["3 screens"]
+  tab.press("enter")
+  expect tab.texts(css("dialog code")) == ["*384*55*4*1*98#"]
+  tab.click("Cancel")
+  expect tab.value(field) == "a"
 }
