@@ -20,14 +20,16 @@ again.
 
 - **Outline:** add services and menus, and drag them about, or press Alt, Shift and an arrow.
 - **Screens:** write a choice's words and questions, note how often it's wanted, and pin its number.
+  Drag a Pick one's option by its handle, or press Space there and use the arrows.
 - **Journeys:** see each service's replies, and its time in each language.
 - **Shortcuts:** list the codes that you've advertised, such as `*384*55*3*1#`. An edit that would
   break one asks first, and offers pins if it finds some that save it. It also asks if it would make a
   code that leads nowhere lead into the wrong choice.
 - **Checks:** find long screens, slow journeys, broken shortcuts, missing translations and characters
   that can't be sent. **Use plain characters** replaces curly quotes, long dashes, `…` and no-break
-  spaces in all that a customer reads, as one edit. It leaves values' names and unused values alone.
-- **Settings:** set the limit, the timeout, the customer's pace, and values such as `{name}`.
+  spaces in all that a customer reads, as one edit. It leaves names and unused values alone.
+- **Settings:** set the limit, the timeout, the customer's pace, values such as `{name}`, and the words
+  for Back, More, Yes, No and cancelling.
 - **File:** download or open a design, or export every screen and its replies as JSON. The browser
   keeps one design, so it asks before another replaces your own.
 
@@ -53,6 +55,31 @@ that a value or another question of that service has. For fitting, previews and 
 Most digits, or its longest label in that language with values at their longest. The handset shows the
 digits that were last sent, or the picked label in its current language.
 
+## The export
+
+`menu-screens.json` has the service `code`, the `limit`, `longest_values`, the `start` screen's name, and
+`screens` by name. `longest_values` gives each Settings value's longest length. Answers aren't in it.
+
+```json
+"2.2": { "choice": "Send money", "english": "Enter amount in Ksh\n0. Back", "swahili": "…",
+         "replies": { "0": "2.1" }, "name": "amount", "answer": "2.3", "fewest": 2, "most": 6 },
+"8.2": { "choice": "Maize", "english": "Which market?\n2. Meru\n0. Back", "swahili": "…",
+         "replies": { "1": "8.3", "2": "8.3", "0": "8.1" }, "name": "town",
+         "options": { "1": { "english": "Kitale", "swahili": "…" }, "2": { "english": "Meru", "swahili": "…" } } }
+```
+
+A gateway shows a screen's `english` or `swahili`, and treats a reply, typed or dialed, like this:
+
+1. If `replies` has it, go to that screen. That covers menus, More, Back, Yes, No and each option of a
+   Pick one. If `options` has it too, keep that label under `name`.
+2. Otherwise, if the screen has `answer` and the reply is `fewest` to `most` digits, keep the digits
+   under `name`, and go to `answer`.
+3. Otherwise refuse it. A screen with no `replies` and no `answer` ends the session.
+
+With no `name`, nothing needs keeping, and a later answer replaces one that's kept under the same name.
+Each `{name}` in a screen is a value or a kept answer, never both. A label may have values of its own to
+fill in. A No leads to a screen that has the cancelling message, which is its service's last in number.
+
 ## The rules that it keeps
 
 The proofs are about calls that return, so they don't rule out a panic. They stop at the views: what
@@ -61,17 +88,22 @@ about Back, journeys and a choice's code rely on the outline being one tree, whi
 
 ### No screen exceeds the limit in either language
 
-Numbers, line breaks and the longest inserted values all count. A screen that can't fit is never
-cut short. It's withheld in both languages and reported, and it blocks the export. The handset takes
-no reply on it, and a watched journey stops there, though a whole code can still be dialed past it.
+Numbers, line breaks, the longest inserted values and the longest answers all count. A screen that
+can't fit is never cut short. It's withheld in both languages and reported, and it blocks the export.
+The handset takes no reply on it, and a watched journey stops there, though a whole code can still be
+dialed past it.
 
 - **Proved:** a screen's text is all of its lines, in order. Its length counts each line's number and
   words, each line break, and the longest value that was given for each `{name}`. The text for the
   previews and the handset is within the limit, with typical values or the longest. It's withheld
-  exactly when one language is too long, and that only happens to a screen with at most one option.
-- **Proved:** breaking a menu loses, repeats and reorders no option. Each of its screens has the
+  exactly when one language is too long, and that only happens to a Confirm, or to a screen with at
+  most one option.
+- **Proved:** the room for an answer is Most digits, or its longest label in that language. Whatever
+  answers were accepted, the handset's text is within the limit, and they never decide whether a screen
+  is withheld.
+- **Proved:** breaking a menu or a Pick one loses, repeats and reorders no option. Each screen has the
   heading, its options, More unless it's the last, and Back unless it's the main menu's first.
-- **Only tested:** that a menu takes the fewest screens that it can, and that a preview shows the
+- **Only tested:** that a list takes the fewest screens that it can, and that a preview shows the
   right words and values once it's filled in. The proof only covers how long those are. The handset's
   refusal is only tested too.
 
@@ -83,9 +115,23 @@ the language.
 - **Proved:** every choice has its screens. A menu lists each of its own choices once, under a number
   that no other has and that isn't 0 or 98. That number is beside the choice's label in both
   languages, and typing it just as it's printed opens that choice, from any screen of the menu.
-- **Proved:** More and an answer turn the page. Back returns to the page before, or to the one that
-  offered the choice. Anything else is refused, but a number that's printed never is. A list of
+- **Proved:** a Pick one's options are numbered from 1 in order. Each number is beside that option's
+  label in both languages, and picks it from any screen of the question.
+- **Proved:** More turns the page, an accepted answer leads to the next question, and No leads to the
+  cancelling message. Back returns to the page before, the first of the question before, or the page
+  that offered the choice. Anything else is refused, but a number that's printed never is. A list of
   replies leads where they would one at a time, and never to a screen that doesn't exist.
+
+### No question is skipped, and a repeated answer is the last one given
+
+- **Proved:** whatever is sent or dialed, nobody reaches a service's last message unless the last reply
+  to each of its questions was one that it accepts: digits of the right length, an option's number, or
+  Yes. The export leads where the handset does, so that holds for it too.
+- **Proved:** the answers that the handset collects are those last replies, as the digits themselves or
+  as the picked label in each language.
+- **Only tested,** against a slow model: that they're put in at the right `{name}`, and that a gateway
+  which follows the steps above shows the same words. Trimming a name is only tested too.
+- **Not covered:** while a name means two things, which is a fault, the handset shows the longer.
 
 ### Pinned numbers never change
 
@@ -104,16 +150,20 @@ the language.
 ### The export keeps those rules
 
 - **Proved, of the JSON text:** it has every screen, with the handset's lines in both languages.
-  Filled with any values that are no longer than its `longest_values`, each is within the limit.
-  Whatever is sent, its `replies` and `answer` lead where the handset goes, so each printed number
-  leads to its choice. No answer to a question is among its `replies`.
-- **Proved:** filled with any mix of the design's typical and longest values, each of its screens has
-  only basic GSM characters, in both languages.
+  Filled with any values that are no longer than its `longest_values`, and any answers that its
+  service's earlier questions accept, each is within the limit. Whatever is sent, its `replies`,
+  `answer`, `fewest` and `most` lead where the handset goes, so each printed number leads to its choice.
+  No answer to a Digits question is among its `replies`. Each question's screens have its name, and a
+  Pick one's have every label, under the number that picks it.
+- **Proved:** filled with any mix of the design's typical and longest values, and any answers in the
+  basic GSM alphabet, each of its screens and labels has only such characters, in both languages.
 - **Proved:** that text is withheld exactly when a screen is too long, has a `{` that doesn't begin a
-  known `{name}`, or has a character outside that alphabet, in its own words or in a value that it uses.
+  `{name}` that it may use, or has a character outside that alphabet, in its own words or in a value
+  that it uses, or when an answer has the name of a value or of another answer in its service.
 - **Only tested:** that Checks then says why, and that the File menu also refuses the other faults,
-  such as an empty menu or a value with no longest form. The list of GSM characters is tested against
-  a second one. Your gateway has to keep its real values within `longest_values`, and in the alphabet.
+  such as an empty menu, a Pick one with no options or a value with no longest form. The list of GSM
+  characters is tested against a second one. Your gateway has to keep its real values within
+  `longest_values`, and in the alphabet.
 - **Proved:** the screens are only downloaded after a yes, or once a search has found no broken
   shortcut. That rests on Stet's experimental model of a page.
 - **Only tested:** that this search is of the design that's exported, what the question says, the
@@ -149,8 +199,10 @@ the language.
 
 - **Proved:** every service has one journey. Its replies are a More for each screen that's passed, a
   number for each menu and an answer for each question. Sent in turn, they reach the service's last
-  screen. It's rated "Times out" exactly when its estimate exceeds the timeout in either language.
-- **Only tested:** the estimates of time, "Tight", the daily figures and the list of checks.
+  message, unless a Pick one has no options. It's rated "Times out" exactly when its estimate exceeds
+  the timeout in either language.
+- **Only tested:** that it takes each last option, the estimates of time, "Tight", the daily figures
+  and the list of checks.
 
 ## Where the brief was silent
 
@@ -171,11 +223,17 @@ the language.
 - A `{` always begins a value's name. One that isn't closed is a fault, as an unknown name is.
 - A value needs a name and a longest form, even if that's the same as its typical one. Until it has
   both, it's a fault, and blocks the export.
-- Only menus are split. A question or a last message has to fit on one screen.
+- Only menus and Pick ones are split. Any other question, or a message, has to fit on one screen.
+- A question remembers the lengths, options and name that its kind doesn't use, and they count for
+  nothing until the kind changes back. Spaces round a name are ignored.
+- A service has a cancelling screen only if it has a Confirm. That can use values, but no answers. Faults
+  in the words for Yes, No and cancelling count even with no Confirm, as More's do with no long menu.
+- A Pick one with no options is timed as one reply, and a watched journey stops there.
+- Previews show a Digits answer as nines. On the handset, values in a picked label follow Longest values.
 - A character is a Unicode code point. One outside the basic GSM alphabet, such as `’`, `€`, `[` or a
-  stray `}`, is a fault in a label, a heading, a question, a message, Back, More, or either form of a
-  value that's used. A value's fault is listed wherever it's used. What isn't sent doesn't count: a
-  known `{name}`, an unused value, or a tab at the end of a label.
+  stray `}`, is a fault in a label, a heading, a question, a message, the words in Settings, or either
+  form of a value that's used. A value's fault is listed wherever it's used. What isn't sent doesn't
+  count: a known `{name}`, an unused value, or a tab at the end of a label.
 - A missing translation borrows the other language, and gets a warning.
 - A time is an estimate: a wait for each screen, reading down to the wanted line with the longest
   values, and each key including Send. "Tight" leaves under a fifth of the session. The starting
@@ -190,6 +248,7 @@ site/src/rules has the rules and their claims, with no vars or views, and its pr
 lemmas. The state is in site/src, and the views are in site/src/views. saved/ records the layout of a
 saved design, and proofs/found has the proofs that took a long search.
 
-The page uses Stet's look, tree_view, data_table, undo, uploads, icons, tabs, menus, dialog, toasts,
-tooltips and shortcuts. It leaves out extra/panes, because the three columns have to stack on a
-phone, where panes would scroll sideways.
+The page uses Stet's look, tree_view, data_table, sortable, undo, uploads, icons, tabs, menus, dialog,
+toasts, tooltips and shortcuts. It leaves out extra/panes, because the three columns have to stack on a
+phone, where panes would scroll sideways. Questions move by buttons and not by extra/sortable, because
+one can be taller than a phone's screen.
