@@ -192,6 +192,9 @@ pub fn all_journeys(plan: Plan) -> List<Journey> {
   prove routes.map(route => route.1) == services
   routes.sort_by(route => route.0[..])
 
+  // Without this, the proof needs a long search.
+  prove is_permutation(routes.map(route => route.1), services)
+
   var journeys = List<Journey>()
   for (_, service) in routes { journeys.push(Journey(plan, service)) }
   prove journeys.map(journey => journey.service) == routes.map(route => route.1)
