@@ -55,6 +55,12 @@ that a value or another question of that service has. For fitting, previews and 
 Most digits, or its longest label in that language with values at their longest. The handset shows the
 digits that were last sent, or the picked label in its current language.
 
+Switch on a Digits question's **Amount of money**, and its answer is repeated as an amount, the same in
+both languages: leading zeros are dropped, and a comma goes between groups of three digits, counted from
+the right. So `0012500` reads `12,500`, and `00` reads `0`. The commas take room too, so with a Most of 7
+it's fitted, previewed and timed as `9,999,999`. Customers still type digits alone, and the lengths count
+what they type. The switch starts off, which repeats an answer just as it was typed.
+
 ## The export
 
 `menu-screens.json` has the service `code`, the `limit`, `longest_values`, the `start` screen's name, and
@@ -62,7 +68,8 @@ digits that were last sent, or the picked label in its current language.
 
 ```json
 "2.2": { "choice": "Send money", "english": "Enter amount in Ksh\n0. Back", "swahili": "…",
-         "replies": { "0": "2.1" }, "name": "amount", "answer": "2.3", "fewest": 2, "most": 6 },
+         "replies": { "0": "2.1" }, "name": "amount", "answer": "2.3", "fewest": 2, "most": 6,
+         "is_amount": true },
 "8.2": { "choice": "Maize", "english": "Which market?\n2. Meru\n0. Back", "swahili": "…",
          "replies": { "1": "8.3", "2": "8.3", "0": "8.1" }, "name": "town",
          "options": { "1": { "english": "Kitale", "swahili": "…" }, "2": { "english": "Meru", "swahili": "…" } } }
@@ -73,12 +80,16 @@ A gateway shows a screen's `english` or `swahili`, and treats a reply, typed or 
 1. If `replies` has it, go to that screen. That covers menus, More, Back, Yes, No and each option of a
    Pick one. If `options` has it too, keep that label under `name`.
 2. Otherwise, if the screen has `answer` and the reply is `fewest` to `most` digits, keep the digits
-   under `name`, and go to `answer`.
+   under `name`, and go to `answer`. If it has `is_amount`, keep them as an amount: drop the leading
+   zeros, leaving `0` if that's all they are, and put a comma between groups of three from the right.
+   Do that to the text, since 40 digits don't fit a machine's integer.
 3. Otherwise refuse it. A screen with no `replies` and no `answer` ends the session.
 
 With no `name`, nothing needs keeping, and a later answer replaces one that's kept under the same name.
 Each `{name}` in a screen is a value or a kept answer, never both. A label may have values of its own to
 fill in. A No leads to a screen that has the cancelling message, which is its service's last in number.
+`is_amount` is only there, as `true`, on a Digits question whose switch is on. It's about that screen's
+answer alone, since another service may use the same name for one that isn't an amount.
 
 ## The rules that it keeps
 
@@ -224,8 +235,8 @@ the language.
 - A value needs a name and a longest form, even if that's the same as its typical one. Until it has
   both, it's a fault, and blocks the export.
 - Only menus and Pick ones are split. Any other question, or a message, has to fit on one screen.
-- A question remembers the lengths, options and name that its kind doesn't use, and they count for
-  nothing until the kind changes back. Spaces round a name are ignored.
+- A question remembers the lengths, Amount of money, options and name that its kind doesn't use, and
+  they count for nothing until the kind changes back. Spaces round a name are ignored.
 - A service has a cancelling screen only if it has a Confirm. That can use values, but no answers. Faults
   in the words for Yes, No and cancelling count even with no Confirm, as More's do with no long menu.
 - A Pick one with no options is timed as one reply, and a watched journey stops there.
