@@ -1,4 +1,5 @@
 // Repeats an answer in later words, as in "Send Ksh {amount}?".
+import ./money { as_amount }
 import ./phrase { Filling, Insert, fill, is_no_roomier, room, room_for }
 import ./question { Question }
 import ./words { Language }
@@ -65,11 +66,18 @@ fn longest_label(asked: Question, language: Language, inserts: [Insert]) -> Text
   longest
 }
 
+fn read_back(digits: Str, asked: Question) -> Text {
+  if asked.is_amount { as_amount(digits) } else { digits }
+}
+
 pub fn longest_answer(asked: Question, inserts: [Insert]) -> Answer {
   claim result.is_longest_for(asked, inserts)
 
   (english, swahili) = match asked.kind {
-    :digits => ("9".repeat(asked.most), "9".repeat(asked.most))
+    :digits => {
+      nines = read_back("9".repeat(asked.most), asked)
+      (nines, nines)
+    }
     :pick_one => (longest_label(asked, :english, inserts), longest_label(asked, :swahili, inserts))
     :confirm => (Text(""), Text(""))
   }
@@ -116,7 +124,7 @@ pub fn given_answer(reply: Str, asked: Question, inserts: [Insert], filling: Fil
 
   name = asked.answer_name()
   match asked.kind {
-    :digits => Answer { name, english: reply, swahili: reply }
+    :digits => Answer { name, english: read_back(reply, asked), swahili: read_back(reply, asked) }
     :pick_one => {
       label = asked.picked(reply) else panic("it takes this reply")
       Answer {

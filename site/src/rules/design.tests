@@ -127,6 +127,16 @@ test "a question that was saved without lengths takes 1 to 40, and ones that cla
   expect from_text(text.replace(`"digits":10`, `"digits":10,"most":9`)) is none
 }
 
+test "a question that was saved before there were amounts isn't one" {
+  asked = `{"prompt":{"english":"Amount","swahili":"Kiasi"},"kind":"digits","digits":4,`
+    + `"fewest":2,"most":7,"options":[],"name":"amount"}`
+  text = `{"outline":{"choices":[{"id":0,"kind":"menu","content":{}},`
+    + `{"id":1,"parent":0,"kind":"service","content":{"questions":[`
+    + asked
+    + `]}}],"next_id":2}}`
+  expect from_text(text)?.outline.get(1)?.content.questions.map(it => it.is_amount) == [false]
+}
+
 test "a Pick one opens with up to 97 options, unless two have one id" {
   var design = advertised()
   questions: List<Question> = [picking(Words {}, List.filled(97, Words {}))]

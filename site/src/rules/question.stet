@@ -29,6 +29,7 @@ pub data Question {
   most: Digits = 40,
   options: Picks = [],
   name: Text = "",
+  is_amount: Bool = false,
 } where fewest <= digits <= most
 
 pub spec fn is_answer(digits: [u8]) -> Bool {

@@ -4,11 +4,11 @@ import ./paging { Format }
 import ./phrase { Insert }
 import ./words { Words }
 
-fn paying(limit: Int) -> Plan {
+fn paying(limit: Int, is_amount: Bool) -> Plan {
   labels = [Words(`Me, {name}`, `Mimi, {name}`), Words("Shop", "")]
   questions = [
     Question { ..picking(Words("Who?", "Nani?"), labels), name: "who" },
-    Question { prompt: Words(`For {who}`, `Kwa {who}`), most: 20, name: "sum" },
+    Question { prompt: Words(`For {who}`, `Kwa {who}`), most: 20, name: "sum", is_amount },
     Question { prompt: Words(`{sum} to {who}?`, `{sum} kwa {who}?`), kind: :confirm },
   ]
 
@@ -28,9 +28,10 @@ fn heading(
   language: Language = :english,
   filling: Filling = :typical,
   limit: Int = 160,
+  is_amount: Bool = false,
 ) -> Text? {
   sent = replies.words().list().map(word => Text(word))
-  Text((try text_after(paying(limit), sent, language, filling)).cut('\n').0)
+  Text((try text_after(paying(limit, is_amount), sent, language, filling)).cut('\n').0)
 }
 
 test "a picked label follows the language, and only its own values follow Longest values" {
@@ -49,4 +50,14 @@ test "a screen with no room for the longest answers is withheld, even from a sho
   // The Swahili has 20 + 5 + 14 + 1 characters, and then 27 for Yes, No and Back.
   expect heading("1 2 5", limit: 67) == "5 to Shop?"
   expect heading("1 2 5", limit: 66) is none
+}
+
+test "an amount is read back with commas, and its commas can be what doesn't fit" {
+  expect heading("1 1 0012500", is_amount: true) == "12,500 to Me, Ali?"
+  expect heading("1 1 0012500 1", language: :swahili, is_amount: true) == "Sent 12,500"
+  expect heading("2 0012500", is_amount: true) == "0012500"
+
+  // 20 digits have 6 commas.
+  expect heading("1 2 5", limit: 73, is_amount: true) == "5 to Shop?"
+  expect heading("1 2 5", limit: 72, is_amount: true) is none
 }
