@@ -89,6 +89,18 @@ test "the export has an answer's name, its lengths and its options' words" {
   expect script.at("longest_values").entries().list().size == 1
 }
 
+test "the export marks just the Digits questions whose switch is on" {
+  questions = [
+    Question { ..payee, is_amount: true },
+    Question { ..amount, is_amount: true },
+    Question { ..amount, name: "phone" },
+    Question { ..amount, kind: :confirm, is_amount: true },
+  ]
+  text = script_for(asking(questions, "OK")) else panic("refused")
+  expect json.parse(text).at("screens").at("1.2").at("is_amount").bool()
+  expect text.split_text("is_amount").list().size == 2
+}
+
 test "a Confirm has no name, and a question without one isn't named by empty braces" {
   sure = Question { ..amount, kind: :confirm }
   expect faults(asking([amount, sure], `{amount}`)) == []

@@ -22,7 +22,8 @@ part proofs/gateway
 // `replies` gives the screen that each reply leads to. A Digits question has `answer` too, which is
 // where any other reply of `fewest` to `most` digits leads. A screen with neither ends the session.
 // A Pick one's numbers are among its `replies`, and `options` has the label of each. Either
-// kind's answer is kept under its `name`, if it has one.
+// kind's answer is kept under its `name`, if it has one. `is_amount` is true or left out, so that a
+// design with no amounts has no trace of them.
 data Entry {
   choice: Text,
   english: Text,
@@ -32,6 +33,7 @@ data Entry {
   answer: Text? = none,
   fewest: Int? = none,
   most: Int? = none,
+  is_amount: Bool? = none,
   options: Map<Text, Words>? = none,
 }
 
@@ -360,6 +362,7 @@ fn entry_for(plan: Plan, at: Position, inserts: [Insert]) -> Entry? {
     answer: typed.map(_ => name_of(plan, Position { stop: at.stop, stage: at.stage + 1 })),
     fewest: typed?.fewest,
     most: typed?.most,
+    is_amount: if typed?.is_amount == true { true } else { none },
     options: if asked is some(it) and it.kind == :pick_one { labels_by_number(it) } else { none },
   }
 }

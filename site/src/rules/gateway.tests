@@ -1,3 +1,5 @@
+import codec
+import sha256
 import ./fixtures { Spot, airtime, bundles, shop, shop_with }
 import ./findings
 import ./journey { Pace, all_journeys }
@@ -6,6 +8,7 @@ import ./paging { Format }
 import ./phrase { Insert }
 import ./plain_gateway { PlainFile }
 import ./question { Question }
+import ./sample
 import ./words { Language, Words }
 
 fn with_labels(first: Words, second: Words) -> Design {
@@ -245,4 +248,10 @@ test "a question's only listed reply is Back, so that an amount of 98 is an answ
   amount = json.decode<PlainFile>(text).screens["{airtime}.1"]
   expect amount.replies.keys() == ["0"]
   expect amount.answer == "{airtime}.2"
+}
+
+test "the sample, which has no amounts, exports the file that it did before there were any" {
+  text = script_for(sample.sacco()) else panic("the export was refused")
+  expect codec.hex(sha256.sha256(text))
+    == "ff5b43917a931bbfb1ab9eec8e246fbcf46b5149517d6ccbf6af831a34e7601f"
 }

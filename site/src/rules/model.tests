@@ -15,9 +15,10 @@ import ./session
 import ./words { Language, Words }
 
 type Length = Int where 1 <= it <= 3
+type Extra = Int where 1 <= it <= 7
 type Width = Int where 0 <= it <= 30
 type Widths = List<(Width, Width)> where 1 <= it.size <= 5
-type Asked = digits(fewest: Length, extra: Length) | pick(Widths) | confirm
+type Asked = digits(fewest: Length, extra: Extra, is_amount: Bool) | pick(Widths) | confirm
 type Questions = List<Asked> where it.size <= 3
 
 const limit = 150
@@ -32,17 +33,19 @@ fn label(widths: (Width, Width), number: Int, language: Language) -> Text {
 }
 
 // Each question's words repeat the answer before it, and the last message repeats them all.
+// A second question of another kind has Amount of money left on, which should do nothing.
 fn content_of(questions: Questions) -> Content {
   var content = Content { label: Words("Pay", "Lipa") }, previous = "", message = "Done"
   for at, asked in questions {
     prompt = Words("Q{at} {previous}?", "Q{at} {previous}?")
     content.questions.push(match asked {
-      :digits(fewest, extra) => Question {
+      :digits(fewest, extra, is_amount) => Question {
         prompt,
         name: "a{at}",
         fewest,
         digits: fewest,
         most: fewest + extra - 1,
+        is_amount,
       }
       :pick(widths) => Question {
         ..picking(
@@ -56,8 +59,9 @@ fn content_of(questions: Questions) -> Content {
           ),
         ),
         name: "a{at}",
+        is_amount: at == 1,
       }
-      :confirm => Question { prompt, kind: :confirm }
+      :confirm => Question { prompt, kind: :confirm, is_amount: at == 1 }
     })
 
     previous = if asked is :confirm { "" } else { "\{a{at}}" }
@@ -93,14 +97,14 @@ fn Model.send(edit self, services: [Questions], digits: Str, sees_more: Bool) ->
   }
 
   asked = services[service].get(@given.size) else return false
-  if @is_cancelled { return false }
+  if @is_cancelled or digits.has(',') { return false }
   if digits == "0" {
     if @pages_turned > 0 { @pages_turned -= 1 } else if @given.pop() is none { @service = none }
     return true
   }
 
   match asked {
-    :digits(fewest, extra) => if not (fewest <= digits.size < fewest + extra) { return false }
+    :digits(fewest, extra, _) => if not (fewest <= digits.size < fewest + extra) { return false }
     :pick(_) if digits == "98" and sees_more => {
       @pages_turned += 1
       return true
@@ -117,6 +121,11 @@ fn Model.send(edit self, services: [Questions], digits: Str, sees_more: Bool) ->
   true
 }
 
+fn in_thousands(number: Int) -> Text {
+  if number < 1000 { return "{number}" }
+  "{in_thousands(number / 1000)},{(number % 1000).zero_pad(3)}"
+}
+
 fn Model.heading(self, services: [Questions], language: Language) -> Text {
   questions = services[@service else return "Menu"]
   if @is_cancelled {
@@ -126,7 +135,8 @@ fn Model.heading(self, services: [Questions], language: Language) -> Text {
   var repeated = List<Text>()
   for at, digits in @given {
     repeated.push(match questions[at] {
-      :digits(_, _) => digits
+      :digits(_, _, false) => digits
+      :digits(_, _, true) => in_thousands(digits.to_int() else panic("it was a few digits"))
       :pick(widths) => {
         number = digits.to_int() else panic("it was an option's number")
         label(widths[number - 1], number, language).replace(`{v}`, value)
@@ -149,6 +159,10 @@ table Reply | digits: Str {
   padded    | "01"
   hundred   | "100"
   long      | "12345"
+  zeros     | "000"
+  thousand  | "001000"
+  million   | "1234567"
+  comma     | "1,000"
 }
 
 test "the handset and a gateway take the same replies as the model, and show the same answers" (
@@ -188,7 +202,11 @@ fn longest_kept(questions: Questions) -> Map<Text, plain_gateway.PlainLabel> {
   var kept = Map<Text, plain_gateway.PlainLabel>()
   for at, asked in questions {
     (english, swahili) = match asked {
-      :digits(fewest, extra) => (fewest + extra - 1, fewest + extra - 1)
+      :digits(fewest, extra, is_amount) => {
+        most = fewest + extra - 1
+        length = if is_amount { in_thousands(10.pow(most) - 1).size } else { most }
+        (length, length)
+      }
       :pick(widths) =>
         (2 + (widths.map(it => it.0).max() else 0), 9 + (widths.map(it => it.1).max() else 0))
       :confirm => continue
@@ -216,7 +234,7 @@ test "a journey takes each last option and says Yes, and is timed with the longe
     var call = Call { at: file.start }, sent = List<Text>(), seconds = 5
     for asked in [Asked.confirm] + questions {
       wanted = match asked {
-        :digits(fewest, _) => Text("123".first_chars(fewest))
+        :digits(fewest, _, _) => Text("123".first_chars(fewest))
         :pick(widths) => "{widths.size}"
         :confirm => "1"
       }

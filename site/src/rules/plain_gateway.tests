@@ -12,6 +12,7 @@ pub data PlainScreen {
   answer: Text?,
   fewest: Int?,
   most: Int?,
+  is_amount: Bool?,
   options: Map<Text, PlainLabel>?,
 }
 
@@ -23,6 +24,18 @@ pub data PlainFile is Json {
 }
 
 pub data Call { at: Text, kept: Map<Text, PlainLabel> = Map() }
+
+fn as_amount(digits: Str) -> Text {
+  var amount = ""
+  for at, digit in digits.char_list() {
+    left = digits.size - at
+    if amount.is_empty() and digit == '0' and left > 1 { continue }
+    if not amount.is_empty() and left % 3 == 0 { amount.add(",") }
+    amount.push_char(digit)
+  }
+
+  amount
+}
 
 // Returns false if the reply is refused.
 pub fn Call.send(edit self, file: PlainFile, digits: Str) -> Bool {
@@ -43,7 +56,8 @@ pub fn Call.send(edit self, file: PlainFile, digits: Str) -> Bool {
   }
 
   if screen.name is some(name) {
-    @kept[name] = PlainLabel { english: digits, swahili: digits }
+    text = if screen.is_amount is none { Text(digits) } else { as_amount(digits) }
+    @kept[name] = PlainLabel { english: text, swahili: text }
   }
 
   @at = next
