@@ -42,6 +42,19 @@ pub view Questions(service: Choice) {
           }
         </div>
       }
+      if question.kind == :digits {
+        <label>
+          <input
+            type="checkbox"
+            role="switch"
+            aria-label="Amount of money in answer {index + 1}"
+            data-tip="Where it's repeated, 050000 reads 50,000."
+            checked={question.is_amount}
+            on.change={change(service, it => it.questions[index].is_amount = checked)}
+          />
+          "Amount of money"
+        </label>
+      }
       if question.kind == :pick_one {
         <Options service={service} index={index} question={question}/>
       }
