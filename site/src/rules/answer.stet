@@ -1,7 +1,7 @@
 // Repeats an answer in later words, as in "Send Ksh {amount}?".
-import ./money { as_amount }
+import ./money { amount_for, as_amount, room_for_amount }
 import ./phrase { Filling, Insert, fill, is_no_roomier, room, room_for }
-import ./question { Question }
+import ./question { Question, is_digits }
 import ./words { Language }
 
 part proofs/answer
@@ -28,12 +28,21 @@ pub fn inserts_and(inserts: [Insert], answers: [Answer], language: Language) -> 
   inserts + answers.filter(it => not it.name.is_empty()).map(it => it.as_insert(language))
 }
 
-// It takes Most digits, or as much as the longest label in each language with values at their
-// longest.
+// How the answer to a Digits question is written wherever it's repeated.
+pub spec fn read_back_as(digits: [u8], asked: Question) -> [u8] {
+  if asked.is_amount { amount_for(digits) } else { digits }
+}
+
+spec fn room_for_digits(asked: Question) -> Int {
+  if asked.is_amount { room_for_amount(asked.most) } else { asked.most }
+}
+
+// It takes Most digits and an amount's commas, or as much as the longest label in each language
+// with values at their longest.
 pub spec fn Answer.is_longest_for(self, asked: Question, inserts: [Insert]) -> Bool {
   @name == asked.answer_name() and every language: Language {
     match asked.kind {
-      :digits => @text(language).char_count() == asked.most
+      :digits => @text(language).char_count() == room_for_digits(asked)
       :pick_one => is_longest_label(@text(language), asked, language, inserts)
       :confirm => @text(language).is_empty()
     }
@@ -67,6 +76,14 @@ fn longest_label(asked: Question, language: Language, inserts: [Insert]) -> Text
 }
 
 fn read_back(digits: Str, asked: Question) -> Text {
+  proved require is_digits(digits)
+  claim result == read_back_as(digits, asked)
+  claim if digits.size <= asked.most { result.char_count() <= room_for_digits(asked) }
+  claim if digits.size == asked.most and digits[0] != '0' {
+    result.char_count() == room_for_digits(asked)
+  }
+
+  proof money.amount_has_room(digits)
   if asked.is_amount { as_amount(digits) } else { digits }
 }
 
@@ -85,7 +102,7 @@ pub fn longest_answer(asked: Question, inserts: [Insert]) -> Answer {
   Answer { name: asked.answer_name(), english, swahili }
 }
 
-// It's the digits that were sent, or the picked label with its own values filled in.
+// It's the digits that were sent or their amount, or the picked label with its values filled in.
 pub spec fn Answer.is_given_by(
   self,
   reply: Str,
@@ -95,7 +112,7 @@ pub spec fn Answer.is_given_by(
 ) -> Bool {
   @name == asked.answer_name() and every language: Language {
     match asked.kind {
-      :digits => @text(language) == reply
+      :digits => @text(language) == read_back_as(reply, asked)
       :pick_one => any at, option in asked.options {
         reply == "{at + 1}"
           and @text(language) == fill(option.label.shown(language), inserts).text(filling)

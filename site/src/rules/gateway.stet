@@ -1,8 +1,9 @@
 // The finished screens, as a file that a gateway's developer can run them from.
 import json { Json }
 import ./alphabet { is_gsm }
-import ./answer { repeatable_at, with_answers }
+import ./answer { read_back_as, repeatable_at, with_answers }
 import ./design { Design }
+import ./money
 import ./numbering
 import ./outline { Choice }
 import ./paging { item_for }
@@ -104,12 +105,19 @@ spec fn are_labels_of(labels: Map<Text, Words>, asked: Question) -> Bool {
   }
 }
 
-// It has its question's name, and a Pick one has each label under the number that picks it.
+// It has its question's name, and says whether the answer is an amount. A Pick one has each label
+// under the number that picks it.
 spec fn Entry.keeps_the_answer(self, plan: Plan, at: Position) -> Bool {
   opaque
 
-  asked = question_at(plan, at) else return @name is none and @options is none
+  asked =
+    question_at(plan, at) else return @name is none and @is_amount is none and @options is none
   (if asked.answer_name().is_empty() { @name is none } else { @name == asked.answer_name() })
+    and (if asked.kind == :digits and asked.is_amount {
+      @is_amount == true
+    } else {
+      @is_amount is none
+    })
     and (@options is not none) == (asked.kind == :pick_one)
     and (if @options is some(labels) { are_labels_of(labels, asked) })
 }
@@ -121,9 +129,15 @@ spec fn are_within(values: [Value], longest_values: Map<Text, Int>) -> Bool {
   }
 }
 
-// It's digits that the question accepts, or one of its labels with these values filled in.
+// It's digits that the question accepts, as they're read back, or one of its labels with these
+// values filled in.
 spec fn could_answer(text: Str, asked: Question, values: [Value], language: Language) -> Bool {
-  if asked.kind == :digits { return asked.accepts(text) }
+  if asked.kind == :digits {
+    return any digits: List<u8> {
+      asked.accepts(digits) and text == read_back_as(digits, asked)
+    }
+  }
+
   any option in asked.options { text == filled(option.label.shown(language), values) }
 }
 

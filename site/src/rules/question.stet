@@ -71,6 +71,13 @@ pub fn Question.takes(self, reply: Str) -> Bool {
   }
 }
 
+// Amount of money never changes which replies a question takes.
+pub proof fn amounts_take_the_same_replies(asked: Question, is_amount: Bool, reply: Str) {
+  spec switched = Question { ..asked, is_amount }
+  claim switched.takes(reply) == asked.takes(reply)
+  claim switched.is_declined_by(reply) == asked.is_declined_by(reply)
+}
+
 pub fn Question.can_be_answered(self) -> Bool { @kind != :pick_one or not @options.is_empty() }
 
 pub fn Question.is_declined_by(self, reply: Str) -> Bool { @kind == :confirm and reply == "{no}" }

@@ -34,7 +34,18 @@ proof fn answer_has_room(
   require have_room(values, inserts) and could_answer(text, asked, values, language)
   claim text.char_count() <= longest.text(language).char_count()
 
-  if asked.kind == :digits { return }
+  if asked.kind == :digits {
+    prove every digits: List<u8> {
+      if asked.accepts(digits) {
+        read_back_as(digits, asked).char_count() <= longest.text(language).char_count()
+      }
+    } by {
+      money.amount_has_room(digits)
+    }
+
+    return
+  }
+
   prove every option in asked.options {
     filled(option.label.shown(language), values).char_count() <= longest.text(language).char_count()
   } by {
