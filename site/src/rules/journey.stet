@@ -189,6 +189,7 @@ pub fn all_journeys(plan: Plan) -> List<Journey> {
     routes.push((plan.route(service.id).map(listing => listing.number), service))
   }
 
+  // The routes have each service once, and sorting only reorders them.
   prove routes.map(route => route.1) == services
   routes.sort_by(route => route.0[..])
 

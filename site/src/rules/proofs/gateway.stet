@@ -125,7 +125,7 @@ proof fn entry_is_gsm(entry: Entry, plan: Plan, at: Position) {
 
   // The screen's own words come first, and then a Pick one's labels.
   template_stays_gsm(entry.english, inserts)
-  template_stays_gsm(entry.swahili, inserts)
+  template_stays_gsm(entry.swahili, inserts)  // Each language needs the same step.
   labels = entry.options else return
   prove every _, words in labels {
     stays_gsm(words.english, inserts) and stays_gsm(words.swahili, inserts)

@@ -39,7 +39,6 @@ pub proof fn amount_has_room(digits: [u8]) {
     zeros_add_nothing(digits, 1)
     amount_has_room(digits[1..])
   } else {
-    one_decimal(digits)
     commas_are_counted(value_of_digits(digits, 10))
     each_byte_is_a_character(amount_for(digits))
   }
