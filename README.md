@@ -109,9 +109,9 @@ dialed past it.
   previews and the handset is within the limit, with typical values or the longest. It's withheld
   exactly when one language is too long, and that only happens to a Confirm, or to a screen with at
   most one option.
-- **Proved:** the room for an answer is Most digits, or its longest label in that language. Whatever
-  answers were accepted, the handset's text is within the limit, and they never decide whether a screen
-  is withheld.
+- **Proved:** the room for an answer is Most digits, with their commas if it's an amount, or its longest
+  label in that language. Whatever answers were accepted, the handset's text is within the limit, and
+  they never decide whether a screen is withheld.
 - **Proved:** breaking a menu or a Pick one loses, repeats and reorders no option. Each screen has the
   heading, its options, More unless it's the last, and Back unless it's the main menu's first.
 - **Only tested:** that a list takes the fewest screens that it can, and that a preview shows the
@@ -138,11 +138,19 @@ the language.
 - **Proved:** whatever is sent or dialed, nobody reaches a service's last message unless the last reply
   to each of its questions was one that it accepts: digits of the right length, an option's number, or
   Yes. The export leads where the handset does, so that holds for it too.
-- **Proved:** the answers that the handset collects are those last replies, as the digits themselves or
-  as the picked label in each language.
+- **Proved:** the answers that the handset collects are those last replies, as the digits themselves,
+  as their amount if Amount of money is on, or as the picked label in each language.
 - **Only tested,** against a slow model: that they're put in at the right `{name}`, and that a gateway
   which follows the steps above shows the same words. Trimming a name is only tested too.
 - **Not covered:** while a name means two things, which is a fault, the handset shows the longer.
+
+### An amount is the number that was typed
+
+- **Proved:** an amount is the typed number with no leading zeros and a comma between its thousands, the
+  same in both languages. Without its commas it reads as that number, however many digits it has.
+- **Proved:** Amount of money never changes which replies its question takes.
+- **Only tested:** that a gateway which follows the steps above writes an amount as the handset does,
+  and that the sample exports the very file that it did before there were amounts.
 
 ### Pinned numbers never change
 
@@ -162,10 +170,11 @@ the language.
 
 - **Proved, of the JSON text:** it has every screen, with the handset's lines in both languages.
   Filled with any values that are no longer than its `longest_values`, and any answers that its
-  service's earlier questions accept, each is within the limit. Whatever is sent, its `replies`,
-  `answer`, `fewest` and `most` lead where the handset goes, so each printed number leads to its choice.
-  No answer to a Digits question is among its `replies`. Each question's screens have its name, and a
-  Pick one's have every label, under the number that picks it.
+  service's earlier questions accept, with amounts written as amounts, each is within the limit.
+  Whatever is sent, its `replies`, `answer`, `fewest` and `most` lead where the handset goes, so each
+  printed number leads to its choice. No answer to a Digits question is among its `replies`. Each
+  question's screens have its name, and a Pick one's have every label, under the number that picks it.
+  Just the Digits questions with Amount of money on have `is_amount`.
 - **Proved:** filled with any mix of the design's typical and longest values, and any answers in the
   basic GSM alphabet, each of its screens and labels has only such characters, in both languages.
 - **Proved:** that text is withheld exactly when a screen is too long, has a `{` that doesn't begin a
@@ -240,6 +249,8 @@ the language.
 - A service has a cancelling screen only if it has a Confirm. That can use values, but no answers. Faults
   in the words for Yes, No and cancelling count even with no Confirm, as More's do with no long menu.
 - A Pick one with no options is timed as one reply, and a watched journey stops there.
+- An amount's commas can make a later screen too long, or move a Pick one's breaks. That's reported or
+  asked about as it is for any other edit. An amount that has no name is still marked in the export.
 - Previews show a Digits answer as nines. On the handset, values in a picked label follow Longest values.
 - A character is a Unicode code point. One outside the basic GSM alphabet, such as `’`, `€`, `[` or a
   stray `}`, is a fault in a label, a heading, a question, a message, the words in Settings, or either
