@@ -93,9 +93,14 @@ answer alone, since another service may use the same name for one that isn't an 
 
 ## The rules that it keeps
 
-The proofs are about calls that return, so they don't rule out a panic. They stop at the views: what
-the page draws, and which edit each control asks for, are only tested. So are saving and Undo. Those
-about Back, journeys and a choice's code rely on the outline being one tree, which is proved below.
+The proofs don't rule out a panic. Those about when the page asks, saves or downloads rest on Stet's
+experimental model of a page. Several rules rely on these jobs, which are only tested:
+
+- What the page draws, which edit each control asks for, saving and Undo.
+- Filling in each `{name}` on the previews and the handset. The proofs cover how long the filled text
+  is, and not that it has the right words, values and answers.
+- Writing replies as a code such as `*384*55*3*1#`, and reading a dialed code back into replies. A space
+  in a dialed code is read as a `*`, so `0712 345 678` there counts as three answers.
 
 ### No screen exceeds the limit in either language
 
@@ -114,9 +119,8 @@ dialed past it.
   they never decide whether a screen is withheld.
 - **Proved:** breaking a menu or a Pick one loses, repeats and reorders no option. Each screen has the
   heading, its options, More unless it's the last, and Back unless it's the main menu's first.
-- **Only tested:** that a list takes the fewest screens that it can, and that a preview shows the
-  right words and values once it's filled in. The proof only covers how long those are. The handset's
-  refusal is only tested too.
+- **Only tested:** that a list takes the fewest screens that it can, and that the handset takes no
+  reply on a withheld screen.
 
 ### The same digits reach the same service in both languages
 
@@ -135,13 +139,13 @@ the language.
 
 ### No question is skipped, and a repeated answer is the last one given
 
-- **Proved:** whatever is sent or dialed, nobody reaches a service's last message unless the last reply
+- **Proved:** whatever the replies, nobody reaches a service's last message unless the last reply
   to each of its questions was one that it accepts: digits of the right length, an option's number, or
   Yes. The export leads where the handset does, so that holds for it too.
 - **Proved:** the answers that the handset collects are those last replies, as the digits themselves,
   as their amount if Amount of money is on, or as the picked label in each language.
-- **Only tested,** against a slow model: that they're put in at the right `{name}`, and that a gateway
-  which follows the steps above shows the same words. Trimming a name is only tested too.
+- **Only tested:** that a gateway which follows the export's steps shows the same words as the handset,
+  and that spaces round a name are ignored.
 - **Not covered:** while a name means two things, which is a fault, the handset shows the longer.
 
 ### An amount is the number that was typed
@@ -149,70 +153,76 @@ the language.
 - **Proved:** an amount is the typed number with no leading zeros and a comma between its thousands, the
   same in both languages. Without its commas it reads as that number, however many digits it has.
 - **Proved:** Amount of money never changes which replies its question takes.
-- **Only tested:** that a gateway which follows the steps above writes an amount as the handset does,
+- **Only tested:** that a gateway which follows the export's steps writes an amount as the handset does,
   and that the sample exports the very file that it did before there were amounts.
 
 ### Pinned numbers never change
 
 - **Proved:** a pinned choice is listed under its pin, and two choices in one menu never share one.
-  No edit of the outline changes a pin, except setting that pin. None loses a choice, except
-  deleting, which takes just that choice and what's under it. That covers methods added later.
-  No control changes a pin that a choice has, except by way of the two edits that pin and unpin.
-- **Proved:** a new outline is one tree, so is one that's opened, and every edit keeps it one. Adding,
-  rewording, pinning and moving change only what was asked, and sorting only reorders. A move is
-  refused just when the choice or the menu isn't there, it would go inside itself, or its pin is
-  taken, and then nothing changes.
+  No edit of the outline changes a choice's pin, except pinning or unpinning that choice. None loses a
+  choice, except deleting, which takes just that choice and what's under it.
+- **Proved:** the outline is always one tree, in which every choice can be reached from the main menu.
+  Adding, rewording, pinning and moving change only what was asked, and sorting only reorders.
+- **Proved:** the outline refuses a move just when the choice or the menu isn't there, a menu would go
+  inside itself, or the choice's pin is taken there. Then nothing changes. Apart from that proof, the
+  page won't move a pinned choice within its own menu.
 - **Only tested:** the order that sorting gives, turning a dropped row into a move, and that adding a
-  choice or switching its pin renumbers no other. You can still change a pin yourself, by its Number
-  field, its switch or Undo.
+  choice or switching its pin renumbers no other.
+- **Not covered:** Undo, Redo and opening another design replace the whole design, so they can change
+  its pins. You can also change one yourself, by its Number field or its switch.
 
 ### The export keeps those rules
 
-- **Proved, of the JSON text:** it has every screen, with the handset's lines in both languages.
-  Filled with any values that are no longer than its `longest_values`, and any answers that its
-  service's earlier questions accept, with amounts written as amounts, each is within the limit.
-  Whatever is sent, its `replies`, `answer`, `fewest` and `most` lead where the handset goes, so each
-  printed number leads to its choice. No answer to a Digits question is among its `replies`. Each
-  question's screens have its name, and a Pick one's have every label, under the number that picks it.
-  Just the Digits questions with Amount of money on have `is_amount`.
+- **Proved:** the file has every screen, with the handset's lines in both languages. Each is within the
+  limit once it's filled with any values no longer than `longest_values`, and any accepted answers,
+  counting an amount's commas.
+- **Proved:** every reply leads where it does on the handset, so each printed number leads to its
+  choice. No answer to a Digits question is among a screen's `replies`.
+- **Proved:** a question's screens have its answer's name, and a Pick one's have every label, under the
+  number that picks it. Just the Digits questions with Amount of money on have `is_amount`.
 - **Proved:** filled with any mix of the design's typical and longest values, and any answers in the
   basic GSM alphabet, each of its screens and labels has only such characters, in both languages.
-- **Proved:** that text is withheld exactly when a screen is too long, has a `{` that doesn't begin a
-  `{name}` that it may use, or has a character outside that alphabet, in its own words or in a value
-  that it uses, or when an answer has the name of a value or of another answer in its service.
+- **Proved:** the file can't be made exactly when one of these is so:
+  - A screen is too long, or has a `{` that doesn't begin a `{name}` that it may use.
+  - A screen has a character outside that alphabet, in its own words or in a value that it uses.
+  - An answer has the name of a value, or of another answer in its service.
 - **Only tested:** that Checks then says why, and that the File menu also refuses the other faults,
   such as an empty menu, a Pick one with no options or a value with no longest form. The list of GSM
   characters is tested against a second one. Your gateway has to keep its real values within
   `longest_values`, and in the alphabet.
-- **Proved:** the screens are only downloaded after a yes, or once a search has found no broken
-  shortcut. That rests on Stet's experimental model of a page.
+- **Proved:** the screens are only downloaded after a yes, or once a search has found no broken shortcut.
 - **Only tested:** that this search is of the design that's exported, what the question says, the
   outline's marks, and what Use plain characters changes.
 
 ### An edit asks before it breaks a shortcut, or sends a dead one to the wrong choice
 
-- **Proved:** the shortcuts that are found are exactly those that open their choice now and wouldn't
-  afterwards, and those that lead nowhere now and would lead to any screen of another choice. An edit
-  is only saved once that search has found none, apart from Undo, Redo, opening another design and
-  Change anyway. That rests on Stet's experimental model of a page.
-- **Proved,** on that model too: typing a character never opens the dialog, and it only saves words in
-  which the search found no harm, or else the design that the search started from.
-- **Proved:** the code that's shown for a choice opens it. No change of words, questions, values or
-  limit can break a shortcut that has neither More nor Back. The pins that are offered add to the
-  change, and alter nothing else.
+- **Proved:** a search finds each shortcut that opens its choice now and wouldn't after the edit. It
+  also finds each that leads nowhere now and would lead into another choice, if it was advertised with
+  the service code that the design will have. It finds no others.
+- **Proved:** an edit is only saved once that search has found none, apart from Undo, Redo, opening
+  another design and Change anyway.
+- **Proved:** typing words never opens the dialog partway. They're only saved while the search finds
+  none, and otherwise the design that it compared them with is saved.
+- **Proved:** the numbers in the code that's shown for a choice lead to it. No change of words,
+  questions, values or limit can break a shortcut that has neither More nor Back. Pin and change adds
+  pins to your edit, and alters nothing else.
 - **Checked on every call:** that the offered pins do keep the shortcuts working.
 - **Only tested:** that the search starts from the design before the edit, that finished words are
   asked about, that pins are found when they'd help, that a shortcut keeps its service code, and the
   dialog itself.
+- **Not covered:** a shortcut with an old service code counts as leading nowhere, though dialing it may
+  open a choice if one service code begins with the other, as with `*384#` and `*384*55#`. **An edit can
+  send such a code to the wrong choice unasked.** Nor does an edit ask when a broken shortcut goes from
+  one wrong choice to another.
 - **Not covered:** the dialog only offers pins that save every shortcut, and none are sought for a code
   that has Back in it. After Change anyway, Shortcuts offers to repair the others one at a time.
 
 ### Your design isn't replaced unasked
 
 - **Proved:** another design is only opened after a yes, or once a check has found no work to lose.
-  That rests on the same experimental model.
 - **Only tested:** that check, that a saved design reads back, and that one that doesn't is reported and
   can be downloaded until your next edit.
+- **Not covered:** a save that can't be read doesn't count as work, so another design replaces it unasked.
 - **Not covered:** a number or a service code is only saved once you press Enter or leave its field.
 
 ### Journeys
