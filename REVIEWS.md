@@ -67,3 +67,51 @@ These look deliberate, but could hurt someone.
 - **Should the handset start over when questions move?** Name Send money's second answer `amount`, and
   repeat it in the last message. Dial `*384*55*2*0712345678*500*4321#`, and move the PIN up. The old
   replies are read in the new order, so the PIN is shown as the amount.
+
+## 2027-01-08, of 3524416
+
+A second look at the same code, where the first didn't go. The four bugs above are still open.
+
+### What was tried
+
+All of it was on the built page, in Chromium.
+
+- 300 generated designs, most with faults: screens too long, stray braces, clashing names, blank labels
+  and odd characters. 84 were tried again after Use plain characters. All agreed with a separate model
+  of README.md on how many screens there are and how many fit, each journey's replies and seconds, the
+  daily figures, whether Checks lists a fault, and whether the export is refused.
+- About 5,800 random clicks, drags and entries, with five shortcuts listed, two of them through More.
+  Nothing panicked, no pin changed and no shortcut broke unasked, and Undo and Redo went all the way
+  back and forth.
+- Double clicks, tapping away from a half-entered number, Undo during a drag, returning by the browser's
+  Back after another tab's edit, blocked storage, a file with a byte order mark, and Journeys' pages.
+- 1,740 choices, where a key takes under 0.2 s, and three Pick ones of 97 options in one service.
+
+### Bugs
+
+**5. A double click on a question's × removes the next question too.**
+- Input: in the sample, select Send money, and double-click or double-tap the × of question 2, "Enter
+  amount in Ksh".
+- Right: just that question goes. A double click on Delete, Forget or an option's × removes one thing.
+- Seen: "Enter your PIN" goes too, and nothing is said. `*384*55*2*0712345678#` now shows "Paid.", Checks
+  has nothing new, and the design exports with no PIN. One Undo brings back only the PIN.
+- Likewise in Settings, a double click on the × of `market` removes `price` too.
+
+**More on bug 3.** An empty reply in a dialed code is dropped, so the later answers shift.
+`*384*55*2**5*6#` should lead nowhere, as the export's steps refuse an empty phone number. The handset
+shows "Enter your PIN", having taken `5` as the phone number and `6` as the amount.
+
+### For the owner to decide
+
+- **Should a code that picks an option be protected?** Give Maize a Pick one of Kitale and Meru.
+  `*384*55*4*1*2#` gives Meru, and could be on a poster, but Shortcuts won't list it, as README.md says.
+  Move Meru up, and it gives Kitale, unasked, though Maize's own code is advertised.
+- **Should two values with one name be a fault, as two answers are?** Add a second `name`, with `Kenya
+  Power` and the longest form `Nairobi Water and Sewerage`. The handset says "Welcome, Kenya Power".
+  Checks doesn't mention it, and the export has one `name`, so a gateway can't tell that two were meant.
+- **Should Checks warn when only one language repeats an answer?** Name Send money's second answer
+  `amount`, and put `{amount}` in the next question's English alone. Nothing says that Swahili customers
+  won't have their amount read back.
+- **Should a refused setting say what's allowed?** A session of `900` seconds, a limit of `15` or the
+  service code `*384*77` gets only "This isn't valid." The code has words for each, such as "Enter from
+  10 to 600 seconds.", but they aren't shown, and README.md doesn't give those ranges.
