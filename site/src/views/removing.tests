@@ -1,5 +1,13 @@
+import json
 import test_tabs { BrowserTab, css, open_tab, role, wait }
 import ../helpers { select, send, shown }
+import ../rules/design { Design, from_text }
+import ../rules/fixtures { picking }
+import ../rules/outline { Content }
+import ../rules/question { Question }
+import ../rules/sample
+import ../rules/words { Words }
+import ../workspace { Panel }
 
 with test_tabs
 
@@ -8,7 +16,15 @@ type Gesture = double_click | double_tap
 fn Gesture.make(self, tab: BrowserTab, control: Str) {
   match self {
     :double_click => tab.double_click(control)
-    :double_tap => for _ in 0..2 { tab.tap(control) }
+    :double_tap => {
+      // The second tap is on the same spot, whatever is there by then.
+      tab.hover(control)
+      box = tab.bounding_box(control)
+      for _ in 0..2 {
+        tab.finger_down(css("body"), box.x + box.width / 2.0, box.y + box.height / 2.0)
+        tab.finger_up()
+      }
+    }
   }
 }
 
@@ -59,4 +75,70 @@ test "two clicks or taps a second apart remove two questions, and so do two quic
   }
 
   expect questions(tab) == ["Enter phone number"]
+}
+
+// The sample, with several of each thing that can be removed. Nothing asks before Ask for help
+// goes.
+fn crowded() -> Design {
+  var design = sample.sacco()
+  help = design.outline.choices.last() else panic("the sample has choices")
+  towns = picking(Words {}, [Words("Kitale", ""), Words("Meru", ""), Words("Voi", "")])
+  questions: List<Question> = [Question { digits: 5 }, towns, Question { digits: 6 }]
+  design.outline.rewrite(help.id, Content { ..help.content, questions })
+  design
+}
+
+fn things_in(design: Design) -> Int {
+  asked = design.outline.choices.flat_map(choice => choice.content.questions)
+  design.outline.choices.size
+    + asked.sum(question => 1 + question.options.size)
+    + design.format.inserts.size
+    + design.shortcuts.size
+}
+
+fn stored(tab: BrowserTab) -> Design {
+  from_text(tab.stored(:local, "design") else "") else panic("no design is saved")
+}
+
+fn start_over(tab: BrowserTab, panel: Panel) {
+  tab.press("escape")
+  tab.store(:local, "design", json.encode(crowded()))
+  select(tab, "Ask for help")
+  tab.click(role(:tab, panel.title))
+}
+
+// They're read off the page, so a button that's added later is tried too.
+fn buttons_in_panel(tab: BrowserTab) -> List<Text> {
+  names = tab.screen().split('[').list()[1..].map(rest => Text(rest.cut(']').0))
+  names
+    .flat_map(name => [
+      css("[role=tabpanel] button[aria-label='{name}']"),
+      css("[role=tabpanel] button:not([aria-label])", text: name),
+    ])
+    .filter(button => tab.count(button) == 1)
+}
+
+test "any button that removes something removes no more at a double click or tap" {
+  set_time_limit(240s)
+  (panel, removers) = each((Panel.editor, 7), (Panel.shortcuts, 3), (Panel.settings, 4))
+  tab = open_tab("/")
+  start_over(tab, panel)
+  var tried = 0
+  for button in buttons_in_panel(tab) {
+    start_over(tab, panel)
+    tab.click(button)
+    after_one_click = stored(tab)
+    if things_in(after_one_click) >= things_in(crowded()) { continue }
+
+    tried += 1
+    for gesture in Gesture.all {
+      start_over(tab, panel)
+      gesture.make(tab, button)
+      expect stored(tab) == after_one_click
+      tab.click("Undo")
+      expect stored(tab) == crowded() and tab.is_disabled("Undo")
+    }
+  }
+
+  expect tried == removers
 }
