@@ -225,6 +225,12 @@ the language.
 - **Not covered:** a save that can't be read doesn't count as work, so another design replaces it unasked.
 - **Not covered:** a number or a service code is only saved once you press Enter or leave its field.
 
+### One click, double click or double tap removes one thing at most
+
+- **Only tested:** that each button which removes a choice, a question, an option, a value or a shortcut
+  takes just that one, as one Undo step.
+- **Not covered:** every press of a key counts, however quick, and so does each on the handset's Erase.
+
 ### Journeys
 
 - **Proved:** every service has one journey. Its replies are a More for each screen that's passed, a

@@ -5,6 +5,7 @@ import ../document
 import ../rules/outline { Choice, main_menu }
 import ../rules/session { follow }
 import ../rules/shortcut { Shortcut, dial_string, read_digits }
+import ./remove_button { RemoveButton }
 
 pub view Adverts() {
   <div class="stack">
@@ -72,13 +73,13 @@ view Advert(shortcut: Shortcut) {
       <button aria-label="Dial {code}" on.click={call.dial(code)}>
         <Icon name={icons.phone}/>"Dial"
       </button>
-      <button
+      <RemoveButton
         class="ghost"
         aria-label="Forget {code}"
-        on.click={document.change(design => design.shortcuts.retain(it => it.id != shortcut.id))}
+        on.remove={document.change(design => design.shortcuts.retain(it => it.id != shortcut.id))}
       >
         "Forget"
-      </button>
+      </RemoveButton>
     </div>
     if @repaired is some(repaired) {
       <button class="repair" on.click={document.propose(repaired)}>

@@ -5,6 +5,7 @@ import ../editing { change, retype }
 import ../rules/outline { Choice }
 import ../rules/question { Pick, Question, most_options }
 import ../rules/words { Words }
+import ./remove_button { RemoveButton }
 import ./words_fields { WordsFields }
 
 fn name_of(option: Pick) -> Text {
@@ -62,12 +63,12 @@ view Row(service: Choice, index: Int, at: Int, option: Pick) {
       is_bare
       on.write={set_label(service, index, at, value)}
     />
-    <button
+    <RemoveButton
       class="ghost icon"
       aria-label="Remove {title}"
-      on.click={change(service, it => _ = it.questions[index].options.remove(at))}
+      on.remove={change(service, it => _ = it.questions[index].options.remove(at))}
     >
       <Icon name={icons.x}/>
-    </button>
+    </RemoveButton>
   </div>
 }

@@ -5,6 +5,7 @@ import widgets/menus
 import ../arranging
 import ../document
 import ../rules/outline { Choice }
+import ./remove_button { RemoveButton }
 
 pub view Placement(choice: Choice) {
   listing = document.plan.listing(choice.id) else return
@@ -34,14 +35,14 @@ pub view Placement(choice: Choice) {
         <Icon name={icons.arrow_down}/>
       </Nudge>
       <MoveTo choice={choice}/>
-      <button
+      <RemoveButton
         class="ghost icon"
         aria-label="Delete"
         data-tip="Delete"
-        on.click={arranging.remove(choice)}
+        on.remove={arranging.remove(choice)}
       >
         <Icon name={icons.trash_2}/>
-      </button>
+      </RemoveButton>
     </div>
   </div>
 }

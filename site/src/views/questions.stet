@@ -7,6 +7,7 @@ import ../proposal
 import ../rules/outline { Choice }
 import ../rules/question { Digits, Question, QuestionKind, answer_names }
 import ./options { Options }
+import ./remove_button { RemoveButton }
 import ./words_fields { WordsFields }
 
 pub view Questions(service: Choice) {
@@ -119,13 +120,13 @@ view Heading(service: Choice, index: Int, question: Question) {
       >
         <Icon name={icons.arrow_down}/>
       </button>
-      <button
+      <RemoveButton
         class="ghost icon"
         aria-label="Remove question {number}"
-        on.click={change(service, it => _ = it.questions.remove(index))}
+        on.remove={change(service, it => _ = it.questions.remove(index))}
       >
         <Icon name={icons.x}/>
-      </button>
+      </RemoveButton>
     </div>
   </header>
 }

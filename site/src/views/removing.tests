@@ -77,6 +77,16 @@ test "two clicks or taps a second apart remove two questions, and so do two quic
   expect questions(tab) == ["Enter phone number"]
 }
 
+test "a double click on Delete doesn't answer its question, and Cancel gives the focus back" {
+  set_time_limit(120s)
+  tab = open_tab("/")
+  select(tab, "Send money")
+  tab.double_click("Delete")
+  wait(1s)
+  tab.click("Cancel")
+  expect tab.is_focused("Delete") and tab.is_disabled("Undo")
+}
+
 // The sample, with several of each thing that can be removed. Nothing asks before Ask for help
 // goes.
 fn crowded() -> Design {

@@ -3,6 +3,7 @@ import icons { Icon }
 import ../document { change, retype }
 import ../rules/paging { Format }
 import ../rules/phrase { Insert }
+import ./remove_button { RemoveButton }
 import ./words_fields { WordsFields }
 
 pub view Settings() {
@@ -111,13 +112,13 @@ view Inserts(format: Format) {
         value={insert.longest}
         on.input={retype(it => it.format.inserts[at].longest = value)}
       />
-      <button
+      <RemoveButton
         class="ghost icon"
         aria-label="Remove value {at + 1}"
-        on.click={change(it => _ = it.format.inserts.remove(at))}
+        on.remove={change(it => _ = it.format.inserts.remove(at))}
       >
         <Icon name={icons.x}/>
-      </button>
+      </RemoveButton>
     }
   </div>
   <div>
