@@ -1,4 +1,4 @@
-import test_tabs { css, open_tab, role, wait }
+import test_tabs { BrowserTab, css, open_tab, role, wait }
 import ../helpers { enter, listed, screens, select }
 
 with test_tabs
@@ -101,4 +101,29 @@ test "a move that changes no number leaves no step to undo, by keyboard or by dr
   select(tab, "Mini statement")
   tab.press("alt+shift+up")
   expect tab.is_enabled("Undo") and listed(tab)[10] == "6 Mini statement"
+}
+
+fn type_and_pin(tab: BrowserTab, number: Str, by_touch: Bool) {
+  tab.type("Number", number)
+  if by_touch { tab.tap("Pin it") } else { tab.click("Pin it") }
+}
+
+test "Pin it pins the number that's just been typed, or refuses it" {
+  set_time_limit(120s)
+  by_touch = each(false, true)
+  tab = open_tab("/")
+  select(tab, "Buy airtime")
+  type_and_pin(tab, "8", by_touch)
+  expect tab.is_checked("Pin it") and listed(tab)[9] == "5 Pay a bill"
+  expect listed(tab).last_items(3) == ["6 Mini statement", "8 Buy airtime", "9 Ask for help"]
+  tab.click("Undo")
+  expect listed(tab)[9] == "5 Buy airtime" and not tab.is_checked("Pin it")
+  expect tab.is_disabled("Undo")
+
+  type_and_pin(tab, "9", by_touch)
+  expect tab.is_visible("Ask for help is already pinned to that number in that menu.")
+  expect tab.value("Number") == "5" and not tab.is_checked("Pin it") and tab.is_disabled("Undo")
+
+  tab.click("Pin it")
+  expect listed(tab)[9] == "5 Buy airtime" and tab.is_checked("Pin it")
 }
