@@ -127,3 +127,50 @@ test "Pin it pins the number that's just been typed, or refuses it" {
   tab.click("Pin it")
   expect listed(tab)[9] == "5 Buy airtime" and tab.is_checked("Pin it")
 }
+
+// All that an entry in Number can lead to: the design, a refusal or a question, and a step to undo.
+fn after_entry(tab: BrowserTab, entry: Str, finish: fn()) -> (Text, Text?) {
+  tab.store(:local, "design", none)
+  tab.reload()
+  select(tab, "Buy airtime")
+  tab.type("Number", entry)
+  finish()
+
+  // Text that's no number stays in its field until the focus leaves.
+  if entry.to_int() is none { tab.focus("Label in English") }
+  (tab.screen(), tab.stored(:local, "design"))
+}
+
+test "whatever new entry is in Number, any press on Pin it does just what Enter does" {
+  set_time_limit(240s)
+
+  // It's free, it's its own, it breaks a shortcut, it's pinned, it's reserved, or it's no number.
+  entry = each("8", "05", "3", "1", "98", "x", "")
+  tab = open_tab("/")
+  entered = after_entry(tab, entry, () => tab.press("enter"))
+  words = css(".placement label", text: "Pin it")
+  expect after_entry(tab, entry, () => tab.click(role(:switch, "Pin it"))) == entered
+  expect after_entry(tab, entry, () => tab.click(words)) == entered
+  expect after_entry(tab, entry, () => tab.tap(words)) == entered
+}
+
+test "Pin it is a plain switch if the number isn't new, if it's on, or if the entry is over" {
+  set_time_limit(120s)
+  tab = open_tab("/")
+  select(tab, "Buy airtime")
+  type_and_pin(tab, "5", false)
+  expect tab.is_checked("Pin it") and tab.value("Number") == "5"
+  type_and_pin(tab, "8", false)
+  expect not tab.is_checked("Pin it")
+
+  enter(tab, "Number", "8")
+  tab.click("Pin it")
+  expect not tab.is_checked("Pin it")
+
+  // The question takes the rest of this press, so the switch never hears of it.
+  type_and_pin(tab, "3", false)
+  wait(1s)
+  tab.click("Cancel")
+  tab.press_in("Pin it", "space")
+  expect tab.is_checked("Pin it") and tab.value("Number") == "7"
+}
