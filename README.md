@@ -20,6 +20,7 @@ again.
 
 - **Outline:** add services and menus, and drag them about, or press Alt, Shift and an arrow.
 - **Screens:** write a choice's words and questions, note how often it's wanted, and pin its number.
+  While **Pin it** is off, pressing it after you type a new Number does just what Enter does.
   Drag a Pick one's option by its handle, or press Space there and use the arrows.
 - **Journeys:** see each service's replies, and its time in each language.
 - **Shortcuts:** list the codes that you've advertised, such as `*384*55*3*1#`. An edit that would
@@ -166,8 +167,8 @@ the language.
 - **Proved:** the outline refuses a move just when the choice or the menu isn't there, a menu would go
   inside itself, or the choice's pin is taken there. Then nothing changes. Apart from that proof, the
   page won't move a pinned choice within its own menu.
-- **Only tested:** the order that sorting gives, turning a dropped row into a move, and that adding a
-  choice or switching its pin renumbers no other.
+- **Only tested:** the order that sorting gives, turning a dropped row into a move, that adding a
+  choice or switching its pin renumbers no other, and that Pin it enters a typed number as Enter does.
 - **Not covered:** Undo, Redo and opening another design replace the whole design, so they can change
   its pins. You can also change one yourself, by its Number field or its switch.
 

@@ -11,22 +11,7 @@ pub view Placement(choice: Choice) {
   listing = document.plan.listing(choice.id) else return
 
   <div class="row placement">
-    <label class="beside">
-      "Number"
-      <input inputmode="numeric" value={listing.number} on.change={arranging.pin(choice, value)}/>
-    </label>
-    <label>
-      <input
-        type="checkbox"
-        role="switch"
-        data-tip="A pinned number stays the same, whatever moves around it."
-        checked={choice.pin is not none}
-        on.change={
-          if checked { arranging.pin(choice, listing.number) } else { arranging.unpin(choice) }
-        }
-      />
-      "Pin it"
-    </label>
+    <NumberAndPin choice={choice} number={listing.number}/>
     <div class="row end moves">
       <Nudge label="Move up" move={arranging.nudge(choice, :up)}>
         <Icon name={icons.arrow_up}/>
@@ -45,6 +30,43 @@ pub view Placement(choice: Choice) {
       </RemoveButton>
     </div>
   </div>
+}
+
+// A press on Pin it leaves Number first, which enters what was typed there. If the switch was off,
+// that's all that the press does, whether the entry is pinned, refused or asked about.
+type Press = plain | began_while_off | spent_on_entry
+
+view NumberAndPin(choice: Choice, number: Int) {
+  var press = Press.plain
+
+  fn flip(is_on: Bool) {
+    if @press != :spent_on_entry {
+      if is_on { arranging.pin(choice, number) } else { arranging.unpin(choice) }
+    }
+
+    @press = :plain
+  }
+
+  // The label also hears an entry that isn't a number, which the field's own handler doesn't.
+  <label class="beside" on.change={if @press == :began_while_off { @press = :spent_on_entry }}>
+    "Number"
+    <input inputmode="numeric" value={number} on.change={arranging.pin(choice, value)}/>
+  </label>
+
+  // A tap sends mousedown too, just before it moves the focus.
+  <label
+    on.mousedown={@press = if choice.pin is none { :began_while_off } else { :plain }}
+    on.keydown={@press = :plain}
+  >
+    <input
+      type="checkbox"
+      role="switch"
+      data-tip="A pinned number stays the same, whatever moves around it."
+      checked={choice.pin is not none}
+      on.change={flip(checked)}
+    />
+    "Pin it"
+  </label>
 }
 
 view Nudge(label: Str, move: Move?, children: view()) {
