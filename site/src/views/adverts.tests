@@ -68,6 +68,23 @@ test "a shortcut is recorded from the editor or by its code, and only once" {
   expect tab.texts(css(".advert strong"))[3..] == ["Beans", "Electricity tokens"]
 }
 
+test "a whole code with an empty reply or a space isn't listed, though the short forms are" {
+  set_time_limit(120s)
+  tab = open_tab("/")
+  tab.click(role(:tab, "Shortcuts"))
+  field = "A code that's already advertised"
+  for code in ["*384*55**4*2#", "*384*55*4 2#"] {
+    enter(tab, field, code)
+    expect tab.count(css(".advert")) == 3 and tab.is_visible("Type a code such as *384*55*2*1#.")
+  }
+
+  for short in ["4 2", "4*2"] {
+    enter(tab, field, short)
+    expect tab.texts(css(".advert code, .advert strong"))[6..] == ["*384*55*4*2#", "Beans"]
+    tab.click("Undo")
+  }
+}
+
 // This code needs the main menu to have a second screen.
 fn advertise_with_more() -> BrowserTab {
   tab = open_tab("/")

@@ -104,3 +104,18 @@ test "by hand or watched, a journey goes as far as its first withheld screen, an
   wait(30s)
   expect tab.texts(state) == stopped and tab.value("Reply") == ""
 }
+
+test "a dialed code whose reply is empty or has a space leads nowhere" {
+  set_time_limit(120s)
+  tab = open_tab("/")
+  for code in ["*384*55*2*0712 345 678#", "*384*55*5*1 000#", "*384*55*2**5*6#", "*384*55*2*#"] {
+    enter(tab, "Reply", code)
+    expect shown(tab) == "These digits lead nowhere."
+    tab.click("Restart")
+  }
+
+  enter(tab, "Reply", " *384*55*2*0712345678# ")
+  expect shown(tab) == "Enter amount in Ksh 0. Back"
+  enter(tab, "Reply", "*384*55#")
+  expect shown(tab).starts_with("Mavuno Sacco. Welcome, Amina 1. Check balance")
+}
