@@ -97,8 +97,17 @@ pub fn dial_string(code: Str, digits: [Text]) -> Text {
   "{stem(code)}{digits.map(number => "*{number}").join("")}#"
 }
 
+// Between its stars stand the service code's own numbers, and then just these replies.
+spec fn has_replies(dialed: Str, code: Str, replies: [Text]) -> Bool {
+  stem(dialed).bytes.parts('*') == stem(code).bytes.parts('*') + replies.map(sent => sent.bytes)
+}
+
 // Reads a whole code, or just the numbers that follow the service's own, as in "2*1" or "2 1".
 pub fn read_digits(code: Str, typed: Str) -> List<Text>? {
+  claim if result is some(digits) and stem(typed).starts_with("*") {
+    has_replies(typed, code, digits)
+  }
+
   var rest = stem(typed)
   if rest == stem(code) { return [] }
   if rest.starts_with("*") { rest = try rest.strip_prefix("{stem(code)}*") }

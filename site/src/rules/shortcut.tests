@@ -1,0 +1,23 @@
+table Piece | text: Str {
+  number    | "2"
+  padded    | "007"
+  nothing   | ""
+  space     | " "
+  spaced    | "1 000"
+  indented  | " 2"
+  trailing  | "2 "
+  tabbed    | "1\t2"
+  word      | "two"
+  hash      | "2#"
+}
+
+test "a whole code is read as just what's between its stars, and only if that's all digits" (
+  pieces: List<Piece>,
+  margin: Bool,
+) {
+  replies = pieces.map(piece => Text(piece.text))
+  code = (["*384*55"] + replies).join("*") + "#"
+  typed = if margin { " {code} " } else { code }
+  are_digits = pieces.all(piece => piece is :number | :padded)
+  expect read_digits("*384*55#", typed) == if are_digits { replies } else { none }
+}
