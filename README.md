@@ -100,8 +100,7 @@ experimental model of a page. Several rules rely on these jobs, which are only t
 - What the page draws, which edit each control asks for, saving and Undo.
 - Filling in each `{name}` on the previews and the handset. The proofs cover how long the filled text
   is, and not that it has the right words, values and answers.
-- Writing replies as a code such as `*384*55*3*1#`, and reading a dialed code back into replies. A space
-  in a dialed code is read as a `*`, so `0712 345 678` there counts as three answers.
+- Writing replies as a code such as `*384*55*3*1#`.
 
 ### No screen exceeds the limit in either language
 
@@ -148,6 +147,16 @@ the language.
 - **Only tested:** that a gateway which follows the export's steps shows the same words as the handset,
   and that spaces round a name are ignored.
 - **Not covered:** while a name means two things, which is a fault, the handset shows the longer.
+
+### A dialed code gives exactly the replies between its stars, or leads nowhere
+
+Only a `*` separates them. Spaces round the whole code are ignored, and its `#` may be left off.
+
+- **Proved:** a code is for this service just when it begins with the service code's numbers, and its
+  replies are then all that stands between its other stars. They lead nowhere if one is empty, or has a
+  space or anything else but digits. Shortcuts reads a code that begins with `*` the same way.
+- **Only tested:** the spaces round a code and its `#`, and the short forms `4*2` and `4 2`, which only
+  Shortcuts takes.
 
 ### An amount is the number that was typed
 

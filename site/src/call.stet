@@ -4,7 +4,7 @@ import ./document
 import ./rules/journey { Journey }
 import ./rules/question { is_digits }
 import ./rules/session { follow, is_end, question_at, reply, screen_at }
-import ./rules/shortcut { read_digits }
+import ./rules/shortcut { read_replies }
 import ./rules/words { Language }
 
 pub const playback_speed = 5
@@ -61,9 +61,9 @@ pub fn set_typed(text: Str) {
 }
 
 pub fn dial(code: Str) {
-  if read_digits(document.current.code, code) is some(digits) {
+  if read_replies(document.current.code, code) is some(sent) {
     start_over()
-    @replies = digits
+    @replies = sent
   } else {
     @note = "These menus are at {document.current.code}."
   }

@@ -183,6 +183,13 @@ pub proof fn number_picks_its_label(
   prove pages.flat_map(it => it.items).has(page.items[row])
 }
 
+// Replies lead nowhere if any of them is empty, or has a space or anything else but digits.
+pub proof fn only_digits_lead_anywhere(plan: Plan, replies: [Text]) {
+  claim after_replies(plan, replies) is none or every sent in replies { is_digits(sent) }
+
+  if not replies.is_empty() { only_digits_lead_anywhere(plan, replies[..replies.size - 1]) }
+}
+
 // No reply strands a customer on a screen that doesn't exist.
 pub proof fn never_leaves_the_plan(plan: Plan, at: Position, digits: [u8]) {
   claim if is_screen(plan, at) and after_reply(plan, at, digits) is some(next) {

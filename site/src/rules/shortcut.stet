@@ -97,22 +97,32 @@ pub fn dial_string(code: Str, digits: [Text]) -> Text {
   "{stem(code)}{digits.map(number => "*{number}").join("")}#"
 }
 
-// Between its stars stand the service code's own numbers, and then just these replies.
-spec fn has_replies(dialed: Str, code: Str, replies: [Text]) -> Bool {
-  stem(dialed).bytes.parts('*') == stem(code).bytes.parts('*') + replies.map(sent => sent.bytes)
+spec fn between_stars(code: Str) -> [[u8]] { stem(code).bytes.parts('*') }
+
+// What dialing a whole code sends to the service at `code`, or none if it's for another service.
+// It's for the screens to refuse a reply that's empty or isn't digits.
+pub fn read_replies(code: Str, dialed: Str) -> List<Text>? {
+  claim match result {
+    some(replies) => between_stars(dialed) == between_stars(code) + replies.map(sent => sent.bytes)
+    none => not between_stars(code).is_prefix_of(between_stars(dialed))
+  }
+
+  (own, all) = (stem(code).split('*').list(), stem(dialed).split('*').list())
+  if all.starts_with(own) { all[own.size..].map(sent => Text(sent)) } else { none }
 }
 
 // Reads a whole code, or just the numbers that follow the service's own, as in "2*1" or "2 1".
 pub fn read_digits(code: Str, typed: Str) -> List<Text>? {
   claim if result is some(digits) and stem(typed).starts_with("*") {
-    has_replies(typed, code, digits)
+    read_replies(code, typed) == digits
   }
 
-  var rest = stem(typed)
-  if rest == stem(code) { return [] }
-  if rest.starts_with("*") { rest = try rest.strip_prefix("{stem(code)}*") }
-  spaced = rest.replace("*", " ")
-  digits = spaced.words().list().map(word => Text(word))
+  digits = if stem(typed).starts_with("*") {
+    try read_replies(code, typed)
+  } else {
+    stem(typed).replace("*", " ").words().list().map(word => Text(word))
+  }
+
   if digits.all(number => is_digits(number)) { digits } else { none }
 }
 
