@@ -1,4 +1,4 @@
-import test_tabs { BrowserTab, css }
+import test_tabs { BrowserTab, css, role }
 
 pub fn select(tab: BrowserTab, name: Str) { tab.click(css(".choice .name", text: name)) }
 
@@ -27,4 +27,10 @@ pub fn shown(tab: BrowserTab) -> Text { tab.texts(css(".words"))[0] }
 
 pub fn send(tab: BrowserTab, replies: Str) {
   for digits in replies.words() { enter(tab, "Reply", digits) }
+}
+
+// What Shortcuts says of each code.
+pub fn verdicts(tab: BrowserTab) -> List<Text> {
+  tab.click(role(:tab, "Shortcuts"))
+  tab.texts(css(".advert .badge"))
 }

@@ -1,6 +1,6 @@
 import json
 import test_tabs { BrowserTab, css, open_tab, role }
-import ../helpers { enter, export, listed, select }
+import ../helpers { enter, export, listed, select, verdicts }
 import ../rules/outline { Content }
 import ../rules/sample
 import ../rules/words { Words }
@@ -12,11 +12,6 @@ fn delete_send_money() -> BrowserTab {
   select(tab, "Send money")
   tab.click("Delete")
   tab
-}
-
-fn verdicts(tab: BrowserTab) -> List<Text> {
-  tab.click(role(:tab, "Shortcuts"))
-  tab.texts(css(".advert .badge"))
 }
 
 test "a change that would break shortcuts waits, and Escape drops it" {
