@@ -176,6 +176,9 @@ test "a shortcut that was saved without a service code takes its design's" {
 
 type Few = Int where 0 <= it <= 6
 
+// Some begin with others, so an old poster's numbers can move in or out of the service code.
+const service_codes = ["*384*55#", "*384#", "*384*55*3#", "*384*3#", "*384*5#", "*384*98#", "*999#"]
+
 type Edit =
   | add_menu(Few)
   | add_service(Few)
@@ -212,7 +215,7 @@ fn edited(take design: Design, change: Edit) -> Design {
       :pin(id, pin) => design.outline.set_pin(id, outline.Pin.of(pin))
       :sort(menu) => design.outline.put_most_wanted_first(menu)
       :limit(step) => design.format.limit = 40 + 5 * step
-      :code(digit) => design.code = "*384*5{digit}#"
+      :code(which) => design.code = shortcut.Code.of(service_codes[which]) else panic("no code")
     }
   } catch _ {}
 
@@ -245,8 +248,25 @@ test "whatever is edited or typed, the saved design reads back" (edits: List<Edi
 // A poster is only ink, so it knows nothing of the design that it was printed for.
 data Poster { printed: Text, target: Id }
 
+fn Poster.replies(self, design: Design) -> List<Text>? {
+  if @printed == design.code { return [] }
+  rest = try @printed.strip_prefix(design.code.replace("#", "*"))
+  rest.replace("#", "").split('*').list().map(sent => Text(sent))
+}
+
 fn Poster.dialed(self, design: Design) -> session.Position? {
-  session.follow(design.plan(), try shortcut.read_digits(design.code, @printed))
+  session.follow(design.plan(), try @replies(design))
+}
+
+fn Poster.outcome(self, design: Design) -> Text {
+  if @replies(design) is none { return "has the wrong service code" }
+  at = @dialed(design) else return "leads nowhere"
+  name = design.plan().stop(at.stop).choice.name()
+  if at == session.Position { stop: at.stop } {
+    "opens {name}"
+  } else {
+    "lands partway through {name}"
+  }
 }
 
 fn Poster.works(self, design: Design) -> Bool {
@@ -260,22 +280,43 @@ fn Poster.is_harmed(self, before: Design, after: Design) -> Bool {
   }
 }
 
-test "after any edits, a shortcut works or is harmed just when the code on its poster does" (
+// Codes from the days of several service codes, some with More or Back. Each works under one.
+fn with_old_posters() -> Design {
+  var design = Design { ..advertised(), format: Format { limit: 40 } }
+  design.code = "*384#"
+  design.advertise(call_us, ["3", "1"])
+  design.advertise(bundles, ["98", "2"])
+  design.code = "*384*3#"
+  design.advertise(bundles, ["2"])
+  design.code = "*384*55*3#"
+  design.advertise(airtime, ["3", "0", "0", "1"])
+  design.code = "*384*55#"
+  design
+}
+
+test "after any edits, a shortcut works, is harmed and is described as the code on its poster is" (
   edits: List<Edit>,
+  has_old_posters: Bool,
 ) {
   set_time_limit(120s)
-  posters: List<Poster> = [
+  var design = if has_old_posters { with_old_posters() } else { advertised() }
+  posters = [
     Poster { printed: "*384*55*2#", target: bundles },
     Poster { printed: "*384*55*3*1#", target: call_us },
-  ]
+    Poster { printed: "*384*3*1#", target: call_us },
+    Poster { printed: "*384*98*2#", target: bundles },
+    Poster { printed: "*384*3*2#", target: bundles },
+    Poster { printed: "*384*55*3*3*0*0*1#", target: airtime },
+  ][..design.shortcuts.size]
 
-  var design = advertised()
   for change in edits {
     next = edited(design, change)
-    expect design.harmed_by(next).map(it => it.target)
-      == posters.filter(it => it.is_harmed(design, next)).map(it => it.target)
-    expect next.working_shortcuts().map(it => it.target)
-      == posters.filter(it => it.works(next)).map(it => it.target)
+    expect design.harmed_by(next).map(it => it.printed())
+      == posters.filter(it => it.is_harmed(design, next)).map(it => it.printed)
+    expect next.working_shortcuts().map(it => it.printed())
+      == posters.filter(it => it.works(next)).map(it => it.printed)
+    expect next.shortcuts.map(it => it.outcome(next.code, next.plan()))
+      == posters.map(it => it.outcome(next))
     design = next
   }
 }

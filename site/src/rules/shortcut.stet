@@ -21,12 +21,19 @@ pub data Shortcut {
 
 pub fn Shortcut.printed(self) -> Text { dial_string(@code, @digits) }
 
+// Where the handset goes when it's dialed just as it's printed.
+pub spec fn Shortcut.leads_to(self, code: Str, plan: Plan) -> Position? {
+  after_replies(plan, try read_replies(code, @printed()))
+}
+
 // Dialing it shows the first screen of the choice that it was advertised for.
 pub spec fn Shortcut.opens_target(self, code: Str, plan: Plan) -> Bool {
-  @code == code and after_replies(plan, @digits) == Position { stop: @target }
+  @leads_to(code, plan) == Position { stop: @target }
 }
 
 pub fn Shortcut.dialed(self, code: Str, plan: Plan) -> Position? {
+  claim result == @leads_to(code, plan)
+
   if @code == code { follow(plan, @digits) } else { none }
 }
 
@@ -38,7 +45,7 @@ pub fn Shortcut.works(self, code: Str, plan: Plan) -> Bool {
 
 // The choice that dialing it leads into, on any of its screens.
 pub spec fn Shortcut.leads_into(self, code: Str, plan: Plan) -> Id? {
-  if @code == code { after_replies(plan, @digits)?.stop } else { none }
+  @leads_to(code, plan)?.stop
 }
 
 // It has neither More nor Back, which depend on where the screens break.
