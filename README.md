@@ -206,24 +206,25 @@ Only a `*` separates them. Spaces round the whole code are ignored, and its `#` 
 
 ### An edit asks before it breaks a shortcut, or sends a dead one to the wrong choice
 
-- **Proved:** a search finds each shortcut that opens its choice now and wouldn't after the edit. It
-  also finds each that leads nowhere now and would lead into another choice, if it was advertised with
-  the service code that the design will have. It finds no others.
+A listed code is judged by what dialing it, just as it's printed, does on the handset, whatever service
+code it was advertised with. So under `*384#`, an old poster's `*384*55*1#` replies 55 and then 1.
+
+- **Proved:** a shortcut counts as working just when dialing it opens its own choice.
+- **Proved:** a search finds each shortcut that opens its choice now and wouldn't after the edit, even if
+  that's a new service code. It also finds each that leads nowhere now and would lead into another
+  choice. It finds no others.
 - **Proved:** an edit is only saved once that search has found none, apart from Undo, Redo, opening
   another design and Change anyway.
 - **Proved:** typing words never opens the dialog partway. They're only saved while the search finds
   none, and otherwise the design that it compared them with is saved.
 - **Proved:** the numbers in the code that's shown for a choice lead to it. No change of words,
-  questions, values or limit can break a shortcut that has neither More nor Back. Pin and change adds
+  questions, values or limit can break a shortcut that sends neither More nor Back. Pin and change adds
   pins to your edit, and alters nothing else.
 - **Checked on every call:** that the offered pins do keep the shortcuts working.
 - **Only tested:** that the search starts from the design before the edit, that finished words are
-  asked about, that pins are found when they'd help, that a shortcut keeps its service code, and the
-  dialog itself.
-- **Not covered:** a shortcut with an old service code counts as leading nowhere, though dialing it may
-  open a choice if one service code begins with the other, as with `*384#` and `*384*55#`. **An edit can
-  send such a code to the wrong choice unasked.** Nor does an edit ask when a broken shortcut goes from
-  one wrong choice to another.
+  asked about, that pins are found when they'd help, that a shortcut keeps its service code, the words
+  that say where a broken one leads, and the dialog itself.
+- **Not covered:** an edit doesn't ask when a broken shortcut goes from one wrong choice to another.
 - **Not covered:** the dialog only offers pins that save every shortcut, and none are sought for a code
   that has Back in it. After Change anyway, Shortcuts offers to repair the others one at a time.
 
@@ -264,7 +265,8 @@ Only a `*` separates them. Spaces round the whole code are ignored, and its `#` 
   from before the first key. Cancel brings that back. Harmless words are saved as they're typed. Those
   that need the question are previewed but not saved, so a reload or another tab's edit drops them.
 - A move that would change no number does nothing and leaves no Undo step, and its button is disabled.
-- A shortcut keeps the service code that it was advertised with, so a new service code breaks it.
+- A shortcut keeps the service code that it was advertised with, so a new one nearly always breaks it.
+  It's only said to have the wrong service code if it doesn't begin with today's.
 - A broken shortcut's number isn't reserved, and it doesn't block the export, which asks first.
 - A `{` always begins a value's name. One that isn't closed is a fault, as an unknown name is.
 - A value needs a name and a longest form, even if that's the same as its typical one. Until it has

@@ -48,7 +48,7 @@ pub fn Design.plan(self) -> Plan {
 }
 
 pub fn Design.advertises(self, target: Id, digits: [Text]) -> Bool {
-  @shortcuts.any(known => known.target == target and known.code == @code and known.digits == digits)
+  @shortcuts.any(known => known.target == target and known.replies(@code) == digits)
 }
 
 // Advertising the same digits for the same choice twice records them once.
@@ -89,7 +89,7 @@ pub fn Design.harmed_by(self, changed: Design) -> List<Shortcut> {
   if @code == changed.code
       and @outline.is_arranged_like(changed.outline)
       and @outline.asks_like(changed.outline)
-      and @shortcuts.all(it => it.is_direct()) {
+      and @shortcuts.all(it => it.is_direct(@code)) {
     prove every now: Plan {
       every then: Plan {
         every it in @shortcuts {
@@ -99,8 +99,8 @@ pub fn Design.harmed_by(self, changed: Design) -> List<Shortcut> {
         }
       }
     } by {
-      shortcut.wording_breaks_no_direct_shortcut(it, now, then)
-      shortcut.wording_revives_no_direct_shortcut(it, now, then)
+      shortcut.wording_breaks_no_direct_shortcut(it, @code, now, then)
+      shortcut.wording_revives_no_direct_shortcut(it, @code, now, then)
     }
 
     return []
@@ -138,7 +138,7 @@ pub fn Design.pinned_for(self, wanted: [Shortcut]) -> Design? {
     if broken.is_empty() { return pinned }
 
     // One that has only lost its More may get that back from another's pin.
-    (id, pin) = try broken.filter_map(it => it.first_stray(current)).first()
+    (id, pin) = try broken.filter_map(it => it.first_stray(@code, current)).first()
     pinned.outline.pin_if_free(id, pin)
     if pinned.outline == current.outline { break }
   }

@@ -248,20 +248,25 @@ test "whatever is edited or typed, the saved design reads back" (edits: List<Edi
 // A poster is only ink, so it knows nothing of the design that it was printed for.
 data Poster { printed: Text, target: Id }
 
-fn Poster.replies(self, design: Design) -> List<Text>? {
-  if @printed == design.code { return [] }
-  rest = try @printed.strip_prefix(design.code.replace("#", "*"))
+// What's there to be dialed.
+data Menus { code: Text, plan: Plan }
+
+fn menus_of(design: Design) -> Menus { Menus { code: design.code, plan: design.plan() } }
+
+fn Poster.replies(self, menus: Menus) -> List<Text>? {
+  if @printed == menus.code { return [] }
+  rest = try @printed.strip_prefix(menus.code.replace("#", "*"))
   rest.replace("#", "").split('*').list().map(sent => Text(sent))
 }
 
-fn Poster.dialed(self, design: Design) -> session.Position? {
-  session.follow(design.plan(), try @replies(design))
+fn Poster.dialed(self, menus: Menus) -> session.Position? {
+  session.follow(menus.plan, try @replies(menus))
 }
 
-fn Poster.outcome(self, design: Design) -> Text {
-  if @replies(design) is none { return "has the wrong service code" }
-  at = @dialed(design) else return "leads nowhere"
-  name = design.plan().stop(at.stop).choice.name()
+fn Poster.outcome(self, menus: Menus) -> Text {
+  if @replies(menus) is none { return "has the wrong service code" }
+  at = @dialed(menus) else return "leads nowhere"
+  name = menus.plan.stop(at.stop).choice.name()
   if at == session.Position { stop: at.stop } {
     "opens {name}"
   } else {
@@ -269,11 +274,9 @@ fn Poster.outcome(self, design: Design) -> Text {
   }
 }
 
-fn Poster.works(self, design: Design) -> Bool {
-  @dialed(design) == session.Position { stop: @target }
-}
+fn Poster.works(self, menus: Menus) -> Bool { @dialed(menus) == session.Position { stop: @target } }
 
-fn Poster.is_harmed(self, before: Design, after: Design) -> Bool {
+fn Poster.is_harmed(self, before: Menus, after: Menus) -> Bool {
   match (@dialed(before), @dialed(after)) {
     (none, some(reached)) => reached.stop != @target
     else => @works(before) and not @works(after)
@@ -311,12 +314,13 @@ test "after any edits, a shortcut works, is harmed and is described as the code 
 
   for change in edits {
     next = edited(design, change)
+    (before, after) = (menus_of(design), menus_of(next))
     expect design.harmed_by(next).map(it => it.printed())
-      == posters.filter(it => it.is_harmed(design, next)).map(it => it.printed)
+      == posters.filter(it => it.is_harmed(before, after)).map(it => it.printed)
     expect next.working_shortcuts().map(it => it.printed())
-      == posters.filter(it => it.works(next)).map(it => it.printed)
-    expect next.shortcuts.map(it => it.outcome(next.code, next.plan()))
-      == posters.map(it => it.outcome(next))
+      == posters.filter(it => it.works(after)).map(it => it.printed)
+    expect next.shortcuts.map(it => it.outcome(next.code, after.plan))
+      == posters.map(it => it.outcome(after))
     design = next
   }
 }

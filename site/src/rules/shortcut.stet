@@ -21,9 +21,13 @@ pub data Shortcut {
 
 pub fn Shortcut.printed(self) -> Text { dial_string(@code, @digits) }
 
+// What it sends to the service at `code`. That may not be its own digits, or may be something though
+// the service code has changed, since one service code can begin with another.
+pub fn Shortcut.replies(self, code: Str) -> List<Text>? { read_replies(code, @printed()) }
+
 // Where the handset goes when it's dialed just as it's printed.
 pub spec fn Shortcut.leads_to(self, code: Str, plan: Plan) -> Position? {
-  after_replies(plan, try read_replies(code, @printed()))
+  after_replies(plan, try @replies(code))
 }
 
 // Dialing it shows the first screen of the choice that it was advertised for.
@@ -34,7 +38,7 @@ pub spec fn Shortcut.opens_target(self, code: Str, plan: Plan) -> Bool {
 pub fn Shortcut.dialed(self, code: Str, plan: Plan) -> Position? {
   claim result == @leads_to(code, plan)
 
-  if @code == code { follow(plan, @digits) } else { none }
+  follow(plan, try @replies(code))
 }
 
 pub fn Shortcut.works(self, code: Str, plan: Plan) -> Bool {
@@ -48,26 +52,27 @@ pub spec fn Shortcut.leads_into(self, code: Str, plan: Plan) -> Id? {
   @leads_to(code, plan)?.stop
 }
 
-// It has neither More nor Back, which depend on where the screens break.
-pub fn Shortcut.is_direct(self) -> Bool {
-  @digits.all(sent => sent != "{numbering.more}" and sent != "{numbering.back}")
+// It sends neither More nor Back, which depend on where the screens break.
+pub fn Shortcut.is_direct(self, code: Str) -> Bool {
+  replies = @replies(code) else return true
+  replies.all(sent => sent != "{numbering.more}" and sent != "{numbering.back}")
 }
 
 // No change to the words, the questions, the values or the limit can break a direct shortcut.
-pub proof fn wording_breaks_no_direct_shortcut(it: Shortcut, before: Plan, after: Plan) {
-  require it.is_direct() and before.outline.is_arranged_like(after.outline)
-  claim if it.opens_target(it.code, before) { it.opens_target(it.code, after) }
+pub proof fn wording_breaks_no_direct_shortcut(it: Shortcut, code: Str, before: Plan, after: Plan) {
+  require it.is_direct(code) and before.outline.is_arranged_like(after.outline)
+  claim if it.opens_target(code, before) { it.opens_target(code, after) }
 
-  numbers_lead_alike(before, after, it.digits)
+  if it.replies(code) is some(replies) { numbers_lead_alike(before, after, replies) }
 }
 
 // Nor can it bring a dead one back, unless a question comes to take its digits as an answer.
-pub proof fn wording_revives_no_direct_shortcut(it: Shortcut, before: Plan, after: Plan) {
-  require it.is_direct() and before.outline.is_arranged_like(after.outline)
+pub proof fn wording_revives_no_direct_shortcut(it: Shortcut, code: Str, before: Plan, after: Plan) {
+  require it.is_direct(code) and before.outline.is_arranged_like(after.outline)
   require before.outline.asks_like(after.outline)
-  claim if after_replies(before, it.digits) is none { after_replies(after, it.digits) is none }
+  claim if it.leads_to(code, before) is none { it.leads_to(code, after) is none }
 
-  answers_lead_alike(after, before, it.digits)
+  if it.replies(code) is some(replies) { answers_lead_alike(after, before, replies) }
 }
 
 pub fn Shortcut.target_name(self, plan: Plan) -> Text {
@@ -76,16 +81,16 @@ pub fn Shortcut.target_name(self, plan: Plan) -> Text {
 
 // Says what dialing it does, in words that follow the code.
 pub fn Shortcut.outcome(self, code: Str, plan: Plan) -> Text {
-  if @code != code { return "has the wrong service code" }
-  at = follow(plan, @digits) else return "leads nowhere"
+  if @replies(code) is none { return "has the wrong service code" }
+  at = @dialed(code, plan) else return "leads nowhere"
   name = plan.stop(at.stop).choice.name()
   if at.is_opening() { "opens {name}" } else { "lands partway through {name}" }
 }
 
 // The first choice on the way to the target that has lost its advertised number, and that number.
-pub fn Shortcut.first_stray(self, plan: Plan) -> (Id, Pin)? {
+pub fn Shortcut.first_stray(self, code: Str, plan: Plan) -> (Id, Pin)? {
   now = plan.digits(@target)
-  advertised = @digits.filter(sent => sent != "{numbering.more}")
+  advertised = (try @replies(code)).filter(sent => sent != "{numbering.more}")
   if now.size != advertised.size or now == advertised { return none }
   depth = now.common_prefix(advertised).size
   (plan.outline.path(@target)[depth + 1], try Pin.of(try advertised[depth].to_int()))

@@ -54,11 +54,11 @@ fn broken_codes(design: Design) -> List<Text> {
   }
 
   plan = design.plan()
-  design.shortcuts
-    .filter(it => not it.works(design.code, plan))
-    .map(
-      it => "{it.printed()} {it.outcome(design.code, plan)}. It was advertised for {it.target_name(plan)}."
-    )
+  broken = design.shortcuts.filter(it => not it.works(design.code, plan))
+  prove broken.size == design.shortcuts.count(it => not it.opens_target(design.code, plan))
+  broken.map(
+    it => "{it.printed()} {it.outcome(design.code, plan)}. It was advertised for {it.target_name(plan)}."
+  )
 }
 
 fn download_screens(script: Str) { Files.download(File([script], "menu-screens.json")) }
