@@ -25,6 +25,36 @@ function counties() {
   return { code: "*384*55#", outline: { choices, next_id: choices.length }, shortcuts };
 }
 
+function reordered(design, rank) {
+  design.outline.choices.sort((a, b) => rank(a) - rank(b));
+  return design;
+}
+
+const countyOf = choice => Math.ceil(choice.id / 7);
+const marketsReversed = design => reordered(design, it => it.kind === "menu" ? 0 : -it.id);
+
+// Counties 1 to 12 change places with 36 to 47, so a repair has to pin the 23 between them too.
+const endsSwapped = design => reordered(design, it => [1, 0, -1][(countyOf(it) > 12) + (countyOf(it) > 35)]);
+
+function throughMore(design) {
+  for (const shortcut of design.shortcuts) shortcut.digits.unshift("98");
+  return design;
+}
+
+function firstThroughMore(design) {
+  design.shortcuts.unshift({ id: 1, target: 1, digits: ["98", "1"], name: "County 1" });
+  return design;
+}
+
+// Other ways to break them, each with how many codes then work and how many can be repaired.
+const breakages = [
+  ["every repair is different", marketsReversed(counties()), "0 of 282", 282],
+  ["repairs need many pins", endsSwapped(counties()), "138 of 282", 144],
+  ["a code with More has to keep working", marketsReversed(firstThroughMore(counties())), "1 of 283", 282],
+  ["every code has More", marketsReversed(throughMore(counties())), "0 of 282", 282],
+  ["the service code is shorter", { ...counties(), code: "*384#" }, "0 of 282", 0],
+];
+
 await withTab(async tab => {
   const show = panel => tab.click("[role=tab]", panel);
   const working = async () => (await tab.texts(".figures dd"))[3];
@@ -43,18 +73,35 @@ await withTab(async tab => {
 
   function expectQuick(what, seconds, mostKeys) {
     console.log(`${what}: ${seconds.toFixed(3)} s`);
-    assert.ok(seconds <= mostKeys * key, `${what} took as long as ${Math.round(seconds / key)} keys`);
+    if (seconds > mostKeys * key) {
+      console.error(`Too slow: ${what} took as long as ${Math.round(seconds / key)} keys.`);
+      process.exitCode = 1;
+    }
+  }
+
+  async function expectAllQuick(name, workingCodes, repairs) {
+    assert.equal(await working(), workingCodes);
+    for (const panel of ["Journeys", "Checks", "Settings", "Shortcuts"]) {
+      expectQuick(`${name}: opening ${panel}`, await tab.seconds(() => show(panel)), 20);
+    }
+
+    assert.equal((await tab.texts(".repair")).length, repairs);
+    expectQuick(`${name}: a key`, await secondsAKey(".advert input"), 2);
+    const forget = () => tab.click(".advert:last-of-type button", "Forget");
+    expectQuick(`${name}: Forget`, await tab.seconds(forget), 20);
+    if (repairs > 0) {
+      expectQuick(`${name}: a repair`, await tab.seconds(() => tab.click(".repair")), 20);
+      assert.equal((await tab.texts(".advert .badge"))[0], "Works");
+    }
   }
 
   await show("Screens");
   await tab.click("button", "Put most wanted first");
   await tab.click("dialog button", "Change anyway");
-  assert.equal(await working(), "6 of 282");
-  expectQuick("opening Shortcuts", await tab.seconds(() => show("Shortcuts")), 20);
-  assert.equal((await tab.texts(".repair")).length, 276);
-  expectQuick("a key", await secondsAKey(".advert input"), 2);
-  expectQuick("Forget", await tab.seconds(() => tab.click("button", "Forget")), 20);
-  await tab.click(".repair", "Repair it by pinning County 1 to 1");
-  assert.match(await working(), /^\d+ of 281$/);
-  assert.equal((await tab.texts(".advert .badge"))[0], "Works");
+  await expectAllQuick("the most wanted are first", "6 of 282", 276);
+
+  for (const [name, design, workingCodes, repairs] of breakages) {
+    await tab.open(design);
+    await expectAllQuick(name, workingCodes, repairs);
+  }
 });
