@@ -8,7 +8,7 @@ It has no server, and keeps your design in the browser. It's written in Stet, wh
 experimental.
 
     stet run --watch    # serves it at http://127.0.0.1:8080
-    stet test           # needs Node 22.15 or later, and Chromium
+    stet test           # needs Node 22.15 or later, and Chromium; --scripts also times the page
     stet prove
     stet release        # writes the site to site/dist
 
@@ -221,6 +221,8 @@ code it was advertised with. So under `*384#`, an old poster's `*384*55*1#` repl
   questions, values or limit can break a shortcut that sends neither More nor Back. Pin and change adds
   pins to your edit, and alters nothing else.
 - **Checked on every call:** that the offered pins do keep the shortcuts working.
+- **Only tested:** that Shortcuts offers just the repairs that a slow, plain search finds, and that it
+  stays quick with some 280 broken codes.
 - **Only tested:** that the search starts from the design before the edit, that finished words are
   asked about, that pins are found when they'd help, that a shortcut keeps its service code, the words
   that say where a broken one leads, and the dialog itself.
@@ -296,7 +298,7 @@ code it was advertised with. So under `*384#`, an old poster's `*384*55*1#` repl
 
 site/src/rules has the rules and their claims, with no vars or views, and its proofs/ has the longer
 lemmas. The state is in site/src, and the views are in site/src/views. saved/ records the layout of a
-saved design, and proofs/found has the proofs that took a long search.
+saved design, and proofs/found has the proofs that took a long search. test/ times the built page.
 
 The page uses Stet's look, tree_view, data_table, sortable, undo, uploads, icons, tabs, menus, dialog,
 toasts, tooltips and shortcuts. It leaves out extra/panes, because the three columns have to stack on a

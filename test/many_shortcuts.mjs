@@ -41,8 +41,8 @@ function throughMore(design) {
   return design;
 }
 
-function firstThroughMore(design) {
-  design.shortcuts.unshift({ id: 1, target: 1, digits: ["98", "1"], name: "County 1" });
+function oneThroughMore(design) {
+  design.shortcuts.push({ id: 1, target: 7 * 19 + 1, digits: ["98", "20"], name: "County 20" });
   return design;
 }
 
@@ -50,7 +50,8 @@ function firstThroughMore(design) {
 const breakages = [
   ["every repair is different", marketsReversed(counties()), "0 of 282", 282],
   ["repairs need many pins", endsSwapped(counties()), "138 of 282", 144],
-  ["a code with More has to keep working", marketsReversed(firstThroughMore(counties())), "1 of 283", 282],
+  ["a code with More has to keep working", marketsReversed(oneThroughMore(counties())), "1 of 283", 282],
+  ["so has one through the changed menu", endsSwapped(oneThroughMore(counties())), "139 of 283", 144],
   ["every code has More", marketsReversed(throughMore(counties())), "0 of 282", 282],
   ["the service code is shorter", { ...counties(), code: "*384#" }, "0 of 282", 0],
 ];

@@ -1,9 +1,10 @@
 // All that the designer has written, which is what the page saves.
 import json { Json }
 import ./journey { Pace }
-import ./outline { Choice, Id, Outline, main_menu }
+import ./outline { Id, Outline, main_menu }
 import ./paging { Format }
 import ./plan { Plan }
+import ./repair { Need, needs_of, numbers_in, pinned_to_meet }
 import ./session { Position }
 import ./shortcut { Code, Shortcut }
 import ./tree { is_tree }
@@ -115,15 +116,10 @@ pub fn Design.harmed_by(self, changed: Design) -> List<Shortcut> {
 
 spec fn only_adds_pins(before: Design, after: Design) -> Bool {
   after == Design { ..before, outline: after.outline }
-    and after.outline.choices.size == before.outline.choices.size
-    and every at, was in before.outline.choices {
-      after.outline.choices[at]
-        == if was.pin is none { Choice { ..was, pin: after.outline.choices[at].pin } } else { was }
-    }
+    and repair.only_adds_pins(before.outline, after.outline)
 }
 
 // Adds pins until all the wanted shortcuts work, or gives none if that doesn't get them working.
-// A new pin renumbers its neighbors, which can break another shortcut, so this takes them in turn.
 pub fn Design.pinned_for(self, wanted: [Shortcut]) -> Design? {
   claim if result is some(pinned) {
     every it in wanted { it.works(pinned.code, pinned.plan()) }
@@ -131,19 +127,43 @@ pub fn Design.pinned_for(self, wanted: [Shortcut]) -> Design? {
 
   claim if result is some(pinned) { only_adds_pins(self, pinned) }
 
-  var pinned = copy self
-  for _ in 0..=@outline.choices.size {
-    current = pinned.plan()
-    broken = wanted.filter(it => not it.works(pinned.code, current))
-    if broken.is_empty() { return pinned }
+  needs = wanted.map(it => needs_of(it, @code, @outline))
+  pinned = Design { ..self, outline: try pinned_to_meet(needs, @outline, numbers_in(@outline)) }
+  current = pinned.plan()
+  if wanted.all(it => it.works(@code, current)) { pinned } else { none }
+}
 
-    // One that has only lost its More may get that back from another's pin.
-    (id, pin) = try broken.filter_map(it => it.first_stray(@code, current)).first()
-    pinned.outline.pin_if_free(id, pin)
-    if pinned.outline == current.outline { break }
+// With pins that mend this shortcut, and break none that works.
+pub fn Design.repaired(self, broken: Shortcut) -> Design? {
+  @pinned_for(@working_shortcuts() + [broken])
+}
+
+// The pins that `repaired` would add, in words, by the id of each shortcut that it can mend. There
+// may be hundreds, so this shares all the work that it can.
+pub fn Design.repairs(self) -> Map<Int, List<Text>> {
+  (current, numbers) = (@plan(), numbers_in(@outline))
+  working = @shortcuts.filter(it => it.works(@code, current))
+  kept = working.map(it => needs_of(it, @code, @outline))
+
+  // A pin only renumbers its own menu, so shortcuts that have lost the same numbers get the same
+  // pins.
+  var by_lost = Map<List<Need>, List<Shortcut>>()
+  for it in @shortcuts {
+    lost = needs_of(it, @code, @outline).filter(need => not need.is_met(numbers))
+    if not lost.is_empty() { by_lost.get_or_insert(lost, []).push(it) }
   }
 
-  none
+  var repairs = Map<Int, List<Text>>()
+  for lost, broken in by_lost {
+    pinned = pinned_to_meet(copy kept + [lost], @outline, copy numbers) else continue
+    screens = current.revised(pinned)
+    if not working.all(it => it.works(@code, screens)) { continue }
+    for it in broken {
+      if it.works(@code, screens) { repairs[it.id] = pins_added(@outline, pinned) }
+    }
+  }
+
+  repairs
 }
 
 // The changed design, with pins that keep every shortcut working. It's none if no pins are found
@@ -163,8 +183,12 @@ pub fn Design.rescue(self, changed: Design) -> Design? {
   if is_moved and pinned != changed { pinned } else { none }
 }
 
-// The pins that an earlier design didn't have, each in words such as "Loans to 3".
-pub fn Design.pins_since(self, earlier: Design) -> List<Text> {
-  added = @outline.choices.filter(choice => earlier.outline.get(choice.id)?.pin is none)
+// The pins that an earlier outline didn't have, each in words such as "Loans to 3".
+fn pins_added(earlier: Outline, later: Outline) -> List<Text> {
+  added = later.choices.filter(it => it.pin is not none and earlier.get(it.id)?.pin is none)
   added.filter_map(choice => choice.pin.map(pin => "{choice.name()} to {pin}"))
+}
+
+pub fn Design.pins_since(self, earlier: Design) -> List<Text> {
+  pins_added(earlier.outline, @outline)
 }

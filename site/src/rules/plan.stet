@@ -125,6 +125,26 @@ pub fn Plan.new(outline: Outline, format: Format) -> Plan {
   Plan { outline, stops, format }
 }
 
+// The plan for a changed outline. It's quicker than a new one, as it keeps the stops that are as
+// they were.
+pub fn Plan.revised(self, outline: Outline) -> Plan {
+  claim result.outline == outline and result.format == @format
+
+  var stops = Map<Id, Stop>()
+  for choice in outline.choices {
+    stops[choice.id] = if @stops.get(choice.id) is some(known)
+        and known.choice == choice
+        and (choice.kind == :service
+          or @outline.children(choice.id) == outline.children(choice.id)) {
+      known
+    } else {
+      Stop(choice, outline, @format)
+    }
+  }
+
+  Plan { outline, stops, format: @format }
+}
+
 pub fn Plan.stop(self, id: Id) -> read Stop { @stops.get(id) else panic("no choice has this id") }
 
 // Where a choice is offered. Pages are counted from 0.

@@ -21,8 +21,8 @@ pub data Shortcut {
 
 pub fn Shortcut.printed(self) -> Text { dial_string(@code, @digits) }
 
-// What it sends to the service at `code`. That may not be its own digits, or may be something though
-// the service code has changed, since one service code can begin with another.
+// What it sends to the service at `code`. That may not be its own digits, or may be something
+// though the service code has changed, since one service code can begin with another.
 pub fn Shortcut.replies(self, code: Str) -> List<Text>? { read_replies(code, @printed()) }
 
 // Where the handset goes when it's dialed just as it's printed.
@@ -48,9 +48,7 @@ pub fn Shortcut.works(self, code: Str, plan: Plan) -> Bool {
 }
 
 // The choice that dialing it leads into, on any of its screens.
-pub spec fn Shortcut.leads_into(self, code: Str, plan: Plan) -> Id? {
-  @leads_to(code, plan)?.stop
-}
+pub spec fn Shortcut.leads_into(self, code: Str, plan: Plan) -> Id? { @leads_to(code, plan)?.stop }
 
 // It sends neither More nor Back, which depend on where the screens break.
 pub fn Shortcut.is_direct(self, code: Str) -> Bool {
@@ -67,7 +65,12 @@ pub proof fn wording_breaks_no_direct_shortcut(it: Shortcut, code: Str, before: 
 }
 
 // Nor can it bring a dead one back, unless a question comes to take its digits as an answer.
-pub proof fn wording_revives_no_direct_shortcut(it: Shortcut, code: Str, before: Plan, after: Plan) {
+pub proof fn wording_revives_no_direct_shortcut(
+  it: Shortcut,
+  code: Str,
+  before: Plan,
+  after: Plan,
+) {
   require it.is_direct(code) and before.outline.is_arranged_like(after.outline)
   require before.outline.asks_like(after.outline)
   claim if it.leads_to(code, before) is none { it.leads_to(code, after) is none }
@@ -85,15 +88,6 @@ pub fn Shortcut.outcome(self, code: Str, plan: Plan) -> Text {
   at = @dialed(code, plan) else return "leads nowhere"
   name = plan.stop(at.stop).choice.name()
   if at.is_opening() { "opens {name}" } else { "lands partway through {name}" }
-}
-
-// The first choice on the way to the target that has lost its advertised number, and that number.
-pub fn Shortcut.first_stray(self, code: Str, plan: Plan) -> (Id, Pin)? {
-  now = plan.digits(@target)
-  advertised = (try @replies(code)).filter(sent => sent != "{numbering.more}")
-  if now.size != advertised.size or now == advertised { return none }
-  depth = now.common_prefix(advertised).size
-  (plan.outline.path(@target)[depth + 1], try Pin.of(try advertised[depth].to_int()))
 }
 
 pub type Code = Text where is_code(it), "Enter a code such as *384*55#."

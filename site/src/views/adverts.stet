@@ -2,12 +2,21 @@
 import icons { Icon }
 import ../call
 import ../document
+import ../rules/design { Design }
 import ../rules/outline { Choice, main_menu }
 import ../rules/session { follow }
 import ../rules/shortcut { Shortcut, dial_string, read_digits }
 import ./remove_button { RemoveButton }
 
 pub view Adverts() {
+  // Repairs are sought again whenever this changes, so it leaves out what's typed here.
+  live without_places = Design {
+    ..document.current,
+    shortcuts: document.current.shortcuts.map(it => Shortcut { ..it, place: "" }),
+  }
+
+  live repairs = @without_places.repairs()
+
   <div class="stack">
     <h2>"Advertised shortcuts"</h2>
     <p class="muted">
@@ -19,7 +28,9 @@ pub view Adverts() {
         "Nothing is advertised yet. Select a service and press Advertise, or type a code below."
       </p>
     }
-    for shortcut in document.current.shortcuts { <Advert shortcut={shortcut}/> }
+    for shortcut in document.current.shortcuts {
+      <Advert shortcut={shortcut} repair_pins={@repairs.get(shortcut.id)}/>
+    }
     <NewAdvert/>
   </div>
 }
@@ -44,13 +55,14 @@ fn set_place(id: Int, place: Str) {
   })
 }
 
-view Advert(shortcut: Shortcut) {
+fn repair(broken: Shortcut) {
+  document.propose(
+    document.current.repaired(broken) else panic("only a repair that works is offered")
+  )
+}
+
+view Advert(shortcut: Shortcut, repair_pins: List<Text>?) {
   live works = shortcut.works(document.current.code, document.plan)
-  live repaired = if @works {
-    none
-  } else {
-    document.current.pinned_for(document.current.working_shortcuts() + [shortcut])
-  }
 
   code = shortcut.printed()
   outcome = shortcut.outcome(document.current.code, document.plan)
@@ -81,10 +93,10 @@ view Advert(shortcut: Shortcut) {
         "Forget"
       </RemoveButton>
     </div>
-    if @repaired is some(repaired) {
-      <button class="repair" on.click={document.propose(repaired)}>
+    if repair_pins is some(pins) {
+      <button class="repair" on.click={repair(shortcut)}>
         <Icon name={icons.pin}/>
-        "Repair it by pinning {repaired.pins_since(document.current).join(" and ")}"
+        "Repair it by pinning {pins.join(" and ")}"
       </button>
     }
   </article>
