@@ -258,7 +258,8 @@ code it was advertised with. So under `*384#`, an old poster's `*384*55*1#` repl
 - Back is `0` and More is `98`. Numbers carry on from one screen to the next, and pins are 1 to 97.
 - **A number works on any screen of its menu,** as it does on the gateway, so a shortcut needs no More.
   The export lists those replies.
-- A code that has answers in it, such as `*384*55*5*100#`, can't be listed.
+- A code that has answers in it, such as `*384*55*5*100#`, can't be listed. That goes for one that picks
+  an option too, so moving a Pick one's options changes what such a code picks, unasked.
 - Undo and Redo don't ask about shortcuts. Undoing a repair breaks its shortcut again, which is flagged.
 - A browser that's killed may lose its last minute of edits.
 - You can still list a code that has More or Back, such as `*384*55*98*7#`, since it may be on a poster
@@ -273,6 +274,10 @@ code it was advertised with. So under `*384#`, an old poster's `*384*55*1#` repl
 - A `{` always begins a value's name. One that isn't closed is a fault, as an unknown name is.
 - A value needs a name and a longest form, even if that's the same as its typical one. Until it has
   both, it's a fault, and blocks the export.
+- Two values may share a name, with no warning. Screens use the longer, and the export has the name once.
+- A refused setting says only "This isn't valid." The service code is `*`, then numbers with a `*` between
+  them, then `#`. The others are whole numbers: 20 to 1,000 characters a screen, 10 to 600 seconds a
+  session, 0 to 30 seconds to load a screen or to press a key, and 1 to 100 characters read a second.
 - Only menus and Pick ones are split. Any other question, or a message, has to fit on one screen.
 - A question remembers the lengths, Amount of money, options and name that its kind doesn't use, and
   they count for nothing until the kind changes back. Spaces round a name are ignored.
@@ -286,11 +291,14 @@ code it was advertised with. So under `*384#`, an old poster's `*384*55*1#` repl
   stray `}`, is a fault in a label, a heading, a question, a message, the words in Settings, or either
   form of a value that's used. A value's fault is listed wherever it's used. What isn't sent doesn't
   count: a known `{name}`, an unused value, or a tab at the end of a label.
-- A missing translation borrows the other language, and gets a warning.
+- A missing translation borrows the other language, and gets a warning. An answer that's repeated in only
+  one language gets none.
 - A time is an estimate: a wait for each screen, reading down to the wanted line with the longest
   values, and each key including Send. "Tight" leaves under a fifth of the session. The starting
   figures are guesses, so put in your network's own.
 - "Likely timeouts a day" adds up the demand of every service that times out in either language.
+- The handset keeps its replies through an edit. So after questions move, it reads the old answers in the
+  new order, and may show a PIN as an amount, until you press Restart.
 - The handset's clock starts at your first key. When you drive it yourself, it adds no network delay.
 - No native speaker has checked the sample's Swahili.
 
