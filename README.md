@@ -20,7 +20,7 @@ again.
 
 - **Outline:** add services and menus, and drag them about, or press Alt, Shift and an arrow.
 - **Screens:** write a choice's words and questions, note how often it's wanted, and pin its number.
-  While **Pin it** is off, pressing it after you type a new Number does just what Enter does.
+  While **Pin it** is off, a click or tap on it after you type a new Number does just what Enter does.
   Drag a Pick one's option by its handle, or press Space there and use the arrows.
 - **Journeys:** see each service's replies, and its time in each language.
 - **Shortcuts:** list the codes that you've advertised, such as `*384*55*3*1#`. An edit that would
@@ -154,9 +154,9 @@ Only a `*` separates them. Spaces round the whole code are ignored, and its `#` 
 
 - **Proved:** a code is for this service just when it begins with the service code's numbers, and its
   replies are then all that stands between its other stars. They lead nowhere if one is empty, or has a
-  space or anything else but digits. Shortcuts reads a code that begins with `*` the same way.
-- **Only tested:** the spaces round a code and its `#`, and the short forms `4*2` and `4 2`, which only
-  Shortcuts takes.
+  space or anything else but digits. If Shortcuts takes a code that begins with `*`, it has those replies.
+- **Only tested:** that the handset sends them, the spaces round a code and its `#`, and which codes
+  Shortcuts takes, including the short forms `4*2` and `4 2`.
 
 ### An amount is the number that was typed
 

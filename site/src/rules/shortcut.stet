@@ -21,8 +21,8 @@ pub data Shortcut {
 
 pub fn Shortcut.printed(self) -> Text { dial_string(@code, @digits) }
 
-// What it sends to the service at `code`. That may not be its own digits, or may be something
-// though the service code has changed, since one service code can begin with another.
+// What dialing it sends to the service at `code`. One service code can begin with another, so after
+// a change of code it may still send something, and not its own digits.
 pub fn Shortcut.replies(self, code: Str) -> List<Text>? { read_replies(code, @printed()) }
 
 // Where the handset goes when it's dialed just as it's printed.
