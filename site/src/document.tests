@@ -1,7 +1,7 @@
-import json
 import test_tabs { BrowserTab, css, open_tab, role }
-import ./helpers { export, select }
-import ./rules/outline { Id, main_menu }
+import ./helpers { export, open_with, select, stored }
+import ./rules/outline { main_menu }
+import ./rules/sample { send_money }
 
 with test_tabs
 
@@ -15,8 +15,6 @@ table Field | title: Str           | first: Str             | second: Str {
   typical   | "Typical value 1"    | "Amina Wanjiku Otieno" | "Otieno Wanjiku Amina"
   longest   | "Longest value 1"    | "Nyambura"             | "Odhiambo"
 }
-
-const send_money: Id = 2
 
 fn Field.written(self, take design: Design, text: Str) -> Design {
   id = if self == :label { send_money } else { main_menu }
@@ -48,10 +46,10 @@ fn Field.on_the_edge(self) -> Design {
   panic("no limit puts this field on the edge")
 }
 
-fn open_at(field: Field, design: Design) -> BrowserTab {
-  tab = open_tab("/")
-  tab.store(:local, "design", json.encode(design))
-  match field {
+// Opens the design at the panel that has this field.
+fn Field.shown_in(self, design: Design) -> BrowserTab {
+  tab = open_with(design)
+  match self {
     :heading => {}
     :label => select(tab, "Send money")
     else => tab.click(role(:tab, "Settings"))
@@ -60,8 +58,6 @@ fn open_at(field: Field, design: Design) -> BrowserTab {
   tab
 }
 
-fn stored(tab: BrowserTab) -> Design? { from_text(try tab.stored(:local, "design")) }
-
 fn is_asking(tab: BrowserTab) -> Bool { tab.is_visible("Change anyway") }
 
 test "every field keeps each key, and asks about the finished words before it saves them" {
@@ -69,7 +65,7 @@ test "every field keeps each key, and asks about the finished words before it sa
   field = Field.all[each(0..Field.all.size)]
   design = field.on_the_edge()
   reworded = field.written(design, field.second)
-  tab = open_at(field, design)
+  tab = field.shown_in(design)
   finish = if field == :heading { "tab" } else { "enter" }
 
   tab.type(field.title, field.second)
@@ -94,7 +90,7 @@ test "every field keeps each key, and asks about the finished words before it sa
 test "Cancel also takes back the keys that were harmless, and leaves Undo and Redo as they were" {
   set_time_limit(120s)
   design = Field.label.on_the_edge()
-  tab = open_at(:label, design)
+  tab = Field.label.shown_in(design)
   tab.click("Pin it")
   tab.click("Undo")
 
@@ -112,7 +108,7 @@ test "Cancel also takes back the keys that were harmless, and leaves Undo and Re
 test "a click on any other control asks too, and saves nothing until it's answered" {
   set_time_limit(240s)
   design = Field.label.on_the_edge()
-  tab = open_at(:label, design)
+  tab = Field.label.shown_in(design)
   tab.click("Pin it")
   pinned = stored(tab)
   for control in [
@@ -134,7 +130,7 @@ test "a click on any other control asks too, and saves nothing until it's answer
 test "words that aren't accepted stay out of another tab's export, and give way to its edit" {
   set_time_limit(120s)
   design = Field.heading.on_the_edge()
-  first = open_at(:heading, design)
+  first = Field.heading.shown_in(design)
   second = open_tab("/")
   first.type("Heading in Swahili", "x")
   export(second)

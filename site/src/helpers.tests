@@ -1,4 +1,24 @@
-import test_tabs { BrowserTab, css, role }
+// Steps and readings that the page's tests share.
+import json
+import test_tabs { BrowserTab, css, open_tab, role }
+import ./rules/design { Design, from_text }
+
+// The page takes this as another tab's edit, so it leaves nothing to undo.
+pub fn load(tab: BrowserTab, design: Design) { tab.store(:local, "design", json.encode(design)) }
+
+pub fn open_with(design: Design) -> BrowserTab {
+  tab = open_tab("/")
+  load(tab, design)
+  tab
+}
+
+pub fn open_at(name: Str, design: Design) -> BrowserTab {
+  tab = open_with(design)
+  select(tab, name)
+  tab
+}
+
+pub fn stored(tab: BrowserTab) -> Design? { from_text(try tab.stored(:local, "design")) }
 
 pub fn select(tab: BrowserTab, name: Str) { tab.click(css(".choice .name", text: name)) }
 
@@ -17,10 +37,12 @@ pub fn enter(tab: BrowserTab, field: Str, text: Str) {
   tab.press("enter")
 }
 
-pub fn export(tab: BrowserTab) {
+pub fn pick_from_file_menu(tab: BrowserTab, item: Str) {
   tab.click("File")
-  tab.click("Export screens for the gateway")
+  tab.click(item)
 }
+
+pub fn export(tab: BrowserTab) { pick_from_file_menu(tab, "Export screens for the gateway") }
 
 // What's on the handset's display.
 pub fn shown(tab: BrowserTab) -> Text { tab.texts(css(".words"))[0] }

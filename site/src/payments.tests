@@ -1,19 +1,16 @@
 // Whole services with each kind of question, from the editor to the handset and the export.
 import json
 import test_tabs { BrowserTab, css, open_tab, role, wait }
-import ./helpers { enter, export, screens, select, send, shown }
-import ./rules/design { Design, from_text }
+import ./helpers { enter, export, open_at, screens, select, send, shown, stored }
+import ./rules/design { Design }
 import ./rules/fixtures { picking }
-import ./rules/outline { Content, Id }
 import ./rules/plain_gateway { Call, PlainFile }
 import ./rules/question { Question }
-import ./rules/sample
+import ./rules/sample { maize, sample_with, send_money }
 import ./rules/words { Language, Words }
 
 with test_tabs
 
-const send_money: Id = 2
-const maize: Id = 8
 const read_back = Words(`Send Ksh {amount} to {phone}?`, `Tuma Ksh {amount} kwa {phone}?`)
 
 const sent =
@@ -22,14 +19,6 @@ const sent =
 const towns: List<Text> = [
   "Kitale", "Eldoret", "Nakuru", "Kisumu", "Mombasa", "Machakos", "Nyeri", "Meru",
 ]
-
-fn sample_with(id: Id, make: fn(edit Content)) -> Design {
-  var design = sample.sacco()
-  var content = copy design.outline.get(id)?.content else panic("the sample has this choice")
-  make(edit content)
-  design.outline.rewrite(id, content)
-  design
-}
 
 fn checked_payment() -> Design {
   sample_with(send_money, it => {
@@ -71,15 +60,6 @@ fn market_prices(has_confirm: Bool) -> Design {
     it.message = Words(`{town}: Ksh {price}`, `{town}: Ksh {price}`)
   })
 }
-
-fn open_at(name: Str, design: Design) -> BrowserTab {
-  tab = open_tab("/")
-  tab.store(:local, "design", json.encode(design))
-  select(tab, name)
-  tab
-}
-
-fn stored(tab: BrowserTab) -> Design? { from_text(try tab.stored(:local, "design")) }
 
 fn write(tab: BrowserTab, title: Str, words: Words) {
   tab.type("{title} in English", words.english)

@@ -6,6 +6,7 @@ import ./gateway { script_for }
 import ./outline { Content }
 import ./paging { Format }
 import ./plain
+import ./plain_gateway { exported_text }
 import ./words { Words }
 
 const inserts: List<Insert> = [Insert { name: "name", typical: "Ali", longest: "Nyambura" }]
@@ -80,7 +81,7 @@ test "a name that means two things stops the export, even if it's never used" {
 }
 
 test "the export has an answer's name, its lengths and its options' words" {
-  script = json.parse(script_for(asking([payee, amount], `{payee} {amount}`)) else panic("refused"))
+  script = json.parse(exported_text(asking([payee, amount], `{payee} {amount}`)))
   (first, second) = (script.at("screens").at("1.1"), script.at("screens").at("1.2"))
   expect first.at("name").text() == "payee" and first.at("replies").at("2").text() == "1.2"
   expect first.at("options").at("1").at("english").text() == `{name}`
@@ -96,7 +97,7 @@ test "the export marks just the Digits questions whose switch is on" {
     Question { ..amount, name: "phone" },
     Question { ..amount, kind: :confirm, is_amount: true },
   ]
-  text = script_for(asking(questions, "OK")) else panic("refused")
+  text = exported_text(asking(questions, "OK"))
   expect json.parse(text).at("screens").at("1.2").at("is_amount").bool()
   expect text.split_text("is_amount").list().size == 2
 }

@@ -6,7 +6,7 @@ import ./journey { Pace, all_journeys }
 import ./outline { Content, Outline, Pin, main_menu }
 import ./paging { Format }
 import ./phrase { Insert }
-import ./plain_gateway { PlainFile }
+import ./plain_gateway { PlainFile, exported_file, exported_text }
 import ./question { Question }
 import ./sample
 import ./words { Language, Words }
@@ -191,7 +191,7 @@ test "run from the file alone, every screen fits, and both languages take the co
   additions: Additions,
 ) {
   design = design_from(additions)
-  file = json.decode<PlainFile>(script_for(design) else panic("the export was refused"))
+  file = exported_file(design)
   expect file.limit == 68 and file.longest_values.get("name") == 10
 
   for language in Language.all {
@@ -226,7 +226,7 @@ test "timed from the file alone, each journey takes as long as its estimate" (
   additions: Additions,
 ) {
   design = design_from(additions)
-  file = json.decode<PlainFile>(script_for(design) else panic("the export was refused"))
+  file = exported_file(design)
   pace = Pace { seconds_a_screen: 5, seconds_a_key: 3, characters_a_second: 4 }
   for journey in all_journeys(design.plan()) {
     for language in Language.all {
@@ -244,14 +244,12 @@ test "timed from the file alone, each journey takes as long as its estimate" (
 }
 
 test "a question's only listed reply is Back, so that an amount of 98 is an answer" {
-  text = script_for(Design { outline: shop() }) else panic("the export was refused")
-  amount = json.decode<PlainFile>(text).screens["{airtime}.1"]
+  amount = exported_file(Design { outline: shop() }).screens["{airtime}.1"]
   expect amount.replies.keys() == ["0"]
   expect amount.answer == "{airtime}.2"
 }
 
 test "the sample, which has no amounts, exports the file that it did before there were any" {
-  text = script_for(sample.sacco()) else panic("the export was refused")
-  expect codec.hex(sha256.sha256(text))
+  expect codec.hex(sha256.sha256(exported_text(sample.sacco())))
     == "ff5b43917a931bbfb1ab9eec8e246fbcf46b5149517d6ccbf6af831a34e7601f"
 }

@@ -1,14 +1,12 @@
 // Any replies to any questions, sent to the handset, to a gateway and to a slow model of the rules.
-import json
 import ./design { Design }
 import ./findings
 import ./fixtures { picking }
-import ./gateway { script_for }
 import ./journey { Pace, all_journeys }
 import ./outline { Content, Outline, main_menu }
 import ./paging { Format }
 import ./phrase { Insert }
-import ./plain_gateway { Call, PlainFile }
+import ./plain_gateway { Call, exported_file }
 import ./question { Question }
 import ./recall { text_after }
 import ./session
@@ -174,7 +172,7 @@ test "the handset and a gateway take the same replies as the model, and show the
   services = [first, second]
   design = design_of(services)
   plan = design.plan()
-  file = json.decode<PlainFile>(script_for(design) else panic("the export was refused"))
+  file = exported_file(design)
   values = Map.of(["v"], name => (Text(name), Text(value)))
   var model = Model {}, call = Call { at: file.start }, taken = List<Text>()
   for reply in [Reply.one] + replies {
@@ -226,7 +224,7 @@ test "a journey takes each last option and says Yes, and is timed with the longe
 ) {
   design = design_of([questions])
   expect findings.review(design, design.plan(), []) == []
-  file = json.decode<PlainFile>(script_for(design) else panic("the export was refused"))
+  file = exported_file(design)
   values = Map.of(["v"], name => (Text(name), Text(value)))
   pace = Pace { seconds_a_screen: 5, seconds_a_key: 3, characters_a_second: 1 }
   journey = all_journeys(design.plan())[0]

@@ -1,5 +1,7 @@
 // A gateway that knows nothing but the file, written from README.md's account of it.
 import json { Json }
+import ./design { Design }
+import ./gateway { script_for }
 import ./words { Language }
 
 pub data PlainLabel { english: Text, swahili: Text }
@@ -22,6 +24,12 @@ pub data PlainFile is Json {
   start: Text,
   screens: Map<Text, PlainScreen>,
 }
+
+pub fn exported_text(design: Design) -> Text {
+  script_for(design) else panic("the export was refused")
+}
+
+pub fn exported_file(design: Design) -> PlainFile { json.decode<PlainFile>(exported_text(design)) }
 
 pub data Call { at: Text, kept: Map<Text, PlainLabel> = Map() }
 

@@ -1,8 +1,8 @@
 import json
 import test_tabs { BrowserTab, css, open_tab, role }
-import ../helpers { enter, export, listed, select, verdicts }
+import ../helpers { enter, export, listed, open_at, select, verdicts }
 import ../rules/outline { Content }
-import ../rules/sample
+import ../rules/sample { loans, send_money }
 import ../rules/words { Words }
 
 with test_tabs
@@ -199,12 +199,9 @@ test "a new choice asks before it takes the number on an old poster" {
 
 test "the offered pins ask too, if it's they that would send a dead code astray" {
   var design = sample.sacco()
-  (send_money, loans) = (2, 3)
   design.outline.rewrite(send_money, Content { label: Words("Send money", "Tuma pesa") })
   design.advertise(loans, ["2", "9"])
-  tab = open_tab("/")
-  tab.store(:local, "design", json.encode(design))
-  select(tab, "Send money")
+  tab = open_at("Send money", design)
   tab.click("Delete")
   expect tab.texts(css("dialog code")) == ["*384*55*3*1#", "*384*55*4*1#"]
   tab.click("Pin and change")

@@ -1,12 +1,7 @@
 import test_tabs { BrowserTab, css, open_tab, role }
-import ../helpers { listed, screens }
+import ../helpers { export, listed, pick_from_file_menu, screens }
 
 with test_tabs
-
-fn pick(tab: BrowserTab, item: Str) {
-  tab.click("File")
-  tab.click(item)
-}
 
 fn choose_file(tab: BrowserTab, name: Str, bytes: [u8]) {
   tab.add_file(name, "application/json", bytes)
@@ -16,10 +11,10 @@ fn choose_file(tab: BrowserTab, name: Str, bytes: [u8]) {
 test "a downloaded design opens again, and a damaged one changes nothing" {
   tab = open_tab("/")
   before = listed(tab)
-  pick(tab, "Download this design")
+  pick_from_file_menu(tab, "Download this design")
   saved = tab.downloads()[0].body
-  pick(tab, "Start an empty design")
-  pick(tab, "Open a design…")
+  pick_from_file_menu(tab, "Start an empty design")
+  pick_from_file_menu(tab, "Open a design…")
   choose_file(tab, "cut.json", saved[..100])
   expect tab.is_visible("That isn't a design from this page, or it's damaged.")
   choose_file(tab, "whole.json", saved)
@@ -35,7 +30,7 @@ test "nothing replaces the designer's own work without asking" {
   item = each("Start an empty design", "Load the sample", "Open a design…")
   for answer in ["Keep mine", "Replace it"] {
     expect tab.value("Heading in English") == "Mine"
-    pick(tab, item)
+    pick_from_file_menu(tab, item)
     if item == "Open a design…" { choose_file(tab, "other.json", json.encode(blank())) }
     expect tab.is_visible("Replace your design?") and tab.is_focused("Keep mine")
     tab.click(answer)
@@ -47,18 +42,18 @@ test "nothing replaces the designer's own work without asking" {
 
 test "an empty design has nothing to count, and can't be exported" {
   tab = open_tab("/")
-  pick(tab, "Start an empty design")
+  pick_from_file_menu(tab, "Start an empty design")
   expect tab.texts(css(".figures dd")) == ["1 of 1", "–", "0", "0 of 0"]
   tab.click(role(:tab, "Journeys"))
   expect tab.is_visible("Add a service to see how long it takes.")
-  pick(tab, "Export screens for the gateway")
+  export(tab)
   expect tab.downloads().is_empty()
   expect tab.texts(css(".finding")) == ["Main menu It has no choices yet."]
 }
 
 test "the export has each screen's words, and where each reply leads" {
   tab = open_tab("/")
-  pick(tab, "Export screens for the gateway")
+  export(tab)
   script = json.parse(tab.downloads()[0].body)
   all = script.at("screens")
   expect all.entries().list().size == 48 and script.at("longest_values").at("name").int() == 16
@@ -74,7 +69,7 @@ test "the export has each screen's words, and where each reply leads" {
 test "a value of unknown length stops the export, and the checks say why" {
   tab = open_tab("/")
   tab.type("Heading in Swahili", `Karibu {jina}`)
-  pick(tab, "Export screens for the gateway")
+  export(tab)
   expect tab.downloads().is_empty()
   expect tab.texts(css(".finding"))[0]
     == `Main menu {jina} isn't an inserted value, so its length is unknown.`

@@ -1,32 +1,26 @@
 import json
-import test_tabs { BrowserTab, css, open_tab, wait }
-import ../helpers { export, screens, select, shown }
+import test_tabs { BrowserTab, css, wait }
+import ../helpers { export, open_at, screens, select, shown }
 import ../rules/fixtures { picking }
 import ../rules/outline { Content }
-import ../rules/sample
+import ../rules/sample { beans, maize }
 import ../rules/words { Words }
 
 with test_tabs
 
-const maize = 8
-const beans = 9
-
-fn open_with(labels: [Words], poster: [Text] = []) -> BrowserTab {
+fn open_with_options(labels: [Words], poster: [Text] = []) -> BrowserTab {
   var design = sample.sacco()
   if not poster.is_empty() { design.advertise(beans, poster) }
   questions = [picking(Words("Where?", "Wapi?"), labels)]
   design.outline.rewrite(maize, Content { label: Words("Maize", "Mahindi"), questions })
-  tab = open_tab("/")
-  tab.store(:local, "design", json.encode(design))
-  select(tab, "Maize")
-  tab
+  open_at("Maize", design)
 }
 
 fn alerts(tab: BrowserTab) -> List<Text> { tab.texts(css(".editor .alert")) }
 
 test "a Pick one is a fault until it has options, and each has a label" {
   set_time_limit(120s)
-  tab = open_with([])
+  tab = open_with_options([])
   expect alerts(tab) == ["Question 1 has no options yet."]
   tab.click("Watch Maize")
   wait(15s)
@@ -55,7 +49,7 @@ test "a Pick one is a fault until it has options, and each has a label" {
 
 test "options are renumbered as they're moved and removed, and outlast a change of kind" {
   set_time_limit(120s)
-  tab = open_with([Words("A", "a"), Words("B", "b"), Words("C", "c")])
+  tab = open_with_options([Words("A", "a"), Words("B", "b"), Words("C", "c")])
   tab.press_in("Move A", "space")
   for key in ["down", "down", "space"] { tab.press(key) }
   expect screens(tab, "sw")[0] == "Wapi? 1. b 2. c 3. a 0. Rudi" and tab.is_focused("Move A")
@@ -71,14 +65,14 @@ test "options are renumbered as they're moved and removed, and outlast a change 
 
 test "the 97th option is the last" {
   set_time_limit(120s)
-  tab = open_with(List.filled(96, Words("A", "a")))
+  tab = open_with_options(List.filled(96, Words("A", "a")))
   tab.click("Add an option to question 1")
   expect tab.count(css(".option")) == 97 and tab.is_disabled("Add an option to question 1")
 }
 
 test "an option is dragged by its handle" {
   set_time_limit(120s)
-  tab = open_with([Words("A", "a"), Words("B", "b"), Words("C", "c")])
+  tab = open_with_options([Words("A", "a"), Words("B", "b"), Words("C", "c")])
   tab.resize(1400, 1400)
   tab.drag("Move C", "Move A")
   expect screens(tab, "en")[0] == "Where? 1. C 2. A 3. B 0. Back"
@@ -86,7 +80,7 @@ test "an option is dragged by its handle" {
 
 test "a new option or a new kind asks before it lets a dead code into this service" {
   set_time_limit(120s)
-  tab = open_with([Words("A", "a")], poster: ["4", "1", "2"])
+  tab = open_with_options([Words("A", "a")], poster: ["4", "1", "2"])
   if each(true, false) {
     tab.click("Add an option to question 1")
   } else {
@@ -100,7 +94,7 @@ test "a new option or a new kind asks before it lets a dead code into this servi
 
 test "so does a label that gives its question a More, once it's finished" {
   set_time_limit(120s)
-  tab = open_with([Words("A", "a"), Words("B", "b".repeat(100))], poster: ["4", "1", "98"])
+  tab = open_with_options([Words("A", "a"), Words("B", "b".repeat(100))], poster: ["4", "1", "98"])
   field = "Label of option 1 of question 1 in Swahili"
   tab.paste(field, "a".repeat(100))
   expect tab.count(css("dialog")) == 0 and tab.texts(css(".screens h3")) == ["3 screens"]

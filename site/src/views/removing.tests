@@ -1,7 +1,6 @@
-import json
 import test_tabs { BrowserTab, css, open_tab, role, wait }
-import ../helpers { select, send, shown }
-import ../rules/design { Design, from_text }
+import ../helpers { load, select, send, shown, stored }
+import ../rules/design { Design }
 import ../rules/fixtures { picking }
 import ../rules/outline { Content }
 import ../rules/question { Question }
@@ -106,13 +105,9 @@ fn things_in(design: Design) -> Int {
     + design.shortcuts.size
 }
 
-fn stored(tab: BrowserTab) -> Design {
-  from_text(tab.stored(:local, "design") else "") else panic("no design is saved")
-}
-
 fn start_over(tab: BrowserTab, panel: Panel) {
   tab.press("escape")
-  tab.store(:local, "design", json.encode(crowded()))
+  load(tab, crowded())
   select(tab, "Ask for help")
   tab.click(role(:tab, panel.title))
 }
@@ -137,7 +132,7 @@ test "any button that removes something removes no more at a double click or tap
   for button in buttons_in_panel(tab) {
     start_over(tab, panel)
     tab.click(button)
-    after_one_click = stored(tab)
+    after_one_click = stored(tab) else panic("no design is saved")
     if things_in(after_one_click) >= things_in(crowded()) { continue }
 
     tried += 1
