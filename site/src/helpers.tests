@@ -2,6 +2,8 @@
 import json
 import test_tabs { BrowserTab, css, open_tab, role }
 import ./rules/design { Design, from_text }
+import ./rules/plain_gateway { PlainFile }
+import ./rules/words { Words }
 
 // The page takes this as another tab's edit, so it leaves nothing to undo.
 pub fn load(tab: BrowserTab, design: Design) { tab.store(:local, "design", json.encode(design)) }
@@ -55,4 +57,37 @@ pub fn send(tab: BrowserTab, replies: Str) {
 pub fn verdicts(tab: BrowserTab) -> List<Text> {
   tab.click(role(:tab, "Shortcuts"))
   tab.texts(css(".advert .badge"))
+}
+
+pub fn write(tab: BrowserTab, title: Str, words: Words) {
+  tab.type("{title} in English", words.english)
+  tab.type("{title} in Swahili", words.swahili)
+}
+
+// The characters on each of the selected choice's screens, in English and then Swahili.
+pub fn counts(tab: BrowserTab) -> List<Text> {
+  tab.texts(css(".screens .length")).map(text => Text(text.cut(' ').0))
+}
+
+// The selected service's replies, its route, its two times and its rating.
+pub fn journey(tab: BrowserTab) -> List<Text> {
+  tab.texts(css(".summary strong, .summary small, .seconds, .verdict"))
+}
+
+pub fn faulty_rows(tab: BrowserTab) -> List<Text> {
+  tab.texts(css(`.choice:has(.danger:not([aria-label^="Likely to time out"])) .name`))
+}
+
+// Ends on the editor, with this row selected.
+pub fn can_export(tab: BrowserTab, row: Str) -> Bool {
+  before = tab.downloads().size
+  export(tab)
+  select(tab, row)
+  tab.downloads().size > before
+}
+
+// Exports, and reads the file as a gateway would.
+pub fn exported(tab: BrowserTab) -> PlainFile {
+  export(tab)
+  json.decode<PlainFile>(tab.downloads().last()?.body else panic("the export was refused"))
 }

@@ -1,12 +1,64 @@
+// A Pick one: writing and moving its options, and its screens and journey.
 import json
-import test_tabs { BrowserTab, css, wait }
-import ../helpers { export, open_at, screens, select, shown }
+import test_tabs { BrowserTab, css, open_tab, wait }
+import ../helpers { counts, export, journey, open_at, screens, select, send, shown, stored, write }
 import ../rules/fixtures { picking }
 import ../rules/outline { Content }
-import ../rules/sample { beans, maize }
+import ../rules/sample { beans, maize, market_prices, towns }
 import ../rules/words { Words }
 
 with test_tabs
+
+test "a Pick one is written option by option" {
+  set_time_limit(240s)
+  tab = open_tab("/")
+  select(tab, "Maize")
+  tab.click("Add a question")
+  write(tab, "Question 1", Words("Which market?", "Soko gani?"))
+  tab.type("Kind of question 1", "Pick one")
+  tab.type("Name of answer 1", "town")
+  for at, town in towns {
+    tab.click("Add an option to question 1")
+    tab.paste("Label of option {at + 1} of question 1 in English", "{town} market")
+    tab.paste("Label of option {at + 1} of question 1 in Swahili", "Soko la {town}")
+  }
+
+  write(tab, "Last message", Words(`{town}: Ksh {price}`, `{town}: Ksh {price}`))
+  expect stored(tab) == market_prices(false)
+}
+
+test "a Pick one breaks across screens, and its journey takes the last option" {
+  set_time_limit(240s)
+  tab = open_at("Maize", market_prices(false))
+  expect screens(tab, "en")[0].ends_with("6. Machakos market 7. Nyeri market 98. More 0. Back")
+  expect screens(tab, "sw")[1] == "Soko gani? 8. Soko la Meru 0. Rudi"
+  expect counts(tab) == ["152", "157", "36", "34", "27", "28"]
+  expect journey(tab) == ["4 replies", "4 › 1 › 98 › 8", "39 s", "39 s", "In time"]
+  expect tab.texts(css(".figures dd"))[3] == "3 of 3"
+
+  tab.click("Watch Maize")
+  wait(15s)
+  expect tab.texts(css(".trail .digit")) == ["4", "1", "98", "8"]
+  send(tab, "*384*55*4*1*8#")
+  expect shown(tab) == "Meru market: Ksh 3,800"
+  tab.click("Swahili")
+  expect shown(tab) == "Soko la Meru: Ksh 3,800"
+  send(tab, "*384*55*4*1*9#")
+  expect shown(tab) == "These digits lead nowhere."
+}
+
+test "Back from a Confirm returns to the first screen of the Pick one before it" {
+  set_time_limit(120s)
+  tab = open_at("Maize", market_prices(true))
+  send(tab, "4 1 98 8")
+  expect shown(tab) == "Meru market? 1. Yes 2. No 0. Back"
+  send(tab, "0")
+  expect shown(tab).starts_with("Which market? 1. Kitale market")
+  send(tab, "2")
+  expect shown(tab) == "Eldoret market? 1. Yes 2. No 0. Back"
+  send(tab, "0 0")
+  expect shown(tab) == "Market prices 1. Maize 2. Beans 0. Back"
+}
 
 fn open_with_options(labels: [Words], poster: [Text] = []) -> BrowserTab {
   var design = sample.sacco()
@@ -92,7 +144,7 @@ test "a new option or a new kind asks before it lets a dead code into this servi
   expect tab.value("Kind of question 1") == "pick_one" and tab.count(css(".option")) == 1
 }
 
-test "so does a label that gives its question a More, once it's finished" {
+test "a finished label asks before it gives a dead code the More that it needs" {
   set_time_limit(120s)
   tab = open_with_options([Words("A", "a"), Words("B", "b".repeat(100))], poster: ["4", "1", "98"])
   field = "Label of option 1 of question 1 in Swahili"
