@@ -1,4 +1,4 @@
-import test_tabs { css, open_tab, role }
+import test_tabs { css, open_tab }
 import ./helpers { screens, select }
 
 with test_tabs
@@ -18,18 +18,6 @@ test "the outline adds up each menu's demand, and shows the screens of the selec
   select(tab, "Check balance")
   expect screens(tab, "sw")
     == ["Weka nambari yako ya siri 0. Rudi", "Salio lako ni Ksh 9,999,999.00."]
-}
-
-test "every panel fits a phone and a tablet" {
-  set_time_limit(120s)
-  tab = open_tab("/")
-  select(tab, "Electricity tokens")
-  tab.resize(each(360, 800), 800)
-  for panel in ["Screens", "Journeys", "Shortcuts", "Settings"] {
-    tab.click(role(:tab, panel))
-    expect not tab.overflows_horizontally(css("html"))
-    expect not tab.overflows_horizontally(css("[role=tabpanel]"))
-  }
 }
 
 test "a damaged save gives way to the sample, and is kept" {

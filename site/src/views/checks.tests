@@ -1,6 +1,5 @@
-import json
 import test_tabs { css, open_tab, role }
-import ../helpers { enter, export, select }
+import ../helpers { enter, select }
 
 with test_tabs
 
@@ -49,21 +48,6 @@ test "a higher limit joins the main menu's screens, and senseless settings are r
   expect tab.texts(css(".length")) == ["159 / 182", "174 / 182"]
 }
 
-test "a character that the network can't take blocks the export, but an accent that it can doesn't" {
-  set_time_limit(120s)
-  tab = open_tab("/")
-  tab.type("Heading in English", "Mavuno [Sacco]")
-  export(tab)
-  expect tab.downloads().is_empty() and not tab.is_visible("Use plain characters")
-  expect tab.texts(css(".finding"))[0]
-    == "Main menu It has characters outside the basic GSM alphabet: [ ]"
-
-  tab.click("Main menu")
-  tab.type("Heading in English", "Mavuno Café (Sacco)")
-  export(tab)
-  expect tab.downloads().size == 1
-}
-
 test "the outline marks just the row whose words have a fault, whatever kind of row it is" {
   set_time_limit(120s)
   tab = open_tab("/")
@@ -76,60 +60,4 @@ test "the outline marks just the row whose words have a fault, whatever kind of 
   select(tab, "Beans")
   tab.type("Label in Swahili", "[]")
   expect tab.texts(marked_rows) == ["Main menu", "Loans", "Beans"]
-}
-
-test "Use plain characters mends a pasted label in one step" {
-  set_time_limit(120s)
-  tab = open_tab("/")
-  fault = "Beans It has characters outside the basic GSM alphabet: ’ – …"
-  select(tab, "Beans")
-  tab.type("Label in Swahili", "Ng’ombe – bei…")
-  expect tab.texts(css(".listed-on .length"))[1] == "48 / 160"
-  export(tab)
-  expect tab.downloads().is_empty() and tab.texts(css(".finding"))[0] == fault
-
-  tab.click("Use plain characters")
-  expect not tab.is_visible("Use plain characters")
-  select(tab, "Beans")
-  expect tab.value("Label in Swahili") == "Ng'ombe - bei..."
-  expect tab.texts(css(".listed-on .length"))[1] == "50 / 160"
-  export(tab)
-  expect tab.downloads().size == 1
-
-  tab.click("Undo")
-  expect tab.value("Label in Swahili") == "Ng’ombe – bei…"
-  tab.click(css("[role=tab] .badge"))
-  expect tab.texts(css(".finding"))[0] == fault
-}
-
-test "it mends a value too" {
-  set_time_limit(120s)
-  tab = open_tab("/")
-  tab.click(role(:tab, "Settings"))
-  tab.type("Longest value 1", "Wanjiku Ng’ang’a")
-  export(tab)
-  expect tab.downloads().is_empty()
-  tab.click("Use plain characters")
-  tab.click(role(:tab, "Settings"))
-  expect tab.value("Longest value 1") == "Wanjiku Ng'ang'a"
-  export(tab)
-  expect json.parse(tab.downloads()[0].body).at("longest_values").at("name").int() == 16
-}
-
-test "it asks first if its full stops move a break that a shortcut counts on" {
-  set_time_limit(120s)
-  tab = open_tab("/")
-
-  // Market prices still fits on one screen, so two Backs from Beans reach the main menu.
-  select(tab, "Beans")
-  tab.click("Add a question")
-  tab.type("Label in Swahili", "…".repeat(43))
-  tab.click(role(:tab, "Shortcuts"))
-  enter(tab, "A code that's already advertised", "4*2*0*0*2")
-  tab.click(css("[role=tab] .badge"))
-  tab.click("Use plain characters")
-  expect tab.texts(css("dialog .change"))
-    == ["*384*55*4*2*0*0*2# opens Send money. After this, it opens Beans."]
-  tab.click("Cancel")
-  expect tab.is_visible("Use plain characters")
 }

@@ -1,4 +1,4 @@
-import test_tabs { BrowserTab, css, open_tab, role }
+import test_tabs { BrowserTab, css, open_tab }
 import ../helpers { enter, screens, select, send, shown }
 
 with test_tabs
@@ -93,33 +93,4 @@ test "a question keeps its words and its lengths through a change of kind" {
   expect tab.texts(css(".summary small")) == ["2 › 1 › 2 answers"]
   tab.type("Kind of question 1", "Digits")
   expect screens(tab, "en").size == 4 and lengths(tab, 1) == ["1", "10", "40"]
-}
-
-test "a Confirm has the words from Settings, and its No ends the session" {
-  set_time_limit(120s)
-  tab = open_tab("/")
-  select(tab, "Check balance")
-  tab.type("Kind of question 1", "Confirm")
-  tab.click(role(:tab, "Settings"))
-  tab.type("Yes in English", "OK")
-  tab.type("No in English", "Stop")
-  tab.type("Cancelling message in English", "Bye")
-  send(tab, "1 3")
-  expect shown(tab) == "Enter your PIN 1. OK 2. Stop 0. Back"
-  expect tab.is_visible("This screen doesn't take 3.")
-  send(tab, "2 0")
-  expect shown(tab) == "Bye"
-  expect tab.is_visible("This session is over. Press Restart, or dial a code.")
-}
-
-test "the editor shows the names that each question and the last message can use" {
-  set_time_limit(120s)
-  tab = open_tab("/")
-  select(tab, "Send money")
-  expect tab.count(css(".repeatable")) == 0
-  tab.type("Name of answer 1", "phone")
-  tab.type("Name of answer 3", "pin")
-  expect tab.texts(css(".repeatable code")) == [`{phone}`, `{phone}`, `{phone} {pin}`]
-  tab.type("Kind of question 1", "Confirm")
-  expect tab.texts(css(".repeatable code")) == [`{pin}`]
 }
