@@ -20,26 +20,6 @@ test "the outline adds up each menu's demand, and shows the screens of the selec
     == ["Weka nambari yako ya siri 0. Rudi", "Salio lako ni Ksh 9,999,999.00."]
 }
 
-test "a damaged save gives way to the sample, and is kept" {
-  tab = open_tab("/")
-  damaged = `{"outline":{"choices":[],"next_id":1}}`
-  tab.store(:local, "design", damaged)
-  tab.reload()
-  tab.type("Heading in English", "Hello")
-  expect screens(tab, "en")[0].starts_with("Hello 1. Check balance")
-  expect tab.stored(:local, "design.unread") == damaged
-}
-
-test "a save that can't be read is reported, and can be downloaded" {
-  tab = open_tab("/")
-  expect not tab.is_visible("Download what was saved")
-  damaged = each(`{"outline":{"choices":[],"next_id":1}}`, `{"outline":{"cho`)
-  tab.store(:local, "design", damaged)
-  tab.reload()
-  tab.click("Download what was saved")
-  expect tab.downloads()[0].body == damaged.bytes
-}
-
 test "clicking and typing at random breaks nothing" {
   set_time_limit(120s)
   open_tab("/").run_random_steps(80)

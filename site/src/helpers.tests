@@ -91,3 +91,21 @@ pub fn exported(tab: BrowserTab) -> PlainFile {
   export(tab)
   json.decode<PlainFile>(tab.downloads().last()?.body else panic("the export was refused"))
 }
+
+// This would break two shortcuts, so the question is left open.
+pub fn delete_send_money() -> BrowserTab {
+  tab = open_tab("/")
+  select(tab, "Send money")
+  tab.click("Delete")
+  tab
+}
+
+// This leaves *384*55*4*2# leading nowhere.
+pub fn advertise_and_delete_beans() -> BrowserTab {
+  tab = open_tab("/")
+  select(tab, "Beans")
+  tab.click("Advertise")
+  tab.click("Delete")
+  tab.click("Change anyway")
+  tab
+}

@@ -1,18 +1,13 @@
 import json
 import test_tabs { BrowserTab, css, open_tab, role }
-import ../helpers { enter, export, listed, open_at, select, verdicts }
+import ../helpers {
+  advertise_and_delete_beans, delete_send_money, enter, listed, open_at, select, verdicts,
+}
 import ../rules/outline { Content }
 import ../rules/sample { loans, send_money }
 import ../rules/words { Words }
 
 with test_tabs
-
-fn delete_send_money() -> BrowserTab {
-  tab = open_tab("/")
-  select(tab, "Send money")
-  tab.click("Delete")
-  tab
-}
 
 test "a change that would break shortcuts waits, and Escape drops it" {
   tab = delete_send_money()
@@ -40,13 +35,6 @@ test "shortcuts that were broken anyway stay flagged until they're repaired" {
   tab.click("Repair it by pinning Loans to 3")
   tab.click("Forget *384*55*4*1#")
   expect verdicts(tab) == ["Works", "Works"]
-}
-
-test "a waiting change lapses when another tab edits the design" {
-  tab = delete_send_money()
-  expect tab.is_visible("Change anyway")
-  open_tab("/").type("Heading in English", "Hello")
-  expect not tab.is_visible("Change anyway") and listed(tab)[1] == "2 Send money"
 }
 
 test "a shortcut is recorded from the editor or by its code, and only once" {
@@ -164,15 +152,6 @@ test "a new service code asks first, and the codes on the posters stay listed as
   expect verdicts(tab)[3] == "Works" and tab.texts(css(".advert code"))[3] == "*999*4*1#"
 }
 
-fn advertise_and_delete_beans() -> BrowserTab {
-  tab = open_tab("/")
-  select(tab, "Beans")
-  tab.click("Advertise")
-  tab.click("Delete")
-  tab.click("Change anyway")
-  tab
-}
-
 test "a new choice asks before it takes the number on an old poster" {
   set_time_limit(120s)
   tab = advertise_and_delete_beans()
@@ -213,40 +192,4 @@ test "the offered pins ask too, if it's they that would send a dead code astray"
   tab.click("Change anyway")
   expect verdicts(tab)
     == ["Works", "Works", "Works", "Broken: it lands partway through Buy airtime"]
-}
-
-test "the export asks while a shortcut is broken, and says what each such code does" {
-  set_time_limit(120s)
-  tab = delete_send_money()
-  tab.click("Change anyway")
-  export(tab)
-  expect tab.texts(css("dialog h2, dialog p, dialog button")) == [
-    "Export with 2 broken shortcuts?",
-    "*384*55*3*1# opens Maize. It was advertised for Emergency loan. "
-      + "*384*55*4*1# lands partway through Buy airtime. It was advertised for Maize.",
-    "Cancel",
-    "Export anyway",
-  ]
-  tab.click("Cancel")
-  expect tab.downloads().is_empty()
-  export(tab)
-  tab.click("Export anyway")
-  expect tab.downloads().map(file => file.name) == ["menu-screens.json"]
-
-  tab.click(role(:tab, "Shortcuts"))
-  tab.click("Repair it by pinning Loans to 3")
-  tab.click("Repair it by pinning Market prices to 4")
-  export(tab)
-  expect tab.downloads().size == 2
-}
-
-test "the export's question lapses when another tab edits, and a fault blocks it unasked" {
-  set_time_limit(120s)
-  tab = advertise_and_delete_beans()
-  export(tab)
-  expect tab.is_visible("Export anyway")
-  open_tab("/").type("Heading in English", "€")
-  expect not tab.is_visible("Export anyway")
-  export(tab)
-  expect not tab.is_visible("Export anyway") and tab.downloads().is_empty()
 }

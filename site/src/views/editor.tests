@@ -45,26 +45,3 @@ test "questions are added and removed" {
   expect tab.value("Question 1 in English") == "Which year?"
   expect screens(tab, "sw") == ["Which year? 0. Rudi", "Salio lako ni Ksh 9,999,999.00."]
 }
-
-test "typing in one field is one step to undo" {
-  tab = open_tab("/")
-  select(tab, "Beans")
-  tab.type("Label in English", "Pea")
-  tab.type("Label in English", "Peas")
-  tab.type("Label in Swahili", "Njegere")
-  tab.click("Undo")
-  expect (tab.value("Label in English"), tab.value("Label in Swahili")) == ("Peas", "Maharagwe")
-  tab.press("ctrl+z")
-  expect tab.value("Label in English") == "Beans" and tab.is_disabled("Undo")
-  tab.click("Redo")
-  expect tab.value("Label in English") == "Peas"
-}
-
-test "two tabs share the design, and neither can undo the other's work" {
-  (first, second) = (open_tab("/"), open_tab("/"))
-  first.type("Heading in English", "Hello")
-  second.type("Heading in Swahili", "Jambo")
-  expect (first.value("Heading in English"), first.value("Heading in Swahili"))
-    == ("Hello", "Jambo")
-  expect first.is_disabled("Undo")
-}

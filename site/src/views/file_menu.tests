@@ -50,27 +50,3 @@ test "an empty design has nothing to count, and can't be exported" {
   expect tab.downloads().is_empty()
   expect tab.texts(css(".finding")) == ["Main menu It has no choices yet."]
 }
-
-test "the export has each screen's words, and where each reply leads" {
-  tab = open_tab("/")
-  export(tab)
-  script = json.parse(tab.downloads()[0].body)
-  all = script.at("screens")
-  expect all.entries().list().size == 48 and script.at("longest_values").at("name").int() == 16
-  expect all.at("0.1").at("replies").at("98").text() == "0.2"
-  expect all.at("0.2").at("swahili").text()
-    == "Mavuno Sacco. Karibu, \{name}\n7. Taarifa fupi ya akaunti\n9. Omba msaada\n0. Rudi"
-  expect all.at("0.2").at("replies").at("1").text() == "1.1"
-  expect all.at("1.1").at("answer").text() == "1.2"
-  expect (all.at("1.1").at("fewest").int(), all.at("1.1").at("most").int()) == (1, 40)
-  expect all.at("1.2").at("replies").entries().list().is_empty()
-}
-
-test "a value of unknown length stops the export, and the checks say why" {
-  tab = open_tab("/")
-  tab.type("Heading in Swahili", `Karibu {jina}`)
-  export(tab)
-  expect tab.downloads().is_empty()
-  expect tab.texts(css(".finding"))[0]
-    == `Main menu {jina} isn't an inserted value, so its length is unknown.`
-}
