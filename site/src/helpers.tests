@@ -109,3 +109,14 @@ pub fn advertise_and_delete_beans() -> BrowserTab {
   tab.click("Change anyway")
   tab
 }
+
+// This code needs the main menu to have a second screen.
+pub fn advertise_with_more() -> BrowserTab {
+  tab = open_tab("/")
+  tab.click(role(:tab, "Shortcuts"))
+  enter(tab, "A code that's already advertised", "*384*55*98*7#")
+  tab
+}
+
+// What the question says of that code, if an edit would leave the main menu with one screen.
+pub const lost_more = "*384*55*98*7# opens Mini statement. After this, it leads nowhere."

@@ -4,6 +4,24 @@ import ../helpers { enter, export, listed, select, shown, verdicts }
 
 with test_tabs
 
+test "a new service code asks first, and the codes on the posters stay listed as broken" {
+  tab = open_tab("/")
+  tab.click(role(:tab, "Settings"))
+  enter(tab, "Service code", "*999#")
+  expect tab.texts(css("dialog .change")).first()
+    == "*384*55*1# opens Check balance. After this, it has the wrong service code."
+  tab.click("Change anyway")
+  tab.reload()
+  expect verdicts(tab) == List.filled(3, Text("Broken: it has the wrong service code"))
+  tab.click("Dial *384*55*4*1#")
+  expect tab.is_visible("These menus are at *999#.") and tab.is_visible("0 replies")
+
+  select(tab, "Maize")
+  tab.click("Advertise")
+  expect tab.texts(css(".figures dd")).last() == "1 of 4"
+  expect verdicts(tab)[3] == "Works" and tab.texts(css(".advert code"))[3] == "*999*4*1#"
+}
+
 fn with_service_code(code: Str) -> BrowserTab {
   tab = open_tab("/")
   tab.click(role(:tab, "Settings"))

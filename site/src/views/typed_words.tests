@@ -1,9 +1,59 @@
+// Typed words are saved while they're harmless, and asked about once they're finished.
 import test_tabs { BrowserTab, css, open_tab, role }
-import ./helpers { export, open_with, select, stored }
-import ./rules/outline { main_menu }
-import ./rules/sample { send_money }
+import ../helpers {
+  advertise_with_more, export, lost_more, open_with, screens, select, stored, verdicts,
+}
+import ../rules/design { Design }
+import ../rules/outline { main_menu }
+import ../rules/sample { send_money }
 
 with test_tabs
+
+const heading = "Heading in Swahili"
+const first_heading = `Mavuno Sacco. Karibu, {name}`
+
+fn working(tab: BrowserTab) -> Text { tab.texts(css(".figures dd"))[3] }
+
+test "a rewording that breaks nothing is typed in full, and undone in one step" {
+  set_time_limit(120s)
+  tab = advertise_with_more()
+  tab.click(role(:tab, "Screens"))
+  tab.type(heading, `Karibu Mavuno Sacco yetu, {name}`)
+  tab.press("tab")
+  expect tab.count(css("dialog")) == 0 and working(tab) == "4 of 4"
+  expect tab.texts(css(".length")) == ["134 / 160", "146 / 160", "81 / 160", "92 / 160"]
+  tab.click("Undo")
+  expect tab.value(heading) == first_heading
+}
+
+test "rewording asks before it breaks a shortcut that has More in it" {
+  set_time_limit(120s)
+  tab = advertise_with_more()
+  tab.click(role(:tab, "Screens"))
+  tab.type("Heading in English", "Welcome")
+  expect tab.count(css("dialog .change")) == 0 and tab.value("Heading in English") == "Welcome"
+
+  // A heading may have several lines, so Enter doesn't finish it.
+  tab.type(heading, "Karibu sana")
+  tab.press("enter")
+  expect tab.count(css("dialog")) == 0 and tab.texts(css(".screens h3")) == ["1 screen"]
+  tab.press("tab")
+  tab.press("space")
+  expect tab.texts(css("dialog .change")) == [lost_more]
+  tab.click("Cancel")
+  expect tab.value(heading) == first_heading and working(tab) == "4 of 4"
+
+  tab.type(heading, "Karibu")
+  tab.reload()
+  expect tab.value(heading) == first_heading and working(tab) == "4 of 4"
+
+  tab.type(heading, "Karibu")
+  tab.press("tab")
+  tab.click("Change anyway")
+  tab.reload()
+  expect tab.value(heading) == "Karibu"
+  expect verdicts(tab) == ["Works", "Works", "Works", "Broken: it leads nowhere"]
+}
 
 // Each kind of field that can move a break, with words to start from and others that are as long.
 table Field | title: Str           | first: Str             | second: Str {
