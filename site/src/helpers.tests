@@ -53,6 +53,9 @@ pub fn send(tab: BrowserTab, replies: Str) {
   for digits in replies.words() { enter(tab, "Reply", digits) }
 }
 
+// Its tab also has the number of findings, if there are any.
+pub fn show_checks(tab: BrowserTab) { tab.click(css("[role=tab]", showing: "Checks")) }
+
 // What Shortcuts says of each code.
 pub fn verdicts(tab: BrowserTab) -> List<Text> {
   tab.click(role(:tab, "Shortcuts"))

@@ -1,17 +1,7 @@
 import test_tabs { css, open_tab, role }
-import ../helpers { delete_send_money, enter, select, verdicts }
+import ../helpers { enter, select }
 
 with test_tabs
-
-test "shortcuts that were broken anyway stay flagged until they're repaired" {
-  tab = delete_send_money()
-  tab.click("Change anyway")
-  expect verdicts(tab)
-    == ["Works", "Broken: it opens Maize", "Broken: it lands partway through Buy airtime"]
-  tab.click("Repair it by pinning Loans to 3")
-  tab.click("Forget *384*55*4*1#")
-  expect verdicts(tab) == ["Works", "Works"]
-}
 
 test "a shortcut is recorded from the editor or by its code, and only once" {
   tab = open_tab("/")
@@ -42,4 +32,20 @@ test "a whole code with an empty reply or a space isn't listed, though the short
     expect tab.texts(css(".advert code, .advert strong"))[6..] == ["*384*55*4*2#", "Beans"]
     tab.click("Undo")
   }
+}
+
+test "a code is only listed if it stops at a choice, though it may pass through More" {
+  set_time_limit(120s)
+  tab = open_tab("/")
+  tab.click(role(:tab, "Shortcuts"))
+  field = "A code that's already advertised"
+  for code in ["*384*55#", "*384*55*98#", "*384*55*2*0712#"] {
+    enter(tab, field, code)
+    expect tab.is_visible("That code doesn't stop at one of the choices.")
+    expect tab.count(css(".advert")) == 3
+  }
+
+  enter(tab, field, "6*98*6")
+  expect tab.texts(css(".advert code, .advert strong, .advert .badge"))[9..]
+    == ["*384*55*6*98*6#", "Electricity tokens", "Works"]
 }

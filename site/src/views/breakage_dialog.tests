@@ -81,3 +81,19 @@ test "the offered pins ask too, if it's they that would send a dead code astray"
   expect verdicts(tab)
     == ["Works", "Works", "Works", "Broken: it lands partway through Buy airtime"]
 }
+
+test "one question names both a code that would break and a dead one that would go astray" {
+  set_time_limit(120s)
+  tab = advertise_and_delete_beans()
+  select(tab, "Maize")
+  enter(tab, "Number", "2")
+  expect tab.texts(css("dialog h2"))
+    == ["This would break 1 advertised shortcut, and send 1 more to the wrong choice"]
+  expect tab.texts(css("dialog .change")) == [
+    "*384*55*4*1# opens Maize. After this, it leads nowhere.",
+    "*384*55*4*2# was advertised for Beans (deleted), and leads nowhere. "
+      + "After this, it opens Maize.",
+  ]
+  expect tab.texts(css("dialog li:first-child small")) == ["Posters at the depots"]
+  expect tab.texts(css("dialog button")) == ["Cancel", "Change anyway"]
+}

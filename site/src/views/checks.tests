@@ -1,5 +1,5 @@
 import test_tabs { css, open_tab, role }
-import ../helpers { enter, select }
+import ../helpers { enter, select, show_checks }
 
 with test_tabs
 
@@ -60,4 +60,35 @@ test "the outline marks just the row whose words have a fault, whatever kind of 
   select(tab, "Beans")
   tab.type("Label in Swahili", "[]")
   expect tab.texts(marked_rows) == ["Main menu", "Loans", "Beans"]
+}
+
+test "a journey is only listed while it leaves less than a fifth of the session" {
+  set_time_limit(120s)
+  tab = open_tab("/")
+  all_clear = "Every screen fits, every journey has time to spare, and every shortcut works."
+  tab.click(role(:tab, "Settings"))
+  enter(tab, "Seconds a session", "89")
+  show_checks(tab)
+  expect tab.texts(css(".finding"))
+    == ["Electricity tokens Little time to spare: 72 s of 89 s in Swahili."]
+  expect not tab.is_visible(all_clear)
+
+  tab.click(role(:tab, "Settings"))
+  enter(tab, "Seconds a session", "90")
+  show_checks(tab)
+  expect tab.texts(css(".finding")) == [] and tab.is_visible(all_clear)
+}
+
+test "an unknown name, an unclosed brace and a stray one are each a fault, in that order" {
+  set_time_limit(120s)
+  tab = open_tab("/")
+  select(tab, "Beans")
+  tab.type("Last message in English", `{price} {bei} } {market`)
+  show_checks(tab)
+  expect tab.texts(css(".finding"))[..3] == [
+    `Beans {bei} isn't an inserted value, so its length is unknown.`,
+    `Beans A { has no } to close it.`,
+    `Beans It has characters outside the basic GSM alphabet: }`,
+  ]
+  expect tab.texts(css(".finding strong"))[3] == "Electricity tokens"
 }

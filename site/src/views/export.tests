@@ -1,7 +1,7 @@
 // When the page exports the screens, refuses to, or asks first.
 import json
 import test_tabs { css, open_tab, role }
-import ../helpers { advertise_and_delete_beans, delete_send_money, export }
+import ../helpers { advertise_and_delete_beans, delete_send_money, export, select }
 
 with test_tabs
 
@@ -27,6 +27,16 @@ test "a value of unknown length stops the export, and the checks say why" {
   expect tab.downloads().is_empty()
   expect tab.texts(css(".finding"))[0]
     == `Main menu {jina} isn't an inserted value, so its length is unknown.`
+}
+
+test "a question with no words stops the export, and the page says so and shows Checks" {
+  tab = open_tab("/")
+  select(tab, "Beans")
+  tab.click("Add a question")
+  export(tab)
+  expect tab.downloads().is_empty()
+  expect tab.is_visible("Some screens can't be sent as they are. Mend those, and then export.")
+  expect tab.texts(css(".finding"))[0] == "Beans A question has no words."
 }
 
 test "the export asks while a shortcut is broken, and says what each such code does" {

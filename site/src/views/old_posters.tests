@@ -1,6 +1,6 @@
 // Codes that were advertised before the service code changed.
 import test_tabs { BrowserTab, css, open_tab, role }
-import ../helpers { enter, export, listed, select, shown, verdicts }
+import ../helpers { enter, export, listed, select, show_checks, shown, verdicts }
 
 with test_tabs
 
@@ -57,7 +57,7 @@ test "an edit asks before it sends an old poster into the wrong service, which i
     "Broken: it lands partway through Repay a loan",
     "Broken: it leads nowhere",
   ]
-  tab.click(css("[role=tab]", showing: "Checks"))
+  show_checks(tab)
   expect tab.is_visible("Advertised for Check balance, but it opens Emergency loan.")
   export(tab)
   expect tab.texts(css("dialog p")) == [

@@ -174,3 +174,23 @@ test "Pin it is a plain switch if the number isn't new, if it's on, or if the en
   tab.press_in("Pin it", "space")
   expect tab.is_checked("Pin it") and tab.value("Number") == "7"
 }
+
+test "a sort, a drag or a number that can change nothing says why, and leaves no step to undo" {
+  set_time_limit(120s)
+  tab = open_tab("/")
+  before = listed(tab)
+  select(tab, "Market prices")
+  tab.click("Put most wanted first")
+  expect tab.is_visible("The most wanted are already first, apart from any that are pinned.")
+
+  tab.drag(
+    css(".choice .name", text: "Check balance"),
+    css(".choice .name", text: "Mini statement"),
+  )
+  expect tab.is_visible("Check balance is pinned to 1. Unpin it to move it.")
+
+  select(tab, "Beans")
+  enter(tab, "Number", "0")
+  expect tab.is_visible("Pin a number from 1 to 97. Back has 0, and More has 98.")
+  expect tab.value("Number") == "2" and listed(tab) == before and tab.is_disabled("Undo")
+}

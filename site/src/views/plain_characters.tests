@@ -1,7 +1,7 @@
 // Characters outside the GSM alphabet, and Use plain characters.
 import json
 import test_tabs { css, open_tab, role }
-import ../helpers { can_export, enter, export, open_at, screens, select }
+import ../helpers { can_export, enter, export, open_at, screens, select, show_checks }
 import ../rules/sample { market_prices }
 
 with test_tabs
@@ -76,6 +76,33 @@ test "Use plain characters mends an option's label and the cancelling message" {
   tab.click("Use plain characters")
   expect can_export(tab, "Maize") and tab.value(label) == "Soko la Murang'a"
   expect screens(tab, "en").last() == "Cancelled..."
+}
+
+test "a value's characters only count once it's used, even if just the cancelling message uses it" {
+  set_time_limit(240s)
+  tab = open_tab("/")
+  show_checks(tab)
+  at_first = tab.texts(css(".finding"))
+  tab.click(role(:tab, "Settings"))
+  tab.click("Add a value")
+  tab.type("Name of value 5", "desk")
+  tab.type("Typical value 5", "Meru")
+  tab.type("Longest value 5", "Murang’a")
+  show_checks(tab)
+  expect tab.texts(css(".finding")) == at_first and not tab.is_visible("Use plain characters")
+
+  message = `Imeghairiwa. Piga {desk}.`
+  tab.click(role(:tab, "Settings"))
+  tab.type("Cancelling message in Swahili", message)
+  show_checks(tab)
+  fault = `Cancelling message The value {desk} has characters outside the basic GSM alphabet: ’`
+  expect tab.texts(css(".finding")) == [Text(fault)] + at_first
+
+  tab.click("Use plain characters")
+  expect tab.texts(css(".finding")) == at_first
+  tab.click(role(:tab, "Settings"))
+  expect tab.value("Longest value 5") == "Murang'a"
+  expect tab.value("Cancelling message in Swahili") == message
 }
 
 test "Use plain characters asks first if its full stops move a break that a shortcut counts on" {
