@@ -1,5 +1,5 @@
 import ./design { Design }
-import ./outline { Content, Outline, main_menu }
+import ./outline { Content, Id, Outline, main_menu }
 import ./paging { Format }
 import ./phrase { Insert }
 import ./plan { Plan }
@@ -28,6 +28,34 @@ pub fn shop() -> Outline {
 
 // At this limit, Airtime is alone on the main menu's first page.
 pub fn shop_plan() -> Plan { Plan(shop(), Format { limit: 40 }) }
+
+// The shop, with shortcuts to Bundles and to Call.
+pub fn advertised() -> Design {
+  var design = Design { outline: shop() }
+  design.advertise(bundles, ["2"])
+  design.advertise(call_us, ["3", "1"])
+  design
+}
+
+pub fn after_move(id: Id, menu: Id, before: Id?) -> Design {
+  var design = advertised()
+  design.outline.move(id, menu, before)
+  design
+}
+
+// Codes from the days of several service codes, some with More or Back. Each works under one.
+pub fn with_old_posters() -> Design {
+  var design = Design { ..advertised(), format: Format { limit: 40 } }
+  design.code = "*384#"
+  design.advertise(call_us, ["3", "1"])
+  design.advertise(bundles, ["98", "2"])
+  design.code = "*384*3#"
+  design.advertise(bundles, ["2"])
+  design.code = "*384*55*3#"
+  design.advertise(airtime, ["3", "0", "0", "1"])
+  design.code = "*384*55#"
+  design
+}
 
 pub fn picking(prompt: Words, labels: [Words]) -> Question {
   options = List.filled_by(labels.size, at => Pick { id: at + 1, label: labels[at] })

@@ -1,0 +1,151 @@
+import ./design { Design }
+import ./edits { Edit, edited }
+import ./fixtures {
+  advertised, after_move, airtime, bundles, call_us, help, shop, with_old_posters,
+}
+import ./harm { damage }
+import ./outline { Content, main_menu }
+import ./paging { Format }
+import ./plan { Plan }
+import ./words { Words }
+
+test "pins keep the shortcuts when a neighbor moves away" {
+  some(pinned) =
+    after_move(airtime, help, none).pinned_for(advertised().shortcuts) else panic("no pins")
+  expect pinned.plan().digits(airtime) == ["3", "2"]
+  expect damage(pinned) == []
+}
+
+test "pins keep a shortcut that has More in it too" {
+  var design = Design { ..advertised(), format: Format { limit: 40 } }
+  last = design.outline.add(main_menu, :service, Content { label: Words("Statements", "") })
+  design.advertise(last, ["98", "4"])
+  var changed = copy design
+  changed.outline.remove(airtime)
+  expect design.harmed_by(changed).size == 3
+  expect design.rescue(changed)?.pins_since(changed).join(", ")
+    == "Bundles to 2, Help to 3, Statements to 4"
+}
+
+test "pins can't save a shortcut whose target changes depth, and never override another pin" {
+  expect after_move(call_us, main_menu, none).pinned_for(advertised().shortcuts) is none
+  var design = advertised()
+  design.outline.set_pin(bundles, 7)
+  expect design.pinned_for(design.shortcuts) is none
+}
+
+test "pins that would only undo the move aren't offered" {
+  expect advertised().rescue(after_move(bundles, main_menu, airtime)) is none
+  expect advertised().rescue(after_move(airtime, help, none)) is not none
+}
+
+test "after any edits, pins are found if pinning every advertised number would do" (
+  edits: List<Edit>,
+) {
+  set_time_limit(120s)
+  var design = Design { outline: shop(), format: Format { limit: 40 } }
+  design.advertise(call_us, ["98", "3", "1"])
+  design.advertise(bundles, ["2"])
+  for change in edits {
+    design = edited(design, change)
+    var by_hand = copy design
+    by_hand.outline.pin_if_free(bundles, 2)
+    by_hand.outline.pin_if_free(help, 3)
+    by_hand.outline.pin_if_free(call_us, 1)
+    if by_hand.working_shortcuts().size == 2 {
+      expect design.pinned_for(design.shortcuts) is not none
+    }
+  }
+}
+
+// The plain way to find pins: lay out every screen, pin the first choice that has lost its
+// advertised number, and look again.
+fn slowly_pinned_for(take design: Design, wanted: [Shortcut]) -> Design? {
+  loop {
+    current = design.plan()
+    broken = wanted.filter(it => not it.works(design.code, current))
+    if broken.is_empty() { return design }
+    (id, pin) = try broken.filter_map(it => first_stray(it, design.code, current)).first()
+    design.outline.pin_if_free(id, pin)
+    if design.outline == current.outline { return none }
+  }
+}
+
+fn first_stray(it: Shortcut, code: Str, current: Plan) -> (Id, Pin)? {
+  now = current.digits(it.target)
+  advertised = (try it.replies(code)).filter(sent => sent != "98")
+  if now.size != advertised.size or now == advertised { return none }
+  depth = now.common_prefix(advertised).size
+  (current.outline.path(it.target)[depth + 1], try Pin.of(try advertised[depth].to_int()))
+}
+
+fn expect_plain_repairs(design: Design) {
+  (offered, working) = (design.repairs(), design.working_shortcuts())
+  for it in design.shortcuts {
+    if working.has(it) {
+      expect not offered.has(it.id)
+    } else {
+      plain = slowly_pinned_for(copy design, copy working + [it])
+      expect design.repaired(it) == plain
+      expect offered.get(it.id) == plain?.pins_since(design)
+    }
+  }
+}
+
+test "after any edits, the repairs that are offered are those that the plain way finds" (
+  edits: List<Edit>,
+) {
+  set_time_limit(120s)
+  var design = with_old_posters()
+  for change in edits { design = edited(design, change) }
+
+  expect_plain_repairs(design)
+}
+
+type Length = Int where 1 <= it <= 12
+data Service { is_in_help: Bool, label: Length, moves_before: Length?, has_more: Bool }
+type Services = List<Service> where it.size <= 9
+
+fn Service.menu(self) -> Id {
+  if @is_in_help { help } else { main_menu }
+}
+
+// Labels of several lengths make a menu's number of screens depend on its order.
+test "the plain way finds the same repairs when menus are shuffled, and some codes turn every page" (
+  services: Services,
+) {
+  set_time_limit(120s)
+  var design = Design { outline: shop(), format: Format { limit: 45 } }
+  var ids = List<Id>()
+  for it in services {
+    content = Content { label: Words("x".repeat(it.label), "") }
+    ids.push(design.outline.add(it.menu(), :service, content))
+  }
+
+  before = design.plan()
+  turns = before.stop(main_menu).page_count() - 1
+  for at, it in services {
+    more = List.filled(if it.has_more { turns } else { 0 }, Text("98"))
+    design.advertise(ids[at], more + before.digits(ids[at]))
+  }
+
+  for at, it in services {
+    if it.moves_before is some(id) { design.outline.move(ids[at], it.menu(), id) }
+  }
+
+  expect_plain_repairs(design)
+  expect design.pinned_for(design.shortcuts) == slowly_pinned_for(copy design, design.shortcuts)
+}
+
+test "a number that's too high to pin is only kept if other pins bring it back" {
+  var design = Design { outline: shop() }
+  ids = List.filled_by(100, _ => design.outline.add(main_menu, :service, Content {}))
+  (first, last) = (ids[0], ids[99])
+  design.advertise(last, ["104"])
+  design.advertise(first, ["4"])
+  design.outline.move(first, main_menu, none)
+  expect design.repairs().keys() == [2]
+  expect_plain_repairs(design)
+  expect design.pinned_for(design.shortcuts)?.pins_since(design).join(", ")
+    == "Untitled service to 4"
+}
