@@ -4,6 +4,7 @@ import extra/undo
 import ./proposal
 import ./rules/design { Design, from_text }
 import ./rules/findings { review }
+import ./rules/harm { harmed_shortcuts }
 import ./rules/journey { all_journeys }
 import ./rules/sample
 
@@ -89,7 +90,7 @@ pub fn retype(make: fn(edit Design)) {
   // No key opens the dialog.
   claim proposal.hold_if_harmful never called
   claim before save(design) {
-    any Design.harmed_by(from, typed) returned harmed {
+    any harmed_shortcuts(from, typed) returned harmed {
       design == if harmed.is_empty() { typed } else { from }
     }
   }
@@ -99,7 +100,7 @@ pub fn retype(make: fn(edit Design)) {
   if next == @current { return }
 
   before = copy @before_typing else @accepted
-  is_harmless = before.harmed_by(next).is_empty()
+  is_harmless = harmed_shortcuts(before, next).is_empty()
   save(if is_harmless { next } else { before })
   @unsaved = if is_harmless { none } else { next }
   @before_typing = before

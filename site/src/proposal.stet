@@ -1,6 +1,7 @@
 // Holds back a change that would break or misdirect a shortcut, until the designer has decided.
 import ./document
 import ./rules/design { Design }
+import ./rules/harm { harmed_shortcuts }
 import ./workspace
 
 data Proposal { before: Design, after: Design }
@@ -16,11 +17,11 @@ pub live waiting: Design? = if @latest is some(it) and it.before == document.acc
 
 // Returns false if the change harms nothing, and so can be made at once.
 pub fn hold_if_harmful(changed: Design) -> Bool {
-  claim any Design.harmed_by(_, asked) returned harmed {
+  claim any harmed_shortcuts(_, asked) returned harmed {
     asked == changed and result == not harmed.is_empty()
   }
 
-  is_harmful = not document.accepted.harmed_by(changed).is_empty()
+  is_harmful = not harmed_shortcuts(document.accepted, changed).is_empty()
   @latest = if is_harmful { Proposal { before: document.accepted, after: changed } } else { none }
   is_harmful
 }

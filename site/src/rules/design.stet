@@ -5,8 +5,8 @@ import ./outline { Id, Outline, main_menu }
 import ./paging { Format }
 import ./plan { Plan }
 import ./repair { Need, needs_of, numbers_in, pinned_to_meet }
-import ./session { Position }
 import ./shortcut { Code, Shortcut }
+import ./standing { standing_of }
 import ./tree { is_tree }
 import ./words { Words }
 
@@ -65,55 +65,6 @@ pub fn Design.advertise(edit self, target: Id, take digits: List<Text>, place: S
   @shortcuts.push(Shortcut { id, target, code: @code, digits, name, place })
 }
 
-pub fn Design.working_shortcuts(self) -> List<Shortcut> {
-  claim if @plan() returns now {
-    result == @shortcuts.filter(it => it.opens_target(@code, now))
-  }
-
-  current = @plan()
-  @shortcuts.filter(it => it.works(@code, current))
-}
-
-// It stops working, or it led nowhere and now leads into a choice that isn't its own.
-spec fn is_harmed(it: Shortcut, code: Str, now: Plan, new_code: Str, then: Plan) -> Bool {
-  if it.opens_target(code, now) { return not it.opens_target(new_code, then) }
-  it.leads_into(code, now) is none and it.leads_into(new_code, then) is some(id) and id != it.target
-}
-
-// The shortcuts that the designer has to be asked about before this change is saved.
-pub fn Design.harmed_by(self, changed: Design) -> List<Shortcut> {
-  claim if @plan() returns now and changed.plan() returns then {
-    result == @shortcuts.filter(it => is_harmed(it, @code, now, changed.code, then))
-  }
-
-  // This is asked at every key, so it makes no plans if it's proved that no code is affected.
-  if @code == changed.code
-      and @outline.is_arranged_like(changed.outline)
-      and @outline.asks_like(changed.outline)
-      and @shortcuts.all(it => it.is_direct(@code)) {
-    prove every now: Plan {
-      every then: Plan {
-        every it in @shortcuts {
-          if now.outline == @outline and then.outline == changed.outline {
-            not is_harmed(it, @code, now, changed.code, then)
-          }
-        }
-      }
-    } by {
-      shortcut.wording_breaks_no_direct_shortcut(it, @code, now, then)
-      shortcut.wording_revives_no_direct_shortcut(it, @code, now, then)
-    }
-
-    return []
-  }
-
-  (before, after) = (@plan(), changed.plan())
-  @shortcuts.filter(it => match (it.dialed(@code, before), it.dialed(changed.code, after)) {
-    (none, some(reached)) => reached.stop != it.target
-    (was, reached) => was == Position { stop: it.target } and reached != was
-  })
-}
-
 spec fn only_adds_pins(before: Design, after: Design) -> Bool {
   after == Design { ..before, outline: after.outline }
     and repair.only_adds_pins(before.outline, after.outline)
@@ -135,20 +86,21 @@ pub fn Design.pinned_for(self, wanted: [Shortcut]) -> Design? {
 
 // With pins that mend this shortcut, and break none that works.
 pub fn Design.repaired(self, broken: Shortcut) -> Design? {
-  @pinned_for(@working_shortcuts() + [broken])
+  @pinned_for(standing_of(self, @plan()).working + [broken])
 }
 
 // The pins that `repaired` would add, in words, by the id of each shortcut that it can mend. There
 // may be hundreds, so this shares all the work that it can.
 pub fn Design.repairs(self) -> Map<Int, List<Text>> {
   (current, numbers) = (@plan(), numbers_in(@outline))
-  working = @shortcuts.filter(it => it.works(@code, current))
+  standing = standing_of(self, current)
+  working = standing.working
   kept = working.map(it => needs_of(it, @code, @outline))
 
   // A pin only renumbers its own menu, so shortcuts that have lost the same numbers get the same
   // pins.
   var by_lost = Map<List<Need>, List<Shortcut>>()
-  for it in @shortcuts {
+  for it in standing.broken {
     lost = needs_of(it, @code, @outline).filter(need => not need.is_met(numbers))
     if not lost.is_empty() { by_lost.get_or_insert(lost, []).push(it) }
   }
@@ -177,8 +129,9 @@ pub fn Design.rescue(self, changed: Design) -> Design? {
     }
   }
 
-  pinned = try changed.pinned_for(@working_shortcuts())
-  (before, after) = (@plan(), pinned.plan())
+  before = @plan()
+  pinned = try changed.pinned_for(standing_of(self, before).working)
+  after = pinned.plan()
   is_moved = @outline.choices.any(choice => before.listing(choice.id) != after.listing(choice.id))
   if is_moved and pinned != changed { pinned } else { none }
 }

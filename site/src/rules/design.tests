@@ -59,7 +59,7 @@ test "a design whose ids are as high as they go can still be worked on" {
   var design = from_text(text) else panic("it didn't open")
   if each(true, false) {
     design.advertise(airtime, ["1"])
-    expect design.working_shortcuts().size == 3
+    expect standing.working_in(design).size == 3
   } else {
     expect design.outline.add(main_menu, :service, Content {}) fails Refusal.out_of_ids
   }

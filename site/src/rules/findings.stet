@@ -8,6 +8,7 @@ import ./paging { Format }
 import ./phrase { Insert, has_unclosed_brace, own_words, unknown_names, uses_name, with_names }
 import ./plan { Plan, Stop }
 import ./question { answer_names }
+import ./standing { standing_of }
 import ./words { Language, Words }
 
 // A fault stops the screens from being exported, and a danger hurts some customers.
@@ -204,7 +205,7 @@ pub fn review(design: Design, plan: Plan, journeys: [Journey]) -> List<Finding> 
   }
 
   found.append(format_findings(design.format))
-  for broken in design.shortcuts.filter(it => not it.works(design.code, plan)) {
+  for broken in standing_of(design, plan).broken {
     title = broken.printed()
     detail =
       "Advertised for {broken.target_name(plan)}, but it {broken.outcome(design.code, plan)}."

@@ -2,9 +2,11 @@
 import ./design { Design }
 import ./edits { Edit, edited }
 import ./fixtures { advertised, airtime, bundles, call_us, with_old_posters }
+import ./harm { harmed_shortcuts }
 import ./outline { Id }
 import ./plan { Plan }
 import ./session { Position, follow }
+import ./standing { working_in }
 
 // A poster is only ink, so it knows nothing of the design that it was printed for.
 data Poster { printed: Text, target: Id }
@@ -56,9 +58,9 @@ test "after any edits, a shortcut works, is harmed and is described as the code 
   for change in edits {
     next = edited(design, change)
     (before, after) = (menus_of(design), menus_of(next))
-    expect design.harmed_by(next).map(it => it.printed())
+    expect harmed_shortcuts(design, next).map(it => it.printed())
       == posters.filter(it => it.is_harmed(before, after)).map(it => it.printed)
-    expect next.working_shortcuts().map(it => it.printed())
+    expect working_in(next).map(it => it.printed())
       == posters.filter(it => it.works(after)).map(it => it.printed)
     expect next.shortcuts.map(it => it.outcome(next.code, after.plan))
       == posters.map(it => it.outcome(after))

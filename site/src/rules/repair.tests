@@ -3,10 +3,11 @@ import ./edits { Edit, edited }
 import ./fixtures {
   advertised, after_move, airtime, bundles, call_us, help, shop, with_old_posters,
 }
-import ./harm { damage }
+import ./harm { damage, harmed_shortcuts }
 import ./outline { Content, main_menu }
 import ./paging { Format }
 import ./plan { Plan }
+import ./standing { working_in }
 import ./words { Words }
 
 test "pins keep the shortcuts when a neighbor moves away" {
@@ -22,7 +23,7 @@ test "pins keep a shortcut that has More in it too" {
   design.advertise(last, ["98", "4"])
   var changed = copy design
   changed.outline.remove(airtime)
-  expect design.harmed_by(changed).size == 3
+  expect harmed_shortcuts(design, changed).size == 3
   expect design.rescue(changed)?.pins_since(changed).join(", ")
     == "Bundles to 2, Help to 3, Statements to 4"
 }
@@ -52,9 +53,7 @@ test "after any edits, pins are found if pinning every advertised number would d
     by_hand.outline.pin_if_free(bundles, 2)
     by_hand.outline.pin_if_free(help, 3)
     by_hand.outline.pin_if_free(call_us, 1)
-    if by_hand.working_shortcuts().size == 2 {
-      expect design.pinned_for(design.shortcuts) is not none
-    }
+    if working_in(by_hand).size == 2 { expect design.pinned_for(design.shortcuts) is not none }
   }
 }
 
@@ -80,7 +79,7 @@ fn first_stray(it: Shortcut, code: Str, current: Plan) -> (Id, Pin)? {
 }
 
 fn expect_plain_repairs(design: Design) {
-  (offered, working) = (design.repairs(), design.working_shortcuts())
+  (offered, working) = (design.repairs(), working_in(design))
   for it in design.shortcuts {
     if working.has(it) {
       expect not offered.has(it.id)

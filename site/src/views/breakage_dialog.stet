@@ -3,6 +3,7 @@ import widgets/dialog
 import ../document
 import ../proposal
 import ../rules/design { Design }
+import ../rules/harm { harmed_shortcuts }
 
 fn title_for(broken: Int, misdirected: Int) -> Text {
   if broken == 0 {
@@ -20,7 +21,7 @@ fn counted(count: Int) -> Text {
 pub view BreakageDialog(changed: Design) {
   live before = document.accepted.plan()
   live after = changed.plan()
-  live harmed = document.accepted.harmed_by(changed)
+  live harmed = harmed_shortcuts(document.accepted, changed)
   live broken = @harmed.filter(it => it.works(document.accepted.code, @before))
   live rescue = document.accepted.rescue(changed)
 

@@ -4,6 +4,7 @@ import ../document
 import ../rules/findings { Place }
 import ../rules/journey { daily_average }
 import ../rules/plain { with_plain_characters }
+import ../rules/standing { standing_of }
 import ../workspace
 
 pub view Figures() {
@@ -14,8 +15,7 @@ pub view Figures() {
   live lost = document.journeys
     .filter(it => it.risk(document.current.pace) == :times_out)
     .sum(it => it.demand())
-  live working =
-    document.current.shortcuts.count(it => it.works(document.current.code, document.plan))
+  live working = standing_of(document.current, document.plan).working.size
 
   advertised = document.current.shortcuts.size
 

@@ -12,6 +12,7 @@ import ../rules/design { Design, blank, from_text }
 import ../rules/gateway { script_for }
 import ../rules/outline { main_menu }
 import ../rules/sample
+import ../rules/standing { standing_of }
 import ../workspace
 
 // The sample and the empty design can always be had again.
@@ -54,7 +55,7 @@ fn broken_codes(design: Design) -> List<Text> {
   }
 
   plan = design.plan()
-  broken = design.shortcuts.filter(it => not it.works(design.code, plan))
+  broken = standing_of(design, plan).broken
   prove broken.size == design.shortcuts.count(it => not it.opens_target(design.code, plan))
   broken.map(
     it => "{it.printed()} {it.outcome(design.code, plan)}. It was advertised for {it.target_name(plan)}."

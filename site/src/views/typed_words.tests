@@ -4,6 +4,7 @@ import ../helpers {
   advertise_with_more, export, lost_more, open_with, screens, select, stored, verdicts,
 }
 import ../rules/design { Design }
+import ../rules/harm { harmed_shortcuts }
 import ../rules/outline { main_menu }
 import ../rules/sample { send_money }
 
@@ -90,7 +91,7 @@ fn Field.on_the_edge(self) -> Design {
     design.format.limit = limit
     screens = design.plan().stop(main_menu).page_count()
     design.advertise(send_money, List.filled(screens - 1, Text("98")) + ["2"])
-    if not design.harmed_by(@written(design, "x")).is_empty() { return design }
+    if not harmed_shortcuts(design, @written(design, "x")).is_empty() { return design }
   }
 
   panic("no limit puts this field on the edge")
