@@ -3,6 +3,7 @@ import ./edits { Edit, edited }
 import ./fixtures { advertised, airtime, bundles, help, picking, shop }
 import ./outline { Content, Refusal, main_menu }
 import ./question { Question }
+import ./standing { working_in }
 
 test "a design reads back, unless its choices aren't one tree" {
   text = json.encode(advertised())
@@ -59,7 +60,7 @@ test "a design whose ids are as high as they go can still be worked on" {
   var design = from_text(text) else panic("it didn't open")
   if each(true, false) {
     design.advertise(airtime, ["1"])
-    expect standing.working_in(design).size == 3
+    expect working_in(design).size == 3
   } else {
     expect design.outline.add(main_menu, :service, Content {}) fails Refusal.out_of_ids
   }

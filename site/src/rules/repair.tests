@@ -1,4 +1,3 @@
-import ./design { Design }
 import ./edits { Edit, edited }
 import ./fixtures {
   advertised, after_move, airtime, bundles, call_us, help, shop, with_old_posters,
@@ -10,9 +9,13 @@ import ./plan { Plan }
 import ./standing { working_in }
 import ./words { Words }
 
+fn added_to(design: Design, pinned: Design?) -> List<Text>? {
+  pinned.map(it => pins_added(design.outline, it.outline))
+}
+
 test "pins keep the shortcuts when a neighbor moves away" {
   some(pinned) =
-    after_move(airtime, help, none).pinned_for(advertised().shortcuts) else panic("no pins")
+    with_all_working(after_move(airtime, help, none), advertised().shortcuts) else panic("no pins")
   expect pinned.plan().digits(airtime) == ["3", "2"]
   expect damage(pinned) == []
 }
@@ -24,20 +27,20 @@ test "pins keep a shortcut that has More in it too" {
   var changed = copy design
   changed.outline.remove(airtime)
   expect harmed_shortcuts(design, changed).size == 3
-  expect design.rescue(changed)?.pins_since(changed).join(", ")
+  expect added_to(changed, with_shortcuts_kept(design, changed))?.join(", ")
     == "Bundles to 2, Help to 3, Statements to 4"
 }
 
 test "pins can't save a shortcut whose target changes depth, and never override another pin" {
-  expect after_move(call_us, main_menu, none).pinned_for(advertised().shortcuts) is none
+  expect with_all_working(after_move(call_us, main_menu, none), advertised().shortcuts) is none
   var design = advertised()
   design.outline.set_pin(bundles, 7)
-  expect design.pinned_for(design.shortcuts) is none
+  expect with_all_working(design, design.shortcuts) is none
 }
 
 test "pins that would only undo the move aren't offered" {
-  expect advertised().rescue(after_move(bundles, main_menu, airtime)) is none
-  expect advertised().rescue(after_move(airtime, help, none)) is not none
+  expect with_shortcuts_kept(advertised(), after_move(bundles, main_menu, airtime)) is none
+  expect with_shortcuts_kept(advertised(), after_move(airtime, help, none)) is not none
 }
 
 test "after any edits, pins are found if pinning every advertised number would do" (
@@ -53,13 +56,15 @@ test "after any edits, pins are found if pinning every advertised number would d
     by_hand.outline.pin_if_free(bundles, 2)
     by_hand.outline.pin_if_free(help, 3)
     by_hand.outline.pin_if_free(call_us, 1)
-    if working_in(by_hand).size == 2 { expect design.pinned_for(design.shortcuts) is not none }
+    if working_in(by_hand).size == 2 {
+      expect with_all_working(design, design.shortcuts) is not none
+    }
   }
 }
 
 // The plain way to find pins: lay out every screen, pin the first choice that has lost its
 // advertised number, and look again.
-fn slowly_pinned_for(take design: Design, wanted: [Shortcut]) -> Design? {
+fn slowly_with_all_working(take design: Design, wanted: [Shortcut]) -> Design? {
   loop {
     current = design.plan()
     broken = wanted.filter(it => not it.works(design.code, current))
@@ -79,14 +84,14 @@ fn first_stray(it: Shortcut, code: Str, current: Plan) -> (Id, Pin)? {
 }
 
 fn expect_plain_repairs(design: Design) {
-  (offered, working) = (design.repairs(), working_in(design))
+  (offered, working) = (offered_repairs(design), working_in(design))
   for it in design.shortcuts {
     if working.has(it) {
       expect not offered.has(it.id)
     } else {
-      plain = slowly_pinned_for(copy design, copy working + [it])
-      expect design.repaired(it) == plain
-      expect offered.get(it.id) == plain?.pins_since(design)
+      plain = slowly_with_all_working(copy design, copy working + [it])
+      expect with_one_repaired(design, it) == plain
+      expect offered.get(it.id) == added_to(design, plain)
     }
   }
 }
@@ -133,7 +138,8 @@ test "the plain way finds the same repairs when menus are shuffled, and some cod
   }
 
   expect_plain_repairs(design)
-  expect design.pinned_for(design.shortcuts) == slowly_pinned_for(copy design, design.shortcuts)
+  expect with_all_working(design, design.shortcuts)
+    == slowly_with_all_working(copy design, design.shortcuts)
 }
 
 test "a number that's too high to pin is only kept if other pins bring it back" {
@@ -143,8 +149,8 @@ test "a number that's too high to pin is only kept if other pins bring it back" 
   design.advertise(last, ["104"])
   design.advertise(first, ["4"])
   design.outline.move(first, main_menu, none)
-  expect design.repairs().keys() == [2]
+  expect offered_repairs(design).keys() == [2]
   expect_plain_repairs(design)
-  expect design.pinned_for(design.shortcuts)?.pins_since(design).join(", ")
+  expect added_to(design, with_all_working(design, design.shortcuts))?.join(", ")
     == "Untitled service to 4"
 }

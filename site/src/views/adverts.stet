@@ -4,6 +4,7 @@ import ../call
 import ../document
 import ../rules/design { Design }
 import ../rules/outline { Choice, main_menu }
+import ../rules/repair { offered_repairs, with_one_repaired }
 import ../rules/session { follow }
 import ../rules/shortcut { Shortcut, dial_string, read_digits }
 import ./remove_button { RemoveButton }
@@ -15,7 +16,7 @@ pub view Adverts() {
     shortcuts: document.current.shortcuts.map(it => Shortcut { ..it, place: "" }),
   }
 
-  live repairs = @without_places.repairs()
+  live repairs = offered_repairs(@without_places)
 
   <div class="stack">
     <h2>"Advertised shortcuts"</h2>
@@ -57,7 +58,7 @@ fn set_place(id: Int, place: Str) {
 
 fn repair(broken: Shortcut) {
   document.propose(
-    document.current.repaired(broken) else panic("only a repair that works is offered")
+    with_one_repaired(document.current, broken) else panic("only a repair that works is offered")
   )
 }
 

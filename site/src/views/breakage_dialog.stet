@@ -4,6 +4,7 @@ import ../document
 import ../proposal
 import ../rules/design { Design }
 import ../rules/harm { harmed_shortcuts }
+import ../rules/repair { pins_added, with_shortcuts_kept }
 
 fn title_for(broken: Int, misdirected: Int) -> Text {
   if broken == 0 {
@@ -23,7 +24,7 @@ pub view BreakageDialog(changed: Design) {
   live after = changed.plan()
   live harmed = harmed_shortcuts(document.accepted, changed)
   live broken = @harmed.filter(it => it.works(document.accepted.code, @before))
-  live rescue = document.accepted.rescue(changed)
+  live pinned = with_shortcuts_kept(document.accepted, changed)
 
   title = title_for(@broken.size, @harmed.size - @broken.size)
 
@@ -50,17 +51,17 @@ pub view BreakageDialog(changed: Design) {
           </li>
         }
       </ul>
-      if @rescue is some(rescue) {
+      if @pinned is some(pinned) {
         <p class="alert">
-          "Nothing breaks if you also pin {rescue.pins_since(changed).join(" and ")}."
+          "Nothing breaks if you also pin {pins_added(changed.outline, pinned.outline).join(" and ")}."
         </p>
       }
       <footer class="row">
         <button class="end" on.click={proposal.cancel()}>"Cancel"</button>
         <button class="danger" on.click={proposal.accept()}>"Change anyway"</button>
-        if @rescue is some(rescue) {
+        if @pinned is some(pinned) {
           // Pins renumber their neighbors, so this is a new edit, which may need its own question.
-          <button class="primary" on.click={document.propose(rescue)}>"Pin and change"</button>
+          <button class="primary" on.click={document.propose(pinned)}>"Pin and change"</button>
         }
       </footer>
     </div>
