@@ -5,10 +5,11 @@ import ./design { Design }
 import ./journey { Journey, Pace }
 import ./outline { Content, Id }
 import ./paging { Format }
-import ./phrase { Insert, has_unclosed_brace, own_words, unknown_names, uses_name, with_names }
+import ./phrase { Insert, own_words, unknown_names, with_names }
 import ./plan { Plan, Stop }
 import ./question { answer_names }
 import ./standing { standing_of }
+import ./template { Template }
 import ./words { Language, Words }
 
 // A fault stops the screens from being exported, and a danger hurts some customers.
@@ -48,7 +49,9 @@ fn wording_remarks(texts: [Words], inserts: [Insert]) -> List<Remark> {
         )
       }
 
-      if has_unclosed_brace(template) { remarks.push_unique((:fault, `A { has no } to close it.`)) }
+      if Template(template).has_unclosed_brace() {
+        remarks.push_unique((:fault, `A { has no } to close it.`))
+      }
     }
   }
 
@@ -117,7 +120,7 @@ fn naming_remarks(content: Content, inserts: [Insert]) -> List<Remark> {
 fn is_used_too_soon(name: Str, content: Content, index: Int) -> Bool {
   prompts = content.questions[..index + 1].map(asked => asked.prompt)
   texts = [content.label] + prompts + content.questions.flat_map(asked => asked.labels())
-  texts.any(words => uses_name(words.english, name) or uses_name(words.swahili, name))
+  texts.any(words => Language.all.any(it => Template(words.written(it)).uses_name(name)))
 }
 
 fn stop_remarks(stop: Stop, format: Format) -> List<Remark> {

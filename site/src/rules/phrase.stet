@@ -1,6 +1,7 @@
 // Fills in the values that the gateway inserts, as in "Hello {name}".
 import json { Json }
 import ./alphabet { costly_in, gsm_adds_up, is_gsm, made_plain }
+import ./template { Template }
 
 part proofs/phrase
 
@@ -158,24 +159,20 @@ pub fn fill(template: Str, inserts: [Insert]) -> Phrase {
   claim result.is_measured == has_known_length(template, inserts)
 
   spec parts = template.parts('{')
-  var phrase = Phrase("")
-  for index, part in template.split('{').list() {
-    invariant phrase.template == parts[..index].join("\{")
-    invariant phrase.is_measured == every at in 1..index { opens_a_name(parts[at], inserts) }
+  parsed = Template(template)
+  var phrase = Phrase(parsed.lead)
+  for done, brace in parsed.braces {
+    invariant phrase.template == parts[..done + 1].join("\{")
+    invariant phrase.is_measured == every at in 1..done + 1 { opens_a_name(parts[at], inserts) }
     invariant phrase.longest.char_count()
-      == if index == 0 {
-        0
-      } else {
-        parts[0].char_count() + parts[1..index].sum(it => room_after_brace(it, inserts))
-      }
+      == parts[0].char_count() + parts[1..done + 1].sum(it => room_after_brace(it, inserts))
 
-    if index == 0 {
-      phrase.add(Phrase(part))
-    } else if part.cut('}') is (name, some(rest)) and value_of(name, inserts) is some(value) {
+    if brace.name is some(name) and value_of(name, inserts) is some(value) {
       phrase.add(value)
-      phrase.add(Phrase(rest))
+      phrase.add(Phrase(brace.words))
     } else {
-      phrase.add(Phrase("\{{part}"))
+      prove brace.written() == "\{" + parts[done + 1]
+      phrase.add(Phrase(brace.written()))
     }
   }
 
@@ -184,19 +181,7 @@ pub fn fill(template: Str, inserts: [Insert]) -> Phrase {
 
 // The names in braces that no insert has, and whose length is therefore unknown.
 pub fn unknown_names(template: Str, inserts: [Insert]) -> List<Text> {
-  var names = List<Text>()
-  for index, part in template.split('{').list() {
-    if index > 0 and part.cut('}') is (name, some(_)) and value_of(name, inserts) is none {
-      names.push_unique(name)
-    }
-  }
-
-  names
-}
-
-// A gateway could pair such a brace with one on a later line.
-pub fn has_unclosed_brace(template: Str) -> Bool {
-  template.split('{').list()[1..].any(part => not part.has('}'))
+  Template(template).names().filter(name => value_of(name, inserts) is none).map(name => Text(name))
 }
 
 // In either of its forms.
@@ -206,11 +191,7 @@ pub fn Insert.costly(self) -> List<Char> {
   costly_in(@typical) + costly_in(@longest)
 }
 
-pub fn uses_name(template: Str, wanted: Str) -> Bool {
-  template.split('{').list()[1..].any(part => part.cut('}') is (name, some(_)) and name == wanted)
-}
-
-pub fn Insert.is_used_in(self, template: Str) -> Bool { uses_name(template, @name) }
+pub fn Insert.is_used_in(self, template: Str) -> Bool { Template(template).uses_name(@name) }
 
 // The inserts, and others that have these names but no words of their own to check.
 pub fn with_names(inserts: [Insert], names: [Text]) -> List<Insert> {
@@ -219,14 +200,11 @@ pub fn with_names(inserts: [Insert], names: [Text]) -> List<Insert> {
 
 // What's left without the names of inserts, which aren't sent, or any other name's braces.
 pub fn own_words(template: Str, inserts: [Insert]) -> Text {
-  var words = ""
-  for index, part in template.split('{').list() {
-    if index > 0 and part.cut('}') is (name, some(rest)) {
-      if value_of(name, inserts) is none { words.add(name) }
-      words.add(rest)
-    } else {
-      words.add(part)
-    }
+  parsed = Template(template)
+  var words = Text(parsed.lead)
+  for brace in parsed.braces {
+    if brace.name is some(name) and value_of(name, inserts) is none { words.add(name) }
+    words.add(brace.words)
   }
 
   words
@@ -235,28 +213,29 @@ pub fn own_words(template: Str, inserts: [Insert]) -> Text {
 pub fn can_be_sent(template: Str, inserts: [Insert]) -> Bool {
   claim result == is_gsm_template(template, inserts)
 
-  parts = template.split('{').list()
-  for part in parts[1..] {
-    (name, some(rest)) = part.cut('}') else return false
-    if not costly_in(rest).is_empty() { return false }
+  parsed = Template(template)
+  for brace in parsed.braces {
+    name = brace.name else return false
+    if not costly_in(brace.words).is_empty() { return false }
     if inserts.any(insert => insert.name == name and not insert.costly().is_empty()) {
       return false
     }
   }
 
-  costly_in(parts[0]).is_empty()
+  costly_in(parsed.lead).is_empty()
 }
 
 // An insert's name stays as it is, or it would no longer name that insert.
 pub fn with_plain_words(template: Str, inserts: [Insert]) -> Text {
-  var parts = List<Text>()
-  for index, part in template.split('{').list() {
-    if index > 0 and part.cut('}') is (name, some(rest)) and value_of(name, inserts) is not none {
-      parts.push("{name}}{made_plain(rest)}")
+  parsed = Template(template)
+  var plain = made_plain(parsed.lead)
+  for brace in parsed.braces {
+    if brace.name is some(name) and value_of(name, inserts) is not none {
+      plain.add("\{{name}}{made_plain(brace.words)}")
     } else {
-      parts.push(made_plain(part))
+      plain.add(made_plain(brace.written()))
     }
   }
 
-  parts.join("\{")
+  plain
 }
