@@ -5,11 +5,11 @@ import ./design { Design }
 import ./journey { Journey, Pace }
 import ./outline { Content, Id }
 import ./paging { Format }
-import ./phrase { Insert, own_words, unknown_names, with_names }
+import ./phrase { Insert }
 import ./plan { Plan, Stop }
-import ./question { answer_names }
 import ./standing { standing_of }
 import ./template { Template }
+import ./wording { costly_in_value, known_names, names_used_in, own_words }
 import ./words { Language, Words }
 
 // A fault stops the screens from being exported, and a danger hurts some customers.
@@ -34,22 +34,22 @@ fn made_visible(character: Char) -> Text {
 
 type Remark = (Severity, Text)
 
-fn wording_remarks(texts: [Words], inserts: [Insert]) -> List<Remark> {
+fn wording_remarks(texts: [Words], known: [Text]) -> List<Remark> {
   var remarks = List<Remark>()
   for words in texts.filter(it => not it.is_blank()) {
     for language in Language.all {
-      template = words.written(language)
-      if template.is_blank() {
+      if words.written(language).is_blank() {
         remarks.push_unique((:warning, "Some {language.title} is missing."))
       }
 
-      for name in unknown_names(template, inserts) {
+      template = Template(words.written(language))
+      for name in template.unknown_names(known) {
         remarks.push_unique(
           (:fault, "\{{name}} isn't an inserted value, so its length is unknown.")
         )
       }
 
-      if Template(template).has_unclosed_brace() {
+      if template.has_unclosed_brace() {
         remarks.push_unique((:fault, `A { has no } to close it.`))
       }
     }
@@ -59,13 +59,14 @@ fn wording_remarks(texts: [Words], inserts: [Insert]) -> List<Remark> {
 }
 
 // This goes by what's shown, which has no spaces round it, and may be the other language's words.
-fn character_remarks(texts: [Words], inserts: [Insert]) -> List<Remark> {
+fn character_remarks(texts: [Words], known: [Text], inserts: [Insert]) -> List<Remark> {
   shown = texts.flat_map(words => Language.all.map(language => Text(words.shown(language))))
-  own = shown.flat_map(template => costly_in(own_words(template, inserts)))
+  own = shown.flat_map(template => costly_in(own_words(template, known)))
   var remarks = List<Remark>()
   if not own.is_empty() { remarks.push(costly_remark("It", own)) }
-  for insert in inserts.filter(it => shown.any(template => it.is_used_in(template))) {
-    costly = insert.costly()
+  used = names_used_in(texts)
+  for insert in inserts.filter(it => used.has(it.name)) {
+    costly = costly_in_value(insert)
     if not costly.is_empty() {
       remarks.push_unique(costly_remark("The value \{{insert.name}}", costly))
     }
@@ -120,7 +121,7 @@ fn naming_remarks(content: Content, inserts: [Insert]) -> List<Remark> {
 fn is_used_too_soon(name: Str, content: Content, index: Int) -> Bool {
   prompts = content.questions[..index + 1].map(asked => asked.prompt)
   texts = [content.label] + prompts + content.questions.flat_map(asked => asked.labels())
-  texts.any(words => Language.all.any(it => Template(words.written(it)).uses_name(name)))
+  names_used_in(texts).has(name)
 }
 
 fn stop_remarks(stop: Stop, format: Format) -> List<Remark> {
@@ -147,16 +148,14 @@ fn stop_remarks(stop: Stop, format: Format) -> List<Remark> {
   }
 
   texts = content.texts()
-  var known = copy format.inserts
-  if stop.choice.kind == :service {
-    remarks.append(naming_remarks(content, format.inserts))
-    known = with_names(known, answer_names(content.questions))
-  }
-
-  remarks + wording_remarks(texts, known) + character_remarks(texts, known)
+  is_service = stop.choice.kind == :service
+  if is_service { remarks.append(naming_remarks(content, format.inserts)) }
+  known = known_names(format.inserts, if is_service { content.questions } else { [] })
+  remarks + wording_remarks(texts, known) + character_remarks(texts, known, format.inserts)
 }
 
 fn format_findings(format: Format) -> List<Finding> {
+  known = known_names(format.inserts, [])
   var found = List<Finding>()
   for (title, words, blank) in [
     ("Back", format.back, "It has no label."),
@@ -166,7 +165,7 @@ fn format_findings(format: Format) -> List<Finding> {
     ("Cancelling message", format.cancelled, "It has no words."),
   ] {
     var remarks =
-      wording_remarks([words], format.inserts) + character_remarks([words], format.inserts)
+      wording_remarks([words], known) + character_remarks([words], known, format.inserts)
     if words.is_blank() { remarks.push((:fault, blank)) }
     for (severity, detail) in remarks {
       found.push(Finding { severity, place: :settings, title, detail })

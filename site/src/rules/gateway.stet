@@ -7,15 +7,13 @@ import ./money
 import ./numbering
 import ./outline { Choice }
 import ./paging { item_for }
-import ./phrase {
-  Insert, Value, are_gsm_or_forms_of, can_be_sent, fill, filled, has_known_length, have_room,
-  is_gsm_template, is_gsm_when_filled, room_for, value_of,
-}
+import ./phrase { Insert, Value, fill, filled, has_known_length, have_room, room_for, value_of }
 import ./plan { Plan }
 import ./question { Question, is_answer }
 import ./recall { questions_before }
 import ./screen { Screen, fits_when_filled }
 import ./session { Position, after_reply, is_screen, page_in, question_at, reply, screen_at, start }
+import ./wording { are_gsm_or_forms_of, can_be_sent, is_gsm_template, is_gsm_when_filled }
 import ./words { Language, Words }
 
 part proofs/gateway

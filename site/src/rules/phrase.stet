@@ -1,6 +1,5 @@
 // Fills in the values that the gateway inserts, as in "Hello {name}".
 import json { Json }
-import ./alphabet { costly_in, gsm_adds_up, is_gsm, made_plain }
 import ./template { Template }
 
 part proofs/phrase
@@ -63,22 +62,10 @@ pub spec fn has_known_length(template: [u8], inserts: [Insert]) -> Bool {
   every part in template.parts('{')[1..] { opens_a_name(part, inserts) }
 }
 
-spec fn is_gsm_after_brace(part: [u8], inserts: [Insert]) -> Bool {
-  part.cut('}') is (name, some(rest)) and is_gsm(rest) and every insert in inserts {
-    insert.name != name or (is_gsm(insert.typical) and is_gsm(insert.longest))
-  }
-}
-
-// Its own words are in the GSM alphabet, and so are both forms of each value that it names.
-pub spec fn is_gsm_template(template: [u8], inserts: [Insert]) -> Bool {
-  parts = template.parts('{')
-  is_gsm(parts[0]) and every part in parts[1..] { is_gsm_after_brace(part, inserts) }
-}
-
 // What a gateway puts in for one customer.
 pub data Value { name: Text, text: Text }
 
-spec fn filled_after_brace(part: [u8], values: [Value]) -> [u8] {
+pub spec fn filled_after_brace(part: [u8], values: [Value]) -> [u8] {
   (name, some(rest)) = part.cut('}') else return "\{" + part
   if values.first_where(value => value.name == name) is some(value) {
     value.text + rest
@@ -91,16 +78,6 @@ spec fn filled_after_brace(part: [u8], values: [Value]) -> [u8] {
 pub spec fn filled(template: [u8], values: [Value]) -> [u8] {
   parts = template.parts('{')
   parts[0] + parts[1..].flat_map(part => filled_after_brace(part, values))
-}
-
-// Each is the typical or the longest form of an insert that has its name, or else is in the
-// alphabet, as an answer is.
-pub spec fn are_gsm_or_forms_of(values: [Value], inserts: [Insert]) -> Bool {
-  every value in values {
-    is_gsm(value.text) or any insert in inserts {
-      insert.name == value.name and (value.text == insert.typical or value.text == insert.longest)
-    }
-  }
 }
 
 pub fn Phrase.new(text: Str) -> Phrase {
@@ -177,65 +154,4 @@ pub fn fill(template: Str, inserts: [Insert]) -> Phrase {
   }
 
   phrase
-}
-
-// The names in braces that no insert has, and whose length is therefore unknown.
-pub fn unknown_names(template: Str, inserts: [Insert]) -> List<Text> {
-  Template(template).names().filter(name => value_of(name, inserts) is none).map(name => Text(name))
-}
-
-// In either of its forms.
-pub fn Insert.costly(self) -> List<Char> {
-  claim result.is_empty() == (is_gsm(@typical) and is_gsm(@longest))
-
-  costly_in(@typical) + costly_in(@longest)
-}
-
-pub fn Insert.is_used_in(self, template: Str) -> Bool { Template(template).uses_name(@name) }
-
-// The inserts, and others that have these names but no words of their own to check.
-pub fn with_names(inserts: [Insert], names: [Text]) -> List<Insert> {
-  inserts + names.map(name => Insert { name, typical: "", longest: "" })
-}
-
-// What's left without the names of inserts, which aren't sent, or any other name's braces.
-pub fn own_words(template: Str, inserts: [Insert]) -> Text {
-  parsed = Template(template)
-  var words = Text(parsed.lead)
-  for brace in parsed.braces {
-    if brace.name is some(name) and value_of(name, inserts) is none { words.add(name) }
-    words.add(brace.words)
-  }
-
-  words
-}
-
-pub fn can_be_sent(template: Str, inserts: [Insert]) -> Bool {
-  claim result == is_gsm_template(template, inserts)
-
-  parsed = Template(template)
-  for brace in parsed.braces {
-    name = brace.name else return false
-    if not costly_in(brace.words).is_empty() { return false }
-    if inserts.any(insert => insert.name == name and not insert.costly().is_empty()) {
-      return false
-    }
-  }
-
-  costly_in(parsed.lead).is_empty()
-}
-
-// An insert's name stays as it is, or it would no longer name that insert.
-pub fn with_plain_words(template: Str, inserts: [Insert]) -> Text {
-  parsed = Template(template)
-  var plain = made_plain(parsed.lead)
-  for brace in parsed.braces {
-    if brace.name is some(name) and value_of(name, inserts) is not none {
-      plain.add("\{{name}}{made_plain(brace.words)}")
-    } else {
-      plain.add(made_plain(brace.written()))
-    }
-  }
-
-  plain
 }

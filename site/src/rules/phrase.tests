@@ -12,7 +12,7 @@ test "each use of a value is filled in" {
 test "stray braces and unknown names stay as they were written" {
   template = `name} {{name}} {nmae} {sum`
   expect fill(template, inserts).longest == `name} {Nyambura} {nmae} {sum`
-  expect unknown_names(template, inserts) == ["nmae"]
+  expect Template(template).unknown_names(inserts.map(it => it.name)) == ["nmae"]
 }
 
 test "a typical value counts as the longest if it's longer" {

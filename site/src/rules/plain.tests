@@ -23,8 +23,7 @@ test "each mark is replaced wherever a customer reads it, and nothing else chang
 }
 
 test "the words round a name change, and so do those in braces that name no value" {
-  inserts = [Insert { name: "o’clock", typical: "1", longest: "12" }]
-  expect with_plain_words(`“{o’clock}” {it’s} ’} {o’clock`, inserts)
+  expect with_plain_words(`“{o’clock}” {it’s} ’} {o’clock`, ["o’clock"])
     == `"{o’clock}" {it's} '} {o'clock`
 }
 

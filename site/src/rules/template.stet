@@ -39,7 +39,9 @@ pub fn Brace.written(self) -> Text {
 
 pub fn Template.names(self) -> List<Str> { @braces.filter_map(brace => brace.name) }
 
-pub fn Template.uses_name(self, name: Str) -> Bool { @braces.any(brace => brace.name == name) }
+pub fn Template.unknown_names(self, known: [Text]) -> List<Str> {
+  @names().filter(name => not known.has(name))
+}
 
 // A gateway could pair such a brace with one on a later line.
 pub fn Template.has_unclosed_brace(self) -> Bool { @braces.any(brace => brace.name is none) }

@@ -2,7 +2,7 @@ test "a brace has a name only if it's closed before the next one opens" {
   template = Template(`a} {b}c} {{d} {} {e`)
   expect template.lead == `a} ` and template.names() == ["b", "d", ""]
   expect template.braces.map(brace => brace.words) == [`c} `, "", " ", " ", "e"]
-  expect template.uses_name("d") and not template.uses_name(each("a", "c", "e"))
+  expect template.unknown_names(["a", "d"]) == ["b", ""]
   expect template.has_unclosed_brace() and not Template(`{a} b}`).has_unclosed_brace()
 }
 
