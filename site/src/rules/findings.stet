@@ -9,6 +9,7 @@ import ./phrase { Insert }
 import ./plan { Plan, Stop }
 import ./standing { standing_of }
 import ./template { Template }
+import ./texts { ChoiceText, StandardText, choice_words, standard_words, texts_of, words_shown_by }
 import ./wording { costly_in_value, known_names, names_used_in, own_words }
 import ./words { Language, Words }
 
@@ -118,10 +119,17 @@ fn naming_remarks(content: Content, inserts: [Insert]) -> List<Remark> {
   remarks
 }
 
+fn may_repeat_answer(text: ChoiceText, index: Int) -> Bool {
+  match text {
+    :label | :option(_, _) => false
+    :prompt(question) => question > index
+    :message => true
+  }
+}
+
 fn is_used_too_soon(name: Str, content: Content, index: Int) -> Bool {
-  prompts = content.questions[..index + 1].map(asked => asked.prompt)
-  texts = [content.label] + prompts + content.questions.flat_map(asked => asked.labels())
-  names_used_in(texts).has(name)
+  too_soon = texts_of(content).filter(text => not may_repeat_answer(text, index))
+  names_used_in(too_soon.map(text => choice_words(content, text))).has(name)
 }
 
 fn stop_remarks(stop: Stop, format: Format) -> List<Remark> {
@@ -147,7 +155,7 @@ fn stop_remarks(stop: Stop, format: Format) -> List<Remark> {
     }
   }
 
-  texts = content.texts()
+  texts = words_shown_by(content)
   is_service = stop.choice.kind == :service
   if is_service { remarks.append(naming_remarks(content, format.inserts)) }
   known = known_names(format.inserts, if is_service { content.questions } else { [] })
@@ -157,18 +165,14 @@ fn stop_remarks(stop: Stop, format: Format) -> List<Remark> {
 fn format_findings(format: Format) -> List<Finding> {
   known = known_names(format.inserts, [])
   var found = List<Finding>()
-  for (title, words, blank) in [
-    ("Back", format.back, "It has no label."),
-    ("More", format.more, "It has no label."),
-    ("Yes", format.yes, "It has no label."),
-    ("No", format.no, "It has no label."),
-    ("Cancelling message", format.cancelled, "It has no words."),
-  ] {
+  for text in StandardText.all {
+    words = standard_words(format, text)
+    blank = if text.is_message { "It has no words." } else { "It has no label." }
     var remarks =
       wording_remarks([words], known) + character_remarks([words], known, format.inserts)
     if words.is_blank() { remarks.push((:fault, blank)) }
     for (severity, detail) in remarks {
-      found.push(Finding { severity, place: :settings, title, detail })
+      found.push(Finding { severity, place: :settings, title: text.title, detail })
     }
   }
 

@@ -13,18 +13,12 @@ pub type Demand = Int where 0 <= it <= 100_000_000, "Enter a whole number up to 
 pub type Kind = menu | service
 
 // `message` is a menu's heading or a service's last screen, and `demand` is in sessions a day.
+// texts.stet lists the words that are here.
 pub data Content {
   label: Words = Words {},
   message: Words = Words {},
   demand: Demand = 0,
   questions: List<Question> = [],
-}
-
-// A blank message is left out, since the label is shown in its place.
-pub fn Content.texts(self) -> List<Words> {
-  var texts: List<Words> = [@label]
-  if not @message.is_blank() { texts.push(@message) }
-  texts + @questions.flat_map(question => [question.prompt] + question.labels())
 }
 
 pub fn Content.can_be_cancelled(self) -> Bool {

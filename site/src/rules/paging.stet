@@ -10,6 +10,7 @@ import ./words { Words }
 
 pub type Limit = Int where 20 <= it <= 1000, "Enter from 20 to 1,000 characters."
 
+// texts.stet lists the words that are here.
 pub data Format {
   limit: Limit = 160,
   inserts: List<Insert> = [],

@@ -2,6 +2,7 @@
 import ./alphabet { made_plain }
 import ./design { Design }
 import ./template { Template }
+import ./texts { StandardText, choice_words, standard_words, texts_of }
 import ./wording { known_names, names_used_in }
 import ./words { Words }
 
@@ -26,33 +27,26 @@ fn make_plain(edit words: Words, known: [Text]) {
 
 pub fn with_plain_characters(design: Design) -> Design {
   inserts = design.format.inserts
-  value_names = known_names(inserts, [])
-  var plain = copy design
-  edit format = plain.format
-  make_plain(edit format.back, value_names)
-  make_plain(edit format.more, value_names)
-  make_plain(edit format.yes, value_names)
-  make_plain(edit format.no, value_names)
-  make_plain(edit format.cancelled, value_names)
+  var plain = copy design, sent = List<Words>()
+  for text in StandardText.all {
+    edit words = standard_words(edit plain.format, text)
+    make_plain(edit words, known_names(inserts, []))
+    sent.push(words)
+  }
 
-  var texts: List<Words> = [format.back, format.more, format.yes, format.no, format.cancelled]
   for choice in design.outline.choices {
     var content = copy choice.content
     known = known_names(inserts, content.questions)
-    make_plain(edit content.label, known)
-    make_plain(edit content.message, known)
-    for edit question in content.questions {
-      make_plain(edit question.prompt, known)
-      if question.kind == :pick_one {
-        for edit option in question.options { make_plain(edit option.label, known) }
-      }
+    for text in texts_of(choice.content) {
+      edit words = choice_words(edit content, text)
+      make_plain(edit words, known)
+      sent.push(words)
     }
 
-    texts.append(content.texts())
     plain.outline.rewrite(choice.id, content)
   }
 
-  used = names_used_in(texts)
+  used = names_used_in(sent)
   for edit insert in plain.format.inserts {
     if used.has(insert.name) {
       insert.typical = made_plain(insert.typical)

@@ -3,6 +3,7 @@ import icons { Icon }
 import ../document { change, retype }
 import ../rules/paging { Format }
 import ../rules/phrase { Insert }
+import ../rules/texts { StandardText, standard_words }
 import ./remove_button { RemoveButton }
 import ./words_fields { WordsFields }
 
@@ -13,16 +14,14 @@ pub view Settings() {
     <Limits/>
     <Inserts format={format}/>
     <h3>"Options that are added for you"</h3>
-    <WordsFields title="Back" words={format.back} on.write={retype(it => it.format.back = value)}/>
-    <WordsFields title="More" words={format.more} on.write={retype(it => it.format.more = value)}/>
-    <WordsFields title="Yes" words={format.yes} on.write={retype(it => it.format.yes = value)}/>
-    <WordsFields title="No" words={format.no} on.write={retype(it => it.format.no = value)}/>
-    <WordsFields
-      title="Cancelling message"
-      words={format.cancelled}
-      has_lines
-      on.write={retype(it => it.format.cancelled = value)}
-    />
+    for text in StandardText.all {
+      <WordsFields
+        title={text.title}
+        words={standard_words(format, text)}
+        has_lines={text.is_message}
+        on.write={retype(it => standard_words(edit it.format, text) = value)}
+      />
+    }
   </div>
 }
 
