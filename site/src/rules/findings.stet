@@ -3,7 +3,7 @@ import extra/viewers
 import ./alphabet { costly_in }
 import ./design { Design }
 import ./journey { Journey, Pace }
-import ./outline { Content, Id }
+import ./outline { Choice, Content, Id }
 import ./paging { Format }
 import ./phrase { Insert }
 import ./plan { Plan, Stop }
@@ -132,19 +132,23 @@ fn is_used_too_soon(name: Str, content: Content, index: Int) -> Bool {
   names_used_in(too_soon.map(text => choice_words(content, text))).has(name)
 }
 
-fn stop_remarks(stop: Stop, format: Format) -> List<Remark> {
-  var remarks = Language.all.filter_map(language => length_remark(stop, language))
-  content = stop.choice.content
-  prompts = content.questions.map(question => question.prompt)
-  if stop.choice.kind == :menu and stop.options.is_empty() {
-    remarks.push((:fault, "It has no choices yet."))
-  }
+fn empty_menu_remarks(stop: Stop) -> List<Remark> {
+  is_empty = stop.choice.kind == :menu and stop.options.is_empty()
+  if is_empty { [(:fault, "It has no choices yet.")] } else { [] }
+}
 
-  if stop.choice.parent is not none and content.label.is_blank() {
+// The words and the options that haven't been written yet. The main menu needs no label.
+fn blank_remarks(choice: Choice) -> List<Remark> {
+  var remarks = List<Remark>()
+  content = choice.content
+  if choice.parent is not none and content.label.is_blank() {
     remarks.push((:fault, "It has no label."))
   }
 
-  if prompts.any(prompt => prompt.is_blank()) { remarks.push((:fault, "A question has no words.")) }
+  if content.questions.any(asked => asked.prompt.is_blank()) {
+    remarks.push((:fault, "A question has no words."))
+  }
+
   for index, asked in content.questions {
     if not asked.can_be_answered() {
       remarks.push((:fault, "Question {index + 1} has no options yet."))
@@ -155,23 +159,37 @@ fn stop_remarks(stop: Stop, format: Format) -> List<Remark> {
     }
   }
 
+  remarks
+}
+
+fn stop_remarks(stop: Stop, inserts: [Insert]) -> List<Remark> {
+  (content, is_service) = (stop.choice.content, stop.choice.kind == :service)
+  known = known_names(inserts, if is_service { content.questions } else { [] })
   texts = words_shown_by(content)
-  is_service = stop.choice.kind == :service
-  if is_service { remarks.append(naming_remarks(content, format.inserts)) }
-  known = known_names(format.inserts, if is_service { content.questions } else { [] })
-  remarks + wording_remarks(texts, known) + character_remarks(texts, known, format.inserts)
+
+  var remarks = Language.all.filter_map(language => length_remark(stop, language))
+  remarks.append(empty_menu_remarks(stop))
+  remarks.append(blank_remarks(stop.choice))
+  if is_service { remarks.append(naming_remarks(content, inserts)) }
+  remarks.append(wording_remarks(texts, known))
+  remarks.append(character_remarks(texts, known, inserts))
+  remarks
+}
+
+fn standard_remarks(text: StandardText, format: Format) -> List<Remark> {
+  (words, known) = (standard_words(format, text), known_names(format.inserts, []))
+  var remarks = wording_remarks([words], known) + character_remarks([words], known, format.inserts)
+  if words.is_blank() {
+    remarks.push((:fault, if text.is_message { "It has no words." } else { "It has no label." }))
+  }
+
+  remarks
 }
 
 fn format_findings(format: Format) -> List<Finding> {
-  known = known_names(format.inserts, [])
   var found = List<Finding>()
   for text in StandardText.all {
-    words = standard_words(format, text)
-    blank = if text.is_message { "It has no words." } else { "It has no label." }
-    var remarks =
-      wording_remarks([words], known) + character_remarks([words], known, format.inserts)
-    if words.is_blank() { remarks.push((:fault, blank)) }
-    for (severity, detail) in remarks {
+    for (severity, detail) in standard_remarks(text, format) {
       found.push(Finding { severity, place: :settings, title: text.title, detail })
     }
   }
@@ -205,7 +223,7 @@ fn timing_finding(journey: Journey, pace: Pace) -> Finding? {
 pub fn review(design: Design, plan: Plan, journeys: [Journey]) -> List<Finding> {
   var found = List<Finding>()
   for id, stop in plan.stops {
-    for (severity, detail) in stop_remarks(stop, design.format) {
+    for (severity, detail) in stop_remarks(stop, design.format.inserts) {
       found.push(Finding { severity, place: :choice(id), title: stop.choice.name(), detail })
     }
   }
