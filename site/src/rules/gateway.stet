@@ -6,7 +6,7 @@ import ./design { Design }
 import ./money
 import ./numbering
 import ./outline { Choice }
-import ./paging { item_for }
+import ./paging { Format, item_for }
 import ./phrase { Insert, Value, fill, filled, has_known_length, have_room, room_for, value_of }
 import ./plan { Plan }
 import ./question { Question, is_answer }
@@ -53,45 +53,44 @@ pub fn script_for(design: Design) -> Text? {
   claim if result is some(text) and design.plan() returns current {
     any script: Script {
       json.means(text, script)
-        and script.is_for(design)
+        and script.is_for(design.code, design.format)
         and all_fit(script.screens, script.limit, script.longest_values, current)
         and script.is_all_gsm(design.format.inserts)
         and script.runs_like(current)
     }
   }
 
-  json.pretty(json.encode(try script_of(design, design.plan())))
+  json.pretty(json.encode(try script_of(design.code, design.plan())))
 }
 
-fn script_of(design: Design, plan: Plan) -> Script? {
-  proved require plan.format == design.format
+fn script_of(code: Str, plan: Plan) -> Script? {
   claim (result is not none) == can_export(plan)
   claim if result is some(script) {
-    script.is_for(design)
+    script.is_for(code, plan.format)
       and all_fit(script.screens, script.limit, script.longest_values, plan)
       and script.runs_like(plan)
   }
 
-  claim if result is some(script) { script.is_all_gsm(design.format.inserts) }
+  claim if result is some(script) { script.is_all_gsm(plan.format.inserts) }
 
   for _, stop in plan.stops {
-    if not can_repeat_answers(stop.choice, design.format.inserts) { return none }
+    if not has_clear_names_and_sendable_labels(stop.choice, plan.format.inserts) { return none }
   }
 
-  (limit, longest_values) = (design.format.limit, longest_values_of(design.format.inserts))
+  (limit, longest_values) = (plan.format.limit, longest_values_of(plan.format.inserts))
   positions = positions_in(plan)
   var screens = Map<Text, Entry>()
   for done, at in positions {
     // Each screen that has gone in can be sent, whichever values and answers fill it.
     invariant all_fit(screens, limit, longest_values, plan)
-    invariant every _, entry in screens { entry.is_all_gsm(design.format.inserts) }
+    invariant every _, entry in screens { entry.is_all_gsm(plan.format.inserts) }
     invariant every earlier in positions[..done] { has_entry_for(screens, plan, earlier) }
 
     invariant every earlier in positions[..done] {
       screen_in(plan, earlier) is some(shown) and is_ready(shown, plan.format.inserts)
     }
 
-    entry = try entry_for(plan, at, design.format.inserts)
+    entry = try entry_for(plan, at)
     proof entry_is_gsm(entry, plan, at)
     proof entry_fits(entry, plan, at, longest_values)
     prove every other in positions { key_of(plan, other) != key_of(plan, at) or other == at } by {
@@ -101,15 +100,16 @@ fn script_of(design: Design, plan: Plan) -> Script? {
     screens[name_of(plan, at)] = entry
   }
 
-  Script { code: design.code, limit, longest_values, start: name_of(plan, start), screens }
+  Script { code, limit, longest_values, start: name_of(plan, start), screens }
 }
 
-fn entry_for(plan: Plan, at: Position, inserts: [Insert]) -> Entry? {
-  proved require is_screen(plan, at) and inserts == plan.format.inserts
+fn entry_for(plan: Plan, at: Position) -> Entry? {
+  proved require is_screen(plan, at)
   claim if result is some(entry) { entry.matches(plan, at) and entry.keeps_the_answer(plan, at) }
   claim (result is not none)
     == (screen_in(plan, at) is some(shown) and is_ready(shown, plan.format.inserts))
 
+  inserts = plan.format.inserts
   english = try screen_at(plan, at).template(:english)
   swahili = try screen_at(plan, at).template(:swahili)
   if not (can_be_sent(english, inserts) and can_be_sent(swahili, inserts)) { return none }
@@ -225,20 +225,26 @@ fn longest_values_of(inserts: [Insert]) -> Map<Text, Int> {
   longest
 }
 
-fn can_repeat_answers(choice: Choice, inserts: [Insert]) -> Bool {
+fn has_clear_names_and_sendable_labels(choice: Choice, inserts: [Insert]) -> Bool {
   claim result == has_ready_answers(choice, inserts)
 
-  if choice.kind == :menu { return true }
   questions = choice.content.questions
+  choice.kind == :menu
+    or (not has_clashing_name(questions, inserts)
+      and questions.all(asked => can_send_labels(asked, inserts)))
+}
+
+fn has_clashing_name(questions: [Question], inserts: [Insert]) -> Bool {
+  claim result == not has_clear_names(questions, inserts)
+
   for at, asked in questions {
     name = asked.answer_name()
     is_taken =
       inserts.any(it => it.name == name) or questions[..at].any(it => it.answer_name() == name)
-    if is_taken and not name.is_empty() { return false }
-    if not can_send_labels(asked, inserts) { return false }
+    if is_taken and not name.is_empty() { return true }
   }
 
-  true
+  false
 }
 
 fn can_send_labels(asked: Question, inserts: [Insert]) -> Bool {

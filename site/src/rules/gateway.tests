@@ -4,7 +4,6 @@ import ./fixtures { Spot, airtime, bundles, shop, shop_with }
 import ./findings
 import ./journey { Pace, all_journeys }
 import ./outline { Content, Outline, Pin, main_menu }
-import ./paging { Format }
 import ./phrase { Insert }
 import ./plain_gateway { PlainFile, exported_file, exported_text }
 import ./question { Question }

@@ -212,10 +212,8 @@ spec fn can_export(plan: Plan) -> Bool {
     }
 }
 
-spec fn Script.is_for(self, design: Design) -> Bool {
-  @code == design.code
-    and @limit == design.format.limit
-    and are_the_longest(@longest_values, design.format.inserts)
+spec fn Script.is_for(self, code: Str, format: Format) -> Bool {
+  @code == code and @limit == format.limit and are_the_longest(@longest_values, format.inserts)
 }
 
 // On each exported screen, the number that's printed beside a label has a reply to that choice.
