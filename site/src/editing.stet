@@ -2,8 +2,7 @@
 import ./document
 import ./rules/outline { Choice, Content }
 
-// Give `make` plain values. If it reads a view's parameter, the compiler can't tell what that
-// calls, and so can't check that no key opens the dialog.
+// For a field that reports each key.
 pub fn retype(choice: Choice, make: fn(edit Content)) {
   var content = copy choice.content
   make(edit content)

@@ -4,7 +4,6 @@ import extra/sortable { Move, Sortable }
 import ../editing { change, retype }
 import ../rules/outline { Choice }
 import ../rules/question { Pick, Question, most_options }
-import ../rules/words { Words }
 import ./remove_button { RemoveButton }
 import ./words_fields { WordsFields }
 
@@ -15,10 +14,6 @@ fn name_of(option: Pick) -> Text {
 fn reorder(edit question: Question, move: Move<Int>) {
   option = question.options.remove(move.from.index)
   question.options.insert(move.to.index, option)
-}
-
-fn set_label(service: Choice, index: Int, at: Int, label: Words) {
-  retype(service, it => it.questions[index].options[at].label = label)
 }
 
 pub view Options(service: Choice, index: Int, question: Question) {
@@ -61,7 +56,7 @@ view Row(service: Choice, index: Int, at: Int, option: Pick) {
       words={option.label}
       is_needed
       is_bare
-      on.write={set_label(service, index, at, value)}
+      on.write={retype(service, it => it.questions[index].options[at].label = value)}
     />
     <RemoveButton
       class="ghost icon"
