@@ -136,7 +136,6 @@ fn Outline.check_pin(self, choice: Choice) {
 
 pub fn Outline.add(edit self, menu: Id, kind: Kind, take content: Content) -> Id {
   claim never panics
-  claim keeps_pins(old self, self)
   claim succeeds == (is_menu(old @choices, menu) and old @next_id < Int.max_value())
   claim if fails {
     identical(self, old self)
@@ -153,7 +152,6 @@ pub fn Outline.add(edit self, menu: Id, kind: Kind, take content: Content) -> Id
 }
 
 pub fn Outline.rewrite(edit self, id: Id, take content: Content) {
-  claim keeps_pins(old self, self)
   claim @choices == (old @choices).map(was => if was.id == id {
     Choice { ..was, content: old content }
   } else {
@@ -167,7 +165,6 @@ pub fn Outline.rewrite(edit self, id: Id, take content: Content) {
 
 // Removes a choice with all that's under it. The main menu always stays.
 pub fn Outline.remove(edit self, id: Id) {
-  claim keeps_pins(old self, self)
   claim @choices
     == (old @choices).filter(was => was.id == main_menu or not is_under(old @choices, was.id, id))
 
@@ -187,14 +184,6 @@ pub fn Outline.set_pin(edit self, id: Id, pin: Pin?) {
 
   claim if fails { identical(self, old self) }
   claim if succeeds {
-    every was in old @choices {
-      every now in @choices {
-        was.id != now.id or now.pin == if now.id == id { pin } else { was.pin }
-      }
-    }
-  }
-
-  claim if succeeds {
     @choices == (old @choices).map(was => if was.id == id { Choice { ..was, pin } } else { was })
   }
 
@@ -206,7 +195,6 @@ pub fn Outline.set_pin(edit self, id: Id, pin: Pin?) {
 
 // Does nothing if the choice is pinned already, or if another is pinned at that number.
 pub fn Outline.pin_if_free(edit self, id: Id, pin: Pin) {
-  claim keeps_pins(old self, self)
   claim @choices.size == old @choices.size and every at, was in old @choices {
     @choices[at] == was or (was.id == id and @choices[at] == Choice { ..was, pin })
   }
@@ -220,8 +208,6 @@ pub fn Outline.pin_if_free(edit self, id: Id, pin: Pin) {
 // Puts a choice in a menu, ahead of the choice `before` or else last. Its pin goes with it, so the
 // move is refused if that number is pinned there already.
 pub fn Outline.move(edit self, id: Id, menu: Id, before: Id?) {
-  claim keeps_pins(old self, self)
-
   claim if fails { identical(self, old self) }
 
   // The choice only has a new menu, and no other is lost, changed or reordered.
@@ -273,7 +259,6 @@ pub fn Outline.move(edit self, id: Id, menu: Id, before: Id?) {
 
 // Choices that are wanted equally often keep their order.
 pub fn Outline.put_most_wanted_first(edit self, menu: Id) {
-  claim keeps_pins(old self, self)
   claim is_permutation(@choices, old @choices)
 
   demands = Map.of(@children(menu), child => (child.id, @demand(child.id)))

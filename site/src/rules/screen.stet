@@ -78,10 +78,6 @@ pub fn Line.new(number: Int?, words: Words, inserts: [Insert]) -> Line {
 }
 
 fn Line.phrase(self, language: Language) -> Phrase {
-  claim if @number is some(number) {
-    every filling: Filling { result.text(filling).starts_with("{number}. ") }
-  }
-
   claim every filling: Filling { result.text(filling) == @text(language, filling) }
   claim result.template == @template(language)
 

@@ -1,10 +1,9 @@
 // A shortcut is a code such as *384*55*2*1#, which dials the service and replies 2 and then 1.
 import ./numbering { Option, slots_in }
-import ./outline { Choice, Id, Outline, Pin }
+import ./outline { Choice, Id, Outline }
 import ./plan { Plan, has_a_page_for, option_has_a_stop }
 import ./question { is_digits }
 import ./session { Position, after_replies, after_reply, follow }
-import ./tree { has_distinct_ids }
 
 part proofs/shortcut
 

@@ -5,7 +5,6 @@ import ../helpers {
   advertise_and_delete_beans, advertise_with_more, delete_send_money, enter, listed, lost_more,
   open_at, select, verdicts,
 }
-import ../rules/design
 import ../rules/outline { Content }
 import ../rules/sample { loans, send_money }
 import ../rules/words { Words }
