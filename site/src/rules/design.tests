@@ -16,6 +16,27 @@ test "a design reads back, unless its choices aren't one tree" {
   expect from_text(`{"outline":{"choices":[],"next_id":1}}`) is none
 }
 
+// Designers have files like this, so renaming a field in the code mustn't rename it here.
+test "a saved design has the field names that it has always had" {
+  text = `{"code":"*384*55#","outline":{"choices":[{"id":0,"kind":"menu","content":{`
+    + `"label":{"english":"","swahili":""},"message":{"english":"Hi","swahili":"Jambo"},`
+    + `"demand":0,"questions":[]}},{"id":1,"parent":0,"kind":"service","pin":7,"content":{`
+    + `"label":{"english":"Pay","swahili":"Lipa"},"message":{"english":"","swahili":""},`
+    + `"demand":5,"questions":[{"prompt":{"english":"Sum","swahili":"Kiasi"},"kind":"digits",`
+    + `"digits":3,"fewest":2,"most":6,"options":[{"id":1,"label":{"english":"A","swahili":"a"}}],`
+    + `"name":"sum","is_amount":true}]}}],"next_id":2},"format":{"limit":160,"inserts":[`
+    + `{"name":"name","typical":"Ali","longest":"Amina"}],"back":{"english":"B","swahili":"b"},`
+    + `"more":{"english":"M","swahili":"m"},"yes":{"english":"Y","swahili":"y"},`
+    + `"no":{"english":"N","swahili":"n"},"cancelled":{"english":"C","swahili":"c"}},`
+    + `"pace":{"session_seconds":90,"seconds_a_screen":3,"seconds_a_key":2,`
+    + `"characters_a_second":10},"shortcuts":[{"id":1,"target":1,"code":"*384*55#",`
+    + `"digits":["7"],"name":"Pay","place":"Radio"}]}`
+  design = from_text(text) else panic("it didn't open")
+  expect json.encode(design) == text
+  expect working_in(design).map(it => it.printed()) == ["*384*55*7#"]
+  expect design.outline.get(1)?.content.questions.map(it => it.digits) == [3]
+}
+
 test "a design that was written by hand opens, unless its pins or its next id clash" {
   text = `{"outline":{"choices":[{"id":0,"kind":"menu","content":{}},`
     + `{"id":1,"parent":0,"kind":"service","pin":4,"content":{}},`
