@@ -38,7 +38,7 @@ test "an answer takes Most digits, or each language's own longest label with val
 test "an amount takes room for its commas too, and a Pick one's label is never one" {
   (most, longest) = each((3, "999"), (4, "9,999"), (6, "999,999"), (7, "9,999,999"))
   picked = Question { ..picking(payee.prompt, [Words("05000", "")]), name: "fee", is_amount: true }
-  typed = Question { ..amount, digits: 1, most, is_amount: true }
+  typed = Question { ..amount, usual: 1, most, is_amount: true }
   screen = asking([picked, typed], `{fee} {amount}`).plan().stop(airtime).stages[2][0].screen
   expect screen.text(each(Language.english, Language.swahili), :longest) == "05000 {longest}"
 }

@@ -46,19 +46,19 @@ pub fn Design.plan(self) -> Plan {
   Plan(@outline, @format)
 }
 
-pub fn Design.advertises(self, target: Id, digits: [Text]) -> Bool {
-  @shortcuts.any(known => known.target == target and known.replies(@code) == digits)
+pub fn Design.advertises(self, target: Id, replies: [Text]) -> Bool {
+  @shortcuts.any(known => known.target == target and known.sent_to(@code) == replies)
 }
 
-// Advertising the same digits for the same choice twice records them once.
-pub fn Design.advertise(edit self, target: Id, take digits: List<Text>, place: Str = "") {
+// Advertising the same replies for the same choice twice records them once.
+pub fn Design.advertise(edit self, target: Id, take replies: List<Text>, place: Str = "") {
   claim never panics
 
   name = @outline.get(target)?.name() else return
-  if @advertises(target, digits) { return }
+  if @advertises(target, replies) { return }
 
   // If the shortcuts have all the ids up to their count, none is left to have the next.
   var id = 1
   while id <= @shortcuts.size and @shortcuts.any(known => known.id == id) { id += 1 }
-  @shortcuts.push(Shortcut { id, target, code: @code, digits, name, place })
+  @shortcuts.push(Shortcut { id, target, code: @code, replies, name, place })
 }

@@ -34,14 +34,14 @@ test "a saved design has the field names that it has always had" {
   design = from_text(text) else panic("it didn't open")
   expect json.encode(design) == text
   expect working_in(design).map(it => it.printed()) == ["*384*55*7#"]
-  expect design.outline.get(1)?.content.questions.map(it => it.digits) == [3]
+  expect design.outline.get(1)?.content.questions.map(it => it.usual) == [3]
 }
 
 test "a design that was written by hand opens, unless its pins or its next id clash" {
   text = `{"outline":{"choices":[{"id":0,"kind":"menu","content":{}},`
     + `{"id":1,"parent":0,"kind":"service","pin":4,"content":{}},`
     + `{"id":2,"parent":0,"kind":"service","pin":5,"content":{}}],"next_id":3}}`
-  expect from_text(text)?.plan().digits(2).join("*") == "5"
+  expect from_text(text)?.plan().direct_replies(2).join("*") == "5"
   expect from_text(text.replace(`"pin":5`, `"pin":4`)) is none
   expect from_text(text.replace(`"next_id":3`, `"next_id":2`)) is none
 }
@@ -50,7 +50,7 @@ test "a question that was saved without lengths takes 1 to 40, and ones that cla
   text = `{"outline":{"choices":[{"id":0,"kind":"menu","content":{}},`
     + `{"id":1,"parent":0,"kind":"service","content":{"questions":[{"digits":10}]}}],"next_id":2}}`
   expect from_text(text)?.outline.get(1)?.content.questions.first()
-    == Question { fewest: 1, digits: 10, most: 40 }
+    == Question { fewest: 1, usual: 10, most: 40 }
   expect from_text(text.replace(`"digits":10`, `"digits":10,"most":9`)) is none
 }
 

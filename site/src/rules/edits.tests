@@ -64,6 +64,6 @@ test "after any edits, the outline is one tree, and each choice's digits lead to
   expect design.outline.is_one_tree()
   current = design.plan()
   for choice in design.outline.choices {
-    expect follow(current, current.digits(choice.id)) == Position { stop: choice.id }
+    expect follow(current, current.direct_replies(choice.id)) == Position { stop: choice.id }
   }
 }

@@ -13,7 +13,7 @@ pub const call_us = 4
 
 pub fn shop() -> Outline {
   var outline = Outline(Words("Shop", "Duka"))
-  questions: List<Question> = [Question { prompt: Words("Amount", "Weka kiasi"), digits: 3 }]
+  questions: List<Question> = [Question { prompt: Words("Amount", "Weka kiasi"), usual: 3 }]
   _ = outline.add(main_menu, :service, Content {
     label: Words("Airtime", "Muda wa maongezi"),
     demand: 30,

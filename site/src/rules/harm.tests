@@ -26,7 +26,7 @@ test "a new limit breaks only the shortcuts that count on a page's break" {
   expect working_in(design).size == 3
 
   broken = harmed_shortcuts(design, Design { ..design, format: Format {} })
-  expect broken.map(it => it.digits.join("*")) == ["98*2", "3*0*0*1"]
+  expect broken.map(it => it.replies.join("*")) == ["98*2", "3*0*0*1"]
 }
 
 test "deleting a service breaks its shortcut" {

@@ -2,7 +2,7 @@
 import ./numbering
 import ./outline { Choice }
 import ./plan { Plan }
-import ./question { Digits, Question, is_answer, yes }
+import ./question { DigitCount, Question, is_answer, yes }
 import ./screen { Screen }
 import ./session { Position, after_replies, after_reply }
 import ./tree { is_tree }
@@ -48,11 +48,11 @@ proof fn one_more_step(plan: Plan, steps: [Step]) {
 }
 
 // As in "1234".
-fn made_up_answer(digits: Digits) -> Text {
-  claim is_answer(result) and result.size == digits
+fn made_up_answer(length: DigitCount) -> Text {
+  claim is_answer(result) and result.size == length
 
   var answer = "1"
-  for place in 2..=digits { answer.push('0' + u8(place % 10)) }
+  for place in 2..=length { answer.push('0' + u8(place % 10)) }
   answer
 }
 
@@ -84,7 +84,7 @@ fn answering(screen: Screen, asked: Question) -> Step {
   }
 
   match asked.kind {
-    :digits => typing(screen, made_up_answer(asked.digits))
+    :digits => typing(screen, made_up_answer(asked.usual))
     :pick_one if asked.options.is_empty() => typing(screen, "1")
     :pick_one => choosing(screen, asked.options.size)
     :confirm => choosing(screen, yes)

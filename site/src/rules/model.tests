@@ -41,7 +41,7 @@ fn content_of(questions: Questions) -> Content {
         prompt,
         name: "a{at}",
         fewest,
-        digits: fewest,
+        usual: fewest,
         most: fewest + extra - 1,
         is_amount,
       }

@@ -206,7 +206,7 @@ pub fn Plan.route(self, id: Id) -> List<Listing> {
 }
 
 // The numbers that lead straight to a choice, as a shortcut has them.
-pub fn Plan.digits(self, id: Id) -> List<Text> {
+pub fn Plan.direct_replies(self, id: Id) -> List<Text> {
   claim if is_tree(@outline.choices) and @stops.has(id) {
     after_replies(self, result) == Position { stop: id }
   }

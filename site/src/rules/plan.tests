@@ -11,5 +11,5 @@ test "options are listed by their numbers, wherever a pinned one is in the outli
   plan = Plan(outline, Format { limit: 40 })
   expect plan.listing(buy) == Listing { menu: main_menu, page: 0, number: 1 }
   expect plan.listing(help) == Listing { menu: main_menu, page: 1, number: 9 }
-  expect plan.digits(call) == ["9", "1"] and plan.digits(main_menu) == []
+  expect plan.direct_replies(call) == ["9", "1"] and plan.direct_replies(main_menu) == []
 }

@@ -1,7 +1,8 @@
 // Something that a service asks for, and the replies that answer it.
+import json { Json }
 import ./words { Words }
 
-pub type Digits = Int where 1 <= it <= 40, "Enter from 1 to 40 digits."
+pub type DigitCount = Int where 1 <= it <= 40, "Enter from 1 to 40 digits."
 
 // The id only lets the editor follow an option as it moves. Its number is its place in the list.
 pub data Pick { key id: Int, label: Words = Words {} }
@@ -19,18 +20,21 @@ pub table QuestionKind | title: Str {
   confirm              | "Confirm"
 }
 
-// `digits` is how many people usually answer with, which is for timing. What its kind doesn't use
-// is kept, in case the kind changes back.
+// `usual` is how many digits people usually answer with, which is for timing. What its kind doesn't
+// use is kept, in case the kind changes back.
 pub data Question {
   prompt: Words = Words {},
   kind: QuestionKind = :digits,
-  digits: Digits = 4,
-  fewest: Digits = 1,
-  most: Digits = 40,
+  usual: DigitCount = 4,
+  fewest: DigitCount = 1,
+  most: DigitCount = 40,
   options: Picks = [],
   name: Text = "",
   is_amount: Bool = false,
-} where fewest <= digits <= most
+} where fewest <= usual <= most
+
+// Saved designs keep the name that this field had at first.
+pub Question is Json { usual as "digits" }
 
 pub spec fn is_answer(digits: [u8]) -> Bool {
   digits.size > 0 and digits != "0" and every byte in digits { '0' <= byte <= '9' }
@@ -132,8 +136,13 @@ pub fn Question.asks_like(self, other: Question) -> Bool {
 }
 
 // Returns none if the usual length would be outside the others.
-pub fn Question.with_lengths(self, fewest: Digits, usual: Digits, most: Digits) -> Question? {
-  if fewest <= usual <= most { Question { ..self, fewest, digits: usual, most } } else { none }
+pub fn Question.with_lengths(
+  self,
+  fewest: DigitCount,
+  usual: DigitCount,
+  most: DigitCount,
+) -> Question? {
+  if fewest <= usual <= most { Question { ..self, fewest, usual, most } } else { none }
 }
 
 // As in "2 to 6 digits".

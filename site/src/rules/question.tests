@@ -5,4 +5,4 @@ test "Digits takes just the lengths from Fewest to Most, and never a lone 0" {
   expect Question {}.takes("9".repeat(40)) and not Question {}.takes(each("0", "9".repeat(41)))
 }
 
-expect Question { fewest: 1, digits: 1, most: 1 }.lengths() == "1 digit"
+expect Question { fewest: 1, usual: 1, most: 1 }.lengths() == "1 digit"

@@ -91,7 +91,7 @@ fn Need.is_met(self, numbers: Map<Id, Int>) -> Bool { numbers[@id] == @number }
 
 // It's empty unless the shortcut sends one number for each menu on the way, apart from More.
 fn needs_of(it: Shortcut, code: Str, outline: Outline) -> List<Need> {
-  replies = it.replies(code) else return []
+  replies = it.sent_to(code) else return []
   advertised = replies.filter(sent => sent != "{numbering.more}")
   path = outline.path(it.target)
   if advertised.size != path.size - 1 { return [] }

@@ -16,7 +16,7 @@ fn added_to(design: Design, pinned: Design?) -> List<Text>? {
 test "pins keep the shortcuts when a neighbor moves away" {
   some(pinned) =
     with_all_working(after_move(airtime, help, none), advertised().shortcuts) else panic("no pins")
-  expect pinned.plan().digits(airtime) == ["3", "2"]
+  expect pinned.plan().direct_replies(airtime) == ["3", "2"]
   expect damage(pinned) == []
 }
 
@@ -76,8 +76,8 @@ fn slowly_with_all_working(take design: Design, wanted: [Shortcut]) -> Design? {
 }
 
 fn first_stray(it: Shortcut, code: Str, current: Plan) -> (Id, Pin)? {
-  now = current.digits(it.target)
-  advertised = (try it.replies(code)).filter(sent => sent != "98")
+  now = current.direct_replies(it.target)
+  advertised = (try it.sent_to(code)).filter(sent => sent != "98")
   if now.size != advertised.size or now == advertised { return none }
   depth = now.common_prefix(advertised).size
   (current.outline.path(it.target)[depth + 1], try Pin.of(try advertised[depth].to_int()))
@@ -130,7 +130,7 @@ test "the plain way finds the same repairs when menus are shuffled, and some cod
   turns = before.stop(main_menu).page_count() - 1
   for at, it in services {
     more = List.filled(if it.has_more { turns } else { 0 }, Text("98"))
-    design.advertise(ids[at], more + before.digits(ids[at]))
+    design.advertise(ids[at], more + before.direct_replies(ids[at]))
   }
 
   for at, it in services {

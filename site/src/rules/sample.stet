@@ -9,14 +9,14 @@ import ./words { Words }
 
 const pin = Question { prompt: Words("Enter your PIN", "Weka nambari yako ya siri") }
 const amount = Question { prompt: Words("Enter amount in Ksh", "Weka kiasi kwa Ksh") }
-const phone = Question { prompt: Words("Enter phone number", "Weka nambari ya simu"), digits: 10 }
+const phone = Question { prompt: Words("Enter phone number", "Weka nambari ya simu"), usual: 10 }
 
 const account = Question {
   prompt: Words("Enter account number", "Weka nambari ya akaunti"),
-  digits: 6,
+  usual: 6,
 }
 
-const meter = Question { prompt: Words("Enter meter number", "Weka nambari ya mita"), digits: 11 }
+const meter = Question { prompt: Words("Enter meter number", "Weka nambari ya mita"), usual: 11 }
 
 const paid = Words(`Paid. Your balance is Ksh {balance}.`, `Umelipa. Salio lako ni Ksh {balance}.`)
 

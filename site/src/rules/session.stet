@@ -103,7 +103,7 @@ fn go_back(plan: Plan, at: Position) -> Position? {
   Position { stop: listing.menu, page: listing.page }
 }
 
-// Returns none for a reply that this screen doesn't take.
+// `digits` is the text of one reply. Returns none if this screen doesn't take it.
 pub fn reply(plan: Plan, at: Position, digits: Str) -> Position? {
   claim if is_screen(plan, at) { result == after_reply(plan, at, digits) }
 

@@ -20,7 +20,7 @@ test "a whole code is read as just what's between its stars, and only listed if 
   typed = if margin { " {code} " } else { code }
   expect read_replies("*384*55#", typed) == replies
   are_digits = pieces.all(piece => piece is :number | :padded)
-  expect read_digits("*384*55#", typed) == if are_digits { replies } else { none }
+  expect read_code_or_numbers("*384*55#", typed) == if are_digits { replies } else { none }
 }
 
 test "another service's code sends no replies here, however it begins" {

@@ -6,7 +6,7 @@ import ../rules/design { Design }
 import ../rules/outline { Choice, main_menu }
 import ../rules/repair { offered_repairs, with_one_repaired }
 import ../rules/session { follow }
-import ../rules/shortcut { Shortcut, dial_string, read_digits }
+import ../rules/shortcut { Shortcut, dial_string, read_code_or_numbers }
 import ./remove_button { RemoveButton }
 
 pub view Adverts() {
@@ -38,13 +38,16 @@ pub view Adverts() {
 
 // A choice's shortcut as it is today, for the editor.
 pub view AdvertiseButton(choice: Choice) {
-  digits = document.plan.digits(choice.id)
+  replies = document.plan.direct_replies(choice.id)
 
-  <code class="end">{dial_string(document.current.code, digits)}</code>
-  if document.current.advertises(choice.id, digits) {
+  <code class="end">{dial_string(document.current.code, replies)}</code>
+  if document.current.advertises(choice.id, replies) {
     <span class="badge success">"Advertised"</span>
   } else {
-    <button class="small" on.click={document.change(design => design.advertise(choice.id, digits))}>
+    <button
+      class="small"
+      on.click={document.change(design => design.advertise(choice.id, replies))}
+    >
       <Icon name={icons.megaphone}/>"Advertise"
     </button>
   }
@@ -110,14 +113,15 @@ view NewAdvert() {
   // Returns what's wrong, if the code can't be added.
   fn try_to_add() -> Text? {
     example = dial_string(document.current.code, ["2", "1"])
-    digits = read_digits(document.current.code, @typed) else return "Type a code such as {example}."
-    at = follow(document.plan, digits) else return "That code leads nowhere in these menus."
+    replies = read_code_or_numbers(document.current.code, @typed)
+      else return "Type a code such as {example}."
+    at = follow(document.plan, replies) else return "That code leads nowhere in these menus."
     if at.stop == main_menu or not at.is_opening() {
       return "That code doesn't stop at one of the choices."
     }
 
-    if document.current.advertises(at.stop, digits) { return "That code is already listed." }
-    document.change(design => design.advertise(at.stop, digits))
+    if document.current.advertises(at.stop, replies) { return "That code is already listed." }
+    document.change(design => design.advertise(at.stop, replies))
     @typed = ""
     none
   }

@@ -5,7 +5,7 @@ import ../document
 import ../editing { change, retype }
 import ../proposal
 import ../rules/outline { Choice }
-import ../rules/question { Digits, Question, QuestionKind, answer_names }
+import ../rules/question { DigitCount, Question, QuestionKind, answer_names }
 import ./options { Options }
 import ./remove_button { RemoveButton }
 import ./words_fields { WordsFields }
@@ -132,7 +132,7 @@ view Heading(service: Choice, index: Int, question: Question) {
 }
 
 view Lengths(question: Question, number: Int, on.set: Question) {
-  fn set(fewest: Digits, usual: Digits, most: Digits) {
+  fn set(fewest: DigitCount, usual: DigitCount, most: DigitCount) {
     match question.with_lengths(fewest, usual, most) {
       some(changed) => on.set(changed)
       none => toasts.show(
@@ -148,7 +148,7 @@ view Lengths(question: Question, number: Int, on.set: Question) {
       inputmode="numeric"
       aria-label="Fewest digits in answer {number}"
       value={question.fewest}
-      on.change={set(value, question.digits, question.most)}
+      on.change={set(value, question.usual, question.most)}
     />
   </label>
   <label>
@@ -156,7 +156,7 @@ view Lengths(question: Question, number: Int, on.set: Question) {
     <input
       inputmode="numeric"
       aria-label="Usual digits in answer {number}"
-      value={question.digits}
+      value={question.usual}
       on.change={set(question.fewest, value, question.most)}
     />
   </label>
@@ -166,7 +166,7 @@ view Lengths(question: Question, number: Int, on.set: Question) {
       inputmode="numeric"
       aria-label="Most digits in answer {number}"
       value={question.most}
-      on.change={set(question.fewest, question.digits, value)}
+      on.change={set(question.fewest, question.usual, value)}
     />
   </label>
 }

@@ -92,7 +92,7 @@ fn crowded() -> Design {
   var design = sample.sacco()
   help = design.outline.choices.last() else panic("the sample has choices")
   towns = picking(Words {}, [Words("Kitale", ""), Words("Meru", ""), Words("Voi", "")])
-  questions: List<Question> = [Question { digits: 5 }, towns, Question { digits: 6 }]
+  questions: List<Question> = [Question { usual: 5 }, towns, Question { usual: 6 }]
   design.outline.rewrite(help.id, Content { ..help.content, questions })
   design
 }
