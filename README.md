@@ -222,9 +222,9 @@ language.
 ### The handset and dialed codes
 
 The handset's clock starts at your first key, and adds no network delay when you drive it yourself.
-A picked label is repeated in its current language, and that label's values follow **Longest
-values**. It keeps its replies through an edit. So after questions move, it reads the old answers in
-the new order, and may show a PIN as an amount, until you press Restart.
+It repeats a picked label in its current language, with values that follow **Longest values**. It
+keeps its replies through an edit. So after questions move, it reads the old answers in the new
+order, and may show a PIN as an amount, until you press Restart.
 
 It also takes a whole code. Spaces round that are ignored, and its `#` may be left off.
 
@@ -251,8 +251,10 @@ doesn't block the export.
 
 ### Edits that would harm a shortcut
 
-The page asks before such an edit, and says where each code would lead. It doesn't ask when a broken
-shortcut goes from one wrong choice to another, or when you undo a repair, though it flags the code.
+Before an edit breaks a shortcut or misdirects a dead one, the page says where each code would lead.
+You then press **Cancel**, **Change anyway** or, if it's offered, **Pin and change**. It doesn't ask
+when a broken shortcut goes from one wrong choice to another, or when you undo a repair, though it
+flags the code.
 
 Words are judged when you leave their field, or press Enter in a one-line one, against the design
 from before the first key. Cancel brings that design back. Words that need the question are
