@@ -57,7 +57,7 @@ test "a name can't be used in its own question, an earlier one or any option" {
   expect script_for(design) is none
 }
 
-test "nor in the words that Settings adds, even on that service's own screens" {
+test "a name can't be used in the words that Settings adds, even on that service's own screens" {
   var design = asking([amount, Question { prompt: amount.prompt, kind: :confirm }], "OK")
   words = Words("OK", `Sawa {amount}`)
   match each("back", "yes", "no", "cancelled") {

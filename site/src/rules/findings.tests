@@ -81,7 +81,7 @@ test "a value that has been named but not filled in is a fault" {
     == [`fault: {date}: It has no longest value, so its length is unknown.`]
 }
 
-test "so is one with only a typical value, or with no name" {
+test "a value with only a typical form, or with no name, is a fault" {
   inserts: List<phrase.Insert> = [
     phrase.Insert { name: "name", typical: "Amina", longest: each("", " ") },
     phrase.Insert { name: "", typical: "", longest: "" },

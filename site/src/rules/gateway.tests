@@ -90,7 +90,11 @@ test "just the characters of the GSM table are exported" {
   for character in '\u{0}'..='\u{3ff}' { check_character(character, :label, :english) }
 }
 
-test "that holds for any character, in any text" (character: Char, spot: Spot, language: Language) {
+test "any costly character in any text is a fault" (
+  character: Char,
+  spot: Spot,
+  language: Language,
+) {
   check_character(character, spot, language)
 }
 
